@@ -1,0 +1,75 @@
+import ./helpers { draft_of }
+import ./legs { Side }
+
+fn offered(joints: Joints, text: Str, spot: Spot, typed: Str = "") -> List<Piece> {
+  suggestions(joints, draft_of(text), spot, typed, 10_000)
+}
+
+// This tries every way to cut every word, and knows nothing of the search.
+fn every_fit(draft: Draft, spot: Spot) -> List<Piece> {
+  var found = Set<Piece>()
+  for word in lexicon.words {
+    for cut in 1..word.size {
+      for piece in [word[..cut], word[cut..]] {
+        if makes_new_words(draft, spot, piece) { found.add(piece) }
+      }
+    }
+  }
+
+  var pieces = List<Piece>()
+  for piece in found { pieces.push(piece) }
+  pieces.sorted()
+}
+
+fn makes_new_words(draft: Draft, spot: Spot, piece: Piece) -> Bool {
+  own = draft.legs[spot.leg]
+  word = if spot.side == :top { piece + own.foot } else { own.top + piece }
+  if not lexicon.is_listed(word) { return false }
+  tried = draft.with_piece(spot, piece)
+  slid = tried.words_in(:slid)
+  slid_word = slid[if spot.side == :top { spot.leg } else { spot.leg + 1 }]
+  lexicon.is_listed(slid_word)
+    and not slid.has(word)
+    and not tried.words_in(:standing).has(slid_word)
+}
+
+test "between chosen partners, every piece that fits is offered and no other" {
+  text = each("cup/cake tea/room", "hat/e s/at b/old")
+  side = each(Side.top, Side.foot)
+  (joints, draft) = (Joints(), draft_of(text))
+  for leg in 0..draft.legs.size {
+    spot = Spot { leg, side }
+    expect offered(joints, text, spot).sorted() == every_fit(draft, spot)
+  }
+}
+
+test "a piece that would only suit one partner isn't offered" {
+  pieces = offered(Joints(), "cot/ but/cher", Spot { leg: 0, side: :foot })
+  expect pieces.has("ton") and not pieces.has("tage") and not pieces.has("ter")
+}
+
+test "a piece isn't offered if the blanks beside it could never be filled" {
+  // CAR joins TON to PET, but no top goes on both TAGE and PET.
+  (joints, spot) = (Joints(), Spot { leg: 0, side: :foot })
+  expect offered(joints, "cot/ /", spot).has("tage")
+  expect offered(joints, "cot/ /pet", spot).has("ton")
+  expect not offered(joints, "cot/ /pet", spot).has("tage")
+  expect offered(joints, "cot/ /xq", spot).is_empty()
+}
+
+test "what has been typed comes first, and then whole words before plurals" {
+  (joints, spot) = (Joints(), Spot { leg: 1, side: :foot })
+  pieces = offered(joints, "cup/cake tea/", spot)
+  expect (pieces.find("pot") else 0) < (pieces.find("pots") else 0)
+  expect offered(joints, "cup/cake tea/sp", spot, typed: "sp")[0] == "spoon"
+}
+
+test "no more are offered than were asked for" {
+  expect suggestions(Joints(), Draft.blank(4), Spot { leg: 1, side: :top }, "", 7).size == 7
+}
+
+test "a suggestion knows its word in each pose, unless its partner is blank" {
+  (draft, spot) = (draft_of("cup/ /room"), Spot { leg: 0, side: :foot })
+  expect word_made(draft, spot, "cake", :standing) == "cupcake"
+  expect word_made(draft, spot, "cake", :slid) is none
+}
