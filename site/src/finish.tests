@@ -1,0 +1,56 @@
+import ./helpers { draft_of }
+
+fn finished(draft: Draft, seed: Int = 1) -> Trick {
+  finish(Joints(), draft, seed) else panic("no trick was found")
+}
+
+fn replacements_in(text: Str) -> Int {
+  draft = draft_of(text)
+  replaced_count(draft, finished(draft))
+}
+
+test "a blank elephant of any size is finished, and differently for each seed" {
+  (joints, leg_count) = (Joints(), each(2..=6))
+  var seen = Set<List<Piece>>()
+  for seed in 0..10 {
+    trick = finish(joints, Draft.blank(leg_count), seed) else panic("no trick was found")
+    expect trick.draft.legs.size == leg_count
+    seen.add(chain_of(trick.draft))
+  }
+
+  expect seen.size == 10
+}
+
+test "a finished elephant is left alone, however dull it is" {
+  plain = draft_of("a/n i/t se/a")
+  expect finished(plain).draft == plain
+}
+
+test "blanks are filled round the pieces that were chosen" {
+  legs = finished(draft_of("cot/ / / /room")).draft.legs
+  expect legs[0].top == "cot" and legs[3].foot == "room"
+}
+
+test "only the pieces that can't stay are replaced" {
+  expect replacements_in("copy/cat tom/xq pot/ter bet/ray") == 1
+  expect replacements_in("xq/xq xq/xq") == 4
+}
+
+test "a repeated word is mended with one replacement" {
+  expect replacements_in("cup/cake cup/board") == 1
+  expect replacements_in("hat/e h/at") == 1
+}
+
+test "any jumble of pieces can be finished" {
+  scraps: List<Piece> = ["", "", "xq", "car", "pet", "s", "ing", "re", "a", "be", "at"]
+  joints = Joints()
+  var rng = random.new(7)
+  for seed in 0..150 {
+    var legs = List<Leg>()
+    for _ in 0..rng.between(2, 6) {
+      legs.push(Leg { top: scraps[rng.below(scraps.size)], foot: scraps[rng.below(scraps.size)] })
+    }
+
+    expect finish(joints, Draft { legs }, seed)?.draft.legs.size == legs.size
+  }
+}
