@@ -1,0 +1,83 @@
+// The picture is two rigid sheets, as it would be on paper. Sliding moves the lower one and
+// redraws nothing, so both poses have to show the same letters.
+import ./draft { Draft }
+import ./figure { Body, HalfBeads, Head, TailAndMouse, Tub }
+import ./layout { Frame, frame_for, half_leg, letter_y, piece_length, place_x, stride }
+import ./legs { Side }
+
+// The sheets run on past the frame, so that they fill a box of any shape.
+const far = 1500
+
+// `shift` is how far the strip has moved, from 0 when she stands to 1 when it has gone one place.
+pub view Picture(draft: Draft, shift: F64, ...svg) {
+  frame = frame_for(draft)
+  chest_x = place_x(draft.legs.size)
+
+  <svg class="picture" viewBox="{frame.left} {frame.top} {frame.width} {frame.height}" ...>
+    <g class="sheet">
+      <Tent middle={frame.left + frame.width / 2}/>
+      <TailAndMouse/>
+      <Body chest_x={chest_x}/>
+      <Head x={chest_x + 122}/>
+      for place, leg in draft.legs key place {
+        <g class="piece top" transform="translate({place_x(place)} 0)"><Top letters={leg.top}/></g>
+      }
+    </g>
+    <g class="strip" style.translate="{shift * F64(stride)}px">
+      <Ring floor={frame.floor}/>
+      <g transform="translate({place_x(-1)} 0)"><Tub top={1} floor={frame.floor}/></g>
+      for place, leg in draft.legs key place {
+        <g class="piece foot" transform="translate({place_x(place)} 0)">
+          <Foot letters={leg.foot} floor={frame.floor}/>
+        </g>
+      }
+    </g>
+    <path class="cut" d="M{-far} 0 H{far}"/>
+  </svg>
+}
+
+view Tent(middle: Int) {
+  <rect class="tent" x={-far} y={-far} width={2 * far} height={far}/>
+  for ray in 0..8 {
+    <path
+      class="ray"
+      transform="translate({middle} 0) rotate({22.5 * F64(ray) - 78.75})"
+      d="M0 0 L-148 {-far} H148 Z"
+    />
+  }
+}
+
+view Ring(floor: Int) {
+  <rect class="wall" x={-far} width={2 * far} height={floor}/>
+  <rect class="floor" x={-far} y={floor} width={2 * far} height={far}/>
+
+  // These spots are out of step with the legs, so that the whole strip is seen to move.
+  <path class="spots" d="M{-far} {floor - 22} H{far}"/>
+}
+
+view Top(letters: Str) {
+  hip = -max(piece_length(letters.size), 136)
+
+  <path class="skin" d="M{-half_leg} 0 V{hip} H{half_leg} V0 Z"/>
+  <path class="line" d="M{-half_leg} 0 V{hip + 24} M{half_leg} 0 V{hip + 24}"/>
+  <HalfBeads y={0} is_above={true}/>
+  <Letters letters={letters} side={:top}/>
+}
+
+view Foot(letters: Str, floor: Int) {
+  sole = piece_length(letters.size)
+  outline = "M{-half_leg} 0 V{sole - 34} Q{-half_leg} {sole - 16} -35 {sole} H35 Q{half_leg} {sole - 16} {half_leg} {sole - 34} V0"
+
+  <Tub top={sole} floor={floor}/>
+  <path class="skin outlined" d={outline}/>
+  <HalfBeads y={0} is_above={false}/>
+  <HalfBeads y={sole - 2} is_above={true}/>
+  <Letters letters={letters} side={:foot}/>
+}
+
+view Letters(letters: Str, side: Side) {
+  if letters.is_empty() { <text class="unchosen" y={letter_y(side, 0, 1)}>"?"</text> }
+  for index, letter in letters.upper_ascii().bytes key index {
+    <text class="letter" y={letter_y(side, index, letters.size)}>"{Char(letter)}"</text>
+  }
+}
