@@ -11,8 +11,24 @@
   --gold: #f2b84b;
   --teal: #1d6b6b;
   --skin: #b4c1dc;
+  --font-size: 15px;
   --font-heading: Rockwell, "Roboto Slab", Georgia, "DejaVu Serif", serif;
 }
+
+body { background: var(--paper); color: var(--ink) }
+
+main {
+  display: grid;
+  grid-template-columns: minmax(0, 1fr);
+  gap: 1rem 1.5rem;
+  max-width: 88rem;
+  margin: 0 auto;
+  padding: 1rem clamp(0.75rem, 2vw, 1.75rem) 3rem;
+}
+
+.masthead { grid-column: 1 / -1; display: flex; flex-wrap: wrap; align-items: baseline; gap: 0.1rem 1.25rem }
+.masthead h1 { font-size: clamp(1.9rem, 4vw, 2.5rem); font-weight: 800; color: var(--red) }
+.masthead p { font-size: 1rem }
 
 /* The picture */
 
@@ -39,3 +55,14 @@
 .picture text { font: 800 33px var(--font-heading); text-anchor: middle; dominant-baseline: central; fill: var(--ink) }
 .picture .unchosen { opacity: 0.4 }
 .picture .strip { transition: translate 0.9s cubic-bezier(0.6, 0, 0.3, 1) }
+.picture .number { transition: opacity 0.3s 0.6s }
+.picture .number.absent { opacity: 0; transition-delay: 0s }
+.picture .number circle { fill: var(--ivory) }
+.picture .number:last-child circle { fill: var(--gold) }
+.picture .number text { font-size: 24px }
+.picture.dragging :is(.strip, .number) { transition: none }
+.picture.unfinished .handle { display: none }
+
+@media (prefers-reduced-motion: reduce) {
+  .picture :is(.strip, .number) { transition: none }
+}

@@ -1,22 +1,15 @@
-import ./draft { Draft }
-import ./legs { Leg }
-import ./picture { Picture }
+// How Many Legs: a maker of vanishing tricks, in which an elephant stands on words.
+import site
+import ./stage { Stage }
 
-const sample = Draft {
-  legs: [
-    Leg { top: "copy", foot: "cat" },
-    Leg { top: "tom", foot: "ato" },
-    Leg { top: "pot", foot: "ter" },
-    Leg { top: "bet", foot: "ray" },
-  ],
-}
-
-var is_slid = false
+const config = site.Config { base: "./" }
 
 view Page() {
   <main>
-    <h1>"How Many Legs"</h1>
-    <Picture id="stage" draft={sample} shift={if @is_slid { 1.0 } else { 0.0 }}/>
-    <button on.click={@is_slid = not @is_slid}>"Slide"</button>
+    <header class="masthead">
+      <h1>"How Many Legs"</h1>
+      <p>"Stand an elephant on words. Slide her feet, and she has new words and one more leg."</p>
+    </header>
+    <Stage/>
   </main>
 }

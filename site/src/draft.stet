@@ -26,6 +26,8 @@ pub fn Draft.legs_in(self, pose: Pose) -> List<Leg> {
 
 pub fn Draft.words_in(self, pose: Pose) -> List<Text> { @legs_in(pose).map(leg => leg.word()) }
 
+pub fn Draft.letter_count(self) -> Int { @legs.sum(leg => leg.word().size) }
+
 pub fn Draft.piece_at(self, spot: Spot) -> Piece { @legs[spot.leg].piece(spot.side) }
 
 pub fn Draft.with_piece(self, spot: Spot, piece: Piece) -> Draft {

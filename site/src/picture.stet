@@ -25,6 +25,7 @@ pub view Picture(draft: Draft, shift: F64, ...svg) {
     </g>
     <g class="strip" style.translate="{shift * F64(stride)}px">
       <Ring floor={frame.floor}/>
+      <Handle x={chest_x + 170} y={frame.floor / 2}/>
       <g transform="translate({place_x(-1)} 0)"><Tub top={1} floor={frame.floor}/></g>
       for place, leg in draft.legs key place {
         <g class="piece foot" transform="translate({place_x(place)} 0)">
@@ -33,6 +34,16 @@ pub view Picture(draft: Draft, shift: F64, ...svg) {
       }
     </g>
     <path class="cut" d="M{-far} 0 H{far}"/>
+    for place in 0..=draft.legs.size {
+      <g
+        class="number"
+        class.absent={place == draft.legs.size and shift < 0.5}
+        transform="translate({place_x(place)} {frame.floor + 31})"
+      >
+        <circle r="19"/>
+        <text>"{place + 1}"</text>
+      </g>
+    }
   </svg>
 }
 
@@ -53,6 +64,13 @@ view Ring(floor: Int) {
 
   // These spots are out of step with the legs, so that the whole strip is seen to move.
   <path class="spots" d="M{-far} {floor - 22} H{far}"/>
+}
+
+view Handle(x: Int, y: Int) {
+  <g class="handle" transform="translate({x} {y})">
+    <rect class="gold outlined" x="-48" y="-24" width="96" height="48" rx="24"/>
+    <path class="line" d="M-28 0 H28 M-18 -10 L-28 0 L-18 10 M18 -10 L28 0 L18 10"/>
+  </g>
 }
 
 view Top(letters: Str) {

@@ -1,24 +1,5 @@
-import test_tabs { BrowserTab, css, open_tab, wait }
-
-// Reads the picture as a person would, down each column of letters from left to right.
-pub fn columns_on_screen(tab: BrowserTab) -> List<Text> {
-  target = css("#stage .letter")
-  letters = tab.texts(target)
-  var placed = List<(Int, Int, Text)>()
-  for i, box in tab.bounding_boxes(target) {
-    middle = (box.x + box.width / 2.0).to_int_clamped(0, 9999)
-    placed.push((middle, box.y.to_int_clamped(-9999, 9999), letters[i]))
-  }
-
-  var columns = List<List<(Int, Text)>>(), last_middle = -99
-  for (middle, y, letter) in placed.sorted() {
-    if middle > last_middle + 2 { columns.push([]) }
-    last_middle = middle
-    columns[columns.size - 1].push((y, letter))
-  }
-
-  columns.map(column => column.sorted().map(entry => entry.1).join(""))
-}
+import test_tabs { open_tab, wait }
+import ./helpers { columns_on_screen }
 
 test "the letters line up into each pose's words" with test_tabs {
   tab = open_tab("/")

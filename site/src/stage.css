@@ -1,0 +1,29 @@
+.stage {
+  align-self: start;
+  overflow: hidden;
+  border: 3px solid var(--ink);
+  border-radius: 14px;
+  background: var(--ivory);
+}
+
+/* The box keeps its shape when legs are added, so that nothing below it jumps. */
+.stage :global(.picture) { aspect-ratio: 4 / 3; max-height: max(20rem, 100dvh - 13.5rem); touch-action: pan-y pinch-zoom; cursor: grab }
+.stage :global(.picture.dragging) { cursor: grabbing }
+.stage :global(.picture.unfinished) { cursor: default }
+
+.caption { display: flex; align-items: center; gap: 0.5rem 1.25rem; min-height: 5.75rem; padding: 0.6rem 1rem; border-top: 3px solid var(--ink) }
+.count { font: 700 1.25rem/1 var(--font-heading); white-space: nowrap }
+.count b { font-size: 3.25rem; color: var(--red) }
+.reading { flex: 1; min-width: 0 }
+.reading small { color: var(--muted-foreground) }
+.words { font: 700 0.95rem/1.45 var(--font-heading); text-transform: uppercase; color: #7d766f; transition: color 0.4s }
+.words.current.standing { color: var(--teal) }
+.words.current.slid { color: var(--red) }
+.controls { display: flex; gap: 0.4rem }
+
+@media (max-width: 40rem) {
+  .caption { flex-wrap: wrap; justify-content: space-between }
+  .count b { font-size: 2.5rem }
+  .reading { order: 1; flex-basis: 100%; min-height: 3.75rem }
+  .words { font-size: 0.8rem }
+}

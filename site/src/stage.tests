@@ -1,0 +1,86 @@
+import test_tabs { BrowserTab, css, open_blank_tab, open_tab, wait }
+import ./helpers { columns_on_screen }
+
+with test_tabs
+
+fn count(tab: BrowserTab) -> Text { tab.texts(css(".count"))[0] }
+
+test "she performs by herself, gaining a leg and losing it" {
+  tab = open_tab("/")
+  expect count(tab) == "4 legs"
+  expect tab.count(css("#stage .number:not(.absent)")) == 4
+  wait(3100ms)
+  expect count(tab) == "5 legs"
+  expect tab.count(css("#stage .number:not(.absent)")) == 5
+  wait(3s)
+  expect count(tab) == "4 legs"
+}
+
+test "the caption gives both readings and counts the letters" {
+  tab = open_tab("/")
+  expect tab.texts(css(".words")).map(words => words.lower_ascii())
+    == ["copycat · tomato · potter · betray", "copy · tomcat · potato · better · ray"]
+  expect tab.has_text(css(".reading"), "The same 25 letters")
+  tab.click("Slide")
+  expect tab.texts(css(".words.current"))[0].lower_ascii().starts_with("copy · ")
+}
+
+test "sliding by hand stops the performance, and Play starts it again" {
+  tab = open_tab("/")
+  tab.click("Slide")
+  wait(10s)
+  expect count(tab) == "5 legs"
+  tab.click("Slide")
+  tab.click("Play")
+  wait(3100ms)
+  tab.click("Pause")
+  wait(10s)
+  expect count(tab) == "5 legs"
+}
+
+test "she waits to be asked if the device wants less motion" {
+  tab = open_blank_tab()
+  tab.set_reduced_motion(true)
+  tab.visit("/")
+  wait(4s)
+  expect count(tab) == "4 legs" and tab.is_visible("Play")
+}
+
+// The distance is in the picture's own units, of which there are 84 from one leg to the next.
+fn drag_by(tab: BrowserTab, distance: F64) {
+  tab.point_at(css("#stage"), 200.0, 100.0)
+  tab.pointer_down()
+  tab.point_at(css("#stage"), 200.0 + distance, 100.0)
+}
+
+test "the strip follows the pointer, and settles in the nearer pose" {
+  tab = open_tab("/")
+  feet = css("#stage .foot")
+  before = tab.bounding_boxes(feet)
+  drag_by(tab, 21.0)
+  moved = tab.bounding_boxes(feet)[0].x - before[0].x
+  expect (moved - (before[1].x - before[0].x) / 4.0).abs() < 1.0
+  tab.pointer_up()
+  wait(4s)
+  expect columns_on_screen(tab) == ["COPYCAT", "TOMATO", "POTTER", "BETRAY"]
+
+  drag_by(tab, 300.0)
+  expect columns_on_screen(tab) == ["COPY", "TOMCAT", "POTATO", "BETTER", "RAY"]
+  tab.pointer_up()
+  wait(4s)
+  expect count(tab) == "5 legs"
+}
+
+test "a second finger doesn't take the strip, and an interrupted drag still settles" {
+  tab = open_blank_tab()
+  tab.add_touch_screen()
+  tab.visit("/")
+  tab.finger_down(css("#stage"), 200.0, 100.0)
+  tab.finger_move(css("#stage"), 255.0, 100.0)
+  tab.finger_down(css("#stage"), 400.0, 100.0, finger: 2)
+  tab.finger_up(finger: 2)
+  expect tab.count(css("#stage.dragging")) == 1
+  tab.cancel_touch()
+  wait(1s)
+  expect columns_on_screen(tab) == ["COPY", "TOMCAT", "POTATO", "BETTER", "RAY"]
+}
