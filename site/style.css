@@ -10,6 +10,7 @@
   --red: #c23b2b;
   --gold: #f2b84b;
   --teal: #1d6b6b;
+  --ochre: #8a5200;
   --skin: #b4c1dc;
   --font-size: 15px;
   --font-heading: Rockwell, "Roboto Slab", Georgia, "DejaVu Serif", serif;
@@ -24,6 +25,10 @@ main {
   max-width: 88rem;
   margin: 0 auto;
   padding: 1rem clamp(0.75rem, 2vw, 1.75rem) 3rem;
+}
+
+@media (min-width: 60rem) {
+  main { grid-template-columns: minmax(0, 1fr) 28rem }
 }
 
 .masthead { grid-column: 1 / -1; display: flex; flex-wrap: wrap; align-items: baseline; gap: 0.1rem 1.25rem }

@@ -1,6 +1,7 @@
 // How Many Legs: a maker of vanishing tricks, in which an elephant stands on words.
 import site
 import ./stage { Stage }
+import ./workshop { Workshop }
 
 const config = site.Config { base: "./" }
 
@@ -11,5 +12,6 @@ view Page() {
       <p>"Stand an elephant on words. Slide her feet, and she has new words and one more leg."</p>
     </header>
     <Stage/>
+    <Workshop/>
   </main>
 }

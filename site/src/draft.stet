@@ -28,6 +28,16 @@ pub fn Draft.words_in(self, pose: Pose) -> List<Text> { @legs_in(pose).map(leg =
 
 pub fn Draft.letter_count(self) -> Int { @legs.sum(leg => leg.word().size) }
 
+// Every piece's spot, in the order that they link up from tail to head.
+pub fn Draft.spots(self) -> List<Spot> {
+  var spots = List<Spot>()
+  for leg in 0..@legs.size {
+    for side in Side.all { spots.push(Spot { leg, side }) }
+  }
+
+  spots
+}
+
 pub fn Draft.piece_at(self, spot: Spot) -> Piece { @legs[spot.leg].piece(spot.side) }
 
 pub fn Draft.with_piece(self, spot: Spot, piece: Piece) -> Draft {

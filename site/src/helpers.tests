@@ -32,3 +32,8 @@ pub fn columns_on_screen(tab: BrowserTab) -> List<Text> {
 
   columns.map(column => column.sorted().map(entry => entry.1).join(""))
 }
+
+// The words in the ladder that have these classes, such as ".slid.good".
+pub fn marked(tab: BrowserTab, classes: Str) -> List<Text> {
+  tab.texts(css(".word{classes} .letters")).map(word => word.lower_ascii())
+}

@@ -18,7 +18,7 @@
 .reading small { color: var(--muted-foreground) }
 .words { font: 700 0.95rem/1.45 var(--font-heading); text-transform: uppercase; color: #7d766f; transition: color 0.4s }
 .words.current.standing { color: var(--teal) }
-.words.current.slid { color: var(--red) }
+.words.current.slid { color: var(--ochre) }
 .controls { display: flex; gap: 0.4rem }
 
 @media (max-width: 40rem) {

@@ -1,0 +1,81 @@
+// The fields for the pieces. They're laid like bricks, with the tops down one side and the feet
+// down the other, so that each is beside the two words that it has to make.
+import icons { Icon }
+import ./bench
+import ./draft { Pose, Spot, Verdict }
+import ./legs { Leg, piece_from }
+
+pub fn field_id(spot: Spot) -> HtmlName { "piece-{spot.side.name}-{spot.leg}" }
+
+pub fn spot_name(spot: Spot) -> Text {
+  "{if spot.side == :top { "Top" } else { "Foot" }} {spot.leg + 1}"
+}
+
+// The poses' words take turns down the rows, below a row of headings.
+fn row_of(pose: Pose, place: Int) -> Int {
+  2 * place + if pose == :slid { 2 } else { 3 }
+}
+
+pub view Ladder() {
+  <div class="ladder">
+    <span class="heading">"Above the cut"</span>
+    <span class="heading key"><i class="standing">"Standing"</i><i class="slid">"Slid"</i></span>
+    <span class="heading">"Below the cut"</span>
+    for spot in bench.draft.spots() key spot { <PieceField spot={spot}/> }
+    for pose in Pose.all {
+      for place, leg in bench.draft.legs_in(pose) key place {
+        <Word leg={leg} pose={pose} place={place} verdict={bench.draft.verdict(pose, place)}/>
+      }
+    }
+  </div>
+}
+
+fn word_id(pose: Pose, place: Int) -> HtmlName { "word-{pose.name}-{place}" }
+
+view PieceField(spot: Spot) {
+  (standing, slid) = (spot.place_in(:standing), spot.place_in(:slid))
+
+  // As a Piece, the field would skip its handler for text that's too long, and leave that showing.
+  letters: Text = bench.draft.piece_at(spot)
+
+  <input
+    id={field_id(spot)}
+    class={if spot.side == :top { "top" } else { "foot" }}
+    class.selected={spot == bench.spot}
+    style.grid-row="{min(row_of(:standing, standing), row_of(:slid, slid))} / span 2"
+    aria-label={spot_name(spot)}
+    aria-describedby="word-standing-{standing} word-slid-{slid}"
+    placeholder="?"
+    autocomplete="off"
+    autocapitalize="none"
+    spellcheck="false"
+    value={letters}
+    on.focus={bench.select(spot)}
+    on.input={bench.type_piece(spot, piece_from(value))}
+  />
+}
+
+table remark(verdict: Verdict) -> Str {
+  :open     => "unfinished"
+  :unlisted => "not listed"
+  :repeated => "not new"
+  :good     => "listed"
+}
+
+view Word(leg: Leg, pose: Pose, place: Int, verdict: Verdict) {
+  <div
+    id={word_id(pose, place)}
+    class="word {pose.name} {verdict.name}"
+    class.selected={bench.spot.place_in(pose) == place}
+    style.grid-row="{row_of(pose, place)}"
+  >
+    <span class="letters">
+      {leg.top}
+      if verdict == :open and leg.top == "" and place < bench.draft.legs.size { "…" }
+      <span class="lower">{leg.foot}</span>
+      if verdict == :open and leg.foot == "" and (pose == :standing or place > 0) { "…" }
+    </span>
+    if verdict == :good { <Icon name={icons.check}/> }
+    <small class.sr-only={verdict is :good | :open}>{remark(verdict)}</small>
+  </div>
+}

@@ -1,0 +1,65 @@
+import test_tabs { BrowserTab, css, open_tab, wait }
+import ./helpers { columns_on_screen, marked }
+
+with test_tabs
+
+test "each field has its piece, and each pose's words are ticked" {
+  tab = open_tab("/")
+  expect (tab.value("Top 2"), tab.value("Foot 2")) == ("tom", "ato")
+  expect marked(tab, ".standing.good") == ["copycat", "tomato", "potter", "betray"]
+  expect marked(tab, ".slid.good") == ["copy", "tomcat", "potato", "better", "ray"]
+}
+
+test "a piece that suits only one partner is marked, and she won't slide" {
+  tab = open_tab("/")
+  tab.click("Slide")
+  tab.type("Foot 1", "ing")
+  expect marked(tab, ".unlisted") == ["toming"]
+  expect tab.has_text(css("#word-slid-1"), "not listed")
+  expect tab.is_disabled("Slide") and tab.texts(css(".count")) == ["4 legs"]
+
+  tab.point_at(css("#stage"), 420.0, 40.0)
+  tab.pointer_down()
+  tab.point_at(css("#stage"), 520.0, 40.0)
+  tab.pointer_up()
+  wait(4s)
+  expect columns_on_screen(tab) == ["COPYING", "TOMATO", "POTTER", "BETRAY"]
+
+  tab.type("Foot 1", "cat")
+  expect tab.is_enabled("Slide") and tab.texts(css(".count")) == ["4 legs"]
+}
+
+test "an unfinished elephant doesn't perform" {
+  tab = open_tab("/")
+  tab.type("Top 3", "")
+  wait(3100ms)
+  expect marked(tab, ".open") == ["…ter", "…ato"]
+  expect tab.texts(css(".count")) == ["4 legs"]
+}
+
+test "a word that's in both poses is marked as not new" {
+  tab = open_tab("/")
+  tab.type("Top 2", "copy")
+  expect marked(tab, ".repeated") == ["copycat", "copycat"]
+  expect tab.has_text(css("#word-slid-1"), "not new")
+}
+
+test "a field takes only as many letters as fit, and nothing else" {
+  tab = open_tab("/")
+  tab.type("Top 1", "Co-p y2")
+  expect tab.value("Top 1") == "copy" and tab.is_enabled("Slide")
+  tab.type("Top 1", "elephantine")
+  expect tab.value("Top 1") == "elephan"
+}
+
+test "each field lies beside the two words that it makes" {
+  tab = open_tab("/")
+  expect is_beside(tab, "Top 2", "#word-slid-1", "#word-standing-1")
+  expect is_beside(tab, "Foot 2", "#word-standing-1", "#word-slid-2")
+}
+
+fn is_beside(tab: BrowserTab, field: Str, upper: Str, lower: Str) -> Bool {
+  box = tab.bounding_box(field)
+  (first, last) = (tab.bounding_box(css(upper)), tab.bounding_box(css(lower)))
+  (box.y - first.y).abs() < 1.0 and (box.y + box.height - last.y - last.height).abs() < 1.0
+}
