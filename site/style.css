@@ -16,6 +16,7 @@
   --font-heading: Rockwell, "Roboto Slab", Georgia, "DejaVu Serif", serif;
 }
 
+h1, h2, h3, p { margin: 0 }
 body { background: var(--paper); color: var(--ink) }
 
 main {

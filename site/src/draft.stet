@@ -40,6 +40,13 @@ pub fn Draft.spots(self) -> List<Spot> {
 
 pub fn Draft.piece_at(self, spot: Spot) -> Piece { @legs[spot.leg].piece(spot.side) }
 
+// The first blank after `spot`, going round to the tail if there's none before the head.
+pub fn Draft.next_blank(self, spot: Spot) -> Spot? {
+  blanks = @spots().filter(other => @piece_at(other) == "")
+  if blanks.first_where(other => other.link() > spot.link()) is some(next) { return next }
+  blanks.first()
+}
+
 pub fn Draft.with_piece(self, spot: Spot, piece: Piece) -> Draft {
   require spot.leg < @legs.size
 
@@ -50,6 +57,11 @@ pub fn Draft.with_piece(self, spot: Spot, piece: Piece) -> Draft {
   }
 
   Draft { legs: changed }
+}
+
+// A spot's position among `Draft.spots`.
+pub fn Spot.link(self) -> Int {
+  @leg * 2 + if @side == :top { 0 } else { 1 }
 }
 
 // The leg that a piece is part of in this pose.

@@ -2,7 +2,7 @@
 //
 // An elephant's pieces form a chain: the first top, its foot, the second top, its foot, and so on.
 // Each piece makes a word with the one before it in one pose, and the one after it in the other.
-import ./draft { Draft, Spot }
+import ./draft { Draft }
 import ./legs { Piece, Side }
 import ./lexicon
 
@@ -75,8 +75,4 @@ pub fn chain_of(draft: Draft) -> List<Piece> { draft.legs.flat_map(leg => [leg.t
 
 pub fn side_at(link: Int) -> Side {
   if link % 2 == 0 { :top } else { :foot }
-}
-
-pub fn link_of(spot: Spot) -> Int {
-  spot.leg * 2 + if spot.side == :top { 0 } else { 1 }
 }

@@ -1,9 +1,10 @@
 // The fields for the pieces. They're laid like bricks, with the tops down one side and the feet
 // down the other, so that each is beside the two words that it has to make.
 import icons { Icon }
+import widgets/combobox
 import ./bench
 import ./draft { Pose, Spot, Verdict }
-import ./legs { Leg, piece_from }
+import ./legs { Leg, Piece, piece_from }
 
 pub fn field_id(spot: Spot) -> HtmlName { "piece-{spot.side.name}-{spot.leg}" }
 
@@ -16,12 +17,13 @@ fn row_of(pose: Pose, place: Int) -> Int {
   2 * place + if pose == :slid { 2 } else { 3 }
 }
 
-pub view Ladder() {
+// Every field works the one list of suggestions, which is for whichever piece is selected.
+pub view Ladder(list: combobox.choices<Piece>) {
   <div class="ladder">
     <span class="heading">"Above the cut"</span>
     <span class="heading key"><i class="standing">"Standing"</i><i class="slid">"Slid"</i></span>
     <span class="heading">"Below the cut"</span>
-    for spot in bench.draft.spots() key spot { <PieceField spot={spot}/> }
+    for spot in bench.draft.spots() key spot { <PieceField spot={spot} list={list}/> }
     for pose in Pose.all {
       for place, leg in bench.draft.legs_in(pose) key place {
         <Word leg={leg} pose={pose} place={place} verdict={bench.draft.verdict(pose, place)}/>
@@ -32,7 +34,7 @@ pub view Ladder() {
 
 fn word_id(pose: Pose, place: Int) -> HtmlName { "word-{pose.name}-{place}" }
 
-view PieceField(spot: Spot) {
+view PieceField(spot: Spot, list: combobox.choices<Piece>) {
   (standing, slid) = (spot.place_in(:standing), spot.place_in(:slid))
 
   // As a Piece, the field would skip its handler for text that's too long, and leave that showing.
@@ -45,13 +47,25 @@ view PieceField(spot: Spot) {
     style.grid-row="{min(row_of(:standing, standing), row_of(:slid, slid))} / span 2"
     aria-label={spot_name(spot)}
     aria-describedby="word-standing-{standing} word-slid-{slid}"
+    role="combobox"
+    aria-autocomplete="list"
+    aria-expanded={spot == bench.spot and list.is_showing}
+    aria-controls={list.id}
+    aria-activedescendant={if spot == bench.spot { list.active_id }}
     placeholder="?"
     autocomplete="off"
     autocapitalize="none"
     spellcheck="false"
     value={letters}
-    on.focus={bench.select(spot)}
-    on.input={bench.type_piece(spot, piece_from(value))}
+    on.focus={
+      bench.select(spot)
+      list.start_over()
+    }
+    on.input={
+      bench.type_piece(spot, piece_from(value))
+      list.start_over()
+    }
+    on.keydown={_ = list.press(event)}
   />
 }
 

@@ -1,6 +1,6 @@
 // The pieces to offer for one spot. A fast search proposes them, and `suits` has the last word.
 import ./draft { Draft, Pose, Spot }
-import ./joints { Joints, chain_of, link_of, side_at }
+import ./joints { Joints, chain_of, side_at }
 import ./legs { Piece }
 import ./lexicon
 
@@ -19,7 +19,7 @@ spec fn satisfies_both_partners(draft: Draft, spot: Spot, piece: Str) -> Bool {
   }
 }
 
-// Returns up to `limit` pieces, with those that begin with `typed` first and then the liveliest.
+// Returns up to `limit` pieces, liveliest first, but led by `typed` and any that begin with it.
 pub fn suggestions(
   joints: Joints,
   draft: Draft,
@@ -57,18 +57,18 @@ pub fn word_made(draft: Draft, spot: Spot, piece: Piece, pose: Pose) -> Text? {
 
 fn candidates(joints: Joints, draft: Draft, spot: Spot, typed: Str) -> List<Piece> {
   chain = chain_of(draft)
-  from_tail = reach(joints, chain, link_of(spot), -1)
-  from_head = reach(joints, chain, link_of(spot), 1)
+  from_tail = reach(joints, chain, spot.link(), -1)
+  from_head = reach(joints, chain, spot.link(), 1)
 
-  var ranked = List<(Bool, Int, Piece)>()
+  var ranked = List<(Bool, Bool, Int, Piece)>()
   for number, piece in joints.pieces {
     if from_tail[number] is some(behind) and from_head[number] is some(ahead) {
-      ranked.push((not piece.starts_with(typed), behind + ahead, piece))
+      ranked.push((piece != typed, not piece.starts_with(typed), behind + ahead, piece))
     }
   }
 
   ranked.sort()
-  ranked.map(entry => entry.2)
+  ranked.map(entry => entry.3)
 }
 
 // Looks along the chain from `link`, in steps of `toward`, as far as the first chosen piece or the

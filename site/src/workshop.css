@@ -1,1 +1,13 @@
 .workshop { display: grid; align-content: start; gap: 0.7rem; min-width: 0 }
+
+h3 { display: flex; flex-wrap: wrap; justify-content: space-between; align-items: baseline; gap: 0 0.5rem; margin-bottom: 0.3rem; font-size: 0.95rem }
+h3 small { font: 400 0.8rem var(--font-sans); color: var(--muted-foreground) }
+
+.suggestions { min-height: 13.5rem }
+.suggestions :global([role=listbox]:not(:empty)) { max-height: 11.5rem; overflow-y: auto; padding: 0.25rem; border: 1px solid var(--border); border-radius: 8px; background: var(--ivory) }
+.suggestions :global(.offer) { display: grid; grid-template-columns: 1fr 1.15fr 1.15fr; gap: 0.5rem; text-align: start; padding: 0.25rem 0.6rem; min-height: 0; font: 600 0.85rem/1.4 var(--font-heading); text-transform: uppercase; cursor: pointer }
+.offered { font-weight: 800 }
+.offered.taken::after { content: " ✓" }
+.made.standing { color: var(--teal) }
+.made.slid { color: var(--ochre) }
+.nothing { padding: 1rem; border: 1px dashed var(--input); border-radius: 8px; color: var(--muted-foreground) }

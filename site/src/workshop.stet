@@ -1,9 +1,62 @@
 // Everything for choosing an elephant's letters.
-import ./ladder { Ladder }
+import widgets/combobox
+import ./bench
+import ./draft { Pose }
+import ./ladder { Ladder, field_id, spot_name }
+import ./legs { Piece }
+import ./suggest { word_made }
 
 pub view Workshop() {
+  live list = combobox.choices(bench.suggestions, mode: :always_open, on.pick: pick(value))
+
+  // The focus follows the selection if it was in a field. It isn't put there otherwise, since a
+  // phone's keyboard would then cover the list.
+  var is_in_field = false
+
+  fn pick(piece: Piece) {
+    bench.pick(piece)
+    if @is_in_field { Window.focus(field_id(bench.spot)) }
+  }
+
   <section class="workshop" aria-labelledby="workshop-title">
     <h2 id="workshop-title">"Make your own"</h2>
-    <Ladder/>
+    <div on.focusin={@is_in_field = true} on.focusout={@is_in_field = false}>
+      <Ladder list={@list}/>
+    </div>
+    <Suggestions list={@list}/>
   </section>
+}
+
+view Suggestions(list: combobox.choices<Piece>) {
+  count = bench.suggestions.size
+
+  <div class="suggestions">
+    <h3>
+      "Pieces that fit {spot_name(bench.spot).lower_ascii()} "
+      <small>
+        if count == bench.most_suggestions {
+          "the first {count}, type for others"
+        } else {
+          "{count} found"
+        }
+      </small>
+    </h3>
+    if count == 0 {
+      <p class="nothing">
+        "Nothing fits here with the pieces on either side. Try changing one of those."
+      </p>
+    }
+    <combobox.Listbox list={list} option_class="offer">
+      view row(piece) { <Offer piece={piece}/> }
+    </combobox.Listbox>
+  </div>
+}
+
+view Offer(piece: Piece) {
+  <b class="offered" class.taken={piece == bench.draft.piece_at(bench.spot)}>{piece}</b>
+  for pose in Pose.all {
+    <span class="made {pose.name}">
+      " {word_made(bench.draft, bench.spot, piece, pose) else "…"}"
+    </span>
+  }
 }

@@ -1,0 +1,54 @@
+import test_tabs { BrowserTab, css, open_tab }
+import ./helpers { marked }
+
+with test_tabs
+
+fn offers(tab: BrowserTab) -> List<Text> { tab.texts(css(".offer")).map(row => row.lower_ascii()) }
+
+test "each suggestion shows the word that it makes in each pose" {
+  tab = open_tab("/")
+  tab.click("Top 2")
+  expect offers(tab) == ["tom tomato tomcat"]
+  expect tab.has_text(css(".suggestions h3"), "top 2") and tab.is_visible("1 found")
+  tab.click("Top 1")
+  expect offers(tab).has("wild wildcat wild")
+    and not offers(tab).any(row => row.starts_with("tom "))
+}
+
+test "a click on a suggestion puts it in the elephant" {
+  tab = open_tab("/")
+  tab.click("Top 1")
+  tab.click(css(".offered", text: "wild"))
+  expect marked(tab, ".slid.good") == ["wild", "tomcat", "potato", "better", "ray"]
+  expect tab.is_enabled("Slide")
+}
+
+test "typing narrows the choice, and Enter takes it and moves to the next blank" {
+  tab = open_tab("/")
+  tab.type("Top 1", "")
+  tab.type("Top 2", "")
+  tab.type("Top 1", "b")
+  expect offers(tab)[0].starts_with("bob ")
+  tab.type("Top 1", "wi")
+  tab.press("enter")
+  expect tab.value("Top 1") == "wild" and tab.is_focused("Top 2")
+  tab.press("enter")
+  expect tab.value("Top 2") == "tom" and tab.is_focused("Top 2")
+}
+
+test "Enter keeps a piece that fits, though a longer one would be livelier" {
+  tab = open_tab("/")
+  tab.type("Top 4", "")
+  tab.type("Foot 4", "")
+  tab.type("Top 4", "la")
+  tab.press("enter")
+  expect tab.value("Top 4") == "la" and tab.is_focused("Foot 4")
+}
+
+test "the page says so when nothing fits" {
+  tab = open_tab("/")
+  expect tab.count(css(".nothing")) == 0
+  tab.type("Top 1", "xq")
+  tab.click("Foot 1")
+  expect offers(tab).is_empty() and tab.count(css(".nothing")) == 1
+}
