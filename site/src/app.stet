@@ -1,5 +1,6 @@
 // How Many Legs: a maker of vanishing tricks, in which an elephant stands on words.
 import site
+import widgets/toasts
 import ./stage { Stage }
 import ./workshop { Workshop }
 
@@ -13,5 +14,6 @@ view Page() {
     </header>
     <Stage/>
     <Workshop/>
+    <toasts.ToastList/>
   </main>
 }

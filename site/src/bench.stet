@@ -1,5 +1,7 @@
 // The elephant that's being worked on.
+import extra/undo
 import ./draft { Draft, Spot }
+import ./finish { finish, replaced_count }
 import ./joints { Joints }
 import ./legs { Leg, Piece }
 import ./suggest
@@ -21,28 +23,82 @@ live index = Joints()
 pub var draft = sample
 pub live trick = Trick.of(@draft)
 
-var chosen_spot = Spot { leg: 0, side: :top }
+const first_spot = Spot { leg: 0, side: :top }
+var chosen_spot = first_spot
 
 // The piece that suggestions are for. It moves back if its leg is taken away.
 pub live spot = Spot { ..@chosen_spot, leg: min(@chosen_spot.leg, @draft.legs.size - 1) }
 
-// What has been typed at that spot since it was selected. Suggestions that begin so come first.
-var typed = ""
+// What has been typed at that spot since it was selected, if anything. Suggestions that begin so
+// come first, and Undo takes it all back in one step.
+var typed: Piece? = none
 
-pub live suggestions = suggest.suggestions(@index, @draft, @spot, @typed, most_suggestions)
+pub live suggestions = suggest.suggestions(@index, @draft, @spot, @typed else "", most_suggestions)
+
+var history = undo.History<Draft>.new()
+pub live can_undo = @history.can_undo()
+pub live can_redo = @history.can_redo()
 
 pub fn select(new_spot: Spot) {
-  if new_spot != @spot { @typed = "" }
+  if new_spot != @spot { @typed = none }
   @chosen_spot = new_spot
 }
 
+// Puts another draft on the bench, as one step for Undo.
+pub fn change_to(next: Draft) {
+  @typed = none
+  if next == @draft { return }
+  @history.record(@draft)
+  @draft = next
+}
+
 pub fn type_piece(at: Spot, piece: Piece) {
+  select(at)
+  if piece == @draft.piece_at(at) { return }
+  if @typed is none { @history.record(@draft) }
   @draft = @draft.with_piece(at, piece)
-  (@chosen_spot, @typed) = (at, piece)
+  @typed = piece
 }
 
 // Takes a suggestion, and goes on to the next blank if there is one.
 pub fn pick(piece: Piece) {
-  @draft = @draft.with_piece(@spot, piece)
+  change_to(@draft.with_piece(@spot, piece))
   select(@draft.next_blank(@spot) else @spot)
+}
+
+pub fn add_leg() {
+  change_to(@draft.with_leg_count(@draft.legs.size + 1))
+  select(Spot { leg: @draft.legs.size - 1, side: :top })
+}
+
+pub fn remove_leg() { change_to(@draft.with_leg_count(@draft.legs.size - 1)) }
+
+pub fn clear() {
+  change_to(Draft.blank(@draft.legs.size))
+  select(first_spot)
+}
+
+// Returns how many of the player's pieces had to be replaced, or none if no trick was found.
+pub fn finish_draft() -> Int? {
+  found = try finish(@index, @draft, random_seed())
+  replaced = replaced_count(@draft, found)
+  change_to(found.draft)
+  replaced
+}
+
+pub fn surprise() {
+  found = finish(@index, Draft.blank(@draft.legs.size), random_seed())
+  change_to((found else panic("the words make no trick of this size")).draft)
+}
+
+fn random_seed() -> Int { Random.below(1_000_000_000) }
+
+pub fn step_back() {
+  @typed = none
+  @history.undo(edit @draft)
+}
+
+pub fn step_forward() {
+  @typed = none
+  @history.redo(edit @draft)
 }

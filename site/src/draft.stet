@@ -16,9 +16,9 @@ pub fn Pose.other(self) -> Pose {
 // Where a piece is. Legs are counted from 0, at the tail, as they are when the elephant stands.
 pub data Spot { leg: Size, side: Side }
 
-pub fn Draft.blank(leg_count: Int) -> Draft {
-  Draft { legs: List.filled(leg_count, Leg { top: "", foot: "" }) }
-}
+const blank_leg = Leg { top: "", foot: "" }
+
+pub fn Draft.blank(leg_count: Int) -> Draft { Draft { legs: List.filled(leg_count, blank_leg) } }
 
 pub fn Draft.legs_in(self, pose: Pose) -> List<Leg> {
   if pose == :standing { @legs } else { slide(@legs) }
@@ -59,6 +59,11 @@ pub fn Draft.with_piece(self, spot: Spot, piece: Piece) -> Draft {
   Draft { legs: changed }
 }
 
+// Legs are added or taken away at the head end, and new ones are blank.
+pub fn Draft.with_leg_count(self, count: Int) -> Draft {
+  Draft { legs: List.filled_by(count, i => @legs.get(i) else blank_leg) }
+}
+
 // A spot's position among `Draft.spots`.
 pub fn Spot.link(self) -> Int {
   @leg * 2 + if @side == :top { 0 } else { 1 }
@@ -84,6 +89,12 @@ pub fn Draft.verdict(self, pose: Pose, place: Int) -> Verdict {
   word = @legs_in(pose)[place].word()
   if not lexicon.is_listed(word) { return :unlisted }
   if @has_word(pose.other(), word) { :repeated } else { :good }
+}
+
+// Whether nothing is wrong so far with either of the legs that a piece is part of.
+pub fn Draft.is_sound_at(self, spot: Spot) -> Bool {
+  @verdict(:standing, spot.place_in(:standing)) is :good | :open
+    and @verdict(:slid, spot.place_in(:slid)) is :good | :open
 }
 
 // Half of an open leg may happen to spell the word, but that doesn't count.

@@ -1,8 +1,9 @@
 // The pieces to offer for one spot. A fast search proposes them, and `suits` has the last word.
 import ./draft { Draft, Pose, Spot }
-import ./joints { Joints, chain_of, side_at }
+import ./joints { Joints }
 import ./legs { Piece }
 import ./lexicon
+import ./lookahead { Lookahead }
 
 // A piece meets one partner in each pose. At the two ends of the elephant it's left alone instead,
 // and a partner that's still blank can't object.
@@ -30,9 +31,14 @@ pub fn suggestions(
   require spot.leg < draft.legs.size
   claim every piece in result { piece != "" and satisfies_both_partners(draft, spot, piece) }
 
+  behind = Lookahead(joints, draft, spot, -1)
+  ahead = Lookahead(joints, draft, spot, 1)
   var offered = List<Piece>()
-  for piece in candidates(joints, draft, spot, typed) {
-    if offered.size < limit and suits(draft, spot, piece) { offered.push(piece) }
+  for piece in ranked(joints, behind, ahead, typed) {
+    if offered.size == limit { break }
+    if not suits(draft, spot, piece) { continue }
+    tried = draft.with_piece(spot, piece)
+    if behind.leads_on(joints, tried) and ahead.leads_on(joints, tried) { offered.push(piece) }
   }
 
   offered
@@ -42,10 +48,7 @@ fn suits(draft: Draft, spot: Spot, piece: Piece) -> Bool {
   require spot.leg < draft.legs.size
   claim if result { piece != "" and satisfies_both_partners(draft, spot, piece) }
 
-  tried = draft.with_piece(spot, piece)
-  piece != ""
-    and tried.verdict(:standing, spot.place_in(:standing)) is :good | :open
-    and tried.verdict(:slid, spot.place_in(:slid)) is :good | :open
+  piece != "" and draft.with_piece(spot, piece).is_sound_at(spot)
 }
 
 // The word that a piece would make in one pose, or none while its partner there is blank.
@@ -55,42 +58,14 @@ pub fn word_made(draft: Draft, spot: Spot, piece: Piece, pose: Pose) -> Text? {
   if tried.verdict(pose, place) == :open { none } else { tried.legs_in(pose)[place].word() }
 }
 
-fn candidates(joints: Joints, draft: Draft, spot: Spot, typed: Str) -> List<Piece> {
-  chain = chain_of(draft)
-  from_tail = reach(joints, chain, spot.link(), -1)
-  from_head = reach(joints, chain, spot.link(), 1)
-
-  var ranked = List<(Bool, Bool, Int, Piece)>()
+fn ranked(joints: Joints, behind: Lookahead, ahead: Lookahead, typed: Str) -> List<Piece> {
+  var entries = List<(Bool, Bool, Int, Piece)>()
   for number, piece in joints.pieces {
-    if from_tail[number] is some(behind) and from_head[number] is some(ahead) {
-      ranked.push((piece != typed, not piece.starts_with(typed), behind + ahead, piece))
+    if behind.dullness(number) is some(before) and ahead.dullness(number) is some(after) {
+      entries.push((piece != typed, not piece.starts_with(typed), before + after, piece))
     }
   }
 
-  ranked.sort()
-  ranked.map(entry => entry.3)
-}
-
-// Looks along the chain from `link`, in steps of `toward`, as far as the first chosen piece or the
-// end. For each piece that could be at `link`, it gives the least dullness of the words on the
-// way. The rest get none, so a piece isn't offered if the blanks beside it could never be filled.
-fn reach(joints: Joints, chain: [Piece], link: Int, toward: Int) -> List<Int?> {
-  var least = List<Int?>.filled(joints.pieces.size, none)
-  next = link + toward
-  if not (0 <= next < chain.size) {
-    for end in joints.ends { least[end.partner] = end.dullness }
-  } else if chain[next] != "" {
-    chosen = joints.number_of(chain[next]) else return least
-    for joint in joints.partners(chosen, side_at(next)) { least[joint.partner] = joint.dullness }
-  } else {
-    for number, beyond in reach(joints, chain, next, toward) {
-      so_far = beyond else continue
-      for joint in joints.partners(number, side_at(next)) {
-        total = so_far + joint.dullness
-        least[joint.partner] = min(total, least[joint.partner] else total)
-      }
-    }
-  }
-
-  least
+  entries.sort()
+  entries.map(entry => entry.3)
 }

@@ -1,5 +1,6 @@
 import ./helpers { draft_of }
 import ./legs { Side }
+import ./trick { Trick }
 
 fn offered(joints: Joints, text: Str, spot: Spot, typed: Str = "") -> List<Piece> {
   suggestions(joints, draft_of(text), spot, typed, 10_000)
@@ -55,6 +56,25 @@ test "a piece isn't offered if the blanks beside it could never be filled" {
   expect offered(joints, "cot/ /pet", spot).has("ton")
   expect not offered(joints, "cot/ /pet", spot).has("tage")
   expect offered(joints, "cot/ /xq", spot).is_empty()
+}
+
+test "a piece isn't offered if its only way on repeats a word" {
+  // AFR only goes on AID, so it would make AFRAID in both poses.
+  pieces = offered(Joints(), "car/afe uns/aid / /", Spot { leg: 2, side: :top })
+  expect pieces.has("rep") and not pieces.has("afr")
+}
+
+test "the first suggestion for each blank in turn always leads to a trick" {
+  joints = Joints()
+  for start in suggestions(joints, Draft.blank(4), Spot { leg: 0, side: :top }, "", 40) {
+    var draft = draft_of("{start}/ / / /")
+    for spot in draft.spots()[1..] {
+      piece = suggestions(joints, draft, spot, "", 1).first() else panic("stuck after {start}")
+      draft = draft.with_piece(spot, piece)
+    }
+
+    expect Trick.of(draft) is not none
+  }
 }
 
 test "what has been typed comes first, and then whole words before plurals" {

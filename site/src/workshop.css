@@ -1,4 +1,6 @@
 .workshop { display: grid; align-content: start; gap: 0.7rem; min-width: 0 }
+header { display: flex; align-items: center; gap: 0.5rem }
+h2 { flex: 1; font-size: 1.2rem; white-space: nowrap }
 
 h3 { display: flex; flex-wrap: wrap; justify-content: space-between; align-items: baseline; gap: 0 0.5rem; margin-bottom: 0.3rem; font-size: 0.95rem }
 h3 small { font: 400 0.8rem var(--font-sans); color: var(--muted-foreground) }

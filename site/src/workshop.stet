@@ -5,6 +5,7 @@ import ./draft { Pose }
 import ./ladder { Ladder, field_id, spot_name }
 import ./legs { Piece }
 import ./suggest { word_made }
+import ./tools { Helpers, LegCount, UndoButtons }
 
 pub view Workshop() {
   live list = combobox.choices(bench.suggestions, mode: :always_open, on.pick: pick(value))
@@ -19,7 +20,12 @@ pub view Workshop() {
   }
 
   <section class="workshop" aria-labelledby="workshop-title">
-    <h2 id="workshop-title">"Make your own"</h2>
+    <header>
+      <h2 id="workshop-title">"Make your own"</h2>
+      <LegCount/>
+      <UndoButtons/>
+    </header>
+    <Helpers/>
     <div on.focusin={@is_in_field = true} on.focusout={@is_in_field = false}>
       <Ladder list={@list}/>
     </div>
@@ -43,7 +49,7 @@ view Suggestions(list: combobox.choices<Piece>) {
     </h3>
     if count == 0 {
       <p class="nothing">
-        "Nothing fits here with the pieces on either side. Try changing one of those."
+        "Nothing fits here with the pieces on either side. Change one of those, or press “Finish it”."
       </p>
     }
     <combobox.Listbox list={list} option_class="offer">

@@ -1,0 +1,88 @@
+// Looks from a spot along the blanks on one side of it, as far as a chosen piece or the end, so
+// that a suggestion doesn't leave the player with a blank that nothing can fill.
+import ./draft { Draft, Spot }
+import ./joints { Joints, chain_of, side_at }
+import ./legs { Piece }
+
+// A search that's still going after this many steps gives the piece the benefit of the doubt.
+const patience = 60
+
+pub type Lookahead {
+  // The spot itself, and then each blank in turn.
+  spots: List<Spot>,
+  // For each of those and each piece, the least dullness of the words from there on. It's none if
+  // no words lead on from that piece.
+  least: List<List<Int?>>,
+}
+
+// `toward` is -1 for the tail and 1 for the head.
+pub fn Lookahead.new(joints: Joints, draft: Draft, spot: Spot, toward: Int) -> Lookahead {
+  (chain, all_spots) = (chain_of(draft), draft.spots())
+  var spots: List<Spot> = [spot], beyond = spot.link() + toward
+  while 0 <= beyond < chain.size and chain[beyond] == "" {
+    spots.push(all_spots[beyond])
+    beyond += toward
+  }
+
+  var least: List<List<Int?>> = [next_to(joints, chain, beyond)]
+  for blank in reverse spots[1..] { least.insert(0, one_further(joints, least[0], blank)) }
+  Lookahead { spots, least }
+}
+
+// The pieces that suit the chosen piece at `link`, or that can stand alone if it's past the end.
+fn next_to(joints: Joints, chain: [Piece], link: Int) -> List<Int?> {
+  var least = List<Int?>.filled(joints.pieces.size, none)
+  if not (0 <= link < chain.size) {
+    for end in joints.ends { least[end.partner] = end.dullness }
+  } else if joints.number_of(chain[link]) is some(chosen) {
+    for joint in joints.partners(chosen, side_at(link)) { least[joint.partner] = joint.dullness }
+  }
+
+  least
+}
+
+// The pieces that suit any of those that could fill `blank`.
+fn one_further(joints: Joints, at_blank: [Int?], blank: Spot) -> List<Int?> {
+  var least = List<Int?>.filled(joints.pieces.size, none)
+  for number, beyond in at_blank {
+    so_far = beyond else continue
+    for joint in joints.partners(number, blank.side) {
+      total = so_far + joint.dullness
+      least[joint.partner] = min(total, least[joint.partner] else total)
+    }
+  }
+
+  least
+}
+
+pub fn Lookahead.dullness(self, number: Size) -> Int? { @least[0][number] }
+
+// The tables don't foresee a repeated word, so this tries really filling the blanks. `draft` has
+// the piece in question at the spot.
+pub fn Lookahead.leads_on(self, joints: Joints, draft: Draft) -> Bool {
+  var steps_left = patience
+  @can_fill(joints, draft, 1, edit steps_left)
+}
+
+fn Lookahead.can_fill(
+  self,
+  joints: Joints,
+  draft: Draft,
+  depth: Int,
+  edit steps_left: Int,
+) -> Bool {
+  if depth == @spots.size { return true }
+  (last, blank) = (@spots[depth - 1], @spots[depth])
+  number = joints.number_of(draft.piece_at(last)) else return false
+  for joint in joints.partners(number, last.side) {
+    if @least[depth][joint.partner] is none { continue }
+    if steps_left == 0 { return true }
+    steps_left -= 1
+    tried = draft.with_piece(blank, joints.pieces[joint.partner])
+    if tried.is_sound_at(blank) and @can_fill(joints, tried, depth + 1, edit steps_left) {
+      return true
+    }
+  }
+
+  false
+}
