@@ -1,26 +1,22 @@
-// The elephant that's being worked on.
+// The elephant that's being worked on, which is saved in the browser at each change.
+import storage
 import extra/undo
 import ./draft { Draft, Spot }
 import ./finish { finish, replaced_count }
 import ./joints { Joints }
-import ./legs { Leg, Piece }
+import ./legs { Piece }
+import ./notation
 import ./suggest
 import ./trick { Trick }
 
 pub const most_suggestions = 60
 
-const sample = Draft {
-  legs: [
-    Leg { top: "copy", foot: "cat" },
-    Leg { top: "tom", foot: "ato" },
-    Leg { top: "pot", foot: "ter" },
-    Leg { top: "bet", foot: "ray" },
-  ],
-}
+pub const sample = "copy-cat.tom-ato.pot-ter.bet-ray"
 
 live index = Joints()
 
-pub var draft = sample
+live saved = storage.slot<Text>("draft", sample, on.outside_change: forget_history())
+pub live draft = notation.read(@saved.value) else Draft.blank(4)
 pub live trick = Trick.of(@draft)
 
 const first_spot = Spot { leg: 0, side: :top }
@@ -46,17 +42,15 @@ pub fn select(new_spot: Spot) {
 
 // Puts another draft on the bench, as one step for Undo.
 pub fn change_to(next: Draft) {
-  @typed = none
-  if next == @draft { return }
-  @history.record(@draft)
-  @draft = next
+  if next != @draft { @history.record(@draft) }
+  store(next)
 }
 
 pub fn type_piece(at: Spot, piece: Piece) {
   select(at)
   if piece == @draft.piece_at(at) { return }
   if @typed is none { @history.record(@draft) }
-  @draft = @draft.with_piece(at, piece)
+  store(@draft.with_piece(at, piece))
   @typed = piece
 }
 
@@ -94,11 +88,22 @@ pub fn surprise() {
 fn random_seed() -> Int { Random.below(1_000_000_000) }
 
 pub fn step_back() {
-  @typed = none
-  @history.undo(edit @draft)
+  var earlier = copy @draft
+  if @history.undo(edit earlier) { store(earlier) }
 }
 
 pub fn step_forward() {
+  var later = copy @draft
+  if @history.redo(edit later) { store(later) }
+}
+
+fn store(next: Draft) {
   @typed = none
-  @history.redo(edit @draft)
+  @saved.set(notation.write(next))
+}
+
+// Undo would otherwise erase what was just done in another tab.
+fn forget_history() {
+  @typed = none
+  @history.clear()
 }

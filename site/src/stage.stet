@@ -4,6 +4,7 @@ import ./bench
 import ./draft { Draft, Pose }
 import ./layout { frame_for, stride }
 import ./picture { Picture }
+import ./sharing { Sharing }
 import ./show
 
 pub view Stage() {
@@ -32,6 +33,7 @@ pub view Stage() {
       <Reading/>
       <Controls/>
     </div>
+    <Sharing/>
   </section>
 }
 

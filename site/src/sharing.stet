@@ -1,0 +1,48 @@
+// The ways to take a finished elephant elsewhere.
+import browser
+import icons { Icon }
+import router
+import widgets/toasts
+import ./bench
+import ./notation
+import ./trick { Trick }
+
+task open_link {
+  code = router.query("trick") else return
+  if notation.read_trick(code) is some(trick) {
+    bench.change_to(trick.draft)
+  } else {
+    toasts.show("That link doesn't have a working elephant in it.", kind: :warning, duration: 10s)
+  }
+
+  // A reload would otherwise bring the link's elephant back over any changes.
+  router.replace("?")
+}
+
+fn link_to(trick: Trick) -> Text {
+  address = window.location.href
+  page = address.cut('#').0.cut('?').0
+  "{page}?trick={notation.write(trick.draft)}"
+}
+
+action copy_link() {
+  skip if running
+
+  link = link_to(bench.trick else return)
+  if await Clipboard.write(link) {
+    toasts.show("Link copied.", kind: :success)
+  } else {
+    toasts.show("This browser wouldn't copy the link. Here it is: {link}", duration: 0s)
+  }
+}
+
+pub view Sharing() {
+  is_unfinished = bench.trick is none
+
+  <div class="sharing">
+    <button class="ghost small" disabled={is_unfinished} on.click={copy_link()}>
+      <Icon name={icons.link}/>
+      "Copy a link"
+    </button>
+  </div>
+}

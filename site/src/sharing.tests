@@ -1,0 +1,39 @@
+import test_tabs { css, open_tab }
+import ./helpers { marked }
+
+with test_tabs
+
+test "a copied link opens the same elephant for someone else" {
+  tab = open_tab("/")
+  tab.type("Top 1", "")
+  expect tab.is_disabled("Copy a link")
+  tab.type("Top 1", "wild")
+  tab.click("Copy a link")
+  link = tab.copied() else ""
+  expect link.starts_with("http") and link.ends_with("/?trick=wild-cat.tom-ato.pot-ter.bet-ray")
+
+  friend = open_tab("/?{link.cut('?').1 else ""}", browser: "friend")
+  expect marked(friend, ".standing") == ["wildcat", "tomato", "potter", "betray"]
+}
+
+test "a link's elephant can be changed, and doesn't come back at a reload" {
+  tab = open_tab("/?trick=cup-cake.tea-room")
+  tab.type("Foot 2", "pot")
+  tab.reload()
+  expect marked(tab, ".standing") == ["cupcake", "teapot"]
+}
+
+test "Undo brings back the draft that a link replaced" {
+  tab = open_tab("/")
+  tab.type("Top 1", "mine")
+  tab.visit("/?trick=cup-cake.tea-room")
+  expect tab.value("Top 1") == "cup"
+  tab.click("Undo")
+  expect tab.value("Top 1") == "mine"
+}
+
+test "a link that's damaged or breaks a rule changes nothing" {
+  tab = open_tab("/?trick={each("cup-cake.tea-leg", "cup-ca", "")}")
+  expect tab.has_text(css(".toast"), "doesn't have a working elephant")
+  expect tab.value("Top 1") == "copy"
+}
