@@ -1,6 +1,7 @@
 // How Many Legs: a maker of vanishing tricks, in which an elephant stands on words.
 import site
 import widgets/toasts
+import ./gallery { Gallery }
 import ./stage { Stage }
 import ./workshop { Workshop }
 
@@ -14,6 +15,7 @@ view Page() {
     </header>
     <Stage/>
     <Workshop/>
+    <Gallery/>
     <toasts.ToastList/>
   </main>
 }

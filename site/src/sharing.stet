@@ -4,6 +4,7 @@ import icons { Icon }
 import router
 import widgets/toasts
 import ./bench
+import ./herd
 import ./notation
 import ./trick { Trick }
 
@@ -38,8 +39,17 @@ action copy_link() {
 
 pub view Sharing() {
   is_unfinished = bench.trick is none
+  is_kept = bench.trick is some(trick) and herd.has(trick)
 
   <div class="sharing">
+    <button
+      class="ghost small"
+      disabled={is_unfinished or is_kept}
+      on.click={herd.keep(bench.trick else return)}
+    >
+      <Icon name={if is_kept { icons.check } else { icons.heart }}/>
+      if is_kept { "In your herd" } else { "Keep her" }
+    </button>
     <button class="ghost small" disabled={is_unfinished} on.click={copy_link()}>
       <Icon name={icons.link}/>
       "Copy a link"
