@@ -59,6 +59,8 @@ main {
 .picture .crease { stroke: #7f8db3; stroke-width: 3 }
 .picture .braid { stroke: var(--gold); stroke-width: 5 }
 .picture text { font: 800 33px var(--font-heading); text-anchor: middle; dominant-baseline: central; fill: var(--ink) }
+.picture .spotlight { fill: none }
+main:has(.ladder input:focus) .picture .selected .spotlight { fill: var(--ivory) }
 .picture .unchosen { opacity: 0.4 }
 .picture .strip { transition: translate 0.9s cubic-bezier(0.6, 0, 0.3, 1) }
 .picture .number { transition: opacity 0.3s 0.6s }

@@ -1,5 +1,5 @@
 // The picture's measurements. The cut runs along y = 0, and the first leg stands on x = 0.
-import ./draft { Draft }
+import ./draft { Draft, Pose, Spot }
 import ./legs { Side }
 
 // Legs are this far apart, so it's also how far the strip slides.
@@ -33,4 +33,21 @@ pub fn frame_for(draft: Draft) -> Frame {
   (left, top) = (-170, -415)
   right = place_x(draft.legs.size) + 375
   Frame { left, top, width: right - left, height: floor + 62 - top, floor }
+}
+
+// The picture is drawn as large as will fit its box, in the middle of it.
+pub fn Frame.scale_in(self, box_width: F64, box_height: F64) -> F64 {
+  min(box_width / F64(@width), box_height / F64(@height))
+}
+
+// The piece that's drawn at a point, which is measured from the middle of the frame.
+pub fn spot_at(draft: Draft, pose: Pose, across: F64, down: F64) -> Spot? {
+  frame = frame_for(draft)
+  x = across + F64(frame.left) + F64(frame.width) / 2.0
+  y = down + F64(frame.top) + F64(frame.height) / 2.0
+  side: Side = if y < 0.0 { :top } else { :foot }
+  draft.spots().first_where(spot => {
+    is_in_column = (x - F64(place_x(spot.place_in(pose)))).abs() <= F64(stride) / 2.0
+    spot.side == side and is_in_column and y.abs() <= F64(piece_length(draft.piece_at(spot).size))
+  })
 }

@@ -1,6 +1,6 @@
 // The picture is two rigid sheets, as it would be on paper. Sliding moves the lower one and
 // redraws nothing, so both poses have to show the same letters.
-import ./draft { Draft }
+import ./draft { Draft, Spot }
 import ./figure { Body, HalfBeads, Head, TailAndMouse, Tub }
 import ./layout { Frame, frame_for, half_leg, letter_y, piece_length, place_x, stride }
 import ./legs { Side }
@@ -9,7 +9,7 @@ import ./legs { Side }
 const far = 1500
 
 // `shift` is how far the strip has moved, from 0 when she stands to 1 when it has gone one place.
-pub view Picture(draft: Draft, shift: F64, ...svg) {
+pub view Picture(draft: Draft, shift: F64, selected: Spot? = none, ...svg) {
   frame = frame_for(draft)
   chest_x = place_x(draft.legs.size)
 
@@ -20,7 +20,13 @@ pub view Picture(draft: Draft, shift: F64, ...svg) {
       <Body chest_x={chest_x}/>
       <Head x={chest_x + 122}/>
       for place, leg in draft.legs key place {
-        <g class="piece top" transform="translate({place_x(place)} 0)"><Top letters={leg.top}/></g>
+        <g
+          class="piece top"
+          class.selected={selected == Spot { leg: place, side: :top }}
+          transform="translate({place_x(place)} 0)"
+        >
+          <Top letters={leg.top}/>
+        </g>
       }
     </g>
     <g class="strip" style.translate="{shift * F64(stride)}px">
@@ -28,7 +34,11 @@ pub view Picture(draft: Draft, shift: F64, ...svg) {
       <Handle x={chest_x + 170} y={frame.floor / 2}/>
       <g transform="translate({place_x(-1)} 0)"><Tub top={1} floor={frame.floor}/></g>
       for place, leg in draft.legs key place {
-        <g class="piece foot" transform="translate({place_x(place)} 0)">
+        <g
+          class="piece foot"
+          class.selected={selected == Spot { leg: place, side: :foot }}
+          transform="translate({place_x(place)} 0)"
+        >
           <Foot letters={leg.foot} floor={frame.floor}/>
         </g>
       }
@@ -94,7 +104,11 @@ view Foot(letters: Str, floor: Int) {
 }
 
 view Letters(letters: Str, side: Side) {
-  if letters.is_empty() { <text class="unchosen" y={letter_y(side, 0, 1)}>"?"</text> }
+  rows = max(letters.size, 1)
+  (first, last) = (letter_y(side, 0, rows), letter_y(side, rows - 1, rows))
+
+  <rect class="spotlight" x="-24" y={first - 18} width="48" height={last - first + 36} rx="10"/>
+  if letters.is_empty() { <text class="unchosen" y={first}>"?"</text> }
   for index, letter in letters.upper_ascii().bytes key index {
     <text class="letter" y={letter_y(side, index, letters.size)}>"{Char(letter)}"</text>
   }

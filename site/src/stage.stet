@@ -1,33 +1,23 @@
 // The picture, with its count of legs and the controls that slide it.
 import icons { Icon }
 import ./bench
-import ./draft { Draft, Pose }
-import ./layout { frame_for, stride }
+import ./draft { Pose }
+import ./ladder { field_id }
+import ./layout { frame_for, spot_at, stride }
 import ./picture { Picture }
 import ./sharing { Sharing }
 import ./show
 
-pub view Stage() {
-  words = bench.draft.words_in(show.pose)
+// A hand that means to click may still wander by this many pixels.
+const click_slack = 4.0
 
+pub view Stage() {
   <section class="stage" aria-label="The elephant">
-    <Picture
-      id="stage"
-      draft={bench.draft}
-      shift={show.shift}
-      role="img"
-      aria-label="An elephant whose legs read {words.join(", ")}"
-      class.dragging={show.is_dragging}
-      class.unfinished={not show.can_slide}
-      on.pointerdown={if event.button == 0 { show.grab(event.id, event.client_x) }}
-      on.pointermove={show.pull(event.id, event.client_x, pixels_per_place(bench.draft, event))}
-      on.pointerup={show.let_go(event.id)}
-      on.pointercancel={show.let_go(event.id)}
-    />
+    <Performer/>
     <div class="caption">
       // It would be tiresome to hear the count every few seconds while she performs.
       <p class="count" aria-live={if show.is_playing { "off" } else { "polite" }}>
-        <b>"{words.size}"</b>
+        <b>"{bench.draft.legs_in(show.pose).size}"</b>
         " legs"
       </p>
       <Reading/>
@@ -37,10 +27,56 @@ pub view Stage() {
   </section>
 }
 
-// The picture is drawn as large as will fit its box both ways.
-fn pixels_per_place(draft: Draft, event: PointerEvent) -> F64 {
-  frame = frame_for(draft)
-  F64(stride) * min(event.width / F64(frame.width), event.height / F64(frame.height))
+view Performer() {
+  // A press that ends where it began is a click on a piece, and not a drag.
+  var pressed_x: F64? = none
+
+  fn press(event: PointerEvent) {
+    if event.button != 0 { return }
+    @pressed_x = event.client_x
+    show.grab(event.id, event.client_x)
+  }
+
+  fn move(event: PointerEvent) {
+    if @pressed_x is some(x) and (event.client_x - x).abs() > click_slack { @pressed_x = none }
+    if @pressed_x is none {
+      show.pull(event.id, event.client_x, F64(stride) * scale_of(event))
+    }
+  }
+
+  fn release(event: PointerEvent) {
+    show.let_go(event.id)
+    if @pressed_x.take() is not none { edit_piece_under(event) }
+  }
+
+  <Picture
+    id="stage"
+    draft={bench.draft}
+    shift={show.shift}
+    selected={bench.spot}
+    role="img"
+    aria-label="An elephant whose legs read {bench.draft.words_in(show.pose).join(", ")}"
+    class.dragging={show.is_dragging}
+    class.unfinished={not show.can_slide}
+    on.pointerdown={press(event)}
+    on.pointermove={move(event)}
+    on.pointerup={release(event)}
+    on.pointercancel={
+      @pressed_x = none
+      show.let_go(event.id)
+    }
+  />
+}
+
+fn scale_of(event: PointerEvent) -> F64 {
+  frame_for(bench.draft).scale_in(event.width, event.height)
+}
+
+fn edit_piece_under(event: PointerEvent) {
+  across = (event.x - event.width / 2.0) / scale_of(event)
+  down = (event.y - event.height / 2.0) / scale_of(event)
+  spot = spot_at(bench.draft, show.pose, across, down) else return
+  Window.focus(field_id(spot))
 }
 
 view Reading() {

@@ -84,3 +84,29 @@ test "a second finger doesn't take the strip, and an interrupted drag still sett
   wait(1s)
   expect columns_on_screen(tab) == ["COPY", "TOMCAT", "POTATO", "BETTER", "RAY"]
 }
+
+fn click_at(tab: BrowserTab, x: F64, y: F64) {
+  tab.point_at(css("#stage"), x, y)
+  tab.pointer_down()
+  tab.pointer_up()
+}
+
+test "a click on a piece goes to its field, wherever the strip is" {
+  tab = open_tab("/")
+  click_at(tab, 168.0, -60.0)
+  expect tab.is_focused("Top 3") and tab.texts(css("#stage .selected .letter")) == ["P", "O", "T"]
+  click_at(tab, 168.0, 60.0)
+  expect tab.is_focused("Foot 3") and tab.is_visible("Pause")
+  tab.click("Slide")
+  wait(1s)
+  click_at(tab, 168.0, 60.0)
+  expect tab.is_focused("Foot 2") and tab.texts(css("#stage .selected .letter")) == ["A", "T", "O"]
+}
+
+test "neither a drag nor a click on her head selects a piece" {
+  tab = open_tab("/")
+  drag_by(tab, 60.0)
+  tab.pointer_up()
+  click_at(tab, 460.0, -200.0)
+  expect tab.has_text(css(".suggestions h3"), "top 1") and not tab.is_focused("Top 1")
+}
