@@ -36,6 +36,11 @@ main {
 .masthead h1 { font-size: clamp(1.9rem, 4vw, 2.5rem); font-weight: 800; color: var(--red) }
 .masthead p { font-size: 1rem }
 
+@media print {
+  body { background: none }
+  main { display: none }
+}
+
 /* The picture */
 
 .picture { display: block; width: 100%; user-select: none; stroke-linecap: round; stroke-linejoin: round }

@@ -2,6 +2,7 @@
 import site
 import widgets/toasts
 import ./gallery { Gallery }
+import ./printout { Printout }
 import ./stage { Stage }
 import ./workshop { Workshop }
 
@@ -18,4 +19,5 @@ view Page() {
     <Gallery/>
     <toasts.ToastList/>
   </main>
+  <Printout/>
 }

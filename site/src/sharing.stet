@@ -54,5 +54,9 @@ pub view Sharing() {
       <Icon name={icons.link}/>
       "Copy a link"
     </button>
+    <button class="ghost small" disabled={is_unfinished} on.click={Window.print()}>
+      <Icon name={icons.scissors}/>
+      "Print and cut"
+    </button>
   </div>
 }

@@ -1,0 +1,25 @@
+import test_tabs { css, open_tab }
+
+with test_tabs
+
+test "paper gets the standing elephant and how to cut her, and not the controls" {
+  tab = open_tab("/?trick=cup-cake.tea-room")
+  tab.click("Slide")
+  expect not tab.is_visible("Cut along the dashed line.")
+  expect tab.is_visible("Keep her")
+  tab.set_printing(true)
+  expect tab.is_visible("Cut along the dashed line.") and not tab.is_visible("Keep her")
+  expect tab.texts(css(".printout .letter")).join("") == "CUPTEACAKEROOM"
+  (tops, feet) =
+    (tab.bounding_boxes(css(".printout .top")), tab.bounding_boxes(css(".printout .foot")))
+  expect (tops[0].x + tops[0].width / 2.0 - feet[0].x - feet[0].width / 2.0).abs() < 1.0
+}
+
+test "an unfinished elephant isn't printed" {
+  tab = open_tab("/")
+  tab.type("Top 1", "cop")
+  expect tab.is_disabled("Print and cut")
+  tab.set_printing(true)
+  expect tab.has_text(css(".printout"), "isn't finished")
+    and tab.count(css(".printout .letter")) == 0
+}
