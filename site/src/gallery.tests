@@ -52,7 +52,7 @@ test "two tabs add to the same herd" {
 
 test "a saved elephant that breaks the rules isn't shown" {
   tab = open_tab("/")
-  tab.store(:local, "herd", `["cup-cake.tea-leg", "cup-cake.tea-pot", "?"]`)
+  tab.store(:local, "herd", `{"codes": ["cup-cake.tea-leg", "cup-cake.tea-pot", "?"]}`)
   tab.reload()
   expect kept_names(tab) == ["cupcake · teapot"]
 }

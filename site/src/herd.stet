@@ -1,4 +1,5 @@
 // The elephants that come with the page, and those that the player has kept.
+import json { Json }
 import storage
 import ./bench
 import ./notation
@@ -17,19 +18,22 @@ const example_codes: List<Text> = [
 
 pub live examples = example_codes.filter_map(code => notation.read_trick(code))
 
-live saved = storage.slot<List<Text>>("herd", [])
+data Saved { codes: List<Text> = [] }
+Saved is Json
+
+live saved = storage.slot("herd", Saved {})
 
 // The newest comes first. One that the word list no longer allows stays saved, but isn't shown.
-pub live kept = @saved.value.filter_map(code => notation.read_trick(code))
+pub live kept = @saved.value.codes.filter_map(code => notation.read_trick(code))
 
-pub fn has(trick: Trick) -> Bool { @saved.value.has(notation.write(trick.draft)) }
+pub fn has(trick: Trick) -> Bool { @saved.value.codes.has(notation.write(trick.draft)) }
 
 pub fn keep(trick: Trick) {
   code = notation.write(trick.draft)
-  @saved.change(codes => if not codes.has(code) { codes.insert(0, code) })
+  @saved.change(it => if not it.codes.has(code) { it.codes.insert(0, code) })
 }
 
 pub fn release(trick: Trick) {
   code = notation.write(trick.draft)
-  @saved.change(codes => codes.retain(other => other != code))
+  @saved.change(it => it.codes.retain(other => other != code))
 }
