@@ -11,12 +11,15 @@
   --gold: #f2b84b;
   --teal: #1d6b6b;
   --ochre: #8a5200;
+  --tent: #fbe7b8;
+  --ray: #f7d896;
   --skin: #b4c1dc;
   --font-size: 15px;
   --font-heading: Rockwell, "Roboto Slab", Georgia, "DejaVu Serif", serif;
 }
 
 h1, h2, h3, p { margin: 0 }
+h2 { font-family: var(--font-heading) }
 body { background: var(--paper); color: var(--ink) }
 
 main {
@@ -44,11 +47,11 @@ main {
 /* The picture */
 
 .picture { display: block; width: 100%; user-select: none; stroke-linecap: round; stroke-linejoin: round }
-.picture .tent { fill: #fbe7b8 }
-.picture .ray { fill: #f7d896 }
-.picture .wall { fill: #fdf0d0 }
+.picture .tent { fill: var(--tent) }
+.picture .ray { fill: var(--ray) }
+.picture .wall { fill: color-mix(in srgb, var(--tent) 60%, white) }
 .picture .floor { fill: var(--teal) }
-.picture .spots { stroke: #f7d896; stroke-width: 14; stroke-dasharray: 0 56 }
+.picture .spots { stroke: var(--ray); stroke-width: 14; stroke-dasharray: 0 56 }
 .picture .cut { stroke: var(--ink); stroke-width: 1.5; stroke-dasharray: 7 7; opacity: 0.55 }
 .picture .skin { fill: var(--skin) }
 .picture .ivory { fill: var(--ivory) }
@@ -74,7 +77,11 @@ main:has(.ladder input:focus) .picture .selected .spotlight { fill: var(--ivory)
 .picture .number:last-child circle { fill: var(--gold) }
 .picture .number text { font-size: 24px }
 .picture.dragging :is(.strip, .number) { transition: none }
+
+/* The lights are down until she's finished. */
+.picture.unfinished { --tent: #ebe6dc; --ray: #e0dacd }
 .picture.unfinished .handle { display: none }
+.picture :is(.tent, .ray, .wall) { transition: fill 0.6s }
 
 @media (prefers-reduced-motion: reduce) {
   .picture :is(.strip, .number) { transition: none }

@@ -26,6 +26,7 @@ input {
 
 input.top { grid-column: 1; border-radius: 16px 4px 4px 16px }
 input.foot { grid-column: 3; border-radius: 4px 16px 16px 4px }
+input.long { font-size: clamp(10px, 3vw, 14px) }
 input.selected { border-color: var(--ink); background: white }
 input:focus-visible { outline: 2px solid var(--ink); outline-offset: 0 }
 
@@ -34,4 +35,6 @@ input:focus-visible { outline: 2px solid var(--ink); outline-offset: 0 }
 .word small { flex: none; font-size: 0.72rem; font-weight: 600 }
 .word:is(.unlisted, .repeated) { background: #fbdcd6; color: #a3291b }
 .letters { overflow: hidden; text-overflow: ellipsis; white-space: nowrap; font: 700 0.95rem var(--font-heading); text-transform: uppercase }
+.open .letters { opacity: 0.75 }
+.word:is(.unlisted, .repeated) .letters { font-size: 0.85rem }
 .lower { font-weight: 400 }

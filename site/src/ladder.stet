@@ -43,6 +43,7 @@ view PieceField(spot: Spot, list: combobox.choices<Piece>) {
   <input
     id={field_id(spot)}
     class={if spot.side == :top { "top" } else { "foot" }}
+    class.long={letters.size > 5}
     class.selected={spot == bench.spot}
     style.grid-row="{min(row_of(:standing, standing), row_of(:slid, slid))} / span 2"
     aria-label={spot_name(spot)}

@@ -25,6 +25,9 @@ pub view Workshop() {
       <LegCount/>
       <UndoButtons/>
     </header>
+    <p class="hint">
+      "Each piece has to make both of the words beside it. Type your own, or pick from those that fit."
+    </p>
     <Helpers/>
     <div on.focusin={@is_in_field = true} on.focusout={@is_in_field = false}>
       <Ladder list={@list}/>
@@ -59,10 +62,12 @@ view Suggestions(list: combobox.choices<Piece>) {
 }
 
 view Offer(piece: Piece) {
+  unfinished = if bench.spot.side == :top { "{piece}…" } else { "…{piece}" }
+
   <b class="offered" class.taken={piece == bench.draft.piece_at(bench.spot)}>{piece}</b>
   for pose in Pose.all {
     <span class="made {pose.name}">
-      " {word_made(bench.draft, bench.spot, piece, pose) else "…"}"
+      " {word_made(bench.draft, bench.spot, piece, pose) else unfinished}"
     </span>
   }
 }

@@ -52,3 +52,10 @@ test "the page says so when nothing fits" {
   tab.click("Foot 1")
   expect offers(tab).is_empty() and tab.count(css(".nothing")) == 1
 }
+
+test "a suggestion shows half a word where its partner is still blank" {
+  tab = open_tab("/")
+  tab.type("Top 2", "")
+  tab.click("Foot 1")
+  expect offers(tab)[0] == "cat copycat …cat"
+}
