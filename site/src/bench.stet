@@ -25,20 +25,26 @@ var chosen_spot = first_spot
 // The piece that suggestions are for. It moves back if its leg is taken away.
 pub live spot = Spot { ..@chosen_spot, leg: min(@chosen_spot.leg, @draft.legs.size - 1) }
 
-// What has been typed at that spot since it was selected, if anything. Suggestions that begin so
-// come first, and Undo takes it all back in one step.
-var typed: Piece? = none
+// Undo takes back a whole burst of typing in one field as one step.
+var is_typing = false
 
-pub live suggestions = suggest.suggestions(@index, @draft, @spot, @typed else "", most_suggestions)
+// The spot's own piece leads the suggestions, so that Enter keeps it if it fits. A pick holds the
+// lead as it was, or the list would be reordered under the pointer.
+var held_lead: Piece? = none
+live lead = @held_lead else @draft.piece_at(@spot)
+
+pub live suggestions = suggest.suggestions(@index, @draft, @spot, @lead, most_suggestions)
 
 var history = undo.History<Draft>.new()
 pub live can_undo = @history.can_undo()
 pub live can_redo = @history.can_redo()
 
 pub fn select(new_spot: Spot) {
-  if new_spot != @spot { @typed = none }
+  if new_spot != @spot { end_editing() }
   @chosen_spot = new_spot
 }
+
+fn end_editing() { (@is_typing, @held_lead) = (false, none) }
 
 // Puts another draft on the bench, as one step for Undo.
 pub fn change_to(next: Draft) {
@@ -49,14 +55,16 @@ pub fn change_to(next: Draft) {
 pub fn type_piece(at: Spot, piece: Piece) {
   select(at)
   if piece == @draft.piece_at(at) { return }
-  if @typed is none { @history.record(@draft) }
+  if not @is_typing { @history.record(@draft) }
   store(@draft.with_piece(at, piece))
-  @typed = piece
+  @is_typing = true
 }
 
 // Takes a suggestion, and goes on to the next blank if there is one.
 pub fn pick(piece: Piece) {
+  lead_before = copy @lead
   change_to(@draft.with_piece(@spot, piece))
+  @held_lead = lead_before
   select(@draft.next_blank(@spot) else @spot)
 }
 
@@ -98,12 +106,12 @@ pub fn step_forward() {
 }
 
 fn store(next: Draft) {
-  @typed = none
+  end_editing()
   @saved.set(notation.write(next))
 }
 
 // Undo would otherwise erase what was just done in another tab.
 fn forget_history() {
-  @typed = none
+  end_editing()
   @history.clear()
 }

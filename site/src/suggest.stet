@@ -20,12 +20,12 @@ spec fn satisfies_both_partners(draft: Draft, spot: Spot, piece: Str) -> Bool {
   }
 }
 
-// Returns up to `limit` pieces, liveliest first, but led by `typed` and any that begin with it.
+// Returns up to `limit` pieces, liveliest first, but after `lead` and any that begin with it.
 pub fn suggestions(
   joints: Joints,
   draft: Draft,
   spot: Spot,
-  typed: Str,
+  lead: Str,
   limit: Size,
 ) -> List<Piece> {
   require spot.leg < draft.legs.size
@@ -34,7 +34,7 @@ pub fn suggestions(
   behind = Lookahead(joints, draft, spot, -1)
   ahead = Lookahead(joints, draft, spot, 1)
   var offered = List<Piece>()
-  for piece in ranked(joints, behind, ahead, typed) {
+  for piece in ranked(joints, behind, ahead, lead) {
     if offered.size == limit { break }
     if not suits(draft, spot, piece) { continue }
     tried = draft.with_piece(spot, piece)
@@ -58,11 +58,11 @@ pub fn word_made(draft: Draft, spot: Spot, piece: Piece, pose: Pose) -> Text? {
   if tried.verdict(pose, place) == :open { none } else { tried.legs_in(pose)[place].word() }
 }
 
-fn ranked(joints: Joints, behind: Lookahead, ahead: Lookahead, typed: Str) -> List<Piece> {
+fn ranked(joints: Joints, behind: Lookahead, ahead: Lookahead, lead: Str) -> List<Piece> {
   var entries = List<(Bool, Bool, Int, Piece)>()
   for number, piece in joints.pieces {
     if behind.dullness(number) is some(before) and ahead.dullness(number) is some(after) {
-      entries.push((piece != typed, not piece.starts_with(typed), before + after, piece))
+      entries.push((piece != lead, not piece.starts_with(lead), before + after, piece))
     }
   }
 

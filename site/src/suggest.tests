@@ -2,8 +2,8 @@ import ./helpers { draft_of }
 import ./legs { Side }
 import ./trick { Trick }
 
-fn offered(joints: Joints, text: Str, spot: Spot, typed: Str = "") -> List<Piece> {
-  suggestions(joints, draft_of(text), spot, typed, 10_000)
+fn offered(joints: Joints, text: Str, spot: Spot, lead: Str = "") -> List<Piece> {
+  suggestions(joints, draft_of(text), spot, lead, 10_000)
 }
 
 // This tries every way to cut every word, and knows nothing of the search.
@@ -81,7 +81,7 @@ test "what has been typed comes first, and then whole words before plurals" {
   (joints, spot) = (Joints(), Spot { leg: 1, side: :foot })
   pieces = offered(joints, "cup/cake tea/", spot)
   expect (pieces.find("pot") else 0) < (pieces.find("pots") else 0)
-  expect offered(joints, "cup/cake tea/sp", spot, typed: "sp")[0] == "spoon"
+  expect offered(joints, "cup/cake tea/sp", spot, lead: "sp")[0] == "spoon"
 }
 
 test "no more are offered than were asked for" {

@@ -59,3 +59,27 @@ test "a suggestion shows half a word where its partner is still blank" {
   tab.click("Foot 1")
   expect offers(tab)[0] == "cat copycat …cat"
 }
+
+test "a stray Enter doesn't replace a piece that fits" {
+  tab = open_tab("/")
+  tab.type("Top 1", "bob")
+  tab.press("enter")
+  tab.press("enter")
+  expect tab.value("Top 1") == "bob"
+  tab.click("Foot 2")
+  tab.press_in("Top 1", "enter")
+  expect tab.value("Top 1") == "bob"
+  tab.press("down")
+  tab.press("enter")
+  tab.press("enter")
+  expect tab.value("Top 1") == "copy"
+}
+
+test "the list keeps its order while one suggestion after another is tried" {
+  tab = open_tab("/")
+  tab.click("Top 1")
+  tab.click(css(".offered", text: "bob"))
+  expect offers(tab) == ["copy copycat copy", "wild wildcat wild", "bob bobcat bob"]
+  tab.press("enter")
+  expect tab.value("Top 1") == "bob"
+}
