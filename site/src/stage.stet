@@ -32,7 +32,7 @@ view Performer() {
   var pressed_x: F64? = none
 
   fn press(event: PointerEvent) {
-    if event.button != 0 { return }
+    if event.button != 0 or show.is_dragging { return }
     @pressed_x = event.client_x
     show.grab(event.id, event.client_x)
   }

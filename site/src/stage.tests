@@ -77,9 +77,9 @@ test "a second finger doesn't take the strip, and an interrupted drag still sett
   tab.visit("/")
   tab.finger_down(css("#stage"), 200.0, 100.0)
   tab.finger_move(css("#stage"), 255.0, 100.0)
-  tab.finger_down(css("#stage"), 400.0, 100.0, finger: 2)
+  tab.finger_down(css("#stage"), 168.0, -60.0, finger: 2)
   tab.finger_up(finger: 2)
-  expect tab.count(css("#stage.dragging")) == 1
+  expect tab.count(css("#stage.dragging")) == 1 and not tab.is_focused("Top 3")
   tab.cancel_touch()
   wait(1s)
   expect columns_on_screen(tab) == ["COPY", "TOMCAT", "POTATO", "BETTER", "RAY"]
