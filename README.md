@@ -42,7 +42,7 @@ only been tried in Chromium.
 A draft that breaks a rule is drawn standing, with its faults marked beside the fields. It can't be
 slid, kept, shared or printed.
 
-The list has about 14,900 words of up to eight letters, mostly in American spelling. It was written
+The list has about 16,700 words of up to eight letters, mostly in American spelling. It was written
 for this page, so it lacks some real words. To add one, put it in site/src/words/headwords.txt.
 
 ## What's proved
