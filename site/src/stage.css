@@ -1,4 +1,5 @@
 .stage {
+  container-type: inline-size;
   align-self: start;
   overflow: hidden;
   border: 3px solid var(--ink);
@@ -21,7 +22,7 @@
 .words.current.slid { color: var(--ochre) }
 .controls { display: flex; gap: 0.4rem }
 
-@media (max-width: 40rem) {
+@container (max-width: 44rem) {
   .caption { flex-wrap: wrap; justify-content: space-between }
   .count b { font-size: 2.5rem }
   .reading { order: 1; flex-basis: 100%; min-height: 3.75rem }
