@@ -8,7 +8,7 @@
 }
 
 /* The box keeps its shape when legs are added, so that nothing below it jumps. */
-.stage :global(.picture) { aspect-ratio: 4 / 3; max-height: max(20rem, 100dvh - 13.5rem); touch-action: pan-y pinch-zoom; cursor: grab }
+.stage :global(.picture) { aspect-ratio: 4 / 3; max-height: max(20rem, 100dvh - 13.5rem); touch-action: pan-y pinch-zoom; cursor: grab; scroll-margin-top: 5rem }
 .stage :global(.picture.dragging) { cursor: grabbing }
 .stage :global(.picture.unfinished) { cursor: default }
 
