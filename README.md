@@ -55,7 +55,8 @@ for this page, so it lacks some real words. To add one, put it in site/src/words
   end of the elephant, it's a listed word by itself (suggest.stet).
 
 In those claims, "listed" means that `lexicon.is_listed` says so. Reading the word files is only
-tested, and nothing checks them against a dictionary.
+tested, and nothing checks them against a dictionary. The claims are about calls that return, and
+it isn't proved that none panics.
 
 ## What's only tested
 
