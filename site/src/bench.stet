@@ -2,7 +2,7 @@
 import storage
 import extra/undo
 import ./draft { Draft, Spot }
-import ./finish { finish, replaced_count }
+import ./finish { finish, pieces_lost, replaced_count }
 import ./joints { Joints }
 import ./legs { Piece }
 import ./notation
@@ -81,9 +81,18 @@ pub fn clear() {
 }
 
 // Returns how many of the player's pieces had to be replaced, or none if no trick was found.
-pub fn finish_draft() -> Int? {
-  found = try finish(@index, @draft, random_seed())
-  replaced = replaced_count(@draft, found)
+pub fn finish_draft() -> Int? { finish_and_show(copy @draft) }
+
+fn finish_and_show(unfinished: Draft) -> Int? {
+  claim before change_to(next) { next.legs.size == unfinished.legs.size }
+  claim match result {
+    some(count) =>
+      last change_to(next) returned _ and count == pieces_lost(unfinished.legs, next.legs)
+    none => change_to never called
+  }
+
+  found = try finish(@index, unfinished, random_seed())
+  replaced = replaced_count(unfinished, found)
   change_to(found.draft)
   replaced
 }

@@ -17,6 +17,8 @@ const whim = 4
 const patience = 3000
 
 pub fn finish(joints: Joints, draft: Draft, seed: Int) -> Trick? {
+  claim if result is some(trick) { trick.draft.legs.size == draft.legs.size }
+
   wanted = chain_of(draft)
   var search = Search { costs: costs_ahead(joints, wanted), wanted, rng: random.new(seed) }
   for replacements in 0..=search.wanted.size {
@@ -65,6 +67,9 @@ type Search {
 
 // Tries each of `choices` as the next piece. It leaves the chain as it was if none works out.
 fn Search.extend(edit self, joints: Joints, choices: [Joint], replacements: Int) -> Bool {
+  claim @wanted == old @wanted
+  claim if result { @chain.size == @wanted.size }
+
   link = @chain.size
   if link == @wanted.size { return true }
   for number in @best_first(choices, replacements) {
@@ -127,12 +132,22 @@ fn Search.draft(self) -> Draft {
   }
 }
 
+// The pieces that the player had chosen, and that are no longer where they put them.
+pub spec fn pieces_lost(before: [Leg], after: [Leg]) -> Int {
+  legs = range_list(0, before.size)
+  legs.count(i => before[i].top != "" and after[i].top != before[i].top)
+    + legs.count(i => before[i].foot != "" and after[i].foot != before[i].foot)
+}
+
 // How many of the player's pieces are different in the trick. Filling a blank doesn't count.
 pub fn replaced_count(draft: Draft, trick: Trick) -> Int {
-  (before, after) = (chain_of(draft), chain_of(trick.draft))
+  proved require trick.draft.legs.size == draft.legs.size
+  claim result == pieces_lost(draft.legs, trick.draft.legs)
+
   var count = 0
-  for link, wanted in before {
-    if replaces(after[link], wanted) { count += 1 }
+  for place, leg in draft.legs {
+    if replaces(trick.draft.legs[place].top, leg.top) { count += 1 }
+    if replaces(trick.draft.legs[place].foot, leg.foot) { count += 1 }
   }
 
   count

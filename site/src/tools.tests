@@ -35,6 +35,23 @@ test "Finish it says when it had to replace a piece" {
   expect tab.has_text(css(".toast"), "Finished, by replacing 1 of your pieces.")
 }
 
+test "the count that Finish it reports is of the fields that it changed, and not of the blanks" {
+  tab = open_tab("/")
+  typed = [
+    ("Top 1", "xq"), ("Foot 1", "cat"), ("Top 2", ""), ("Foot 2", "ato"), ("Top 3", "pot"),
+    ("Foot 3", "xq"), ("Top 4", "bet"), ("Foot 4", "xq"),
+  ]
+  for (field, piece) in typed { tab.type(field, piece) }
+  tab.click("Finish it")
+  var changed = List<Text>()
+  for (field, piece) in typed {
+    if tab.value(field) != piece { changed.push(field) }
+  }
+
+  expect changed == ["Top 1", "Top 2", "Foot 3", "Foot 4"] and standing(tab).size == 4
+  expect tab.has_text(css(".toast"), "Finished, by replacing 3 of your pieces.")
+}
+
 test "Surprise me makes a new elephant of the same size each time" {
   tab = open_tab("/")
   tab.click("One leg fewer")
