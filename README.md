@@ -65,8 +65,7 @@ it isn't proved that none panics.
 - That every piece that fits between two chosen partners is found. The page lists up to 60.
 - That a suggestion repeats no word, and leaves a way to fill the blanks next to it. That search is
   cut short if it runs long, so it may now and then let a dead end through.
-- That Finish it finds a trick, and keeps your pieces where it can. It may replace more of them
-  than it strictly has to.
+- That Finish it finds a trick, and replaces no more of your pieces than it has to.
 - Dragging, Undo, links, saving, two tabs at once, and the layout on a phone.
 
 ## The code

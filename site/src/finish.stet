@@ -1,6 +1,6 @@
 // Turns any draft into a trick, by filling its blanks and replacing as few pieces as it can.
 import random { Rng }
-import ./draft { Draft }
+import ./draft { Draft, Pose }
 import ./joints { Joint, Joints, chain_of, side_at }
 import ./legs { Leg, Piece }
 import ./trick { Trick }
@@ -12,18 +12,15 @@ const impossible = 1_000_000
 // Chance adds up to this much to each piece's cost, so that no two elephants come out alike.
 const whim = 4
 
-// The costs don't foresee a repeated word, so a search may have to back up. After this many steps
-// it allows itself one more replacement and starts again.
-const patience = 3000
-
 pub fn finish(joints: Joints, draft: Draft, seed: Int) -> Trick? {
   claim if result is some(trick) { trick.draft.legs.size == draft.legs.size }
 
   wanted = chain_of(draft)
   var search = Search { costs: costs_ahead(joints, wanted), wanted, rng: random.new(seed) }
   for replacements in 0..=search.wanted.size {
-    search.steps_left = patience
-    if search.extend(joints, joints.ends, replacements) { return Trick.of(search.draft()) }
+    if search.extend(joints, Fork { link: 0, last: none, replacements }) is :found(chain) {
+      return Trick.of(draft_from(chain))
+    }
   }
 
   none
@@ -57,78 +54,106 @@ fn costs_ahead(joints: Joints, wanted: [Piece]) -> List<List<Int>> {
   costs
 }
 
+// A point of the search: the link to fill, the number of the piece before it, and how many more of
+// the player's pieces may be replaced.
+data Fork { link: Size, last: Size?, replacements: Int }
+
+data Word { pose: Pose, text: Text }
+
+// Either the rest of a chain, or some barred words that between them block every way on.
+type Outcome = found(List<Piece>) | blocked(List<Word>)
+
 type Search {
   wanted: List<Piece>,
   costs: List<List<Int>>,
   rng: Rng,
-  chain: List<Piece> = [],
-  steps_left: Int = 0,
+  // Each word that the chain has made so far is barred from the other pose.
+  barred: List<Word> = [],
+  // The costs don't foresee a repeated word, so a search may have to back up. It remembers what
+  // blocked each fork, since it may come to the same one by millions of ways.
+  dead_ends: Map<Fork, List<Word>> = Map(),
 }
 
-// Tries each of `choices` as the next piece. It leaves the chain as it was if none works out.
-fn Search.extend(edit self, joints: Joints, choices: [Joint], replacements: Int) -> Bool {
+fn Search.extend(edit self, joints: Joints, fork: Fork) -> Outcome {
   claim @wanted == old @wanted
-  claim if result { @chain.size == @wanted.size }
+  claim if result is :found(rest) { fork.link + rest.size == @wanted.size }
 
-  link = @chain.size
-  if link == @wanted.size { return true }
-  for number in @best_first(choices, replacements) {
-    if @steps_left == 0 { return false }
-    @steps_left -= 1
-    piece = joints.pieces[number]
-    left = if replaces(piece, @wanted[link]) { replacements - 1 } else { replacements }
-    @chain.push(piece)
-    if not @repeats() and @extend(joints, joints.partners(number, side_at(link)), left) {
-      return true
-    }
-
-    @chain.pop()
+  link = fork.link
+  last = if fork.last is some(number) { joints.pieces[number][..] } else { "" }
+  if link == @wanted.size {
+    word = word_at(link, last, "")
+    return if @barred.has(word) { :blocked([word]) } else { :found([]) }
   }
 
-  false
+  choices = if fork.last is some(number) {
+    joints.partners(number, side_at(link - 1))
+  } else {
+    joints.ends[..]
+  }
+
+  var blockers = List<Word>()
+  for number in best_first(choices, @costs[link], fork.replacements, edit @rng) {
+    piece = joints.pieces[number]
+    spent = if replaces(piece, @wanted[link]) { 1 } else { 0 }
+    next = Fork { link: link + 1, last: number, replacements: fork.replacements - spent }
+    match @step(joints, word_at(link, last, piece), next) {
+      :found(rest) => return :found([piece] + rest)
+      :blocked(words) => for word in words {
+        if not blockers.has(word) { blockers.push(word) }
+      }
+    }
+  }
+
+  :blocked(blockers)
 }
 
-fn Search.best_first(edit self, choices: [Joint], replacements: Int) -> List<Size> {
+// Makes `word`, and goes on from `next`.
+fn Search.step(edit self, joints: Joints, word: Word, next: Fork) -> Outcome {
+  claim @wanted == old @wanted
+  claim if result is :found(rest) { next.link + rest.size == @wanted.size }
+
+  repeat = Word { pose: word.pose.other(), text: word.text }
+
+  // This comes before the test of `word`, so that a word isn't blamed for a way that led nowhere.
+  if @dead_ends.get(next) is some(known)
+      and known.all(other => other == repeat or @barred.has(other)) {
+    return :blocked(known.filter(other => other != repeat))
+  }
+
+  if @barred.has(word) { return :blocked([word]) }
+  @barred.push(repeat)
+  outcome = @extend(joints, next)
+  @barred.pop()
+  :blocked(words) = outcome else return outcome
+  @dead_ends[next] = words
+  :blocked(words.filter(other => other != repeat))
+}
+
+fn best_first(choices: [Joint], costs: [Int], replacements: Int, edit rng: Rng) -> List<Size> {
   var ranked = List<(Int, Size)>()
   for joint in choices {
-    cost = @costs[@chain.size][joint.partner]
+    cost = costs[joint.partner]
     if cost / replacement_cost > replacements { continue }
 
     // The part after the thousands breaks ties, which would otherwise go by the alphabet.
-    ranked.push(((cost + joint.dullness) * 1000 + @rng.below(whim * 1000), joint.partner))
+    ranked.push(((cost + joint.dullness) * 1000 + rng.below(whim * 1000), joint.partner))
   }
 
   ranked.sort()
   ranked.map(entry => entry.1)
 }
 
-// Whether the newest piece completes a word that the other pose has too.
-fn Search.repeats(self) -> Bool {
-  words = words_along(@chain, is_whole: @chain.size == @wanted.size)
-  for later in max(0, words.size - 2)..words.size {
-    for earlier in 0..later {
-      if (later - earlier) % 2 == 1 and words[earlier] == words[later] { return true }
-    }
+// The word that the piece at `link` makes with the one before it. Past either end, a piece is "".
+fn word_at(link: Int, before: Str, piece: Str) -> Word {
+  match side_at(link) {
+    :top => Word { pose: :slid, text: piece + before }
+    :foot => Word { pose: :standing, text: before + piece }
   }
-
-  false
 }
 
-// The words of a chain, which belong to the slid pose and the standing pose by turns.
-fn words_along(chain: [Piece], is_whole: Bool = false) -> List<Text> {
-  var words: List<Text> = [chain[0]]
-  for link in 1..chain.size {
-    (before, piece) = (chain[link - 1], chain[link])
-    words.push(if side_at(link) == :top { piece + before } else { before + piece })
-  }
-
-  if is_whole { words.push(chain[chain.size - 1]) }
-  words
-}
-
-fn Search.draft(self) -> Draft {
+fn draft_from(chain: [Piece]) -> Draft {
   Draft {
-    legs: List.filled_by(@chain.size / 2, i => Leg { top: @chain[2 * i], foot: @chain[2 * i + 1] }),
+    legs: List.filled_by(chain.size / 2, i => Leg { top: chain[2 * i], foot: chain[2 * i + 1] }),
   }
 }
 

@@ -1,4 +1,5 @@
 import ./helpers { draft_of }
+import ./samples { Cuts, one_of }
 
 fn finished(draft: Draft, seed: Int = 1) -> Trick {
   finish(Joints(), draft, seed) else panic("no trick was found")
@@ -52,5 +53,42 @@ test "any jumble of pieces can be finished" {
     }
 
     expect finish(joints, Draft { legs }, seed)?.draft.legs.size == legs.size
+  }
+}
+
+// A search that gave up early replaced more than this in each of the first four.
+test replacements_in {
+  "lamp/rfeed expand/s mes/sage"                    => 2
+  "ponde/ ponde/ring pea/ring"                      => 3
+  "provok/ed provok/s provok/s /tip"                => 3
+  "unfold/d unfold/d toolk/ premi/its sl/ toolk/it" => 4
+  "/ expand/s mes/sage"                             => 0
+}
+
+test "a repeat beyond a long run of blanks doesn't keep the search going for ever" {
+  expect replacements_in(each("/ / / / cup/cake cup/board", "cup/cake / / / /cake cup/")) == 1
+}
+
+test "no more pieces are replaced than were spoiled, and none if some were only rubbed out" {
+  set_time_limit(120s)
+  (joints, cuts, spoils) = (Joints(), Cuts(), each(false, true))
+  var rng = random.new(1)
+  for seed in 0..150 {
+    whole = cuts.random_trick(2 + seed % 5, edit rng)
+    var draft = copy whole, spoiled = 0
+    for spot in whole.spots() {
+      if rng.below(5) < 2 {
+        draft = draft.with_piece(spot, "")
+      } else if spoils and rng.below(2) == 0 {
+        // One of her own pieces is the likeliest to repeat a word.
+        piece = one_of(whole.legs, edit rng).piece(spot.side)
+        if piece != whole.piece_at(spot) { spoiled += 1 }
+        draft = draft.with_piece(spot, piece)
+      }
+    }
+
+    mended = (finish(joints, draft, seed) else panic("no trick was found")).draft
+    chosen = draft.spots().filter(spot => draft.piece_at(spot) != "")
+    expect chosen.count(spot => mended.piece_at(spot) != draft.piece_at(spot)) <= spoiled
   }
 }
