@@ -33,7 +33,7 @@ fn replaces(piece: Piece, wanted: Piece) -> Bool { wanted != "" and piece != wan
 fn costs_ahead(joints: Joints, wanted: [Piece]) -> List<List<Int>> {
   var costs = List<List<Int>>()
   for link in reverse 0..wanted.size {
-    var here = List.filled(joints.pieces.size, impossible)
+    var here = List.filled(joints.pieces().size, impossible)
     if costs.first() is some(next) {
       for number in 0..here.size {
         for joint in joints.partners(number, side_at(link)) {
@@ -44,7 +44,7 @@ fn costs_ahead(joints: Joints, wanted: [Piece]) -> List<List<Int>> {
       for end in joints.ends { here[end.partner] = end.dullness }
     }
 
-    for number, piece in joints.pieces {
+    for number, piece in joints.pieces() {
       if replaces(piece, wanted[link]) { here[number] += replacement_cost }
     }
 
@@ -79,7 +79,7 @@ fn Search.extend(edit self, joints: Joints, fork: Fork) -> Outcome {
   claim if result is :found(rest) { fork.link + rest.size == @wanted.size }
 
   link = fork.link
-  last = if fork.last is some(number) { joints.pieces[number][..] } else { "" }
+  last = if fork.last is some(number) { joints.pieces()[number][..] } else { "" }
   if link == @wanted.size {
     word = word_at(link, last, "")
     return if @barred.has(word) { :blocked([word]) } else { :found([]) }
@@ -93,7 +93,7 @@ fn Search.extend(edit self, joints: Joints, fork: Fork) -> Outcome {
 
   var blockers = List<Word>()
   for number in best_first(choices, @costs[link], fork.replacements, edit @rng) {
-    piece = joints.pieces[number]
+    piece = joints.pieces()[number]
     spent = if replaces(piece, @wanted[link]) { 1 } else { 0 }
     next = Fork { link: link + 1, last: number, replacements: fork.replacements - spent }
     match @step(joints, word_at(link, last, piece), next) {

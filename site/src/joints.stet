@@ -6,42 +6,119 @@ import ./draft { Draft }
 import ./legs { Piece, Side }
 import ./lexicon
 
-// Pieces go by number here, since a search looks at each of some 70,000 joints many times.
-pub data Joint { partner: Size, dullness: Int }
+pub const most_dullness = 14
+type Dullness = Int where 0 <= it <= most_dullness
 
-pub type Joints {
-  pub readonly pieces: List<Piece> = [],
-  numbers: Map<Text, Size> = Map(),
-  feet_under: List<List<Joint>> = [],
-  tops_over: List<List<Joint>> = [],
-  // These are the pieces that are words by themselves, and so can end the chain.
-  pub readonly ends: List<Joint> = [],
+// Pieces go by number here, since a search looks at each of some 70,000 joints many times.
+pub data Joint { partner: Size, dullness: Dullness }
+
+pub spec fn offers(choices: [Joint], number: Size?) -> Bool {
+  number is some(wanted) and any joint in choices { joint.partner == wanted }
 }
 
-pub fn Joints.new() -> Joints {
-  var joints = Joints {}
-  for word in lexicon.words {
-    for cut in 1..word.size { joints.add(word, cut) }
+// Nothing is missing, so a search that tries all of these has tried everything.
+pub type Joints {
+  cuts: Cuts,
+  // These are the pieces that are words by themselves, and so can end the chain.
+  pub readonly ends: List<Joint>,
+}
+  claim every word in lexicon.words { @cuts.has_all_of(word) }
+  claim every number, piece in @cuts.pieces {
+    if lexicon.is_listed(piece) { offers(@ends, number) }
   }
 
-  for number, piece in copy joints.pieces {
+pub fn Joints.new() -> Joints {
+  var cuts = Cuts {}
+  for word in lexicon.words { cuts.add_word(word) }
+
+  var ends = List<Joint>()
+  for number, piece in cuts.pieces {
     if lexicon.is_listed(piece) {
-      joints.ends.push(Joint { partner: number, dullness: word_dullness(piece) })
+      ends.push(Joint { partner: number, dullness: word_dullness(piece) })
     }
   }
 
-  joints
+  Joints { cuts, ends }
 }
 
-fn Joints.add(edit self, word: Str, cut: Size) {
-  (top, foot) = (word[..cut], word[cut..])
+pub fn Joints.pieces(self) -> read List<Piece> { @cuts.pieces }
+
+pub fn Joints.number_of(self, piece: Str) -> Size? { @cuts.numbers.get(piece) }
+
+// The pieces that make a word with this one, when this one is on the given side of the cut.
+pub fn Joints.partners(self, number: Size, side: Side) -> [Joint] {
+  if side == :top { @cuts.feet_under[number][..] } else { @cuts.tops_over[number][..] }
+}
+
+// Two pieces that make a word each have a number, and each is among the other's partners.
+pub proof fn are_partners(joints: Joints, top: Piece, foot: Piece) {
+  require top != "" and foot != "" and lexicon.is_listed(top + foot)
+  claim joints.number_of(top) is some(number)
+    and offers(joints.partners(number, :top), joints.number_of(foot))
+  claim joints.number_of(foot) is some(number)
+    and offers(joints.partners(number, :foot), joints.number_of(top))
+
+  prove joints.cuts.has_all_of(top + foot)
+  prove joints.cuts.joins(top, foot)
+}
+
+type Cuts {
+  pieces: List<Piece> = [],
+  numbers: Map<Text, Size> = Map(),
+  feet_under: List<List<Joint>> = [],
+  tops_over: List<List<Joint>> = [],
+}
+  claim @feet_under.size == @pieces.size and @tops_over.size == @pieces.size
+  claim every piece, number in @numbers { number < @pieces.size and @pieces[number] == piece }
+  claim every number, piece in @pieces { @numbers.get(piece) == number }
+
+spec fn Cuts.joins(self, top: Str, foot: Str) -> Bool {
+  upper = @numbers.get(top) else return false
+  lower = @numbers.get(foot) else return false
+  offers(@feet_under[upper], lower) and offers(@tops_over[lower], upper)
+}
+
+spec fn Cuts.has_all_of(self, word: Str) -> Bool {
+  every top: Piece {
+    every foot: Piece {
+      if top != "" and foot != "" and top + foot == word { @joins(top, foot) }
+    }
+  }
+}
+
+spec fn Cuts.includes(self, earlier: Cuts) -> Bool {
+  every top: Piece {
+    every foot: Piece {
+      if earlier.joins(top, foot) { @joins(top, foot) }
+    }
+  }
+}
+
+fn Cuts.add_word(edit self, word: Str) {
+  claim @has_all_of(word) and @includes(old self)
+
+  for cut in 1..word.size {
+    invariant @includes(old self)
+    invariant every top: Piece {
+      every foot: Piece {
+        if 0 < top.size < cut and top + foot == word { @joins(top, foot) }
+      }
+    }
+
+    (top, foot) = (word[..cut], word[cut..])
+    @add(top, foot, word_dullness(word) + piece_dullness(top) + piece_dullness(foot))
+  }
+}
+
+fn Cuts.add(edit self, top: Str, foot: Str, dullness: Dullness) {
+  claim @joins(top, foot) and @includes(old self)
+
   (top_number, foot_number) = (@register(top), @register(foot))
-  dullness = word_dullness(word) + piece_dullness(top) + piece_dullness(foot)
   @feet_under[top_number].push(Joint { partner: foot_number, dullness })
   @tops_over[foot_number].push(Joint { partner: top_number, dullness })
 }
 
-fn Joints.register(edit self, piece: Str) -> Size {
+fn Cuts.register(edit self, piece: Str) -> Size {
   if @numbers.get(piece) is some(number) { return number }
   number = @pieces.size
   @numbers[piece] = number
@@ -49,13 +126,6 @@ fn Joints.register(edit self, piece: Str) -> Size {
   @feet_under.push([])
   @tops_over.push([])
   number
-}
-
-pub fn Joints.number_of(self, piece: Str) -> Size? { @numbers.get(piece) }
-
-// The pieces that make a word with this one, when this one is on the given side of the cut.
-pub fn Joints.partners(self, number: Size, side: Side) -> [Joint] {
-  if side == :top { @feet_under[number][..] } else { @tops_over[number][..] }
 }
 
 // Dullness only decides what's offered first. A word is dull if it's tiny or is only a plural or
@@ -71,7 +141,9 @@ fn piece_dullness(piece: Str) -> Int {
   }
 }
 
-pub fn chain_of(draft: Draft) -> List<Piece> { draft.legs.flat_map(leg => [leg.top, leg.foot]) }
+pub fn chain_of(draft: Draft) -> List<Piece> {
+  List.filled_by(2 * draft.legs.size, link => draft.legs[link / 2].piece(side_at(link)))
+}
 
 pub fn side_at(link: Int) -> Side {
   if link % 2 == 0 { :top } else { :foot }

@@ -31,7 +31,7 @@ pub fn Lookahead.new(joints: Joints, draft: Draft, spot: Spot, toward: Int) -> L
 
 // The pieces that suit the chosen piece at `link`, or that can stand alone if it's past the end.
 fn next_to(joints: Joints, chain: [Piece], link: Int) -> List<Int?> {
-  var least = List<Int?>.filled(joints.pieces.size, none)
+  var least = List<Int?>.filled(joints.pieces().size, none)
   if not (0 <= link < chain.size) {
     for end in joints.ends { least[end.partner] = end.dullness }
   } else if joints.number_of(chain[link]) is some(chosen) {
@@ -43,7 +43,7 @@ fn next_to(joints: Joints, chain: [Piece], link: Int) -> List<Int?> {
 
 // The pieces that suit any of those that could fill `blank`.
 fn one_further(joints: Joints, at_blank: [Int?], blank: Spot) -> List<Int?> {
-  var least = List<Int?>.filled(joints.pieces.size, none)
+  var least = List<Int?>.filled(joints.pieces().size, none)
   for number, beyond in at_blank {
     so_far = beyond else continue
     for joint in joints.partners(number, blank.side) {
@@ -78,7 +78,7 @@ fn Lookahead.can_fill(
     if @least[depth][joint.partner] is none { continue }
     if steps_left == 0 { return true }
     steps_left -= 1
-    tried = draft.with_piece(blank, joints.pieces[joint.partner])
+    tried = draft.with_piece(blank, joints.pieces()[joint.partner])
     if tried.is_sound_at(blank) and @can_fill(joints, tried, depth + 1, edit steps_left) {
       return true
     }

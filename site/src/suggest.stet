@@ -60,7 +60,7 @@ pub fn word_made(draft: Draft, spot: Spot, piece: Piece, pose: Pose) -> Text? {
 
 fn ranked(joints: Joints, behind: Lookahead, ahead: Lookahead, lead: Str) -> List<Piece> {
   var entries = List<(Bool, Bool, Int, Piece)>()
-  for number, piece in joints.pieces {
+  for number, piece in joints.pieces() {
     if behind.dullness(number) is some(before) and ahead.dullness(number) is some(after) {
       entries.push((piece != lead, not piece.starts_with(lead), before + after, piece))
     }
