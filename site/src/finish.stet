@@ -1,9 +1,11 @@
 // Turns any draft into a trick, by filling its blanks and replacing as few pieces as it can.
 import random { Rng }
 import ./draft { Draft, Pose }
-import ./joints { Joint, Joints, chain_of, side_at }
-import ./legs { Leg, Piece }
+import ./joints { Joint, Joints, chain_of, most_dullness, side_at }
+import ./legs { Leg, Piece, Side }
 import ./trick { Trick }
+
+part proofs/finish
 
 // Replacing one of the player's pieces costs more than a whole chain of dull words does.
 const replacement_cost = 1000
@@ -15,11 +17,39 @@ const whim = 4
 pub fn finish(joints: Joints, draft: Draft, seed: Int) -> Trick? {
   claim if result is some(trick) { trick.draft.legs.size == draft.legs.size }
 
+  // No trick on as many legs would have kept more of the player's pieces.
+  claim if result is some(trick) {
+    every rival: Trick {
+      if rival.draft.legs.size == draft.legs.size {
+        pieces_lost(draft.legs, trick.draft.legs) <= pieces_lost(draft.legs, rival.draft.legs)
+      }
+    }
+  }
+
   wanted = chain_of(draft)
-  var search = Search { costs: costs_ahead(joints, wanted), wanted, rng: random.new(seed) }
+  var search = Search {
+    costs: costs_ahead(joints, wanted),
+    wanted: copy wanted,
+    rng: random.new(seed),
+  }
+
   for replacements in 0..=search.wanted.size {
+    invariant every rival: Trick {
+      if fits(wanted, rival) { lost_from(0, wanted, rival) >= replacements }
+    }
+
     if search.extend(joints, Fork { link: 0, last: none, replacements }) is :found(chain) {
-      return Trick.of(draft_from(chain))
+      trick = try Trick.of(draft_from(chain))
+      proof spent_is_lost(wanted, chain, trick, 0)
+      prove every rival: Trick {
+        if fits(wanted, rival) {
+          lost_from(0, wanted, rival) == pieces_lost(draft.legs, rival.draft.legs)
+        }
+      } by {
+        lost_by_legs(draft, wanted, rival, draft.legs.size)
+      }
+
+      return trick
     }
   }
 
@@ -31,27 +61,75 @@ fn replaces(piece: Piece, wanted: Piece) -> Bool { wanted != "" and piece != wan
 // For each link of the chain and each piece, the least that it costs to put that piece there and
 // go on to the end.
 fn costs_ahead(joints: Joints, wanted: [Piece]) -> List<List<Int>> {
+  claim result.size == wanted.size
+  claim every link in 0..wanted.size { is_hopeful(joints, wanted, link, result[link]) }
+
   var costs = List<List<Int>>()
   for link in reverse 0..wanted.size {
-    var here = List.filled(joints.pieces().size, impossible)
-    if costs.first() is some(next) {
-      for number in 0..here.size {
-        for joint in joints.partners(number, side_at(link)) {
-          here[number] = min(here[number], joint.dullness + next[joint.partner])
-        }
-      }
+    invariant costs.size == wanted.size - link
+    invariant every later in link..wanted.size {
+      is_hopeful(joints, wanted, later, costs[later - link])
+    }
+
+    onward = if costs.first() is some(next) {
+      costs_by_way_of(joints, side_at(link), next)
     } else {
-      for end in joints.ends { here[end.partner] = end.dullness }
+      costs_of_ending(joints)
     }
 
-    for number, piece in joints.pieces() {
-      if replaces(piece, wanted[link]) { here[number] += replacement_cost }
+    here = List.filled_by(
+      onward.size,
+      number => onward[number]
+        + if replaces(joints.pieces()[number], wanted[link]) { replacement_cost } else { 0 },
+    )
+    prove every rival: Trick {
+      if fits(wanted, rival) { allows_for(joints, wanted, link, here, rival) }
+    } by {
+      is_among_choices(joints, rival, link)
+      is_among_choices(joints, rival, link + 1)
+      if link + 1 < wanted.size {
+        prove is_hopeful(joints, wanted, link + 1, costs[0])
+        prove allows_for(joints, wanted, link + 1, costs[0], rival)
+      }
     }
 
+    prove is_hopeful(joints, wanted, link, here)
     costs.insert(0, here)
   }
 
   costs
+}
+
+fn costs_of_ending(joints: Joints) -> List<Int> {
+  claim result.size == joints.pieces().size
+  claim every end in joints.ends {
+    end.partner < result.size and result[end.partner] <= most_dullness
+  }
+
+  var costs = List.filled(joints.pieces().size, impossible)
+  for end in joints.ends { costs[end.partner] = end.dullness }
+  costs
+}
+
+fn costs_by_way_of(joints: Joints, side: Side, next: [Int]) -> List<Int> {
+  claim result.size == joints.pieces().size
+  claim every number in 0..result.size {
+    every joint in joints.partners(number, side) {
+      joint.partner < next.size and result[number] <= next[joint.partner] + most_dullness
+    }
+  }
+
+  List.filled_by(joints.pieces().size, number => least_cost(joints.partners(number, side), next))
+}
+
+fn least_cost(choices: [Joint], next: [Int]) -> Int {
+  claim every joint in choices {
+    joint.partner < next.size and result <= next[joint.partner] + most_dullness
+  }
+
+  var least = impossible
+  for joint in choices { least = min(least, joint.dullness + next[joint.partner]) }
+  least
 }
 
 // A point of the search: the link to fill, the number of the piece before it, and how many more of
@@ -75,11 +153,15 @@ type Search {
 }
 
 fn Search.extend(edit self, joints: Joints, fork: Fork) -> Outcome {
-  claim @wanted == old @wanted
-  claim if result is :found(rest) { fork.link + rest.size == @wanted.size }
+  proved require @is_sound(joints) and fork.link <= @wanted.size and fork.replacements >= 0
+  claim @is_sound(joints) and @wanted == old @wanted and @barred == old @barred
+  claim if result is :found(rest) { completes(@wanted, fork, rest) }
+  claim if result is :blocked(words) {
+    words.all(word => @barred.has(word)) and blocks(joints, @wanted, words, fork)
+  }
 
   link = fork.link
-  last = if fork.last is some(number) { joints.pieces()[number][..] } else { "" }
+  last = if fork.last is some(number) { joints.pieces()[number] } else { "" }
   if link == @wanted.size {
     word = word_at(link, last, "")
     return if @barred.has(word) { :blocked([word]) } else { :found([]) }
@@ -92,32 +174,67 @@ fn Search.extend(edit self, joints: Joints, fork: Fork) -> Outcome {
   }
 
   var blockers = List<Word>()
-  for number in best_first(choices, @costs[link], fork.replacements, edit @rng) {
+  ranked = best_first(choices, @costs[link], fork.replacements, edit @rng)
+  prove every rival: Trick {
+    if passes(joints, @wanted, rival, fork) {
+      joints.number_of(piece_in(rival, link)) is some(number) and ranked.has(number)
+    }
+  } by {
+    is_among_choices(joints, rival, link)
+    prove is_hopeful(joints, @wanted, link, @costs[link])
+    prove allows_for(joints, @wanted, link, @costs[link], rival)
+  }
+
+  for tried, number in ranked {
+    invariant @is_sound(joints) and @wanted == old @wanted and @barred == old @barred
+    invariant blockers.all(word => @barred.has(word))
+    invariant every rival: Trick {
+      every earlier in 0..tried {
+        if passes(joints, @wanted, rival, fork)
+            and joints.number_of(piece_in(rival, link)) == ranked[earlier] {
+          makes_one_of(rival, blockers, link)
+        }
+      }
+    }
+
     piece = joints.pieces()[number]
     spent = if replaces(piece, @wanted[link]) { 1 } else { 0 }
+    if spent > fork.replacements { continue }
     next = Fork { link: link + 1, last: number, replacements: fork.replacements - spent }
     match @step(joints, word_at(link, last, piece), next) {
       :found(rest) => return :found([piece] + rest)
-      :blocked(words) => for word in words {
-        if not blockers.has(word) { blockers.push(word) }
-      }
+      :blocked(words) => add_new(edit blockers, words)
     }
   }
 
   :blocked(blockers)
 }
 
+fn add_new(edit words: List<Word>, more: [Word]) {
+  claim every word: Word { words.has(word) == ((old words).has(word) or more.has(word)) }
+
+  for word in more {
+    if not words.has(word) { words.push(word) }
+  }
+}
+
 // Makes `word`, and goes on from `next`.
 fn Search.step(edit self, joints: Joints, word: Word, next: Fork) -> Outcome {
-  claim @wanted == old @wanted
-  claim if result is :found(rest) { next.link + rest.size == @wanted.size }
+  proved require @is_sound(joints) and 0 < next.link <= @wanted.size and next.replacements >= 0
+  claim @is_sound(joints) and @wanted == old @wanted and @barred == old @barred
+  claim if result is :found(rest) { completes(@wanted, next, rest) }
+  claim if result is :blocked(words) {
+    words.all(other => @barred.has(other)) and blocks_step(joints, @wanted, words, word, next)
+  }
 
   repeat = Word { pose: word.pose.other(), text: word.text }
 
   // This comes before the test of `word`, so that a word isn't blamed for a way that led nowhere.
   if @dead_ends.get(next) is some(known)
       and known.all(other => other == repeat or @barred.has(other)) {
-    return :blocked(known.filter(other => other != repeat))
+    others = known.filter(other => other != repeat)
+    proof needs_no_repeat(joints, @wanted, known, others, word, next)
+    return :blocked(others)
   }
 
   if @barred.has(word) { return :blocked([word]) }
@@ -126,12 +243,26 @@ fn Search.step(edit self, joints: Joints, word: Word, next: Fork) -> Outcome {
   @barred.pop()
   :blocked(words) = outcome else return outcome
   @dead_ends[next] = words
-  :blocked(words.filter(other => other != repeat))
+  others = words.filter(other => other != repeat)
+  proof needs_no_repeat(joints, @wanted, words, others, word, next)
+  :blocked(others)
 }
 
 fn best_first(choices: [Joint], costs: [Int], replacements: Int, edit rng: Rng) -> List<Size> {
+  claim every joint in choices {
+    joint.partner < costs.size
+      and if costs[joint.partner] / replacement_cost <= replacements { result.has(joint.partner) }
+  }
+
   var ranked = List<(Int, Size)>()
-  for joint in choices {
+  for seen, joint in choices {
+    invariant every earlier in choices[..seen] {
+      earlier.partner < costs.size
+        and if costs[earlier.partner] / replacement_cost <= replacements {
+          any entry in ranked { entry.1 == earlier.partner }
+        }
+    }
+
     cost = costs[joint.partner]
     if cost / replacement_cost > replacements { continue }
 
@@ -144,7 +275,7 @@ fn best_first(choices: [Joint], costs: [Int], replacements: Int, edit rng: Rng) 
 }
 
 // The word that the piece at `link` makes with the one before it. Past either end, a piece is "".
-fn word_at(link: Int, before: Str, piece: Str) -> Word {
+fn word_at(link: Int, before: Piece, piece: Piece) -> Word {
   match side_at(link) {
     :top => Word { pose: :slid, text: piece + before }
     :foot => Word { pose: :standing, text: before + piece }

@@ -58,7 +58,6 @@ pub proof fn are_partners(joints: Joints, top: Piece, foot: Piece) {
   claim joints.number_of(foot) is some(number)
     and offers(joints.partners(number, :foot), joints.number_of(top))
 
-  prove joints.cuts.has_all_of(top + foot)
   prove joints.cuts.joins(top, foot)
 }
 
@@ -98,7 +97,6 @@ fn Cuts.add_word(edit self, word: Str) {
   claim @has_all_of(word) and @includes(old self)
 
   for cut in 1..word.size {
-    invariant @includes(old self)
     invariant every top: Piece {
       every foot: Piece {
         if 0 < top.size < cut and top + foot == word { @joins(top, foot) }

@@ -17,6 +17,8 @@ spec fn keeps_the_rules(standing: [Leg]) -> Bool {
 
 pub type Trick { pub readonly draft: Draft }
   claim keeps_the_rules(@draft.legs)
+  // A proof can only use the rules about her slid words if it knows this.
+  claim slide(@draft.legs) returns _
 
 pub fn Trick.of(draft: Draft) -> Trick? {
   claim (result is not none) == keeps_the_rules(draft.legs)

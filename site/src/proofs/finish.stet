@@ -1,0 +1,193 @@
+// Why the search misses nothing. A rival is any trick that it might have found instead. The costs
+// never rule one out, and a fork is only blocked if every rival through it makes a barred word. No
+// word is barred at the first fork, so if that's blocked, no rival needs so few replacements.
+part of finish
+
+import ../joints { are_partners, offers }
+import ../legs { slide }
+import ../lexicon
+
+spec fn fits(wanted: [Piece], rival: Trick) -> Bool { wanted.size == 2 * rival.draft.legs.size }
+
+spec fn piece_in(rival: Trick, link: Int) -> Piece {
+  opaque
+  if 0 <= link < 2 * rival.draft.legs.size {
+    rival.draft.legs[link / 2].piece(side_at(link))
+  } else {
+    ""
+  }
+}
+
+spec fn word_in(rival: Trick, link: Int) -> Word {
+  opaque
+
+  require 0 <= link <= 2 * rival.draft.legs.size
+
+  word_at(link, piece_in(rival, link - 1), piece_in(rival, link))
+}
+
+// How many of the player's pieces a rival replaces from `link` on.
+spec fn lost_from(link: Int, wanted: [Piece], rival: Trick) -> Int {
+  decreases wanted.size - link
+  claim result >= 0
+
+  if not (0 <= link < wanted.size) { return 0 }
+  lost_from(link + 1, wanted, rival)
+    + if replaces(piece_in(rival, link), wanted[link]) { 1 } else { 0 }
+}
+
+// The same, for the last pieces of a chain that's still being put together.
+spec fn spent_on(rest: [Piece], wanted: [Piece]) -> Int {
+  if not (0 < rest.size <= wanted.size) { return 0 }
+  spent_on(rest[1..], wanted)
+    + if replaces(rest[0], wanted[wanted.size - rest.size]) { 1 } else { 0 }
+}
+
+spec fn completes(wanted: [Piece], fork: Fork, rest: [Piece]) -> Bool {
+  fork.link + rest.size == wanted.size and spent_on(rest, wanted) <= fork.replacements
+}
+
+spec fn allows_for(joints: Joints, wanted: [Piece], link: Int, costs: [Int], rival: Trick) -> Bool {
+  number = joints.number_of(piece_in(rival, link)) else return false
+  number < costs.size
+    and costs[number]
+      <= lost_from(link, wanted, rival) * replacement_cost + (wanted.size - link) * most_dullness
+}
+
+// Whether the costs at this link are no more than any rival really pays.
+spec fn is_hopeful(joints: Joints, wanted: [Piece], link: Int, costs: [Int]) -> Bool {
+  every rival: Trick {
+    if fits(wanted, rival) { allows_for(joints, wanted, link, costs, rival) }
+  }
+}
+
+spec fn passes(joints: Joints, wanted: [Piece], rival: Trick, fork: Fork) -> Bool {
+  last = if fork.link == 0 { none } else { joints.number_of(piece_in(rival, fork.link - 1)) }
+  fits(wanted, rival)
+    and fork.last == last
+    and lost_from(fork.link, wanted, rival) <= fork.replacements
+}
+
+spec fn makes_one_of(rival: Trick, words: [Word], from: Size) -> Bool {
+  any link in from..=2 * rival.draft.legs.size { words.has(word_in(rival, link)) }
+}
+
+spec fn blocks(joints: Joints, wanted: [Piece], words: [Word], fork: Fork) -> Bool {
+  every rival: Trick {
+    if passes(joints, wanted, rival, fork) { makes_one_of(rival, words, fork.link) }
+  }
+}
+
+// The same, for just the rivals that come to `next` by making `word`.
+spec fn blocks_step(
+  joints: Joints,
+  wanted: [Piece],
+  words: [Word],
+  word: Word,
+  next: Fork,
+) -> Bool {
+  require 0 < next.link <= wanted.size
+
+  every rival: Trick {
+    if passes(joints, wanted, rival, next) and word_in(rival, next.link - 1) == word {
+      makes_one_of(rival, words, next.link - 1)
+    }
+  }
+}
+
+spec fn Search.is_sound(self, joints: Joints) -> Bool {
+  @costs.size == @wanted.size
+    and @wanted.size * most_dullness < replacement_cost
+    and (every link in 0..@wanted.size { is_hopeful(joints, @wanted, link, @costs[link]) })
+    and every fork, words in @dead_ends { blocks(joints, @wanted, words, fork) }
+}
+
+// The index leads from each of a rival's pieces to the next, and has both of its ends.
+proof fn is_among_choices(joints: Joints, rival: Trick, link: Int) {
+  require 0 <= link <= 2 * rival.draft.legs.size
+
+  spec before = joints.number_of(piece_in(rival, link - 1))
+  spec here = joints.number_of(piece_in(rival, link))
+  claim if link == 0 { offers(joints.ends, here) }
+  claim if link == 2 * rival.draft.legs.size { offers(joints.ends, before) }
+  claim if 0 < link < 2 * rival.draft.legs.size {
+    before is some(number) and offers(joints.partners(number, side_at(link - 1)), here)
+  }
+
+  legs = rival.draft.legs
+  place = link / 2
+  prove lexicon.is_listed(slide(legs)[place].word())
+  if place < legs.size { are_partners(joints, legs[place].top, legs[place].foot) }
+  if place > 0 {
+    are_partners(joints, legs[place - 1].top, legs[place - 1].foot)
+  }
+
+  if 0 < place < legs.size { are_partners(joints, legs[place].top, legs[place - 1].foot) }
+}
+
+proof fn word_is_a_leg(rival: Trick, link: Int) {
+  require 0 <= link <= 2 * rival.draft.legs.size
+
+  spec word = word_in(rival, link)
+  claim if link % 2 == 0 {
+    word.pose == :slid and word.text == slide(rival.draft.legs)[link / 2].word()
+  } else {
+    word.pose == :standing and word.text == rival.draft.legs[link / 2].word()
+  }
+}
+
+proof fn never_repeats(rival: Trick, first: Int, second: Int) {
+  require 0 <= first <= 2 * rival.draft.legs.size and 0 <= second <= 2 * rival.draft.legs.size
+
+  spec word = word_in(rival, first)
+  claim word_in(rival, second) != Word { pose: word.pose.other(), text: word.text }
+
+  word_is_a_leg(rival, first)
+}
+
+// A rival that makes `word` can't repeat it, so one of the other words has to be what blocks it.
+proof fn needs_no_repeat(
+  joints: Joints,
+  wanted: [Piece],
+  words: [Word],
+  others: [Word],
+  word: Word,
+  next: Fork,
+) {
+  require 0 < next.link <= wanted.size and blocks(joints, wanted, words, next)
+  require every other in words {
+    other == Word { pose: word.pose.other(), text: word.text } or others.has(other)
+  }
+
+  claim blocks_step(joints, wanted, others, word, next)
+
+  prove every rival: Trick {
+    every link in next.link..=wanted.size {
+      if fits(wanted, rival)
+          and word_in(rival, next.link - 1) == word
+          and words.has(word_in(rival, link)) {
+        others.has(word_in(rival, link))
+      }
+    }
+  } by {
+    never_repeats(rival, next.link - 1, link)
+  }
+}
+
+proof fn spent_is_lost(wanted: [Piece], chain: [Piece], trick: Trick, from: Int) {
+  require chain.size == wanted.size and 0 <= from <= wanted.size
+  require every link in 0..wanted.size { piece_in(trick, link) == chain[link] }
+  decreases wanted.size - from
+  claim spent_on(chain[from..], wanted) == lost_from(from, wanted, trick)
+
+  if from < wanted.size { spent_is_lost(wanted, chain, trick, from + 1) }
+}
+
+// Counting along the chain comes to the same as counting leg by leg.
+proof fn lost_by_legs(draft: Draft, wanted: [Piece], rival: Trick, count: Int) {
+  require wanted == chain_of(draft) and fits(wanted, rival) and 0 <= count <= draft.legs.size
+  claim lost_from(0, wanted, rival)
+    == pieces_lost(draft.legs[..count], rival.draft.legs) + lost_from(2 * count, wanted, rival)
+
+  if count > 0 { lost_by_legs(draft, wanted, rival, count - 1) }
+}
