@@ -49,6 +49,11 @@ pub fn Draft.next_blank(self, spot: Spot) -> Spot? {
 
 pub fn Draft.with_piece(self, spot: Spot, piece: Piece) -> Draft {
   require spot.leg < @legs.size
+  claim result.legs.size == @legs.size
+  claim every leg, after in result.legs {
+    after.top == (if spot == Spot { leg, side: :top } { piece } else { @legs[leg].top })
+      and after.foot == (if spot == Spot { leg, side: :foot } { piece } else { @legs[leg].foot })
+  }
 
   var changed = @legs
   match spot.side {

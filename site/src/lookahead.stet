@@ -1,7 +1,7 @@
 // Looks from a spot along the blanks on one side of it, as far as a chosen piece or the end, so
 // that a suggestion doesn't leave the player with a blank that nothing can fill.
 import ./draft { Draft, Spot }
-import ./joints { Joints, chain_of, side_at }
+import ./joints { Joint, Joints, chain_of, offers, side_at }
 import ./legs { Piece }
 
 // A search that's still going after this many steps gives the piece the benefit of the doubt.
@@ -15,30 +15,73 @@ pub type Lookahead {
   least: List<List<Int?>>,
 }
 
+pub spec fn Lookahead.allows(self, number: Size) -> Bool {
+  @least.size > 0 and number < @least[0].size and @least[0][number] is not none
+}
+
+pub spec fn Lookahead.sees_no_blank(self) -> Bool { @spots.size == 1 }
+
+// Whether the index pairs a piece with the one at `link`, or has it as an end if there's none
+// there.
+pub spec fn goes_with(joints: Joints, chain: [Piece], link: Int, number: Size?) -> Bool {
+  if not (0 <= link < chain.size) { return offers(joints.ends, number) }
+  joints.number_of(chain[link]) is some(chosen)
+    and offers(joints.partners(chosen, side_at(link)), number)
+}
+
 // `toward` is -1 for the tail and 1 for the head.
 pub fn Lookahead.new(joints: Joints, draft: Draft, spot: Spot, toward: Int) -> Lookahead {
+  spec neighbor = spot.link() + toward
+  claim if chain_of(draft).get(neighbor) != "" {
+    result.sees_no_blank() and every number: Size {
+      if goes_with(joints, chain_of(draft), neighbor, number) { result.allows(number) }
+    }
+  }
+
   (chain, all_spots) = (chain_of(draft), draft.spots())
   var spots: List<Spot> = [spot], beyond = spot.link() + toward
   while 0 <= beyond < chain.size and chain[beyond] == "" {
+    invariant if chain.get(spot.link() + toward) != "" {
+      spots.size == 1 and beyond == spot.link() + toward
+    }
+
     spots.push(all_spots[beyond])
     beyond += toward
   }
 
   var least: List<List<Int?>> = [next_to(joints, chain, beyond)]
-  for blank in reverse spots[1..] { least.insert(0, one_further(joints, least[0], blank)) }
+  spec nearest = least
+  for blank in reverse spots[1..] {
+    invariant if spots.size == 1 { least == nearest }
+
+    least.insert(0, one_further(joints, least[0], blank))
+  }
+
   Lookahead { spots, least }
 }
 
 // The pieces that suit the chosen piece at `link`, or that can stand alone if it's past the end.
 fn next_to(joints: Joints, chain: [Piece], link: Int) -> List<Int?> {
+  claim every number: Size {
+    if goes_with(joints, chain, link, number) {
+      number < result.size and result[number] is not none
+    }
+  }
+
   var least = List<Int?>.filled(joints.pieces().size, none)
   if not (0 <= link < chain.size) {
-    for end in joints.ends { least[end.partner] = end.dullness }
+    mark(edit least, joints.ends)
   } else if joints.number_of(chain[link]) is some(chosen) {
-    for joint in joints.partners(chosen, side_at(link)) { least[joint.partner] = joint.dullness }
+    mark(edit least, joints.partners(chosen, side_at(link)))
   }
 
   least
+}
+
+fn mark(edit least: List<Int?>, choices: [Joint]) {
+  claim every joint in choices { joint.partner < least.size and least[joint.partner] is not none }
+
+  for joint in choices { least[joint.partner] = joint.dullness }
 }
 
 // The pieces that suit any of those that could fill `blank`.
@@ -60,6 +103,8 @@ pub fn Lookahead.dullness(self, number: Size) -> Int? { @least[0][number] }
 // The tables don't foresee a repeated word, so this tries really filling the blanks. `draft` has
 // the piece in question at the spot.
 pub fn Lookahead.leads_on(self, joints: Joints, draft: Draft) -> Bool {
+  claim if @sees_no_blank() { result }
+
   var steps_left = patience
   @can_fill(joints, draft, 1, edit steps_left)
 }
@@ -71,6 +116,8 @@ fn Lookahead.can_fill(
   depth: Int,
   edit steps_left: Int,
 ) -> Bool {
+  claim if depth == @spots.size { result }
+
   if depth == @spots.size { return true }
   (last, blank) = (@spots[depth - 1], @spots[depth])
   number = joints.number_of(draft.piece_at(last)) else return false

@@ -1,5 +1,7 @@
+import random
 import ./helpers { draft_of }
 import ./legs { Side }
+import ./samples { Cuts, one_of }
 import ./trick { Trick }
 
 fn offered(joints: Joints, text: Str, spot: Spot, lead: Str = "") -> List<Piece> {
@@ -41,6 +43,38 @@ test "between chosen partners, every piece that fits is offered and no other" {
   for leg in 0..draft.legs.size {
     spot = Spot { leg, side }
     expect offered(joints, text, spot).sorted() == every_fit(draft, spot)
+  }
+}
+
+test "that holds on any number of legs, even where the rest of the draft is wrong" {
+  set_time_limit(120s)
+  (joints, cuts, leg_count) = (Joints(), Cuts(), each(2..=6))
+  var rng = random.new(leg_count)
+  for _ in 0..4 {
+    whole = cuts.random_trick(leg_count, edit rng)
+    wrong = one_of(whole.spots(), edit rng)
+    draft = whole.with_piece(wrong, one_of(whole.legs, edit rng).piece(wrong.side))
+    for spot in draft.spots() {
+      expect suggestions(joints, draft, spot, "", 100_000).sorted() == every_fit(draft, spot)
+    }
+  }
+}
+
+test "looking ahead through blanks never hides a piece that leads to a trick" {
+  set_time_limit(120s)
+  (joints, cuts, leg_count) = (Joints(), Cuts(), each(2..=6))
+  var rng = random.new(leg_count)
+  for _ in 0..10 {
+    whole = cuts.random_trick(leg_count, edit rng)
+    var draft = copy whole
+    for spot in whole.spots() {
+      if rng.below(2) == 0 { draft = draft.with_piece(spot, "") }
+    }
+
+    for spot in whole.spots() {
+      piece = whole.piece_at(spot)
+      expect suggestions(joints, draft, spot, piece, 1) == [piece]
+    }
   }
 }
 
