@@ -1,12 +1,26 @@
 // How Many Legs: a maker of vanishing tricks, in which an elephant stands on words.
 import site
 import widgets/toasts
+import ./bench
 import ./gallery { Gallery }
+import ./herd
 import ./printout { Printout }
+import ./sharing
 import ./stage { Stage }
+import ./trick { keeps_the_rules }
 import ./workshop { Workshop }
 
 const config = site.Config { base: "./" }
+
+// An elephant is only kept, shared or printed by way of a function that takes a finished Trick.
+claim never uses Storage.set except [bench.store, herd.keep, herd.release]
+claim never uses Clipboard except [Clipboard.write]
+
+claim before Clipboard.write(text) {
+  any sharing.link_to(trick) returned link { link == text and keeps_the_rules(trick.draft.legs) }
+}
+
+claim never uses Window.print except [sharing.print_out]
 
 view Page() {
   <main>

@@ -5,6 +5,7 @@ import ./bench
 import ./herd
 import ./notation
 import ./picture { Picture }
+import ./scene { Scene }
 import ./trick { Trick }
 
 pub view Gallery() {
@@ -54,7 +55,10 @@ view Card(trick: Trick) {
     on.pointerleave={@is_pointed_at = false}
     on.click={put_on_stage()}
   >
-    <Picture draft={trick.draft} shift={if @is_pointed_at { 1.0 } else { 0.0 }} aria-hidden="true"/>
+    <Picture
+      scene={Scene.sliding(trick, if @is_pointed_at { 1.0 } else { 0.0 })}
+      aria-hidden="true"
+    />
     <span class="name">{trick.draft.words_in(:standing).join(" · ")}</span>
   </button>
 }

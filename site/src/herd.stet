@@ -21,6 +21,22 @@ pub live examples = example_codes.filter_map(code => notation.read_trick(code))
 data Saved { codes: List<Text> = [] }
 Saved is Json
 
+fn Saved.keep(edit self, trick: Trick) {
+  spec code = notation.write(trick.draft)
+  claim @codes == if (old @codes).has(code) { old @codes } else { [code] + old @codes }
+
+  written = notation.write(trick.draft)
+  if not @codes.has(written) { @codes.insert(0, written) }
+}
+
+fn Saved.release(edit self, trick: Trick) {
+  spec code = notation.write(trick.draft)
+  claim @codes == (old @codes).filter(other => other != code)
+
+  written = notation.write(trick.draft)
+  @codes.retain(other => other != written)
+}
+
 live saved = storage.slot("herd", Saved {})
 
 // The newest comes first. One that the word list no longer allows stays saved, but isn't shown.
@@ -28,12 +44,6 @@ pub live kept = @saved.value.codes.filter_map(code => notation.read_trick(code))
 
 pub fn has(trick: Trick) -> Bool { @saved.value.codes.has(notation.write(trick.draft)) }
 
-pub fn keep(trick: Trick) {
-  code = notation.write(trick.draft)
-  @saved.change(it => if not it.codes.has(code) { it.codes.insert(0, code) })
-}
+pub fn keep(trick: Trick) { @saved.change(it => it.keep(trick)) }
 
-pub fn release(trick: Trick) {
-  code = notation.write(trick.draft)
-  @saved.change(it => it.codes.retain(other => other != code))
-}
+pub fn release(trick: Trick) { @saved.change(it => it.release(trick)) }

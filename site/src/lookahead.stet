@@ -79,7 +79,9 @@ fn next_to(joints: Joints, chain: [Piece], link: Int) -> List<Int?> {
 }
 
 fn mark(edit least: List<Int?>, choices: [Joint]) {
-  claim every joint in choices { joint.partner < least.size and least[joint.partner] is not none }
+  claim every joint in choices {
+    joint.partner < least.size and least[joint.partner] is not none
+  }
 
   for joint in choices { least[joint.partner] = joint.dullness }
 }

@@ -1,15 +1,16 @@
 // The picture is two rigid sheets, as it would be on paper. Sliding moves the lower one and
 // redraws nothing, so both poses have to show the same letters.
-import ./draft { Draft, Spot }
+import ./draft { Spot }
 import ./figure { Body, HalfBeads, Head, TailAndMouse, Tub }
 import ./layout { Frame, frame_for, half_leg, letter_y, piece_length, place_x, stride }
 import ./legs { Side }
+import ./scene { Scene }
 
 // The sheets run on past the frame, so that they fill a box of any shape.
 const far = 1500
 
-// `shift` is how far the strip has moved, from 0 when she stands to 1 when it has gone one place.
-pub view Picture(draft: Draft, shift: F64, selected: Spot? = none, ...svg) {
+pub view Picture(scene: Scene, selected: Spot? = none, ...svg) {
+  (draft, shift) = (scene.draft, scene.shift)
   frame = frame_for(draft)
   chest_x = place_x(draft.legs.size)
 

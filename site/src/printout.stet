@@ -1,12 +1,13 @@
 // What goes on paper in place of the page. The picture works there just as it does on the screen.
 import ./bench
 import ./picture { Picture }
+import ./scene { Scene }
 
 pub view Printout() {
   <article class="printout">
     <h1>"How many legs?"</h1>
     if bench.trick is some(trick) {
-      <Picture draft={trick.draft} shift={0.0}/>
+      <Picture scene={Scene.standing(trick.draft)}/>
       <ol>
         <li>"Count her legs, and read each one downward."</li>
         <li>"Cut along the dashed line."</li>

@@ -21,6 +21,8 @@ task open_link {
 }
 
 fn link_to(trick: Trick) -> Text {
+  claim result.ends_with("?trick={notation.write(trick.draft)}")
+
   address = window.location.href
   page = address.cut('#').0.cut('?').0
   "{page}?trick={notation.write(trick.draft)}"
@@ -36,6 +38,9 @@ action copy_link() {
     toasts.show("This browser wouldn't copy the link. Here it is: {link}", duration: 0s)
   }
 }
+
+// The sheet itself is drawn by Printout. The argument shows that there's something to put on it.
+fn print_out(_finished: Trick) { Window.print() }
 
 pub view Sharing() {
   is_unfinished = bench.trick is none
@@ -54,7 +59,11 @@ pub view Sharing() {
       <Icon name={icons.link}/>
       "Copy a link"
     </button>
-    <button class="ghost small" disabled={is_unfinished} on.click={Window.print()}>
+    <button
+      class="ghost small"
+      disabled={is_unfinished}
+      on.click={print_out(bench.trick else return)}
+    >
       <Icon name={icons.scissors}/>
       "Print and cut"
     </button>

@@ -1,6 +1,7 @@
 // Where the lower strip is, and what's moving it.
 import ./bench
 import ./draft { Pose }
+import ./scene { Scene }
 
 const time_in_pose = 3s
 
@@ -15,7 +16,13 @@ pub live can_slide = bench.trick is not none
 pub live is_dragging = @drag is not none
 
 // A draft that breaks a rule always stands still, whatever the vars above say.
-pub live shift = if not @can_slide { 0.0 } else { @drag?.shift else shift_of(@resting) }
+pub live scene = if bench.trick is some(trick) {
+  Scene.sliding(trick, @drag?.shift else shift_of(@resting))
+} else {
+  Scene.standing(bench.draft)
+}
+
+live shift = @scene.shift
 pub live pose: Pose = if @shift < 0.5 { :standing } else { :slid }
 
 fn shift_of(at_rest: Pose) -> F64 {

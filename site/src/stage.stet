@@ -51,8 +51,7 @@ view Performer() {
 
   <Picture
     id="stage"
-    draft={bench.draft}
-    shift={show.shift}
+    scene={show.scene}
     selected={bench.spot}
     role="img"
     aria-label="An elephant whose legs read {bench.draft.words_in(show.pose).join(", ")}"

@@ -3,7 +3,7 @@ import ./draft { Draft }
 import ./legs { Leg, slide }
 import ./lexicon
 
-spec fn keeps_the_rules(standing: [Leg]) -> Bool {
+pub spec fn keeps_the_rules(standing: [Leg]) -> Bool {
   slid = slide(standing)
   is_cut_through = every leg in standing { leg.top != "" and leg.foot != "" }
   stands_on_words = every leg in standing { lexicon.is_listed(leg.word()) }
