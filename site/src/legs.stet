@@ -11,8 +11,15 @@ pub data Leg { top: Piece, foot: Piece }
 
 pub fn Leg.word(self) -> Text { @top + @foot }
 
+spec fn is_letters(text: Str) -> Bool {
+  every letter in text.bytes { letter is 'a'..='z' }
+}
+
 // Turns whatever was typed into a piece, by dropping all but its first few letters from a to z.
 pub fn piece_from(typed: Str) -> Piece {
+  claim is_letters(result)
+  claim if is_letters(typed) and typed.size <= longest_piece { result == typed }
+
   var piece = ""
   for letter in typed.lower_ascii().bytes {
     if letter is 'a'..='z' and piece.size < longest_piece { piece.push(letter) }
