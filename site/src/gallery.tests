@@ -1,5 +1,5 @@
 import test_tabs { BrowserTab, css, open_tab, wait }
-import ./helpers { marked }
+import ./helpers { legs_on_screen, marked, uneven_tricks }
 
 with test_tabs
 
@@ -55,4 +55,17 @@ test "a saved elephant that breaks the rules isn't shown" {
   tab.store(:local, "herd", `{"codes": ["cup-cake.tea-leg", "cup-cake.tea-pot", "?"]}`)
   tab.reload()
   expect kept_names(tab) == ["cupcake · teapot"]
+}
+
+test "a kept elephant reads as she did on the stage, and slides under the pointer" {
+  set_time_limit(120s)
+  trick = uneven_tricks[each(0..5)]
+  tab = open_tab(trick.link())
+  tab.click("Keep her")
+  tab.click("Start afresh")
+  tab.reload()
+  expect legs_on_screen(tab, ".own .picture") == trick.standing
+  tab.hover(css(".own .poster"))
+  wait(1s)
+  expect legs_on_screen(tab, ".own .picture") == trick.slid
 }

@@ -1,5 +1,5 @@
-import test_tabs { open_tab, wait }
-import ./helpers { columns_on_screen }
+import test_tabs { css, open_tab, wait }
+import ./helpers { columns_on_screen, legs_on_screen, uneven_tricks }
 
 test "the letters line up into each pose's words" with test_tabs {
   tab = open_tab("/")
@@ -7,4 +7,17 @@ test "the letters line up into each pose's words" with test_tabs {
   tab.click("Slide")
   wait(1s)
   expect columns_on_screen(tab) == ["COPY", "TOMCAT", "POTATO", "BETTER", "RAY"]
+}
+
+test "so do uneven pieces, on any number of legs" with test_tabs {
+  set_time_limit(120s)
+  leg_count = each(2..=6)
+  trick = uneven_tricks[leg_count - 2]
+  tab = open_tab(trick.link())
+  expect legs_on_screen(tab, "#stage") == trick.standing
+  expect tab.texts(css(".count")) == ["{leg_count} legs"]
+  tab.click("Slide")
+  wait(1s)
+  expect legs_on_screen(tab, "#stage") == trick.slid
+  expect tab.texts(css(".count")) == ["{leg_count + 1} legs"]
 }

@@ -1,4 +1,5 @@
-import test_tabs { css, open_tab }
+import test_tabs { css, open_tab, wait }
+import ./helpers { legs_on_screen, middle_x, uneven_tricks }
 
 with test_tabs
 
@@ -22,4 +23,19 @@ test "an unfinished elephant isn't printed" {
   tab.set_printing(true)
   expect tab.has_text(css(".printout"), "isn't finished")
     and tab.count(css(".printout .letter")) == 0
+}
+
+test "any printout reads rightly, and again once it's cut and slid as it says" {
+  set_time_limit(120s)
+  trick = uneven_tricks[each(0..5)]
+  tab = open_tab(trick.link())
+  tab.click("Slide")
+  wait(1s)
+  tab.set_printing(true)
+  expect legs_on_screen(tab, ".printout .picture") == trick.standing
+
+  tall_tub = tab.bounding_boxes(css(".printout .strip .blanket"))[0]
+  hind_leg = tab.bounding_boxes(css(".printout .top"))[0]
+  expect legs_on_screen(tab, ".printout .picture", slid_by: middle_x(hind_leg) - middle_x(tall_tub))
+    == trick.slid
 }
