@@ -1,33 +1,77 @@
-import test_tabs { BrowserTab, css, open_blank_tab, open_tab }
-import ./helpers { marked }
+import test_tabs { BrowserTab, css, open_blank_tab, open_tab, wait }
+import ./helpers { marked, middle_x }
 import ./lexicon
 
 with test_tabs
 
 // This goes by the letters in the picture, and not by the page's own ticks.
-fn slides_only_on_words(tab: BrowserTab) -> Bool {
-  if tab.count(css("#stage .number.absent")) == 1 { return true }
-  tops = pieces_drawn(tab, "top")
-  feet = pieces_drawn(tab, "foot")
-  for place in 0..=tops.size {
-    top = tops.get(place) else ""
-    if not lexicon.is_listed(if place == 0 { top } else { top + feet[place - 1] }) { return false }
-    if place < tops.size and not lexicon.is_listed(top + feet[place]) { return false }
-  }
+fn looks_finished(tab: BrowserTab) -> Bool {
+  (tops, feet) = (pieces_drawn(tab, "top"), pieces_drawn(tab, "foot"))
+  standing = List.filled_by(tops.size, place => tops[place] + feet[place])
+  slid = List.filled_by(
+    tops.size + 1,
+    place => (tops.get(place) else "") + (feet.get(place - 1) else ""),
+  )
 
-  true
+  // A blank is drawn as "?", which is in no word.
+  (standing + slid).all(word => lexicon.is_listed(word))
+    and not slid.any(word => standing.has(word))
 }
 
 fn pieces_drawn(tab: BrowserTab, side: Str) -> List<Text> {
   tab.texts(css("#stage .piece.{side}")).map(text => text.lower_ascii().words().list().join(""))
 }
 
-test "whatever is pressed, she's never seen slid on anything but words" {
-  set_time_limit(120s)
+// This goes by where the strip really is, even partway through a slide.
+fn has_slid(tab: BrowserTab) -> Bool {
+  pieces = tab.bounding_boxes(css("#stage .piece"))
+  (middle_x(pieces[pieces.size / 2]) - middle_x(pieces[0])).abs() > 0.5
+}
+
+fn acts_as_she_looks(tab: BrowserTab) -> Bool {
+  if looks_finished(tab) { return tab.is_enabled("Slide") }
+  not has_slid(tab)
+    and tab.count(css("#stage .number.absent")) == 1
+    and tab.count(css(".stage button:enabled")) == 0
+}
+
+test "whatever is pressed, she's never seen slid on anything but new words" {
+  set_time_limit(240s)
   tab = open_tab("/")
   tab.click("Slide")
-  expect tab.count(css("#stage .number.absent")) == 0
-  always(() => slides_only_on_words(tab), () => tab.run_random_steps(100))
+  wait(1s)
+  expect looks_finished(tab) and has_slid(tab) and tab.count(css("#stage .number.absent")) == 0
+  expect tab.count(css(".stage button:enabled")) == 5
+  always(() => acts_as_she_looks(tab), () => tab.run_random_steps(100))
+}
+
+// Random typing would hardly ever repeat a word, so this breaks each rule on purpose.
+test "a slid elephant stands at once when a piece is unlisted, blank or makes a repeat" {
+  set_time_limit(120s)
+  tab = open_tab("/?trick=cup-cake.tea-room")
+  tab.click("Slide")
+  wait(1s)
+  expect has_slid(tab)
+  always(
+    () => acts_as_she_looks(tab),
+    () => {
+      tab.type("Foot 2", each("leg", "", "cake"))
+      wait(1s)
+    },
+  )
+  expect not looks_finished(tab)
+}
+
+test "she stands, even in the middle of a drag, if another tab spoils her" {
+  (tab, other) = (open_tab("/"), open_tab("/"))
+  tab.point_at(css("#stage"), 200.0, 100.0)
+  tab.pointer_down()
+  tab.point_at(css("#stage"), 230.0, 100.0)
+  expect has_slid(tab)
+  other.type("Top 2", "copy")
+  wait(100ms)
+  tab.point_at(css("#stage"), 270.0, 100.0)
+  expect not looks_finished(tab) and acts_as_she_looks(tab)
 }
 
 test "the largest elephant fits a small phone, and the page opens at its top" {

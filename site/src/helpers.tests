@@ -45,7 +45,9 @@ fn columns_in(tab: BrowserTab, picture: Str, slid_by: F64 = 0.0) -> List<List<Le
 fn spelled(letters: [Letter]) -> Text { letters.map(letter => letter.text).join("") }
 
 // Reads the picture as a person would, down each column of letters from left to right.
-pub fn columns_on_screen(tab: BrowserTab) -> List<Text> { columns_in(tab, "#stage").map(column => spelled(column)) }
+pub fn columns_on_screen(tab: BrowserTab) -> List<Text> {
+  columns_in(tab, "#stage").map(column => spelled(column))
+}
 
 // Reads any picture in the same way, with a slash where the cut is, as in "cup/ tea/cake /room".
 // It also expects that no letter is cropped, and that no leg has a gap or a pile-up in it.
@@ -57,7 +59,9 @@ pub fn legs_on_screen(tab: BrowserTab, picture: Str, slid_by: F64 = 0.0) -> Text
     for row, letter in column {
       expect frame.x < letter.x < frame.x + frame.width
       expect frame.y + letter.height < letter.y < frame.y + frame.height - letter.height
-      if row > 0 { expect 0.7 < (letter.y - column[row - 1].y) / letter.height < 1.7 }
+      if row > 0 {
+        expect 0.7 < (letter.y - column[row - 1].y) / letter.height < 1.7
+      }
     }
 
     top = spelled(column.filter(letter => letter.y < cut))
@@ -70,13 +74,23 @@ pub fn legs_on_screen(tab: BrowserTab, picture: Str, slid_by: F64 = 0.0) -> Text
 // Both readings of each of these were worked out by hand.
 pub data Reading { standing: Text, slid: Text }
 
-// There's one of each size. They have pieces of one letter and of seven, both above and below the cut, and both at an end and with a partner in each pose.
+// There's one of each size. They have pieces of one letter and of seven, both above and below the
+// cut, and both at an end and with a partner in each pose.
 pub const uneven_tricks: List<Reading> = [
   Reading { standing: "a/lly who/a", slid: "a/ who/lly /a" },
   Reading { standing: "message/s her/mit e/motions", slid: "message/ her/s e/mit /motions" },
-  Reading { standing: "i/tch cru/ise unw/ell s/tumbled", slid: "i/ cru/tch unw/ise s/ell /tumbled" },
-  Reading { standing: "dog/s achieve/d car/e b/locking c/at", slid: "dog/ achieve/s car/d b/e c/locking /at" },
-  Reading { standing: "a/ble hum/ane cr/eed birds/ong lifel/ike b/ringing", slid: "a/ hum/ble cr/ane birds/eed lifel/ong b/ike /ringing" },
+  Reading {
+    standing: "i/tch cru/ise unw/ell s/tumbled",
+    slid: "i/ cru/tch unw/ise s/ell /tumbled",
+  },
+  Reading {
+    standing: "dog/s achieve/d car/e b/locking c/at",
+    slid: "dog/ achieve/s car/d b/e c/locking /at",
+  },
+  Reading {
+    standing: "a/ble hum/ane cr/eed birds/ong lifel/ike b/ringing",
+    slid: "a/ hum/ble cr/ane birds/eed lifel/ong b/ike /ringing",
+  },
 ]
 
 pub fn Reading.link(self) -> Text { "/?trick={@standing.replace("/", "-").replace(" ", ".")}" }
