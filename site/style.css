@@ -78,6 +78,9 @@ main:has(.ladder input:focus) .picture .selected .spotlight { fill: var(--ivory)
 .picture .number text { font-size: 24px }
 .picture.dragging :is(.strip, .number) { transition: none }
 
+/* Gliding back would show her slid, for a moment, on letters that make no words. */
+.picture.unfinished :is(.strip, .number) { transition: none }
+
 /* The lights are down until she's finished. */
 .picture.unfinished { --tent: #ebe6dc; --ray: #e0dacd }
 .picture.unfinished .handle { display: none }

@@ -31,7 +31,7 @@ fn has_slid(tab: BrowserTab) -> Bool {
 fn acts_as_she_looks(tab: BrowserTab) -> Bool {
   if looks_finished(tab) { return tab.is_enabled("Slide") }
   not has_slid(tab)
-    and tab.count(css("#stage .number.absent")) == 1
+    and tab.count(css("#stage.unfinished .number.absent")) == 1
     and tab.count(css(".stage button:enabled")) == 0
 }
 
