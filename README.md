@@ -51,30 +51,54 @@ for this page, so it lacks some real words. To add one, put it in site/src/words
   count of every letter (legs.stet). This holds for any legs.
 - A draft counts as finished exactly when it keeps rules 2 to 4, and no code can make a finished
   `Trick` that doesn't (trick.stet). That includes Finish it, Surprise me, links and saved herds.
-- A suggestion is never empty, and makes a listed word with each partner that has been chosen. At an
-  end of the elephant, it's a listed word by itself (suggest.stet).
+- Every picture is drawn from a `Scene`, and no code can make one in which an unfinished elephant's
+  strip has moved (scene.stet).
+- No handler can save to the herd, copy a link or open the print dialog without a finished `Trick`
+  (app.stet). The link ends with that trick's code (sharing.stet). Keeping her adds just her code,
+  unless it's there already, and releasing her removes just that (herd.stet).
+- A suggestion is never empty, makes a listed word with each partner that has been chosen, and makes
+  no word that the other pose has. At an end of the elephant, it's a listed word by itself. If
+  neither partner is blank, every such piece is offered, unless the list is full (suggest.stet).
+  The page lists up to 60.
+- A trick that Finish it finds has as many legs as the draft, and no other trick on that many legs
+  would keep more of your pieces in their places. So it keeps them all if the blanks can be filled
+  round them (finish.stet). The count that it works out is of just the pieces that you had chosen
+  and that it changed (bench.stet).
+- What's typed becomes a piece of only the letters a to z, and a proper piece is taken as it is
+  (legs.stet).
 
 In those claims, "listed" means that `lexicon.is_listed` says so. Reading the word files is only
 tested, and nothing checks them against a dictionary. The claims are about calls that return, and
-it isn't proved that none panics.
+it isn't proved that none panics or runs long. Those about handlers rest on Stet's experimental
+model of a page.
+
+That a draft has two to six legs, and a piece at most seven letters, is checked at run time wherever
+the compiler can't see it.
 
 ## What's only tested
 
-- That the page draws what the rules worked out, and slides, keeps, shares and prints only a
-  finished elephant. Tests read the words back from where the letters are on the screen.
-- That every piece that fits between two chosen partners is found. The page lists up to 60.
-- That a suggestion repeats no word, and leaves a way to fill the blanks next to it. That search is
-  cut short if it runs long, so it may now and then let a dead end through.
-- That Finish it finds a trick, and replaces no more of your pieces than it has to.
-- Dragging, Undo, links, saving, two tabs at once, and the layout on a phone.
+- That the page draws what the rules worked out, since no claim covers a view or a style. Tests read
+  the words back from where the letters are on the stage, in the herd and on the printout. They do
+  so in both poses, on each number of legs, with pieces of one letter and of seven.
+- That the printed sheet has no unfinished elephant on it, even from the browser's own Print command.
+- That a slid elephant stands at once when she's spoiled, and that the buttons act on the elephant
+  that's on the stage.
+- That a link or a saved code is read back as the elephant that it was written from.
+- The order of the suggestions, and what's offered beside a blank: that no piece that leads to a
+  trick is ruled out, and that each leaves a way to fill the blanks next to it. That search is cut
+  short if it runs long, so it may now and then let a dead end through.
+- That Finish it and Surprise me always find a trick, and that the notice shows the count. Finish it
+  never cuts its search short, so a draft that's full of repeated pieces can take it about a second.
+- Dragging, Undo, saving, two tabs at once, and the layout on a phone.
 
 ## The code
 
-It's all in site/src, with each file's tests beside it.
+It's all in site/src, with each file's tests beside it. The lemmas about Finish it are in
+site/src/proofs, and a script that tries the style sheet is in site/test.
 
 | | |
 |-|-|
-| The rules | lexicon, legs, draft, trick, notation |
+| The rules | lexicon, legs, draft, trick, scene, notation |
 | The searches | joints, lookahead, suggest, finish |
 | The state | bench, show, herd |
 | The drawing | layout, figure, picture |
