@@ -63,3 +63,15 @@ fn is_beside(tab: BrowserTab, field: Str, upper: Str, lower: Str) -> Bool {
   (first, last) = (tab.bounding_box(css(upper)), tab.bounding_box(css(lower)))
   (box.y - first.y).abs() < 1.0 and (box.y + box.height - last.y - last.height).abs() < 1.0
 }
+
+test "a misspelled word isn't ticked, and its right spelling is" {
+  tab = open_tab("/?trick=cup-cake.tea-room")
+  for (field, piece) in [("Top 1", "unzip"), ("Foot 1", "ed"), ("Top 2", "look")] {
+    tab.type(field, piece)
+  }
+
+  tab.type("Foot 2", "out")
+  expect marked(tab, ".unlisted") == ["unziped"] and tab.is_disabled("Slide")
+  tab.type("Foot 1", "ped")
+  expect marked(tab, ".standing.good") == ["unzipped", "lookout"]
+}
