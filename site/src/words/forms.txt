@@ -654,9 +654,9 @@ twos tycoons tying typed types typhoons typing typists tyrants
 uglier ugliest ukuleles umpires unbolted unbolts uncles uncoiled uncoils uncorked uncorks uncovers
 unearths unfolded unfolds unhinged unhinges unhooked unhooks unicorns unified unifies uniforms
 unifying unions united unites uniting units unlaced unlaces unlacing unloaded unloads unlocked
-unlocks unmasked unmasks unpacked unpacks unpined unpining unpins unpluged unplugs unravels unrolled
-unrolls unseated unseats untied unties untying unveiled unveils unwinds unwraped unwraps unziped
-unziping unzips updated updates updating upended upending upends upgrades upholds uplands uproars
+unlocks unmasked unmasks unpacked unpacks unpinned unpins unplugs unravels unrolled
+unrolls unseated unseats untied unties untying unveiled unveils unwinds unwraps unzipped
+unzips updated updates updating upended upending upends upgrades upholds uplands uproars
 uprooted uproots upshots upstarts urchins urged urges urging urns used users uses ushered ushering
 ushers using utensils uttered uttering utters
 vaccines vacuums vales valets valises valleys valued values valuing valves vampires vandals vanes
