@@ -98,6 +98,12 @@ test "a piece isn't offered if its only way on repeats a word" {
   expect pieces.has("rep") and not pieces.has("afr")
 }
 
+test "a piece between two blanks isn't offered if both would have to make the same word" {
+  // ABIL only goes on ITY, so it would make ABILITY in both poses.
+  pieces = offered(Joints(), "/ / / /", Spot { leg: 1, side: :top })
+  expect pieces.has("abo") and not pieces.has("abil")
+}
+
 test "the first suggestion for each blank in turn always leads to a trick" {
   joints = Joints()
   for start in suggestions(joints, Draft.blank(4), Spot { leg: 0, side: :top }, "", 40) {
