@@ -104,6 +104,46 @@ test "a piece between two blanks isn't offered if both would have to make the sa
   expect pieces.has("abo") and not pieces.has("abil")
 }
 
+test "a piece isn't offered if every one of its many partners would repeat a word" {
+  // Whatever went under the first BE would make the same word under the second.
+  pieces = offered(Joints(), "be/ /gins", Spot { leg: 1, side: :top })
+  expect pieces.has("mar") and not pieces.has("be")
+}
+
+// Whether a piece's blank partners can be filled from the words, so that it satisfies both at once.
+fn can_meet_partners(cuts: Cuts, draft: Draft, spot: Spot) -> Bool {
+  if not draft.is_sound_at(spot) { return false }
+  blank = draft.spots()
+      .first_where(other => (other.link() - spot.link()).abs() == 1 and draft.piece_at(other) == "")
+    else return true
+  partners = if spot.side == :top { cuts.feet_under } else { cuts.tops_over }
+  partners[draft.piece_at(spot)].any(partner => {
+    tried = draft.with_piece(blank, partner)
+    tried.is_sound_at(blank) and can_meet_partners(cuts, tried, spot)
+  })
+}
+
+test "wherever the blanks are, every suggestion has two partners that it can meet at once" {
+  set_time_limit(120s)
+  (joints, cuts, leg_count) = (Joints(), Cuts(), each(2..=6))
+  var rng = random.new(leg_count)
+  for _ in 0..20 {
+    var draft = cuts.random_trick(leg_count, edit rng)
+    for spot in copy draft.spots() {
+      if rng.below(3) > 0 { draft = draft.with_piece(spot, "") }
+    }
+
+    for spot in draft.spots() {
+      // One of her own pieces is the likeliest to repeat a word, so one leads the list.
+      lead = one_of(draft.legs, edit rng).piece(spot.side)
+      pieces = suggestions(joints, draft, spot, lead, 60)
+      stranded =
+        pieces.filter(piece => not can_meet_partners(cuts, draft.with_piece(spot, piece), spot))
+      expect stranded == []
+    }
+  }
+}
+
 test "the first suggestion for each blank in turn always leads to a trick" {
   joints = Joints()
   for start in suggestions(joints, Draft.blank(4), Spot { leg: 0, side: :top }, "", 40) {
