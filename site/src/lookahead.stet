@@ -4,7 +4,8 @@ import ./draft { Draft, Spot }
 import ./joints { Joint, Joints, chain_of, offers, side_at }
 import ./legs { Piece }
 
-// A search that's still going after this many steps gives the piece the benefit of the doubt.
+// A search that's still going after this many steps gives the piece the benefit of the doubt. Only
+// steps beyond its own two partners count, so those are always really found.
 const patience = 60
 
 pub type Lookahead {
@@ -104,31 +105,53 @@ pub fn Lookahead.dullness(self, number: Size) -> Int? { @least[0][number] }
 
 // The tables don't foresee a repeated word, so this tries really filling the blanks. `draft` has
 // the piece in question at the spot.
-pub fn Lookahead.leads_on(self, joints: Joints, draft: Draft) -> Bool {
-  claim if @sees_no_blank() { result }
+pub fn leads_on(joints: Joints, behind: Lookahead, ahead: Lookahead, draft: Draft) -> Bool {
+  claim if behind.sees_no_blank() and ahead.sees_no_blank() { result }
 
-  var steps_left = patience
-  @can_fill(joints, draft, 1, edit steps_left)
+  // A word on one side may repeat one on the other, so both have to be filled together. Each is
+  // tried alone first, which finds its own dead ends in fewer steps.
+  (back, front) = (behind.blanks(), ahead.blanks())
+  can_fill(joints, draft, back)
+    and can_fill(joints, draft, front)
+    and can_fill(joints, draft, (back + front).sorted_by(blank => blank.distance))
 }
 
-fn Lookahead.can_fill(
-  self,
-  joints: Joints,
-  draft: Draft,
-  depth: Int,
-  edit steps_left: Int,
-) -> Bool {
-  claim if depth == @spots.size { result }
+// A blank is filled from the partners of the piece `beside` it, which is one nearer to the spot.
+data Blank { spot: Spot, beside: Spot, distance: Int, least: read List<Int?> }
 
-  if depth == @spots.size { return true }
-  (last, blank) = (@spots[depth - 1], @spots[depth])
-  number = joints.number_of(draft.piece_at(last)) else return false
-  for joint in joints.partners(number, last.side) {
-    if @least[depth][joint.partner] is none { continue }
-    if steps_left == 0 { return true }
-    steps_left -= 1
-    tried = draft.with_piece(blank, joints.pieces()[joint.partner])
-    if tried.is_sound_at(blank) and @can_fill(joints, tried, depth + 1, edit steps_left) {
+fn Lookahead.blanks(self) -> List<Blank> {
+  var blanks = List<Blank>()
+  for distance in 1..@spots.size {
+    blanks.push(Blank {
+      spot: @spots[distance],
+      beside: @spots[distance - 1],
+      distance,
+      least: @least[distance],
+    })
+  }
+
+  blanks
+}
+
+fn can_fill(joints: Joints, draft: Draft, blanks: [Blank]) -> Bool {
+  var steps_left = patience
+  fill(joints, draft, blanks, edit steps_left)
+}
+
+fn fill(joints: Joints, draft: Draft, blanks: [Blank], edit steps_left: Int) -> Bool {
+  claim if blanks.is_empty() { result }
+
+  blank = blanks.first() else return true
+  number = joints.number_of(draft.piece_at(blank.beside)) else panic("it came from the index")
+  for joint in joints.partners(number, blank.beside.side) {
+    if blank.least[joint.partner] is none { continue }
+    if blank.distance > 1 {
+      if steps_left == 0 { return true }
+      steps_left -= 1
+    }
+
+    tried = draft.with_piece(blank.spot, joints.pieces()[joint.partner])
+    if tried.is_sound_at(blank.spot) and fill(joints, tried, blanks[1..], edit steps_left) {
       return true
     }
   }

@@ -3,7 +3,7 @@ import ./draft { Draft, Pose, Spot }
 import ./joints { Joints, are_partners, chain_of }
 import ./legs { Leg, Piece }
 import ./lexicon
-import ./lookahead { Lookahead, goes_with }
+import ./lookahead { Lookahead, goes_with, leads_on }
 
 // A piece meets one partner in each pose. At the two ends of the elephant it's left alone instead,
 // and a partner that's still blank can't object.
@@ -97,8 +97,7 @@ pub fn suggestions(
 
     if offered.size == limit { break }
     if not suits(draft, spot, piece) { continue }
-    tried = draft.with_piece(spot, piece)
-    if behind.leads_on(joints, tried) and ahead.leads_on(joints, tried) { offered.push(piece) }
+    if leads_on(joints, behind, ahead, draft.with_piece(spot, piece)) { offered.push(piece) }
   }
 
   offered
