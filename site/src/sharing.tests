@@ -1,4 +1,4 @@
-import test_tabs { css, open_tab }
+import test_tabs { css, open_tab, wait }
 import ./helpers { marked }
 
 with test_tabs
@@ -36,4 +36,16 @@ test "a link that's damaged or breaks a rule changes nothing" {
   tab = open_tab("/?trick={each("cup-cake.tea-leg", "cup-ca", "")}")
   expect tab.has_text(css(".toast"), "doesn't have a working elephant")
   expect tab.value("Top 1") == "copy"
+}
+
+test "a friend's link, opened in a new tab and closed again, leaves the player's draft alone" {
+  tab = open_tab("/")
+  tab.type("Top 1", "mine")
+  visit = open_tab("/?trick=cup-cake.tea-room")
+  expect visit.value("Top 1") == "cup"
+  visit.close()
+  wait(1s)
+  expect tab.value("Top 1") == "mine" and tab.is_enabled("Undo")
+  tab.reload()
+  expect tab.value("Top 1") == "mine"
 }
