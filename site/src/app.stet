@@ -22,6 +22,12 @@ claim before Clipboard.write(text) {
 
 claim never uses Window.print except [sharing.print_out]
 
+// The saved draft is only written by the player's own edits, so just looking can't erase it.
+claim never uses Storage.set except [
+  bench.type_piece, bench.pick, bench.add_leg, bench.remove_leg, bench.clear, bench.finish_draft,
+  bench.surprise, bench.step_back, bench.step_forward, herd.keep, herd.release,
+]
+
 view Page() {
   <main>
     <header class="masthead">

@@ -1,4 +1,4 @@
-import test_tabs { open_tab, wait }
+import test_tabs { BrowserTab, css, open_tab, wait }
 import ./helpers { marked }
 
 with test_tabs
@@ -35,4 +35,39 @@ test "an elephant can still be made when the browser won't save it" {
   tab.type("Top 1", "wild")
   tab.type("Top 2", "")
   expect marked(tab, ".standing") == ["wildcat", "…ato", "potter", "betray"]
+}
+
+// Each of these is a way to look at an elephant without changing a piece of her.
+type Look = link | example | kept | keep | slide | enter | undo | redo | reload
+
+fn look(tab: BrowserTab, way: Look) {
+  match way {
+    :link => tab.visit("/?trick=cup-cake.tea-pot")
+    :example => tab.click("Open slumber, bargain, remark")
+    :kept => tab.click("Open wildcat, tomato, potter, betray")
+    :keep => click_if_enabled(tab, css(".sharing button:first-child"))
+    :slide => click_if_enabled(tab, "Slide")
+    :enter => if tab.is_enabled("Slide") { tab.press_in("Top 1", "enter") }
+    :undo => click_if_enabled(tab, "Undo")
+    :redo => click_if_enabled(tab, "Redo")
+    :reload => tab.reload()
+  }
+}
+
+fn click_if_enabled(tab: BrowserTab, target: Str) {
+  if tab.is_enabled(target) { tab.click(target) }
+}
+
+test "however other elephants are looked at, the player's draft is still there" (ways: [Look; 5]) {
+  set_time_limit(120s)
+  tab = open_tab("/")
+  tab.type("Top 1", "wild")
+  tab.click("Keep her")
+  tab.type("Top 1", "mine")
+  other = open_tab("/")
+  for way in ways {
+    look(other, way)
+    wait(100ms)
+    expect marked(tab, ".standing") == ["minecat", "tomato", "potter", "betray"]
+  }
 }
