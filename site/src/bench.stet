@@ -16,7 +16,13 @@ pub const sample = "copy-cat.tom-ato.pot-ter.bet-ray"
 live index = Joints()
 
 live saved = storage.slot<Text>("draft", sample, on.outside_change: forget_history())
-pub live draft = notation.read(@saved.value) else Draft.blank(4)
+live own_draft = notation.read(@saved.value) else Draft.blank(4)
+
+// An elephant from a link or a herd stands in front of the player's own draft, in this tab alone.
+// She only takes its place once the player changes her.
+var guest: Trick? = none
+
+pub live draft = @guest?.draft else @own_draft
 pub live trick = Trick.of(@draft)
 
 const first_spot = Spot { leg: 0, side: :top }
@@ -35,7 +41,10 @@ live lead = @held_lead else @draft.piece_at(@spot)
 
 pub live suggestions = suggest.suggestions(@index, @draft, @spot, @lead, most_suggestions)
 
-var history = undo.History<Draft>.new()
+data Step { own_draft: Draft, guest: Trick? }
+
+live step = Step { own_draft: @own_draft, guest: @guest }
+var history = undo.History<Step>.new()
 pub live can_undo = @history.can_undo()
 pub live can_redo = @history.can_redo()
 
@@ -46,16 +55,25 @@ pub fn select(new_spot: Spot) {
 
 fn end_editing() { (@is_typing, @held_lead) = (false, none) }
 
-// Puts another draft on the bench, as one step for Undo.
-pub fn change_to(next: Draft) {
-  if next != @draft { @history.record(@draft) }
+pub fn look_at(other: Trick) {
+  end_editing()
+  if other.draft == @draft { return }
+  @history.record(@step)
+  @guest = other
+}
+
+// Makes this the player's own draft, as one step for Undo.
+fn change_to(next: Draft) {
+  end_editing()
+  if next == @draft { return }
+  @history.record(@step)
   store(next)
 }
 
 pub fn type_piece(at: Spot, piece: Piece) {
   select(at)
   if piece == @draft.piece_at(at) { return }
-  if not @is_typing { @history.record(@draft) }
+  if not @is_typing { @history.record(@step) }
   store(@draft.with_piece(at, piece))
   @is_typing = true
 }
@@ -105,22 +123,29 @@ pub fn surprise() {
 fn random_seed() -> Int { Random.below(1_000_000_000) }
 
 pub fn step_back() {
-  var earlier = copy @draft
-  if @history.undo(edit earlier) { store(earlier) }
+  var earlier = copy @step
+  if @history.undo(edit earlier) { go_to(earlier) }
 }
 
 pub fn step_forward() {
-  var later = copy @draft
-  if @history.redo(edit later) { store(later) }
+  var later = copy @step
+  if @history.redo(edit later) { go_to(later) }
+}
+
+fn go_to(other: Step) {
+  store(other.own_draft)
+  @guest = other.guest
 }
 
 fn store(next: Draft) {
   end_editing()
+  @guest = none
   @saved.set(notation.write(next))
 }
 
-// Undo would otherwise erase what was just done in another tab.
+// Undo would otherwise erase what was just done in another tab. It can still send a guest away.
 fn forget_history() {
   end_editing()
   @history.clear()
+  if @guest is not none { @history.record(Step { ..@step, guest: none }) }
 }

@@ -1,5 +1,7 @@
+import random
 import test_tabs { BrowserTab, css, open_tab, wait }
 import ./helpers { marked }
+import ./samples { one_of }
 
 with test_tabs
 
@@ -43,7 +45,7 @@ type Look = link | example | kept | keep | slide | enter | undo | redo | reload
 fn look(tab: BrowserTab, way: Look) {
   match way {
     :link => tab.visit("/?trick=cup-cake.tea-pot")
-    :example => tab.click("Open slumber, bargain, remark")
+    :example => tab.click(css(".shelf:not(.own) li:nth-child(2) .poster"))
     :kept => tab.click("Open wildcat, tomato, potter, betray")
     :keep => click_if_enabled(tab, css(".sharing button:first-child"))
     :slide => click_if_enabled(tab, "Slide")
@@ -58,15 +60,16 @@ fn click_if_enabled(tab: BrowserTab, target: Str) {
   if tab.is_enabled(target) { tab.click(target) }
 }
 
-test "however other elephants are looked at, the player's draft is still there" (ways: [Look; 5]) {
+test "however other elephants are looked at, the player's draft is still there" {
   set_time_limit(120s)
   tab = open_tab("/")
   tab.type("Top 1", "wild")
   tab.click("Keep her")
   tab.type("Top 1", "mine")
   other = open_tab("/")
-  for way in ways {
-    look(other, way)
+  var rng = random.new(each(1..=3))
+  for _ in 0..30 {
+    look(other, one_of(Look.all, edit rng))
     wait(100ms)
     expect marked(tab, ".standing") == ["minecat", "tomato", "potter", "betray"]
   }

@@ -44,7 +44,7 @@ view Card(trick: Trick) {
   var is_pointed_at = false
 
   fn put_on_stage() {
-    bench.change_to(trick.draft)
+    bench.look_at(trick)
     Window.scroll_into_view("stage")
   }
 

@@ -11,7 +11,10 @@ import ./trick { Trick }
 task open_link {
   code = router.query("trick") else return
   if notation.read_trick(code) is some(trick) {
-    bench.change_to(trick.draft)
+    bench.look_at(trick)
+
+    // She isn't saved, so the address has to keep her through a reload.
+    await until bench.draft != trick.draft
   } else {
     toasts.show("That link doesn't have a working elephant in it.", kind: :warning, duration: 10s)
   }

@@ -49,3 +49,28 @@ test "a friend's link, opened in a new tab and closed again, leaves the player's
   tab.reload()
   expect tab.value("Top 1") == "mine"
 }
+
+test "a link's elephant outlasts a reload and another tab's typing, and Undo gives the newest draft" {
+  tab = open_tab("/")
+  tab.type("Top 1", "mine")
+  visit = open_tab("/?trick=cup-cake.tea-room")
+  visit.reload()
+  tab.type("Top 1", "newer")
+  wait(1s)
+  expect visit.value("Top 1") == "cup"
+  visit.click("Undo")
+  visit.reload()
+  expect (tab.value("Top 1"), visit.value("Top 1")) == ("newer", "newer")
+}
+
+test "changing a link's elephant makes her the draft, and Undo saves the old one again" {
+  tab = open_tab("/")
+  tab.type("Top 1", "mine")
+  visit = open_tab("/?trick=cup-cake.tea-room")
+  visit.type("Foot 2", "pot")
+  wait(1s)
+  expect marked(tab, ".standing") == ["cupcake", "teapot"]
+  visit.click("Undo")
+  wait(1s)
+  expect (tab.value("Top 1"), visit.value("Foot 2")) == ("mine", "room")
+}
