@@ -83,3 +83,12 @@ test "the list keeps its order while one suggestion after another is tried" {
   tab.press("enter")
   expect tab.value("Top 1") == "bob"
 }
+
+test "a stray Enter doesn't take back a pick, on coming back to its field" {
+  tab = open_tab("/")
+  tab.click("Top 1")
+  tab.click(css(".offered", text: "bob"))
+  tab.click("Slide")
+  tab.press_in("Top 1", "enter")
+  expect tab.value("Top 1") == "bob"
+}
