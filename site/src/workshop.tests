@@ -92,3 +92,27 @@ test "a stray Enter doesn't take back a pick, on coming back to its field" {
   tab.press_in("Top 1", "enter")
   expect tab.value("Top 1") == "bob"
 }
+
+type Edit = typed | clicked | arrowed
+
+test "however a field was changed and left, coming back to it starts afresh" {
+  set_time_limit(120s)
+  tab = open_tab("/")
+  tab.focus("Top 1")
+  match each(Edit.typed, Edit.clicked, Edit.arrowed) {
+    :typed => tab.type("Top 1", "wild")
+    :clicked => tab.click(css(".offered", text: "wild"))
+    :arrowed => for key in ["down", "enter"] { tab.press(key) }
+  }
+
+  tab.focus(each("Slide", "Keep her", "Foot 1"))
+  tab.press_in("Top 1", "enter")
+  expect tab.value("Top 1") == "wild"
+
+  // Whatever is typed on another visit is a step of its own.
+  tab.type("Top 1", "bob")
+  tab.focus("Slide")
+  tab.type("Top 1", "w")
+  tab.click("Undo")
+  expect tab.value("Top 1") == "bob"
+}
