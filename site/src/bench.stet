@@ -48,7 +48,13 @@ var history = undo.History<Step>.new()
 pub live can_undo = @history.can_undo()
 pub live can_redo = @history.can_redo()
 
-pub fn select(new_spot: Spot) {
+// Each visit to a field starts afresh, even if its piece was selected already.
+pub fn visit(field: Spot) {
+  end_editing()
+  select(field)
+}
+
+fn select(new_spot: Spot) {
   if new_spot != @spot { end_editing() }
   @chosen_spot = new_spot
 }

@@ -59,7 +59,7 @@ view PieceField(spot: Spot, list: combobox.choices<Piece>) {
     spellcheck="false"
     value={letters}
     on.focus={
-      bench.select(spot)
+      bench.visit(spot)
       list.start_over()
     }
     on.input={
