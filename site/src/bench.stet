@@ -104,29 +104,25 @@ pub fn clear() {
   select(first_spot)
 }
 
-// Returns how many of the player's pieces had to be replaced, or none if no trick was found.
-pub fn finish_draft() -> Int? { finish_and_show(copy @draft) }
+// Returns how many of the player's pieces had to be replaced.
+pub fn finish_draft() -> Int { finish_and_show(copy @draft) }
 
-fn finish_and_show(unfinished: Draft) -> Int? {
+fn finish_and_show(unfinished: Draft) -> Int {
   claim before change_to(next) { next.legs.size == unfinished.legs.size }
-  claim match result {
-    some(count) =>
-      last change_to(next) returned _ and count == pieces_lost(unfinished.legs, next.legs)
-    none => change_to never called
-  }
+  claim last change_to(next) returned _ and result == pieces_lost(unfinished.legs, next.legs)
 
-  found = try finish(@index, unfinished, random_seed())
+  found = finished(unfinished)
   replaced = replaced_count(unfinished, found)
   change_to(found.draft)
   replaced
 }
 
-pub fn surprise() {
-  found = finish(@index, Draft.blank(@draft.legs.size), random_seed())
-  change_to((found else panic("the words make no trick of this size")).draft)
-}
+pub fn surprise() { change_to(finished(Draft.blank(@draft.legs.size)).draft) }
 
-fn random_seed() -> Int { Random.below(1_000_000_000) }
+fn finished(unfinished: Draft) -> Trick {
+  seed = Random.below(1_000_000_000)
+  finish(@index, unfinished, seed) else panic("the words make no trick of this size")
+}
 
 pub fn step_back() {
   var earlier = copy @step

@@ -17,6 +17,11 @@ const whim = 4
 pub fn finish(joints: Joints, draft: Draft, seed: Int) -> Trick? {
   claim if result is some(trick) { trick.draft.legs.size == draft.legs.size }
 
+  // It only comes back empty-handed if the words make no trick of this size at all.
+  claim if result is none {
+    every rival: Trick { rival.draft.legs.size != draft.legs.size }
+  }
+
   // No trick on as many legs would have kept more of the player's pieces.
   claim if result is some(trick) {
     every rival: Trick {
@@ -39,7 +44,7 @@ pub fn finish(joints: Joints, draft: Draft, seed: Int) -> Trick? {
     }
 
     if search.extend(joints, Fork { link: 0, last: none, replacements }) is :found(chain) {
-      trick = try Trick.of(draft_from(chain))
+      trick = Trick.of(draft_from(chain)) else panic("the search keeps the rules")
       proof spent_is_lost(wanted, chain, trick, 0)
       prove every rival: Trick {
         if fits(wanted, rival) {

@@ -64,11 +64,7 @@ pub view Helpers() {
 
 // Blanks are expected to change, but the player is told if one of their own pieces had to.
 fn finish_draft() {
-  replaced = bench.finish_draft() else {
-    toasts.show("No way to finish her was found. Try clearing a piece.", kind: :warning)
-    return
-  }
-
+  replaced = bench.finish_draft()
   if replaced > 0 {
     toasts.show("Finished, by replacing {replaced} of your pieces.")
   }

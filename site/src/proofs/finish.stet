@@ -29,7 +29,7 @@ spec fn word_in(rival: Trick, link: Int) -> Word {
 // How many of the player's pieces a rival replaces from `link` on.
 spec fn lost_from(link: Int, wanted: [Piece], rival: Trick) -> Int {
   decreases wanted.size - link
-  claim result >= 0
+  claim 0 <= result <= max(0, wanted.size - link)
 
   if not (0 <= link < wanted.size) { return 0 }
   lost_from(link + 1, wanted, rival)
