@@ -1,12 +1,12 @@
 // Where the lower strip is, and what's moving it.
 import ./bench
 import ./draft { Pose }
-import ./scene { Scene }
+import ./scene { Scene, Shift }
 
 const time_in_pose = 3s
 
-// `start_x` is in the window's pixels, and the shifts are in places.
-data Drag { pointer: Int, start_x: F64, start_shift: F64, shift: F64 }
+// `start_x` is in the window's pixels.
+data Drag { pointer: Int, start_x: F64, start_shift: Shift, shift: Shift }
 
 var resting = Pose.standing
 var drag: Drag? = none
@@ -25,7 +25,7 @@ pub live scene = if bench.trick is some(trick) {
 live shift = @scene.shift
 pub live pose: Pose = if @shift < 0.5 { :standing } else { :slid }
 
-fn shift_of(at_rest: Pose) -> F64 {
+fn shift_of(at_rest: Pose) -> Shift {
   if at_rest == :slid { 1.0 } else { 0.0 }
 }
 

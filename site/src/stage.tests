@@ -71,6 +71,12 @@ test "the strip follows the pointer, and settles in the nearer pose" {
   expect count(tab) == "5 legs"
 }
 
+test "the strip can't be pulled back past her standing pose" {
+  tab = open_tab("/")
+  drag_by(tab, -84.0)
+  expect columns_on_screen(tab) == ["COPYCAT", "TOMATO", "POTTER", "BETRAY"]
+}
+
 test "a second finger doesn't take the strip, and an interrupted drag still settles" {
   tab = open_blank_tab()
   tab.add_touch_screen()
