@@ -30,6 +30,8 @@ only been tried in Chromium.
   Surprise me makes a whole new elephant. Undo takes back either.
 - **Show a friend.** Keep her in your herd, copy a link, or print her and cut along the line. The
   draft and the herd are saved in the browser.
+- **Look at another.** An elephant from a link or a herd stands in front of your draft, and Undo
+  sends her away. She only takes its place if you change her.
 
 ## The rules
 
@@ -43,7 +45,19 @@ A draft that breaks a rule is drawn standing, with its faults marked beside the 
 slid, kept, shared or printed.
 
 The list has about 16,700 words of up to eight letters, mostly in American spelling. It was written
-for this page, so it lacks some real words. To add one, put it in site/src/words/headwords.txt.
+for this page, so it lacks some real words. To add one, put it in site/src/words/headwords.txt,
+and its regular endings in forms.txt.
+
+## Open questions
+
+- Should there be more than one draft, or should Undo be saved? Every tab shares the one draft, and
+  Undo is forgotten at a reload or when another tab makes a change. After that, a draft is gone if it
+  was replaced by Start afresh, Surprise me or a change to another elephant, and wasn't kept.
+- Should the list come from a dictionary? It lacks many ordinary words, mostly long ones, such as
+  ADVANCE, QUESTION, SHOULDER and BETRAYED.
+- Should the suggestions beside a long run of blanks be exact? On random drafts, about one in 2,500
+  suits both of its partners but leads to no trick. Ruling those out needs a search like that of
+  Finish it, at each key.
 
 ## What's proved
 
@@ -56,24 +70,27 @@ for this page, so it lacks some real words. To add one, put it in site/src/words
 - No handler can save to the herd, copy a link or open the print dialog without a finished `Trick`
   (app.stet). The link ends with that trick's code (sharing.stet). Keeping her adds just her code,
   unless it's there already, and releasing her removes just that (herd.stet).
+- Nothing is saved except by typing, picking, the workshop's buttons, keeping and releasing. So
+  opening a link or an elephant from a herd can't write over your draft (app.stet).
 - A suggestion is never empty, makes a listed word with each partner that has been chosen, and makes
   no word that the other pose has. At an end of the elephant, it's a listed word by itself. If
   neither partner is blank, every such piece is offered, unless the list is full (suggest.stet).
   The page lists up to 60.
-- A trick that Finish it finds has as many legs as the draft, and no other trick on that many legs
-  would keep more of your pieces in their places. So it keeps them all if the blanks can be filled
-  round them (finish.stet). The count that it works out is of just the pieces that you had chosen
-  and that it changed (bench.stet).
+- Finish it only gives up if the words make no trick on that many legs. Its trick has as many legs
+  as the draft, and no other would keep more of your pieces in their places. So it keeps them all if
+  the blanks can be filled round them (finish.stet). The count that it works out is of just the
+  pieces that you had chosen and that it changed (bench.stet).
 - What's typed becomes a piece of only the letters a to z, and a proper piece is taken as it is
   (legs.stet).
 
 In those claims, "listed" means that `lexicon.is_listed` says so. Reading the word files is only
-tested, and nothing checks them against a dictionary. The claims are about calls that return, and
-it isn't proved that none panics or runs long. Those about handlers rest on Stet's experimental
-model of a page.
+tested. So is the spelling of each ending, and nothing checks the words against a dictionary. The
+claims are about calls that return, and it isn't proved that none panics or runs long. Those about
+handlers rest on Stet's experimental model of a page.
 
-That a draft has two to six legs, and a piece at most seven letters, is checked at run time wherever
-the compiler can't see it.
+That a draft has two to six legs, a piece has at most seven letters, and the strip stays between its
+two poses is checked at run time wherever the compiler can't see it. That the search behind Finish it
+has kept the rules is checked on every call.
 
 ## What's only tested
 
@@ -85,10 +102,11 @@ the compiler can't see it.
   that's on the stage.
 - That a link or a saved code is read back as the elephant that it was written from.
 - The order of the suggestions, and what's offered beside a blank: that no piece that leads to a
-  trick is ruled out, and that each leaves a way to fill the blanks next to it. That search is cut
-  short if it runs long, so it may now and then let a dead end through.
-- That Finish it and Surprise me always find a trick, and that the notice shows the count. Finish it
-  never cuts its search short, so a draft that's full of repeated pieces can take it about a second.
+  trick is ruled out, and that each has two partners that it can meet at once. The search beyond
+  those is cut short if it runs long, so it may now and then let a dead end through.
+- That the words make tricks of every size, and that the notice shows the count. Finish it never
+  cuts its search short, so a draft that's full of repeated pieces can take it about a second.
+- That Undo, Redo and a stray Enter leave your draft alone while you look at another elephant.
 - Dragging, Undo, saving, two tabs at once, and the layout on a phone.
 
 ## The code

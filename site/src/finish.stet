@@ -11,7 +11,7 @@ part proofs/finish
 const replacement_cost = 1000
 const impossible = 1_000_000
 
-// Chance adds up to this much to each piece's cost, so that no two elephants come out alike.
+// Chance adds up to this much to each piece's cost, so that two elephants are seldom alike.
 const whim = 4
 
 pub fn finish(joints: Joints, draft: Draft, seed: Int) -> Trick? {
