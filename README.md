@@ -70,8 +70,8 @@ and its regular endings in forms.txt.
 - No handler can save to the herd, copy a link or open the print dialog without a finished `Trick`
   (app.stet). The link ends with that trick's code (sharing.stet). Keeping her adds just her code,
   unless it's there already, and releasing her removes just that (herd.stet).
-- Nothing is saved except by typing, picking, the workshop's buttons, keeping and releasing. So
-  opening a link or an elephant from a herd can't write over your draft (app.stet).
+- Nothing is saved except through the functions for typing, picking, the workshop's buttons, keeping
+  and releasing (app.stet).
 - A suggestion is never empty, makes a listed word with each partner that has been chosen, and makes
   no word that the other pose has. At an end of the elephant, it's a listed word by itself. If
   neither partner is blank, every such piece is offered, unless the list is full (suggest.stet).
@@ -106,7 +106,8 @@ has kept the rules is checked on every call.
   those is cut short if it runs long, so it may now and then let a dead end through.
 - That the words make tricks of every size, and that the notice shows the count. Finish it never
   cuts its search short, so a draft that's full of repeated pieces can take it about a second.
-- That Undo, Redo and a stray Enter leave your draft alone while you look at another elephant.
+- That opening a link or an elephant from a herd leaves your draft alone, and that Undo, Redo and a
+  stray Enter do too while you look at her.
 - Dragging, Undo, saving, two tabs at once, and the layout on a phone.
 
 ## The code
