@@ -30,18 +30,36 @@ fn shape_of(word: Str) -> Text {
 
 fn has_one_vowel(word: Str) -> Bool { shape_of(word).bytes.count(kind => kind == 'v') == 1 }
 
+const stressed_at_the_end = """
+  abet abhor abut admit allot annul aver befit debar debug defer defog demur deter embed emit equip
+  excel expel extol impel incur infer inter occur omit rebel refer remit repel
+  """
+
 // A last consonant is doubled after one stressed vowel, as in ZIPPED and UNZIPPED but not GOSSIPED.
 fn doubles_its_last_letter(word: Str) -> Bool {
   if not shape_of(word).ends_with("cvc") or word[word.size - 1] is 'w' | 'x' | 'y' { return false }
-  if has_one_vowel(word) or word is "admit" | "occur" | "omit" | "refer" { return true }
+  if has_one_vowel(word) or words_in(stressed_at_the_end).has(word) { return true }
   ["un", "re", "up", "out", "over"].any(prefix => {
     word.strip_prefix(prefix) is some(root) and is_headword(root) and has_one_vowel(root)
   })
 }
 
+// Most words that end in O just take an S.
+const taking_oes = """
+  cargo domino echo forego forgo outdo overdo redo tomato undo veto
+  """
+
+fn with_s(word: Str) -> Text {
+  if word is "fez" | "quiz" | "whiz" { return "{word}zes" }
+  is_hissed = ["s", "x", "z", "sh", "ch"].any(end => word.ends_with(end))
+    and word is not "epoch" | "loch" | "monarch" | "psych" | "stomach" | "tech"
+  if is_hissed or words_in(taking_oes).has(word) { "{word}es" } else { "{word}s" }
+}
+
 // How English spells a word with each of its regular endings.
 fn forms_of(word: Str) -> List<Text> {
   (stem, last) = (word[..word.size - 1], word[word.size - 1..])
+  if word == "eerie" { return ["eerier", "eeriest"] }
   if word.ends_with("ie") { return ["{word}s", "{word}d", "{word[..word.size - 2]}ying"] }
   if last == "y" and shape_of(word).ends_with("cc") {
     // SHYER, SLYER and their like keep the Y.
@@ -53,15 +71,15 @@ fn forms_of(word: Str) -> List<Text> {
     "{stem}"
   } else if doubles_its_last_letter(word) {
     word + last
+  } else if word.ends_with("ic") {
+    "{word}k"
   } else {
     "{word}"
   }
 
   keeps_e = word.ends_with("ee") or word.ends_with("ye") or word.ends_with("oe") or word == "singe"
-  is_hissed = ["s", "x", "z", "sh", "ch"].any(end => word.ends_with(end))
-    and word is not "epoch" | "loch" | "monarch" | "stomach"
   [
-    if is_hissed or word == "echo" { "{word}es" } else { "{word}s" },
+    with_s(word),
     if keeps_e { "{word}ing" } else { "{base}ing" },
     "{base}ed",
     "{base}er",
@@ -129,7 +147,6 @@ test "a verb that has its ED has its S and ING too, if they fit a leg" {
 }
 
 test "an adjective that has its EST has its ER too" {
-  for form in words_in(form_file) {
-    if form.strip_suffix("est") is some(stem) { expect is_listed("{stem}er") }
-  }
+  stems = words_in(form_file).filter_map(form => form.strip_suffix("est").map(stem => "{stem}"))
+  expect stems.filter(stem => not is_listed("{stem}er")) == []
 }

@@ -1,704 +1,850 @@
-abbeys abbots abided abides abiding abounded abounds absences absorbed absorbs abused abuses abusing
-accents accepted accepts accessed accesses accorded accords accosted accosts accounts accused
-accuses accusing aces ached aches achieved achieves aching acids acorns acquired acquires acres
-acrobats acted acting actions actors acts adapted adapting adapts added adders adding adds adhered
-adheres adhering adjoined adjoins adjusted adjusts admired admires admiring admits admitted adopted
-adopting adopts adored adores adoring adorned adorning adorns adults adverts advised advises
-advising affairs affected affects affirmed affirms afforded affords aged agencies agendas agents
-ages aging agreed agreeing agrees aided aides aiding aids ailed ailing ails aimed aiming aims aired
-airing airlines airlocks airports airs airships airways aisles alarmed alarming alarms albums
-alcoves alerted alerting alerts ales aliases alibis aliens aligned aligning aligns alleged alleges
-alleging alleys allies allowed allowing allows alloys alluded alludes alluding almonds alpacas
-altars altered altering alters altos amassed amasses amassing amateurs amazed amazes ambled ambles
-ambling amended amending amends amounted amounts amps amulets amused amuses amusing anagrams
-analysts anchored anchors angels angered angering angers angled angles angling angrier angriest
-animals ankles annoyed annoying annoys anointed anoints answered answers antennas anthems anthills
-antiques antlers ants anvils apes apexes appealed appeals appeared appears appended appends apples
-applied applies applying apprised apprises apps apricots aprons arbors arcades arced arched archers
-arches arching archways arcing arcs areas arenas argued argues arguing arias arises arising arks
-armadas armbands armed armfuls armies arming armories armpits armrests arms aromas arranged arranges
-arrayed arraying arrays arrested arrests arrivals arrived arrives arriving arrows articles artists
-arts artworks ascended ascends ashes asked asking asks aspects aspens aspired aspires aspiring
-assailed assails assaults assented assents asserted asserts assessed assesses assets assigned
-assigns assisted assists assumed assumes assuming assured assures assuring asters asylums athletes
-atlases atoms attached attaches attacked attacks attained attains attempts attended attends attested
-attests attics attracts auctions auditors auks aunts auras authors autos autumns avenues averted
+abbeys abbots abided abides abiding abler ablest abounded abounds absences absented absents absorbed
+absorbs abused abuses abusing accented accents accepted accepts accessed accesses accorded accords
+accosted accosts accounts accused accuses accusing aced aces ached aches achieved achieves aching
+acids acing acorns acquired acquires acres acrobats acted acting actions actors acts adapted
+adapting adapts added adders adding adds adepts adhered adheres adhering adjoined adjoins adjusted
+adjusts admired admires admiring admits admitted adobes adopted adopting adopts adored adores
+adoring adorned adorning adorns adults adverts advised advises advising affairs affected affects
+affirmed affirms afforded affords aged agencies agendas agents ages aging agonies agreed agreeing
+agrees aided aides aiding aids ailed ailing ails aimed aiming aims aired airing airlines airlocks
+airports airs airships airways aisles alarmed alarming alarms albums alcoves alerted alerting alerts
+ales aliases alibis aliens alighted alights aligned aligning aligns alleged alleges alleging alleys
+allied allies allowed allowing allows alloyed alloying alloys alluded alludes alluding allured
+allures alluring allying almonds aloes alpacas altars altered altering alters altos amassed amasses
+amassing amateurs amazed amazes ambled ambles ambling amended amending amends amens amounted amounts
+amps amulets amused amuses amusing anagrams analysts anchored anchors ancients angels angered
+angering angers angled angles angling angrier angriest animals ankles annoyed annoying annoys
+annuals anointed anoints answered answers antennas anthems anthills antiques antlers ants anvils
+apes apexes appealed appeals appeared appears appended appends apples applied applies applying
+apprised apprises apps apricots aprons arbors arcades arced arched archers arches arching archways
+arcing arcs areas arenas argued argues arguing arias arises arising arks armadas armbands armed
+armfuls armies arming armored armories armoring armors armpits armrests arms aromas arranged
+arranges arrayed arraying arrays arrested arrests arrivals arrived arrives arriving arrows articles
+artisans artists arts artworks ascended ascends ashes asides asked asking asks aspects aspens
+aspired aspires aspiring assailed assails assaults assented assents asserted asserts assessed
+assesses assets assigned assigns assisted assists assumed assumes assuming assured assures assuring
+asters asylums athletes atlases atoms attached attaches attacked attacks attained attains attempts
+attended attends attested attests attics attired attires attiring attracts auctions auditors auks
+aunts auras authored authors autos autumns availed availing avails avenues averaged averages averted
 averting averts avocados avoided avoiding avoids awaited awaiting awaits awakened awakens awakes
-awaking awarded awarding awards awls awnings axed axes axing axles
-babbled babbles babbling babes babies baboons backed backing backlogs backs backups badged badgers
-badges badging baffled baffles baffling bagels bagged bagging bagpipes bags bailed bailiffs bailing
-bails baited baiting baits baked bakeries bakers bakes baking balanced balances baled bales baling
-ballads ballets balloons ballots balls balms balsams bananas bandages banded banding bandits bands
-banged bangers banging bangles bangs banished banishes banjos banked bankers banking banks banned
-banners banning banquets bans banshees bantered banters baptisms barbers barbs bards bared bares
-bargains barged barges barging baring barked barking barks barns barons barred barrels barriers
-barring bars bartered barters based bases bashed bashes bashing basing basins basked baskets basking
-basks bassoons basted bastes basting bastions batches bathed bathers bathes bathing baths bathtubs
-batons bats batted battered batters batting battled battles battling baubles bawled bawling bawls
-bayed baying bayous bays bazaars beaches beacons beads beagles beakers beaks beamed beaming beams
-beanbags beanies beans beards bearers bears beasts beaters beating beats beavers beckoned beckons
-becomes becoming bedbugs bedded bedding bedpans bedposts bedrolls bedrooms beds bedsides beeches
-beehives beelines beeped beeping beeps bees beetles beets beggars begged begging begins begonias
-begs beguiled beguiles behaved behaves behaving beholds belched belches belching beliefs believed
-believes bellboys belles bellhops bellies bellowed bellows bells belonged belongs belted belting
-belts benches bending bends benefits bequests berets berries berths bestowed bestows bets betting
-bevels bibs bickered bickers bicycles bidders bidding bids bigger biggest bikers bikes billed
-billing billions bills binders binding binds bins birches birds births biscuits bishops bites biting
-bits blackens blacker blackest blades blamed blames blaming blanched blanches blander blandest
-blankets blanks blared blares blaring blasted blasting blasts blazed blazers blazes blazing bleached
-bleaches bleaker bleakest bleated bleating bleats bleeding bleeds blended blenders blending blends
-blessed blesses blessing blimps blinked blinking blinks blips blisters blobs blocked blocking blocks
-blocs blokes bloomed blooming blooms blossoms blots blotted blotting blouses blowing blows blues
-bluffed bluffing bluffs blunders blunted blunter bluntest blunting blunts blurred blurring blurs
-blurted blurting blurts blushed blushes blushing blusters boarded boarding boards boars boas boasted
-boasting boasts boats bobbed bobbing bobbins bobcats bobs boded bodes bodies boding boggled boggles
+awaking awarded awarding awards awed awes awing awls awnings axed axes axing axles ayes
+babbled babbles babbling babes babied babies baboons babying backed backings backlogs backs backups
+badged badgered badgers badges badging baffled baffles baffling bagels bagged baggier baggiest
+bagging bagpipes bags bailed bailiffs bailing bails baited baiting baits baked bakeries bakers bakes
+baking balanced balances balder baldest baled bales baling ballads ballets balloons balloted ballots
+balls balmier balmiest balms balsams bananas bandaged bandages banded banding bandits bands banged
+bangers banging bangles bangs banished banishes banjos banked bankers banking banks banned banners
+banning banquets bans banshees bantered banters baptisms barbed barbers barbing barbs bards bared
+barer bares barest bargains barged barges barging baring barked barking barks barns barons barred
+barrels barriers barring bars bartered barters based bases bashed bashes bashing basing basins
+basked baskets basking basks basses bassoons basted bastes basting bastions batched batches batching
+bathed bathers bathes bathing baths bathtubs batons bats batted battered batters batting battled
+battles battling baubles bawled bawling bawls bayed baying bayous bays bazaars beached beaches
+beaching beacons beads beagles beakers beaks beamed beaming beams beanbags beanies beans bearded
+bearding beards bearers bearings bears beasts beaters beatings beats beauties beavers beckoned
+beckons becomes becoming bedbugs bedded bedding bedpans bedposts bedrolls bedrooms beds bedsides
+bedtimes beeches beefed beefing beefs beehives beelines beeped beeping beeps beers bees beetles
+beets befalls beggars begged begging begins begonias begs beguiled beguiles behaved behaves behaving
+beholds beings belched belches belching beliefs believed believes bellboys belles bellhops bellied
+bellies bellowed bellows bells bellying belonged belongs belted belting belts benched benches
+benching bending bends benefits bequests berets berries berthed berthing berths bestowed bestows
+betrayed betrays bets bettered betters betting beveled beveling bevels biased biases biasing bibs
+bickered bickers bicycled bicycles bidders bidding bided bides biding bids bigger biggest biked
+bikers bikes biking billed billing billions bills binaries binders bindings binds bins birches birds
+births biscuits bishops bites biting bits blacked blackens blacker blackest blacking blacks blades
+blamed blames blaming blanched blanches blander blandest blanked blankets blanking blanks blared
+blares blaring blasted blasting blasts blazed blazers blazes blazing bleached bleaches bleaker
+bleakest bleated bleating bleats bleeding bleeds blended blenders blending blends blessed blesses
+blessing blimps blinded blinding blinds blinked blinking blinks blips blisters blobs blocked
+blocking blocks blocs blokes blonder blondest blonds bloomed blooming blooms blossoms blots blotted
+blotting blouses blowing blowouts blows bluer blues bluest bluffed bluffing bluffs blunders blunted
+blunter bluntest blunting blunts blurred blurring blurs blurted blurting blurts blushed blushes
+blushing blusters boarded boarding boards boars boas boasted boasting boasts boated boating boats
+bobbed bobbing bobbins bobcats bobs boded bodes bodies boding bogged bogging boggled boggles
 boggling bogs boiled boilers boiling boils bolder boldest bolted bolting bolts bombards bombed
-bombers bombing bombs bonbons bonded bonding bonds bones bonfires bongos bonnets bonuses booked
-bookends booking booklets books boomed booming booms boons boosted boosters boosting boosts booted
-booths booting boots bordered borders bored bores boring borrowed borrows bossed bosses bossing
-botched botches botching bothered bothers bottled bottles bottling bottoms boughs boulders bounced
-bounces bouncing bounded bounding bounds bounties bouquets bouts bowed bowers bowing bowled bowlers
-bowlines bowling bowls bows boxcars boxed boxers boxes boxing boys braced braces bracing brackens
-brackets bragged bragging brags braided braiding braids brains braked brakes braking brambles
-branched branches branded branding brands brats braved braver braves bravest braving brawled
-brawling brawls brayed braying brays breached breaches breads breakers breaking breaks breathed
-breathes breaths breeding breeds breezes brewed brewers brewing brews bribed bribes bribing bricks
-brides bridged bridges bridging briefed briefer briefest briefing briefs brigades brighter brimmed
-brimming brims bringing brings brinks brisker briskest bristled bristles broadens broader broadest
-broiled broiling broils brooches brooded brooding broods brooks brooms brothers broths browned
-brownies browning browns brows browsed browses browsing bruised bruises bruising brushed brushes
-brushing brutes bubbled bubbles bubbling bucked buckets bucking buckled buckles buckling bucks
-budded buddies budding budged budges budgets budging buds buffalos buffers buffets bugged buggies
-bugging bugles bugs builders building builds bulbs bulged bulges bulging bulldogs bullets bullied
-bullies bullocks bulls bullying bumbled bumbles bumbling bumped bumpers bumping bumps bunched
-bunches bunching bundled bundles bundling bungled bungles bungling bungs bunked bunkers bunking
-bunks bunnies buns buntings buoys burdens bureaus burgers burglars buried buries burned burners
-burning burns burped burping burps burritos burrowed burrows burrs bursting bursts burying buses
-bushes busier busiest bustled bustles bustling busts butchers butlers buttered butters buttoned
-buttons buyers buying buys buzzards buzzed buzzers buzzes buzzing bytes
-cabbages cabinets cabins cables cabs caches cackled cackles cackling cactuses cadences cadets cads
-cafes caged cages caging caked cakes caking called callers calling calls calmed calmer calmest
-calming calms calories camels cameos cameras camped campers camps campuses cams canals canaries
-candies candles caned canes caning cannons canoes canopies cans canteens cantered canters canvases
-canyons capers capes capitals capped capping caps capsules captains captives captors captured
-captures carafes carats caravans cards cared careers cares caring carols carpets carports carps
-carried carriers carries carrots carrying cars carted cartels carting cartons cartoons carts carved
-carvers carves carving cascades cased cases cashed cashes cashews cashiers cashing casing casinos
-caskets casks casting castles casts catalogs catcalls catchers catches catching catnaps cats
-catwalks caused causes causing cautions caved caverns caves caving cavities cawed cawing caws ceased
-ceases ceasing cedars ceded cedes ceding ceilings cellars cellos cells cements centers cents cereals
-chafed chafes chafing chained chaining chains chairs chalked chalking chalks champed champing champs
-changed changes changing channels chanted chanting chants chapels chaps chapters chards charged
-charges charging chariots charmed charmers charming charms charred charring chars charted charters
-charting charts chased chasers chases chasing chasms chats chatted chatters chatting cheapens
-cheaper cheapest cheated cheating cheats checked checking checks cheeks cheered cheering cheers
-cheeses cheetahs chefs chemists cherries chests chewed chewing chews chickens chicks chided chides
-chiding chiefs chilled chilling chills chimed chimes chiming chimneys chimps chins chipped chipping
-chips chirped chirping chirps chiseled chisels chives choirs choked chokes choking chomped chomping
-chomps chooses choosing chopped chopping chops chords chores choruses chowders chucked chucking
-chuckled chuckles chucks chugged chugging chugs chunks churches churned churning churns chutes
-ciders cigars cinders cinemas circled circles circling circuits circuses cited cites cities citing
-citizens claimed claiming claims clamped clamping clamps clams clanged clanging clangs clanked
-clanking clanks clans clapped clapping claps clashed clashes clashing clasped clasping clasps
-classed classes classing clatters clauses clawed clawing claws clays cleaned cleaners cleanest
-cleaning cleans cleared clearer clearest clearing clears cleavers clefs clenched clenches clerks
-cleverer clicked clicking clicks clients cliffs climates climbed climbers climbing climbs clinched
-clinches clinging clings clinics clinked clinking clinks clipped clippers clipping clips cloaked
-cloaking cloaks clocked clocking clocks clods clogged clogging clogs cloned clones cloning closed
-closer closes closest closets closing closures cloths clots clouded clouding clouds clovers cloves
-clowned clowning clowns clubbed clubbing clubs clucked clucking clucks clues clumped clumping clumps
-clusters clutched clutches clutters coached coaches coaching coals coasted coasters coasting coasts
-coated coating coats coaxed coaxes coaxing cobbled cobblers cobbles cobbling cobras cobs cobwebs
-cockpits coconuts cocoons coddled coddles coddling coded codes coding cods coffees coffers coffins
-cogs coiled coiling coils coined coining coins colas colder coldest collars collects colleges
-colonies colons colored coloring colors colts columns combats combed combined combines combing combs
-comedies comes comets comforts comics coming commands commends comments commits commuted commutes
-compared compares competed competes compiled compiles complied complies composed composes composts
-computed computes conceals concepts concerns concerts conches condemns condors conducts cones
-confided confides confirms conforms confused confuses conjured conjures conkers connects conned
-conning conquers cons consents consists consoled consoles consuls consults consumed consumes
-contacts contains contends contents contests contexts contours convents converts conveyed conveys
-convicts convoys cooed cooing cooked cookers cookies cooking cookouts cooks cooled coolers coolest
-cooling cools coops coos coots coped copes copied copiers copies coping copped coppers copping cops
-copycats copying corals cords cores corked corking corks corncobs cornered corners corns coronets
-corrects corsairs corsets costing costs costumes cots cottages cottons couches cougars coughed
-coughing coughs councils counted counters counties counting counts couples coupons coups couriers
-courses courted courting courts cousins covens covered covering covers coves coveted coveting covets
-cowards cowbells cowboys cowed cowered cowering cowers cowgirls cowhands cowing cows cowsheds
-cowslips coyer coyest coyotes crabs cracked crackers cracking crackled crackles cracks cradled
-cradles cradling crafted crafting crafts crags crammed cramming cramped cramping cramps crams craned
-cranes craning cranked cranking cranks crannies crashed crashes crashing craters crates craved
-craves craving crawled crawling crawls crayons crazes creaked creaking creaks creamed creaming
-creams creased creases creasing created creates creating creators credited credits creeds creeks
-creepers creeping creeps cremated cremates crepes crests crevices crews cribs crickets cries crimes
-cringed cringes cringing crinkled crinkles crisper crispest critics croaked croaking croaks crocks
-crooks crooned crooning croons cropped cropping crops crossed crosser crosses crossest crossing
-crouched crouches croutons crowbars crowded crowding crowds crowed crowing crowned crowning crowns
-crows cruised cruisers cruises cruising crumbled crumbles crumbs crumpets crumpled crumples crunched
-crunches crusades crushed crushes crushing crusts crutches crying crypts crystals cubes cubicles
-cubs cuckoos cuddled cuddles cuddling cued cues cuffs cuing culled culling culls culprits cults
-cultures cupcakes cups curators curbed curbing curbs curdled curdles curdling curds cured cures
-curfews curing curled curlers curling curls currents curries curs cursed curses cursing cursors
-curtails curtains curved curves curving cushions cusps custards customs cutbacks cuter cutest
-cutlets cutouts cuts cutters cutting cycled cycles cycling cyclists cyclones cymbals
-dabbed dabbing dabbled dabbles dabbling dabs daddies dads daggers dairies daisies dales damaged
-damages damaging dames dammed damming damped dampened dampens damper dampest damping damps dams
-damsels danced dancers dances dancing dandies dangers dangled dangles dangling dared dares daring
-darkened darkens darker darkest darned darning darns darted darting darts dashed dashes dashing
-dated dates dating dawned dawning dawns days dazed dazes dazing dazzled dazzles dazzling deacons
-dealers dealing deals dearer dearest deaths debated debates debating debtors debts decades decayed
-decaying decays deceived deceives decided decides deciding decimals decked decking decks declared
-declares declined declines decoded decodes decoding decoys deeds deemed deeming deems deepened
-deepens deeper deepest defaults defeated defeats defects defended defends defenses defied defies
-defined defines defining deflated deflates deflects deformed deforms defying degrees delayed
+bombers bombing bombs bonbons bonded bonding bonds boned bones bonfires bongos bonier boniest boning
+bonnets bonuses booed booing booked bookends bookings booklets books boomed booming booms boons boos
+boosted boosters boosting boosts booted booths booting boots bordered borders bored bores boring
+borrowed borrows bossed bosses bossier bossiest bossing botched botches botching bothered bothers
+bottled bottles bottling bottomed bottoms boughs boulders bounced bounces bouncier bouncing bounded
+bounding bounds bounties bouquets bouts bowed bowers bowing bowled bowlers bowlines bowling bowls
+bows boxcars boxed boxers boxes boxing boys braced braces bracing brackens brackets bragged bragging
+brags braided braiding braids brainier brains braked brakes braking brambles branched branches
+branded brandies branding brands brasher brashest brasses brats braved braver braves bravest braving
+brawled brawling brawls brawnier brayed braying brays brazened brazens breached breaches breaded
+breading breads breakers breaking breaks breathed breathes breaths breeding breeds breezed breezes
+breezier breezing brewed brewers brewing brews bribed bribes bribing bricked bricking bricks brides
+bridged bridges bridging briefed briefer briefest briefing briefs brigades brighter brimmed brimming
+brims bringing brings brinks brisker briskest bristled bristles broadens broader broadest broiled
+broiling broils bronzed bronzes bronzing brooches brooded brooding broods brooks brooms brothers
+broths browned browner brownest brownies browning browns brows browsed browses browsing bruised
+bruises bruising brushed brushes brushing brutes bubbled bubbles bubbling bucked buckets bucking
+buckled buckles buckling bucks budded buddies budding budged budges budgeted budgets budging buds
+buffalos buffered buffers buffeted buffets bugged buggies bugging bugles bugs builders building
+builds bulbs bulged bulges bulging bulked bulkier bulkiest bulking bulks bulldogs bullets bullied
+bullies bullocks bulls bullying bumbled bumbles bumbling bumped bumpers bumpier bumpiest bumping
+bumps bunched bunches bunching bundled bundles bundling bungled bungles bungling bungs bunked
+bunkers bunking bunks bunnies buns buntings buoyed buoying buoys burdened burdens bureaus burgers
+burglars buried buries burlier burliest burned burners burning burns burped burping burps burritos
+burrowed burrows burrs bursting bursts burying buses bushes bushier bushiest busied busier busies
+busiest bussed bussing busted busting bustled bustles bustling busts busying butchers butlers
+buttered butters buttoned buttons buyers buying buys buzzards buzzed buzzers buzzes buzzing byes
+bygones bytes
+cabbages cabinets cabins cabled cables cabling cabs cached caches caching cackled cackles cackling
+cactuses cadences cadets cads cafes caged cages caging caked cakes caking called callers callings
+calls calmed calmer calmest calming calms calories camels cameos cameras camped campers camps
+campuses cams canals canaries canceled cancels candies candles caned canes caning cannons canoed
+canoeing canoes canopies cans canteens cantered canters canvases canyons capers capes capitals
+capped capping caps capsules captains captives captors captured captures carafes caramels carats
+caravans carbons cards cared careers cares cargoes caring caroled caroling carols carped carpeted
+carpets carping carports carps carried carriers carries carrots carrying cars carted cartels carting
+cartons cartoons carts carved carvers carves carvings cascaded cascades cased cases cashed cashes
+cashews cashiers cashing casings casinos caskets casks castings castles casts casuals catalogs
+catcalls catchers catches catchier catching catnaps cats catwalks caused causes causing cautions
+caved caverns caves caving cavities cawed cawing caws ceased ceases ceasing cedars ceded cedes
+ceding ceilings cellars cellos cells cemented cements centered centers cents cereals chafed chafes
+chafing chained chaining chains chaired chairing chairs chalked chalking chalks champed champing
+champs chanced chances chancing changed changes changing channels chanted chanting chants chapels
+chaps chapters chards charged charges charging chariots charmed charmers charming charms charred
+charring chars charted charters charting charts chased chasers chases chasing chasms chats chatted
+chatters chattier chatting cheapens cheaper cheapest cheated cheating cheats checked checking checks
+cheekier cheeks cheered cheerier cheering cheers cheeses cheesier cheetahs chefs chemists cherries
+chests chewed chewier chewiest chewing chews chickens chicks chided chides chiding chiefs chilis
+chilled chillier chilling chills chimed chimes chiming chimneys chimps chins chipped chipping chips
+chirped chirping chirps chiseled chisels chives choices choirs choked chokes choking chomped
+chomping chomps chooses choosing chopped choppier chopping chops chords chores chorused choruses
+chowders chubbier chucked chucking chuckled chuckles chucks chugged chugging chugs chunkier chunks
+churches churned churning churns chutes ciders cigars cinders cinemas circled circles circling
+circuits circuses cited cites cities citing citizens clacked clacking clacks claimed claiming claims
+clammed clammier clamming clamped clamping clamps clams clanged clanging clangs clanked clanking
+clanks clans clapped clapping claps clashed clashes clashing clasped clasping clasps classed classes
+classics classier classing clatters clauses clawed clawing claws clays cleaned cleaners cleanest
+cleaning cleans cleared clearer clearest clearing clears cleavers clefs clenched clenches clerked
+clerking clerks cleverer clicked clicking clicks clients cliffs climates climbed climbers climbing
+climbs clinched clinches clinging clings clinics clinked clinking clinks clipped clippers clipping
+clips cloaked cloaking cloaks clocked clocking clocks clods clogged clogging clogs cloned clones
+cloning closed closers closes closest closets closings closures clothed clothes clothing cloths
+clots clouded cloudier clouding clouds clovers cloves clowned clowning clowns clubbed clubbing clubs
+clucked clucking clucks clued clues cluing clumped clumping clumps clumsier clusters clutched
+clutches clutters coached coaches coaching coals coarser coarsest coasted coasters coasting coasts
+coated coatings coats coaxed coaxes coaxing cobbled cobblers cobbles cobbling cobras cobs cobwebs
+cockier cockiest cockpits cocoas coconuts cocooned cocoons coddled coddles coddling coded codes
+coding cods coffees coffers coffins cogs coiled coiling coils coined coining coins colas colder
+coldest colds collared collars collects colleges colonies colons colored coloring colors colts
+columns combated combats combed combined combines combing combs comedies comes comets comfier
+comfiest comforts comics comings commands commends comments commits commons commuted commutes
+compacts compared compares competed competes compiled compiles complied complies composed composes
+composts computed computes conceals concepts concerns concerts conches condemns condors conducts
+cones confided confides confirms conforms confused confuses conjured conjures conkers connects
+conned conning conquers cons consents consists consoled consoles consuls consults consumed consumes
+contacts contains contends contents contests contexts contours controls convents converts conveyed
+conveys convicts convoys cooed cooing cooked cookers cookies cooking cookouts cooks cooled coolers
+coolest cooling cools coops coos coots coped copes copied copiers copies coping copped coppers
+copping cops copycats copying corals cordials cords cored cores coring corked corking corks corncobs
+cornered corners cornier corniest corns coronets corrects corsairs corsets costing costlier costs
+costumes cots cottages cottons couched couches couching cougars coughed coughing coughs councils
+counted counters counties counting counts coupled couples coupling coupons coups couriers coursed
+courses coursing courted courting courts cousins covens covered covering covers coves coveted
+coveting covets cowards cowbells cowboys cowed cowered cowering cowers cowgirls cowhands cowing cows
+cowsheds cowslips coyer coyest coyotes cozier coziest crabs cracked crackers cracking crackled
+crackles cracks cradled cradles cradling crafted craftier crafting crafts crags crammed cramming
+cramped cramping cramps crams craned cranes craning cranked crankier cranking cranks crannies
+crashed crashes crashing crated craters crates crating craved craves cravings crawled crawling
+crawls crayons crazed crazes crazier crazies craziest crazing creaked creakier creaking creaks
+creamed creamier creaming creams creased creases creasing created creates creating creators credited
+credits creeds creeks creepers creepier creeping creeps cremated cremates crepes crested cresting
+crests crevices crewed crewing crews cribbed cribbing cribs crickets cries crimes cringed cringes
+cringing crinkled crinkles crisped crisper crispest crispier crisping crisps critics croaked
+croaking croaks crocks crooks crooned crooning croons cropped cropping crops crossed crosser crosses
+crossest crossing crouched crouches croutons crowbars crowded crowding crowds crowed crowing crowned
+crowning crowns crows cruder crudest crueler cruelest cruised cruisers cruises cruising crumbled
+crumbles crumbs crumpets crumpled crumples crunched crunches crusaded crusades crushed crushes
+crushing crustier crusts crutches crying crypts crystals cubed cubes cubicles cubing cubs cuckoos
+cuddled cuddles cuddlier cuddling cued cues cuffed cuffing cuffs cuing culled culling culls culprits
+cults cultured cultures cupcakes cupped cupping cups curators curbed curbing curbs curdled curdles
+curdling curds cured cures curfews curing curled curlers curlier curliest curling curls currents
+curried curries currying curs cursed curses cursing cursors curtails curtains curtsied curtsies
+curved curves curvier curviest curving cushier cushiest cushions cusps custards customs cutbacks
+cuter cutest cutlets cutouts cuts cutters cuttings cycled cycles cycling cyclists cyclones cymbals
+dabbed dabbing dabbled dabbles dabbling dabs daddies dads dafter daftest daggers dailies daintier
+dairies daisies dales damaged damages damaging dames dammed damming damped dampened dampens dampers
+dampest damping damps dams damsels danced dancers dances dancing dandies dangers dangled dangles
+dangling danker dankest dared dares daring darkened darkens darker darkest darlings darned darning
+darns darted darting darts dashed dashes dashing dated dates dating dawned dawning dawns days dazed
+dazes dazing dazzled dazzles dazzling deacons deadlier deafer deafest dealers dealings deals dearer
+dearest dears deaths debated debates debating debtors debts decades decayed decaying decays deceived
+deceives decided decides deciding decimals decked decking decks declared declares declined declines
+decoded decodes decoding decoys deeded deeding deeds deemed deeming deems deepened deepens deeper
+deepest defaults defeated defeats defected defects defended defends defenses defied defies defined
+defines defining deflated deflates deflects deformed deforms defter deftest defying degrees delayed
 delaying delays deleted deletes deleting delights delis delivers dells deltas deluded deludes
-deluding deluges delved delves delving demanded demands demons demos denied denies denoted denotes
-denoting dens denser densest dented denting dentists dents denying departed departs depended depends
-depicted depicts depleted depletes deported deports deposits depots deprived deprives depths
-deputies derailed derails derived derives deriving descends deserted deserts deserved deserves
-designed designs desired desires desiring desks despairs despised despises desserts destroys
-detached detaches detailed details detained detains detected detects develops devices devils devised
-devises devising devoted devotes devoting devoured devours dialects dialed dialing dials diamonds
-diaries diced dices dicing dictated dictates died dies diets differed differs digested digests
-diggers digging digits digs diluted dilutes diluting dimes dimmed dimmer dimmest dimming dimples
-dims dined diners dines dinghies dingos dining dinners diplomas dipped dippers dipping dips directed
-directs dirtier dirtiest disarmed disarms discards discos discs diseases dishes dishpans disks
-disliked dislikes displays disposed disposes disputed disputes distorts disturbs ditched ditches
-ditching divas divers dives divided divides dividing diving docked docking docks doctors dodged
-dodges dodging dodos dogs doled doles doling dollars dolls dolphins dolts domains domes donated
-donates donating donkeys donned donning donors dons donuts doodled doodles doodling doomed dooming
-dooms doormats doors doorways dorms dosed doses dosing doted dotes doting dots dotted dotting
-doubled doubles doubling doubted doubting doubts doughs doused douses dousing doves dozed dozens
-dozes dozing drafted drafting drafts dragged dragging dragnets dragons drags drained draining drains
-drakes dramas draped drapes draping drawers drawings drawled drawling drawls draws dreaded dreading
-dreads dreamed dreamers dreaming dreams dredged dredges dredging drenched drenches dressed dressers
-dresses dressing dribbled dribbles drier dries driest drifted drifters drifting drifts drilled
-drillers drilling drills drinkers drinking drinks dripped dripping drips drivers drives driving
-drizzled drizzles droned drones droning drooled drooling drools drooped drooping droops droplets
-dropped dropping drops drowned drowning drowns drummed drummers drumming drums dryers drying dubbed
-dubbing dubs ducked ducking ducks ducts dudes duds dueled dueling duels duets dugouts dukes duller
-dullest dummies dumped dumping dumps dunces dunes dungeons dunked dunking dunks duos duped dupes
-duping dustbins dusted dusters dusting dustpans dusts duties duvets dwarfed dwarfing dwarfs dwelling
-dwells dyed dyeing dyes dying dynamos
-eagles eardrums earfuls earlier earliest earlobes earls earmarks earmuffs earned earns earplugs
-earrings ears earths earwigs eased easels eases easier easiest easing eaters eating eats ebbed
-ebbing ebbs echoed echoes echoing eclipses edged edges edging edited editing editions editors edits
-educated educates eels effects efforts eggcups egged egging eggs egrets eights eked ekes eking
-elapsed elapses elapsing elbows elders elected electing elects elegies elements elks elms eloped
-elopes eloping eluded eludes eluding emailed emailing emails embarked embarks embers emblems
-embraced embraces emeralds emerged emerges emerging emotions emperors empires employed employs
-emptied empties emptying emulated emulates emus enabled enables enabling enacted enacting enacts
-encased encases encasing enchants enclosed encloses endeared endears ended endgames endings endowed
-endowing endows ends endured endures enduring enemies enfolded enfolds enforced enforces engaged
-engages engaging engines engraved engraves engulfed engulfs enigmas enjoyed enjoying enjoys enlarged
-enlarges enlisted enlists enraged enrages enraging enriched enriches ensued ensues ensuing ensured
-ensures ensuring entailed entails entered entering enters enticed entices enticing entities entitled
-entitles entries envied envies envoys envying epics episodes epochs equaled equaling equals equators
+deluding deluged deluges deluging delved delves delving demanded demands demoed demoing demons demos
+denied denies denoted denotes denoting dens denser densest dented denting dentists dents denying
+departed departs depended depends depicted depicts depleted depletes deported deports deposits
+depots deprived deprives depths deputies derailed derails derived derives deriving descends deserted
+deserts deserved deserves designed designs desired desires desiring desks despairs despised despises
+desserts destroys detached detaches detailed details detained detains detected detects deterred
+deters develops devices devils devised devises devising devoted devotes devoting devoured devours
+dialects dialed dialing dials diamonds diaries diced dices dicing dictated dictates died dies diets
+differed differs digested digests diggers digging digits digs diluted dilutes diluting dimes dimmed
+dimmers dimmest dimming dimpled dimples dimpling dims dined diners dines dinghies dingier dingiest
+dingos dining dinned dinners dinning dins diplomas dipped dippers dipping dips directed directs
+direr direst dirtied dirtier dirties dirtiest dirtying disarmed disarms discards discos discs
+diseases dished dishes dishing dishpans disks disliked dislikes displays disposed disposes disputed
+disputes distorts disturbs ditched ditches ditching divas dived divers dives divided divides
+dividing divined divines diving divining dizzier dizziest docked docking docks doctored doctors
+dodged dodges dodging dodos dogged dogging dogs dogwoods doings doled doles doling dollars dolls
+dolphins dolts domains domed domes doming donated donates donating donkeys donned donning donors
+dons donuts doodled doodles doodling doomed dooming dooms doormats doors doorways dorms dosed doses
+dosing doted dotes doting dots dotted dotting doubled doubles doubling doubted doubting doubts
+doughs doused douses dousing doves dowdier dowdiest downed downing downs dozed dozens dozes dozing
+drabber drabbest drafted drafting drafts dragged dragging dragnets dragons drags drained draining
+drains drakes dramas draped drapes draping drawers drawings drawled drawling drawls draws dreaded
+dreading dreads dreamed dreamers dreamier dreaming dreams drearier dredged dredges dredging drenched
+drenches dressed dressers dresses dressing dribbled dribbles driers dries driest drifted drifters
+drifting drifts drilled drillers drilling drills drinkers drinking drinks dripped dripping drips
+drivers drives driving drizzled drizzles droned drones droning drooled drooling drools drooped
+drooping droops droplets dropped dropping drops drowned drowning drowns drowsier drummed drummers
+drumming drums drunks dryers drying duals dubbed dubbing dubs ducked ducking ducks ducts dudes duds
+dueled dueling duels dues duets dugouts dukes dulled duller dullest dulling dulls dummies dumped
+dumping dumps dunces dunes dungeons dunked dunking dunks duos duped dupes duping dustbins dusted
+dusters dustier dustiest dusting dustpans dusts duties duvets dwarfed dwarfing dwarfs dwelled
+dwelling dwells dyed dyeing dyes dying dynamics dynamos
+eagles eardrums earfuls earlier earliest earlobes earls earmarks earmuffs earned earnings earns
+earplugs earrings ears earthier earths earwigs eased easels eases easier easiest easing eaters
+eating eats ebbed ebbing ebbs echoed echoes echoing eclipsed eclipses edged edges edgier edgiest
+edgings edited editing editions editors edits educated educates eels eerier eeriest effected effects
+efforts eggcups egged egging eggs egos egrets eighths eighties eights eked ekes eking elapsed
+elapses elapsing elastics elbowed elbowing elbows elders elected electing elects elegies elements
+elevens elites elks elms eloped elopes eloping eluded eludes eluding emailed emailing emails
+embarked embarks embers emblems embraced embraces emeralds emerged emerges emerging emits emitted
+emitting emotions emperors empires employed employs emptied empties emptying emulated emulates emus
+enabled enables enabling enacted enacting enacts encased encases encasing enchants enclosed encloses
+encored encores encoring endeared endears ended endgames endings endowed endowing endows ends
+endured endures enduring enemies enfolded enfolds enforced enforces engaged engages engaging engines
+engraved engraves engulfed engulfs enigmas enjoyed enjoying enjoys enlarged enlarges enlisted
+enlists enraged enrages enraging enriched enriches ensued ensues ensuing ensured ensures ensuring
+entailed entails entered entering enters enticed entices enticing entities entitled entitles entries
+envied envies envoys envying epics episodes epochs equaled equaling equals equators equipped equips
 eras erased erases erasing eroded erodes eroding errands erred erring errors errs erupted erupting
-erupts escaped escapes escaping escorted escorts essays estates esteemed esteems etched etches
-etching evaded evades evading evenings events eves evicted evicting evicts evoked evokes evoking
-ewes exalted exalting exalts examined examines examples exams exceeded exceeds excited excites
-exciting exclaims excluded excludes excused excuses excusing executed executes exerted exerting
-exerts exhaled exhales exhaling exhausts exhibits exiled exiles exiling existed existing exists
-exited exiting exits expanded expands expected expects experts expired expires expiring explains
-exploded explodes exploits explored explores exported exports exposed exposes exposing extended
-extends extracts extras eyeballs eyebrows eyed eyefuls eyeing eyelets eyelids eyes eyesores
-fables fabrics faced faces facets facing factors facts faded fades fading fads failed failing fails
-failures fainted fainter faintest fainting faints fairer fairest fairies fairs fairways faiths faked
-fakes faking falcons falling falls faltered falters families fanatics fancies fanfares fangs fanned
-fanning fans fares farmed farmers farming farms fashions fastened fastens faster fastest fates
-fathers fathomed fathoms fatigues fatter fattest faucets faulted faulting faults favored favoring
-favors fawned fawning fawns faxed faxes faxing fazed fazes fazing feared fearing fears feasted
-feasting feasts feathers feats features fedoras feeders feeding feeds feelers feelings feels fees
-felled felling fellows fells fenced fences fencing fended fenders fending fends fens ferns ferrets
-ferried ferries ferrying festoons fetched fetches fetching feuds fibers fibs fictions fiddled
-fiddlers fiddles fiddling fidgeted fidgets fielded fielding fields fiends fiercer fiercest fiestas
-fifes fighters fighting fights figs figured figures figuring filed files filing filled fillets
-fillies fillings fills filmed filming films filtered filters finales finals financed finances
-finches finders finding finds fined finer fines finest fingers fining finished finishes fins
-firearms fired fires firing firmer firmest firs fished fishes fishing fishnets fists fits fitted
-fitter fittest fitting fives fixed fixes fixing fixtures fizzed fizzes fizzing fizzled fizzles
-fizzling fjords flagged flagging flagons flags flailed flailing flails flaked flakes flaking flamed
-flames flaming flanked flanking flanks flannels flapped flappers flapping flaps flared flares
-flaring flashed flashes flashing flasks flattens flatters flattest flaunted flaunts flavors flaws
-fleas flecks fleeces fleeing flees fleets flexed flexes flexing flicked flickers flicking flicks
-fliers flies flights flinched flinches flinging flings flints flipped flippers flipping flips
-flirted flirting flirts flits flitted flitting floated floaters floating floats flocked flocking
-flocks floes flooded flooding floods floored flooring floors flopped flopping flops flossed flosses
-flossing flours flouted flouting flouts flowed flowered flowers flowing flows flues fluffed fluffing
-fluffs fluids flukes flurries flushed flushes flushing flusters flutes flutters flyers flying foals
-foamed foaming foams focused focuses focusing foes fogged fogging foghorns fogs foiled foiling foils
-folded folders folding folds folios folks follies followed follows fonder fondest fonts foods fooled
-fooling fools foraged forages foraging forays forced forces forcing forded fording fords forearms
-forests forged forges forgets forging forgives forks formats formed forming forms formulas forts
-fortunes forums fossils fostered fosters fouled fouling fouls founded founders founding founds fours
-fowls foxes foxholes foxtrots foyers framed frames framing frauds frays freaks freckles freed
-freeing frees freeways freezers freezes freezing freshens fresher freshest frets fretted fretting
-friars fridges fried friends fries frills fringes frisked frisking frisks fritters frocks frogs
-fronds fronted fronting fronts frosted frosting frosts frothed frothing froths frowned frowning
-frowns fruits frying fudged fudges fudging fueled fueling fuels fulfills fuller fullest fumbled
-fumbles fumbling fumed fumes fuming funded funding funds funerals funnels funnier funniest furnaces
-furrows furs fused fuses fusing fussed fusses fussing futures
-gables gadgets gagged gagging gags gained gaining gains gaits galas galaxies gales galleys gallons
-galloped gallops gals gambits gambled gamblers gambles gambling gamers games ganders gangs gangways
-gannets gaped gapes gaping gapped gapping gaps garages gardened gardens gargled gargles gargling
-garlands garments garnets garrets garters gases gashed gashes gashing gaskets gasped gasping gasps
-gates gateways gathered gathers gauged gauges gauging gavels gawked gawking gawks gazebos gazed
-gazelles gazes gazettes gazing geared gearing gears geckos gelled gelling gels gems genders generals
-genes genies geniuses genres gentler gentlest gerbils germs gestures gets getting geysers ghosts
-ghouls giants gibbons gifts giggled giggles giggling gigs gills gimmicks gingers gins giraffes
-girded girders girding girdles girds girls givers gives giving glaciers gladdens gladder gladdest
-glades glanced glances glancing glands glared glares glaring glasses glazed glazes glazing gleamed
-gleaming gleams gleaned gleaning gleans glens glided gliders glides gliding glimmers glimpses
-glinted glinting glints glistens glitters gloated gloating gloats globes globs glories gloves glowed
-glowing glows glued glues gluing gluttons gnats gnawed gnawing gnaws gnomes gnus goaded goading
-goads goals goats gobbled gobbles gobbling goblets goblins gods godsons golfers gondolas gongs
-goodies goons gophers gored gores gorged gorges gorging gorillas goring goslings gossiped gossips
-gouged gouges gouging gourds governed governs gowns grabbed grabbing grabs graced graces gracing
-graded grades grading grafted grafting grafts grails grains grammars grams grander grandest grandmas
-grandpas grannies granted granting grants grapes graphs grappled grapples grasped grasping grasps
-grasses grated graters grates grating graver graves gravest grazed grazes grazing greased greases
-greasing greater greatest greener greenest greens greeted greeting greets griddles grids grieved
-grieves grieving griffins grilled grilling grills grimaces grimmer grimmest grinders grinding grinds
-grinned grinning grins griped gripes griping gripped gripping grips grits groaned groaning groans
-grocers groomed grooming grooms grooves grosser grossest grottos grounds grouped grouping groups
-grouses groveled grovels groves growers growing growled growling growls grows growths grubs grudged
-grudges grudging grumbled grumbles grunted grunting grunts guarded guarding guards guessed guesses
-guessing guests guided guides guiding guilds guises guitars gulches gulfs gullies gulls gulped
-gulping gulps gumballs gumdrops gummed gumming gums gunners guns guppies gurus gushed gushes gushing
-gusts guts gutted gutters gutting guys guzzled guzzles guzzling gyms
-habits hacked hacking hacks haddocks haggled haggles haggling hags hailed hailing hails haircuts
-hairnets hairpins hairs halibuts halls hallways halos halted halters halting halts hamlets hammered
-hammers hammocks hampered hampers hams hamsters handbags handed handfuls handing handled handlers
-handles handling handouts hands handsaws handsets hangars hangers hanging hangouts hangs happened
-happens happier happiest harassed harasses harbors hardened hardens harder hardest hares harmed
-harming harms harped harping harpoons harps harsher harshest harts harvests hastened hastens
-hatbands hatboxes hatched hatches hatchets hatching hated hates hating hatpins hats hatters hauled
-hauling hauls haunches haunted haunting haunts havens having hawks hazards hazels hazier haziest
-headed headers headings heads headsets healed healers healing heals heaped heaping heaps hearing
-hears heartens hearths hearts heated heaters heaths heating heats heaved heavens heaves heavier
-heaviest heaving hedged hedges hedging heeded heeding heeds heels heights heirs helmets helms helped
-helpers helpings helps hemmed hemming hems hens heralds herbs herded herding herds hermits heroines
-herons herrings hewed hewing hews hexagons hexes hiccups hides hiding higher highest highways
-hijacked hijacks hiked hikers hikes hiking hills hilltops hindered hinders hinds hinged hinges
-hinging hinted hinting hints hippos hips hired hires hiring hissed hisses hissing hitched hitches
-hitching hits hitting hives hoarded hoarding hoards hoaxes hobbies hobbled hobbles hobbling hobs
-hoes hogs hoisted hoisting hoists holders holding holds holes holidays hollies hollows homes honed
-hones honeys honing honked honking honks honored honoring honors hooded hoodies hooding hoods hooked
-hooking hooks hoops hooted hooting hoots hoped hopes hoping hopped hoppers hopping hops hordes
-hornets horns horses hosed hoses hosing hosted hostels hosting hosts hotbeds hotdogs hotels hotlines
-hotpots hotshots hotter hottest hounded hounding hounds hours housed houses housing hovels hovered
-hovering hovers howled howling howls hubcaps hubs huddled huddles huddling hues huffed huffing huffs
-huger hugest hugged hugging hugs hulks hulls humans humbler humblest hummed humming humps hums
-hunches hunks hunted hunters hunting hunts hurdled hurdlers hurdles hurdling hurled hurling hurls
-hurried hurries hurrying hurting hurtled hurtles hurtling hurts husbands hushed hushes hushing
-huskies husks hustled hustles hustling hutches huts hydrants hyenas hymns
-icebergs iceboxes icecaps iced ices icicles icier iciest icings icons ideas idioms idled idles
-idling idols igloos ignited ignites igniting ignored ignores ignoring images imagined imagines
-immersed immerses impacts impaired impairs imparted imparts implied implies implored implores
-implying imported imports imposed imposes imposing improved improves imps impulses inched inches
-inching incited incites inciting inclined inclines included includes incomes indented indents
-indexed indexes indexing induced induces inducing indulged indulges infants infected infects
-infested infests inflated inflates informed informs inhaled inhales inhaling inherits injected
-injects injured injures injuries injuring inked inking inkpots inks inkwells inlets inmates inns
-inputs inquired inquires insects inserted inserts insides insights insisted insists insoles inspects
-inspired inspires installs instants insteps insulted insults intakes integers intended intends
-intents interns invaded invades invading invented invents invested invests invited invites inviting
-invoked invokes invoking involved involves ions irises irked irking irks ironed irons islands isles
-isolated isolates issued issues issuing itched itches itching items ivies ivories
-jabbed jabbing jabs jackals jackdaws jackets jackpots jacks jaguars jailed jailing jails jambs
-jammed jamming jams jangled jangles jangling janitors jarred jarring jars jaunts javelins jawbones
-jaws jays jeeps jeered jeering jeers jellies jerseys jested jesters jesting jests jets jetted
-jetties jetting jewels jiggled jiggles jiggling jigs jigsaws jilted jilting jilts jingled jingles
-jingling jinxed jinxes jinxing jobs jockeys jogged joggers jogging jogs joined joiners joining joins
-joints joked jokers jokes joking jolted jolting jolts jostled jostles jostling jots jotted jotting
-journals journeys jousted jousting jousts joyrides joys jubilees judged judges judging juggled
-jugglers juggles juggling jugs juices jumbled jumbles jumbling jumped jumpers jumping jumps jungles
-juniors junipers juries jurors
-kayaks kazoos kebabs keels keener keenest keepers keeping keeps kegs kennels kernels kestrels
-kettles keyed keyholes keying keynotes keypads keys keywords kicked kickers kicking kicks kidded
-kidding kidneys kids killed killers killing kills kilns kilos kilts kimonos kinder kindest kindled
-kindles kingdoms kingpins kings kinks kinships kiosks kippers kissed kisses kissing kitchens kites
-kits kittens kitties kiwis knacks knaves kneaded kneading kneads kneecaps kneeling kneels knees
-knights knits knitted knitting knobs knocked knocking knocks knolls knots knotted knotting knowing
-knows knuckles koalas
-labeled labeling labels labored laborers laboring labors labs laced laces lacing lacked lacking
-lacks ladders ladies ladled ladles ladling lads ladybugs lagers lagged lagging lagoons lags lairs
-lakes lambs laments lamps lances landed landing lands lanes lanterns lapdogs lapels lapped lapping
-laps lapsed lapses lapsing laptops larches larded larders larding lards larger largest larks
-lasagnas lasers lashed lashes lashing lasses lassos lasted lasts latched latches latching latest
-lathes lattices laughed laughing laughs launched launches lawns laws lawsuits lawyers layers laying
-layouts lays lazed lazes lazier laziest lazing leached leaches leaching leaders leading leads leafed
-leafing leaflets leafs leagues leaked leaking leaks leaned leaner leanest leaning leans leaped
-leaping leaps learned learners learning learns leas leased leases leashes leasing leavers leaving
-lectured lectures ledgers ledges leeches leeks leered leering leers legacies legends legions legs
-lemons lemurs lenders lending lends lengths lenses lentils leopards lessened lessens lessons lets
-letters letting lettuces leveled leveling levels levers liars licensed licenses licked licking licks
-lids lied lies lifted lifters lifting lifts lighted lighters lightest lighting lights liked likened
-likening likens likes liking lilacs lilies limbs limes limiting limits limped limping limps lined
-linens liners lines lineups lingered lingers linings linked linking links lions lips liquids lisped
-lisping lisps listed listened listens listing lists litanies littered litters lived livers lives
-living lizards llamas loaded loading loads loafed loafers loafing loafs loaned loaning loans lobbies
-lobes lobsters locales locals located locates locating lochs locked lockers lockets locking lockouts
-locks locusts lodged lodgers lodges lodging lofts logbooks logged loggers logging logjams logos logs
-loins lolled lolling lolls loners longed longer longest longing longs looked looking lookouts looks
-loomed looming looms loons looped looping loops loosened loosens looser loosest looted looting loots
-loped lopes loping lopped lopping lops lords losers loses losing losses lotions lots lotuses louder
-loudest lounged loungers lounges lounging louts loved lovers loves loving lowered lowering lowers
-lowest lowlands lozenges luckier luckiest lugged lugging lugs lulled lulling lulls lumbered lumbers
-lumped lumping lumps lunched lunches lunching lunged lunges lunging lungs lurched lurches lurching
-lured lures luring lurked lurking lurks lutes lying lyres lyrics
-macaws maces machines madams maddened maddens madder maddest magnets magpies maidens maids mailbags
-mailed mailing mails majors makers makes making males mallards mallets malls malts mammals mammoths
-managed managers manages managing mandates manes mangled mangles mangling mangos manholes manned
-manners manning manors mans mansions mantles manuals maples mapped mapping maps marbles marched
-marches marching mares margins marinas mariners marked markers markets marking marks marmots marred
-married marries marring marrows marrying mars marshes martins marts marveled marvels mascaras
-mascots mashed mashers mashes mashing masked masking masks masons masses mastered masters mastiffs
-masts matadors matched matches matching mated mates mating mats matted mattered matters matting maws
-mayors maypoles mazes meadows meals meaner meanest meanings means measured measures meats medals
-meddled meddles meddling medics medleys meeker meekest meetings meets melded melding melds mellowed
-mellows melodies melons melted melting melts members memories memos menaces mended mending mends
-mentions mentors menus meowed meowing meows merged merges merging merited meriting merits mermaids
-meshed meshes meshing messages messed messes messing metals meted meteors meters metes methods
-meting mewed mewing mews migrated migrates milder mildest miles milked milking milks milled milling
-millions mills mimed mimes mimics miming minced minces mincing minded minding minds mined minerals
-miners mines mingled mingles mingling mining minks minnows minors minted minting mints minutes
-miracles mirrored mirrors misers misfits mishaps missed misses missions mistakes misted misting
-mists misused misuses misusing mites mittens mitts mixed mixers mixes mixing mixtures moaned moaning
-moans moats mobbed mobbing mobiles mobs mocked mocking mocks modeled modeling models modes modified
-modifies modules moistens molars moles moments moms monarchs mongrels monitors monkeys monks
-monocles monsters months moods mooed mooing mooned mooning moons moored mooring moors moos moped
-mopes moping mopped mopping mops morals mornings morphs morsels mortals mortars mosaics mosques
-mosses motels mothers moths motifs motions motives motors mottos mounds mounted mounting mounts
-mourned mourning mourns mouthed mouthing mouths moved movers moves movies moving mowed mowers mowing
-mows muddled muddles muddling mudflats muffins muffled mufflers muffles muffling mugged mugging mugs
-mules mulled mulling mulls mumbled mumbles mumbling mummies mums munched munches munching murals
-murmured murmurs muscles mused muses museums musing muskets muskrats mussels mustangs mustards
-mustered musters mutants muted mutes muting mutinies muttered mutters mutts muzzled muzzles muzzling
-myths
+erupts escaped escapes escaping escorted escorts essays essences estates esteemed esteems etched
+etches etchings evaded evades evading evened evenings evens events eves evicted evicting evicts
+evils evoked evokes evoking ewes exalted exalting exalts examined examines examples exams exceeded
+exceeds excelled excels excepted excepts excesses excited excites exciting exclaims excluded
+excludes excused excuses excusing executed executes exerted exerting exerts exhaled exhales exhaling
+exhausts exhibits exiled exiles exiling existed existing exists exited exiting exits expanded
+expands expected expects expelled expels experts expired expires expiring explains exploded explodes
+exploits explored explores exported exports exposed exposes exposing extended extends extents
+extracts extras extremes eyeballs eyebrows eyed eyefuls eyeing eyelets eyelids eyes eyesores
+fables fabrics faced faces facets facials facings factored factors facts faded fades fading fads
+failed failings fails failures fainted fainter faintest fainting faints fairer fairest fairies fairs
+fairways faiths faked fakes faking falcons falling falls faltered falters families fanatics fancied
+fancier fancies fanciest fancying fanfares fangs fanned fanning fans fared fares faring farmed
+farmers farming farms fashions fasted fastened fastens faster fastest fasting fasts fates fathered
+fathers fathomed fathoms fatigued fatigues fats fatter fattest fattier fattiest faucets faulted
+faulting faults favored favoring favors fawned fawning fawns faxed faxes faxing fazed fazes fazing
+feared fearing fears feasted feasting feasts feathers feats featured features fedoras feebler
+feeblest feeders feedings feeds feelers feelings feels fees felines felled felling fellows fells
+fenced fences fencing fended fenders fending fends fens ferns ferrets ferried ferries ferrying
+festoons fetched fetches fetching feuded feuding feuds fevered fevering fevers fewest fibbed fibbing
+fibers fibs fictions fiddled fiddlers fiddles fiddling fidgeted fidgets fielded fielding fields
+fiends fiercer fiercest fierier fieriest fiestas fifes fifteens fifths fighters fighting fights figs
+figured figures figuring filed files filings filled filleted fillets fillies fillings fills filmed
+filming films filtered filters filthier finales finals financed finances finches finders findings
+finds fined finer fines finest fingered fingers fining finished finishes fins firearms fired fires
+firing firmed firmer firmest firming firms firs firsts fished fishes fishier fishiest fishing
+fishnets fists fits fitted fitters fittest fittings fives fixed fixes fixings fixtures fizzed fizzes
+fizzier fizziest fizzing fizzled fizzles fizzling fjords flabbier flagged flagging flagons flags
+flailed flailing flails flaked flakes flakier flakiest flaking flamed flames flaming flanked
+flanking flanks flannels flapped flappers flapping flaps flared flares flaring flashed flashes
+flashier flashing flasks flats flattens flatters flattest flaunted flaunts flavored flavors flawed
+flawing flaws fleas flecked flecking flecks fleeced fleeces fleecing fleeing flees fleets fleshed
+fleshes fleshing flexed flexes flexing flicked flickers flicking flicks fliers flies flights
+flimsier flinched flinches flinging flings flints flipped flippers flipping flips flirted flirting
+flirts flits flitted flitting floated floaters floating floats flocked flocking flocks floes flooded
+flooding floods floored flooring floors flopped floppier floppies flopping flops flossed flosses
+flossing floured flouring flours flouted flouting flouts flowed flowered flowers flowing flows flues
+fluffed fluffier fluffing fluffs fluids flukes flurries flushed flushes flushing flusters flutes
+flutters flyers flying foals foamed foamier foamiest foaming foams focused focuses focusing foes
+fogged foggier foggiest fogging foghorns fogs foiled foiling foils folded folders folding folds
+folios folks follies followed follows fonder fondest fonts foods fooled fooling fools footed foots
+foraged forages foraging forays forbids forced forces forcing forded fording fords forearms forests
+forged forges forgets forgings forgives forgoes forgoing forked forking forks formals formats formed
+forming forms formulas forsakes fortes forties forts fortunes forums forwards fossils fostered
+fosters fouled fouler foulest fouling fouls founded founders founding founds fours fourths fowls
+foxes foxholes foxier foxiest foxtrots foyers frailer frailest framed frames framing franker
+frankest frauds frayed fraying frays freaked freaking freaks freckled freckles freed freedoms
+freeing freer frees freest freeways freezers freezes freezing frenzies freshens fresher freshest
+frets fretted fretting friars fridges fried friends fries frillier frills fringed fringes fringing
+frisked friskier frisking frisks fritters frocks frogs fronds fronted fronting fronts frosted
+frostier frosting frosts frothed frothier frothing froths frowned frowning frowns fruitier fruits
+frying fudged fudges fudging fueled fueling fuels fulfills fuller fullest fumbled fumbles fumbling
+fumed fumes fuming funded funding funds funerals funneled funnels funnier funniest furnaces furriest
+furrowed furrows furs furthers fused fuses fusing fussed fusses fussier fussiest fussing futures
+fuzzier fuzziest
+gables gadgets gagged gagging gags gained gaining gains gaits galas galaxies gales galled galleys
+galling gallons galloped gallops galls gals gambits gambled gamblers gambles gambling gamers games
+ganders ganged ganging gangs gangways gannets gaped gapes gaping gapped gapping gaps garages garbed
+garbing garbs gardened gardens gargled gargles gargling garlands garments garnets garrets garters
+gases gashed gashes gashing gaskets gasped gasping gasps gassed gassing gated gates gateways
+gathered gathers gating gaudier gaudiest gauged gauges gauging gavels gawked gawking gawks gazebos
+gazed gazelles gazes gazettes gazing geared gearing gears geckos gelled gelling gels gems genders
+generals generics genes genies geniuses genres gentled gentler gentles gentlest gentling gerbils
+germs gestured gestures gets getting geysers ghosts ghouls giants gibbons giddier giddiest gifting
+gifts giggled giggles giggling gigs gilded gilding gilds gills gimmicks gingers gins giraffes girded
+girders girding girdles girds girls givers gives giving glaciers gladdens gladder gladdest glades
+glanced glances glancing glands glared glares glaring glasses glassier glazed glazes glazing gleamed
+gleaming gleams gleaned gleaning gleans glens glided gliders glides gliding glimmers glimpsed
+glimpses glinted glinting glints glistens glitters gloated gloating gloats globes globs gloomier
+glories glossed glosses glossier glossing gloved gloves gloving glowed glowing glows glued glues
+gluing glummer glummest gluttons gnats gnawed gnawing gnaws gnomes gnus goaded goading goads goals
+goats gobbled gobbles gobbling goblets goblins gods godsons goings golds golfed golfers golfing
+golfs gondolas gongs goodbyes goodies goofier goofiest goons gophers gored gores gorged gorges
+gorging gorier goriest gorillas goring goslings gossiped gossips gouged gouges gouging gourds
+gourmets governed governs gowns grabbed grabbing grabs graced graces gracing graded grades grading
+grafted grafting grafts grails grains grammars grams grander grandest grandmas grandpas grannies
+granted granting grants grapes graphed graphing graphs grappled grapples grasped grasping grasps
+grasses grassier grated graters grates gratings gravels graver graves gravest gravies grayed grayer
+grayest graying grays grazed grazes grazing greased greases greasier greasing greater greatest
+greats greedier greener greenest greens greeted greeting greets griddles grids griefs grieved
+grieves grieving griffins grilled grilling grills grimaced grimaces grimier grimiest grimmer
+grimmest grinders grinding grinds grinned grinning grins griped gripes griping gripped gripping
+grips grits gritted grittier gritting groaned groaning groans grocers groggier groomed grooming
+grooms grooved grooves groovier grooving grossed grosser grosses grossest grossing grottos grounded
+grounds grouped grouping groups groused grouses grousing groveled grovels groves growers growing
+growled growling growls grows growths grubbier grubs grudged grudges grudging gruffer gruffest
+grumbled grumbles grumpier grunted grunting grunts guarded guarding guards guessed guesses guessing
+guests guided guides guiding guilds guiltier guises guitars gulches gulfs gullies gulls gulped
+gulping gulps gumballs gumdrops gummed gumming gums gunned gunners gunning guns guppies gurus gushed
+gushes gushing gustier gustiest gusts guts gutted gutters gutting guys guzzled guzzles guzzling gyms
+habitats habits hacked hacking hacks haddocks haggled haggles haggling hags hailed hailing hails
+haircuts hairier hairiest hairnets hairpins hairs halibuts halls hallways haloed haloing halos
+halted halters halting halts hamlets hammered hammers hammocks hampered hampers hams hamsters
+handbags handed handfuls handier handiest handing handled handlers handles handling handouts hands
+handsaws handsets hangars hanged hangers hangings hangouts hangs happened happens happier happiest
+harassed harasses harbored harbors hardened hardens harder hardest hardier hardiest hares harmed
+harming harms harped harping harpoons harps harsher harshest harts harvests hashed hashes hashing
+hastened hastens hastier hastiest hatbands hatboxes hatched hatches hatchets hatching hated hates
+hating hatpins hats hatters hauled hauling hauls haunches haunted haunting haunts havens having
+hawks hazarded hazards hazels hazes hazier haziest headed headers headings heads headsets healed
+healers healing heals heaped heaping heaps hearings hears heartens hearths heartier hearts heated
+heaters heaths heating heats heaved heavens heaves heavier heavies heaviest heaving hedged hedges
+hedging heeded heeding heeds heeled heeling heels hefted heftier heftiest hefting hefts heights
+heirs hellos hells helmets helms helped helpers helpings helps hemmed hemming hems hens heralded
+heralds herbs herded herding herds hermits heroics heroines herons herrings hewed hewing hews
+hexagons hexed hexes hexing hiccuped hiccups hides hiding higher highest highs highways hijacked
+hijacks hiked hikers hikes hiking hillier hilliest hills hilltops hilts hindered hinders hinds
+hinged hinges hinging hinted hinting hints hippos hips hired hires hiring hissed hisses hissing
+hitched hitches hitching hits hitting hived hives hiving hoarded hoarding hoards hoarser hoarsest
+hoaxed hoaxes hoaxing hobbies hobbled hobbles hobbling hobs hoed hoeing hoes hogged hogging hogs
+hoisted hoisting hoists holders holdings holds holes holidays holier holiest hollies hollowed
+hollows homed homelier homes homing honed hones honeys honing honked honking honks honored honoring
+honors hooded hoodies hooding hoods hoofed hoofing hoofs hooked hooking hooks hoops hooted hooting
+hoots hoped hopes hoping hopped hoppers hopping hops hordes horizons horned hornets horning horns
+horsed horses horsing hosed hoses hosing hosted hostels hosting hosts hotbeds hotdogs hotels
+hotlines hotpots hotshots hotter hottest hounded hounding hounds hours housed houses housings hovels
+hovered hovering hovers howled howling howls hubcaps hubs huddled huddles huddling hues huffed
+huffing huffs huger hugest hugged hugging hugs hulks hulled hulling hulls humans humbled humbler
+humbles humblest humbling hummed humming humored humoring humors humps hums hunches hundreds
+hungered hungers hungrier hunks hunted hunters hunting hunts hurdled hurdlers hurdles hurdling
+hurled hurling hurls hurried hurries hurrying hurting hurtled hurtles hurtling hurts husbands hushed
+hushes hushing huskier huskies huskiest husks hustled hustles hustling hutches huts hydrants hyenas
+hymns hyped hypes hyping
+icebergs iceboxes icecaps iced ices icicles icier iciest icings icons ideals ideas idioms idled
+idles idlest idling idols igloos ignited ignites igniting ignored ignores ignoring images imagined
+imagines immersed immerses impacted impacts impaired impairs imparted imparts implied implies
+implored implores implying imported imports imposed imposes imposing improved improves imps impulses
+inched inches inching incited incites inciting inclined inclines included includes incomes indented
+indents indexed indexes indexing induced induces inducing indulged indulges infants infected infects
+inferred infers infested infests inflated inflates informed informs inhaled inhales inhaling
+inherits initials injected injects injured injures injuries injuring inked inking inkpots inks
+inkwells inlets inmates inns inputs inquired inquires ins insects inserted inserts insides insights
+insisted insists insoles inspects inspired inspires installs instants insteps insulted insults
+intakes integers intended intends intents interned interns invaded invades invading invented invents
+invested invests invited invites inviting invoked invokes invoking involved involves ions iotas
+irises irked irking irks ironed ironies irons islands isles isolated isolates issued issues issuing
+itched itches itchier itchiest itching items ivies ivories
+jabbed jabbing jabs jackals jackdaws jacked jackets jacking jackpots jacks jades jaguars jailed
+jailing jails jambs jammed jamming jams jangled jangles jangling janitors jarred jarring jars jaunts
+javelins jawbones jaws jays jazzed jazzes jazzier jazziest jazzing jeeps jeered jeering jeers
+jellied jellies jellying jerkier jerkiest jerseys jested jesters jesting jests jets jetted jetties
+jetting jewels jiffies jiggled jiggles jiggling jigs jigsaws jilted jilting jilts jingled jingles
+jingling jinxed jinxes jinxing jobs jockeyed jockeys jogged joggers jogging jogs joined joiners
+joining joins joints joked jokers jokes joking jollier jolliest jolted jolting jolts jostled jostles
+jostling jots jotted jottings journals journeys jousted jousting jousts joyrides joys jubilees
+judged judges judging juggled jugglers juggles juggling jugs juiced juices juicier juiciest juicing
+jumbled jumbles jumbling jumbos jumped jumpers jumpier jumpiest jumping jumps jungles juniors
+junipers junked junking junks juries jurors justices juts jutted jutting
+kayaked kayaking kayaks kazoos kebabs keeled keeling keels keener keenest keepers keeping keeps kegs
+kennels kernels kestrels ketchups kettles keyed keyholes keying keynotes keypads keys keywords
+khakis kicked kickers kicking kicks kidded kidding kidneys kids killed killers killings kills kilns
+kilos kilts kimonos kinder kindest kindled kindles kindlier kinds kingdoms kingpins kings kinked
+kinking kinks kinships kiosks kippers kissed kisses kissing kitchens kites kits kitted kittens
+kitties kitting kiwis knacks knaves kneaded kneading kneads kneecaps kneed kneeing kneeling kneels
+knees knifed knifes knifing knighted knights knits knitted knitting knobs knocked knocking knocks
+knolls knots knotted knottier knotting knowing knows knuckled knuckles koalas
+labeled labeling labels labored laborers laboring labors labs laced laces lacier laciest lacing
+lacked lacking lacks ladders ladies ladled ladles ladling lads ladybugs lagers lagged lagging
+lagoons lags lairs lakes lambs lamented laments lamer lamest lamps lanced lances lancing landed
+landings lands lanes lankier lankiest lanterns lanyards lapdogs lapels lapped lapping laps lapsed
+lapses lapsing laptops larches larded larders larding lards larger largest larks lasagnas lasers
+lashed lashes lashing lasses lassoed lassoing lassos lasted lasts latched latches latching latest
+lathes lattices lauded lauding lauds laughed laughing laughs launched launches lavished lavishes
+lawns laws lawsuits lawyers layered layering layers laying layouts lays lazed lazes lazier laziest
+lazing leached leaches leaching leaded leaders leading leads leafed leafier leafiest leafing
+leaflets leafs leagues leaked leakier leakiest leaking leaks leaned leaner leanest leanings leans
+leaped leaping leaps learned learners learning learns leas leased leases leashed leashes leashing
+leasing leathers leavers leavings lectured lectures ledgers ledges leeches leeks leered leering
+leers legacies legends legions legs lemons lemurs lenders lending lends lengths lenses lentils
+leopards lessened lessens lessons lets lettered letters letting lettuces leveled leveling levels
+levered levering levers liars licensed licenses licked licking licks lids lied lies lifted lifters
+lifting lifts lighted lightens lighters lightest lighting lights liked likened likening likens likes
+liking lilacs lilies limbs limes limiting limits limos limped limping limps lined linens liners
+lines lineups lingered lingers linings linked linking links lions lips liquids lisped lisping lisps
+listed listened listens listings lists litanies littered litters lived livelier livers lives livings
+lizards llamas loaded loading loads loafed loafers loafing loafs loaned loaning loans loathed
+loathes loathing lobbed lobbied lobbies lobbing lobbying lobes lobs lobsters locales locals located
+locates locating lochs locked lockers lockets locking lockouts locks locusts lodged lodgers lodges
+lodgings loftier loftiest lofts logbooks logged loggers logging logjams logos logs loins lolled
+lolling lolls lonelier loners longed longer longest longings longs looked looking lookouts looks
+loomed looming looms loons looped looping loops loosed loosened loosens looser looses loosest
+loosing looted looting loots loped lopes loping lopped lopping lops lorded lording lords losers
+loses losing losses lotions lots lotuses louder loudest lounged loungers lounges lounging lousier
+lousiest louts loved lovelier lovers loves loving lowered lowering lowers lowest lowlands lowlier
+lowliest lows lozenges lucked luckier luckiest lucking lucks lugged lugging lugs lulled lulling
+lulls lumbered lumbers lumped lumpier lumpiest lumping lumps lunched lunches lunching lunged lunges
+lunging lungs lurched lurches lurching lured lures luring lurked lurking lurks lusher lushest lutes
+luxuries lying lynxes lyres lyrics
+macaws maces machined machines madams madcaps maddened maddens madder maddest magnets magpies
+maidens maids mailbags mailed mailings mails mains majors makers makes makings males mallards
+mallets malls malts mammals mammoths managed managers manages managing mandated mandates manes
+mangier mangiest mangled mangles mangling mangos manholes manias manlier manliest manned manners
+manning manors mans mansions mantles manuals maples mapped mappings maps marbled marbles marbling
+marched marches marching mares margins marinas mariners marines marked markers marketed markets
+markings marks marmots marooned maroons marred married marries marring marrows marrying mars marshes
+martins marts marveled marvels mas mascaras mascots mashed mashers mashes mashing masked masking
+masks masons massed masses massing mastered masters mastiffs masts matadors matched matches matching
+mated mates mating mats matted mattered matters matting matured matures maturing maws maximums
+mayors maypoles mazes meadows meals meaner meanest meanings means measured measures meatier meatiest
+meats medals meddled meddles meddling medics mediums medleys meeker meekest meetings meets melded
+melding melds mellowed mellower mellows melodies melons melted melting melts members memories memos
+menaced menaces menacing mended mending mends mentions mentors menus meowed meowing meows mercies
+merged merges merging merited meriting merits mermaids merrier merriest meshed meshes meshing
+messaged messages messed messes messier messiest messing metals meted meteors metered metering
+meters metes methods meting mewed mewing mews middles mightier migrated migrates milder mildest
+mildewed mildews miles milked milkier milkiest milking milks milled milling millions mills mimed
+mimes mimicked mimics miming minced minces mincing minded minding minds mined minerals miners mines
+mingled mingles mingling minimums mining minks minnows minors minted mintier mintiest minting mints
+minuses minutes miracles mired mires miring mirrored mirrors misers misfits mishaps misleads missed
+misses missions mistakes misted mistier mistiest misting mists misused misuses misusing mites
+mittens mitts mixed mixers mixes mixing mixtures moaned moaning moans moats mobbed mobbing mobiles
+mobs mocked mocking mocks modeled modeling models moderns modes modified modifies modules moistens
+moister moistest mojos molars moldier moldiest moles moments moms monarchs moneys mongrels monitors
+monkeys monks monocles monsters months moodier moodiest moods mooed mooing mooned mooning moons
+moored moorings moors moos mopeds mopes moping mopped mopping mops morals mornings morphed morphing
+morphs morsels mortals mortars mosaics mosques mosses mossier mossiest motels mothered mothers moths
+motifs motioned motions motives motored motoring motors mottos mounds mounted mounting mounts
+mourned mourning mourns moused mouses mousier mousiest mousing mouthed mouthing mouths moved movers
+moves movies moving mowed mowers mowing mows mucked mucking mucks muddied muddier muddies muddiest
+muddled muddles muddling muddying mudflats muffins muffled mufflers muffles muffling mugged muggier
+muggiest muggings mugs mulched mulches mulching mules mulled mulling mulls mumbled mumbles mumbling
+mummies mums munched munches munching murals murkier murkiest murmured murmurs muscled muscles
+muscling mused muses museums mushed mushes mushier mushiest mushing musicals musings muskets muskier
+muskiest muskrats mussels mustangs mustards mustered musters mustier mustiest mutants muted mutes
+muting mutinied mutinies muttered mutters mutts muzzled muzzles muzzling myriads mystics myths
 nabbed nabbing nabs nagged nagging nags nailed nailing nails named names naming nannies napes
-napkins napped naps narrated narrates narrowed narrower narrows nations natures navies neared nearer
-nearest nearing nears neater neatest necks neckties nectars needed needing needled needles needling
-needs neglects nephews nerds nerves nested nesting nestled nestles nestling nests netballs nets
-netted netting nettles networks neutrons newer newest newts nibbled nibbles nibbling nibs nicer
-nicest niches nicked nickels nicking nicks nieces nights nines ninjas nipped nippers nipping nips
-nits nobler noblest nodded nodding nodes nods noises nomads noodles nooks nooses norms nosed noses
-nosing nostrils notaries notched notches notching noted notepads notes noticed notices noticing
-notified notifies noting notions nouns novels novices nozzles nudged nudges nudging nuggets numbered
-numbers nuns nursed nurses nursing nurtured nurtures nutmegs nuts nuzzled nuzzles nuzzling nymphs
+napkins napped naps narrated narrates narrowed narrower narrows nastier nastiest nations natives
+naturals natures navies nays neared nearer nearest nearing nears neater neatest necks neckties
+nectars needed needier neediest needing needled needles needling needs neglects nephews nerds nerves
+nested nesting nestled nestles nestling nests netballs nets netted netting nettled nettles nettling
+networks neutrals neutrons newer newest newts nibbled nibbles nibbling nibs nicer nicest niches
+nicked nickels nicking nicks nieces niftier niftiest nights nimbler nimblest nines nineties ninjas
+ninths nipped nippers nippier nippiest nipping nips nits nobler nobles noblest nobodies nodded
+nodding nodes nods noises noisier noisiest nomads noodles nooks nooses norms nosed noses nosier
+nosiest nosing nostrils notaries notched notches notching noted notepads notes nothings noticed
+notices noticing notified notifies noting notions nouns novels novices nozzles nubs nudged nudges
+nudging nuggets numbed numbered numbers numbing numbs nuns nursed nurses nursing nurtured nurtures
+nutmegs nuts nuttier nuttiest nuzzled nuzzles nuzzling nylons nymphs
 oafs oaks oars oatcakes oaths oats obelisks obeyed obeying obeys objected objects obliged obliges
-obliging oboes observed observes obtained obtains occupied occupies occurred occurs oceans ocelots
-octaves oddballs odder oddest oddities odes odors offended offends offered offering offers officers
-offices offsets ogled ogles ogling ogres oilcans oiled oiling oils oldest olives omelets omens omits
-omitted onions onsets oozed oozes oozing opals opened openers openings opens operas operated
-operates opinions opposed opposes opposing opted opting options opts oracles oranges orations
-orators orbits orbs orcas orchards orchids ordered ordering orders ores organs origins orphans
-ospreys others otters ounces ousted ousting ousts outbacks outcasts outcomes outcries outcrops
-outfits outings outlaws outlays outlets outliers outlines outlooks outposts outputs outsets outsides
-ovals ovens overalls overlaps owed owes owing owls owned owners owning owns oysters
-paced pacers paces pacing packages packed packers packets packing packs pacts padded padding paddled
-paddles paddling paddocks padlocks pads pageants paged pagers pages paging pagodas pails pains
-painted painters painting paints paired pairing pairs palaces palates paled paler pales palest
-paling pallets palmed palming palms pals pampered pampers pancakes pandas panels panes pangs panics
-panned panning pans pansies panted panthers panting pantries papayas papers parables paraded parades
-parading parasols parcels parched parches parching pardoned pardons pared parents pares parfaits
-paring parishes parkas parked parks parlors parried parries parrots parrying parsed parsers parses
-parsing parsnips parsons parted parties parting partners parts passages passed passers passes
-passing passions passkeys pasted pastels pastes pastimes pasting pastors pastries pastures patched
-patches patching patellas patents paths pathways patients patios patrols patrons pats patted
-pattered patterns patters patties patting paused pauses pausing paved paves paving pawed pawing
-pawned pawning pawns paws paydays payers paying payloads payments payoffs payrolls pays peaches
-peacocks peaked peaking peaks pealed pealing peals peanuts pearls pears peas peasants pebbles pecans
-pecked pecking pecks pedaled pedaling pedals peddled peddlers peddles peddling peeked peeking peeks
-peeled peeling peels peeped peeping peeps peered peering peers pegged pegging pegs pelicans pellets
-pelted pelting pelts pencils pendants penguins pennants penned pennies penning pens pensions peonies
-peppered peppers perched perches perching performs perfumes perils periods perished perishes perked
-perking perks permits persists persons pervaded pervades pestered pesters pests petals pets petted
-petting petunias pews phantoms phases phoned phones phoning photos phrases pianists pianos piccolos
-picked pickers pickets picking pickled pickles pickling picks picnics pictures pieced pieces piecing
-pierced pierces piercing piers pies pigeons piglets pigments pigpens pigs pigsties pigtails pikes
-piled piles pilgrims piling pillaged pillages pillars pillows pills piloted piloting pilots pimples
-pinballs pincers pinched pinches pinching pined pines pinged pinging pings pinheads pinholes pining
-pinned pinning pins pints pioneers piped pipers pipes piping pips piranhas pirates pistols pistons
-pitas pitched pitchers pitches pitching pitfalls pitied pities pits pitted pitting pitying pivoted
-pivoting pivots pixels pixies pizzas placards placed places placing plagues plaids plainer plainest
-plains plaited plaiting plaits planes planets planks planned planners planning plans planted
-planters planting plants plaques plasters plateaus plates platoons platters played players playing
-playpens plays plazas pleaded pleading pleads pleas pleased pleases pleasing pleated pleating pleats
-pledged pledges pledging plied plies plodded plodding plods plopped plopping plops plots plotted
-plotters plotting plovers plows ploys plucked plucking plucks plugged plugging plugs plumbed
-plumbers plumbing plumbs plumed plumes pluming plumper plumpest plums plunders plunged plungers
-plunges plunging plying poached poachers poaches poaching pocketed pockets podiums pods poems poets
-pointed pointers pointing points poised poises poising poisons poked pokes poking poles policies
-polished polishes polkas polled polling polls polluted pollutes pondered ponders ponds ponies
-pooches poodles pooled pooling pools poorer poorest popes popguns popped poppies popping pops
-porches pored pores poring portals porters portions portrays ports posed posers poses posies posing
-possums posted posters posting posts postures potholes potions pots potted potters potting pouches
+obliging oblongs oboes obscured obscures observed observes obtained obtains occupied occupies
+occurred occurs oceans ocelots octaves oddballs odder oddest oddities odes odors offended offends
+offered offering offers officers offices offsets ogled ogles ogling ogres oilcans oiled oilier
+oiliest oiling oils okayed okaying okays oldest olives omelets omens omits omitted omitting onions
+onsets oozed oozes oozing opals opened openers openings opens operas operated operates opinions
+opposed opposes opposing opted opting options opts oracles orals oranges orations orators orbited
+orbiting orbits orbs orcas orchards orchids ordered ordering orders ores organics organs origins
+orphaned orphans ospreys others otters ounces ousted ousting ousts outbacks outcasts outcomes
+outcries outcrops outdoes outdoing outed outfits outgrows outings outlasts outlawed outlaws outlays
+outlets outliers outlined outlines outlived outlives outlooks outposts outputs outraged outrages
+outruns outs outsets outsides outwits ovals ovens overalls overdoes overeats overlaps overruns overs
+oversees owed owes owing owls owned owners owning owns oxides oysters
+paced pacers paces pacing packaged packages packed packers packets packing packs pacts padded
+padding paddled paddles paddling paddocks padlocks pads pageants paged pagers pages paging pagodas
+pails pained paining pains painted painters painting paints paired pairings pairs palaces palates
+paled paler pales palest paling palled pallets palling palls palmed palming palms pals pampered
+pampers pancakes pandas paneled paneling panels panes pangs panicked panics panned panning pans
+pansies panted panthers panting pantries papayas papered papering papers parables paraded parades
+parading parasols parceled parcels parched parches parching pardoned pardons pared parents pares
+parfaits parings parishes parkas parked parks parlors parried parries parroted parrots parrying
+parsed parsers parses parsing parsnips parsons parted partied parties partings partners parts
+partying pas passages passed passers passes passings passions passives passkeys pastas pasted
+pastels pastes pastier pasties pastiest pastimes pasting pastors pastries pastures patched patches
+patchier patching patellas patented patents paths pathways patients patios patrols patrons pats
+patted pattered patterns patters patties patting paused pauses pausing paved paves paving pawed
+pawing pawned pawning pawns paws payables paydays payers paying payloads payments payoffs payrolls
+pays peaches peacocks peaked peaking peaks pealed pealing peals peanuts pearled pearling pearls
+pears peas peasants pebbles pecans pecked pecking pecks pedaled pedaling pedals peddled peddlers
+peddles peddling peeked peeking peeks peeled peeling peels peeped peeping peeps peered peering peers
+pegged pegging pegs pelicans pellets pelted pelting pelts penciled pencils pendants penguins
+pennants penned pennies penning pens pensions peonies peopled peoples peopling pepped peppered
+peppers pepping peps percents perched perches perching perfects performs perfumed perfumes perils
+periods perished perishes perked perkier perkiest perking perks permits persists persons pervaded
+pervades peskier peskiest pestered pesters pests petals pets petted pettier pettiest petting
+petunias pews phantoms pharaohs phased phases phasing phoned phones phoning photos phrased phrases
+phrasing pianists pianos piccolos picked pickers picketed pickets pickier pickiest pickings pickled
+pickles pickling picks picnics pictured pictures pieced pieces piecing pierced pierces piercing
+piers pies pigeons pigged pigging piglets pigments pigpens pigs pigsties pigtails pikes piled piles
+pilgrims piling pillaged pillages pillars pillows pills piloted piloting pilots pimples pinballs
+pincers pinched pinches pinching pined pines pinged pinging pings pinheads pinholes pining pinker
+pinkest pinks pinned pinning pins pints pioneers piped pipers pipes piping pips piranhas pirated
+pirates pirating pistols pistons pitas pitched pitchers pitches pitching pitfalls pithier pithiest
+pitied pities pits pitted pitting pitying pivoted pivoting pivots pixels pixies pizzas placards
+placed places placing plagued plagues plaguing plaids plainer plainest plains plaited plaiting
+plaits planed planes planets planing planks planned planners planning plans planted planters
+planting plants plaques plasters plastics plateaus plated plates plating platoons platters played
+players playing playpens plays plazas pleaded pleading pleads pleas pleased pleases pleasing pleated
+pleating pleats pledged pledges pledging plied plies plodded plodding plods plopped plopping plops
+plots plotted plotters plotting plovers plowed plowing plows ploys plucked pluckier plucking plucks
+plugged plugging plugs plumbed plumbers plumbing plumbs plumed plumes pluming plumped plumper
+plumpest plumping plumps plums plunders plunged plungers plunges plunging plurals pluses plusher
+plushest plying poached poachers poaches poaching pocketed pockets podded podding podiums pods poems
+poets pointed pointers pointing points poised poises poising poisoned poisons poked pokes poking
+poled poles policies poling polished polishes politer politest polkas polled polling polls polluted
+pollutes pondered ponders ponds ponies pooches poodles pooled pooling pools poorer poorest popes
+popguns popped poppies popping pops porches pored pores poring portals ported porters porting
+portions portlier portrays ports posed posers poses posher poshest posies posing possums posted
+posters postings posts postured postures potholes potions pots potted potters potting pouches
 pounced pounces pouncing pounded pounding pounds poured pouring pours pouted pouting pouts powdered
 powders powered powering powers prairies praised praises praising pranced prances prancing pranked
 pranking pranks prawns prayed prayers praying prays preached preaches preceded precedes predicts
-preened preening preens prefers prefixes preludes premiums prepared prepares presents presided
-presides pressed presses pressing presumed presumes pretends pretzels prevails prevents preyed
-preying preys priced prices pricing pricked pricking pricks prides pried pries priests primed
-primers primes priming princes printed printers printing prints priors prisms prisons prizes probed
-probes probing problems proceeds prodded prodding prods produced produces products profiles profits
-programs projects promised promises promoted promotes prompted prompts proms prongs proofs prophets
-proposed proposes propped propping props pros protects proteins protests prouder proudest proved
-proverbs proves provided provides proving provoked provokes prowled prowlers prowling prowls prows
-pruned prunes pruning prying pubs puckered puckers pucks puddings puddles puffed puffing puffins
-puffs pugs pulled pulleys pulling pulls pulpits pulsed pulses pulsing pumas pumped pumping pumpkins
-pumps punched punches punching punished punishes puns punted punters punting punts pupils puppets
-puppies pups purer purest purged purges purging purposes purred purring purrs purses pursued pursues
-pursuing pushed pushes pushing puts putting puzzled puzzles puzzling pylons pyramids pyres pythons
-quacked quacking quacks quails quaked quakes quaking quarries quarters quartets quarts quashed
-quashes quashing queens quelled quelling quells quenched quenches queried queries querying quests
-queued queues queuing quibbles quiches quicker quickest quieter quietest quills quilted quilting
-quilts quinces quipped quipping quips quirks quits quivered quivers quotas quoted quotes quoting
-rabbits raccoons raced racers races racked rackets racking racks radars radiated radiates radios
-radishes raffles rafters rafts raged rages raging rags raided raiding raids rails railways rainbows
-rained raining rains raised raises raising raisins raked rakes raking rallied rallies rallying
-rambled ramblers rambles rambling rammed ramming rampages ramparts ramps rams ranchers ranches
-ranged rangers ranges ranging ranked ranking ranks ransoms ranted ranting rants rapiers rapped
-rappers rapping raps raptors rarer rarest rascals rasped rasping rasps rated rates rating rations
-ratios rats rattled rattles rattling raved ravens raves ravines raving rawer rawest rays razed razes
-razing razors reached reaches reaching reacted reacting reactors reacts readers readings reads
-realized realizes realms reams reaped reapers reaping reaps reared rearing rears reasoned reasons
-rebels recalled recalls receded recedes receding receipts received receives recesses recipes
+preened preening preens prefers prefixed prefixes preludes premiums prepared prepares prepped
+prepping preps presents presided presides pressed presses pressing presumed presumes pretends
+prettier pretzels prevails prevents preyed preying preys priced prices pricing pricked pricking
+pricks prided prides priding pried pries priests primed primers primes priming princes printed
+printers printing prints priors prisms prisons privates prized prizes prizing probed probes probing
+problems proceeds prodded prodding prods produced produces products profiled profiles profited
+profits programs projects promised promises promoted promotes prompted prompts proms prongs proofed
+proofing proofs prophets proposed proposes propped propping props pros prospers protects proteins
+protests prouder proudest proved proverbs proves provided provides proving provoked provokes prowled
+prowlers prowling prowls prows proxies pruned prunes pruning prying pubs puckered puckers pucks
+puddings puddles pudgier pudgiest puffed puffier puffiest puffing puffins puffs pugs pulled pulleys
+pulling pulls pulped pulping pulpits pulps pulsed pulses pulsing pumas pumped pumping pumpkins pumps
+punched punches punching punier puniest punished punishes punks punned punning puns punted punters
+punting punts pupils puppets puppies pups purer purest purged purges purging purposed purposes
+purred purring purrs pursed purses pursing pursued pursues pursuing pushed pushes pushier pushiest
+pushing puts putting puzzled puzzles puzzling pylons pyramids pyres pythons
+quacked quacking quacks quailed quailing quails quainter quaked quakes quaking quarried quarries
+quarters quartets quarts quashed quashes quashing quays queasier queened queening queens quelled
+quelling quells quenched quenches queried queries querying quests queued queues queuing quibbled
+quibbles quiches quicker quickest quieted quieter quietest quieting quiets quills quilted quilting
+quilts quinces quipped quipping quips quirkier quirks quits quitting quivered quivers quizzed
+quizzes quizzing quotas quoted quotes quoting
+rabbits raccoons raced racers races racked rackets racking racks radars radiated radiates radicals
+radioed radioing radios radishes raffled raffles raffling rafted rafters rafting rafts raged rages
+ragging raging rags raided raiding raids railed rails railways rainbows rained rainier rainiest
+raining rains raised raises raising raisins raked rakes raking rallied rallies rallying rambled
+ramblers rambles rambling rammed ramming rampaged rampages ramparts ramped ramping ramps rams
+ranched ranchers ranches ranching ranged rangers ranges ranging ranked rankings ranks ransomed
+ransoms ranted ranting rants rapids rapiers rapped rappers rapping raps raptors rarer rarest rascals
+rashest rasped rasping rasps rated rates ratings rationed rations ratios rats ratted rattier
+rattiest ratting rattled rattles rattling raved ravens raves ravines raving rawer rawest rays razed
+razes razing razors reached reaches reaching reacted reacting reactors reacts readers readied
+readier readies readiest readings reads readying realized realizes realms reamed reaming reams
+reaped reapers reaping reaps reared rearing rears reasoned reasons rebelled rebels recalled recalls
+recapped recaps receded recedes receding receipts received receives recessed recesses recipes
 recitals recited recites reciting reckoned reckons reclaims recoiled recoils recorded records
-recounts recovers recruits recycled recycles redder reddest redeemed redeems redheads reduced
-reduces reducing redwoods reeds reefs reeked reeking reeks reeled reeling reels referees referred
-refers refilled refills refined refines refining reflects reformed reforms refrains refs refuges
-refunded refunds refused refuses refusing regained regains regarded regards regattas regions regrets
-regroups reigned reigning reigns reined reining reins rejected rejects rejoiced rejoices rejoined
-rejoins related relates relating relaxed relaxes relaxing relayed relaying relays released releases
-relented relents relics relied reliefs relies relieved relieves relished relishes relying remained
-remains remarked remarks remedies reminded reminds remnants removed removes removing renamed renames
-renaming rendered renders renewed renewing renews rentals rented renting rents repaired repairs
-repaying repays repeated repeats repented repents replaced replaces replicas replied replies
-replying reported reports reprints reptiles requests required requires rescued rescues rescuing
-resented resents reserved reserves resided resides residing resigned resigns resisted resists
-resolved resolves resorted resorts resounds respects rested resting restored restores rests resulted
-results resumed resumes resuming retailed retails retained retains retired retirees retires retiring
-retorted retorts retraced retraces retreats returned returns reused reuses reusing revealed reveals
-revenues revered reveres revering reversed reverses reverted reverts reviewed reviews revised
-revises revising revived revives reviving revoked revokes revoking revolted revolts revolved
-revolves revs revved revving rewarded rewards rewinds rhinos rhymed rhymes rhyming ribbed ribbing
-ribbons ribs richer richest ridding riddles riders rides ridges riding rids rifles rifts rigged
-riggers rigging rights rigs riled riles riling rims rinds ringers ringing ringlets rings rinks
-rinsed rinses rinsing rioted rioting riots ripened ripening ripens riper ripest ripped rippers
-ripping rippled ripples rippling rips risers rises rising risked risking risks rites rituals rivaled
-rivaling rivals rivers riveted riveting rivets roaches roads roadways roamed roaming roams roared
-roaring roars roasted roasting roasts robbed robbers robbing robes robins robots robs rocked rockers
-rocketed rockets rocking rocks rodents rodeos rods roes rogues roles rolled rollers rolling rolls
-romances romped romping romps roofed roofing roofs rooftops rookies rooks rooms roosted roosters
-roosting roosts rooted rooting roots roped ropes roping rosebuds roses rosettes rosier rosiest
-rosters rotated rotates rotating rotors rots rotted rotting rougher roughest rounded rounder
-roundest rounding rounds roused rouses rousing routed routers routes routines routing routs roved
-rovers roves roving rowboats rowed rowers rowing rows rubbed rubbers rubbing rubies rubs rudders
-ruder rudest rued rues ruffians ruffled ruffles ruffling ruffs rugs ruined ruing ruining ruins ruled
-rulers rules ruling rumbled rumbles rumbling rumors rumps rums runaways runes rungs runners running
-runs runts runways ruses rushed rushes rushing rusted rusting rustled rustles rustling rusts ruts
-sabers sachets sacked sacking sacks saddened saddens sadder saddest saddled saddles saddling safer
-safest sagas sages sagged sagging sags sailed sailing sailors sails saints sakes salads sales
-salmons salons saloons salted salting salts saluted salutes saluting salvaged salvages salved salves
-salving sampled samplers samples sampling sandals sandbags sandbars sanded sanding sandpits sands
-saner sanest saplings sapped sapping saps sardines saris sashes satchels satires saucers sauces
-saunas sausages savages saved savers saves saving savored savoring savors sawed sawing sawmills saws
-sawyers saying says scabs scalded scalding scalds scaled scales scaling scallops scalps scampers
-scamps scams scanned scanners scanning scans scarabs scared scares scarfs scaring scarred scarring
-scars scatters scenes scented scenting scents scepters schemes scholars schools sciences scoffed
-scoffing scoffs scolded scolding scolds scones scooped scoopers scooping scoops scooted scooters
-scooting scoots scopes scorched scorches scored scorers scores scoring scorned scorning scorns
-scoured scouring scours scouted scouting scouts scowled scowling scowls scrammed scrams scraped
-scrapers scrapes scraping scrapped scraps scrawled scrawls screamed screams screened screens screwed
-screwing screws scribes scripts scrolled scrolls scrubbed scrubs scudded scudding scuds scuffed
-scuffing scuffled scuffles scuffs scuttled scuttles seabeds seabirds seafoods seagulls sealed
-sealing seals seams seaports searched searches seared searing sears seas seasides seasoned seasons
-seated seating seats seaweeds seconds secrets sections sectors sects secured secures securing sedans
-seeded seeding seeds seeing seekers seeking seeks seemed seeming seems seeped seeping seeps seers
-sees seesaws seized seizes seizing selected selects sellers selling sells senates senators senders
-sending sends seniors sensed senses sensing sensors sentries sequels sequins serfs serifs sermons
-serpents servants served servers serves services servings sessions setbacks sets setters settings
-settled settlers settles settling sevens severed severing severs sewed sewers sewing sews shackles
-shacks shaded shades shading shadowed shadows shafts shakers shakes shaking shallots shamed shames
-shaming shampoos shams shanks shanties shaped shapes shaping shards shared shares sharing sharks
-sharpens sharper sharpest shatters shaved shaves shaving shawls sheared shearing shears sheaths
-shedding sheds sheets shelled shelling shells shelters sherbets sheriffs shields shifted shifting
-shifts shimmers shiners shines shingles shining shins shipped shipping ships shires shirked shirking
-shirks shirts shivered shivers shoals shocked shocking shocks shoes shooed shooing shoos shooters
-shooting shoots shopped shoppers shopping shops shores shortens shorter shortest shouted shouting
-shouts shoved shoveled shovels shoves shoving showed showered showers showing shows shredded shreds
-shrews shrieked shrieks shrimps shrines shrinks shrivels shrouds shrubs shrugged shrugs shudders
-shuffled shuffles shunned shunning shuns shunted shunting shunts shuts shutters shutting shuttles
-shyer shyest siblings sickened sickens sicker sickest sickles sidecars sided sides siding sieges
-sieves sifted sifting sifts sighed sighing sighs sighted sighting sights signaled signals signed
-signing signs sillier silliest sills silos simmered simmers simpler simplest singed singeing singers
-singes singing sings sinkers sinking sinks sinned sinners sinning sins siphons sipped sipping sips
-sired sirens sires siring sirs sisters sites sits sitters sitting sized sizes sizing sizzled sizzles
-sizzling skated skaters skates skating skeins sketched sketches skewers skidded skidding skids skied
-skiers skies skiffs skiing skillets skills skimmed skimmers skimming skims skinned skinning skins
-skipped skippers skipping skips skirted skirting skirts skis skits skulked skulking skulks skulls
-skunks skylarks skylines slabs slackens slackers slammed slammers slamming slams slanted slanting
-slants slapped slapping slaps slashed slashes slashing slates slats slaying slays sleds sleeker
-sleekest sleepers sleeping sleeps sleeves sleighs sliced slicers slices slicing slicker slickest
-sliders slides sliding slimmer slimmest slingers slinging slings slinking slinks slipped slippers
+recounts recovers recruits recycled recycles redder reddest redeemed redeems redheads redoes redoing
+reduced reduces reducing redwoods reeds reefs reeked reeking reeks reeled reeling reels refereed
+referees referred refers refilled refills refined refines refining reflects reformed reforms
+refrains refs refuges refunded refunds refused refuses refusing regained regains regarded regards
+regattas regions regrets regroups regulars reigned reigning reigns reined reining reins rejected
+rejects rejoiced rejoices rejoined rejoins related relates relating relaxed relaxes relaxing relayed
+relaying relays released releases relented relents relics relied reliefs relies relieved relieves
+relished relishes relying remained remains remakes remaking remarked remarks remedied remedies
+reminded reminds remnants remoter remotes remotest removed removes removing renamed renames renaming
+rended rendered renders rending rends renewed renewing renews rentals rented renting rents repaired
+repairs repaying repays repeated repeats repelled repels repented repents replaced replaces replicas
+replied replies replying reported reports reprints reptiles requests required requires reruns
+rescued rescues rescuing resented resents reserved reserves resets resided resides residing resigned
+resigns resins resisted resists resolved resolves resorted resorts resounds respects rested resting
+restored restores rests resulted results resumed resumes resuming retailed retails retained retains
+retells retired retirees retires retiring retorted retorts retraced retraces retreats returned
+returns reused reuses reusing revealed reveals revenues revered reveres revering reversed reverses
+reverted reverts reviewed reviews revised revises revising revived revives reviving revoked revokes
+revoking revolted revolts revolved revolves revs revved revving rewarded rewards rewinds rhinos
+rhymed rhymes rhyming rhythms ribbed ribbing ribbons ribs richer richest ridding riddled riddles
+riddling riders rides ridged ridges ridging riding rids rifled rifles rifling rifts rigged riggers
+riggings righted righting rights rigs riled riles riling rimmed rimming rims rinds ringed ringers
+ringing ringlets rings rinks rinsed rinses rinsing rioted rioting riots ripened ripening ripens
+riper ripest ripped rippers ripping rippled ripples rippling rips risers rises risings risked
+risking risks rites rituals ritzier ritziest rivaled rivaling rivals rivers riveted riveting rivets
+roaches roads roadways roamed roaming roams roared roaring roars roasted roasting roasts robbed
+robbers robbing robed robes robing robins robots robs rocked rockers rocketed rockets rockier
+rockiest rocking rocks rodents rodeos rods roes rogues roles rolled rollers rolling rolls romanced
+romances romped romping romps roofed roofing roofs rooftops rookies rooks roomed roomier roomiest
+rooming rooms roosted roosters roosting roosts rooted rooting roots roped ropes roping rosebuds
+roses rosettes rosier rosiest rosters rotated rotates rotating rotors rots rotted rotting roughed
+rougher roughest roughing roughs rounded rounder roundest rounding rounds roused rouses rousing
+routed routers routes routines routing routs roved rovers roves roving rowboats rowdier rowdiest
+rowed rowers rowing rows royals rubbed rubbers rubbing rubies rubs rudders ruddier ruddiest ruder
+rudest rued rues ruffians ruffled ruffles ruffling ruffs rugs ruined ruing ruining ruins ruled
+rulers rules rulings rumbled rumbles rumbling rumored rumoring rumors rumps rums runaways runes
+rungs runners runnier runniest running runoffs runs runts runways ruses rushed rushes rushing rusted
+rustics rustier rustiest rusting rustled rustles rustling rusts ruts rutted rutting
+sabers sachets sacked sacking sacks sacs saddened saddens sadder saddest saddled saddles saddling
+safer safes safest safeties sagas sages sagged sagging sags sailed sailings sailors sails saints
+sakes salads salaries sales salmons salons saloons salsas salted saltier saltiest salting salts
+saluted salutes saluting salvaged salvages salved salves salving sampled samplers samples sampling
+sandals sandbags sandbars sanded sandier sandiest sanding sandpits sands saner sanest saplings
+sapped sappier sappiest sapping saps sardines saris sashes sassed sasses sassier sassiest sassing
+satchels satins satires saucers sauces saunas sausages savaged savages savaging saved savers saves
+savings savored savoring savors sawed sawing sawmills saws sawyers saxes sayings says scabs scalded
+scalding scalds scaled scales scalier scaliest scaling scallops scalped scalping scalps scammed
+scamming scampers scamps scams scanned scanners scanning scans scantier scarabs scarcer scarcest
+scared scares scarfs scarier scariest scaring scarred scarring scars scats scatted scatters scatting
+scenes scented scenting scents scepters schemed schemes scheming scholars schooled schools sciences
+scoffed scoffing scoffs scolded scolding scolds scones scooped scoopers scooping scoops scooted
+scooters scooting scoots scoped scopes scoping scorched scorches scored scorers scores scoring
+scorned scorning scorns scoured scouring scours scouted scouting scouts scowled scowling scowls
+scrammed scrams scraped scrapers scrapes scraping scrapped scraps scrawled scrawls screamed screams
+screened screens screwed screwing screws scribes scripted scripts scrolled scrolls scrubbed scrubs
+scudded scudding scuds scuffed scuffing scuffled scuffles scuffs scuttled scuttles seabeds seabirds
+seafoods seagulls sealed sealing seals seamed seaming seams seaports searched searches seared
+searing sears seas seasides seasoned seasons seated seating seats seaweeds seconded seconds secrets
+sections sectors sects secured secures securing sedans seeded seedier seediest seeding seeds seeing
+seekers seeking seeks seemed seeming seems seeped seeping seeps seers sees seesawed seesaws seized
+seizes seizing selected selects sellers selling sells senates senators senders sending sends seniors
+sensed senses sensing sensors sentries sequels sequins serfs serifs sermons serpents servants served
+servers serves serviced services servings sessions setbacks sets setters settings settled settlers
+settles settling sevens sevenths severed severer severest severing severs sewed sewers sewing sews
+shabbier shackled shackles shacks shaded shades shadier shadiest shadings shadowed shadows shafts
+shaggier shakers shakes shakier shakiest shaking shallots shallows shamed shames shaming shampoos
+shams shanks shanties shaped shapes shaping shards shared shares sharing sharks sharpens sharper
+sharpest shatters shaved shaves shavings shawls sheared shearing shears sheaths shedding sheds
+sheets shelled shelling shells shelters sherbets sheriffs shied shielded shields shies shifted
+shiftier shifting shifts shimmers shined shiners shines shingles shinier shiniest shining shinned
+shinning shins shipped shipping ships shires shirked shirking shirks shirts shivered shivers shoals
+shocked shocking shocks shoed shoeing shoes shooed shooing shoos shooters shooting shoots shopped
+shoppers shopping shops shored shores shoring shortens shorter shortest shorts shouted shouting
+shouts shoved shoveled shovels shoves shoving showed showered showers showier showiest showings
+shows shredded shreds shrewder shrews shrieked shrieks shriller shrimps shrines shrinks shrivels
+shrouded shrouds shrubs shrugged shrugs shudders shuffled shuffles shunned shunning shuns shunted
+shunting shunts shuts shutters shutting shuttled shuttles shyer shyest shying siblings sickened
+sickens sicker sickest sickles sidearms sidecars sided sides sidings sieges sieved sieves sieving
+sifted sifting sifts sighed sighing sighs sighted sighting sights signaled signals signed signings
+signs silenced silences silkier silkiest silks sillier silliest sills silos silted silting silts
+silvered silvers simmered simmers simpler simplest singed singeing singers singes singing singled
+singles singling sings sinkers sinking sinks sinned sinners sinning sins siphoned siphons sipped
+sipping sips sired sirens sires siring sirs sisters sited sites siting sits sitters sittings sixes
+sixteens sixties sized sizes sizing sizzled sizzles sizzling skated skaters skates skating skeins
+sketched sketches skewed skewered skewers skewing skews skidded skidding skids skied skiers skies
+skiffs skiing skilled skillets skilling skills skimmed skimmers skimming skims skinned skinnier
+skinning skins skipped skippers skipping skips skirted skirting skirts skis skits skulked skulking
+skulks skulls skunks skylarks skylines slabs slacked slackens slackers slacking slacks slammed
+slammers slamming slams slanders slanted slanting slants slapped slapping slaps slashed slashes
+slashing slated slates slating slats slayed slaying slays sledded sledding sleds sleeker sleekest
+sleepers sleepier sleeping sleeps sleeves sleighs slewed slewing slews sliced slicers slices slicing
+slicked slickers slickest slicking slicks sliders slides sliding slighted slights slimier slimiest
+slimmed slimmer slimmest slimming slims slingers slinging slings slinking slinks slipped slippers
 slipping slips slithers slits slitting slivers slogans slogged slogging slogs sloops sloped slopes
-sloping slopped slopping slops sloshed sloshes sloshing sloths slots slotted slotting slouched
-slouches slowed slower slowest slowing slows slugged slugging slugs slumbers slumped slumping slumps
-slums slurped slurping slurps slurred slurring slurs slyer slyest smacked smacking smacks smaller
-smallest smarted smarter smartest smarting smarts smashed smashes smashing smeared smearing smears
-smelled smelling smells smelted smelting smelts smiled smiles smiling smirked smirking smirks smiths
-smocks smogs smoked smokers smokes smoking smolders smoothed smoother smooths smothers smudged
-smudges smudging smuggled smuggles snacked snacking snacks snagged snagging snags snails snaked
-snakes snaking snapped snappers snapping snaps snared snares snaring snarled snarling snarls
-snatched snatches sneaked sneakers sneaking sneaks sneered sneering sneers sneezed sneezes sneezing
-sniffed sniffing sniffled sniffles sniffs sniped snipes sniping snipped snippets snipping snips
-snobs snooped snooping snoops snoozed snoozes snoozing snored snorers snores snoring snorkels
-snorted snorting snorts snouts snowed snowing snows snubbed snubbing snubs snuffed snuffing snuffs
-snuggled snuggles soaked soaking soaks soaps soared soaring soars sobbed sobbing sobs sockets socks
-sodas sods sofas softened softens softer softest soiled soiling soils sojourns soldiers soles
-soloists solos solved solves solving songs sonnets sons sooner soonest soothed soothes soothing
-sorbets sorer sorest sorrows sorted sorters sorting sorts souls sounded sounding sounds soups
-sources soured sourer sourest souring sours sowed sowing sows soybeans spaced spaces spacing spades
-spammed spamming spams spangles spaniels spanned spanners spanning spans spared spares sparing
-sparked sparking sparkled sparkles sparks sparred sparring sparrows spars spas spatulas spawned
-spawning spawns speakers speaking speaks speared spearing spears specks specters speeches speeding
-speeds spelled spelling spells spenders spending spends spewed spewing spews spheres spiced spices
-spicing spiders spied spies spiked spikes spiking spilled spilling spills spindles spines spinets
-spinners spinning spins spirals spires spirits spits spitting splashed splashes spliced splices
-splicing splints splits spoiled spoilers spoiling spoils spokes sponges sponsors spoofs spooks
-spools spooned spooning spoons spores sported sporting sports spots spotted spotters spotting
+sloping slopped sloppier slopping slops sloshed sloshes sloshing sloths slots slotted slotting
+slouched slouches slowed slower slowest slowing slows slugged slugging slugs slumbers slummed
+slumming slumped slumping slumps slums slurped slurping slurps slurred slurring slurs slyer slyest
+smacked smacking smacks smaller smallest smarted smarter smartest smarting smarts smashed smashes
+smashing smeared smearing smears smelled smellier smelling smells smelted smelting smelts smiled
+smiles smiling smirked smirking smirks smites smiths smiting smocks smogs smoked smokers smokes
+smokier smokiest smoking smolders smoothed smoother smooths smothers smudged smudges smudging
+smugger smuggest smuggled smuggles snacked snacking snacks snagged snagging snags snails snaked
+snakes snaking snapped snappers snappier snapping snaps snared snares snaring snarled snarling
+snarls snatched snatches sneaked sneakers sneakier sneaking sneaks sneered sneering sneers sneezed
+sneezes sneezing sniffed sniffing sniffled sniffles sniffs sniped snipes sniping snipped snippets
+snipping snips snobs snooped snooping snoops snootier snoozed snoozes snoozing snored snorers snores
+snoring snorkels snorted snorting snorts snouts snowed snowier snowiest snowing snows snubbed
+snubbing snubs snuffed snuffing snuffs snugger snuggest snuggled snuggles soaked soaking soaks
+soaped soapier soapiest soaping soaps soared soaring soars sobbed sobbing sobered sobering sobers
+sobs socials socked sockets socking socks sodas sodded sodding sods sofas softened softens softer
+softest soggier soggiest soiled soiling soils sojourns soldiers soles solids soloed soloing soloists
+solos solved solves solving songs sonnets sons sooner soonest soothed soothes soothing sootier
+sootiest sopranos sorbets sorer sores sorest sorrier sorriest sorrows sorted sorters sorting sorts
+souls sounded sounding sounds soups sourced sources sourcing soured sourer sourest souring sours
+sowed sowing sows soybeans spaced spaces spacing spades spammed spamming spams spangles spaniels
+spanned spanners spanning spans spared sparer spares sparest sparing sparked sparking sparkled
+sparkles sparks sparred sparring sparrows spars sparser sparsest spas spats spatulas spawned
+spawning spawns speakers speaking speaks speared spearing spears specials specks specters speeches
+speeded speedier speeding speeds spelled spelling spells spenders spending spends spewed spewing
+spews spheres spiced spices spicier spiciest spicing spiders spied spies spiked spikes spikier
+spikiest spiking spilled spilling spills spindles spines spinets spinners spinning spins spiraled
+spirals spires spirited spirits spited spites spiting spits spitting splashed splashes spliced
+splices splicing splints splits spoiled spoilers spoiling spoils spokes sponged sponges sponging
+sponsors spoofed spoofing spoofs spooked spookier spooking spooks spooled spooling spools spooned
+spooning spoons spores sported sportier sporting sports spots spotted spotters spottier spotting
 spouses spouted spouting spouts sprained sprains sprats sprawled sprawls sprayed spraying sprays
-spreads sprees sprigs springs sprinted sprints sprites sprouted sprouts spruces spuds spurned
-spurning spurns spurred spurring spurs spurted spurting spurts sputters spying squads squalls
-squares squashed squashes squats squatted squawked squawks squeaked squeaks squealed squeals
-squeezed squeezes squids squinted squints squires squirmed squirms squirted squirts stabbed stabbing
-stables stabs stacked stacking stacks staffed staffing staffs staged stages staggers staging stags
-stained staining stains stairs staked stakes staking staler stalest stalked stalking stalks stalled
-stalling stalls stammers stamped stamping stamps standing stands stanzas staples stared stares
-staring starred starring stars started starters starting startled startles starts starved starves
-starving stashed stashes stashing stated states stating stations statues statutes staves stayed
-staying stays steaks stealing steals steamed steamers steaming steams steeds steels steeped steeper
-steepest steeping steeples steeps steered steering steers stemmed stemming stems stenches stencils
-stepped stepping steps stereos sterner sternest stewards stewed stewing stews stickers sticking
-sticks sties stiffens stiffer stiffest stifled stifles stifling stiles stilled stilling stills
-stilts stingers stinging stings stinking stinks stints stippled stipples stirred stirring stirrups
-stirs stitched stitches stoats stocked stocks stoked stokes stoking stoles stomachs stomped stomping
-stomps stones stools stooped stooping stoops stopgaps stopped stoppers stopping stops stored stores
-stories storing storks stormed storming storms stouter stoutest stoves stowed stowing stows strained
-strains stranded strands strapped straps straws strayed straying strays streamed streams streets
-stressed stresses stricter strides striding strikers strikes striking strings stripes stripped
-strips strives striving stroked strokes stroking strolled strolls stronger strummed strums struts
-strutted stubbed stubbing stubbles stubs students studied studies studios studs studying stuffed
-stuffing stuffs stumbled stumbles stumped stumping stumps stunned stunners stunning stuns stunted
-stunting stunts styled styles styling subdued subdues subduing subjects submits subs subsided
-subsides suburbs subways succeeds sucked sucking sucks sued sues suffered suffers suffixes sugars
-suggests suing suited suites suiting suitors suits sulked sulking sulks sultans summed summers
-summing summits summoned summons sums sunbeams sunburns sundaes sundials sundowns sunhats sunlamps
-sunned sunning sunrises sunroofs suns sunsets sunspots suntans supped suppers supping supplied
-supplies supports supposed supposes sups surfaces surfed surfers surfing surfs surged surgeons
-surges surging surnames surveyed surveys survived survives suspects sustains swabbed swabbing swabs
-swaggers swains swallows swamped swamping swamps swans swapped swapping swaps swarmed swarming
-swarms swaths swats swatted swatting swayed swaying sways swearing swears sweaters sweating sweats
-sweepers sweeping sweeps sweetens sweeter sweetest swelled swelling swells swerved swerves swerving
-swifter swiftest swigged swigging swigs swilled swilling swills swimmers swimming swims swindled
-swindles swingers swinging swings swiped swipes swiping swirled swirling swirls swished swishes
-swishing switched switches swooned swooning swoons swooped swooping swoops swords symbols symptoms
-syrups systems
-tabbies tables tablets tabs tacked tacking tackled tackles tackling tacks tacos tactics tadpoles
-tads tagged tagging tags tailed tailing tailors tails tainted tainting taints takes taking talents
-tales talked talkers talking talks taller tallest tallied tallies tallying talons tamed tamers tames
-tamest taming tamped tampered tampers tamping tamps tandems tangents tangled tangles tangling tangs
-tankards tankers tanks tanned tanners tanning tans taped tapered tapering tapers tapes taping tapirs
-tapped tappers tapping taps targets tariffs tarns tarps tarred tarried tarries tarring tarrying tars
-tarts tasks tassels tasted tasters tastes tasting tattoos taunted taunting taunts taverns taxed
-taxes taxing taxis teacakes teachers teaches teaching teacups teals teamed teaming teams teapots
-tearing tearooms tears teas teased teasers teases teasing teatimes teemed teeming teems teens tees
-teethed teethes teething tellers telling tells tempered tempers tempests temples tempted tempting
-tempts tenants tended tending tendons tends tenors tens tensed tenser tenses tensest tensing tents
-termites terms terns terraces terriers terrors tested testers testing tests tethered tethers texted
-texting texts textures thanked thanking thanks thawed thawing thaws theaters themes theorems
-theories thickens thicker thickest thickets thighs thimbles things thinkers thinking thinks thinner
-thinnest thirds thistles thorns thoughts thrashed thrashes threaded threads threats thrilled thrills
-thrived thrives thriving throats throbbed throbs thrones thronged throngs throwing throws thrushes
-thrusts thudded thudding thuds thumbs thumped thumping thumps thunders thwarted thwarts tiaras
-ticked tickets ticking tickled ticklers tickles tickling ticks tics tides tidied tidier tidies
-tidiest tidying tied tiers ties tigers tighter tightest tiled tiles tiling tillers tills tilted
-tilting tilts timbers timed timers times timing tines tinged tinges tinging tingled tingles tingling
-tinier tiniest tinkered tinkers tinkled tinkles tinkling tinned tinning tins tinted tinting tints
-tipped tippers tipping tips tiptoed tiptoes tired tires tiring tissues titles toads toasted toasters
-toasting toasts toddled toddlers toddles toddling toenails toes toffees togas toggles toiled toiling
-toils tokens tolled tolling tolls tombs tomcats tomes toned tones tongues tonics toning tons tonsils
-toolkits tools tooted tooting toots topcoats topics topknots topped toppers toppings toppled topples
-toppling tops topsails topsoils torches torments torrents torsos tossed tosses tossing totaled
-totaling totals toted totems totes toting tots tottered totters toucans touched touches touching
-toughens tougher toughest toured touring tourists tours touted touting touts towed towels towered
-towering towers towing towns towpaths tows toxins toyed toying toys traced tracers traces tracing
-tracked trackers tracking tracks tractors tracts traded traders trades trading trailed trailers
-trailing trails trained trainers training trains traitors traits tramped tramping trampled tramples
-tramps trams trapezes trapped trappers trapping traps traveled travels trawled trawling trawls trays
-treading treadles treads treated treaties treating treats trees treetops trekked trekking treks
-trembled trembles tremors trenches trends trials tribes tributes tricked tricking trickled trickles
-tricks tridents tried tries trifles trilled trilling trills trimmed trimmers trimmest trimming trims
-trinkets trios triplets tripods tripped tripping trips trolleys trolls trooped troopers trooping
-troops trophies trots trotted trotters trotting troubled troubles troughs trounced trounces troves
-trowels truces trucks trudged trudges trudging truer truest truffles trumped trumpets trumping
-trumps trunks trusted trusting trusts truths trying tubas tubers tubes tubs tucked tucking tucks
-tufts tugboats tugged tugging tugs tulips tumbled tumblers tumbles tumbling tunas tundras tuned
-tuners tunes tunics tuning tunnels turbans turbines turkeys turned turning turnips turnouts turns
-turrets turtles tusks tussled tussles tussling tutored tutoring tutors tutus tweaked tweaking tweaks
-tweeds tweeted tweeting tweets tweezers twiddled twiddles twigs twined twines twining twinkled
-twinkles twins twirled twirling twirls twisted twisters twisting twists twitched twitches twitters
-twos tycoons tying typed types typhoons typing typists tyrants
-uglier ugliest ukuleles umpires unbolted unbolts uncles uncoiled uncoils uncorked uncorks uncovers
-unearths unfolded unfolds unhinged unhinges unhooked unhooks unicorns unified unifies uniforms
-unifying unions united unites uniting units unlaced unlaces unlacing unloaded unloads unlocked
-unlocks unmasked unmasks unpacked unpacks unpinned unpins unplugs unravels unrolled
-unrolls unseated unseats untied unties untying unveiled unveils unwinds unwraps unzipped
-unzips updated updates updating upended upending upends upgrades upholds uplands uproars
-uprooted uproots upshots upstarts urchins urged urges urging urns used users uses ushered ushering
-ushers using utensils uttered uttering utters
-vaccines vacuums vales valets valises valleys valued values valuing valves vampires vandals vanes
-vanished vanishes vanities vans variants varied varies varying vases vaster vastest vats vaulted
-vaulting vaults veered veering veers vehicles veiled veiling veils veins vendors vented venting
-vents ventured ventures verandas verbs verdicts verges verified verifies verses versions vessels
-vests veterans vets vetted vetting vexed vexes vexing viaducts vials vibes vibrated vibrates vicars
-vices victims victors videos vied vies viewed viewers viewing views vigils villages villains villas
-vinegars vines vintages violas violets violins vipers virtues viruses visas visions visited visiting
-visitors visits visors vistas vixens voiced voices voicing voids voles volleys volts volumes voted
-voters votes voting vouched vouchers vouches vouching vowed vowels vowing vows voyages vultures
-vying
-waddled waddles waddling waded waders wades wading wads wafers waffles wafted wafting wafts waged
-wagered wagering wagers wages wagged wagging waggled waggles waggling waging wagoners wagons wags
-wagtails waifs wailed wailing wails waists waited waiters waiting waits waived waives waiving waked
-wakened wakening wakens wakes waking walked walkers walking walks walkways walled wallets walling
-wallowed wallows walls walnuts walruses waltzed waltzes waltzing wandered wanders wands waned wanes
-waning wanted wanting wants warbled warblers warbles warbling warded wardens warding wards wares
-warheads warlocks warlords warmed warmer warmest warming warms warned warnings warns warpaths warped
-warping warps warrants warrens warriors wars warships warthogs warts washed washers washes washings
-washtubs wasps wasted wastes wasting watched watchers watches watching watered watering waters watts
-waved wavered wavering wavers waves waving waxed waxes waxing ways waysides weakened weakens weaker
-weakest weaned weaning weans weapons wears weasels weathers weavers weaves weaving webbed webbing
-webcams webs websites wedded weddings wedged wedges wedging weds weeded weeders weeding weeds
-weekdays weekends weeks weeping weeps weighed weighing weighs weights weirs welcomes welded welders
-welding welds wells welts wetlands wets wetted wetter wettest wetting whacked whacking whacks
-whalers whales wharfs wheeled wheeling wheels wheezed wheezes wheezing whelks whets whetted whetting
-whiffs whimpers whims whined whines whining whipped whippets whipping whips whirled whirling whirls
-whisked whiskers whisking whisks whispers whistled whistles whitened whitens whiter whitest whittled
-whittles whoppers wickets wicks widened widening widens wider widest widgets widowers widows widths
-wielded wielding wields wiggled wiggles wiggling wigs wigwams wildcats wilder wildest willed willows
-wills wilted wilting wilts wimps winced winces winched winches winching wincing windbags winding
-windows winds wines wings wingtips winked winking winks winners winning wins winters wiped wipers
-wipes wiping wired wires wiretaps wiring wiser wisest wished wishes wishing wisps witches withered
-withers wits wizards wobbled wobbles wobbling woks wombats wondered wonders woodcuts woods woofed
-woofing woofs words workdays worked workers working workouts works worlds wormed worming worms
-worried worries worrying worsened worsens wounded wounding wounds wowed wowing wows wrangled
-wrangles wrapped wrappers wrapping wraps wreaked wreaking wreaks wreaths wrecked wreckers wrecking
-wrecks wrenched wrenches wrens wrested wresting wrestled wrestles wrests wriggled wriggles wringers
-wringing wrings wrinkled wrinkles wrists writers writes writhed writhes writhing writing wrongs
-yachts yaks yams yanked yanking yanks yapped yapping yaps yards yarns yawned yawning yawns yearned
-yearning yearns years yeasts yelled yelling yells yelped yelping yelps yetis yews yielded yielding
-yields yodeled yodeling yodels yogurts yokes yolks younger youngest youths
-zapped zapping zaps zealots zebras zeros zipped zippers zipping zips zombies zoned zones zoning
-zoomed zooming zooms zoos
+spreads sprees sprigs springs sprinted sprints sprites sprouted sprouts spruced spruces sprucing
+spuds spurned spurning spurns spurred spurring spurs spurted spurting spurts sputters spying squads
+squalls squared squares squaring squashed squashes squats squatted squawked squawks squeaked squeaks
+squealed squeals squeezed squeezes squids squinted squints squires squirmed squirms squirted squirts
+stabbed stabbing stabled stables stabling stabs stacked stacking stacks staffed staffing staffs
+staged stages staggers staging stags stained staining stains stairs staked stakes staking staler
+stalest stalked stalking stalks stalled stalling stalls stammers stamped stamping stamps standing
+stands stanzas stapled staples stapling stared stares staring starker starkest starred starring
+stars started starters starting startled startles starts starved starves starving stashed stashes
+stashing stated states stating stations statues statutes staved staves staving stayed staying stays
+steadied steadier steadies steaks stealing steals steamed steamers steamier steaming steams steeds
+steeled steeling steels steeped steeper steepest steeping steeples steeps steered steering steers
+stemmed stemming stems stenches stencils stepped stepping steps stereos sterner sternest stewards
+stewed stewing stews stickers stickier sticking sticks sties stiffens stiffer stiffest stiffs
+stifled stifles stifling stiles stilled stiller stillest stilling stills stilted stilting stilts
+stingers stingier stinging stings stinkier stinking stinks stints stippled stipples stirred stirring
+stirrups stirs stitched stitches stoats stocked stockier stocks stoked stokes stoking stoles
+stomachs stomped stomping stomps stoned stones stonier stoniest stoning stools stooped stooping
+stoops stopgaps stopped stoppers stopping stops stored stores stories storing storks stormed
+stormier storming storms stouter stoutest stoves stowed stowing stows strained strains stranded
+strands strapped straps straws strayed straying strays streamed streams streets stressed stresses
+stricter strides striding strikers strikes striking strings striped stripes striping stripped strips
+strives striving stroked strokes stroking strolled strolls stronger strummed strums struts strutted
+stubbed stubbier stubbing stubbles stubs students studied studies studios studs studying stuffed
+stuffier stuffing stuffs stumbled stumbles stumped stumping stumps stunned stunners stunning stuns
+stunted stunting stunts sturdier styled styles styling subdued subdues subduing subjects submits
+subs subsided subsides subtler subtlest suburbs subways succeeds sucked sucking sucks sued sues
+suffered suffers suffixed suffixes sugared sugaring sugars suggests suing suited suites suiting
+suitors suits sulked sulkier sulkiest sulking sulks sultans sultrier summed summers summing summits
+summoned summons sums sunbeams sunburns sundaes sundials sundowns sunhats sunlamps sunned sunnier
+sunniest sunning sunrises sunroofs suns sunsets sunspots suntans supped suppers supping supplied
+supplies supports supposed supposes sups surer surest surfaced surfaces surfed surfers surfing surfs
+surged surgeons surges surging surlier surliest surnames surveyed surveys survived survives suspects
+sustains swabbed swabbing swabs swaggers swains swallows swamped swamping swamps swans swapped
+swapping swaps swarmed swarming swarms swaths swats swatted swatting swayed swaying sways swearing
+swears sweated sweaters sweatier sweating sweats sweepers sweeping sweeps sweetens sweeter sweetest
+sweets swelled swelling swells swerved swerves swerving swifter swiftest swigged swigging swigs
+swilled swilling swills swimmers swimming swims swindled swindles swingers swinging swings swiped
+swipes swiping swirled swirling swirls swished swishes swishing switched switches swooned swooning
+swoons swooped swooping swoops swords symbols symptoms syrups systems
+tabbed tabbies tabbing tabled tables tablets tabling tabs tacked tackier tackiest tacking tackled
+tackles tackling tacks tacos tactics tadpoles tads tagged tagging tags tailed tailing tailored
+tailors tails tainted tainting taints takes takings talents tales talked talkers talking talks
+taller tallest tallied tallies tallying talons tamed tamers tames tamest taming tamped tampered
+tampers tamping tamps tandems tangents tangier tangiest tangled tangles tangling tangs tankards
+tanked tankers tanking tanks tanned tanners tanning tans taped tapered tapering tapers tapes taping
+tapirs tapped tappers tapping taps tardier tardiest targeted targets tariffs tarns tarps tarred
+tarried tarries tarring tarrying tars tarter tartest tarts tasked tasking tasks tassels tasted
+tasters tastes tastier tastiest tastings tattooed tattoos taunted taunting taunts tauter tautest
+taverns taxed taxes taxied taxiing taxing taxis teacakes teachers teaches teaching teacups teals
+teamed teaming teams teapots teared tearing tearooms tears teas teased teasers teases teasing
+teatimes teddies teed teeing teemed teeming teems teens tees teethed teethes teething tellers
+telling tells tempered tempers tempests temples tempos tempted tempting tempts tenants tended
+tendered tenders tending tendons tends tenors tens tensed tenser tenses tensest tensing tented
+tenths tenting tents termed terming termites terms terns terraces terriers terrors terser tersest
+tested testers testier testiest testing tests tethered tethers texted texting texts textures thanked
+thanking thanks thatched thatches thawed thawing thaws theaters thefts themed themes theming
+theorems theories thickens thicker thickest thickets thighs thimbles things thinkers thinking thinks
+thinned thinners thinnest thinning thins thirds thirsted thirsts thirties thistles thornier thorns
+thoughts thrashed thrashes threaded threads threats thrilled thrills thrived thrives thriving
+throats throbbed throbs thrones thronged throngs throwing throws thrushes thrusts thudded thudding
+thuds thumbed thumbing thumbs thumped thumping thumps thunders thwarted thwarts tiaras ticked
+ticketed tickets ticking tickled ticklers tickles tickling ticks tics tides tidied tidier tidies
+tidiest tidying tied tiered tiering tiers ties tigers tightens tighter tightest tiled tiles tilings
+tilled tillers tilling tills tilted tilting tilts timbers timed timers times timings tines tinged
+tinges tinging tingled tingles tingling tinier tiniest tinkered tinkers tinkled tinkles tinkling
+tinned tinning tins tinted tinting tints tipped tippers tipping tips tipsier tipsiest tiptoed
+tiptoes tired tires tiring tissues titled titles titling toads toasted toasters toasting toasts
+toddled toddlers toddles toddling toed toeing toenails toes toffees togas toggled toggles toggling
+toiled toiling toils tokens tolled tolling tolls tomatoes tombs tomcats tomes toned tones tongues
+tonics toning tons tonsils tooled tooling toolkits tools tooted tooting toots topcoats topics
+topknots topped toppers toppings toppled topples toppling tops topsails topsoils torched torches
+torching torments torrents torsos tossed tosses tossing totaled totaling totals toted totems totes
+toting tots tottered totters toucans touched touches touching toughens tougher toughest toured
+touring tourists tours touted touting touts towed toweled toweling towels towered towering towers
+towing towns towpaths tows toxins toyed toying toys traced tracers traces tracings tracked trackers
+tracking tracks tractors tracts traded traders trades trading traffics trailed trailers trailing
+trails trained trainers training trains traitors traits tramped tramping trampled tramples tramps
+trams trapezes trapped trappers trapping traps trashed trashes trashier trashing traveled travels
+trawled trawling trawls trays treading treadles treads treated treaties treating treats trees
+treetops trekked trekking treks trembled trembles tremors trenches trended trendier trending trends
+trialed trialing trials tribes tributes tricked trickier tricking trickled trickles tricks tridents
+tried tries trifled trifles trifling trilled trilling trills trimmed trimmers trimmest trimming
+trims trinkets trios tripled triples triplets tripling tripods tripped tripping trips trolled
+trolleys trolling trolls trooped troopers trooping troops trophies trots trotted trotters trotting
+troubled troubles troughs trounced trounces troves trowels truces trucked trucking trucks trudged
+trudges trudging truer truest truffles trumped trumpets trumping trumps trunks trusted trusties
+trusting trusts truths trying tubas tubbier tubbiest tubers tubes tubs tucked tucking tucks tufts
+tugboats tugged tugging tugs tulips tumbled tumblers tumbles tumbling tummies tunas tundras tuned
+tuners tunes tunics tunings tunneled tunnels turbans turbines turkeys turned turnings turnips
+turnouts turns turrets turtles tusks tussled tussles tussling tutored tutoring tutors tutus tuxes
+twanged twanging twangs tweaked tweaking tweaks tweeds tweeted tweeting tweets tweezers twelfths
+twenties twiddled twiddles twigs twined twines twinged twinges twinging twining twinkled twinkles
+twinned twinning twins twirled twirling twirls twisted twisters twisting twists twitched twitches
+twits twitters twos tycoons tying typed types typhoons typing typists tyrants
+udders uglier ugliest ukuleles umpired umpires umpiring unbolted unbolts uncles uncoiled uncoils
+uncorked uncorks uncovers undoes undoing unearths unfolded unfolds unhinged unhinges unhooked
+unhooks unicorns unified unifies uniforms unifying unions united unites uniting units unknowns
+unlaced unlaces unlacing unloaded unloads unlocked unlocks unmasked unmasks unpacked unpacks
+unpinned unpins unplugs unravels unrolled unrolls unseated unseats untied unties untying unveiled
+unveils unwinds unwraps unzipped unzips updated updates updating upended upending upends upgraded
+upgrades upholds uplands uplifted uplifts uppers uprights uproars uprooted uproots ups upsets
+upshots upsides upstaged upstages upstarts upturns urchins urged urges urging urns used users uses
+ushered ushering ushers using utensils uttered uttering utters
+vaccines vacuumed vacuums vaguer vaguest vainer vainest vales valets valises valleys valued values
+valuing valves vampires vandals vanes vanished vanishes vanities vans vapors variants varied varies
+varying vases vaster vastest vats vaulted vaulting vaults veered veering veers vehicles veiled
+veiling veils veins vendors venoms vented venting vents ventured ventures verandas verbals verbs
+verdicts verged verges verging verified verifies versed verses versing versions vessels vested
+vesting vests veterans vetoed vetoes vetoing vets vetted vetting vexed vexes vexing viaducts vials
+vibes vibrated vibrates vicars vices victims victors videoed videoing videos vied vies viewed
+viewers viewings views vigils viler vilest villages villains villas vinegars vines vintages vinyls
+violas violets violins vipers virtues viruses visas visions visited visiting visitors visits visors
+vistas vitals vixens vocals voiced voices voicing voided voiding voids voles volleyed volleys volts
+volumes voted voters votes voting vouched vouchers vouches vouching vowed vowels vowing vows voyaged
+voyages voyaging vultures vying
+wackier wackiest wadded wadding waddled waddles waddling waded waders wades wading wads wafers
+waffled waffles waffling wafted wafting wafts waged wagered wagering wagers wages wagged wagging
+waggled waggles waggling waging wagoners wagons wags wagtails waifs wailed wailing wails waists
+waited waiters waiting waits waived waives waiving waked wakened wakening wakens wakes waking walked
+walkers walking walks walkways walled wallets walling wallowed wallows walls walnuts walruses
+waltzed waltzes waltzing wandered wanders wands waned wanes waning wanted wanting wants warbled
+warblers warbles warbling warded wardens warding wards wares warheads warier wariest warlocks
+warlords warmed warmers warmest warming warms warned warnings warns warpaths warped warping warps
+warrants warred warrens warring warriors wars warships warthogs warts washed washers washes washings
+washouts washtubs wasps wasted wastes wasting watched watchers watches watching watered watering
+waters watts waved wavered wavering wavers waves wavier waviest waving waxed waxes waxing waxworks
+ways waysides weakened weakens weaker weakest weaned weaning weans weapons wearied wearier wearies
+weariest wears wearying weaseled weasels weathers weaved weavers weaves weaving webbed webbing
+webcams webs websites wedded weddings wedged wedges wedging weds weeded weeders weedier weediest
+weeding weeds weekdays weekends weeklies weeks weepier weepiest weeping weeps weighed weighing
+weighs weights weirder weirdest weirs welcomed welcomes welded welders welding welds wells welts
+wetlands wets wetted wetter wettest wetting whacked whacking whacks whaled whalers whales whaling
+wharfs wheeled wheeling wheels wheezed wheezes wheezing whelks whets whetted whetting whiffed
+whiffing whiffs whimpers whims whined whines whining whipped whippets whipping whips whirled
+whirling whirls whirred whirring whirs whisked whiskers whisking whisks whispers whistled whistles
+whitened whitens whiter whites whitest whittled whittles whizzed whizzes whizzing whoppers wickets
+wicks widened widening widens wider widest widgets widowed widowers widowing widows widths wielded
+wielding wields wiggled wiggles wiggling wigs wigwams wildcats wilder wildest wilds wilier wiliest
+willed willows wills wilted wilting wilts wimpier wimpiest wimps winced winces winched winches
+winching wincing windbags winded windier windiest windings windows winds wines winged winging wings
+wingtips winked winking winks winners winnings wins wintered winters wiped wipers wipes wiping wired
+wires wiretaps wirier wiriest wirings wised wiser wises wisest wished wishes wishing wising wispier
+wispiest wisps witches withered withers wits wittier wittiest wizards wobbled wobbles wobblier
+wobbling woes woks wolfed wolfing wolfs wombats wondered wonders woodcuts woodier woodiest woods
+wooed woofed woofing woofs wooing woolens woollier wools woos woozier wooziest worded wordier
+wordiest words workdays worked workers workings workouts works worlds wormed worming worms worried
+worries worrying worsened worsens worships worthier wounded wounding wounds wowed wowing wows
+wrangled wrangles wrapped wrappers wrapping wraps wreaked wreaking wreaks wreaths wrecked wreckers
+wrecking wrecks wrenched wrenches wrens wrested wresting wrestled wrestles wrests wriggled wriggles
+wringers wringing wrings wrinkled wrinkles wrists writers writes writhed writhes writhing writings
+writs wronged wronging wrongs
+yachts yakked yakking yaks yams yanked yanking yanks yapped yapping yaps yards yarns yawned yawning
+yawns yearned yearning yearns years yeas yeasts yelled yelling yellowed yellower yellows yells
+yelped yelping yelps yens yeses yetis yews yielded yielding yields yodeled yodeling yodels yogurts
+yoked yokes yoking yolks younger youngest youths yuckier yuckiest yummier yummiest
+zanier zaniest zapped zapping zaps zealots zebras zeniths zeroed zeroing zeros zested zestier
+zestiest zesting zests zigzags zinged zinging zings zipped zippers zipping zips zombies zoned zones
+zoning zoomed zooming zooms zoos
