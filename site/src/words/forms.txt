@@ -1,215 +1,323 @@
-abbeys abbots abided abides abiding abler ablest abounded abounds absences absented absents absorbed
-absorbs abused abuses abusing accented accents accepted accepts accessed accesses accorded accords
-accosted accosts accounts accused accuses accusing aced aces ached aches achieved achieves aching
-acids acing acorns acquired acquires acres acrobats acted acting actions actors acts adapted
-adapting adapts added adders adding adds adepts adhered adheres adhering adjoined adjoins adjusted
-adjusts admired admires admiring admits admitted adobes adopted adopting adopts adored adores
-adoring adorned adorning adorns adults adverts advised advises advising affairs affected affects
-affirmed affirms afforded affords aged agencies agendas agents ages aging agonies agreed agreeing
-agrees aided aides aiding aids ailed ailing ails aimed aiming aims aired airing airlines airlocks
-airports airs airships airways aisles alarmed alarming alarms albums alcoves alerted alerting alerts
-ales aliases alibis aliens alighted alights aligned aligning aligns alleged alleges alleging alleys
-allied allies allowed allowing allows alloyed alloying alloys alluded alludes alluding allured
-allures alluring allying almonds aloes alpacas altars altered altering alters altos amassed amasses
-amassing amateurs amazed amazes ambled ambles ambling amended amending amends amens amounted amounts
-amps amulets amused amuses amusing anagrams analysts anchored anchors ancients angels angered
-angering angers angled angles angling angrier angriest animals ankles annoyed annoying annoys
-annuals anointed anoints answered answers antennas anthems anthills antiques antlers ants anvils
-apes apexes appealed appeals appeared appears appended appends apples applied applies applying
-apprised apprises apps apricots aprons arbors arcades arced arched archers arches arching archways
-arcing arcs areas arenas argued argues arguing arias arises arising arks armadas armbands armed
-armfuls armies arming armored armories armoring armors armpits armrests arms aromas arranged
-arranges arrayed arraying arrays arrested arrests arrivals arrived arrives arriving arrows articles
-artisans artists arts artworks ascended ascends ashes asides asked asking asks aspects aspens
-aspired aspires aspiring assailed assails assaults assented assents asserted asserts assessed
-assesses assets assigned assigns assisted assists assumed assumes assuming assured assures assuring
-asters asylums athletes atlases atoms attached attaches attacked attacks attained attains attempts
-attended attends attested attests attics attired attires attiring attracts auctions auditors auks
-aunts auras authored authors autos autumns availed availing avails avenues averaged averages averted
-averting averts avocados avoided avoiding avoids awaited awaiting awaits awakened awakens awakes
-awaking awarded awarding awards awed awes awing awls awnings axed axes axing axles ayes
-babbled babbles babbling babes babied babies baboons babying backed backings backlogs backs backups
-badged badgered badgers badges badging baffled baffles baffling bagels bagged baggier baggiest
-bagging bagpipes bags bailed bailiffs bailing bails baited baiting baits baked bakeries bakers bakes
-baking balanced balances balder baldest baled bales baling ballads ballets balloons balloted ballots
-balls balmier balmiest balms balsams bananas bandaged bandages banded banding bandits bands banged
-bangers banging bangles bangs banished banishes banjos banked bankers banking banks banned banners
-banning banquets bans banshees bantered banters baptisms barbed barbers barbing barbs bards bared
-barer bares barest bargains barged barges barging baring barked barking barks barns barons barred
-barrels barriers barring bars bartered barters based bases bashed bashes bashing basing basins
-basked baskets basking basks basses bassoons basted bastes basting bastions batched batches batching
-bathed bathers bathes bathing baths bathtubs batons bats batted battered batters batting battled
-battles battling baubles bawled bawling bawls bayed baying bayous bays bazaars beached beaches
-beaching beacons beads beagles beakers beaks beamed beaming beams beanbags beanies beans bearded
-bearding beards bearers bearings bears beasts beaters beatings beats beauties beavers beckoned
-beckons becomes becoming bedbugs bedded bedding bedpans bedposts bedrolls bedrooms beds bedsides
-bedtimes beeches beefed beefing beefs beehives beelines beeped beeping beeps beers bees beetles
-beets befalls beggars begged begging begins begonias begs beguiled beguiles behaved behaves behaving
-beholds beings belched belches belching beliefs believed believes bellboys belles bellhops bellied
-bellies bellowed bellows bells bellying belonged belongs belted belting belts benched benches
-benching bending bends benefits bequests berets berries berthed berthing berths bestowed bestows
-betrayed betrays bets bettered betters betting beveled beveling bevels biased biases biasing bibs
-bickered bickers bicycled bicycles bidders bidding bided bides biding bids bigger biggest biked
-bikers bikes biking billed billing billions bills binaries binders bindings binds bins birches birds
-births biscuits bishops bites biting bits blacked blackens blacker blackest blacking blacks blades
-blamed blames blaming blanched blanches blander blandest blanked blankets blanking blanks blared
-blares blaring blasted blasting blasts blazed blazers blazes blazing bleached bleaches bleaker
-bleakest bleated bleating bleats bleeding bleeds blended blenders blending blends blessed blesses
-blessing blimps blinded blinding blinds blinked blinking blinks blips blisters blobs blocked
-blocking blocks blocs blokes blonder blondest blonds bloomed blooming blooms blossoms blots blotted
-blotting blouses blowing blowouts blows bluer blues bluest bluffed bluffing bluffs blunders blunted
-blunter bluntest blunting blunts blurred blurring blurs blurted blurting blurts blushed blushes
-blushing blusters boarded boarding boards boars boas boasted boasting boasts boated boating boats
-bobbed bobbing bobbins bobcats bobs boded bodes bodies boding bogged bogging boggled boggles
-boggling bogs boiled boilers boiling boils bolder boldest bolted bolting bolts bombards bombed
-bombers bombing bombs bonbons bonded bonding bonds boned bones bonfires bongos bonier boniest boning
-bonnets bonuses booed booing booked bookends bookings booklets books boomed booming booms boons boos
-boosted boosters boosting boosts booted booths booting boots bordered borders bored bores boring
-borrowed borrows bossed bosses bossier bossiest bossing botched botches botching bothered bothers
-bottled bottles bottling bottomed bottoms boughs boulders bounced bounces bouncier bouncing bounded
-bounding bounds bounties bouquets bouts bowed bowers bowing bowled bowlers bowlines bowling bowls
-bows boxcars boxed boxers boxes boxing boys braced braces bracing brackens brackets bragged bragging
-brags braided braiding braids brainier brains braked brakes braking brambles branched branches
-branded brandies branding brands brasher brashest brasses brats braved braver braves bravest braving
-brawled brawling brawls brawnier brayed braying brays brazened brazens breached breaches breaded
-breading breads breakers breaking breaks breathed breathes breaths breeding breeds breezed breezes
-breezier breezing brewed brewers brewing brews bribed bribes bribing bricked bricking bricks brides
-bridged bridges bridging briefed briefer briefest briefing briefs brigades brighter brimmed brimming
-brims bringing brings brinks brisker briskest bristled bristles broadens broader broadest broiled
-broiling broils bronzed bronzes bronzing brooches brooded brooding broods brooks brooms brothers
-broths browned browner brownest brownies browning browns brows browsed browses browsing bruised
-bruises bruising brushed brushes brushing brutes bubbled bubbles bubbling bucked buckets bucking
-buckled buckles buckling bucks budded buddies budding budged budges budgeted budgets budging buds
-buffalos buffered buffers buffeted buffets bugged buggies bugging bugles bugs builders building
-builds bulbs bulged bulges bulging bulked bulkier bulkiest bulking bulks bulldogs bullets bullied
-bullies bullocks bulls bullying bumbled bumbles bumbling bumped bumpers bumpier bumpiest bumping
-bumps bunched bunches bunching bundled bundles bundling bungled bungles bungling bungs bunked
-bunkers bunking bunks bunnies buns buntings buoyed buoying buoys burdened burdens bureaus burgers
-burglars buried buries burlier burliest burned burners burning burns burped burping burps burritos
-burrowed burrows burrs bursting bursts burying buses bushes bushier bushiest busied busier busies
-busiest bussed bussing busted busting bustled bustles bustling busts busying butchers butlers
-buttered butters buttoned buttons buyers buying buys buzzards buzzed buzzers buzzes buzzing byes
-bygones bytes
-cabbages cabinets cabins cabled cables cabling cabs cached caches caching cackled cackles cackling
-cactuses cadences cadets cads cafes caged cages caging caked cakes caking called callers callings
-calls calmed calmer calmest calming calms calories camels cameos cameras camped campers camps
-campuses cams canals canaries canceled cancels candies candles caned canes caning cannons canoed
-canoeing canoes canopies cans canteens cantered canters canvases canyons capers capes capitals
-capped capping caps capsules captains captives captors captured captures carafes caramels carats
-caravans carbons cards cared careers cares cargoes caring caroled caroling carols carped carpeted
-carpets carping carports carps carried carriers carries carrots carrying cars carted cartels carting
-cartons cartoons carts carved carvers carves carvings cascaded cascades cased cases cashed cashes
-cashews cashiers cashing casings casinos caskets casks castings castles casts casuals catalogs
-catcalls catchers catches catchier catching catnaps cats catwalks caused causes causing cautions
-caved caverns caves caving cavities cawed cawing caws ceased ceases ceasing cedars ceded cedes
-ceding ceilings cellars cellos cells cemented cements centered centers cents cereals chafed chafes
-chafing chained chaining chains chaired chairing chairs chalked chalking chalks champed champing
-champs chanced chances chancing changed changes changing channels chanted chanting chants chapels
-chaps chapters chards charged charges charging chariots charmed charmers charming charms charred
-charring chars charted charters charting charts chased chasers chases chasing chasms chats chatted
-chatters chattier chatting cheapens cheaper cheapest cheated cheating cheats checked checking checks
-cheekier cheeks cheered cheerier cheering cheers cheeses cheesier cheetahs chefs chemists cherries
-chests chewed chewier chewiest chewing chews chickens chicks chided chides chiding chiefs chilis
-chilled chillier chilling chills chimed chimes chiming chimneys chimps chins chipped chipping chips
-chirped chirping chirps chiseled chisels chives choices choirs choked chokes choking chomped
-chomping chomps chooses choosing chopped choppier chopping chops chords chores chorused choruses
-chowders chubbier chucked chucking chuckled chuckles chucks chugged chugging chugs chunkier chunks
-churches churned churning churns chutes ciders cigars cinders cinemas circled circles circling
-circuits circuses cited cites cities citing citizens clacked clacking clacks claimed claiming claims
-clammed clammier clamming clamped clamping clamps clams clanged clanging clangs clanked clanking
-clanks clans clapped clapping claps clashed clashes clashing clasped clasping clasps classed classes
-classics classier classing clatters clauses clawed clawing claws clays cleaned cleaners cleanest
-cleaning cleans cleared clearer clearest clearing clears cleavers clefs clenched clenches clerked
-clerking clerks cleverer clicked clicking clicks clients cliffs climates climbed climbers climbing
-climbs clinched clinches clinging clings clinics clinked clinking clinks clipped clippers clipping
-clips cloaked cloaking cloaks clocked clocking clocks clods clogged clogging clogs cloned clones
-cloning closed closers closes closest closets closings closures clothed clothes clothing cloths
-clots clouded cloudier clouding clouds clovers cloves clowned clowning clowns clubbed clubbing clubs
-clucked clucking clucks clued clues cluing clumped clumping clumps clumsier clusters clutched
-clutches clutters coached coaches coaching coals coarser coarsest coasted coasters coasting coasts
-coated coatings coats coaxed coaxes coaxing cobbled cobblers cobbles cobbling cobras cobs cobwebs
-cockier cockiest cockpits cocoas coconuts cocooned cocoons coddled coddles coddling coded codes
-coding cods coffees coffers coffins cogs coiled coiling coils coined coining coins colas colder
-coldest colds collared collars collects colleges colonies colons colored coloring colors colts
-columns combated combats combed combined combines combing combs comedies comes comets comfier
-comfiest comforts comics comings commands commends comments commits commons commuted commutes
-compacts compared compares competed competes compiled compiles complied complies composed composes
-composts computed computes conceals concepts concerns concerts conches condemns condors conducts
-cones confided confides confirms conforms confused confuses conjured conjures conkers connects
-conned conning conquers cons consents consists consoled consoles consuls consults consumed consumes
-contacts contains contends contents contests contexts contours controls convents converts conveyed
-conveys convicts convoys cooed cooing cooked cookers cookies cooking cookouts cooks cooled coolers
-coolest cooling cools coops coos coots coped copes copied copiers copies coping copped coppers
-copping cops copycats copying corals cordials cords cored cores coring corked corking corks corncobs
-cornered corners cornier corniest corns coronets corrects corsairs corsets costing costlier costs
-costumes cots cottages cottons couched couches couching cougars coughed coughing coughs councils
-counted counters counties counting counts coupled couples coupling coupons coups couriers coursed
-courses coursing courted courting courts cousins covens covered covering covers coves coveted
-coveting covets cowards cowbells cowboys cowed cowered cowering cowers cowgirls cowhands cowing cows
-cowsheds cowslips coyer coyest coyotes cozier coziest crabs cracked crackers cracking crackled
-crackles cracks cradled cradles cradling crafted craftier crafting crafts crags crammed cramming
-cramped cramping cramps crams craned cranes craning cranked crankier cranking cranks crannies
-crashed crashes crashing crated craters crates crating craved craves cravings crawled crawling
-crawls crayons crazed crazes crazier crazies craziest crazing creaked creakier creaking creaks
-creamed creamier creaming creams creased creases creasing created creates creating creators credited
-credits creeds creeks creepers creepier creeping creeps cremated cremates crepes crested cresting
-crests crevices crewed crewing crews cribbed cribbing cribs crickets cries crimes cringed cringes
-cringing crinkled crinkles crisped crisper crispest crispier crisping crisps critics croaked
-croaking croaks crocks crooks crooned crooning croons cropped cropping crops crossed crosser crosses
-crossest crossing crouched crouches croutons crowbars crowded crowding crowds crowed crowing crowned
-crowning crowns crows cruder crudest crueler cruelest cruised cruisers cruises cruising crumbled
-crumbles crumbs crumpets crumpled crumples crunched crunches crusaded crusades crushed crushes
-crushing crustier crusts crutches crying crypts crystals cubed cubes cubicles cubing cubs cuckoos
-cuddled cuddles cuddlier cuddling cued cues cuffed cuffing cuffs cuing culled culling culls culprits
-cults cultured cultures cupcakes cupped cupping cups curators curbed curbing curbs curdled curdles
-curdling curds cured cures curfews curing curled curlers curlier curliest curling curls currents
-curried curries currying curs cursed curses cursing cursors curtails curtains curtsied curtsies
-curved curves curvier curviest curving cushier cushiest cushions cusps custards customs cutbacks
-cuter cutest cutlets cutouts cuts cutters cuttings cycled cycles cycling cyclists cyclones cymbals
-dabbed dabbing dabbled dabbles dabbling dabs daddies dads dafter daftest daggers dailies daintier
-dairies daisies dales damaged damages damaging dames dammed damming damped dampened dampens dampers
-dampest damping damps dams damsels danced dancers dances dancing dandies dangers dangled dangles
-dangling danker dankest dared dares daring darkened darkens darker darkest darlings darned darning
-darns darted darting darts dashed dashes dashing dated dates dating dawned dawning dawns days dazed
-dazes dazing dazzled dazzles dazzling deacons deadlier deafer deafest dealers dealings deals dearer
-dearest dears deaths debated debates debating debtors debts decades decayed decaying decays deceived
-deceives decided decides deciding decimals decked decking decks declared declares declined declines
-decoded decodes decoding decoys deeded deeding deeds deemed deeming deems deepened deepens deeper
-deepest defaults defeated defeats defected defects defended defends defenses defied defies defined
-defines defining deflated deflates deflects deformed deforms defter deftest defying degrees delayed
-delaying delays deleted deletes deleting delights delis delivers dells deltas deluded deludes
-deluding deluged deluges deluging delved delves delving demanded demands demoed demoing demons demos
-denied denies denoted denotes denoting dens denser densest dented denting dentists dents denying
-departed departs depended depends depicted depicts depleted depletes deported deports deposits
-depots deprived deprives depths deputies derailed derails derived derives deriving descends deserted
-deserts deserved deserves designed designs desired desires desiring desks despairs despised despises
-desserts destroys detached detaches detailed details detained detains detected detects deterred
-deters develops devices devils devised devises devising devoted devotes devoting devoured devours
-dialects dialed dialing dials diamonds diaries diced dices dicing dictated dictates died dies diets
-differed differs digested digests diggers digging digits digs diluted dilutes diluting dimes dimmed
-dimmers dimmest dimming dimpled dimples dimpling dims dined diners dines dinghies dingier dingiest
-dingos dining dinned dinners dinning dins diplomas dipped dippers dipping dips directed directs
-direr direst dirtied dirtier dirties dirtiest dirtying disarmed disarms discards discos discs
-diseases dished dishes dishing dishpans disks disliked dislikes displays disposed disposes disputed
-disputes distorts disturbs ditched ditches ditching divas dived divers dives divided divides
-dividing divined divines diving divining dizzier dizziest docked docking docks doctored doctors
-dodged dodges dodging dodos dogged dogging dogs dogwoods doings doled doles doling dollars dolls
-dolphins dolts domains domed domes doming donated donates donating donkeys donned donning donors
-dons donuts doodled doodles doodling doomed dooming dooms doormats doors doorways dorms dosed doses
-dosing doted dotes doting dots dotted dotting doubled doubles doubling doubted doubting doubts
-doughs doused douses dousing doves dowdier dowdiest downed downing downs dozed dozens dozes dozing
-drabber drabbest drafted drafting drafts dragged dragging dragnets dragons drags drained draining
-drains drakes dramas draped drapes draping drawers drawings drawled drawling drawls draws dreaded
-dreading dreads dreamed dreamers dreamier dreaming dreams drearier dredged dredges dredging drenched
-drenches dressed dressers dresses dressing dribbled dribbles driers dries driest drifted drifters
-drifting drifts drilled drillers drilling drills drinkers drinking drinks dripped dripping drips
-drivers drives driving drizzled drizzles droned drones droning drooled drooling drools drooped
-drooping droops droplets dropped dropping drops drowned drowning drowns drowsier drummed drummers
-drumming drums drunks dryers drying duals dubbed dubbing dubs ducked ducking ducks ducts dudes duds
-dueled dueling duels dues duets dugouts dukes dulled duller dullest dulling dulls dummies dumped
-dumping dumps dunces dunes dungeons dunked dunking dunks duos duped dupes duping dustbins dusted
-dusters dustier dustiest dusting dustpans dusts duties duvets dwarfed dwarfing dwarfs dwelled
-dwelling dwells dyed dyeing dyes dying dynamics dynamos
+abacuses abandons abased abases abashed abashes abashing abasing abated abates abating abbesses
+abbeys abbots abdomens abducted abducts abets abetted abetting abhorred abhors abided abides abiding
+abjured abjures abjuring abler ablest abodes aborted aborting aborts abounded abounds abraded
+abrades abrading abridged abridges absconds absences absented absents absolved absolves absorbed
+absorbs abstains abused abusers abuses abusing abuts abutted abutting abysses acacias acceded
+accedes acceding accented accents accepted accepts accessed accesses acclaims accorded accords
+accosted accosts accounts accrued accrues accruing accused accusers accuses accusing aced aces
+acetates ached aches achier achiest achieved achieves aching acids acing acmes acolytes acorns
+acquired acquires acquits acres acrobats acronyms acrylics acted acting actions actors acts actuated
+actuates adages adagios adapted adapters adapting adaptors adapts added addends adders addicted
+addicts adding addled addles addling adds adenoids adepts adhered adheres adhering adjoined adjoins
+adjourns adjuncts adjusted adjusts admins admirals admired admirers admires admiring admits admitted
+adobes adopted adopters adopting adopts adored adores adoring adorned adorning adorns ads adults
+advanced advances advents adverbs adverts advised advisers advises advising advisors aerated aerates
+aerating aerials aeries aerobics aerosols affairs affected affects affirmed affirms affixed affixes
+affixing afflicts afforded affords affronts afghans agates agaves aged agencies agendas agents ages
+aging agitated agitates agonies agonized agonizes agreed agreeing agrees aided aides aiding aids
+ailed ailerons ailing ailments ails aimed aiming aims airbags airbases aircrews airdrops aired
+airfares airflows airheads airier airiest airing airlifts airlines airlocks airports airs airships
+airways aisles alarmed alarming alarms albinos albums alcohols alcoves alders alerted alerting
+alerts ales algebras aliases alibis aliens alighted alights aligned aligning aligns alkalis allayed
+allaying allays alleged alleges alleging allegros alleys allied allies allots allotted allowed
+allowing allows alloyed alloying alloys alluded alludes alluding allured allures alluring allying
+almanacs almonds aloes alpacas alphas alps altars altered altering alters altos alums amalgams
+amassed amasses amassing amateurs amazed amazes ambled ambles ambling ambushed ambushes amended
+amending amends amens amoebas amounted amounts amours amperes amps amputees amulets amused amuses
+amusing anagrams analogs analysts analyzed analyzes anchored anchors ancients androids anemones
+angels angered angering angers angled anglers angles angling angoras angrier angriest animals
+animated animates ankles anklets annealed anneals annexed annexes annexing annoyed annoying annoys
+annuals annulled annuls anodes anointed anoints anoraks answered answers antacids antennas antes
+anthems anthills antics antigens antiques antlers antonyms ants anvils aortas apes apexes aphids
+apiaries apogees apostles appalled appalls appealed appeals appeared appears appeased appeases
+appended appends applauds apples applets applied applies applying appoints apprised apprises
+approved approves apps apricots aprons aquifers arbiters arbors arcades arced arched archers arches
+arching archived archives archways arcing arcs areas arenas argued argues arguing arias arises
+arising arks armadas armbands armed armfuls armies arming armlets armoires armored armories armoring
+armors armpits armrests arms aromas aroused arouses arousing arraigns arranged arranges arrayed
+arraying arrays arrested arrests arrivals arrived arrives arriving arrows arsenals arteries articles
+artisans artists arts artworks ascended ascends ascents ascetics ascots ascribed ascribes ashes
+ashtrays asides asked asking asks aspects aspens aspired aspires aspiring aspirins asps assailed
+assails assaults assayed assaying assays assented assents asserted asserts assessed assesses assets
+assigned assigns assisted assists assorted assorts assuaged assuages assumed assumes assuming
+assured assures assuring asters astounds asylums atheists athletes atlases atolls atoms atoned
+atones atoning atriums attached attaches attacked attacks attained attains attempts attended attends
+attested attests attics attired attires attiring attracts attuned attunes attuning auctions audited
+auditing auditors audits augers augments augured auguring augurs auks aunties aunts auras auroras
+authored authors autos autumns availed availing avails avatars avenged avengers avenges avenging
+avenues averaged averages averred averring avers averted averting averts aviaries aviators avocados
+avoided avoiding avoids avowals avowed avowing avows awaited awaiting awaits awakened awakens awakes
+awaking awarded awarding awards awed awes awing awls awnings axed axes axing axioms axles axons ayes
+azaleas
+baaed baaing baas babbled babblers babbles babbling babes babied babies baboons babying babysits
+backed backers backhoes backings backlogs backs backups badged badgered badgers badges badging
+baffled baffles baffling bagels bagfuls bagged baggier baggiest bagging bagpipes bags bailed
+bailiffs bailing bailouts bails baited baiting baits baked bakeries bakers bakes baking balanced
+balances balder baldest baled bales baling balked balking balks ballads ballasts ballets balloons
+balloted ballots balls balmier balmiest balms balsams bananas bandaged bandages bandanas banded
+bandied bandies banding bandits bands bandsaws bandying banged bangers banging bangles bangs
+banished banishes banjos banked bankers banking banks banned banners banning banquets bans banshees
+bantered banters baobabs baptisms baptized baptizes barbed barbells barbers barbing barbs barcodes
+bards bared barer bares barest barfed barfing barfs bargains barged barges barging baring baristas
+barked barkeeps barking barks barmaids barns barons barracks barraged barrages barred barrels
+barriers barring barrooms bars bartered barters based bases bashed bashes bashing basing basins
+basked baskets basking basks basses bassists bassoons basted bastes basting bastions batched batches
+batching bathed bathers bathes bathing bathmats baths bathtubs batiks batons bats batted battened
+battens battered batters battier battiest batting battled battles battling baubles bawled bawling
+bawls bayed baying bayonets bayous bays bazaars beached beaches beaching beacons beadier beadiest
+beads beagles beakers beaks beamed beaming beams beanbags beanies beans bearded bearding beards
+bearers bearings bears beasts beaters beatings beatniks beats beaus beauties beavers beckoned
+beckons becomes becoming bedbugs bedded bedding bedecked bedecks bedevils bedpans bedposts bedrolls
+bedrooms beds bedsides bedsores bedtimes beeches beefed beefier beefiest beefing beefs beehives
+beelines beeped beepers beeping beeps beers bees beetles beets befalls befits befitted befouled
+befouls begets beggars begged begging begins begonias begs beguiled beguiles behaved behaves
+behaving beheaded beheads beholds behooved behooves beings belabors belayed belaying belays belched
+belches belching belfries belied beliefs belies believed believes bellboys belles bellhops bellied
+bellies bellowed bellows bells bellying belonged belongs belted belting belts belying bemoaned
+bemoans bemused bemuses bemusing benched benches benching benders bending bends benefits bequests
+berated berates berating bereaved bereaves berets bergs berms berries berthed berthing berths besets
+besieged besieges bespeaks bestirs bestowed bestows betas betided betides betiding betrayed betrays
+betroths bets bettered betters betting bettors beveled beveling bevels bevies bewailed bewails
+bezels biased biases biasing bibs bickered bickers bicycled bicycles bidders bidding bided bides
+bidets biding bids biers bigger biggest bighorns bigots bigwigs biked bikers bikes biking bikinis
+bilges bilked bilking bilks billed billets billing billions billowed billows bills binaries binders
+bindings binds binged binges binging bins biofuels biomes biopics biopsied biopsies bipeds biplanes
+birches birdies birds births biscuits bisected bisects bishops bisques bistros biters bites biting
+bitmaps bits blabbed blabbers blabbing blabs blacked blackens blacker blackest blacking blacks
+bladders blades blamed blames blaming blanched blanches blander blandest blanked blankets blanking
+blanks blared blares blaring blasted blasters blasting blasts blathers blazed blazers blazes blazing
+blazoned blazons bleached bleaches bleaker bleakest blearier bleated bleating bleats bleeding bleeds
+bleeped bleeping bleeps blenched blenches blended blenders blending blends blessed blesses blessing
+blighted blights blimps blinded blinders blinding blinds blinked blinkers blinking blinks blintzes
+blips blisters blitzed blitzes blitzing bloated bloating bloats blobs blocked blockers blocking
+blocks blocs blogged bloggers blogging blogs blokes blonder blondes blondest blonds bloodied
+bloodier bloodies bloomed blooming blooms bloopers blossoms blotched blotches blots blotted blotters
+blotting blouses blowers blowguns blowing blowouts blows blowups blubbers bluejays bluer blues
+bluest bluffed bluffing bluffs blunders blunted blunter bluntest blunting blunts blurbs blurred
+blurrier blurring blurs blurted blurting blurts blushed blushes blushing blusters boarded boarders
+boarding boards boars boas boasted boasting boasts boated boaters boating boats bobbed bobbing
+bobbins bobbled bobbles bobbling bobcats bobs bobsleds bobtails boded bodes bodices bodies boding
+bogeys bogged bogging boggled boggles boggling bogs boiled boilers boiling boils bolder boldest
+boleros bollards bolsters bolted bolting bolts bombards bombed bombers bombing bombs bonanzas
+bonbons bonded bonding bonds boned bones bonfires bongos bonier boniest boning bonked bonking bonks
+bonnets bonuses booed boogied boogies boogying booing booked bookends bookies bookings booklets
+books boomed boomers booming booms boons boors boos boosted boosters boosting boosts booted booths
+booties booting bootlegs boots boozed boozes boozing bopped bopping bops bordered borders bored
+bores boring boroughs borrowed borrows bosoms bossed bosses bossier bossiest bossing botched botches
+botching bothered bothers bots bottled bottles bottling bottomed bottoms boughs boulders bounced
+bouncers bounces bouncier bouncing bounded bounding bounds bounties bouquets bourbons bouts bovines
+bowed bowels bowers bowing bowled bowlers bowlfuls bowlines bowling bowls bows boxcars boxed boxers
+boxes boxing boxwoods boycotts boys bozos braced bracers braces bracing brackens brackets bragged
+braggers bragging brags braided braiding braids brainier brains braised braises braising braked
+brakes braking brambles branched branches branded brandies branding brands bras brasher brashest
+brasses brassier brats brattier braved braver braves bravest braving bravos brawled brawlers
+brawling brawls brawnier brayed braying brays brazened brazens braziers breached breaches breaded
+breading breads breadths breakers breaking breaks breakups breasts breathed breathes breaths
+breeders breeding breeds breezed breezes breezier breezing brewed brewers brewing brews briars
+bribed bribes bribing bricked bricking bricks brides bridged bridges bridging bridled bridles
+bridling briefed briefer briefest briefing briefs brigades brigands brighter brigs brimmed brimming
+brims bringing brings brinks brioches brisker briskest briskets bristled bristles broached broaches
+broadens broader broadest brocades brogues broiled broilers broiling broils brokered brokers
+bromides broncos bronzed bronzes bronzing brooches brooded brooding broods brooks brooms brothers
+broths browned browner brownest brownies browning browns brows browsed browsers browses browsing
+bruised bruisers bruises bruising brunched brunches brushed brushes brushing brutes bubbled bubblers
+bubbles bubbling bucked buckets buckeyes bucking buckled buckles buckling bucks budded buddies
+budding budged budges budgeted budgets budgies budging buds buffalos buffed buffered buffers
+buffeted buffets buffing buffoons buffs bugaboos bugbears bugged buggies bugging buglers bugles bugs
+builders building builds buildups bulbs bulged bulges bulging bulked bulkier bulkiest bulking bulks
+bulldogs bullets bullied bullies bullocks bullpens bulls bullying bulwarks bumbled bumbles bumbling
+bummed bummers bumming bumped bumpers bumpier bumpiest bumping bumpkins bumps bums bunched bunches
+bunching bundled bundles bundling bungees bungled bungles bungling bungs bunions bunked bunkers
+bunking bunks bunnies buns bunted buntings bunts buoyed buoying buoys burbled burbles burbling
+burdened burdens bureaus burgeons burgers burglars burgled burgles burgling burials buried buries
+burlier burliest burned burners burning burnouts burns burped burping burps burritos burros burrowed
+burrows burrs burs bursars bursting bursts burying busboys buses bushels bushes bushier bushiest
+busied busier busies busiest busked buskers busking busks bussed bussing busted busters busting
+bustled bustles bustling busts busying butchers butlers butted buttered butters buttes butting
+buttocks buttoned buttons butts buyers buying buyouts buys buzzards buzzed buzzers buzzes buzzing
+byes bygones bylaws bylines bypassed bypasses bytes byways bywords
+cabals cabanas cabarets cabbages cabbies cabinets cabins cabled cables cabling cabooses cabs cached
+caches cachets caching cackled cackles cackling cactuses cadavers caddies cadences cadets cadres
+cads cafes caftans caged cages caging caimans cairns cajoled cajoles cajoling caked cakes caking
+calibers calicos calipers caliphs called callers callings calls callused calluses calmed calmer
+calmest calming calms calories calved calving calypsos cambers camels cameos cameras camped campers
+camps campuses cams canals canapes canards canaries canastas canceled cancels cancers candies
+candles caned canes canines caning cankered cankers cannier canniest cannons canoed canoeing canoes
+canons canopies cans cantatas canted canteens cantered canters canting cantons cantors cants
+canvases canyons capers capes capfuls capitals capitols caplets capons capped capping caprices caps
+capsized capsizes capstans capsules captains captions captives captors captured captures carafes
+caramels carats caravans caravels carbides carbines carbons cards cared careened careens careers
+carers cares caressed caresses carets cargoes caribous caring carjacks carloads carobs caroled
+carolers caroling carols caroused carouses carped carpeted carpets carping carpools carports carps
+carrels carried carriers carries carrots carrying cars carted cartels carting cartons cartoons carts
+carved carvers carves carvings cascaded cascades cased cases cashed cashes cashews cashiers cashing
+casings casinos caskets casks cassavas cassocks casters castes castings castles castoffs casts
+casuals catalogs catbirds catcalls catchers catches catchier catching catered caterers catering
+caters cathodes catkins catnaps cats catsups catwalks caucused caucuses caulked caulking caulks
+caused causes causing cautions caveats caved caverns caves caving cavities cavorted cavorts cawed
+cawing caws cays ceased ceases ceasing cedars ceded cedes cedillas ceding ceilings cellars cellists
+cellos cells cemented cements censers censored censors censured censures censuses centaurs centered
+centers cents ceramics cereals chafed chafes chafing chagrins chained chaining chains chaired
+chairing chairs chaises chalets chalices chalked chalking chalks chambers champed champing champs
+chanced chancels chances chancing changed changers changes changing channels chanted chanters
+chanting chants chapels chaps chapters charades chards charged chargers charges charging chariots
+charmed charmers charming charms charred charring chars charted charters charting charts chased
+chasers chases chasing chasms chastens chatbots chateaus chats chatted chattels chatters chattier
+chatting cheapens cheaper cheapest cheated cheaters cheating cheats checked checkers checking checks
+checkups cheddars cheekier cheeks cheeped cheeping cheeps cheered cheerier cheering cheers cheeses
+cheesier cheetahs chefs chemises chemists cheroots cherries cherubs chests chewed chewers chewier
+chewiest chewing chews chickens chicks chided chides chiding chiefs chiffons chiggers chilis chilled
+chillers chillier chilling chills chimed chimeras chimes chiming chimneys chimps chinos chins
+chintzes chipped chipping chips chirped chirping chirps chirrups chiseled chisels chits chives
+choices choirs choked chokes choking chomped chomping chomps choosers chooses choosier choosing
+chopped choppers choppier chopping chops chorales chords chores chortled chortles chorused choruses
+chowders chromes chubbier chucked chucking chuckled chuckles chucks chugged chugging chugs chummed
+chummier chumming chumps chums chunkier chunks churches churned churning churns chutes chutneys
+cicadas ciders cigars cinched cinches cinching cinders cinemas ciphered ciphers circled circles
+circlets circling circuits circuses cisterns citadels cited cites cities citing citizens citrons
+citruses civets clacked clacking clacks claimed claiming claims clambers clammed clammier clamming
+clamored clamors clamped clamping clamps clams clanged clanging clangs clanked clanking clanks clans
+clapped clappers clapping claps clarets clarions clashed clashes clashing clasped clasping clasps
+classed classes classics classier classing clatters clauses clawed clawing claws clays cleaned
+cleaners cleanest cleaning cleans cleansed cleanses cleanups cleared clearer clearest clearing
+clears cleats cleaved cleavers cleaves cleaving clefs clefts clenched clenches clerics clerked
+clerking clerks cleverer cliches clicked clickers clicking clicks clients cliffs climates climaxed
+climaxes climbed climbers climbing climbs climes clinched clinches clinging clings clinics clinked
+clinkers clinking clinks clipped clippers clipping clips cliques cloaked cloaking cloaks clobbers
+cloches clocked clocking clocks clods clogged clogging clogs clomped clomping clomps cloned clones
+cloning clopped clopping clops closed closers closes closest closets closeups closings closures
+clothed clothes clothing cloths clots clouded cloudier clouding clouds clouted clouting clouts
+clovers cloves clowned clowning clowns cloyed cloying cloys clubbed clubbing clubs clucked clucking
+clucks clued clues cluing clumped clumping clumps clumsier clunked clunkier clunking clunks clusters
+clutched clutches clutters coached coaches coaching coals coarsens coarser coarsest coasted coasters
+coasting coasts coated coatings coats coaxed coaxes coaxing cobbled cobblers cobbles cobbling cobras
+cobs cobwebs coccyxes cockier cockiest cockles cockpits cocoas coconuts cocooned cocoons codas
+coddled coddles coddling coded coders codes codexes codgers codicils codified codifies coding cods
+coeds coerced coerces coercing coexists coffees coffers coffins cognacs cognates cogs cohered
+coheres cohering cohorts coifs coiled coiling coils coinages coined coining coins colas colder
+coldest colds collages collards collared collars collated collates collects colleges collided
+collides collies colluded colludes colognes colonels colonies colons colored coloring colors colts
+columns comas combated combats combed combined combines combing combos combs comedies comers comes
+comets comfier comfiest comforts comics comings commands commends comments commits commodes commons
+communed communes commuted commutes compacts compared compares compels competed competes compiled
+compiles complied complies comports composed composes composts compotes computed computes comrades
+conceals conceded concedes conceits concepts concerns concerts conches concocts concurs condemns
+condoned condones condors condos conducts conduits cones confers confided confides confined confines
+confirms conforms confused confuses congas congeals congests conifers conjoins conjured conjures
+conked conkers conking conks connects conned conning connived connives connoted connotes conquers
+cons consents consigns consists consoled consoles consorts consuls consults consumed consumes
+contacts contains contends contents contests contexts contorts contours controls convened convenes
+convents converts conveyed conveys convicts convoys cooed cooing cooked cookers cookies cooking
+cookouts cooks coolants cooled coolers coolest cooling cools coops coos coots copays coped copes
+copied copiers copies copilots coping copped coppers copping cops copses copters copycats copying
+copyists corals cordials cordoned cordons cords cored cores corgis coring corked corking corks
+corncobs corneas cornered corners cornets cornices cornier corniest cornrows corns coronas coroners
+coronets corpses corrals corrects corroded corrodes corrupts corsages corsairs corsets cortexes
+cosigned cosigns cosines cosseted cossets costing costlier costs costumes coteries cots cottages
+cottons couched couches couching cougars coughed coughing coughs councils counsels counted counters
+counties counting counts coupes coupled couples couplets coupling coupons coups couriers coursed
+courses coursing courted courting courts cousins covens covered covering covers coverts coves
+coveted coveting covets coveys cowards cowbells cowboys cowed cowered cowering cowers cowgirls
+cowhands cowhides cowing cowlicks cowls cowpokes cows cowsheds cowslips coyer coyest coyotes cozier
+coziest crabbier crabs cracked crackers cracking crackled crackles cracks cradled cradles cradling
+crafted craftier crafting crafts craggier crags crammed cramming cramped cramping crampons cramps
+crams craned cranes craning craniums cranked crankier cranking cranks crannies crashed crashers
+crashes crashing crated craters crates crating cravats craved craves cravings crawled crawlers
+crawling crawls craws crayons crazed crazes crazier crazies craziest crazing creaked creakier
+creaking creaks creamed creamers creamier creaming creams creased creases creasing created creates
+creating creators creches credited credits credos creeds creeks creels creepers creepier creeping
+creeps cremated cremates crepes crested cresting crests crevices crewed crewing crews cribbed
+cribbing cribs crickets cricks criers cries crimes crimped crimping crimps cringed cringes cringing
+crinkled crinkles crisped crisper crispest crispier crisping crisps critics critters croaked
+croaking croaks crochets crocks crocuses crones cronies crooks crooned crooners crooning croons
+cropped cropping crops crossed crosser crosses crossest crossing crotches crouched crouches croutons
+crowbars crowded crowding crowds crowed crowing crowned crowning crowns crows cruder crudest crueler
+cruelest cruets cruised cruisers cruises cruising crullers crumbled crumbles crumbs crummier
+crumpets crumpled crumples crunched crunches crusaded crusades crushed crushers crushes crushing
+crustier crusts crutches crying crypts crystals cubbies cubed cubes cubicles cubing cubists cubits
+cubs cuckoos cuddled cuddles cuddlier cuddling cudgeled cudgels cued cues cuffed cuffing cuffs cuing
+cuisines culled culling culls culprits cults cultured cultures culverts cupcakes cupfuls cupolas
+cupped cupping cups curated curates curating curators curbed curbing curbs curdled curdles curdling
+curds cured cures curfews curing curios curled curlers curlews curlier curliest curling curls
+currants currents curried curries currying curs cursed curses cursing cursors curtails curtains
+curtsied curtsies curved curves curvier curviest curving cushier cushiest cushions cuspids cusps
+cussed cusses cussing custards customs cutaways cutbacks cuter cutest cuticles cuties cutlets
+cutoffs cutouts cuts cutters cuttings cyborgs cycled cycles cycling cyclists cyclones cygnets
+cymbals cynics cysts czars
+dabbed dabbing dabbled dabblers dabbles dabbling dabs daddies dads daemons dafter daftest daggers
+dahlias dailies daintier dairies daisies dales dallied dallies dallying damaged damages damaging
+dames dammed damming damped dampened dampens dampers dampest damping damps dams damsels damsons
+danced dancers dances dancing dandies dandled dandles dandling dangers dangled dangles dangling
+danker dankest dappled dapples dappling dared dares daring darkened darkens darker darkest darlings
+darned darning darns darted darting darts dashed dashers dashes dashikis dashing datasets dated
+dates dating daubed daubing daubs daunted daunting daunts dawdled dawdles dawdling dawned dawning
+dawns daybeds dayrooms days dazed dazes dazing dazzled dazzles dazzling deacons deadened deadens
+deadlier deadpans deafened deafens deafer deafest dealers dealings deals deans dearer dearest
+dearies dears deaths debacles debarked debarks debarred debars debased debases debasing debated
+debaters debates debating debited debiting debits debriefs debtors debts debugged debugs debunked
+debunks debuted debuting debuts decades decafs decagons decals decamped decamps decanted decants
+decayed decaying decays deceased deceases deceits deceived deceives decibels decided decides
+deciding decimals decked decking decks declaims declared declares declined declines decoded decoders
+decodes decoding decors decoys decreed decrees decried decries decrying decrypts deduced deduces
+deducing deducted deducts deeded deeding deeds deejays deemed deeming deems deepened deepens deeper
+deepest defaced defaces defacing defamed defames defaming defaults defeated defeats defected defects
+defended defends defenses deferred defers deficits defied defies defiled defiles defiling defined
+defines defining deflated deflates deflects defogged defogs deformed deforms defrauds defrayed
+defrays defrosts defter deftest defused defuses defusing defying degraded degrades degrees deiced
+deices deicing deified deifies deifying deigned deigning deigns deists deities dejected dejects
+delayed delaying delays deleted deletes deleting delights delimits delis delivers dells deloused
+delouses deltas deluded deludes deluding deluged deluges deluging delved delves delving demanded
+demands demeaned demeans demerits demigods demises demoed demoing demons demos demoted demotes
+demoting demurred demurs denials denied denies denims denizens denoted denotes denoting dens denser
+densest dented denting dentists dents dentures denuded denudes denuding denying departed departs
+depended depends depicted depicts depleted depletes deployed deploys deported deports deposed
+deposes deposing deposits depots depraved depraves deprived deprives depths deputies derailed
+derails deranged deranges derbies derided derides deriding derived derives deriving derricks
+descends descents deserted deserts deserved deserves designed designs desired desires desiring
+desisted desists desks desktops despairs despised despises despoils despots desserts destined
+destines destroys detached detaches detailed details detained detains detected detects deterred
+deters detested detests detoured detours detoxed detoxes detoxing detracts deuces devalued devalues
+develops deviants deviated deviates devices devils devised devises devising devolved devolves
+devoted devotees devotes devoting devoured devours dewdrops dewier dewiest dewlaps diadems diagrams
+dialects dialed dialing dialogs dials diamonds diapered diapers diaries diarists diatoms diced dices
+dicing dickered dickers dictated dictates died diehards dies diesels dieters diets differed differs
+diffused diffuses digested digests diggers digging digits digs dilated dilates dilating dilemmas
+diluted dilutes diluting dimes dimmed dimmers dimmest dimming dimpled dimples dimpling dims dimwits
+dinars dined diners dines dinettes dingbats dinged dinghies dingier dingiest dinging dingos dings
+dining dinkier dinkiest dinned dinners dinning dins dioceses diodes dioramas dioxides diplomas
+dipped dippers dipping dips directed directs direr direst dirges dirtied dirtier dirties dirtiest
+dirtying disabled disables disarmed disarms disavows disbands disbars discards discerns discords
+discos discs discuses disdains diseases disgusts dished dishes dishing dishpans dishrags disjoins
+disks disliked dislikes disobeys disowned disowns dispels displays disposed disposes disputed
+disputes disrobed disrobes disrupts dissects dissents distends distills distorts disturbs disused
+disuses disusing ditched ditches ditching dithered dithers ditties dittos divans divas dived
+diverged diverges divers diverted diverts dives divested divests divided dividers divides dividing
+divined divines diving divining divisors divorced divorces divots divulged divulges divvied divvies
+divvying dizzier dizziest docents docked dockets docking docks doctored doctors dodged dodgers
+dodges dodgier dodgiest dodging dodos doers doffed doffing doffs dogged doggies dogging doglegs
+dogmas dogs dogsleds dogwoods doilies doings dojos doled doles doling dollars dollies dollops dolls
+dolphins dolts domains domed domes doming dominoes donated donates donating dongles donkeys donned
+donning donors dons donuts doodads doodled doodlers doodles doodling doomed dooming dooms doormats
+doors doorways doped dopes doping dories dorkier dorkiest dorks dormers dorms dosages dosed doses
+dosing dossiers doted dotes doting dots dotted dotting doubled doubles doublets doubling doubted
+doubters doubting doubts doughs doused douses dousing doves dowagers dowdier dowdiest dowels downed
+downers downing downs dowries dowsed dowses dowsing dozed dozens dozes dozing drabber drabbest
+drachmas drafted draftees drafters draftier drafting drafts dragged dragging dragnets dragons
+dragoons drags drained draining drains drakes dramas drams draped drapes draping drawers drawings
+drawled drawling drawls draws drays dreaded dreading dreads dreamed dreamers dreamier dreaming
+dreams drearier dredged dredgers dredges dredging dregs drenched drenches dressed dressers dresses
+dressier dressing dribbled dribbles driers dries driest drifted drifters drifting drifts drilled
+drillers drilling drills drinkers drinking drinks dripped dripping drips driveled drivels drivers
+drives driving drizzled drizzles droned drones droning drooled drooling drools drooped droopier
+drooping droops droplets dropouts dropped droppers dropping drops droughts drovers drowned drowning
+drowns drowsed drowses drowsier drowsing drubbed drubbing drubs drudges drugged drugging drugs
+druids drummed drummers drumming drums drunks dryads dryers drying drywalls duals dubbed dubbing
+dubs duchies ducked ducking ducks ducts dudes duds dueled dueling duelists duels dues duets duffels
+duffers dugongs dugouts dukedoms dukes dullards dulled duller dullest dulling dulls dumber dumbest
+dummies dumped dumpers dumpier dumpiest dumping dumps dunces dunes dungeons dunked dunkers dunking
+dunks duos duped dupes duping duplexes dustbins dusted dusters dustier dustiest dusting dustpans
+dusts duties duvets dwarfed dwarfing dwarfs dwelled dwellers dwelling dwells dwindled dwindles dyed
+dyeing dyers dyes dying dynamics dynamos
 eagles eardrums earfuls earlier earliest earlobes earls earmarks earmuffs earned earnings earns
 earplugs earrings ears earthier earths earwigs eased easels eases easier easiest easing eaters
 eating eats ebbed ebbing ebbs echoed echoes echoing eclipsed eclipses edged edges edgier edgiest

@@ -1,133 +1,313 @@
-a aback abbey abbot abide ability able aboard abound about above abroad abrupt absence absent absorb
-absurd abuse abuzz accent accept access accord accost account accuse ace ache achieve acid acidic
-acorn acquire acre acrid acrobat across act action active actor actual acute adapt add adder address
-adept adhere adjoin adjust admire admit ado adobe adopt adore adorn adrift adult adverse advert
-advice advise affable affair affect affirm afford afloat afoot afraid aft after again against age
-ageless agency agenda agent agile agleam aglow ago agony agree ah aha ahead ahoy aid aide ail aim
-aimless air airborne aircraft airfield airless airline airlock airmail airplane airport airship
-airtight airway aisle ajar akin alarm alas album alcove ale alert algae alias alibi alien alight
-align alike alive all allege alley allow alloy allude allure ally almond almost alms aloe aloft
-alone along aloof aloud alpaca alpine already also altar alter alto always am amass amateur amaze
-amazing amber amble amen amend amiable amid amidst amiss among amount amp ample amulet amuse an
-anagram analyst anchor anchovy ancient and anew angel anger angle angry animal ankle annoy annual
-anoint anon another answer ant anteater antenna anthem anthill anti antique antler anvil anxiety
-anxious any anybody anyhow anymore anyone anything anytime anyway anywhere apart ape apex apiece app
-appeal appear append apple apply apprise apricot apron apt arbor arc arcade arch archer archway
-arctic ardent ardor are area arena argue aria arid arise ark arm armada armband armchair armful
-armless armor armory armpit armrest army aroma arose around arrange array arrest arrival arrive
-arrow art artful article artisan artist artless artwork as ascend ash ashamed ashen ashore aside ask
-askew asleep aspect aspen aspire assail assault assent assert assess asset assign assist assume
-assure aster astray asylum at ate athlete atlas atom atop attach attack attain attempt attend attest
-attic attire attract auction auditor august auk aunt aura austere author auto autumn avail avenue
-average avert avid avocado avoid await awake awaken award aware awash away awe awesome awful awhile
-awkward awl awning awoke awry ax axe axis axle aye azure
-babble babe baboon baby back backbone backdoor backdrop backfire backhand backing backlog backpack
-backside backup backward backwash backyard bacon bad bade badge badger badly baffle bag bagel
-baggage baggy bagpipe bail bailiff bait bake baker bakery balance balcony bald bale ball ballad
-ballet ballgame balloon ballot ballpark ballroom balm balmy balsam bam bamboo ban banana band
-bandage bandanna bandit bane bang banger bangle banish banjo bank bankbook banker banknote banner
-banquet banshee banter baptism bar barb barber bard bare barefoot barely bargain barge bark barley
-barn barnyard baron barrel barren barrier barter base baseball baseline basement bash bashful basic
-basil basin basis bask basket bass bassoon baste bastion bat batch bath bathe bather bathrobe
-bathroom bathtub baton batter battery battle bauble bawl bay bayou bazaar be beach beacon bead
-beagle beak beaker beam bean beanbag beanie beanpole bear beard bearer bearing beast beastly beat
-beater beating beauty beaver became because beckon become bed bedbug bedpan bedpost bedrock bedroll
-bedroom bedside bedtime bee beech beef beehive beeline been beep beer beeswax beet beetle befall
-before beg began beggar begin begonia beguile begun behalf behave behind behold beige being belch
-belief believe bell bellboy belle bellhop bellow belly belong beloved below belt bench bend beneath
-benefit benign bent bequest beret berry berth beside best bestow bet betray better between bevel
-beware beyond bias bib bicker bicycle bid bidder bide big bike biker bile bill billion bin binary
-bind binder binding bingo biology birch bird birdbath birdcage birdcall birdseed birdsong birth
-birthday biscuit bishop bison bit bite bitten bitter black blacken blackout blade blame blanch bland
-blank blanket blare blast blatant blaze blazer bleach bleak bleat bled bleed blemish blend blender
-bless blew blimp blind blindly blink blip bliss blister blithe blob bloc block bloke blond blood
-bloom blossom blot blouse blow blown blowout blowpipe blue bluebell bluebird bluff blunder blunt
-blur blurt blush bluster boa boar board boast boat boatyard bob bobbin bobcat bode body bog boggle
-bogus boil boiler bold boldly bolt bomb bombard bomber bonbon bond bone bonfire bongo bonnet bonus
-bony boo book bookcase bookend booking booklet bookmark bookshop bookworm boom boon boost booster
-boot booth bootlace border bore boredom born borne borrow boss bossy botch both bother bottle bottom
-bough bought boulder bounce bouncy bound bounty bouquet bout bow bower bowl bowler bowline box
-boxcar boxer boy boyhood boyish brace bracelet bracken bracket brag braid brain brainy brake bramble
-bran branch brand brandy brash brass brat brave bravely bravery brawl brawn brawny bray brazen
-breach bread break breaker breath breathe bred breed breeze breezy brew brewer bribe brick bride
-bridge brief briefly brigade bright brim brine bring brink briny brisk briskly bristle brittle broad
-broaden broadly broil broke broken bronze brooch brood brook broom broth brother brought brow brown
-brownie browse bruise brush brutal brute bubble bubbly buck bucket buckle bud buddy budge budget
-buffalo buffer buffet bug buggy bugle build builder built bulb bulge bulk bulky bull bulldog bullet
-bullfrog bullhorn bullock bullring bully bumble bump bumper bumpy bun bunch bundle bung bungle bunk
-bunker bunny bunting buoy burden bureau burger burglar burly burn burner burnt burp burr burrito
-burrow burst bury bus bush bushy busily bust bustle busy but butcher butler butter button buy buyer
-buzz buzzard buzzer by bye bygone byte
-cab cabbage cabin cabinet cable cache cackle cacti cactus cad cadence cadet cafe cage cake calf call
-caller calling calm calmly calorie calves cam came camel cameo camera camp camper campfire camping
-campsite campus can canal canary cancel candid candle candy cane cannon cannot canoe canopy canteen
-canter canvas canyon cap capable cape caper capital capsule captain captive captor capture car
-carafe caramel carat caravan carbon carcass card cardigan care career carefree careful careless
-cargo carnival carol carp carpet carport carrier carrot carry cart cartel carton cartoon carve
-carver carving cascade case cash cashew cashier casing casino cask casket cast casting castle casual
-cat catalog catcall catch catcher catchy catfish catnap catnip cattle catty catwalk caught cause
-caution cave cavern cavity caw cease cedar cede ceiling celery cell cellar cello cement cent center
-central century cereal certain chafe chaff chain chair chalk chalky champ chance change channel
-chant chaos chap chapel chapter char chard charge chariot charity charm charmer chart charter chase
-chaser chasm chat chatter chatty cheap cheapen cheaply cheat check checkout cheek cheeky cheer
-cheery cheese cheesy cheetah chef chemist cherish cherry chess chest chestnut chew chewy chick
-chicken chide chief chiefly child children chili chill chilly chime chimney chimp chin china chip
-chipmunk chirp chirpy chisel chive choice choir choke chomp choose chop choppy chord chore chorus
-chose chosen chow chowder chronic chubby chuck chuckle chug chunk chunky church churn chute cider
-cigar cinder cinema circle circuit circus cite citizen city civic civil civilly clack clad claim
-clam clammy clamp clan clang clank clap clash clasp class classic classy clatter clause claw clay
-clean cleaner cleanly clear clearly cleaver clef clench clerk clever click client cliff climate
-climb climber clinch cling clingy clinic clink clip clipper cloak clock clod clog clone close
-closely closer closet closing closure clot cloth clothe cloud cloudy clove clover clown club
-clubroom cluck clue clump clumsy clung cluster clutch clutter coach coal coarse coast coaster coat
-coating coatrack coax cob cobble cobbler cobra cobweb cockatoo cockpit cocky cocoa coconut cocoon
-cod coddle code coffee coffer coffin cog coil coin cola cold coldly collar collect college colon
-colony color colt column comb combat combine come comedy comely comet comfort comfy comic comical
-coming comma command commend comment commit common commute compact company compare compass compete
-compile complex comply compose compost compute con conceal concept concern concert conch concise
-condemn condor conduct cone confess confide confirm conform confuse conjure conker connect conquer
-consent consist console consul consult consume contact contain contend content contest context
-contour control convent convert convey convict convoy coo cook cookbook cooker cookie cookout cool
-cooler coolly coop coot cop cope copier copious copper copy copycat coral cord cordial core cork
-corn corncob corner corny coronet correct corsair corset cosmetic cosmos cost costly costume cot
-cottage cotton couch cougar cough could council count counter country county coup couple coupon
-courage courier course court cousin cove coven cover covet cow coward cowbell cowboy cower cowgirl
-cowhand cowshed cowslip coy coyote cozy crab crack cracker crackle cradle craft crafty crag cram
-cramp crane crank cranky cranny crash crass crate crater crave craving crawl crayon craze crazy
-creak creaky cream creamy crease create creator credit creed creek creep creeper creepy cremate
-crepe crept crest crevice crew crib cricket cried crime crimson cringe crinkle crisp crispy critic
-croak crock crook crooked croon crop cross crouch crouton crow crowbar crowd crown crucial crude
-cruel cruelly cruelty cruise cruiser crumb crumble crumpet crumple crunch crusade crush crust crusty
-crutch crux cry crypt crystal cub cube cubicle cuckoo cud cuddle cuddly cue cuff cull culprit cult
-culture cunning cup cupboard cupcake cur curable curator curb curd curdle cure curfew curious curl
-curler curly current curry curse cursor curt curtail curtain curtsy curve curvy cushion cushy cusp
-custard custom cut cutback cute cutlass cutlet cutout cutter cutting cycle cyclist cyclone cymbal
-dab dabble dad daddy daft dagger daily dainty dairy dais daisy dale dam damage dame damp dampen
-damper damsel dance dancer dandy danger dangle dank dapper dare dark darken darkly darkness darkroom
-darling darn dart dash data date dawn day daybreak daydream daylight daylong daytime daze dazzle
-deacon dead deadline deadlock deadly deaf deal dealer dealing dealt dear dearly death deathly debate
-debt debtor decade decay deceive decent decide decimal deck deckhand declare decline decode decoy
-deed deem deep deepen deeply deer default defeat defect defend defense defiant define deflate
-deflect deform deft deftly defy degree delay delete deli delight deliver dell delta delude deluge
-delve demand demo demon den denote dense densely dent dental dentist deny depart depend depict
-deplete deport deposit depot deprive depth deputy derail derive descend desert deserve design desire
-desk despair despise dessert destroy detach detail detain detect deter develop device devil devious
-devise devote devour devout dew dial dialect diamond diary dice dictate did die diet differ dig
-digest digger digit dignity dilute dim dime dimly dimmer dimple din dine diner dinghy dingo dingy
-dinner dip diploma dipper dipstick dire direct dirt dirty disarm disc discard disco disease dish
-dishpan disk dislike dismal dismay dismiss display dispose dispute distant distinct distort disturb
-ditch diva dive diver divide divine dizzy do doable dock dockyard doctor dodge dodo doe does dog
-doghouse dogwood doing dole doll dollar dolphin dolt domain dome don donate done donkey donor donut
-doodle doom door doorbell doorknob doormat doornail doorpost doorstep doorstop doorway dorm dose dot
-dote double doubly doubt dough doughnut dour douse dove dovetail dowdy down downcast downfall
-downhill download downpour downside downtown downward downwind downy doze dozen drab draft drag
-dragnet dragon drain drake drama drank drape drastic draw drawback drawer drawing drawl drawn dread
-dream dreamer dreamt dreamy dreary dredge drench dress dresser drew dribble dried drier drift
-drifter drill driller drink drinker drip drive driven driver driveway drizzle droll drone drool
-droop drop droplet drove drown drowsy drum drumbeat drummer drunk dry dryer dual dub duchess duck
-duckling duct dud dude due duel duet dugout duke dull duly dumbbell dummy dump dumpling dunce dune
-dungeon dunk duo dupe durable during dusk dusky dust dustbin duster dustpan dusty dutiful duty duvet
-dwarf dwell dwelt dye dynamic dynamo
+a aardvark aback abacus abandon abase abash abate abbess abbey abbot abdomen abduct abet abhor abide
+ability abject abjectly abjure ablaze able abloom ablution ably abnormal aboard abode abolish abort
+abortion abortive abound about above abrade abrasion abrasive abreast abridge abroad abrupt abruptly
+abscess abscond absence absent absentee absently absinthe absolute absolve absorb abstain abstract
+abstruse absurd absurdly abundant abuse abuser abusive abut abuzz abysmal abyss acacia academia
+academic academy accede accent accept access accident acclaim accolade accord accost account accrue
+accuracy accurate accursed accuse accuser accustom ace acerbic acetate acetone ache achieve achiever
+achy acid acidic acidity acme acne acolyte acorn acoustic acquaint acquire acquit acre acreage acrid
+acrimony acrobat acronym across acrostic acrylic act action activate active actively activism
+activist activity actor actress actual actually actuary actuate acuity acumen acute acutely ad adage
+adagio adamant adapt adapter adaptive adaptor add addend addendum adder addict addition additive
+addle address adenoid adept adeptly adequacy adequate adhere adherent adhesion adhesive adieu
+adipose adjacent adjoin adjourn adjunct adjust adjuster adjutant admin admiral admire admirer admit
+admonish ado adobe adopt adopter adoption adoptive adorable adorably adore adorn adrift adroit
+adroitly adult adultery advance advent adverb adverse advert advice advise adviser advisor advisory
+advocacy advocate aegis aerate aerial aerie aerobic aerosol aesthete afar affable affably affair
+affect affinity affirm affix afflict affluent afford affront afghan afield afire aflame afloat afoot
+afoul afraid aft after again against agape agate agave age ageless agency agenda agent aghast agile
+agilely agility agitate agitator agleam aglow agnostic ago agog agonize agony agrarian agree aground
+ah aha ahead ahem ahoy aid aide ail aileron ailment aim aimless air airbag airbase airborne airbrush
+aircraft aircrew airdrop airfare airfield airflow airhead airily airiness airless airlift airline
+airliner airlock airmail airman airmen airplane airport airship airspace airspeed airstrip airtight
+airtime airwaves airway airy aisle ajar akin alacrity alarm alarmist alas albacore albeit albino
+album albumen alchemy alcohol alcove alder alderman aldermen ale alert alertly alfalfa alfresco
+algae algebra alias alibi alien alienate alight align alike alimony alive alkali alkaline alkaloid
+all allay allege allegory allegro allergen allergic allergy alley alleyway alliance allocate allot
+allow alloy allspice allude allure allusion allusive ally almanac almighty almond almost alms aloe
+aloft aloha alone along aloof aloofly aloud alp alpaca alpha alphabet alpine already alright also
+altar alter although altitude alto altruism altruist alum aluminum alumna alumni alumnus always am
+amalgam amaranth amass amateur amaze amazing amber ambiance ambience ambient ambition amble ambrosia
+ambush amen amenable amend amenity amethyst amiable amiably amicable amicably amid amidst amino
+amiss amity ammo ammonia amnesia amnesiac amnesty amoeba amok among amongst amoral amorous amortize
+amount amour amp amperage ampere ample amplify amply amputate amputee amulet amuse an anagram analog
+analogue analogy analyses analysis analyst analytic analyze analyzer anarchic anarchy anathema
+anatomy ancestor ancestry anchor anchovy ancient and android anecdote anemia anemic anemone aneurysm
+anew angel angelic anger angina angle angler angora angrily angry angst anguish angular animal
+animate animator anime animus anise aniseed ankle anklet annals anneal annex annotate announce annoy
+annual annually annuity annul anode anoint anomaly anon anorak anorexia another answer ant antacid
+ante anteater antelope antenna antennae anterior anteroom anthem anthill anti antibody antic
+antidote antigen antihero antique antler antonym anvil anxiety anxious any anybody anyhow anymore
+anyone anyplace anything anytime anyway anyways anywhere aorta apace apart apathy ape aperitif
+aperture apex aphid aphorism apiary apiece aplenty aplomb apogee apology apostate apostle app appall
+apparel apparent appeal appear appease append appendix appetite applaud applause apple applet
+applique apply appoint appraise apprise approach approval approve apricot apron apropos apt aptitude
+aptly aptness aqua aquarium aquatic aqueduct aqueous aquifer aquiline arable arachnid arbiter arbor
+arboreal arc arcade arcane arch archaic archduke archer archery archival archive archly archway
+arctic ardent ardently ardor arduous are area arena argon arguable arguably argue argument argyle
+aria arid aridity arise arisen ark arm armada armament armature armband armchair armful armless
+armlet armoire armor armory armpit armrest army aroma aromatic arose around arousal arouse arpeggio
+arraign arrange arranger array arrears arrest arrival arrive arrogant arrow arsenal arsenic arson
+arsonist art arterial artery artful artfully article artifact artifice artisan artist artistic
+artistry artless artsy artwork arty arugula as asbestos ascend ascent ascetic ascot ascribe asexual
+ash ashamed ashen ashore ashtray ashy aside ask askance askew asleep asocial asp aspect aspen
+asphalt aspic aspirant aspire aspirin assail assassin assault assay assemble assembly assent assert
+assess assessor asset assign assignee assist assort assuage assume assure aster asterisk astern
+asteroid asthma astir astonish astound astral astray astride astute astutely asunder asylum at ate
+atheism atheist athlete athletic atlas atoll atom atomic atomizer atonal atone atop atrium atrocity
+atrophy attach attache attack attacker attain attempt attend attendee attest attic attire attitude
+attorney attract attune atypical auburn auction audacity audible audibly audience audio audit
+audition auditor auditory auger aught augment augur august auk aunt auntie aunty aura aural aurora
+auspices austere author autism autistic auto autocrat automate autonomy autopsy autumn autumnal
+avail avarice avatar avenge avenger avenue aver average averse aversion avert avian aviary aviation
+aviator avid avidly avionics avocado avoid avow avowal aw await awake awaken award aware awash away
+awe awesome awful awfully awhile awkward awl awning awoke awoken awry ax axe axial axiom axis axle
+axon aye azalea azure
+baa babble babbler babe baboon baby babyhood babyish babysat babysit bachelor back backache backbeat
+backbone backdate backdoor backdrop backer backfill backfire backhand backhoe backing backlash
+backless backlit backlog backpack backrest backroom backseat backside backspin backstop backup
+backward backwash backyard bacon bacteria bad bade badge badger badlands badly badness baffle bag
+bagel bagful baggage baggy bagpipe bagpiper bah bail bailiff bailout bait bake baker bakery bakeshop
+bakeware balance balcony bald baldly baldness bale baleful balk balky ball ballad ballast ballet
+ballgame balloon ballot ballpark ballroom ballyhoo balm balmy baloney balsa balsam balsamic bam
+bamboo ban banal banality banana band bandage bandana bandanna bandit bandsaw bandy bane bang banger
+bangle banish banister banjo bank bankable bankbook banker banknote bankroll bankrupt banner banquet
+banshee banter baobab baptism baptize bar barb barbaric barbecue barbell barber barcode bard bare
+bareback barefoot barely bareness barf bargain barge barista baritone barium bark barkeep barley
+barmaid barman barmen barn barnacle barnyard baron baroness baroque barrack barrage barrel barren
+barrette barrier barroom barstool barter basal basalt base baseball baseless baseline baseman
+basemen basement bash bashful basic basil basin basis bask basket basketry bass bassinet bassist
+bassoon baste bastion bat batch bated bath bathe bather bathmat bathos bathrobe bathroom bathtub
+batik baton batsman batsmen batten batter battery battle batty bauble baud bauxite bawdy bawl bay
+bayonet bayou bazaar be beach beacon bead beaded beady beagle beak beaker beam bean beanbag beanie
+beanpole bear bearable beard bearer bearing beast beastly beat beatable beaten beater beatific
+beating beatnik beau beautify beauty beaver became because beck beckon become bed bedazzle bedbug
+bedeck bedevil bedlam bedpan bedpost bedrock bedroll bedroom bedsheet bedside bedsore bedstead
+bedtime bee beech beef beefy beehive beeline been beep beeper beer beeswax beet beetle beetroot
+befall befallen befell befit before befoul befriend befuddle beg began beget beggar begin beginner
+begone begonia begot begotten begrudge beguile begun behalf behave behavior behead beheld behemoth
+behest behind behold beholden beholder behoove beige being belabor belated belay belch belfry belie
+belief believe believer belittle bell bellboy belle bellhop bellow belly bellyful belong beloved
+below belt bemoan bemuse bench bend bendable bender beneath benefit benign benignly bent benzene
+bequeath bequest berate bereave bereft beret berg beriberi berm berry berserk berth beseech beset
+beside besides besiege besmirch besotted bespeak bespoke best bestial bestir bestow bet beta betide
+betray betrayal betrayer betroth better bettor between betwixt bevel beverage bevy bewail beware
+bewilder bewitch beyond bezel biannual bias biathlon bib biblical biceps bicker bicycle bid bidden
+bidder bide bidet biennial bier bifocal bifocals big bigamy bighorn bigness bigot bigoted bigotry
+bigwig bike biker bikini bile bilge bilious bilk bill billable billet billfold billiard billion
+billow billowy bin binary bind binder binding binge bingo binomial biofuel biology biomass biome
+bionic biopic biopsy biotech biped bipedal biplane bipolar birch bird birdbath birdcage birdcall
+birdie birdlike birdseed birdsong birth birthday biscotti biscuit bisect bisexual bishop bison
+bisque bistro bit bite biter bitmap bitten bitter bitterly bitty biweekly bizarre blab blabber black
+blacken blackly blackout blacktop bladder blade blah blame blanch bland blandly blank blanket
+blankly blare blarney blase blast blaster blatant blather blaze blazer blazon bleach bleacher bleak
+bleakly bleary bleat bled bleed bleep blemish blench blend blender bless blew blight blimp blind
+blinder blindly blink blinker blintz blip bliss blissful blister blithe blithely blitz blizzard
+bloat blob bloc block blockade blockage blocker blocky blog blogger bloke blond blonde blood
+bloodily bloody bloom bloomers blooper blossom blot blotch blotchy blotter blouse blow blower
+blowfish blowgun blowhard blowhole blown blowout blowpipe blowup blubber blue bluebell bluebird
+bluebook bluefish bluegill bluejay blueness bluff bluish blunder blunt bluntly blur blurb blurry
+blurt blush bluster blustery boa boar board boarder boast boastful boat boater boatload boatman
+boatmen boatyard bob bobbin bobble bobcat bobsled bobtail bode bodice bodied bodily body bodysuit
+bodywork bog bogey bogeyman bogeymen boggle boggy bogus bohemian boil boiler bold boldface boldly
+boldness bolero bollard bologna bolster bolt bomb bombard bombast bomber bonanza bonbon bond bondage
+bone bonehead boneless bonfire bongo bonk bonkers bonnet bonny bonsai bonus bony boo boogie book
+bookable bookcase bookend bookie booking bookish booklet bookmark bookshop bookworm boom boomer boon
+boor boorish boost booster boot booth bootie bootlace bootleg booty booze bop borax border bore
+boredom boringly born borne borough borrow borrower bosom boss bossy bot botanic botanist botany
+botch both bother bottle bottom botulism bouffant bough bought bouillon boulder bounce bouncer
+bouncy bound boundary bounty bouquet bourbon bout boutique bovine bow bowel bower bowl bowler
+bowlful bowline box boxcar boxer boxful boxwood boy boycott boyhood boyish boyishly bozo bra brace
+bracelet bracer bracken bracket brackish brag braggart bragger braid braille brain brainiac brainy
+braise brake bramble bran branch brand brandy brash brashly brass brassy brat bratty bravado brave
+bravely bravery bravo brawl brawler brawn brawny bray brazen brazenly brazier breach bread breadth
+break breakage breaker breakout breakup breast breath breathe breather breathy bred breeches breed
+breeder breeze breezily breezy brethren brevity brew brewer brewery briar bribe bribery brick bridal
+bride bridge bridle brie brief briefly brig brigade brigand bright brighten brightly brim brimful
+brine bring brink briny brioche brisk brisket briskly bristle bristly britches brittle broach broad
+broaden broadly brocade broccoli brochure brogue broil broiler broke broken broker bromide bromine
+bronchi bronco bronze brooch brood broody brook broom broth brother brought brow browbeat brown
+brownie brownish brownout browse browser bruise bruiser brunch brunette brunt brush brusque brutal
+brutally brute brutish bubble bubbler bubbly buck bucket buckeye buckle buckshot buckskin bucolic
+bud buddy budge budget budgie buff buffalo buffer buffet buffoon bug bugaboo bugbear buggy bugle
+bugler build builder buildup built bulb bulbous bulge bulimia bulk bulkhead bulky bull bulldog
+bulldoze bullet bulletin bullfrog bullhorn bullion bullish bullock bullpen bullring bullseye bully
+bulwark bum bumble bummer bump bumper bumpkin bumpy bun bunch bundle bung bungalow bungee bungle
+bunion bunk bunker bunny bunt bunting buoy buoyancy buoyant bur burble burden bureau burgeon burger
+burglar burglary burgle burgundy burial burlap burly burn burnable burner burnish burnout burnt burp
+burr burrito burro burrow burrower bursar burst bury bus busboy bush bushel bushy busily business
+busk busker busses bust buster bustle busy busybody busyness busywork but butane butcher butchery
+butler butt butte butter buttery buttock button buttress buxom buy buyer buyout buzz buzzard buzzer
+buzzkill buzzword by bye bygone bylaw byline bypass byte byway byword
+cab cabal cabana cabaret cabbage cabbie cabernet cabin cabinet cable caboose cacao cache cachet
+cackle cacti cactus cad cadaver caddie caddy cadence cadet cadre caesura cafe caffeine caftan cage
+cagey cagily cahoots caiman cairn cajole cajolery cake calamari calamity calcify calcium calculus
+calendar calf calfskin caliber calico caliper caliph call callable callback caller calling callous
+callow callus calm calmly calmness caloric calorie calve calves calypso cam camber came camel
+camellia cameo camera camisole camp campaign camper campfire camphor camping campsite campus can
+canal canape canard canary canasta cancel cancer candid candidly candle candor candy cane canine
+canister canker cannabis canned cannery cannibal cannily cannoli cannon cannot canny canoe canoeist
+canola canon canonize canopy cant cantata canteen canter canton cantor canvas canvass canyon cap
+capable capably capacity cape caper capful capital capitol caplet capon caprice capsize capstan
+capstone capsule captain caption captive captor capture car carafe caramel carapace carat caravan
+caravel caraway carbide carbine carbon carcass card cardamom cardiac cardigan cardinal cardio care
+careen career carefree careful careless carer caress caret careworn cargo caribou carjack carload
+carnage carnal carnival carob carol caroler carotene carouse carousel carp carpal carpet carpool
+carport carrel carriage carrier carrion carrot carry carryall carryout carsick cart cartel carton
+cartoon carve carver carving cascade case casebook caseload casement cash cashbox cashew cashier
+cashless cashmere casing casino cask casket cassava cassette cassock cast castanet castaway caste
+caster casting castle castoff casual casually casualty cat catacomb catalog catalyst catapult
+cataract catbird catcall catch catchall catcher catchy category cater caterer catfish catgut
+catheter cathode catkin catlike catnap catnip catsup cattle catty catwalk caucus caught cauldron
+caulk causal cause causeway caustic caution cautious cavalier cavalry cave caveat caveman cavemen
+cavern caviar cavity cavort caw cay cayenne cease cedar cede cedilla ceiling celerity celery
+celibacy celibate cell cellar cellist cello cellular cement cemetery censer censor censure census
+cent centaur center central centric centrist century ceramic cereal cerebral cerebrum ceremony
+certain certify cerulean cervical cervix cesspool chafe chaff chagrin chain chainsaw chair chairman
+chairmen chaise chalet chalice chalk chalky chamber chamois champ champion chance chancel chancy
+change changer channel chant chanter chaos chaotic chap chapel chaperon chaplain chapter char
+charade charcoal chard charge charger chariot charisma charity charm charmer chart charter chase
+chaser chasm chassis chaste chasten chastise chastity chat chatbot chateau chatroom chattel chatter
+chatty cheap cheapen cheaply cheat cheater check checkbox checker checkout checkup cheddar cheek
+cheekily cheeky cheep cheer cheerful cheerily cheerio cheery cheese cheesy cheetah chef chemical
+chemise chemist chenille cherish cheroot cherry cherub cherubic chervil chess chest chestnut chew
+chewer chewy chic chick chicken chickpea chicory chide chief chiefly chiffon chigger child childish
+children chili chill chiller chilly chime chimera chimney chimp chin china chinless chino chintz
+chintzy chip chipmunk chipotle chipper chirp chirpy chirrup chisel chit chivalry chive chloride
+chlorine choice choir choirboy choke cholera choleric chomp choose chooser choosy chop chopper
+choppy choral chorale chord chore chorizo chortle chorus chose chosen chow chowder christen chrome
+chromium chronic chubby chuck chuckle chug chum chummy chump chunk chunky church churlish churn
+chute chutney chutzpah ciabatta cicada cider cigar cilantro cinch cinder cinema cinnamon cipher
+circa circle circlet circuit circular circus cirrus cistern citadel citation cite citizen citric
+citron citrus city citywide civet civic civics civil civilian civility civilize civilly clack clad
+claim claimant clam clambake clamber clammy clamor clamp clan clang clank clannish clap clapper
+claptrap claret clarify clarinet clarion clarity clash clasp class classic classify classy clatter
+clause clavicle claw clay clean cleaner cleanly cleanse cleanser cleanup clear clearly cleat
+cleavage cleave cleaver clef cleft clemency clement clench clergy cleric clerical clerk clever
+cleverly cliche click clicker client cliff climate climatic climax climb climber clime clinch
+clincher cling clingy clinic clinical clink clinker clip clipper clique cloak clobber cloche clock
+clod cloddish clog cloister clomp clone clop closable close closely closeout closer closet closeup
+closing closure clot cloth clothe clothier cloud cloudily cloudy clout clove cloven clover clown
+clownish cloy club clubfoot clubroom cluck clue clueless clump clumpy clumsily clumsy clung clunk
+clunky cluster clutch clutter coach coal coalesce coarse coarsely coarsen coast coastal coaster coat
+coating coatless coatrack coatroom coattail coauthor coax cob cobalt cobble cobbler cobra cobweb
+coca coccyx cockatoo cockeyed cockle cockpit cocktail cocky cocoa coconut cocoon cod coda coddle
+code codeine coder codex codfish codger codicil codify coed coerce coercion coercive coexist coffee
+coffer coffin cog cogent cogitate cognac cognate cogwheel cohere coherent cohesion cohesive cohort
+coif coiffure coil coin coinage coincide coke cola colander cold coldly coldness coleslaw colic
+colicky coliseum colitis collage collagen collapse collar collard collate collect college collide
+collie colloquy collude cologne colon colonel colonial colonist colonize colony color colorful
+colossal colossus colt column coma comatose comb combat combine combo come comeback comedian
+comedown comedy comely comer comet comfort comfy comic comical coming comma command commando
+commence commend comment commerce commit commode common commoner commonly communal commune commute
+commuter compact compadre company compare comparer compass compel compete compile compiler complain
+complete complex comply comport compose composer compost compote compound compress comprise compute
+computer comrade con concave conceal concede conceit conceive concept concern concert concerto conch
+concise conclave conclude concoct concord concrete concur condemn condense condo condone condor
+conduct conduit cone confer confess confetti confide confine confirm conflate conflict conform
+confound confront confuse conga congeal congest congress conic conical conifer conjoin conjugal
+conjure conjurer conk conker connect connive connote conquer conquest consent conserve consider
+consign consist console consomme consort conspire constant construe consul consular consult consume
+consumer contact contain contempt contend content contest context continue contort contour contract
+contrail contrary contrast contrite contrive control convene convent converge converse convert
+convex convey conveyor convict convince convoy convulse coo cook cookbook cooker cookie cookout
+cookware cool coolant cooldown cooler coolly coolness coop coot cop copay cope copier copilot
+copious copper copse copter copy copycat copyist coquette coral cord cordial cordless cordon
+corduroy core corgi cork corn cornball corncob cornea corner cornet cornice cornmeal cornrow corny
+corolla corona coronary coroner coronet corporal corps corpse corpus corral correct corridor corrode
+corrupt corsage corsair corset cortex cosign cosine cosmetic cosmic cosmos cosset cost costly
+costume cot coterie cottage cotton couch cougar cough could coulomb council counsel count counter
+countess country county coup coupe couple couplet coupon courage courier course court courtesy
+courtly cousin couture cove coven covenant cover coverage coverall coverlet covert covertly covet
+covetous covey cow coward cowardly cowbell cowboy cower cowgirl cowhand cowhide cowl cowlick
+coworker cowpoke cowpox cowshed cowslip coxswain coy coyly coyness coyote cozily coziness cozy crab
+crabby crabmeat crack cracker crackle crackpot cradle craft craftily crafty crag craggy cram cramp
+crampon crane cranium crank cranky cranny crash crasher crass crate crater cravat crave craven
+craving craw crawfish crawl crawler crayfish crayon craze crazily crazy creak creaky cream creamer
+creamery creamy crease create creation creative creator creature creche credence credible credibly
+credit creditor credo creed creek creel creep creeper creepy cremate crepe crept crescent cress
+crest crevasse crevice crew crewman crewmen crib crick cricket cried crier crime criminal crimp
+crimson cringe crinkle crinkly crises crisis crisp crisply crispy criteria critic critical critique
+critter croak croaky crochet crock crockery crocus crone crony crook crooked croon crooner crop
+croquet cross crossbar crossbow crosscut crossly crotch crouch croup croupier crouton crow crowbar
+crowd crown crucial crucible crucifix crucify crud cruddy crude crudely crudity cruel cruelly
+cruelty cruet cruise cruiser cruller crumb crumble crumbly crummy crumpet crumple crunch crunchy
+crusade crusader crush crusher crust crusty crutch crux cry crybaby crypt cryptic crystal cub cubby
+cube cubic cubical cubicle cubism cubist cubit cuckoo cucumber cud cuddle cuddly cudgel cue cuff
+cuisine culinary cull culpable culprit cult cultural culture culvert cumin cumulus cunning cup
+cupboard cupcake cupful cupola cur curable curate curative curator curb curbside curd curdle cure
+curfew curio curious curl curler curlew curlicue curly currant currency current curry curse cursive
+cursor cursory curt curtail curtain curtly curtness curtsy curve curvy cushion cushy cusp cuspid
+cuss custard custody custom customer cut cutaway cutback cute cuteness cutesy cuticle cutie cutlass
+cutlery cutlet cutoff cutout cutter cutting cyan cyanide cyborg cycle cyclic cyclical cyclist
+cyclone cygnet cylinder cymbal cynic cynical cynicism cypress cyst czar
+dab dabble dabbler dad daddy daemon daffodil daffy daft dagger dahlia daily daintily dainty daiquiri
+dairy dairyman dais daisy dale dally dam damage damask dame damnable damp dampen damper dampness
+damsel damson dance dancer dandle dandruff dandy dang danger dangle dank dapper dapple dare daringly
+dark darken darkish darkly darkness darkroom darling darn dart dash dasher dashiki data database
+dataset date dateline daub daughter daunt dawdle dawn day daybed daybreak daycare daydream daylight
+daylily daylong dayroom daytime daze dazedly dazzle deacon dead deadbeat deadbolt deaden deadline
+deadlock deadly deadpan deadwood deaf deafen deafness deal dealer dealing dealt dean deanery dear
+dearie dearly dearness dearth death deathbed deathly debacle debar debark debase debate debater
+debauch debility debit debonair debrief debris debt debtor debug debugger debunk debut decade
+decadent decaf decagon decal decamp decant decanter decay decease deceit deceive deceiver decency
+decent decently decibel decide decimal decimate decipher decision decisive deck deckhand declaim
+declare decline decode decoder decor decorate decorous decorum decoy decrease decree decrepit decry
+decrypt dedicate deduce deduct deed deejay deem deep deepen deeply deer deerskin deface defame
+default defeat defect defector defend defender defense defer deferral defiance defiant deficit
+defile define definite deflate deflect defog defogger deform defraud defray defrost deft deftly
+deftness defunct defuse defy degrade degree deice deify deign deist deity deject delay delegate
+delete deletion deli delicacy delicate delight delimit delirium deliver delivery dell delouse delta
+delude deluge delusion deluxe delve demand demean demented dementia demerit demigod demise demo
+democrat demolish demon demonic demonize demote demotion demur demure demurely den denial denim
+denizen denote denounce dense densely density dent dental dentist denture denude deny depart depend
+depict deplete deploy deport depose deposit depot deprave depress deprive depth deputy derail
+derange derby derelict deride derision derisive derive dermis derrick dervish descend descent
+describe deselect desert deserter deserve design designer desire desirous desist desk desktop
+desolate despair despise despite despoil despot despotic dessert destine destiny destroy detach
+detail detain detainee detect detector deter detest dethrone detonate detour detox detract deuce
+devalue develop deviant deviate device devil devilish devious devise devolve devote devotee devotion
+devour devout devoutly dew dewdrop dewlap dewy dextrose diabetes diabetic diabolic diadem diagnose
+diagonal diagram dial dialect dialog dialogue dialysis diameter diamond diaper diarist diarrhea
+diary diatom diatribe dibs dice dicey dicker dictate dictator diction dictum did didactic die
+diehard diesel diet dietary dieter dietetic differ diffuse diffuser dig digest digger digit digital
+dignify dignity digress dilate dilatory dilemma diligent dill dilute dilution dim dime diminish
+dimly dimmer dimness dimple dimwit din dinar dine diner dinette ding dingbat dinghy dingo dingoes
+dingy dinky dinner dinosaur dint diocese diode diorama dioxide dip diploma diplomat dipper dipstick
+dire direct directly director dirge dirt dirtily dirty disable disagree disallow disarm disarray
+disaster disavow disband disbar disburse disc discard discern disciple disclaim disclose disco
+discolor discord discount discover discreet discrete discus discuss disdain disease diseased
+disfavor disgorge disgrace disguise disgust dish dishevel dishonor dishpan dishrag dishware disinter
+disjoin disjoint disk diskette dislike dislodge disloyal dismal dismally dismay dismiss dismount
+disobey disorder disown dispatch dispel dispense disperse displace display disposal dispose disprove
+dispute disquiet disrobe disrupt dissect dissent dissolve dissuade distance distant distaste distend
+distill distinct distort distract distress district distrust disturb disunity disuse ditch dither
+ditto ditty ditzy diuretic diurnal diva divan dive diver diverge diverse divert divest divide
+dividend divider divine divinely divinity division divisive divisor divorce divorcee divot divulge
+divvy dizzily dizzy do doable docent docile docilely docility dock docket dockside dockyard doctor
+doctoral doctrine document dodge dodger dodgy dodo doe doer does doeskin doff dog dogfight dogfish
+doggedly doggerel doggie doggone doggy doghouse dogleg dogma dogmatic dogsled dogwood doily doing
+dojo doldrums dole doleful doll dollar dollop dolly dolorous dolphin dolt domain dome domestic
+domicile dominant dominate domineer dominion domino don donate donation done dongle donkey donor
+donut doodad doodle doodler doom doomsday door doorbell doorjamb doorknob doorman doormat doormen
+doornail doorpost doorstep doorstop doorway dopamine dope dopey dork dorky dorm dormant dormer
+dormice dormouse dorsal dory dosage dose dossier dot dotage dote doth dotty double doublet doubly
+doubt doubter doubtful dough doughnut doughy dour dourly douse dove dovecote dovetail dowager dowdy
+dowel down downbeat downcast downer downfall downhill download downplay downpour downside downsize
+downtime downtown downturn downward downwind downy dowry dowse doze dozen dozy drab drachma draft
+draftee drafter drafty drag dragnet dragon dragoon dragster drain drainage drake dram drama dramatic
+drank drape drapery drastic drat draw drawback drawer drawing drawl drawn dray dread dreadful dream
+dreamer dreamily dreamt dreamy drearily dreary dredge dredger dreg drench dress dressage dresser
+dressy drew dribble dried drier drift drifter drill driller drink drinker drip drippy drivable drive
+drivel driven driver driveway drizzle droll drone drool droop droopy drop dropkick droplet dropout
+dropper dross drought drove drover drown drowse drowsily drowsy drub drudge drudgery drug druggist
+druid drum drumbeat drummer drumroll drunk drunkard drunken dry dryad dryer dryly dryness drywall
+dual duality dub dubious duchess duchy duck duckbill duckling duckpond duckweed ducky duct ductile
+dud dude due duel duelist duet duffel duffer dug dugong dugout duh duke dukedom dulcet dulcimer dull
+dullard dullness dully duly dumb dumbbell dumbly dummy dump dumper dumpling dumpster dumpy dun dunce
+dune dung dungeon dunk dunker duo duodenum dupe duplex durable durably duration duress during durum
+dusk dusky dust dustbin duster dustless dustpan dusty dutiful duty duvet dwarf dwarves dwell dweller
+dwelt dwindle dye dyer dynamic dynamism dynamite dynamo dynastic dynasty dyslexia dyslexic dystopia
 each eager eagerly eagle ear eardrum earful earl earlobe early earmark earmuff earn earnest earning
 earplug earring earshot earth earthy earwig ease easel easily east eastern easy eat eatable eaten
 eater ebb ebony echo eclipse ecology economy edge edging edgy edit edition editor educate eel eerie
