@@ -318,211 +318,298 @@ dummies dumped dumpers dumpier dumpiest dumping dumps dunces dunes dungeons dunk
 dunks duos duped dupes duping duplexes dustbins dusted dusters dustier dustiest dusting dustpans
 dusts duties duvets dwarfed dwarfing dwarfs dwelled dwellers dwelling dwells dwindled dwindles dyed
 dyeing dyers dyes dying dynamics dynamos
-eagles eardrums earfuls earlier earliest earlobes earls earmarks earmuffs earned earnings earns
-earplugs earrings ears earthier earths earwigs eased easels eases easier easiest easing eaters
-eating eats ebbed ebbing ebbs echoed echoes echoing eclipsed eclipses edged edges edgier edgiest
-edgings edited editing editions editors edits educated educates eels eerier eeriest effected effects
-efforts eggcups egged egging eggs egos egrets eighths eighties eights eked ekes eking elapsed
-elapses elapsing elastics elbowed elbowing elbows elders elected electing elects elegies elements
-elevens elites elks elms eloped elopes eloping eluded eludes eluding emailed emailing emails
-embarked embarks embers emblems embraced embraces emeralds emerged emerges emerging emits emitted
-emitting emotions emperors empires employed employs emptied empties emptying emulated emulates emus
-enabled enables enabling enacted enacting enacts encased encases encasing enchants enclosed encloses
-encored encores encoring endeared endears ended endgames endings endowed endowing endows ends
-endured endures enduring enemies enfolded enfolds enforced enforces engaged engages engaging engines
-engraved engraves engulfed engulfs enigmas enjoyed enjoying enjoys enlarged enlarges enlisted
-enlists enraged enrages enraging enriched enriches ensued ensues ensuing ensured ensures ensuring
-entailed entails entered entering enters enticed entices enticing entities entitled entitles entries
-envied envies envoys envying epics episodes epochs equaled equaling equals equators equipped equips
-eras erased erases erasing eroded erodes eroding errands erred erring errors errs erupted erupting
-erupts escaped escapes escaping escorted escorts essays essences estates esteemed esteems etched
-etches etchings evaded evades evading evened evenings evens events eves evicted evicting evicts
-evils evoked evokes evoking ewes exalted exalting exalts examined examines examples exams exceeded
-exceeds excelled excels excepted excepts excesses excited excites exciting exclaims excluded
-excludes excused excuses excusing executed executes exerted exerting exerts exhaled exhales exhaling
-exhausts exhibits exiled exiles exiling existed existing exists exited exiting exits expanded
-expands expected expects expelled expels experts expired expires expiring explains exploded explodes
-exploits explored explores exported exports exposed exposes exposing extended extends extents
-extracts extras extremes eyeballs eyebrows eyed eyefuls eyeing eyelets eyelids eyes eyesores
-fables fabrics faced faces facets facials facings factored factors facts faded fades fading fads
-failed failings fails failures fainted fainter faintest fainting faints fairer fairest fairies fairs
-fairways faiths faked fakes faking falcons falling falls faltered falters families fanatics fancied
-fancier fancies fanciest fancying fanfares fangs fanned fanning fans fared fares faring farmed
-farmers farming farms fashions fasted fastened fastens faster fastest fasting fasts fates fathered
-fathers fathomed fathoms fatigued fatigues fats fatter fattest fattier fattiest faucets faulted
-faulting faults favored favoring favors fawned fawning fawns faxed faxes faxing fazed fazes fazing
-feared fearing fears feasted feasting feasts feathers feats featured features fedoras feebler
-feeblest feeders feedings feeds feelers feelings feels fees felines felled felling fellows fells
-fenced fences fencing fended fenders fending fends fens ferns ferrets ferried ferries ferrying
-festoons fetched fetches fetching feuded feuding feuds fevered fevering fevers fewest fibbed fibbing
-fibers fibs fictions fiddled fiddlers fiddles fiddling fidgeted fidgets fielded fielding fields
-fiends fiercer fiercest fierier fieriest fiestas fifes fifteens fifths fighters fighting fights figs
-figured figures figuring filed files filings filled filleted fillets fillies fillings fills filmed
-filming films filtered filters filthier finales finals financed finances finches finders findings
-finds fined finer fines finest fingered fingers fining finished finishes fins firearms fired fires
-firing firmed firmer firmest firming firms firs firsts fished fishes fishier fishiest fishing
-fishnets fists fits fitted fitters fittest fittings fives fixed fixes fixings fixtures fizzed fizzes
-fizzier fizziest fizzing fizzled fizzles fizzling fjords flabbier flagged flagging flagons flags
-flailed flailing flails flaked flakes flakier flakiest flaking flamed flames flaming flanked
-flanking flanks flannels flapped flappers flapping flaps flared flares flaring flashed flashes
-flashier flashing flasks flats flattens flatters flattest flaunted flaunts flavored flavors flawed
-flawing flaws fleas flecked flecking flecks fleeced fleeces fleecing fleeing flees fleets fleshed
-fleshes fleshing flexed flexes flexing flicked flickers flicking flicks fliers flies flights
-flimsier flinched flinches flinging flings flints flipped flippers flipping flips flirted flirting
-flirts flits flitted flitting floated floaters floating floats flocked flocking flocks floes flooded
-flooding floods floored flooring floors flopped floppier floppies flopping flops flossed flosses
-flossing floured flouring flours flouted flouting flouts flowed flowered flowers flowing flows flues
-fluffed fluffier fluffing fluffs fluids flukes flurries flushed flushes flushing flusters flutes
-flutters flyers flying foals foamed foamier foamiest foaming foams focused focuses focusing foes
-fogged foggier foggiest fogging foghorns fogs foiled foiling foils folded folders folding folds
-folios folks follies followed follows fonder fondest fonts foods fooled fooling fools footed foots
-foraged forages foraging forays forbids forced forces forcing forded fording fords forearms forests
-forged forges forgets forgings forgives forgoes forgoing forked forking forks formals formats formed
-forming forms formulas forsakes fortes forties forts fortunes forums forwards fossils fostered
-fosters fouled fouler foulest fouling fouls founded founders founding founds fours fourths fowls
-foxes foxholes foxier foxiest foxtrots foyers frailer frailest framed frames framing franker
-frankest frauds frayed fraying frays freaked freaking freaks freckled freckles freed freedoms
-freeing freer frees freest freeways freezers freezes freezing frenzies freshens fresher freshest
-frets fretted fretting friars fridges fried friends fries frillier frills fringed fringes fringing
-frisked friskier frisking frisks fritters frocks frogs fronds fronted fronting fronts frosted
-frostier frosting frosts frothed frothier frothing froths frowned frowning frowns fruitier fruits
-frying fudged fudges fudging fueled fueling fuels fulfills fuller fullest fumbled fumbles fumbling
-fumed fumes fuming funded funding funds funerals funneled funnels funnier funniest furnaces furriest
-furrowed furrows furs furthers fused fuses fusing fussed fusses fussier fussiest fussing futures
+eagles eaglets earaches earbuds eardrums earfuls earlier earliest earlobes earls earmarks earmuffs
+earned earners earnings earns earplugs earrings ears earthier earths earwigs eased easels eases
+easier easiest easing eateries eaters eating eats eaves ebbed ebbing ebbs ebooks echoed echoes
+echoing eclairs eclipsed eclipses eddied eddies eddying edged edgers edges edgier edgiest edgings
+edibles edicts edifices edified edifies edifying edited editing editions editors edits educated
+educates eels eerier eeriest effaced effaces effacing effected effects effigies efforts eggcups
+egged eggheads egging eggnogs eggs egoists egos egotists egrets eiders eighths eighties eights
+ejected ejecting ejects eked ekes eking elapsed elapses elapsing elastics elated elates elating
+elations elbowed elbowing elbows elders elected electing electors elects elegies elements elevated
+elevates elevens elicited elicits elided elides eliding elites elitists elixirs elks ellipses elms
+eloped elopes eloping eluded eludes eluding emailed emailing emails emanated emanates embalmed
+embalms embarked embarks embedded embeds embers emblems embodied embodies embossed embosses embraced
+embraces embroils embryos emceed emceeing emcees emended emending emends emeralds emerged emerges
+emerging emigres emirates emirs emits emitted emitters emitting emojis emoted emotes emoting
+emotions emperors empires employed employs empowers emptied empties emptying emulated emulates emus
+enabled enablers enables enabling enacted enacting enacts enameled enamels enamored enamors encamped
+encamps encased encases encasing enchants enclaves enclosed encloses encoded encoders encodes
+encoding encored encores encoring encrusts encrypts endeared endears ended endgames endings endives
+endnotes endorsed endorses endowed endowing endows ends endured endures enduring enemas enemies
+enfolded enfolds enforced enforces engaged engages engaging engines engorged engorges engraved
+engraves engulfed engulfs enhanced enhances enigmas enjoined enjoins enjoyed enjoying enjoys
+enlarged enlarges enlisted enlists enlivens enmeshed enmeshes enmities ennobled ennobles enraged
+enrages enraging enriched enriches enrolled enrolls ensigns enslaved enslaves ensnared ensnares
+ensued ensues ensuing ensured ensures ensuring entailed entails entered entering enters enthused
+enthuses enticed entices enticing entities entitled entitles entombed entombs entrants entraps
+entreats entrees entries entrusts entwined entwines envelops envied envies envoys envying enzymes
+eons epaulets epees epics epicures epigrams episodes epistles epitaphs epithets epitomes epochs
+epoxies equaled equaling equals equated equates equating equators equipped equips equities eras
+erased erasers erases erasing erasures erected erecting erects ermines eroded erodes eroding errands
+erred erring errors errs erupted erupting erupts escaped escapees escapes escaping eschewed eschews
+escorted escorts escrows espied espies espoused espouses espying essays essences estates esteemed
+esteems esters etched etchers etches etchings ethers ethics etudes eulogies euros evacuees evaded
+evaders evades evading evasions evened evenings evens events eves evicted evicting evicts evils
+evinced evinces evincing evoked evokes evoking evolved evolves evolving ewers ewes exalted exalting
+exalts examined examines examples exams exceeded exceeds excelled excels excepted excepts excerpts
+excesses excised excises excising excited excites exciting exclaims excluded excludes excreted
+excretes excused excuses excusing executed executes exempted exempts exerted exerting exerts exhaled
+exhales exhaling exhausts exhibits exhorted exhorts exhumed exhumes exhuming exiled exiles exiling
+existed existing exists exited exiting exits expanded expands expanses expats expected expects
+expelled expels expended expends expenses experts expiated expiates expired expires expiries
+expiring explains exploded explodes exploits explored explores exported exports expos exposed
+exposes exposing expounds expunged expunges extended extends extents extolled extols extorted
+extorts extracts extras extremes extruded extrudes exuded exudes exuding exulted exulting exults
+eyeballs eyebrows eyed eyefuls eyeing eyelets eyelids eyes eyesores
+fables fabrics facades faced faces facets facials facings factions factored factors facts faded
+fades fading fads failed failings fails failures fainted fainter faintest fainting faints fairer
+fairest fairies fairs fairways faiths fajitas faked fakers fakes faking falcons falling fallouts
+falls faltered falters families famished famishes fanatics fancied fancier fancies fanciest fancying
+fandoms fanfares fangs fanned fanning fans fantails fanzines farces fared fares faring farmed
+farmers farming farms farriers fascias fascists fashions fasted fastened fastens faster fastest
+fasting fasts fates fatheads fathered fathers fathomed fathoms fatigued fatigues fats fattened
+fattens fatter fattest fattier fattiest faucets faulted faultier faulting faults fauns favored
+favoring favors fawned fawning fawns faxed faxes faxing fazed fazes fazing feared fearing fears
+feasted feasting feasts feathers feats featured features fedoras feebler feeblest feeders feedings
+feeds feelers feelings feels fees feigned feigning feigns feinted feinting feints feistier felines
+felled felling fellows fells felonies felons females femurs fenced fencers fences fencing fended
+fenders fending fends fens ferments ferns ferrets ferried ferries ferrules ferrying fessed fesses
+fessing festered festers festoons fests fetched fetches fetching feted fetes feting fetishes
+fetlocks fettered fetters fetuses feuded feuding feuds fevered fevering fevers fewest fezzes
+fiancees fiances fiascos fiats fibbed fibbers fibbing fibers fibs fibulas fictions fiddled fiddlers
+fiddles fiddling fidgeted fidgets fiefdoms fiefs fielded fielders fielding fields fiends fiercer
+fiercest fierier fieriest fiestas fifes fifteens fifths fighters fighting fights figments figs
+figured figures figuring filberts filched filches filching filed files filets filings filled fillers
+filleted fillets fillies fillings fills filmed filming films filtered filters filthier finagled
+finagles finales finals financed finances finches finders findings finds fined finer fines finessed
+finesses finest fingered fingers finials fining finished finishes finks fins firearms firebugs fired
+firepits fires firing firmed firmer firmest firming firms firs firsts fished fishers fishes fishier
+fishiest fishing fishnets fissions fissures fistfuls fists fits fitted fitters fittest fittings
+fives fixated fixates fixating fixed fixers fixes fixings fixtures fizzed fizzes fizzier fizziest
+fizzing fizzled fizzles fizzling fjords flabbier flagged flagging flagons flags flailed flailing
+flails flaked flakes flakier flakiest flaking flambes flamed flames flaming flanges flanked flankers
+flanking flanks flannels flans flapped flappers flapping flaps flared flares flareups flaring
+flashed flashers flashes flashier flashing flasks flatbeds flatcars flats flattens flatters flattest
+flaunted flaunts flavored flavors flawed flawing flaws flayed flaying flays fleabags fleas flecked
+flecking flecks fledged fledges fledging fleeced fleeces fleecing fleeing flees fleets fleshed
+fleshes fleshier fleshing flexed flexes flexing flicked flickers flicking flicks fliers flies
+flights flimsier flinched flinches flinging flings flints flipped flippers flipping flips flirted
+flirtier flirting flirts flits flitted flitting floated floaters floating floats flocked flocking
+flocks floes flogged flogging flogs flooded flooding floods floored flooring floors flopped floppier
+floppies flopping flops florets florins florists flossed flosses flossing flounced flounces floured
+flouring flours flouted flouting flouts flowed flowered flowers flowing flows flubbed flubbing flubs
+flues fluffed fluffier fluffing fluffs fluids flukes flumes flunked flunkies flunking flunks
+flurries flushed flushes flushing flusters flutes flutists flutters flyers flying flyovers flyways
+foals foamed foamier foamiest foaming foams fobbed fobbing fobs focused focuses focusing foes fogged
+foggier foggiest fogging foghorns fogies fogs foibles foiled foiling foils foisted foisting foists
+folded folders folding foldouts folds folios folks follies followed follows fomented foments
+fondants fonder fondest fondled fondles fondling fondues fonts foodies foods fooled fooling fools
+footed footers footings foots fops foraged foragers forages foraging forays forbears forbids forced
+forces forcing forded fording fords forearms foregoes forelegs forepaws foresees forests forfeits
+forged forgers forges forgets forgings forgives forgoes forgoing forked forkfuls forking forks
+formals formats formed forming forms formulas forsakes fortes forties forts fortunes forums forwards
+fossils fostered fosters fouled fouler foulest fouling fouls founded founders founding founds founts
+fours fourths fowls foxes foxholes foxier foxiest foxtails foxtrots foyers fracases fracked fracking
+fracks fractals frailer frailest framed framers frames framing francs franker frankest frappes
+frauds frayed fraying frays frazzled frazzles freaked freakier freaking freaks freckled freckles
+freebies freed freedoms freeing freer frees freesias freest freeways freezers freezes freezing
+frenzies frescos freshens fresher freshest frets fretted fretting friaries friars fridges fried
+friends fries friezes frigates frights frillier frills fringed fringes fringing frisked friskier
+frisking frisks fritters frizzed frizzes frizzier frizzing frizzled frizzles frocks frogs frolics
+fronds fronted fronting fronts frosted frostier frosting frosts frothed frothier frothing froths
+frowned frowning frowns fruitier fruits frumpier frumps fryers frying fuchsias fuddled fuddles
+fuddling fudged fudges fudging fueled fueling fuels fugues fulcrums fulfills fuller fullest fumbled
+fumbles fumbling fumed fumes fuming funded funding funds funerals funkier funkiest funneled funnels
+funnier funniest furled furling furlongs furls furnaces furors furriers furriest furrowed furrows
+furs furthers fused fuses fusing fusions fussed fusses fussier fussiest fussing futons futures
 fuzzier fuzziest
-gables gadgets gagged gagging gags gained gaining gains gaits galas galaxies gales galled galleys
-galling gallons galloped gallops galls gals gambits gambled gamblers gambles gambling gamers games
-ganders ganged ganging gangs gangways gannets gaped gapes gaping gapped gapping gaps garages garbed
-garbing garbs gardened gardens gargled gargles gargling garlands garments garnets garrets garters
-gases gashed gashes gashing gaskets gasped gasping gasps gassed gassing gated gates gateways
-gathered gathers gating gaudier gaudiest gauged gauges gauging gavels gawked gawking gawks gazebos
-gazed gazelles gazes gazettes gazing geared gearing gears geckos gelled gelling gels gems genders
-generals generics genes genies geniuses genres gentled gentler gentles gentlest gentling gerbils
-germs gestured gestures gets getting geysers ghosts ghouls giants gibbons giddier giddiest gifting
-gifts giggled giggles giggling gigs gilded gilding gilds gills gimmicks gingers gins giraffes girded
-girders girding girdles girds girls givers gives giving glaciers gladdens gladder gladdest glades
-glanced glances glancing glands glared glares glaring glasses glassier glazed glazes glazing gleamed
-gleaming gleams gleaned gleaning gleans glens glided gliders glides gliding glimmers glimpsed
-glimpses glinted glinting glints glistens glitters gloated gloating gloats globes globs gloomier
-glories glossed glosses glossier glossing gloved gloves gloving glowed glowing glows glued glues
-gluing glummer glummest gluttons gnats gnawed gnawing gnaws gnomes gnus goaded goading goads goals
-goats gobbled gobbles gobbling goblets goblins gods godsons goings golds golfed golfers golfing
-golfs gondolas gongs goodbyes goodies goofier goofiest goons gophers gored gores gorged gorges
-gorging gorier goriest gorillas goring goslings gossiped gossips gouged gouges gouging gourds
-gourmets governed governs gowns grabbed grabbing grabs graced graces gracing graded grades grading
-grafted grafting grafts grails grains grammars grams grander grandest grandmas grandpas grannies
-granted granting grants grapes graphed graphing graphs grappled grapples grasped grasping grasps
-grasses grassier grated graters grates gratings gravels graver graves gravest gravies grayed grayer
-grayest graying grays grazed grazes grazing greased greases greasier greasing greater greatest
-greats greedier greener greenest greens greeted greeting greets griddles grids griefs grieved
-grieves grieving griffins grilled grilling grills grimaced grimaces grimier grimiest grimmer
-grimmest grinders grinding grinds grinned grinning grins griped gripes griping gripped gripping
-grips grits gritted grittier gritting groaned groaning groans grocers groggier groomed grooming
-grooms grooved grooves groovier grooving grossed grosser grosses grossest grossing grottos grounded
-grounds grouped grouping groups groused grouses grousing groveled grovels groves growers growing
-growled growling growls grows growths grubbier grubs grudged grudges grudging gruffer gruffest
-grumbled grumbles grumpier grunted grunting grunts guarded guarding guards guessed guesses guessing
-guests guided guides guiding guilds guiltier guises guitars gulches gulfs gullies gulls gulped
-gulping gulps gumballs gumdrops gummed gumming gums gunned gunners gunning guns guppies gurus gushed
-gushes gushing gustier gustiest gusts guts gutted gutters gutting guys guzzled guzzles guzzling gyms
-habitats habits hacked hacking hacks haddocks haggled haggles haggling hags hailed hailing hails
-haircuts hairier hairiest hairnets hairpins hairs halibuts halls hallways haloed haloing halos
-halted halters halting halts hamlets hammered hammers hammocks hampered hampers hams hamsters
-handbags handed handfuls handier handiest handing handled handlers handles handling handouts hands
-handsaws handsets hangars hanged hangers hangings hangouts hangs happened happens happier happiest
-harassed harasses harbored harbors hardened hardens harder hardest hardier hardiest hares harmed
-harming harms harped harping harpoons harps harsher harshest harts harvests hashed hashes hashing
-hastened hastens hastier hastiest hatbands hatboxes hatched hatches hatchets hatching hated hates
-hating hatpins hats hatters hauled hauling hauls haunches haunted haunting haunts havens having
-hawks hazarded hazards hazels hazes hazier haziest headed headers headings heads headsets healed
-healers healing heals heaped heaping heaps hearings hears heartens hearths heartier hearts heated
-heaters heaths heating heats heaved heavens heaves heavier heavies heaviest heaving hedged hedges
-hedging heeded heeding heeds heeled heeling heels hefted heftier heftiest hefting hefts heights
-heirs hellos hells helmets helms helped helpers helpings helps hemmed hemming hems hens heralded
-heralds herbs herded herding herds hermits heroics heroines herons herrings hewed hewing hews
-hexagons hexed hexes hexing hiccuped hiccups hides hiding higher highest highs highways hijacked
-hijacks hiked hikers hikes hiking hillier hilliest hills hilltops hilts hindered hinders hinds
-hinged hinges hinging hinted hinting hints hippos hips hired hires hiring hissed hisses hissing
-hitched hitches hitching hits hitting hived hives hiving hoarded hoarding hoards hoarser hoarsest
-hoaxed hoaxes hoaxing hobbies hobbled hobbles hobbling hobs hoed hoeing hoes hogged hogging hogs
-hoisted hoisting hoists holders holdings holds holes holidays holier holiest hollies hollowed
-hollows homed homelier homes homing honed hones honeys honing honked honking honks honored honoring
-honors hooded hoodies hooding hoods hoofed hoofing hoofs hooked hooking hooks hoops hooted hooting
-hoots hoped hopes hoping hopped hoppers hopping hops hordes horizons horned hornets horning horns
-horsed horses horsing hosed hoses hosing hosted hostels hosting hosts hotbeds hotdogs hotels
-hotlines hotpots hotshots hotter hottest hounded hounding hounds hours housed houses housings hovels
-hovered hovering hovers howled howling howls hubcaps hubs huddled huddles huddling hues huffed
-huffing huffs huger hugest hugged hugging hugs hulks hulled hulling hulls humans humbled humbler
-humbles humblest humbling hummed humming humored humoring humors humps hums hunches hundreds
-hungered hungers hungrier hunks hunted hunters hunting hunts hurdled hurdlers hurdles hurdling
-hurled hurling hurls hurried hurries hurrying hurting hurtled hurtles hurtling hurts husbands hushed
-hushes hushing huskier huskies huskiest husks hustled hustles hustling hutches huts hydrants hyenas
-hymns hyped hypes hyping
-icebergs iceboxes icecaps iced ices icicles icier iciest icings icons ideals ideas idioms idled
-idles idlest idling idols igloos ignited ignites igniting ignored ignores ignoring images imagined
-imagines immersed immerses impacted impacts impaired impairs imparted imparts implied implies
-implored implores implying imported imports imposed imposes imposing improved improves imps impulses
-inched inches inching incited incites inciting inclined inclines included includes incomes indented
-indents indexed indexes indexing induced induces inducing indulged indulges infants infected infects
-inferred infers infested infests inflated inflates informed informs inhaled inhales inhaling
-inherits initials injected injects injured injures injuries injuring inked inking inkpots inks
-inkwells inlets inmates inns inputs inquired inquires ins insects inserted inserts insides insights
-insisted insists insoles inspects inspired inspires installs instants insteps insulted insults
-intakes integers intended intends intents interned interns invaded invades invading invented invents
-invested invests invited invites inviting invoked invokes invoking involved involves ions iotas
-irises irked irking irks ironed ironies irons islands isles isolated isolates issued issues issuing
-itched itches itchier itchiest itching items ivies ivories
-jabbed jabbing jabs jackals jackdaws jacked jackets jacking jackpots jacks jades jaguars jailed
-jailing jails jambs jammed jamming jams jangled jangles jangling janitors jarred jarring jars jaunts
-javelins jawbones jaws jays jazzed jazzes jazzier jazziest jazzing jeeps jeered jeering jeers
-jellied jellies jellying jerkier jerkiest jerseys jested jesters jesting jests jets jetted jetties
-jetting jewels jiffies jiggled jiggles jiggling jigs jigsaws jilted jilting jilts jingled jingles
-jingling jinxed jinxes jinxing jobs jockeyed jockeys jogged joggers jogging jogs joined joiners
-joining joins joints joked jokers jokes joking jollier jolliest jolted jolting jolts jostled jostles
-jostling jots jotted jottings journals journeys jousted jousting jousts joyrides joys jubilees
-judged judges judging juggled jugglers juggles juggling jugs juiced juices juicier juiciest juicing
-jumbled jumbles jumbling jumbos jumped jumpers jumpier jumpiest jumping jumps jungles juniors
-junipers junked junking junks juries jurors justices juts jutted jutting
-kayaked kayaking kayaks kazoos kebabs keeled keeling keels keener keenest keepers keeping keeps kegs
-kennels kernels kestrels ketchups kettles keyed keyholes keying keynotes keypads keys keywords
-khakis kicked kickers kicking kicks kidded kidding kidneys kids killed killers killings kills kilns
+gabbed gabbing gabbled gabbles gabbling gables gabs gadded gadding gadflies gadgets gads gaffes
+gaffs gagged gagging gaggles gags gained gaining gains gainsays gaiters gaits galas galaxies gales
+galled galleons galleys galling gallons galloped gallops galls galoshes gals gambits gambled
+gamblers gambles gambling gamboled gambols gamers games gametes gamuts ganders ganged ganging gangs
+gangways gannets gantries gaped gapes gaping gapped gapping gaps garages garbed garbing garbled
+garbles garbling garbs gardened gardens gargled gargles gargling garlands garments garnered garners
+garnets garrets garters gases gashed gashes gashing gaskets gasped gasping gasps gassed gassier
+gassiest gassing gateaus gated gates gateways gathered gathers gating gauchos gaudier gaudiest
+gauged gauges gauging gavels gawked gawkers gawkier gawkiest gawking gawks gayer gayest gazebos
+gazed gazelles gazers gazes gazettes gazing geared gearing gears geckos geekier geekiest geeks
+geezers geishas gelatins geldings gelled gelling gels gems genders generals generics genes genies
+geniuses genomes genres gentians gentiles gentled gentler gentles gentlest gentling gents geodes
+gerbils germs gerunds gestated gestates gestured gestures getaways gets getting getups gewgaws
+geysers gherkins ghettos ghosts ghouls giants gibbered gibbers gibbons gibed gibes gibing giblets
+giddier giddiest gifting gifts gigabits giggled gigglers giggles giggling gigs gilded gilding gilds
+gills gimlets gimmicks gingers ginkgos gins giraffes girded girders girding girdles girds girls
+givers gives giving gizmos gizzards glaciers gladdens gladder gladdest glades glanced glances
+glancing glands glared glares glaring glasses glassier glazed glazes glaziers glazing gleamed
+gleaming gleams gleaned gleaners gleaning gleans glens glided gliders glides gliding glimmers
+glimpsed glimpses glinted glinting glints glistens glitches glitters glitzier gloated gloating
+gloats globes globs globules gloomier glories glossed glosses glossier glossing gloved gloves
+gloving glowed glowered glowers glowing glows glued glues glugged glugging glugs gluing glummer
+glummest gluts glutted glutting gluttons glyphs gnarled gnarlier gnarling gnarls gnashed gnashes
+gnashing gnats gnawed gnawing gnaws gnomes gnus goaded goading goads goalies goals goatees goats
+gobbled gobblers gobbles gobbling goblets goblins gobs gods godsends godsons gofers goggled goggling
+goings goiters golds golfed golfers golfing golfs gondolas goners gongs goodbyes goodies goofed
+goofier goofiest goofing goofs goons gophers gored gores gorged gorges gorging gorier goriest
+gorillas goring goslings gospels gossiped gossips gouged gouges gouging gourds gourmets governed
+governs gowns grabbed grabbers grabbing grabs graced graces gracing grackles graded graders grades
+grading grafted grafters grafting grafts grails grainier grains grammars grams grandads grander
+grandest grandmas grandpas granges granites grannies granolas granted grantees granting grants
+granules grapes graphed graphics graphing graphs grappled grapples grasped grasping grasps grasses
+grassier grated graters grates gratings gravels graver graves gravest gravies grayed grayer grayest
+graying grays grazed grazers grazes grazing greased greases greasier greasing greater greatest
+greats grebes greedier greener greenest greens greeted greeters greeting greets gremlins grenades
+griddles grids griefs grieved grieves grieving griffins grilled grillers grilles grilling grills
+grimaced grimaces grimier grimiest grimmer grimmest grinders grinding grinds grinned grinning grins
+griped gripes griping gripped gripping grips grislier grits gritted grittier gritting grizzled
+grizzles groaned groaning groans grocers groggier groins grommets groomed grooming grooms grooved
+grooves groovier grooving groped gropes groping grossed grosser grosses grossest grossing grottos
+grouched grouches grounded grounds grouped groupers groupies grouping groups groused grouses
+grousing grouted grouting grouts groveled grovels groves growers growing growled growling growls
+grownups grows growths grubbier grubs grudged grudges grudging gruffer gruffest grumbled grumbles
+grumpier grumps grungier grunted grunting grunts guarded guarding guards guavas guessed guessers
+guesses guessing guests guffawed guffaws guided guides guiding guilders guilds guiltier guineas
+guises guitars gulches gulfs gullets gullies gulls gulped gulping gulps gumballs gumbos gumdrops
+gummed gumming gums gumshoes gunboats gunned gunners gunning guns gunshots gunwales guppies gurgled
+gurgles gurgling gurneys gurus gushed gushers gushes gushing gussets gustier gustiest gusts guts
+gutsier gutsiest gutted gutters gutting guys guzzled guzzlers guzzles guzzling gymnasts gyms gyrated
+gyrates gyrating gyros
+habitats habits habitues hacked hackers hacking hackles hacks hacksaws haddocks haggled hagglers
+haggles haggling hags haikus hailed hailing hails haircuts hairdos hairier hairiest hairnets
+hairpins hairs halberds halibuts hallowed hallows halls hallways haloed halogens haloing halos
+halted halters halting halts halved halving hamlets hammered hammers hammocks hampered hampers hams
+hamsters handbags handed handfuls handguns handier handiest handing handled handlers handles
+handling handoffs handouts hands handsaws handsets hangars hanged hangers hangings hangouts hangs
+hangups hankered hankers hankies hanks happened happens happier happiest harassed harasses harbored
+harbors hardened hardens harder hardest hardhats hardier hardiest hardtops harems hares harked
+harkened harkens harking harks harmed harming harms harped harpies harping harpists harpoons harps
+harried harriers harries harrowed harrows harrying harsher harshest harts harvests hashed hashes
+hashing hashtags hasps hassled hassles hassling hassocks hastened hastens hastier hastiest hatbands
+hatboxes hatched hatches hatchets hatching hated haters hates hating hatpins hatracks hatreds hats
+hatters hauled haulers hauling hauls haunches haunted haunting haunts havens having hawkers hawks
+hawsers haylofts haymows hayrides hayseeds hazarded hazards hazels hazes hazier haziest headed
+headers headings heads headsets healed healers healing heals heaped heaping heaps hearers hearings
+hearkens hears hearses heartens hearths heartier hearts heated heaters heathens heathers heaths
+heating heats heaved heavens heaves heavier heavies heaviest heaving heckled hecklers heckles
+heckling hectares hedged hedges hedging heeded heeding heeds heeled heeling heels hefted heftier
+heftiest hefting hefts heifers heights heirs heists helipads helixes hellions hellos hells helmets
+helms helped helpers helpings helps hemlines hemlocks hemmed hemming hems hencoops henpecks hens
+heralded heralds herbs herded herders herding herds heresies heretics hermits hernias heroics
+heroines herons herrings hewed hewing hews hexagons hexed hexes hexing heydays hibachis hiccuped
+hiccups hickeys hideouts hiders hides hiding higher highest highs highways hijabs hijacked hijacks
+hiked hikers hikes hiking hillier hilliest hillocks hills hilltops hilts hindered hinders hinds
+hinged hinges hinging hinted hinting hints hipbones hippies hippos hips hipsters hired hires hiring
+hissed hisses hissing hitched hitches hitching hits hitters hitting hived hives hiving hoagies
+hoarded hoarders hoarding hoards hoarser hoarsest hoaxed hoaxes hoaxing hobbies hobbled hobbles
+hobbling hobnails hobnobs hobos hobs hocked hocking hocks hoed hoedowns hoeing hoes hogged hogging
+hogs hoisted hoisting hoists holders holdings holdouts holds holdups holes holidays holier holiest
+hollered hollers hollies hollowed hollows holsters homages homed homelier homers homes homilies
+homing hominids homonyms honchos honed hones honeys honing honked honking honks honored honorees
+honoring honors hooded hoodies hooding hoodlums hoods hoofed hoofing hoofs hookahs hooked hooking
+hooks hookups hoops hooted hooting hoots hoped hopes hoping hopped hoppers hopping hops hordes
+horizons hormones horned hornets horning horns horrors horsed horses horsing hosed hoses hosing
+hospices hostages hosted hostels hosting hosts hotbeds hotcakes hotdogs hotels hotheads hotlines
+hotpots hotshots hotspots hotter hottest hounded hounding hounds hours housed houses housings hovels
+hovered hovering hovers howled howlers howling howls hubbies hubbubs hubcaps hubs huddled huddles
+huddling hues huffed huffier huffiest huffing huffs huger hugest hugged hugging hugs hulas hulks
+hulled hulling hulls humans humbled humbler humbles humblest humbling humbugs humidors hummed
+humming hummocks humored humoring humors humps hums hunches hundreds hungered hungers hungrier
+hunkered hunkers hunks hunted hunters hunting hunts hurdled hurdlers hurdles hurdling hurled hurlers
+hurling hurls hurrahs hurried hurries hurrying hurting hurtled hurtles hurtling hurts husbands
+hushed hushes hushing huskier huskies huskiest husks hustled hustlers hustles hustling hutches huts
+hybrids hydrants hydras hydrated hydrates hyenas hymnals hymns hyped hypes hyphens hyping
+iambs ibexes ibises icebergs iceboats iceboxes icecaps iced icepacks ices icicles icier iciest
+icings icons ideals ideas idioms idiots idled idlers idles idlest idling idolized idolizes idols
+idylls igloos ignited igniters ignites igniting ignored ignores ignoring iguanas images imagined
+imagines imams imbibed imbibes imbibing imbued imbues imbuing imitated imitates immersed immerses
+impacted impacts impaired impairs impalas impaled impales impaling imparted imparts impasses impeded
+impedes impeding impelled impels imperils impinged impinges implants implied implies imploded
+implodes implored implores implying imported imports imposed imposes imposing impounds imprints
+improved improves imps impugned impugns impulses imputed imputes imputing inboxes incensed incenses
+inched inches inching incised incises incising incisors incited incites inciting inclined inclines
+included includes incomes incurred incurs indented indents indexed indexes indexing indicted indicts
+induced induces inducing inducted inducts indulged indulges infants infected infects infernos
+inferred infers infested infests infidels infields inflamed inflames inflated inflates inflects
+inflicts inflows influxes informed informs infused infuses infusing ingenues ingested ingests ingots
+ingrains ingrates inhabits inhaled inhalers inhales inhaling inherits inhibits initials injected
+injects injured injures injuries injuring inkblots inked inking inkjets inklings inkpots inks
+inkwells inlaying inlays inlets inmates innings inns inputs inquests inquired inquires inroads ins
+inseams insects inserted inserts insets insiders insides insights insisted insists insoles inspects
+inspired inspires installs instants insteps instills insulted insults insured insurers insures
+insuring intakes integers intended intends intents interims interned interns interred inters intoned
+intones intoning intros intruded intrudes intuited intuits inured inures inuring invaded invaders
+invades invading invalids invented invents inverted inverts invested invests invited invitees
+invites inviting invoiced invoices invoked invokes invoking involved involves iodides iodized
+iodizes iodizing ionized ionizers ionizes ionizing ions iotas irises irked irking irks ironed
+ironies irons islands isles islets isobars isolated isolates isotopes issued issuers issues issuing
+itched itches itchier itchiest itching itemized itemizes items iterated iterates ivies ivories
+jabbed jabbered jabbers jabbing jabs jackals jackdaws jacked jackets jacking jackpots jacks jades
+jaguars jailed jailers jailing jails jalopies jambs jammed jammers jamming jams jangled jangles
+jangling janitors jarfuls jarred jarring jars jasmines jaunts javelins jawbones jawlines jaws
+jaybirds jays jaywalks jazzed jazzes jazzier jazziest jazzing jeeps jeered jeering jeers jelled
+jellied jellies jelling jells jellying jerked jerkier jerkiest jerking jerkins jerks jerseys jested
+jesters jesting jests jetpacks jets jetted jetties jetting jewelers jewels jibbed jibbing jibed
+jibes jibing jibs jiffies jiggers jiggled jiggles jiggling jigs jigsaws jilted jilting jilts jingled
+jingles jingling jinxed jinxes jinxing jitters jived jives jiving jobs jockeyed jockeys jocks jogged
+joggers jogging joggled joggles joggling jogs joined joiners joining joins joints joists joked
+jokers jokes joking jollier jolliest jolted jolting jolts jonquils jostled jostles jostling jots
+jotted jotters jottings joules jounced jounces jouncing journals journeys jousted jousting jousts
+jowls joyrides joys jubilees judged judges judging jugfuls juggled jugglers juggles juggling jugs
+jugulars juiced juicers juices juicier juiciest juicing jujubes juleps jumbled jumbles jumbling
+jumbos jumped jumpers jumpier jumpiest jumping jumps jungles juniors junipers junked junkets junkies
+junking junks juntas juries jurists jurors justices juts jutted jutting
+kabobs kaftans karats kayaked kayakers kayaking kayaks kazoos kebabs keeled keeling keels keener
+keenest keepers keeping keeps kegs kennels kernels kestrels ketches ketchups kettles keycards keyed
+keyholes keying keynotes keypads keyrings keys keywords khakis kicked kickers kicking kickoffs kicks
+kidded kiddies kidding kiddos kidnaps kidneys kids killed killers killings killjoys kills kilns
 kilos kilts kimonos kinder kindest kindled kindles kindlier kinds kingdoms kingpins kings kinked
-kinking kinks kinships kiosks kippers kissed kisses kissing kitchens kites kits kitted kittens
-kitties kitting kiwis knacks knaves kneaded kneading kneads kneecaps kneed kneeing kneeling kneels
-knees knifed knifes knifing knighted knights knits knitted knitting knobs knocked knocking knocks
-knolls knots knotted knottier knotting knowing knows knuckled knuckles koalas
+kinking kinks kinships kiosks kippers kissed kissers kisses kissing kitchens kites kits kitted
+kittens kitties kitting kiwis klaxons klutzes knacks knaves kneaded kneading kneads kneecaps kneed
+kneeing kneeling kneels kneepads knees knelled knelling knells knifed knifes knifing knighted
+knights knits knitted knitters knitting knobs knocked knockers knocking knocks knolls knots knotted
+knottier knotting knowing knows knuckled knuckles koalas kooks kowtowed kowtows kumquats
 labeled labeling labels labored laborers laboring labors labs laced laces lacier laciest lacing
-lacked lacking lacks ladders ladies ladled ladles ladling lads ladybugs lagers lagged lagging
-lagoons lags lairs lakes lambs lamented laments lamer lamest lamps lanced lances lancing landed
-landings lands lanes lankier lankiest lanterns lanyards lapdogs lapels lapped lapping laps lapsed
-lapses lapsing laptops larches larded larders larding lards larger largest larks lasagnas lasers
-lashed lashes lashing lasses lassoed lassoing lassos lasted lasts latched latches latching latest
-lathes lattices lauded lauding lauds laughed laughing laughs launched launches lavished lavishes
-lawns laws lawsuits lawyers layered layering layers laying layouts lays lazed lazes lazier laziest
-lazing leached leaches leaching leaded leaders leading leads leafed leafier leafiest leafing
-leaflets leafs leagues leaked leakier leakiest leaking leaks leaned leaner leanest leanings leans
-leaped leaping leaps learned learners learning learns leas leased leases leashed leashes leashing
-leasing leathers leavers leavings lectured lectures ledgers ledges leeches leeks leered leering
-leers legacies legends legions legs lemons lemurs lenders lending lends lengths lenses lentils
-leopards lessened lessens lessons lets lettered letters letting lettuces leveled leveling levels
-levered levering levers liars licensed licenses licked licking licks lids lied lies lifted lifters
-lifting lifts lighted lightens lighters lightest lighting lights liked likened likening likens likes
-liking lilacs lilies limbs limes limiting limits limos limped limping limps lined linens liners
-lines lineups lingered lingers linings linked linking links lions lips liquids lisped lisping lisps
-listed listened listens listings lists litanies littered litters lived livelier livers lives livings
-lizards llamas loaded loading loads loafed loafers loafing loafs loaned loaning loans loathed
-loathes loathing lobbed lobbied lobbies lobbing lobbying lobes lobs lobsters locales locals located
-locates locating lochs locked lockers lockets locking lockouts locks locusts lodged lodgers lodges
-lodgings loftier loftiest lofts logbooks logged loggers logging logjams logos logs loins lolled
-lolling lolls lonelier loners longed longer longest longings longs looked looking lookouts looks
-loomed looming looms loons looped looping loops loosed loosened loosens looser looses loosest
-loosing looted looting loots loped lopes loping lopped lopping lops lorded lording lords losers
-loses losing losses lotions lots lotuses louder loudest lounged loungers lounges lounging lousier
-lousiest louts loved lovelier lovers loves loving lowered lowering lowers lowest lowlands lowlier
-lowliest lows lozenges lucked luckier luckiest lucking lucks lugged lugging lugs lulled lulling
-lulls lumbered lumbers lumped lumpier lumpiest lumping lumps lunched lunches lunching lunged lunges
-lunging lungs lurched lurches lurching lured lures luring lurked lurking lurks lusher lushest lutes
-luxuries lying lynxes lyres lyrics
+lacked lackeys lacking lacks lacquers lactated lactates ladders ladies ladled ladles ladling lads
+ladybugs lagers laggards lagged lagging lagoons lags lairds lairs lakes lambasts lambs lamented
+laments lamer lamest lampoons lampreys lamps lanced lancers lances lancets lancing landed landings
+lands lanes lankier lankiest lanterns lanyards lapdogs lapels lapped lapping laps lapsed lapses
+lapsing laptops lapwings larches larded larders larding lards larger largest lariats larks larynxes
+lasagnas lasers lashed lashes lashing lasses lassoed lassoing lassos lasted lasts latched latches
+latching laterals latest lathered lathers lathes laths latrines lattes lattices lauded lauding lauds
+laughed laughing laughs launched launches launders laurels lavished lavishes lawns laws lawsuits
+lawyers layaways layered layering layers layettes laying layoffs layouts layovers lays lazed lazes
+lazier laziest lazing leached leaches leaching leaded leaders leading leads leafed leafier leafiest
+leafing leaflets leafs leagues leakages leaked leakier leakiest leaking leaks leaned leaner leanest
+leanings leans leaped leaping leaps learned learners learning learns leas leased leases leashed
+leashes leashing leasing leathers leavened leavens leavers leavings lecterns lectured lectures
+ledgers ledges leeches leeks leered leerier leeriest leering leers lefties leftists legacies legends
+leggier leggiest leggings legions legs legumes leis lemmings lemons lemurs lenders lending lends
+lengths lenses lentils leopards leotards lepers lesbians lesions lessees lessened lessens lessons
+letdowns lets lettered letters letting lettuces letups levees leveled levelers leveling levels
+levered levering levers levied levies levying lexicons liaised liaises liaising liaisons liars
+libeled libeling libels liberals libidos licensed licenses lichens licked licking licks lids lied
+lieges liens lies lifers lifted lifters lifting liftoffs lifts lighted lightens lighters lightest
+lighting lights liked likened likening likens likes liking lilacs lilies lilted lilting lilts
+limbered limbers limbs limes limiters limiting limits limos limped limpets limping limps lindens
+lineages lined linens liners lines lineups lingered lingers lingos linings linkages linked linking
+links linkups linnets lintels lionized lionizes lions lipids lips liqueurs liquids liquors lisped
+lisping lisps listed listened listens listings lists litanies liters littered litters lived livelier
+livened livening livens liveries livers lives livings lizards llamas loaded loaders loading loads
+loafed loafers loafing loafs loaned loaners loaning loans loathed loathes loathing lobbed lobbied
+lobbies lobbing lobbying lobes lobs lobsters locales locals located locates locating locators lochs
+locked lockers lockets locking lockouts locks lockups locusts lodes lodged lodgers lodges lodgings
+loftier loftiest lofts logbooks logged loggers logging logins logjams logons logos logs loins
+loitered loiters lolled lolling lolls lonelier loners longbows longed longer longest longings longs
+loofahs looked looking lookouts looks lookups loomed looming looms loonier loonies looniest loons
+looped looping loops loosed loosened loosens looser looses loosest loosing looted looters looting
+loots loped lopes loping lopped lopping lops lorded lording lords lorries losers loses losing losses
+lotions lots lottos lotuses louder loudest lounged loungers lounges lounging louses lousier lousiest
+louts louvers loved lovelier lovers loves loving lowered lowering lowers lowest lowlands lowlier
+lowliest lowlifes lows lozenges luaus lubed lubes lubing lucked luckier luckiest lucking lucks luges
+lugged lugging lugs lulled lulling lulls lumbered lumbers lumens lummoxes lumped lumpier lumpiest
+lumping lumps lunatics lunched lunches lunching lunged lunges lungfuls lunging lungs lupines lurched
+lurches lurching lured lures luring lurked lurkers lurking lurks lusher lushest lusted lusters
+lustier lustiest lusting lusts lutes luxuries lyceums lychees lying lynxes lyres lyrics
 macaws maces machined machines madams madcaps maddened maddens madder maddest magnets magpies
 maidens maids mailbags mailed mailings mails mains majors makers makes makings males mallards
 mallets malls malts mammals mammoths managed managers manages managing mandated mandates manes
