@@ -79,7 +79,8 @@ test "the list keeps its order while one suggestion after another is tried" {
   tab = open_tab("/")
   tab.click("Top 1")
   tab.click(css(".offered", text: "bob"))
-  expect offers(tab) == ["copy copycat copy", "wild wildcat wild", "bob bobcat bob"]
+  expect offers(tab)
+    == ["copy copycat copy", "pole polecat pole", "wild wildcat wild", "bob bobcat bob"]
   tab.press("enter")
   expect tab.value("Top 1") == "bob"
 }
@@ -102,7 +103,7 @@ test "however a field was changed and left, coming back to it starts afresh" {
   match each(Edit.typed, Edit.clicked, Edit.arrowed) {
     :typed => tab.type("Top 1", "wild")
     :clicked => tab.click(css(".offered", text: "wild"))
-    :arrowed => for key in ["down", "enter"] { tab.press(key) }
+    :arrowed => for key in ["down", "down", "enter"] { tab.press(key) }
   }
 
   tab.focus(each("Slide", "Keep her", "Foot 1"))

@@ -610,192 +610,281 @@ lugged lugging lugs lulled lulling lulls lumbered lumbers lumens lummoxes lumped
 lumping lumps lunatics lunched lunches lunching lunged lunges lungfuls lunging lungs lupines lurched
 lurches lurching lured lures luring lurked lurkers lurking lurks lusher lushest lusted lusters
 lustier lustiest lusting lusts lutes luxuries lyceums lychees lying lynxes lyres lyrics
-macaws maces machined machines madams madcaps maddened maddens madder maddest magnets magpies
-maidens maids mailbags mailed mailings mails mains majors makers makes makings males mallards
-mallets malls malts mammals mammoths managed managers manages managing mandated mandates manes
-mangier mangiest mangled mangles mangling mangos manholes manias manlier manliest manned manners
-manning manors mans mansions mantles manuals maples mapped mappings maps marbled marbles marbling
-marched marches marching mares margins marinas mariners marines marked markers marketed markets
-markings marks marmots marooned maroons marred married marries marring marrows marrying mars marshes
-martins marts marveled marvels mas mascaras mascots mashed mashers mashes mashing masked masking
-masks masons massed masses massing mastered masters mastiffs masts matadors matched matches matching
-mated mates mating mats matted mattered matters matting matured matures maturing maws maximums
-mayors maypoles mazes meadows meals meaner meanest meanings means measured measures meatier meatiest
-meats medals meddled meddles meddling medics mediums medleys meeker meekest meetings meets melded
-melding melds mellowed mellower mellows melodies melons melted melting melts members memories memos
-menaced menaces menacing mended mending mends mentions mentors menus meowed meowing meows mercies
-merged merges merging merited meriting merits mermaids merrier merriest meshed meshes meshing
-messaged messages messed messes messier messiest messing metals meted meteors metered metering
-meters metes methods meting mewed mewing mews middles mightier migrated migrates milder mildest
-mildewed mildews miles milked milkier milkiest milking milks milled milling millions mills mimed
-mimes mimicked mimics miming minced minces mincing minded minding minds mined minerals miners mines
-mingled mingles mingling minimums mining minks minnows minors minted mintier mintiest minting mints
-minuses minutes miracles mired mires miring mirrored mirrors misers misfits mishaps misleads missed
-misses missions mistakes misted mistier mistiest misting mists misused misuses misusing mites
-mittens mitts mixed mixers mixes mixing mixtures moaned moaning moans moats mobbed mobbing mobiles
-mobs mocked mocking mocks modeled modeling models moderns modes modified modifies modules moistens
-moister moistest mojos molars moldier moldiest moles moments moms monarchs moneys mongrels monitors
-monkeys monks monocles monsters months moodier moodiest moods mooed mooing mooned mooning moons
-moored moorings moors moos mopeds mopes moping mopped mopping mops morals mornings morphed morphing
-morphs morsels mortals mortars mosaics mosques mosses mossier mossiest motels mothered mothers moths
-motifs motioned motions motives motored motoring motors mottos mounds mounted mounting mounts
-mourned mourning mourns moused mouses mousier mousiest mousing mouthed mouthing mouths moved movers
-moves movies moving mowed mowers mowing mows mucked mucking mucks muddied muddier muddies muddiest
-muddled muddles muddling muddying mudflats muffins muffled mufflers muffles muffling mugged muggier
-muggiest muggings mugs mulched mulches mulching mules mulled mulling mulls mumbled mumbles mumbling
-mummies mums munched munches munching murals murkier murkiest murmured murmurs muscled muscles
-muscling mused muses museums mushed mushes mushier mushiest mushing musicals musings muskets muskier
-muskiest muskrats mussels mustangs mustards mustered musters mustier mustiest mutants muted mutes
-muting mutinied mutinies muttered mutters mutts muzzled muzzles muzzling myriads mystics myths
-nabbed nabbing nabs nagged nagging nags nailed nailing nails named names naming nannies napes
-napkins napped naps narrated narrates narrowed narrower narrows nastier nastiest nations natives
-naturals natures navies nays neared nearer nearest nearing nears neater neatest necks neckties
-nectars needed needier neediest needing needled needles needling needs neglects nephews nerds nerves
-nested nesting nestled nestles nestling nests netballs nets netted netting nettled nettles nettling
-networks neutrals neutrons newer newest newts nibbled nibbles nibbling nibs nicer nicest niches
-nicked nickels nicking nicks nieces niftier niftiest nights nimbler nimblest nines nineties ninjas
-ninths nipped nippers nippier nippiest nipping nips nits nobler nobles noblest nobodies nodded
-nodding nodes nods noises noisier noisiest nomads noodles nooks nooses norms nosed noses nosier
-nosiest nosing nostrils notaries notched notches notching noted notepads notes nothings noticed
-notices noticing notified notifies noting notions nouns novels novices nozzles nubs nudged nudges
-nudging nuggets numbed numbered numbers numbing numbs nuns nursed nurses nursing nurtured nurtures
-nutmegs nuts nuttier nuttiest nuzzled nuzzles nuzzling nylons nymphs
-oafs oaks oars oatcakes oaths oats obelisks obeyed obeying obeys objected objects obliged obliges
-obliging oblongs oboes obscured obscures observed observes obtained obtains occupied occupies
-occurred occurs oceans ocelots octaves oddballs odder oddest oddities odes odors offended offends
-offered offering offers officers offices offsets ogled ogles ogling ogres oilcans oiled oilier
-oiliest oiling oils okayed okaying okays oldest olives omelets omens omits omitted omitting onions
-onsets oozed oozes oozing opals opened openers openings opens operas operated operates opinions
-opposed opposes opposing opted opting options opts oracles orals oranges orations orators orbited
-orbiting orbits orbs orcas orchards orchids ordered ordering orders ores organics organs origins
-orphaned orphans ospreys others otters ounces ousted ousting ousts outbacks outcasts outcomes
-outcries outcrops outdoes outdoing outed outfits outgrows outings outlasts outlawed outlaws outlays
-outlets outliers outlined outlines outlived outlives outlooks outposts outputs outraged outrages
-outruns outs outsets outsides outwits ovals ovens overalls overdoes overeats overlaps overruns overs
-oversees owed owes owing owls owned owners owning owns oxides oysters
-paced pacers paces pacing packaged packages packed packers packets packing packs pacts padded
-padding paddled paddles paddling paddocks padlocks pads pageants paged pagers pages paging pagodas
-pails pained paining pains painted painters painting paints paired pairings pairs palaces palates
-paled paler pales palest paling palled pallets palling palls palmed palming palms pals pampered
-pampers pancakes pandas paneled paneling panels panes pangs panicked panics panned panning pans
-pansies panted panthers panting pantries papayas papered papering papers parables paraded parades
-parading parasols parceled parcels parched parches parching pardoned pardons pared parents pares
-parfaits parings parishes parkas parked parks parlors parried parries parroted parrots parrying
-parsed parsers parses parsing parsnips parsons parted partied parties partings partners parts
-partying pas passages passed passers passes passings passions passives passkeys pastas pasted
-pastels pastes pastier pasties pastiest pastimes pasting pastors pastries pastures patched patches
-patchier patching patellas patented patents paths pathways patients patios patrols patrons pats
-patted pattered patterns patters patties patting paused pauses pausing paved paves paving pawed
-pawing pawned pawning pawns paws payables paydays payers paying payloads payments payoffs payrolls
-pays peaches peacocks peaked peaking peaks pealed pealing peals peanuts pearled pearling pearls
-pears peas peasants pebbles pecans pecked pecking pecks pedaled pedaling pedals peddled peddlers
-peddles peddling peeked peeking peeks peeled peeling peels peeped peeping peeps peered peering peers
-pegged pegging pegs pelicans pellets pelted pelting pelts penciled pencils pendants penguins
-pennants penned pennies penning pens pensions peonies peopled peoples peopling pepped peppered
-peppers pepping peps percents perched perches perching perfects performs perfumed perfumes perils
-periods perished perishes perked perkier perkiest perking perks permits persists persons pervaded
-pervades peskier peskiest pestered pesters pests petals pets petted pettier pettiest petting
-petunias pews phantoms pharaohs phased phases phasing phoned phones phoning photos phrased phrases
-phrasing pianists pianos piccolos picked pickers picketed pickets pickier pickiest pickings pickled
-pickles pickling picks picnics pictured pictures pieced pieces piecing pierced pierces piercing
-piers pies pigeons pigged pigging piglets pigments pigpens pigs pigsties pigtails pikes piled piles
-pilgrims piling pillaged pillages pillars pillows pills piloted piloting pilots pimples pinballs
-pincers pinched pinches pinching pined pines pinged pinging pings pinheads pinholes pining pinker
-pinkest pinks pinned pinning pins pints pioneers piped pipers pipes piping pips piranhas pirated
-pirates pirating pistols pistons pitas pitched pitchers pitches pitching pitfalls pithier pithiest
-pitied pities pits pitted pitting pitying pivoted pivoting pivots pixels pixies pizzas placards
-placed places placing plagued plagues plaguing plaids plainer plainest plains plaited plaiting
-plaits planed planes planets planing planks planned planners planning plans planted planters
-planting plants plaques plasters plastics plateaus plated plates plating platoons platters played
-players playing playpens plays plazas pleaded pleading pleads pleas pleased pleases pleasing pleated
-pleating pleats pledged pledges pledging plied plies plodded plodding plods plopped plopping plops
+macaques macaws maces machetes machined machines macros madames madams madcaps maddened maddens
+madder maddest maestros mages maggots magnates magnets magnums magpies maidens maids mailbags mailed
+mailers mailings mails maimed maiming maims mains majors makers makes makeups makings maladies males
+maligned maligns mallards mallets mallows malls malts mamas mambas mambos mammals mammas mammoths
+manacles managed managers manages managing manatees mandalas mandated mandates manes mangers mangier
+mangiest mangled mangles mangling mangos manholes manhunts maniacs manias manikins manlier manliest
+manned manners manning manors mans mansions mantas mantels mantises mantles mantras manuals maples
+mapped mappers mappings maps maracas marauded marauds marbled marbles marbling marched marchers
+marches marching mares margins marimbas marinas mariners marines marked markers marketed markets
+markings marks markups marlins marmots marooned maroons marquees marred married marries marring
+marrows marrying mars marshals marshes marshier martens martinis martins marts martyred martyrs
+marveled marvels mas mascaras mascots mashed mashers mashes mashing masked masking masks masons
+masques massaged massages massed masses masseurs massing mastered masters mastiffs masts matadors
+matched matches matching matchups mated mates matinees mating matrons mats matted mattered matters
+mattes matting matured matures maturing matzos mauled mauling mauls mavens maws maxims maximums
+mayflies mayors maypoles mazes meadows meals meanders meaner meanest meanies meanings means measlier
+measured measures meatier meatiest meats medals meddled meddlers meddles meddling medians mediated
+mediates medics mediums medleys meeker meekest meerkats meetings meets meetups megatons melded
+melding melds melees mellowed mellower mellows melodies melons melted melting melts members mementos
+memes memoirs memories memos menaced menaces menacing mended menders mending mends menorahs mentions
+mentors menus meowed meowing meows mercies merged mergers merges merging merinos merited meriting
+merits merlots mermaids merrier merriest mesas meshed meshes meshing messaged messages messed messes
+messiahs messier messiest messing metals meted meteors metered metering meters metes methods meting
+metros mewed mewing mewled mewling mewls mews mezzos microbes microns midairs middles midges
+midlands midriffs midterms midweeks miffed miffing miffs mightier migrants migrated migrates milder
+mildest mildewed mildews mileages miles milieus militias milked milkier milkiest milking milks
+milled millers millets milling millions mills mimed mimes mimicked mimics miming mimosas minarets
+minced mincers minces mincing minded minding minds mindsets mined minerals miners mines mingled
+mingles mingling minicabs minimums mining minions minis minivans minks minnows minors minted mintier
+mintiest minting mints minuets minuses minutes minxes miracles mirages mired mires miring mirrored
+mirrors miscasts miscues misdeeds misdials miseries misers misfiled misfiles misfired misfires
+misfits mishaps mishears mislays misleads misnamed misnames misreads misruled misrules missed misses
+missiles missions missives missteps mistakes misted misters mistier mistiest mistimed mistimes
+misting mists mistyped mistypes misused misuses misusing mitered mitering miters mites mittens mitts
+mixed mixers mixes mixing mixtures mixups moaned moaning moans moats mobbed mobbing mobiles mobs
+mobsters mochas mocked mockers mocking mocks mockups modeled modeling models modems moderns modes
+modified modifies modules moguls moistens moister moistest mojos molars molded moldier moldiest
+moldings molds moles mollusks molted molting molts moments mommas mommies moms monarchs moneys
+mongers mongrels monikers monitors monkeys monks monocles monsoons monsters montages months mooched
+moochers mooches mooching moodier moodiest moods mooed mooing mooned mooning moons moored moorhens
+moorings moors moos mooted mooting moots mopeds mopes moping mopped moppets mopping mops moraines
+morals morasses morays morels morgues mornings morns morons morphed morphing morphs morsels mortals
+mortars mortised mortises mosaics moseyed moseying moseys mosques mosses mossier mossiest motels
+motes mothered mothers moths motifs motioned motions motives motored motoring motors mottled mottles
+mottling mottos mounds mounted mounting mounts mourned mourners mourning mourns moused mousers
+mouses mousier mousiest mousing mousses mouthed mouthing mouths moved movers moves movies moving
+mowed mowers mowing mows mucked muckier muckiest mucking mucks muddied muddier muddies muddiest
+muddled muddles muddling muddying mudflats mudrooms muffed muffing muffins muffled mufflers muffles
+muffling muffs mugged muggers muggier muggiest muggings mugs mugshots mulched mulches mulching mules
+mulled mullets mulling mullions mulls mumbled mumbles mumbling mummers mummies mums munched munchers
+munches munching murals murdered murders murkier murkiest murmured murmurs muscled muscles muscling
+mused muses museums mushed mushers mushes mushier mushiest mushing musicals musings muskets muskier
+muskiest muskrats muslins mussed mussels musses mussing mustangs mustards mustered musters mustier
+mustiest mutagens mutants mutated mutates mutating muted mutes muting mutinied mutinies muttered
+mutters mutts muumuus muzzled muzzles muzzling mynahs myriads myrtles mystics myths
+nabbed nabbing nabs nachos nadirs nagged nagging nags naiads nailed nailing nails named names naming
+nannies napes napkins napped nappies naps narrated narrates narrowed narrower narrows narwhals
+nastier nastiest nations natives nattered natters nattier nattiest naturals natures navels naves
+navies nays neared nearer nearest nearing nears neatened neatens neater neatest nebulas necks
+neckties nectars needed needier neediest needing needled needles needling needs negated negates
+negating neglects neighed neighing neighs nephews nerdier nerdiest nerds nerves nested nesting
+nestled nestles nestling nests netballs nets netted netting nettled nettles nettling networks
+neurons neutered neuters neutrals neutrons newbies newborns newels newer newest newsboys newts
+nexuses nibbled nibblers nibbles nibbling nibs nicer nicest niceties niches nicked nickels nicking
+nicks nieces niftier niftiest niggled niggles niggling nighties nights nimbler nimblest nines
+nineties ninjas ninnies ninths nipped nippers nippier nippiest nipping nipples nips nitpicks
+nitrates nits nitwits nixed nixes nixing nobler nobles noblest nobodies nodded nodding nodes nods
+nodules noels noggins noises noisier noisiest nomads nominees nonagons noodles nooks nooses norms
+nosed nosegays noses noshed noshes noshing nosier nosiest nosing nostrils notaries notated notates
+notating notched notches notching noted notepads notes nothings noticed notices noticing notified
+notifies noting notions nougats nouns novas novellas novels novenas novices nozzles nuances nubs
+nudes nudged nudges nudging nudists nuggets nuked nukes nuking numbed numbered numbers numbing numbs
+numerals nuns nuptials nursed nurses nursing nurtured nurtures nutcases nutmegs nuts nuttier
+nuttiest nuzzled nuzzles nuzzling nylons nymphs
+oafs oaks oarlocks oars oatcakes oaths oats obelisks obeyed obeying obeys objected objects obliged
+obliges obliging obliques oblongs oboes oboists obscured obscures observed observes obsessed
+obsesses obtained obtains obviated obviates ocarinas occluded occludes occupied occupies occurred
+occurs oceans ocelots octagons octaves octets oculists oddballs odder oddest oddities odes odors
+odysseys offcuts offended offends offenses offered offering offers officers offices offloads offsets
+ogled ogles ogling ogres ogresses ohms oilcans oiled oilers oilier oiliest oiling oils oilskins
+oinked oinking oinks okapis okayed okaying okays oldest oldies olives omegas omelets omens omits
+omitted omitting onions onsets oozed oozes oozing opals opened openers openings opens operands
+operas operated operates opiates opined opines opining opinions opossums opposed opposes opposing
+opted optics optimums opting options opts opuses oracles orals oranges orated orates orating
+orations orators orbitals orbited orbiters orbiting orbits orbs orcas orchards orchids ordained
+ordains ordeals ordered ordering orders ordinals ores organics organs oriented orients orifices
+origins orioles orphaned orphans osiers ospreys ossified ossifies others otters ottomans ounces
+ousted ousters ousting ousts outages outbacks outbids outboxes outcasts outcomes outcries outcrops
+outdoes outdoing outed outfalls outfits outflows outfoxed outfoxes outgrows outings outlasts
+outlawed outlaws outlays outlets outliers outlined outlines outlived outlives outlooks outpaced
+outpaces outplays outposts outputs outraged outrages outranks outruns outs outsells outsets outsides
+outstays outtakes outvoted outvotes outwears outwits ovals ovaries ovations ovens overacts overages
+overalls overawed overawes overbids overdoes overeats overlaps overlays overpays overruns overs
+oversees overused overuses ovoids ovulated ovulates ovules owed owes owing owlets owls owned owners
+owning owns oxbows oxcarts oxidants oxides oxidized oxidizes oxtails oysters
+paced pacers paces pacified pacifies pacing packaged packages packed packers packets packing packs
+pacts padded paddies padding paddled paddlers paddles paddling paddocks padlocks padres pads paeans
+pagans pageants paged pagers pages paging pagodas pails pained paining pains painted painters
+painting paints paired pairings pairs paisleys palaces palates palavers paled paler pales palest
+palettes paling palled pallets palling palls palmed palming palmists palms palpated palpates pals
+palsies pampered pampers panaceas pancakes pandas pandered panders paneled paneling panels panes
+pangs panicked panics panned panniers panning pans pansies panted panthers panting pantries papas
+papayas papered papering papers parables paraded parades parading paragons parapets parasols
+parboils parceled parcels parched parches parching pardoned pardons pared parents pares parfaits
+pariahs parings parishes parities parkas parked parks parkways parlayed parlays parleyed parleys
+parlors parodied parodies paroled paroles paroling parquets parried parries parroted parrots
+parrying pars parsed parsers parses parsing parsnips parsons partakes parted partied parties
+partings partners parts partying pas passages passed passers passes passings passions passives
+passkeys pastas pasted pastels pastes pastier pasties pastiest pastimes pasting pastors pastries
+pastures patched patches patchier patching patellas patented patents pates paths pathways patients
+patinas patios patriots patrols patrons pats patsies patted pattered patterns patters patties
+patting paunches paupers paused pauses pausing paved pavers paves paving pawed pawing pawned pawning
+pawns pawpaws paws payables paydays payees payers paying payloads payments payoffs payouts payrolls
+pays peaches peachier peacocks peafowls peahens peaked peaking peaks pealed pealing peals peanuts
+pearled pearlier pearling pearls pears peas peasants pebbles pecans pecked pecking pecks pedaled
+pedaling pedals pedants peddled peddlers peddles peddling pedicabs peeked peeking peeks peeled
+peelers peeling peels peeped peepers peeping peeps peerages peered peering peers peeved peeves
+peeving pegged pegging pegs pelicans pellets pelted pelting pelts pelvises penances penciled pencils
+pendants penguins pennants penned pennies penning pennons pens pensions peonies peons peopled
+peoples peopling pepped peppered peppers peppier peppiest pepping peps percales percents perched
+perches perching perfects performs perfumed perfumes pergolas perils periods perished perishes
+perjured perjures perked perkier perkiest perking perks permed perming permits perms persists
+personas persons pertains perturbs perused peruses perusing pervaded pervades perverts pesetas
+peskier peskiest pesos pestered pesters pestles pests petals petrels pets petted pettier pettiest
+petting petunias pews phantoms pharaohs phased phasers phases phasing phials phobias phoned phonemes
+phones phonier phonies phoniest phoning photons photos phrased phrases phrasing pianists pianos
+piazzas picadors piccolos pickaxes picked pickers picketed pickets pickier pickiest pickings pickled
+pickles pickling picks pickups picnics pictured pictures pidgins pieced pieces piecing pierced
+pierces piercing piers pies pigeons pigged piggies pigging piglets pigments pigpens pigs pigskins
+pigsties pigtails pikes pilafs piled piles pileups pilfered pilfers pilgrims piling pillaged
+pillages pillars pillions pillows pills piloted piloting pilots pimentos pimples pinatas pinballs
+pincers pinched pinches pinching pined pines pinged pinging pings pinheads pinholes pining pinioned
+pinions pinker pinkest pinkies pinks pinned pinning pins pintos pints pinups pioneers piped pipers
+pipes pipettes piping pipits pippins pips piqued piques piquing piracies piranhas pirated pirates
+pirating pistils pistols pistons pitas pitched pitchers pitches pitching pitfalls pithier pithiest
+pitied pities pitons pits pitted pitting pitying pivoted pivoting pivots pixels pixies pizzas
+placards placated placates placebos placed places placing plackets plagued plagues plaguing plaids
+plainer plainest plains plaited plaiting plaits planed planers planes planets planing planks planned
+planners planning plans planted planters planting plants plaques plasters plastics plateaus plated
+plates plating platoons platters plaudits playacts played players playing playoffs playpens plays
+plazas pleaded pleading pleads pleas pleased pleases pleasing pleated pleating pleats pledged
+pledges pledging plied plies plights plinths plodded plodders plodding plods plopped plopping plops
 plots plotted plotters plotting plovers plowed plowing plows ploys plucked pluckier plucking plucks
-plugged plugging plugs plumbed plumbers plumbing plumbs plumed plumes pluming plumped plumper
-plumpest plumping plumps plums plunders plunged plungers plunges plunging plurals pluses plusher
-plushest plying poached poachers poaches poaching pocketed pockets podded podding podiums pods poems
-poets pointed pointers pointing points poised poises poising poisoned poisons poked pokes poking
-poled poles policies poling polished polishes politer politest polkas polled polling polls polluted
-pollutes pondered ponders ponds ponies pooches poodles pooled pooling pools poorer poorest popes
-popguns popped poppies popping pops porches pored pores poring portals ported porters porting
-portions portlier portrays ports posed posers poses posher poshest posies posing possums posted
-posters postings posts postured postures potholes potions pots potted potters potting pouches
+plugged plugging plugins plugs plumages plumbed plumbers plumbing plumbs plumed plumes pluming
+plummets plumped plumper plumpest plumping plumps plums plunders plunged plungers plunges plunging
+plunked plunking plunks plurals pluses plusher plushest plying poached poachers poaches poaching
+pocked pocketed pockets pocking pocks podcasts podded podding podiums pods poems poets pogroms
+pointed pointers pointier pointing points poised poises poising poisoned poisons poked pokes poking
+polecats poled polemics poles policed polices policies policing poling polished polishes politer
+politest polkas polled polling pollocks polls polluted pollutes polygons polymers polyps pomades
+pomelos pommels pompoms ponchos pondered ponders ponds ponies pontiffs pontoons pooches poodles
+pooled pooling pools pooped pooping poops poorer poorest popes popguns poplars popovers popped
+poppers poppies popping pops popups porches pored pores poring porkers portages portals ported
+portends portents porters porticos porting portions portlier portrays ports posed posers poses
+posher poshest posies posing posited positing posits posses possums posted posters postings posts
+postured postures potholes potions potlucks pots potshots potted potters potties potting pouches
 pounced pounces pouncing pounded pounding pounds poured pouring pours pouted pouting pouts powdered
-powders powered powering powers prairies praised praises praising pranced prances prancing pranked
-pranking pranks prawns prayed prayers praying prays preached preaches preceded precedes predicts
-preened preening preens prefers prefixed prefixes preludes premiums prepared prepares prepped
-prepping preps presents presided presides pressed presses pressing presumed presumes pretends
-prettier pretzels prevails prevents preyed preying preys priced prices pricing pricked pricking
-pricks prided prides priding pried pries priests primed primers primes priming princes printed
-printers printing prints priors prisms prisons privates prized prizes prizing probed probes probing
-problems proceeds prodded prodding prods produced produces products profiled profiles profited
-profits programs projects promised promises promoted promotes prompted prompts proms prongs proofed
-proofing proofs prophets proposed proposes propped propping props pros prospers protects proteins
-protests prouder proudest proved proverbs proves provided provides proving provoked provokes prowled
-prowlers prowling prowls prows proxies pruned prunes pruning prying pubs puckered puckers pucks
-puddings puddles pudgier pudgiest puffed puffier puffiest puffing puffins puffs pugs pulled pulleys
-pulling pulls pulped pulping pulpits pulps pulsed pulses pulsing pumas pumped pumping pumpkins pumps
-punched punches punching punier puniest punished punishes punks punned punning puns punted punters
-punting punts pupils puppets puppies pups purer purest purged purges purging purposed purposes
-purred purring purrs pursed purses pursing pursued pursues pursuing pushed pushes pushier pushiest
-pushing puts putting puzzled puzzles puzzling pylons pyramids pyres pythons
-quacked quacking quacks quailed quailing quails quainter quaked quakes quaking quarried quarries
-quarters quartets quarts quashed quashes quashing quays queasier queened queening queens quelled
-quelling quells quenched quenches queried queries querying quests queued queues queuing quibbled
-quibbles quiches quicker quickest quieted quieter quietest quieting quiets quills quilted quilting
-quilts quinces quipped quipping quips quirkier quirks quits quitting quivered quivers quizzed
-quizzes quizzing quotas quoted quotes quoting
-rabbits raccoons raced racers races racked rackets racking racks radars radiated radiates radicals
-radioed radioing radios radishes raffled raffles raffling rafted rafters rafting rafts raged rages
-ragging raging rags raided raiding raids railed rails railways rainbows rained rainier rainiest
-raining rains raised raises raising raisins raked rakes raking rallied rallies rallying rambled
-ramblers rambles rambling rammed ramming rampaged rampages ramparts ramped ramping ramps rams
-ranched ranchers ranches ranching ranged rangers ranges ranging ranked rankings ranks ransomed
-ransoms ranted ranting rants rapids rapiers rapped rappers rapping raps raptors rarer rarest rascals
-rashest rasped rasping rasps rated rates ratings rationed rations ratios rats ratted rattier
-rattiest ratting rattled rattles rattling raved ravens raves ravines raving rawer rawest rays razed
+powders powered powering powers powwows poxes prairies praised praises praising pralines prams
+pranced prances prancing pranked pranking pranks prattled prattles prawns prayed prayers praying
+prays preached preaches preceded precedes precepts precooks predated predates predicts preempts
+preened preening preens prefaced prefaces prefects prefers prefixed prefixes preheats prelates
+preloads preludes premiers premised premises premiums prepared prepares prepays prepped preppier
+prepping preps prequels presaged presages presents presets presided presides presorts pressed
+pressers presses pressing presumed presumes preteens pretends pretexts prettier pretzels prevails
+prevents previews preyed preying preys priced prices pricing pricked pricking prickled prickles
+pricks prided prides priding pried pries priests prigs primates primed primers primes priming
+primped primping primps princes printed printers printing prints priories priors prisms prisons
+prissier privates privies prized prizes prizing probed probes probing problems proceeds proctors
+procured procures prodded prodding prods produced produces products profaned profanes proffers
+profiled profiles profited profits programs projects prolongs promised promises promos promoted
+promotes prompted prompts proms prongs pronouns proofed proofing proofs propels prophets proposed
+proposes propped propping props prorated prorates pros prospers protects proteges proteins protests
+protons prouder proudest proved proverbs proves provided provides proving provisos provoked provokes
+provosts prowled prowlers prowling prowls prows proxies prudes pruned pruners prunes pruning prying
+psalms psyched psyches psychics psyching psychs pubs puckered puckers pucks puddings puddles pudgier
+pudgiest pueblos puffed puffers puffier puffiest puffing puffins puffs pugs puked pukes puking
+pulled pullers pullets pulleys pulling pullouts pulls pulped pulping pulpits pulps pulsars pulsated
+pulsates pulsed pulses pulsing pumas pummeled pummels pumped pumping pumpkins pumps punched punchers
+punches punchier punching pundits punier puniest punished punishes punks punned punning puns
+punsters punted punters punting punts pupas pupils puppets puppies pups pureed pureeing purees purer
+purest purged purges purging purified purifies purists puritans purities purled purling purloins
+purls purports purposed purposes purred purring purrs pursed pursers purses pursing pursued pursuers
+pursues pursuing pursuits purveyed purveys pushed pushers pushes pushier pushiest pushing pushpins
+pushups pustules puts putted puttered putters putting putts puzzled puzzlers puzzles puzzling pylons
+pyramids pyres pythons
+quacked quacking quacks quads quaffed quaffing quaffs quahogs quailed quailing quails quainter
+quaked quakes quaking qualms quarks quarrels quarried quarries quarters quartets quarts quasars
+quashed quashes quashing quavered quavers quays queasier queened queening queens quelled quelling
+quells quenched quenches queried queries querying quests queued queues queuing quibbled quibbles
+quiches quickens quicker quickest quickies quids quieted quieter quietest quieting quiets quills
+quilted quilters quilting quilts quinces quintets quipped quipping quips quirkier quirks quits
+quitters quitting quivered quivers quizzed quizzes quizzing quoits quorums quotas quoted quotes
+quoting
+rabbis rabbits raccoons raced racers races raceways racier raciest racists racked rackets racking
+racks racquets radars radials radiated radiates radicals radioed radioing radios radishes raffled
+raffles raffling rafted rafters rafting rafts raged rages ragging raging ragouts rags raided raiders
+raiding raids railcars railed railings rails railways rainbows rained rainier rainiest raining rains
+raised raises raising raisins raked rakes raking rallied rallies rallying rambled ramblers rambles
+rambling ramekins rammed ramming rampaged rampages ramparts ramped ramping ramps ramrods rams
+ranched ranchers ranches ranching ranged rangers ranges ranging ranked rankings rankled rankles
+rankling ranks ransacks ransomed ransoms ranted ranting rants rapids rapiers rapped rappels rappers
+rapping rapports raps raptors raptures rarer rarest rarities rascals rashers rashest rasped raspier
+raspiest rasping rasps ratchets rated rates ratified ratifies ratings rationed rations ratios rats
+rattans ratted rattier rattiest ratting rattled rattlers rattles rattling ravaged ravages ravaging
+raved raveled raveling ravels ravens raves ravines raving ravished ravishes rawer rawest rays razed
 razes razing razors reached reaches reaching reacted reacting reactors reacts readers readied
-readier readies readiest readings reads readying realized realizes realms reamed reaming reams
-reaped reapers reaping reaps reared rearing rears reasoned reasons rebelled rebels recalled recalls
-recapped recaps receded recedes receding receipts received receives recessed recesses recipes
-recitals recited recites reciting reckoned reckons reclaims recoiled recoils recorded records
-recounts recovers recruits recycled recycles redder reddest redeemed redeems redheads redoes redoing
-reduced reduces reducing redwoods reeds reefs reeked reeking reeks reeled reeling reels refereed
-referees referred refers refilled refills refined refines refining reflects reformed reforms
-refrains refs refuges refunded refunds refused refuses refusing regained regains regarded regards
-regattas regions regrets regroups regulars reigned reigning reigns reined reining reins rejected
-rejects rejoiced rejoices rejoined rejoins related relates relating relaxed relaxes relaxing relayed
-relaying relays released releases relented relents relics relied reliefs relies relieved relieves
-relished relishes relying remained remains remakes remaking remarked remarks remedied remedies
-reminded reminds remnants remoter remotes remotest removed removes removing renamed renames renaming
-rended rendered renders rending rends renewed renewing renews rentals rented renting rents repaired
-repairs repaying repays repeated repeats repelled repels repented repents replaced replaces replicas
-replied replies replying reported reports reprints reptiles requests required requires reruns
-rescued rescues rescuing resented resents reserved reserves resets resided resides residing resigned
-resigns resins resisted resists resolved resolves resorted resorts resounds respects rested resting
-restored restores rests resulted results resumed resumes resuming retailed retails retained retains
-retells retired retirees retires retiring retorted retorts retraced retraces retreats returned
-returns reused reuses reusing revealed reveals revenues revered reveres revering reversed reverses
-reverted reverts reviewed reviews revised revises revising revived revives reviving revoked revokes
-revoking revolted revolts revolved revolves revs revved revving rewarded rewards rewinds rhinos
-rhymed rhymes rhyming rhythms ribbed ribbing ribbons ribs richer richest ridding riddled riddles
-riddling riders rides ridged ridges ridging riding rids rifled rifles rifling rifts rigged riggers
-riggings righted righting rights rigs riled riles riling rimmed rimming rims rinds ringed ringers
-ringing ringlets rings rinks rinsed rinses rinsing rioted rioting riots ripened ripening ripens
-riper ripest ripped rippers ripping rippled ripples rippling rips risers rises risings risked
-risking risks rites rituals ritzier ritziest rivaled rivaling rivals rivers riveted riveting rivets
-roaches roads roadways roamed roaming roams roared roaring roars roasted roasting roasts robbed
-robbers robbing robed robes robing robins robots robs rocked rockers rocketed rockets rockier
-rockiest rocking rocks rodents rodeos rods roes rogues roles rolled rollers rolling rolls romanced
-romances romped romping romps roofed roofing roofs rooftops rookies rooks roomed roomier roomiest
-rooming rooms roosted roosters roosting roosts rooted rooting roots roped ropes roping rosebuds
-roses rosettes rosier rosiest rosters rotated rotates rotating rotors rots rotted rotting roughed
-rougher roughest roughing roughs rounded rounder roundest rounding rounds roused rouses rousing
-routed routers routes routines routing routs roved rovers roves roving rowboats rowdier rowdiest
-rowed rowers rowing rows royals rubbed rubbers rubbing rubies rubs rudders ruddier ruddiest ruder
-rudest rued rues ruffians ruffled ruffles ruffling ruffs rugs ruined ruing ruining ruins ruled
-rulers rules rulings rumbled rumbles rumbling rumored rumoring rumors rumps rums runaways runes
-rungs runners runnier runniest running runoffs runs runts runways ruses rushed rushes rushing rusted
-rustics rustier rustiest rusting rustled rustles rustling rusts ruts rutted rutting
+readier readies readiest readings readmits readouts reads readying reagents realigns realists
+realized realizes realms reamed reaming reams reaped reapers reaping reaps reared rearing rearmed
+rearming rearms rears reasoned reasons rebated rebates rebating rebelled rebels rebirths rebooked
+rebooks rebooted reboots rebounds rebuffed rebuffs rebuilds rebuked rebukes rebuking rebuses rebuts
+rebutted recalled recalls recanted recants recapped recaps recasts receded recedes receding receipts
+received receives recessed recesses rechecks recipes recitals recited recites reciting reckoned
+reckons reclaims reclined reclines recluses recoiled recoils recolors recopied recopies recorded
+records recounts recouped recoups recovers recruits rectors recurred recurs recycled recycles
+redacted redacts redbirds redcoats reddened reddens redder reddest redeemed redeems redheads
+redialed redials redoes redoing redoubts redrafts redraws reduced reduces reducing redwoods reeds
+reefs reeked reeking reeks reelects reeled reeling reels reenacts reenters refereed referees
+referred refers refiled refiles refiling refilled refills refined refiners refines refining refits
+refitted reflects reflexes refolded refolds reformed reforms refracts refrains refried refries
+refrying refs refueled refuels refugees refuges refunded refunds refusals refused refuses refusing
+refuted refutes refuting regained regains regaled regales regaling regarded regards regattas regents
+regifted regifts regimens regimes regions regrets regroups regrows regulars rehabs rehashed rehashes
+reheated reheats rehired rehires rehiring reigned reigning reigns reined reining reins reissued
+reissues rejected rejects rejoiced rejoices rejoined rejoins relabels relapsed relapses related
+relates relating relaxed relaxes relaxing relayed relaying relays relearns released releases
+relented relents relics relied reliefs relies relieved relieves relights relished relishes relived
+relives reliving reloaded reloads relying remained remains remakes remaking remanded remands
+remapped remaps remarked remarks remedied remedies reminded reminds remits remitted remixed remixes
+remixing remnants remodels remoter remotes remotest remounts removals removed removers removes
+removing renamed renames renaming rended rendered renders rending rends reneged reneges reneging
+renewals renewed renewing renews rentals rented renters renting rents reopened reopens reorders
+repacked repacks repaints repaired repairs repasts repaved repaves repaving repaying repays repealed
+repeals repeated repeats repelled repels repented repents replaced replaces replants replayed
+replays replicas replied replies replying reported reports reposed reposes reposing reposted reposts
+repriced reprices reprints reprised reprises reproofs reproved reproves reps reptiles repulsed
+repulses reputed reputes reputing requests requiems required requires rereads rerouted reroutes
+reruns resales rescans rescinds rescued rescuers rescues rescuing resealed reseals reseated reseats
+reseeded reseeds resells resends resented resents reserved reserves resets reshaped reshapes resided
+resides residing residues resigned resigns resins resisted resists resized resizes resizing resolved
+resolves resorted resorts resounds respects respired respires respites responds restacks restarts
+restated restates rested resting restocks restored restores rests restyled restyles resulted results
+resumed resumes resuming retailed retails retained retains retakes retaking retched retches retching
+retells retested retests rethinks retied reties retinas retinues retired retirees retires retiring
+retitled retitles retooled retools retorted retorts retraced retraces retracts retrains retreads
+retreats retrials retried retries retrying retuned retunes retuning returned returns retying retyped
+retypes retyping reunions reunited reunites reused reuses reusing revamped revamps revealed reveals
+reveled revelers reveling revels revenged revenges revenues revered reveres reveries revering
+reversed reverses reverted reverts reviewed reviews reviled reviles reviling revised revises
+revising revisits revivals revived revives reviving revoked revokes revoking revolted revolts
+revolved revolves revs revues revved revving rewarded rewards rewinds rewired rewires rewiring
+reworded rewords reworked reworks rewraps rewrites rezoned rezones rezoning rhinos rhizomes rhymed
+rhymes rhyming rhythms ribbed ribbing ribbons ribcages ribs richer richest ridding riddled riddles
+riddling riders rides ridged ridges ridging riding rids riffed riffing riffled riffles riffling
+riffs rifled rifles rifling rifts rigged riggers riggings righted righting rights rigors rigs riled
+riles riling rills rimmed rimming rims rinds ringed ringers ringing ringlets rings rinks rinsed
+rinses rinsing rioted rioters rioting riots ripcords ripened ripening ripens riper ripest ripoffs
+ripostes ripped rippers ripping rippled ripples rippling rips riptides risers rises risings risked
+riskier riskiest risking risks risottos rites rituals ritzier ritziest rivaled rivaling rivals
+rivers riveted riveting rivets rivulets roaches roadbeds roadies roadmaps roads roadways roamed
+roamers roaming roams roans roared roaring roars roasted roasters roasting roasts robbed robbers
+robbing robed robes robing robins robots robs rocked rockers rocketed rockets rockier rockiest
+rocking rocks rodents rodeos rods roes rogues roiled roiling roils roles rolled rollers rollicks
+rolling rollouts rolls romanced romances romped romping romps rondos roofed roofers roofing roofs
+rooftops rookies rooks roomed roomfuls roomier roomiest rooming rooms roosted roosters roosting
+roosts rooted rooting roots roped ropes roping rosaries rosebuds roses rosettes rosier rosiest
+rosins rosters rostrums rotaries rotated rotates rotating rotors rots rotted rotting rotundas rouged
+rouges roughed roughens rougher roughest roughing roughs rouging rounded rounder roundest rounding
+rounds roundups roused rouses rousing rousted rousting rousts routed routers routes routines routing
+routs roved rovers roves roving rowans rowboats rowdier rowdiest rowed rowers rowing rows royals
+rubbed rubbers rubbing rubdowns rubes rubies rubles rubrics rubs ruckuses rudders ruddier ruddiest
+ruder rudest rued rues ruffians ruffled ruffles ruffling ruffs rugs ruined ruing ruining ruins ruled
+rulers rules rulings rumbas rumbled rumbles rumbling rummaged rummages rummies rumored rumoring
+rumors rumpled rumples rumpling rumps rums runaways rundowns runes rungs runners runnier runniest
+running runoffs runs runtimes runts runways rupees ruptured ruptures ruses rushed rushes rushing
+rusted rustics rustier rustiest rusting rustled rustlers rustles rustling rusts ruts rutted rutting
 sabers sachets sacked sacking sacks sacs saddened saddens sadder saddest saddled saddles saddling
 safer safes safest safeties sagas sages sagged sagging sags sailed sailings sailors sails saints
 sakes salads salaries sales salmons salons saloons salsas salted saltier saltiest salting salts

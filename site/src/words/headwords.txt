@@ -614,123 +614,294 @@ luck luckily luckless lucky lucre lug luge luggage lukewarm lull lullaby lumbago
 luminary luminous lummox lump lumpy lunacy lunar lunatic lunch lunchbox luncheon lung lunge lungful
 lupine lupus lurch lure lurid luridly lurk lurker luscious lush lushly lushness lust luster lustful
 lustily lustrous lusty lute luxury lyceum lychee lye lymph lynx lyre lyric lyrical lyricism lyricist
-ma macaw mace machine mad madam madcap madden made madly madness magic magical magician magnet
-magpie maid maiden mail mailbag mailbox mailing mailman main mainland mainly mainsail maize majesty
-major make maker making male malice mall mallard mallet malt mammal mammoth man manage manager
-mandate mane mangle mango mangy manhole mania manic mankind manly manner manor mansion mantle manual
-many map maple mapping mar marble march mare margin marina marine mariner mark markdown marker
-market marking marmot maroon marrow marry marsh mart martin marvel mascara mascot mash masher mask
-mason mass massive mast master mastiff mat matador match mate math matter mature mauve maw maximum
-may maybe mayhem mayor maypole maze me mead meadow meager meal mealtime mean meaning meanly meant
-meantime measure meat meatball meaty medal meddle media medic medical medium medley meek meekly meet
-meeting meld mellow melody melon melt member memo memory men menace mend mental mention mentor menu
-meow mercury mercy mere merely merge merit mermaid merry mesh mess message messy met metal mete
-meteor meter method mew mice mid midday middle midnight midst midway might mighty migrate mild
-mildew mildly mile milepost milk milkmaid milkman milky mill million millpond mime mimic mince mind
-mindful mindless mine miner mineral mingle minimal minimum mink minnow minor minstrel mint minty
-minus minute miracle mire mirror mirth miser misfit mishap mislead miss missing mission mist mistake
-misty misuse mite mitt mitten mix mixer mixture moan moat mob mobile mock mode model modern modest
-modify module moist moisten moisture mojo molar moldy mole molehill molten mom moment monarch money
-mongrel monitor monk monkey monocle monster month monthly moo mood moody moon moonbeam moonless
-moonlit moonrise moonshot moonwalk moor mooring moose mop mope moped moral morale more morning morph
-morsel mortal mortar mosaic mosque moss mossy most mostly motel moth mother motif motion motive
-motley motor motto mound mount mountain mourn mouse mousy mouth move mover movie mow mower much muck
-mud muddle muddy mudflat muffin muffle muffler mug mugging muggy mulch mule mull mum mumble mummy
-munch mundane mural murk murky murmur muscle muse museum mush mushroom mushy music musical musing
-musk musket muskrat musky mussel must mustang mustard muster musty mutant mute mutely mutiny mutt
-mutter mutton mutual muzzle my myriad myself mystery mystic myth
-nab nag nail naive naked name nameless namely nanny nap nape napkin napping narrate narrow nasal
-nasty nation native natural nature naughty naval navy nay near nearby nearly neat neatly neatness
-neck necklace neckline necktie nectar need needle needless needy neglect neither neon nephew nerd
-nerve nervous nervy nest nestle net netball nettle network neutral neutron never new newly news newt
-next nib nibble nice nicely niche nick nickel nickname niece nifty nigh night nightcap nightly nil
-nimble nine ninety ninja ninth nip nipper nippy nit no noble nobly nobody nod node noise noisy nomad
-none nonsense nonstop noodle nook noon noontime noose nope nor norm normal north nose nostril nosy
-not notable notary notch note notebook notepad nothing notice notify notion nought noun nourish
-novel novelty novice now nowhere nozzle nub nuclear nudge nugget nuisance numb number numeric nun
-nurse nursery nurture nut nutmeg nutshell nutty nuzzle nylon nymph
-oaf oak oaken oar oasis oat oatcake oath oatmeal obelisk obey object oblige oblong oboe obscure
-observe obtain obvious occupy occur ocean ocelot octave octopus odd oddball oddity oddly oddness ode
-odor of off offbeat offend offer offhand office officer offset offshoot offshore offside oft often
-ogle ogre oh oil oilcan oily okay old olden older olive omelet omen ominous omit on once one ones
-oneself ongoing onion only onset onto onus onward onyx ooh oops ooze opal opaque open opener opening
-openly opera operate opinion oppose opt option or oracle oral orange oration orator orb orbit orca
-orchard orchid order ore organ organic origin ornate orphan osprey ostrich other otter ouch ought
-ounce our ours oust out outback outbreak outburst outcast outcome outcrop outcry outdo outdoor
-outdoors outer outfield outfit outgrow outing outlast outlaw outlay outlet outlier outline outlive
-outlook outpost output outrage outran outright outrun outset outside outsmart outward outwit oval
-oven over overall overcast overcoat overcome overdo overdone overdue overeat overfeed overfill
-overflow overgrow overhand overhang overhaul overhead overhear overheat overland overlap overload
-overlook overlord overly overpaid overpass overripe overrule overrun overseas oversee overstep overt
-overtake overtime overtone overturn overwork ow owe owl own owner ox oxen oxide oxygen oyster ozone
-pa pace pacer pack package packer packet pact pad paddle paddock padlock page pageant pager pagoda
-paid pail pain painful painless paint painter pair pairing pajamas pal palace palate pale pall
-pallet palm paltry pamper pamphlet pan pancake panda pane panel pang panic pansy pant panther pantry
-pants papaya paper parable parade paradox parasol parcel parch pardon pare parent parfait paring
-parish park parka parking parlor parrot parry parse parser parsley parsnip parson part partial
-parting partly partner party pass passage passbook passer passing passion passive passkey passport
-password past pasta paste pastel pastime pastor pastry pasture pasty pat patch patchy patella patent
-path pathway patient patio patrol patron patter pattern patty pause pave paw pawn pay payable
-payback payday payer payload payment payoff payroll pea peace peach peacock peak peaky peal peanut
-pear pearl peasant peat pebble pecan peck peckish pedal peddle peddler peek peel peep peer peg
-pelican pellet pelt pen penalty pencil pendant penguin pennant penny pension pensive pent peony
-people pep pepper per percent perch perfect perform perfume perhaps peril period perish perk perky
-permit persist person pert pervade pesky pest pester pet petal petite petty petunia pew pewter
-phantom pharaoh phase phone photo phrase physics pi pianist piano piccolo pick picker picket picking
-pickle picky picnic picture pie piece pier pierce piety pig pigeon piglet pigment pigpen pigsty
-pigtail pike pile pilgrim pill pillage pillar pillow pilot pimple pin pinball pincer pinch pine ping
-pinhead pinhole pink pint pinwheel pioneer pious pip pipe pipeline piper piranha pirate pistol
-piston pit pita pitch pitcher pitfall pith pithy pitiful pity pivot pixel pixie pizza pizzazz
-placard place placid plague plaid plain plainly plait plan plane planet plank planner plant planter
-plaque plaster plastic plate plateau platform platoon platter play playbook player playful playmate
-playpen playroom playtime plaza plea plead please pleat pledge plenty pliers plod plop plot plotter
-plover plow ploy pluck plucky plug plum plumb plumber plume plump plunder plunge plunger plural plus
-plush ply plywood poach poacher pocket pod podium poem poet poetry point pointer poise poison poke
-polar pole policy polish polite polka poll pollen pollute polo pomp pompous pond ponder pony pooch
-poodle pool poor poorly pop popcorn pope popgun poppy popular porch pore pork porpoise port portal
-porter portion portly portray pose poser posh possess possum post postage postal postbox postcard
-poster posting postman postmark posture posy pot potato potent pothole potion potter pottery pouch
-pounce pound pour pout poverty powder power prairie praise prance prank prawn pray prayer preach
-precede precise predict preen prefer prefix prelude premium prep prepare present preside press
-presume pretend pretty pretzel prevail prevent prey price prick prickly pride priest prim primary
-prime primer prince print printer prior prism prison privacy private prize pro probe problem proceed
-process prod prodigy produce product profile profit program project prom promise promote prompt
-prone prong proof prop proper prophet propose prosaic prose prosper protect protein protest proud
-proudly prove proven proverb provide provoke prow prowl prowler proxy prudent prune pry pub public
-publish puce puck pucker pudding puddle pudgy puff puffin puffy pug pull pulley pullover pulp pulpit
-pulse puma pump pumpkin pun punch puncture pungent punish punk punt punter puny pup pupil puppet
-puppy pure purely purge purple purpose purr purse pursue push pushcart pushy put putrid putty puzzle
-pylon pyramid pyre python
-quack quail quaint quake qualify quality quarry quart quarter quartet quartz quash quay queasy queen
-quell quench query quest queue quibble quiche quick quickly quiet quietly quill quilt quince quip
-quirk quirky quit quite quiver quiz quota quote
-rabbit rabid raccoon race racer racing rack racket radar radiant radiate radical radio radish radius
-raffle raft rafter rag rage ragged ragtime raid rail railroad railway rain rainbow raincoat raindrop
-rainfall rainy raise raisin rake rally ram ramble rambler ramp rampage rampart ran ranch rancher
-rancid random rang range ranger rank ranking ransom rant rap rapid rapidly rapier rapper rapt raptor
-rare rarely rascal rash rasp rat rate rather rating ratio ration rattle ratty rave raven ravine raw
-ray raze razor reach react reactor read reader readily reading ready real reality realize really
-realm ream reap reaper rear reason rebel recall recap recede receipt receive recent recess recipe
-recital recite reckon reclaim recoil record recount recover recruit recycle red redeem redhead
-redness redo redone reduce redwood reed reef reek reel ref refer referee refill refine reflect
-reform refrain refresh refuge refund refuse regain regal regard regatta region regret regroup
-regular reign rein reindeer reject rejoice rejoin relate relax relay release relent relic relief
-relieve relish rely remain remake remark remedy remind remnant remorse remote remove rename rend
-render renew rent rental repaid repair repay repeat repel repent replace replica reply report
-reprint reptile request require rerun rescue resent reserve reset reside resign resin resist resolve
-resort resound respect rest restful restless restore result resume retail retain retell retire
-retiree retold retort retrace retreat return reuse rev reveal revenue revere reverse revert review
-revise revive revoke revolt revolve reward rewind rhino rhubarb rhyme rhythm rib ribbon rice rich
-richly rid ridden riddle ride rider ridge rife rifle rift rig rigger rigging right rightly rigid
-rile rim rime rind ring ringer ringlet ringside ringtone ringworm rink rinse riot rip ripe ripen
-ripper ripple rise risen riser rising risk rite ritual ritzy rival river rivet roach road roadside
-roadway roadwork roam roar roast rob robber robe robin robot robust rock rocker rocket rocky rod
-rode rodent rodeo roe rogue role roll roller romance romp roof roofless rooftop rook rookie room
-roommate roomy roost rooster root rope rose rosebud rosette rosewood roster rosy rot rotate rote
-rotor rotten rough roughly round roundly rouse rout route router routine rove rover row rowboat
-rowdy rower royal royally royalty rub rubber rubbish rubble ruby rudder ruddy rude rudely rue rueful
-ruff ruffian ruffle rug rugby rugged ruin ruinous rule ruler ruling rum rumble rumor rump rumpus run
-runaway rune rung runner runny runoff runt runway rural ruse rush rust rustic rustle rusty rut
+ma macabre macadam macaque macaroni macaroon macaw mace machete machine machismo macho mackerel
+macrame macro mad madam madame madcap madden made madhouse madly madman madmen madness madrigal
+madwoman madwomen maestro magazine mage magenta maggot magi magic magical magician magma magnate
+magnet magnetic magnify magnolia magnum magpie maharaja mahjong mahogany maid maiden mail mailbag
+mailbox mailer mailing mailman mailmen mailroom maim main mainland mainline mainly mainsail mainstay
+maintain maize majestic majesty major majority make makeover maker makeup making malady malaise
+malaria malarial malarkey male maleness malice malign malinger mall mallard mallet mallow malt
+maltreat malware mama mamba mambo mamma mammal mammoth man manacle manage manager manatee mandala
+mandarin mandate mandible mandolin mandrake mane maneuver manful manfully manga mange manger mangle
+mango mangoes mangrove mangy manhole manhood manhunt mania maniac maniacal manic manicure manifest
+manifold manikin manila mankind manly manna manner mannerly mannish manor manpower mansion manta
+mantel mantis mantle mantra manual manually manure many map maple mapmaker mapper mapping mar maraca
+marathon maraud marauder marble march marcher mare margin marginal marigold marimba marina marinade
+marinara marinate marine mariner marital maritime marjoram mark markdown markedly marker market
+marketer marking marksman marksmen markup marlin marmoset marmot maroon marquee marquis marriage
+marrow marry marsh marshal marshy mart marten martial martin martinet martini martyr marvel marzipan
+mascara mascot mash masher mask mason masonry masque mass massacre massage masseur masseuse massive
+mast master masterly mastery masthead mastiff mastodon mat matador match matchbox matchup mate
+material maternal math matinee matrices matrix matron matronly matte matter mattress mature maturely
+maturity matzo maudlin maul mauve maven maverick maw mawkish maxi maxim maximal maximize maximum may
+maybe mayfly mayhem mayo mayor mayoral maypole maze me mead meadow meager meagerly meal mealtime
+mealworm mealy mean meander meanie meaning meanly meanness meant meantime measles measly measure
+meat meatball meathead meatless meatloaf meaty mechanic medal medalist meddle meddler media medial
+median mediate mediator medic medical medicate medicine medieval mediocre meditate medium medley
+meek meekly meekness meerkat meet meeting meetup megabyte megaton melamine melange melanin melanoma
+meld melee mellow melodic melody melon melt meltdown member membrane meme memento memo memoir
+memorial memorize memory men menace mend mender menfolk menial meniscus menorah menswear mental
+mentally menthol mention mentor menu meow merchant merciful mercury mercy mere merely merge merger
+meridian meringue merino merit merlot mermaid merman merrily merry mesa mesh mesquite mess message
+messiah messily messy met metal metallic metaphor mete meteor meteoric meter methane methanol method
+metric metrical metro mettle mew mewl mezzo miasma mica mice microbe micron mid midair midday middle
+midfield midge midland midlife midnight midpoint midriff midsize midst midterm midtown midway
+midweek midwife midwives midyear mien miff might mightily mighty migraine migrant migrate mild
+mildew mildly mildness mile mileage milepost milieu militant military militia milk milkmaid milkman
+milkmen milkweed milky mill miller millet milliner million millpond millrace mime mimic mimicry
+mimosa minaret mince mincer mind mindful mindless mindset mine miner mineral mingle mini minibus
+minicab minimal minimize minimum minion minister ministry minivan mink minnow minor minority
+minstrel mint minty minuet minus minute minutely minutiae minx miracle mirage mire mirror mirth
+mirthful misapply miscast mischief miscount miscue misdeed misdial miser miserly misery misfile
+misfire misfit misgive misguide mishap mishear misheard mishmash misjudge mislabel mislaid mislay
+mislead misled mismatch misname misnomer miso misogyny misplace misprint misquote misread misrule
+miss missile missing mission missive misspeak misspell misspend misspent misspoke misstate misstep
+mist mistake mistaken mister mistily mistime mistook mistreat mistress mistrial mistrust misty
+mistype misuse mite miter mitigate mitosis mitt mitten mix mixer mixture mixup mnemonic moan moat
+mob mobile mobility mobilize mobster moccasin mocha mock mocker mockery mockup modal modality mode
+model modem moderate modern modest modestly modesty modicum modifier modify modish modular modulate
+module mogul mohair moist moisten moisture mojo molar molasses mold molding moldy mole molecule
+molehill moleskin mollify mollusk molt molten mom moment momentum momma mommy monarch monarchy
+monastic monetary monetize money moneybag monger mongoose mongrel monies moniker monitor monk monkey
+monkfish monocle monogamy monogram monolith monopoly monorail monotone monotony monoxide monsoon
+monster montage month monthly monument moo mooch moocher mood moodily moody moon moonbeam moonless
+moonlit moonrise moonshot moonwalk moor moorhen mooring moorland moose moot mop mope moped moppet
+moraine moral morale moralist morality moralize morally morass moray morbid morbidly mordant more
+morel moreover mores morgue moribund morn morning moron moronic morose morosely morph morpheme
+morphine morrow morsel mortal mortally mortar mortgage mortify mortise mortuary mosaic mosey mosque
+mosquito moss mossy most mostly mote motel moth mothball mother motherly motif motion motivate
+motive motley motor motorcar motorist motorize motorway mottle motto mottoes mound mount mountain
+mourn mourner mournful mouse mouser mousse mousy mouth mouthful mouthy movable move movement mover
+movie mow mower mown moxie much muck mucky mucous mucus mud muddle muddy mudflat mudguard mudroom
+mudslide muesli muezzin muff muffin muffle muffler mug mugger mugging muggy mugshot mulberry mulch
+mule mulish mull mullet mullion multiple multiply mum mumble mummer mummify mummy mumps munch
+muncher munchies mundane mural muralist murder murderer murk murky murmur muscle muscular muse
+museum mush musher mushroom mushy music musical musician musing musingly musk musket muskrat musky
+muslin muss mussel must mustache mustang mustard muster musty mutable mutagen mutant mutate mutation
+mute mutely muteness mutilate mutineer mutinous mutiny mutt mutter mutton mutual mutually muumuu
+muzzle my mynah myopia myopic myriad myrrh myrtle myself mystery mystic mystical mystify mystique
+myth mythic mythical
+nab nacho nadir nag nah naiad nail naive naively naivete naivety naked nakedly name nameable
+nameless namely namesake nanny nap nape napkin napping nappy narcotic narrate narrator narrow
+narrowly narwhal nary nasal nasally nascent nastily nasty natal nation national native natively
+nativity natter natty natural nature naughty nausea nauseate nauseous nautical nautilus naval nave
+navel navigate navy nay naysayer near nearby nearly nearness neat neaten neatly neatness nebula
+nebulae nebulous neck necked necklace neckline necktie neckwear nectar need needful needle needless
+needy negate negation negative neglect negligee neigh neighbor neither nematode nemesis neon
+neonatal neophyte nephew nepotism nerd nerdy nerve nervous nervy nest nestle net netball nether
+nettle network neural neuron neurosis neurotic neuter neutral neutrino neutron never new newbie
+newborn newcomer newel newfound newly newlywed newness news newsboy newscast newsfeed newsman
+newsmen newsreel newsroom newsy newt next nexus nib nibble nibbler nice nicely niceness nicety niche
+nick nickel nickname nicotine niece nifty niggle nigh night nightcap nightie nightjar nightly
+nihilism nihilist nil nimble nimbly nimbus nine ninepins nineteen ninety ninja ninny ninth nip
+nipper nipple nippy nirvana nit nitpick nitpicky nitrate nitrogen nitwit nix no nobility noble
+nobleman noblemen nobly nobody nocturne nod nodal node nodule noel noggin noir noise noisily noisome
+noisy nomad nomadic nominal nominate nominee nonagon nondairy none nonevent nonfat nonhuman nonissue
+nonplus nonsense nonskid nonslip nonstick nonstop nontoxic nonzero noodle nook noon noonday noontime
+noose nope nor norm normal normalcy normally north northern nose nosedive nosegay nosh nosiness
+nostril nosy not notable notably notarize notary notate notation notch note notebook notepad nothing
+notice notify notion notional nougat nought noun nourish nova novel novelist novella novelty novena
+novice now nowadays nowhere noxious nozzle nth nuance nuanced nub nubby nuclear nuclei nucleus nude
+nudge nudist nudity nugget nuisance nuke null nullify numb number numbly numbness numeracy numeral
+numerate numeric numerous nun nunnery nuptial nurse nursery nurture nut nutcase nuthatch nutmeg
+nutrient nutshell nutty nuzzle nylon nymph
+oaf oafish oak oaken oar oarlock oarsman oarsmen oases oasis oat oatcake oath oatmeal obdurate
+obedient obelisk obese obesity obey obituary object objector obligate oblige oblique oblivion oblong
+oboe oboist obscene obscure observe observer obsess obsidian obsolete obstacle obstruct obtain
+obtuse obtusely obverse obviate obvious ocarina occasion occlude occult occupant occupier occupy
+occur ocean oceanic ocelot ocher octagon octane octave octet octopus ocular oculist odd oddball
+oddity oddly oddness odds ode odious odometer odor odorless odorous odyssey of off offal offbeat
+offcut offend offender offense offer offhand office officer official offing offline offload offset
+offshoot offshore offside offstage oft often ogle ogre ogress oh ohm oil oilcan oilcloth oiler
+oilfield oiliness oilskin oily oink ointment okapi okay okra old olden older oldie oleander oligarch
+olive omega omelet omelette omen ominous omission omit omnibus omnivore on onboard once oncology
+oncoming one oneness onerous ones oneself onetime ongoing onion online onlooker only onrush onscreen
+onset onshore onsite onstage onto onus onward onwards onyx oodles ooh oomph oops ooze oozy opacity
+opal opaque open opener opening openly openness opera operable operand operate operatic operator
+operetta opiate opine opinion opium opossum opponent oppose opposite oppress opt optic optical
+optician optimal optimism optimist optimize optimum option optional opulence opulent opus or oracle
+oral orally orange orangery orate oration orator oratorio oratory orb orbit orbital orbiter orca
+orchard orchid ordain ordeal order orderly ordinal ordinary ordnance ore oregano organ organic
+organism organist organize organza orient orifice origami origin original oriole ornament ornate
+ornately ornery orphan orthodox orzo osier osmosis osprey ossify ostrich other otter ottoman ouch
+ought ounce our ours ourself oust ouster out outage outback outbid outboard outbound outbox outbreak
+outburst outcast outclass outcome outcrop outcry outdated outdid outdo outdone outdoor outdoors
+outer outfall outfield outfit outflank outflow outfox outgoing outgrew outgrow outgrown outhouse
+outing outlast outlaw outlay outlet outlier outline outlive outlook outlying outmoded outpace
+outplay outpost output outrage outran outrank outreach outrider outright outrun outscore outsell
+outset outshine outshone outside outsider outsize outsmart outsold outspend outstay outstrip outtake
+outvote outward outwards outwear outweigh outwit outworn oval ovarian ovary ovation oven over
+overact overage overall overate overawe overbid overbite overbook overcame overcast overcoat
+overcome overcook overdid overdo overdone overdose overdraw overdrew overdue overeat overfed
+overfeed overfill overflow overgrew overgrow overhand overhang overhaul overhead overhear overheat
+overhung overjoy overkill overlaid overland overlap overlay overload overlong overlook overlord
+overly overmuch overpaid overpass overpay overplay overran overrate override overripe overrode
+overrule overrun oversaw overseas oversee overseen overseer oversell overshoe overshot oversize
+oversold overstay overstep overt overtake overtax overtime overtly overtone overtook overture
+overturn overuse overview overwork ovoid ovulate ovule ovum ow owe owl owlet owlish own owner ox
+oxbow oxcart oxen oxidant oxide oxidize oxtail oxygen oxymoron oyster ozone
+pa pace pacer pacific pacifier pacifism pacifist pacify pack package packer packet pact pad paddle
+paddler paddock paddy padlock padre paean paella pagan paganism page pageant pager pagoda paid pail
+pain painful painless paint painter pair pairing paisley pajamas pal palace palate palatial palaver
+pale paleness palette palisade pall pallet pallid pallor palm palmist palomino palpable palpably
+palpate palsy paltry pampas pamper pamphlet pan panacea panache pancake pancreas panda pandemic
+pander pane panel panelist pang panic panicky pannier panoply panorama pansy pant panther panties
+pantry pants pantsuit pap papa papacy papal papaya paper papery paprika papyrus par parable parabola
+parade paradigm paradise paradox paraffin paragon parakeet parallel paralyze paranoia paranoid
+parapet parasite parasol parboil parcel parch pardon pare parent parental parfait pariah paring
+parish parity park parka parking parkland parkway parlance parlay parley parlor parmesan parody
+parole parquet parrot parry parse parser parsley parsnip parson part partake partaken partial
+particle parting partisan partly partner partook partway party pass passable passably passage
+passbook passcode passe passer passerby passing passion passive passkey passport password past pasta
+paste pastel pastiche pastime pastor pastoral pastrami pastry pasture pasty pat patch patchy pate
+patella patent patently paternal path pathetic pathless pathogen pathos pathway patience patient
+patina patio patois patriot patrol patron patsy patter pattern patty paucity paunch paunchy pauper
+pause pave pavement paver pavilion paw pawn pawnshop pawpaw pay payable payback paycheck payday
+payee payer payload payment payoff payola payout payroll pea peace peaceful peach peachy peacock
+peafowl peahen peak peaky peal peanut pear pearl pearly peasant peat pebble pebbly pecan peccary
+peck peckish pectin pectoral peculiar pedagogy pedal pedant pedantic pedantry peddle peddler
+pedestal pedicab pedicure pedigree pediment peek peekaboo peel peeler peep peeper peephole peer
+peerage peerless peeve peevish peg pegboard pekoe pelican pellet pelt pelvic pelvis pemmican pen
+penal penalize penalty penance pence penchant pencil pendant pendent pending pendulum penguin
+penitent penknife penlight pennant penne pennon penny pension pensive pent pentagon penumbra penury
+peon peony people pep pepper peppery peppy pepsin per percale perceive percent perch perfect perfidy
+perforce perform perfume pergola perhaps perigee peril perilous perineum period periodic perish
+perjure perjury perk perkily perky perm permeate permit peroxide perplex persist person persona
+personal perspire persuade pert pertain pertly perturb perusal peruse pervade perverse pervert
+peseta pesky peso pest pester pestle pesto pet petal petite petition petrel petrify petrol petty
+petulant petunia pew pewter phalanx phantasm phantom pharaoh pharmacy pharynx phase phaser pheasant
+phew phial phlegm phlox phobia phobic phoenix phone phoneme phonetic phonics phony phooey phosphor
+photo photon phrase phyla phylum physic physical physics physique pi pianist piano piazza picador
+picayune piccolo pick pickax pickaxe picker picket picking pickle pickup picky picnic picture
+piddling pidgin pie piebald piece piecrust pied pier pierce piety piffle pig pigeon piggish piggy
+piglet pigment pigpen pigskin pigsty pigtail pike pilaf pilaster pilchard pile pileup pilfer pilgrim
+pill pillage pillar pillbox pillion pillory pillow pilot pimento pimple pimply pin pinafore pinata
+pinball pincer pinch pine pinecone ping pinhead pinhole pinion pink pinkeye pinkie pinkish pinkness
+pinky pinnacle pinochle pinpoint pinprick pint pinto pinup pinwheel pioneer pious piously pip pipe
+pipeline piper pipette pipit pippin piquant pique piracy piranha pirate pistil pistol piston pit
+pita pitch pitcher piteous pitfall pith pithily pithy pitiable pitiful pitiless piton pittance pity
+pivot pivotal pixel pixie pizza pizzazz pizzeria placard placate place placebo placemat placenta
+placid placidly placket plague plaice plaid plain plainly plait plan plane planer planet plank
+plankton planner plant plantain planter plaque plasma plaster plastic plate plateau plateful
+platelet platform platinum platonic platoon platter platypus plaudit play playable playact playback
+playbill playbook playdate player playful playgoer playlist playmate playoff playpen playroom
+playtime plaza plea plead pleasant please pleasure pleat plebeian plectrum pled pledge plenary
+plenty plethora plexus pliable pliant pliers plight plinth plod plodder plop plot plotter plover
+plow ploy pluck plucky plug plugin plum plumage plumb plumber plume plummet plump plunder plunge
+plunger plunk plural plus plush ply plywood poach poacher pock pocket pockmark pod podcast podiatry
+podium poem poet poetic poetical poetry pogo pogrom poi poignant point pointer pointy poise poison
+poisoner poke poky polar polarity polarize pole polecat polemic polenta police policy polio polish
+polisher polite politely politic politics polka poll pollen pollock pollster pollute polluter polo
+polygamy polyglot polygon polymer polyp pomade pomelo pommel pomp pompom pompous poncho pond ponder
+pontiff pontoon pony ponytail pooch poodle pooh pool poolside poop poor poorly pop popcorn pope
+popgun poplar poplin popover popper poppy populace popular populate populism populist populous popup
+porch porcini pore pork porker porosity porous porpoise porridge port portable portably portage
+portal portend portent porter porthole portico portion portly portrait portray pose poser posh posit
+position positive posse possess possible possibly possum post postage postal postbox postcard
+postcode postdate poster posthole posting postman postmark postmen postpaid postpone posture postwar
+posy pot potable potash potato potbelly potency potent pothole potion potluck potsherd potshot
+potter pottery potty pouch poultice poultry pounce pound pour pout pouty poverty pow powder powdery
+power powerful powwow pox practice prairie praise praline pram prance prank pratfall prattle prawn
+pray prayer preach preacher preachy preamble precede precept precinct precious precise preclude
+precook predate predator predict preempt preen preface prefect prefer prefix pregame pregnant
+preheat prejudge prelate preload prelude premier premiere premise premium premolar prenatal preorder
+prep prepaid prepare prepay preppy prequel presage presence present preserve preset preside presort
+press presser pressure prestige presto presume preteen pretend pretense pretext prettify prettily
+pretty pretzel prevail prevent preview previous prewar prey price pricey prick prickle prickly pride
+prideful priest priestly prig prim primacy primal primary primate prime primer primeval primly primp
+primrose prince princely princess print printer printout prior priority priory prism prison prisoner
+prissy pristine privacy private privet privy prize pro probable probably probate probe probity
+problem proceed process proclaim proctor procure prod prodigal prodigy produce producer product
+profane profess proffer profile profit profound profuse progeny program progress prohibit project
+prolific prologue prolong prom promise promo promote promoter prompt promptly prone prong pronged
+pronoun proof prop propane propel proper properly property prophecy prophesy prophet proposal
+propose proposer propound prorate prosaic prose prospect prosper prostate protect protege protein
+protest protocol proton protract protrude proud proudly provable prove proven proverb provide
+provider province proviso provoke provost prow prowess prowl prowler proximal proxy prude prudence
+prudent prudish prune pruner pry psalm pseudo psych psyche psychic pub puberty public publicly
+publish puce puck pucker puckish pudding puddle pudgy pueblo puerile puff puffball puffer puffin
+puffy pug pugilist puke pull pullback puller pullet pulley pullout pullover pulp pulpit pulpy pulsar
+pulsate pulse puma pumice pummel pump pumpkin pun punch puncher punchy punctual puncture pundit
+pungent punish punitive punk punster punt punter puny pup pupa pupae pupil puppet puppetry puppy
+purchase pure purebred puree purely purge purifier purify purist puritan purity purl purloin purple
+purplish purport purpose purr purse purser pursuant pursue pursuer pursuit purvey purveyor purview
+pus push pushcart pusher pushover pushpin pushup pushy pussycat pustule put putative putrefy putrid
+putt putter putty puzzle puzzler pylon pyramid pyre pyrite python
+quack quackery quad quadrant quaff quagmire quahog quail quaint quaintly quake qualify quality qualm
+quandary quanta quantify quantity quantum quark quarrel quarry quart quarter quartet quartile quartz
+quasar quash quasi quatrain quaver quay queasy queen queenly quell quench query quest question queue
+quibble quibbler quiche quick quicken quickie quickly quid quiet quietly quietude quill quilt
+quilter quince quinine quinoa quintet quip quirk quirky quit quite quitter quiver quixotic quiz
+quoit quorum quota quotable quote quotient
+rabbi rabbit rabble rabid rabies raccoon race racer raceway racial racially racily raciness racing
+racism racist rack racket racquet racy radar radial radially radiance radiant radiate radiator
+radical radii radio radish radium radius radon raffia raffish raffle raft rafter rag rage ragged
+raggedly raggedy ragout ragtag ragtime ragweed raid raider rail railcar railing railroad railway
+raiment rain rainbow raincoat raindrop rainfall rainless rainwear rainy raise raisin rake rakish
+rakishly rally ram ramble rambler ramekin ramen ramp rampage rampant rampart ramrod ran ranch
+rancher rancid rancor random randomly rang range ranger rangy rank ranking rankle ransack ransom
+rant rap rapid rapidity rapidly rapier rappel rapper rapport rapt raptly raptor rapture rare rarebit
+rarefied rarely rareness raring rarity rascal rash rasher rashly rashness rasp raspy rat ratchet
+rate rather ratify rating ratio ration rational rattan rattle rattler ratty raucous raunchy ravage
+rave ravel raven ravenous ravine ravioli ravish raw rawhide rawness ray rayon raze razor reabsorb
+reach react reaction reactive reactor read readable reader readily reading readjust readmit readout
+ready reaffirm reagent real realign realism realist reality realize really realm realness realty
+ream reap reaper reappear reapply rear rearm rearmost rearview rearward reason reassert reassess
+reassign reassure reattach reawaken rebate rebel rebirth rebook reboot reborn rebound rebuff rebuild
+rebuilt rebuke rebus rebut rebuttal recall recant recap recast recede receipt receive receiver
+recency recent recently receptor recess recharge recheck recipe recital recite reckless reckon
+reclaim recline recliner recluse recoil recolor recommit recopy record recorder recount recoup
+recourse recover recovery recreate recruit rectal rectify rector rectory recur recycle recycler red
+redact redbird redcoat redden reddish redeem redeemer redefine redeploy redesign redhead redial
+redid redirect redness redo redolent redone redouble redoubt redraft redraw redrawn redress redrew
+reduce redwood reed reedy reef reek reel reelect reemerge reenact reenter reentry ref refer referee
+referent referral refile refill refine refiner refinery refinish refit reflect reflex reflux refocus
+refold reform reformat reformer refract refrain refreeze refresh refrozen refry refuel refuge
+refugee refund refusal refuse refute regain regal regale regalia regally regard regatta regency
+regent reggae regicide regift regime regimen regiment region regional register registry regress
+regret regrew regroup regrow regrown regrowth regular regulate rehab rehash rehearse reheat rehire
+reign reignite rein reindeer reinsert reinvent reinvest reissue reject rejoice rejoin rekindle
+relabel relapse relate relation relative relaunch relax relaxant relay relearn release relegate
+relent relevant reliable reliably reliance reliant relic relief relieve reliever relight religion
+relish relive reload relocate rely remade remain remake remand remap remark remarry rematch remedial
+remedy remember remind reminder remiss remit remix remnant remodel remorse remote remotely remount
+removal remove remover renal rename rend render renegade renege renew renewal rennet renounce
+renovate renown renowned rent rental renter reopen reorder reorient rep repack repaid repaint repair
+repartee repast repave repay repeal repeat repeater repel repent rephrase repine replace replant
+replay replete replica reply report reporter repose repost repress reprice reprieve reprint reprisal
+reprise reproach reproof reprove reptile republic repulse repute request requiem require requite
+reread reroute rerun resale rescan rescind rescue rescuer reseal research reseat reseed resell
+reseller resemble resend resent reserve reset resettle reshape reside resident residual residue
+resign resin resinous resist resister resistor resize resold resolute resolve resonant resonate
+resort resound resource respect respire respite respond response rest restack restart restate
+restful restive restless restock restore restrain restrict restroom restyle resubmit result resume
+resupply retail retailer retain retainer retake retaken retch retell retest rethink reticent retie
+retina retinal retinue retire retiree retitle retold retook retool retort retouch retrace retract
+retrain retread retreat retrench retrial retrieve retro retrofit retry retune return returnee retype
+reunify reunion reunite reusable reuse rev revamp reveal reveille revel reveler revelry revenge
+revenue revere reverend reverent reverie reversal reverse revert review reviewer revile revise
+revision revisit revival revive revoke revolt revolve revolver revue reward rewind rewire reword
+rework rewound rewrap rewrite rewrote rezone rhapsody rhetoric rheumy rhino rhizome rhombus rhubarb
+rhyme rhythm rhythmic rib ribald ribbon ribcage rice rich riches richly richness rickets rickety
+rickshaw ricochet ricotta rid riddance ridden riddle ride rider ridge ridicule rife riff riffle
+riffraff rifle rifleman rift rig rigger rigging right rightful rightly rigid rigidity rigidly rigor
+rigorous rile rill rim rime rimless rind ring ringer ringlet ringside ringtail ringtone ringworm
+rink rinse riot rioter riotous rip ripcord ripe ripen ripeness ripoff riposte ripper ripple riptide
+rise risen riser rising risk riskily risky risotto risque rite ritual ritzy rival rivalry river
+riverbed rivet rivulet roach road roadbed roadie roadkill roadmap roadshow roadside roadster roadway
+roadwork roam roamer roan roar roast roaster rob robber robbery robe robin robot robotic robotics
+robust robustly rock rocker rockery rocket rockfall rocky rococo rod rode rodent rodeo roe rogue
+roguish roil role roll rollback roller rollick rollout rollover romaine romance romantic romp rondo
+roof roofer roofless rooftop rook rookery rookie room roomful roommate roomy roost rooster root
+rootless rope rosary rose rosebud rosebush rosemary rosette rosewood rosily rosin rosiness roster
+rostrum rosy rot rotary rotate rotation rote rotor rotten rotund rotunda rouge rough roughage
+roughen roughly roulette round roundly roundup rouse roust rout route router routine roux rove rover
+row rowan rowboat rowdily rowdy rower royal royalist royally royalty rub rubber rubbery rubbish
+rubble rubdown rube rubella ruble rubric ruby rucksack ruckus rudder ruddy rude rudely rudeness
+rudiment rue rueful ruefully ruff ruffian ruffle rug rugby rugged ruggedly ruin ruinous rule
+rulebook ruler ruling rum rumba rumble ruminant ruminate rummage rummy rumor rump rumple rumpus run
+runabout runaway rundown rune rung runic runner runny runoff runt runtime runway rupee rupture rural
+ruse rush russet rust rustic rustle rustler rusty rut rutabaga ruthless rye
 saber sac sachet sack sacred sad sadden saddle sadly sadness safe safely safety sag saga sage said
 sail sailboat sailing sailor saint saintly sake salad salary sale salmon salon saloon salsa salt
 salty salute salvage salve same sample sampler sand sandal sandbag sandbank sandbar sandbox sandman
