@@ -885,250 +885,329 @@ rulers rules rulings rumbas rumbled rumbles rumbling rummaged rummages rummies r
 rumors rumpled rumples rumpling rumps rums runaways rundowns runes rungs runners runnier runniest
 running runoffs runs runtimes runts runways rupees ruptured ruptures ruses rushed rushes rushing
 rusted rustics rustier rustiest rusting rustled rustlers rustles rustling rusts ruts rutted rutting
-sabers sachets sacked sacking sacks sacs saddened saddens sadder saddest saddled saddles saddling
-safer safes safest safeties sagas sages sagged sagging sags sailed sailings sailors sails saints
-sakes salads salaries sales salmons salons saloons salsas salted saltier saltiest salting salts
-saluted salutes saluting salvaged salvages salved salves salving sampled samplers samples sampling
-sandals sandbags sandbars sanded sandier sandiest sanding sandpits sands saner sanest saplings
-sapped sappier sappiest sapping saps sardines saris sashes sassed sasses sassier sassiest sassing
-satchels satins satires saucers sauces saunas sausages savaged savages savaging saved savers saves
-savings savored savoring savors sawed sawing sawmills saws sawyers saxes sayings says scabs scalded
-scalding scalds scaled scales scalier scaliest scaling scallops scalped scalping scalps scammed
-scamming scampers scamps scams scanned scanners scanning scans scantier scarabs scarcer scarcest
-scared scares scarfs scarier scariest scaring scarred scarring scars scats scatted scatters scatting
-scenes scented scenting scents scepters schemed schemes scheming scholars schooled schools sciences
-scoffed scoffing scoffs scolded scolding scolds scones scooped scoopers scooping scoops scooted
-scooters scooting scoots scoped scopes scoping scorched scorches scored scorers scores scoring
-scorned scorning scorns scoured scouring scours scouted scouting scouts scowled scowling scowls
+sabbaths sabers sables sachets sacked sackfuls sacking sacks sacs saddened saddens sadder saddest
+saddled saddlers saddles saddling sadists safaris safer safes safest safeties sagas sages sagged
+saggier saggiest sagging sags sailed sailings sailors sails saints sakes salaamed salaams salads
+salamis salaries sales sallied sallies sallying salmons salons saloons salsas salted saltier
+saltiest salting salts saluted salutes saluting salvaged salvages salved salvers salves salving
+salvos sambas samosas samovars sampans sampled samplers samples sampling sanctums sandals sandbags
+sandbars sanded sanders sandier sandiest sanding sandlots sandpits sands saner sanest saplings
+sapped sappers sappier sappiest sapping saps sardines saris sarongs sashayed sashays sashes sassed
+sasses sassier sassiest sassing satchels sated sates satiated satiates sating satins satires
+satsumas satyrs saucers sauces saucier sauciest saunas saunters sausages sautes savaged savages
+savaging savannas savants saved savers saves savings saviors savored savories savoring savors sawed
+sawing sawmills saws sawyers saxes sayings says scabs scalars scalded scalding scalds scaled scales
+scalier scaliest scaling scallops scalped scalpels scalping scalps scammed scamming scampers scamps
+scams scandals scanned scanners scanning scans scantier scapulas scarabs scarcer scarcest scared
+scares scarfs scarier scariest scaring scarps scarred scarring scars scats scatted scatters scatting
+scenes scented scenting scents scepters schemas schemed schemes scheming scherzos schisms schleps
+scholars schooled schools sciences scions scoffed scoffers scoffing scoffs scolded scolding scolds
+sconces scones scooped scoopers scooping scoops scooted scooters scooting scoots scoped scopes
+scoping scorched scorches scored scorers scores scoring scorned scorning scorns scotched scotches
+scoured scourged scourges scouring scours scouted scouting scouts scowled scowling scowls scows
 scrammed scrams scraped scrapers scrapes scraping scrapped scraps scrawled scrawls screamed screams
-screened screens screwed screwing screws scribes scripted scripts scrolled scrolls scrubbed scrubs
-scudded scudding scuds scuffed scuffing scuffled scuffles scuffs scuttled scuttles seabeds seabirds
-seafoods seagulls sealed sealing seals seamed seaming seams seaports searched searches seared
-searing sears seas seasides seasoned seasons seated seating seats seaweeds seconded seconds secrets
-sections sectors sects secured secures securing sedans seeded seedier seediest seeding seeds seeing
-seekers seeking seeks seemed seeming seems seeped seeping seeps seers sees seesawed seesaws seized
-seizes seizing selected selects sellers selling sells senates senators senders sending sends seniors
-sensed senses sensing sensors sentries sequels sequins serfs serifs sermons serpents servants served
-servers serves serviced services servings sessions setbacks sets setters settings settled settlers
-settles settling sevens sevenths severed severer severest severing severs sewed sewers sewing sews
-shabbier shackled shackles shacks shaded shades shadier shadiest shadings shadowed shadows shafts
-shaggier shakers shakes shakier shakiest shaking shallots shallows shamed shames shaming shampoos
-shams shanks shanties shaped shapes shaping shards shared shares sharing sharks sharpens sharper
-sharpest shatters shaved shaves shavings shawls sheared shearing shears sheaths shedding sheds
-sheets shelled shelling shells shelters sherbets sheriffs shied shielded shields shies shifted
-shiftier shifting shifts shimmers shined shiners shines shingles shinier shiniest shining shinned
-shinning shins shipped shipping ships shires shirked shirking shirks shirts shivered shivers shoals
-shocked shocking shocks shoed shoeing shoes shooed shooing shoos shooters shooting shoots shopped
-shoppers shopping shops shored shores shoring shortens shorter shortest shorts shouted shouting
-shouts shoved shoveled shovels shoves shoving showed showered showers showier showiest showings
-shows shredded shreds shrewder shrews shrieked shrieks shriller shrimps shrines shrinks shrivels
-shrouded shrouds shrubs shrugged shrugs shudders shuffled shuffles shunned shunning shuns shunted
-shunting shunts shuts shutters shutting shuttled shuttles shyer shyest shying siblings sickened
-sickens sicker sickest sickles sidearms sidecars sided sides sidings sieges sieved sieves sieving
-sifted sifting sifts sighed sighing sighs sighted sighting sights signaled signals signed signings
-signs silenced silences silkier silkiest silks sillier silliest sills silos silted silting silts
-silvered silvers simmered simmers simpler simplest singed singeing singers singes singing singled
-singles singling sings sinkers sinking sinks sinned sinners sinning sins siphoned siphons sipped
-sipping sips sired sirens sires siring sirs sisters sited sites siting sits sitters sittings sixes
-sixteens sixties sized sizes sizing sizzled sizzles sizzling skated skaters skates skating skeins
-sketched sketches skewed skewered skewers skewing skews skidded skidding skids skied skiers skies
-skiffs skiing skilled skillets skilling skills skimmed skimmers skimming skims skinned skinnier
-skinning skins skipped skippers skipping skips skirted skirting skirts skis skits skulked skulking
-skulks skulls skunks skylarks skylines slabs slacked slackens slackers slacking slacks slammed
-slammers slamming slams slanders slanted slanting slants slapped slapping slaps slashed slashes
-slashing slated slates slating slats slayed slaying slays sledded sledding sleds sleeker sleekest
-sleepers sleepier sleeping sleeps sleeves sleighs slewed slewing slews sliced slicers slices slicing
-slicked slickers slickest slicking slicks sliders slides sliding slighted slights slimier slimiest
-slimmed slimmer slimmest slimming slims slingers slinging slings slinking slinks slipped slippers
-slipping slips slithers slits slitting slivers slogans slogged slogging slogs sloops sloped slopes
-sloping slopped sloppier slopping slops sloshed sloshes sloshing sloths slots slotted slotting
-slouched slouches slowed slower slowest slowing slows slugged slugging slugs slumbers slummed
-slumming slumped slumping slumps slums slurped slurping slurps slurred slurring slurs slyer slyest
-smacked smacking smacks smaller smallest smarted smarter smartest smarting smarts smashed smashes
-smashing smeared smearing smears smelled smellier smelling smells smelted smelting smelts smiled
-smiles smiling smirked smirking smirks smites smiths smiting smocks smogs smoked smokers smokes
-smokier smokiest smoking smolders smoothed smoother smooths smothers smudged smudges smudging
-smugger smuggest smuggled smuggles snacked snacking snacks snagged snagging snags snails snaked
-snakes snaking snapped snappers snappier snapping snaps snared snares snaring snarled snarling
-snarls snatched snatches sneaked sneakers sneakier sneaking sneaks sneered sneering sneers sneezed
-sneezes sneezing sniffed sniffing sniffled sniffles sniffs sniped snipes sniping snipped snippets
-snipping snips snobs snooped snooping snoops snootier snoozed snoozes snoozing snored snorers snores
-snoring snorkels snorted snorting snorts snouts snowed snowier snowiest snowing snows snubbed
-snubbing snubs snuffed snuffing snuffs snugger snuggest snuggled snuggles soaked soaking soaks
-soaped soapier soapiest soaping soaps soared soaring soars sobbed sobbing sobered sobering sobers
-sobs socials socked sockets socking socks sodas sodded sodding sods sofas softened softens softer
-softest soggier soggiest soiled soiling soils sojourns soldiers soles solids soloed soloing soloists
-solos solved solves solving songs sonnets sons sooner soonest soothed soothes soothing sootier
-sootiest sopranos sorbets sorer sores sorest sorrier sorriest sorrows sorted sorters sorting sorts
-souls sounded sounding sounds soups sourced sources sourcing soured sourer sourest souring sours
-sowed sowing sows soybeans spaced spaces spacing spades spammed spamming spams spangles spaniels
-spanned spanners spanning spans spared sparer spares sparest sparing sparked sparking sparkled
-sparkles sparks sparred sparring sparrows spars sparser sparsest spas spats spatulas spawned
-spawning spawns speakers speaking speaks speared spearing spears specials specks specters speeches
-speeded speedier speeding speeds spelled spelling spells spenders spending spends spewed spewing
-spews spheres spiced spices spicier spiciest spicing spiders spied spies spiked spikes spikier
-spikiest spiking spilled spilling spills spindles spines spinets spinners spinning spins spiraled
-spirals spires spirited spirits spited spites spiting spits spitting splashed splashes spliced
-splices splicing splints splits spoiled spoilers spoiling spoils spokes sponged sponges sponging
-sponsors spoofed spoofing spoofs spooked spookier spooking spooks spooled spooling spools spooned
-spooning spoons spores sported sportier sporting sports spots spotted spotters spottier spotting
-spouses spouted spouting spouts sprained sprains sprats sprawled sprawls sprayed spraying sprays
-spreads sprees sprigs springs sprinted sprints sprites sprouted sprouts spruced spruces sprucing
-spuds spurned spurning spurns spurred spurring spurs spurted spurting spurts sputters spying squads
-squalls squared squares squaring squashed squashes squats squatted squawked squawks squeaked squeaks
-squealed squeals squeezed squeezes squids squinted squints squires squirmed squirms squirted squirts
-stabbed stabbing stabled stables stabling stabs stacked stacking stacks staffed staffing staffs
-staged stages staggers staging stags stained staining stains stairs staked stakes staking staler
-stalest stalked stalking stalks stalled stalling stalls stammers stamped stamping stamps standing
-stands stanzas stapled staples stapling stared stares staring starker starkest starred starring
-stars started starters starting startled startles starts starved starves starving stashed stashes
-stashing stated states stating stations statues statutes staved staves staving stayed staying stays
-steadied steadier steadies steaks stealing steals steamed steamers steamier steaming steams steeds
-steeled steeling steels steeped steeper steepest steeping steeples steeps steered steering steers
-stemmed stemming stems stenches stencils stepped stepping steps stereos sterner sternest stewards
-stewed stewing stews stickers stickier sticking sticks sties stiffens stiffer stiffest stiffs
-stifled stifles stifling stiles stilled stiller stillest stilling stills stilted stilting stilts
-stingers stingier stinging stings stinkier stinking stinks stints stippled stipples stirred stirring
-stirrups stirs stitched stitches stoats stocked stockier stocks stoked stokes stoking stoles
-stomachs stomped stomping stomps stoned stones stonier stoniest stoning stools stooped stooping
-stoops stopgaps stopped stoppers stopping stops stored stores stories storing storks stormed
-stormier storming storms stouter stoutest stoves stowed stowing stows strained strains stranded
-strands strapped straps straws strayed straying strays streamed streams streets stressed stresses
-stricter strides striding strikers strikes striking strings striped stripes striping stripped strips
-strives striving stroked strokes stroking strolled strolls stronger strummed strums struts strutted
-stubbed stubbier stubbing stubbles stubs students studied studies studios studs studying stuffed
-stuffier stuffing stuffs stumbled stumbles stumped stumping stumps stunned stunners stunning stuns
-stunted stunting stunts sturdier styled styles styling subdued subdues subduing subjects submits
-subs subsided subsides subtler subtlest suburbs subways succeeds sucked sucking sucks sued sues
-suffered suffers suffixed suffixes sugared sugaring sugars suggests suing suited suites suiting
-suitors suits sulked sulkier sulkiest sulking sulks sultans sultrier summed summers summing summits
-summoned summons sums sunbeams sunburns sundaes sundials sundowns sunhats sunlamps sunned sunnier
-sunniest sunning sunrises sunroofs suns sunsets sunspots suntans supped suppers supping supplied
-supplies supports supposed supposes sups surer surest surfaced surfaces surfed surfers surfing surfs
-surged surgeons surges surging surlier surliest surnames surveyed surveys survived survives suspects
-sustains swabbed swabbing swabs swaggers swains swallows swamped swamping swamps swans swapped
-swapping swaps swarmed swarming swarms swaths swats swatted swatting swayed swaying sways swearing
-swears sweated sweaters sweatier sweating sweats sweepers sweeping sweeps sweetens sweeter sweetest
-sweets swelled swelling swells swerved swerves swerving swifter swiftest swigged swigging swigs
-swilled swilling swills swimmers swimming swims swindled swindles swingers swinging swings swiped
-swipes swiping swirled swirling swirls swished swishes swishing switched switches swooned swooning
-swoons swooped swooping swoops swords symbols symptoms syrups systems
-tabbed tabbies tabbing tabled tables tablets tabling tabs tacked tackier tackiest tacking tackled
-tackles tackling tacks tacos tactics tadpoles tads tagged tagging tags tailed tailing tailored
-tailors tails tainted tainting taints takes takings talents tales talked talkers talking talks
-taller tallest tallied tallies tallying talons tamed tamers tames tamest taming tamped tampered
-tampers tamping tamps tandems tangents tangier tangiest tangled tangles tangling tangs tankards
-tanked tankers tanking tanks tanned tanners tanning tans taped tapered tapering tapers tapes taping
-tapirs tapped tappers tapping taps tardier tardiest targeted targets tariffs tarns tarps tarred
-tarried tarries tarring tarrying tars tarter tartest tarts tasked tasking tasks tassels tasted
-tasters tastes tastier tastiest tastings tattooed tattoos taunted taunting taunts tauter tautest
-taverns taxed taxes taxied taxiing taxing taxis teacakes teachers teaches teaching teacups teals
-teamed teaming teams teapots teared tearing tearooms tears teas teased teasers teases teasing
-teatimes teddies teed teeing teemed teeming teems teens tees teethed teethes teething tellers
-telling tells tempered tempers tempests temples tempos tempted tempting tempts tenants tended
-tendered tenders tending tendons tends tenors tens tensed tenser tenses tensest tensing tented
-tenths tenting tents termed terming termites terms terns terraces terriers terrors terser tersest
-tested testers testier testiest testing tests tethered tethers texted texting texts textures thanked
-thanking thanks thatched thatches thawed thawing thaws theaters thefts themed themes theming
-theorems theories thickens thicker thickest thickets thighs thimbles things thinkers thinking thinks
-thinned thinners thinnest thinning thins thirds thirsted thirsts thirties thistles thornier thorns
-thoughts thrashed thrashes threaded threads threats thrilled thrills thrived thrives thriving
-throats throbbed throbs thrones thronged throngs throwing throws thrushes thrusts thudded thudding
-thuds thumbed thumbing thumbs thumped thumping thumps thunders thwarted thwarts tiaras ticked
-ticketed tickets ticking tickled ticklers tickles tickling ticks tics tides tidied tidier tidies
-tidiest tidying tied tiered tiering tiers ties tigers tightens tighter tightest tiled tiles tilings
-tilled tillers tilling tills tilted tilting tilts timbers timed timers times timings tines tinged
-tinges tinging tingled tingles tingling tinier tiniest tinkered tinkers tinkled tinkles tinkling
-tinned tinning tins tinted tinting tints tipped tippers tipping tips tipsier tipsiest tiptoed
-tiptoes tired tires tiring tissues titled titles titling toads toasted toasters toasting toasts
-toddled toddlers toddles toddling toed toeing toenails toes toffees togas toggled toggles toggling
-toiled toiling toils tokens tolled tolling tolls tomatoes tombs tomcats tomes toned tones tongues
-tonics toning tons tonsils tooled tooling toolkits tools tooted tooting toots topcoats topics
-topknots topped toppers toppings toppled topples toppling tops topsails topsoils torched torches
-torching torments torrents torsos tossed tosses tossing totaled totaling totals toted totems totes
-toting tots tottered totters toucans touched touches touching toughens tougher toughest toured
-touring tourists tours touted touting touts towed toweled toweling towels towered towering towers
-towing towns towpaths tows toxins toyed toying toys traced tracers traces tracings tracked trackers
-tracking tracks tractors tracts traded traders trades trading traffics trailed trailers trailing
-trails trained trainers training trains traitors traits tramped tramping trampled tramples tramps
-trams trapezes trapped trappers trapping traps trashed trashes trashier trashing traveled travels
-trawled trawling trawls trays treading treadles treads treated treaties treating treats trees
-treetops trekked trekking treks trembled trembles tremors trenches trended trendier trending trends
-trialed trialing trials tribes tributes tricked trickier tricking trickled trickles tricks tridents
-tried tries trifled trifles trifling trilled trilling trills trimmed trimmers trimmest trimming
-trims trinkets trios tripled triples triplets tripling tripods tripped tripping trips trolled
-trolleys trolling trolls trooped troopers trooping troops trophies trots trotted trotters trotting
-troubled troubles troughs trounced trounces troves trowels truces trucked trucking trucks trudged
-trudges trudging truer truest truffles trumped trumpets trumping trumps trunks trusted trusties
-trusting trusts truths trying tubas tubbier tubbiest tubers tubes tubs tucked tucking tucks tufts
-tugboats tugged tugging tugs tulips tumbled tumblers tumbles tumbling tummies tunas tundras tuned
-tuners tunes tunics tunings tunneled tunnels turbans turbines turkeys turned turnings turnips
-turnouts turns turrets turtles tusks tussled tussles tussling tutored tutoring tutors tutus tuxes
-twanged twanging twangs tweaked tweaking tweaks tweeds tweeted tweeting tweets tweezers twelfths
-twenties twiddled twiddles twigs twined twines twinged twinges twinging twining twinkled twinkles
-twinned twinning twins twirled twirling twirls twisted twisters twisting twists twitched twitches
-twits twitters twos tycoons tying typed types typhoons typing typists tyrants
-udders uglier ugliest ukuleles umpired umpires umpiring unbolted unbolts uncles uncoiled uncoils
-uncorked uncorks uncovers undoes undoing unearths unfolded unfolds unhinged unhinges unhooked
-unhooks unicorns unified unifies uniforms unifying unions united unites uniting units unknowns
-unlaced unlaces unlacing unloaded unloads unlocked unlocks unmasked unmasks unpacked unpacks
-unpinned unpins unplugs unravels unrolled unrolls unseated unseats untied unties untying unveiled
-unveils unwinds unwraps unzipped unzips updated updates updating upended upending upends upgraded
-upgrades upholds uplands uplifted uplifts uppers uprights uproars uprooted uproots ups upsets
-upshots upsides upstaged upstages upstarts upturns urchins urged urges urging urns used users uses
-ushered ushering ushers using utensils uttered uttering utters
-vaccines vacuumed vacuums vaguer vaguest vainer vainest vales valets valises valleys valued values
-valuing valves vampires vandals vanes vanished vanishes vanities vans vapors variants varied varies
-varying vases vaster vastest vats vaulted vaulting vaults veered veering veers vehicles veiled
-veiling veils veins vendors venoms vented venting vents ventured ventures verandas verbals verbs
-verdicts verged verges verging verified verifies versed verses versing versions vessels vested
-vesting vests veterans vetoed vetoes vetoing vets vetted vetting vexed vexes vexing viaducts vials
-vibes vibrated vibrates vicars vices victims victors videoed videoing videos vied vies viewed
-viewers viewings views vigils viler vilest villages villains villas vinegars vines vintages vinyls
-violas violets violins vipers virtues viruses visas visions visited visiting visitors visits visors
-vistas vitals vixens vocals voiced voices voicing voided voiding voids voles volleyed volleys volts
-volumes voted voters votes voting vouched vouchers vouches vouching vowed vowels vowing vows voyaged
-voyages voyaging vultures vying
-wackier wackiest wadded wadding waddled waddles waddling waded waders wades wading wads wafers
+screeds screened screens screwed screwier screwing screws scribes scrimped scrimps scripted scripts
+scrolled scrolls scrooges scrubbed scrubs scruffs scrums scrupled scruples scudded scudding scuds
+scuffed scuffing scuffled scuffles scuffs sculled sculling sculls sculpted sculpts scuppers scurried
+scurries scuttled scuttles scythed scythes scything seabeds seabirds seafoods seagulls sealants
+sealed sealers sealing seals seamed seaming seams seances seaports searched searches seared searing
+sears seas seasides seasoned seasons seated seating seats seawalls seaways seaweeds secants seceded
+secedes seceding secluded secludes seconded seconds secreted secretes secrets sections sectors sects
+secured secures securing sedans sedated sedates sedating sedges seduced seduces seducing seedbeds
+seeded seedier seediest seeding seeds seeing seekers seeking seeks seemed seeming seems seeped
+seeping seeps seers sees seesawed seesaws seethed seethes seething segments segued segues seguing
+seized seizes seizing seizures selected selects selfies sellers selling sellouts sells seminars
+senates senators senders sending sendoffs sends seniors senoras sensed senses sensing sensors
+sentries sepals septets sequels sequins sequoias serapes seraphs serfs serials serifs sermons
+serpents serums servants served servers serves serviced services servings servos sessions setbacks
+sets settees setters settings settled settlers settles settling setups sevens sevenths severed
+severer severest severing severs sewed sewers sewing sews sexes sexier sexiest sexists sextants
+sextets sextons shabbier shackled shackles shacks shaded shades shadier shadiest shadings shadowed
+shadows shafts shaggier shahs shakers shakes shakeups shakier shakiest shaking shallots shallows
+shamans shambled shambles shamed shames shaming shampoos shams shanks shanties shaped shapers shapes
+shaping shards shared sharers shares sharing sharks sharpens sharper sharpest shatters shaved
+shavers shaves shavings shawls sheared shearers shearing shears sheathed sheathes sheaths shedding
+sheds sheets sheikhs sheiks shekels shellacs shelled shelling shells shelters shelved shelves
+shelving sherbets sheriffs sherries shied shielded shields shies shifted shiftier shifting shifts
+shimmed shimmers shimmied shimmies shimming shims shindigs shined shiners shines shingles shinier
+shiniest shining shinned shinning shins shipped shippers shipping ships shires shirked shirking
+shirks shirts shivered shivers shoals shocked shockers shocking shocks shoddier shoed shoeing shoes
+shoguns shooed shooing shoos shooters shooting shoots shopped shoppers shopping shops shored shores
+shoring shortens shorter shortest shorts shotguns shouted shouting shouts shoved shoveled shovels
+shoves shoving showed showered showers showier showiest showings shows shredded shreds shrewder
+shrews shrieked shrieks shrikes shriller shrimps shrines shrinks shrivels shrouded shrouds shrubs
+shrugged shrugs shucked shucking shucks shudders shuffled shuffles shunned shunning shuns shunted
+shunting shunts shushed shushes shushing shutouts shuts shutters shutting shuttled shuttles shyer
+shyest shying siblings sickbays sickened sickens sicker sickest sickles sidearms sidebars sidecars
+sided sides sidings sidled sidles sidling sieges sierras siestas sieved sieves sieving sifted
+sifters sifting sifts sighed sighing sighs sighted sighting sights signaled signals signed signers
+signets signings signs signups silenced silences silkier silkiest silks sillier silliest sills silos
+silted silting silts silvered silvers similes simmered simmers simpered simpers simpler simplest
+sines sinews singed singeing singers singes singing singled singles singlets singling sings sinkers
+sinking sinks sinned sinners sinning sins sinuses siphoned siphons sipped sipping sips sired sirens
+sires siring sirloins sirs sisters sitars sitcoms sited sites siting sits sitters sittings situated
+situates sixes sixteens sixties sized sizes sizing sizzled sizzles sizzling skated skaters skates
+skating skeins skeptics sketched sketches skewed skewered skewers skewing skews skidded skidding
+skids skied skiers skies skiffs skiing skilled skillets skilling skills skimmed skimmers skimming
+skimped skimpier skimping skimps skims skinks skinned skinners skinnier skinning skins skipped
+skippers skipping skips skirted skirting skirts skis skits skitters skittles skulked skulking skulks
+skulls skunks skycaps skydived skydives skylarks skylines slabs slacked slackens slackers slacking
+slacks slagged slagging slags slaked slakes slaking slalomed slaloms slammed slammers slamming slams
+slanders slanted slanting slants slapped slapping slaps slashed slashers slashes slashing slated
+slates slathers slating slats slaved slaves slaving slayed slayers slaying slays sleazier sledded
+sledding sledged sledges sledging sleds sleeker sleekest sleepers sleepier sleeping sleeps sleeves
+sleighs sleuthed sleuths slewed slewing slews sliced slicers slices slicing slicked slickers
+slickest slicking slicks sliders slides sliding slighted slights slimier slimiest slimmed slimmer
+slimmest slimming slims slingers slinging slings slinking slinks slipped slippers slipping slips
+slipups slipways slithers slits slitting slivers slobbers slobs sloes slogans slogged slogging slogs
+sloops sloped slopes sloping slopped sloppier slopping slops sloshed sloshes sloshing sloths slots
+slotted slotting slouched slouches sloughed sloughs slowed slower slowest slowing slows slugged
+sluggers slugging slugs sluiced sluices sluicing slumbers slummed slumming slumped slumping slumps
+slums slurped slurping slurps slurred slurries slurring slurs slushier slyer slyest smacked smackers
+smacking smacks smaller smallest smarted smartens smarter smartest smarting smarts smashed smashes
+smashing smeared smearing smears smelled smellier smelling smells smelted smelters smelting smelts
+smidgens smidges smiled smiles smileys smiling smirked smirking smirks smites smiths smiting smocks
+smoggier smogs smoked smokers smokes smokier smokiest smoking smolders smooched smooches smoothed
+smoother smooths smothers smudged smudges smudging smugger smuggest smuggled smuggles snacked
+snacking snacks snafus snagged snagging snags snails snaked snakes snaking snapped snappers snappier
+snapping snaps snared snares snaring snarkier snarled snarling snarls snatched snatches snazzier
+sneaked sneakers sneakier sneaking sneaks sneered sneering sneers sneezed sneezers sneezes sneezing
+snickers sniffed sniffers sniffing sniffled sniffles sniffs sniped snipers snipes sniping snipped
+snippets snippier snipping snips snitched snitches snits sniveled snivels snobbier snobs snoods
+snookers snooped snooping snoops snootier snoozed snoozes snoozing snored snorers snores snoring
+snorkels snorted snorting snorts snottier snouts snowcaps snowed snowier snowiest snowing snows
+snubbed snubbing snubs snuffed snuffers snuffing snuffled snuffles snuffs snugger snuggest snuggled
+snuggles soaked soakers soaking soaks soaped soapier soapiest soaping soaps soared soaring soars
+sobbed sobbing sobered sobering sobers sobs socials socked sockets socking socks sodas sodded
+sodding sods sofas softened softens softer softest softies soggier soggiest soiled soiling soils
+sojourns solaced solaces solacing soldered solders soldiers soles solicits solids soloed soloing
+soloists solos solved solvents solvers solves solving sonatas songs sonnets sons sooner soonest
+soothed soothes soothing sootier sootiest sophists sopped sopping sopranos sops sorbets sorer sores
+sorest sorrels sorrier sorriest sorrows sorted sorters sorties sorting sorts souffles souls sounded
+sounding sounds soupier soupiest soups sourced sources sourcing soured sourer sourest souring sours
+soused souses sousing sowed sowers sowing sows soybeans spaced spacers spaces spacing spackled
+spackles spades spammed spammers spamming spams spangles spaniels spanked spanking spanks spanned
+spanners spanning spans spared sparer spares sparest sparing sparked sparking sparkled sparkles
+sparks sparred sparring sparrows spars sparser sparsest spas spasmed spasming spasms spates spats
+spatters spatulas spawned spawning spawns spayed spaying spays speakers speaking speaks speared
+spearing spears specials speckled speckles specks specs specters speeches speeded speeders speedier
+speeding speeds speedups spelled spellers spelling spells spenders spending spends spewed spewing
+spews spheres sphinxes spiced spices spicier spiciest spicing spiders spied spiels spies spiffier
+spigots spiked spikes spikier spikiest spiking spilled spilling spills spindles spines spinets
+spinners spinning spinoffs spins spiraled spirals spires spirited spirits spited spites spiting
+spits spitters spitting splashed splashes splats splatted splayed splaying splays spleens spliced
+splicers splices splicing splints splits splurged splurges spoiled spoilers spoiling spoils spokes
+sponged sponges spongier sponging sponsors spoofed spoofing spoofs spooked spookier spooking spooks
+spooled spooling spools spooned spooning spoons spores sported sportier sporting sports spots
+spotted spotters spottier spotting spouses spouted spouting spouts sprained sprains sprats sprawled
+sprawls sprayed sprayers spraying sprays spreads sprees sprigs springs sprinted sprints sprites
+spritzed spritzes sprouted sprouts spruced spruces sprucing spuds spunkier spurned spurning spurns
+spurred spurring spurs spurted spurting spurts sputters spying squabs squads squalls squared squares
+squaring squashed squashes squats squatted squawked squawks squeaked squeaks squealed squeals
+squeezed squeezes squibs squids squinted squints squires squirmed squirms squirted squirts squished
+squishes stabbed stabbing stabled stables stabling stabs stacked stackers stacking stacks stadiums
+staffed staffers staffing staffs staged stages staggers staging stags stained staining stains stairs
+staked stakes staking staler stalest stalked stalkers stalking stalks stalled stalling stalls
+stamens stammers stamped stamping stamps stances stanched stanches standing stands standups stanzas
+stapled staplers staples stapling starched starches stared stares staring starker starkest starlets
+starred starring stars started starters starting startled startles starts startups starved starves
+starving stashed stashes stashing stated states stating stations statues statutes staved staves
+staving stayed staying stays steadied steadier steadies steaks stealers stealing steals steamed
+steamers steamier steaming steams steeds steeled steeling steels steeped steeper steepest steeping
+steeples steeps steered steering steers steins stemmed stemming stems stenches stencils stepdads
+stepmoms stepped steppers steppes stepping steps stepsons stereos sterner sternest steroids stewards
+stewed stewing stews stickers stickier sticking sticks stickups sties stiffens stiffer stiffest
+stiffs stifled stifles stifling stigmas stiles stilled stiller stillest stilling stills stilted
+stilting stilts stingers stingier stinging stings stinkers stinkier stinking stinks stints stipends
+stippled stipples stirred stirrers stirring stirrups stirs stitched stitches stoats stocked stockier
+stocks stoked stokers stokes stoking stoles stomachs stomped stomping stomps stoned stones stonier
+stoniest stoning stooges stools stooped stooping stoops stopgaps stopped stoppers stopping stops
+stored stores stories storing storks stormed stormier storming storms stouter stoutest stoves stowed
+stowing stows strafed strafes strafing strained strains straits stranded strands strapped straps
+straws strayed straying strays streaked streaks streamed streams streets stressed stresses strewed
+strewing strews stricter strides striding strikers strikes striking strings striped stripes striping
+stripped strips strives striving strobes stroked strokes stroking strolled strolls stronger stropped
+strops strudels strummed strums struts strutted stubbed stubbier stubbing stubbles stubs students
+studied studies studios studs studying stuffed stuffier stuffing stuffs stumbled stumbles stumped
+stumping stumps stunned stunners stunning stuns stunted stunting stunts stupors sturdier stutters
+styes styled styles styling stylists stylized stylizes styluses stymied stymies stymying subdued
+subdues subduing subjects sublets submits subplots subs subsets subsided subsides subsists subsumed
+subsumes subtexts subtler subtlest subtypes subunits suburbs subverts subways succeeds succored
+succors succumbs sucked suckers sucking suckled suckles suckling sucks suctions sued sues suffered
+suffers sufficed suffices suffixed suffixes suffused suffuses sugared sugaring sugars suggests
+suicides suing suited suites suiting suitors suits sulfates sulfides sulked sulkier sulkiest sulking
+sulks sullied sullies sullying sultanas sultans sultrier sumacs summed summers summing summits
+summoned summons sumps sums sunbeams sunbeds sunburns sundaes sundecks sundered sunders sundials
+sundowns sundries sunhats sunlamps sunned sunnier sunniest sunning sunrises sunroofs sunrooms suns
+sunsets sunspots suntans supped suppers supping supplied supplies supports supposed supposes sups
+surer surest sureties surfaced surfaces surfed surfeits surfers surfing surfs surged surgeons surges
+surging surlier surliest surmised surmises surnames surtaxes surveyed surveys survived survives
+suspects suspends sustains sutured sutures suturing swabbed swabbing swabs swaddled swaddles
+swaggers swags swains swallows swamis swamped swampier swamping swamps swankier swans swapped
+swapping swaps swarmed swarming swarms swatches swathed swathes swathing swaths swats swatted
+swatters swatting swayed swaying sways swearing swears sweated sweaters sweatier sweating sweats
+sweepers sweeping sweeps sweetens sweeter sweetest sweeties sweets swelled swelling swells swelters
+swerved swerves swerving swifter swiftest swigged swigging swigs swilled swilling swills swimmers
+swimming swims swindled swindles swingers swinging swings swiped swipes swiping swirled swirling
+swirls swished swishes swishing switched switches swiveled swivels swizzled swizzles swooned
+swooning swoons swooped swooping swoops swooshed swooshes swords sylphs symbols symptoms synapses
+synced syncing syncs synods synonyms syntaxes syringes syrups systems
+tabbed tabbies tabbing tableaus tabled tables tablets tabling tabloids taboos tabs tacked tackier
+tackiest tacking tackled tacklers tackles tackling tacks tacos tactics tadpoles tads tagged tagging
+taglines tags tailed tailing tailored tailors tails tainted tainting taints takeoffs takeouts takers
+takes takings talents tales talked talkers talkies talking talks taller tallest tallied tallies
+tallying talons tamales tamed tamers tames tamest taming tamped tampered tampers tamping tamps
+tanagers tandems tangelos tangents tangier tangiest tangled tangles tangling tangoed tangoing tangos
+tangs tankards tanked tankers tankfuls tanking tanks tanned tanners tanning tannins tans tansies
+tantrums taped tapered tapering tapers tapes taping tapirs tapped tappers tapping taproots taps
+tardier tardiest targeted targets tariffs tarmacs tarns taros tarots tarpons tarps tarred tarried
+tarries tarring tarrying tars tartans tartars tarter tartest tarts tasked tasking tasks tassels
+tasted tasters tastes tastier tastiest tastings tatamis tatters tattled tattlers tattles tattling
+tattooed tattoos taunted taunting taunts tauter tautest taverns taxed taxes taxicabs taxied taxiing
+taxing taxis teabags teacakes teachers teaches teaching teacups teals teamed teaming teams teapots
+teared tearing tearooms tears teas teased teasers teases teasing teatimes teats techies techs
+teddies teed teeing teemed teeming teems teenier teeniest teens teepees tees teetered teeters
+teethed teethes teething telexes tellers telling tells temblors temped tempered tempers tempests
+temping temples tempos temps tempted tempting tempts tenants tended tendered tenders tending tendons
+tendrils tends tenets tenners tenons tenors tenpins tens tensed tenser tenses tensest tensing
+tensions tented tenths tenting tents tenured tenures tenuring tepees tequilas termed terming
+termites terms terns terraces terrains terriers terrors terser tersest tested testers testier
+testiest testing tests tethered tethers tetras texted textiles texting texts textures thanked
+thanking thanks thatched thatches thawed thawing thaws theaters thefts theists themed themes theming
+theorems theories thermals thickens thicker thickest thickets thieved thieves thieving thighs
+thimbles thingies things thinkers thinking thinks thinned thinners thinnest thinning thins thirds
+thirsted thirsts thirties thistles thongs thoraxes thornier thorns thoughts thralls thrashed
+thrashes threaded threads threats threshed threshes thrilled thrills thrived thrives thriving
+throats throbbed throbs thrones thronged throngs throwers throwing throws thrummed thrums thrushes
+thrusts thruways thudded thudding thuds thugs thumbed thumbing thumbs thumped thumpers thumping
+thumps thunders thwacked thwacks thwarted thwarts thyroids tiaras tibias ticked tickers ticketed
+tickets ticking tickled ticklers tickles tickling ticks tics tidbits tides tidied tidier tidies
+tidiest tidying tied tiered tiering tiers ties tiffs tigers tightens tighter tightest tildes tiled
+tiles tilings tilled tillers tilling tills tilted tilting tilts timbers timbres timed timeouts
+timers times timings tines tinged tinges tinging tingled tingles tingling tinier tiniest tinkered
+tinkers tinkled tinkles tinkling tinned tinnier tinniest tinning tins tinted tinting tints tipoffs
+tipped tippers tipping tippled tipples tippling tips tipsier tipsiest tipsters tiptoed tiptoes
+tirades tired tires tiring tissues titans tithed tithes tithing titled titles titling tittered
+titters tizzies toadied toadies toads toadying toasted toasters toasting toasts toddies toddled
+toddlers toddles toddling toed toeholds toeing toenails toes toffees togas toggled toggles toggling
+toiled toilers toilets toiling toils tokens tolled tolling tolls tollways tomatoes tomboys tombs
+tomcats tomes toned toners tones tongs tongues tonics toning tonnages tons tonsils toolbars tooled
+tooling toolkits tools toolsets tooted tooting toots topazes topcoats topics topknots topped toppers
+toppings toppled topples toppling tops topsails topsoils toques torched torches torching torments
+torqued torques torquing torrents torsos tortes torts tortured tortures tossed tosses tossing
+tossups totaled totaling totals toted totems totes toting tots tottered totters toucans touched
+touches touchier touching toughens tougher toughest toupees toured touring tourists tourneys tours
+tousled tousles tousling touted touting touts towed toweled toweling towels towered towering towers
+towheads towing towlines townies towns towpaths tows toxins toyed toying toys toyshops traced
+tracers traces tracheas tracings tracked trackers tracking tracks tractors tracts traded traders
+trades trading traffics trailed trailers trailing trails trained trainees trainers training trains
+traipsed traipses traitors traits tramped tramping trampled tramples tramps trams trances transits
+transoms trapezes trapped trappers trapping traps trashed trashes trashier trashing traumas travails
+traveled travels trawled trawlers trawling trawls trays treading treadles treads treated treaties
+treating treats trebled trebles trebling trees treetops trefoils trekked trekkers trekking treks
+trembled trembles tremolos tremors trenches trended trendier trending trends tresses trestles triads
+triaged triages triaging trialed trialing trials tribes tribunes tributes tricked trickier tricking
+trickled trickles tricks tridents tried tries trifled triflers trifles trifling triggers trikes
+trilled trilling trills trimmed trimmers trimmest trimming trims trinkets trios tripled triples
+triplets tripling tripods tripped tripping trips triumphs trivets troikas trolled trolleys trolling
+trolls trooped troopers trooping troops tropes trophies tropics trots trotted trotters trotting
+troubled troubles troughs trounced trounces troupers troupes troves trowels truants truces trucked
+truckers trucking trucks trudged trudges trudging truer truest truffles truisms trumped trumpets
+trumping trumps trundled trundles trunks trussed trusses trussing trusted trustees trusties trusting
+trusts truths trying tryouts trysts tsars tsunamis tubas tubbier tubbiest tubers tubes tubs tucked
+tucking tucks tuffets tufts tugboats tugged tugging tugs tuitions tulips tumbled tumblers tumbles
+tumbling tummies tumors tumults tunas tundras tuned tuners tunes tuneups tunics tunings tunneled
+tunnels turbans turbines turbos turbots tureens turkeys turned turners turnings turnips turnoffs
+turnouts turns turrets turtles tuskers tusks tussled tussles tussling tussocks tutored tutoring
+tutors tuts tutted tutting tutus tuxedos tuxes twanged twanging twangs tweaked tweaking tweaks
+tweeds tweens tweeted tweeters tweeting tweets tweezers twelfths twenties twerps twiddled twiddles
+twigs twined twines twinged twinges twinging twining twinkled twinkles twinned twinning twins
+twirled twirlers twirling twirls twisted twisters twistier twisting twists twitched twitches twits
+twitters twos twosomes tycoons tying tykes typed types typesets typhoons typified typifies typing
+typists typos tyrants
+udders uglier ugliest ukuleles ulcers ulnas umlauts umpired umpires umpiring unarmed unarming unarms
+unbarred unbars unbends unbinds unblocks unbolted unbolts unboxed unboxes unboxing uncapped uncaps
+unchains unclasps uncles unclips unclogs uncoiled uncoils uncorked uncorks uncovers uncurled uncurls
+undoes undoing unearths unfolded unfolds unfurled unfurls unglued unglues ungluing unhanded unhands
+unhinged unhinges unhooked unhooks unicorns unified unifies uniforms unifying unions united unites
+unities uniting units unknowns unlaced unlaces unlacing unlearns unlinked unlinks unloaded unloads
+unlocked unlocks unmakes unmaking unmarked unmarks unmasked unmasks unmuted unmutes unmuting
+unnerved unnerves unpacked unpacks unpaused unpauses unpicked unpicks unpinned unpins unplugs
+unravels unrolled unrolls unscrews unsealed unseals unseated unseats unsnaps unsnarls unsticks
+unstraps untied unties untruths untucked untucks untwists untying unveiled unveils unwinds unwraps
+unzipped unzips upbraids updated updates updating updos updrafts upended upending upends upgraded
+upgrades upholds uplands uplifted uplifts uplinks uploaded uploads uppers uprights uproars uprooted
+uproots ups upsets upshots upsides upstaged upstages upstarts upsurges upswings upticks upturns
+urchins urged urges urging urinals urinated urinates urns used users uses ushered ushering ushers
+using usurers usurped usurpers usurping usurps utensils utilized utilizes utopias uttered uttering
+utters uvulas
+vacated vacates vacating vaccines vacuumed vacuums vagaries vagrants vaguer vaguest vainer vainest
+valances valences vales valets valises valleys valued values valuing valves vamoosed vamooses vamped
+vamping vampires vamps vandals vanes vanished vanishes vanities vans vaped vapes vaping vapors
+variants varied varies varmints varying vases vassals vaster vastest vats vaulted vaulters vaulting
+vaults vaunted vaunting vaunts vectors veered veering veers vegans veggies vehicles veiled veiling
+veils veins velours vended vending vendors vends veneered veneers venoms vented venting vents
+ventured ventures venues verandas verbals verbs verdicts verged verges verging verified verifies
+verities vermins versed verses versing versions vertexes vespers vessels vested vestiges vesting
+vestries vests vetches veterans vetoed vetoes vetoing vets vetted vetting vexed vexes vexing
+viaducts vials vibes vibrated vibrates vibratos vicars viceroys vices victims victors vicunas
+videoed videoing videos vied vies viewed viewers viewings views vigils viler vilest vilified
+vilifies villages villains villas vinegars vines vintages vintners vinyls violas violated violates
+violets violins violists viols vipers virgins virtues viruses visages visas vises visions visited
+visiting visitors visits visors vistas visuals vitals vitamins vixens viziers vlogs vocals vodkas
+vogues voiced voices voicing voided voiding voids voles volleyed volleys voltages volts volumes
+vomited vomiting vomits vortexes voted voters votes voting vouched vouchers vouches vouching vowed
+vowels vowing vows voyaged voyagers voyages voyaging vroomed vrooming vrooms vultures vying
+wackier wackiest wadded wadding waddled waddles waddling waded waders wades wading wadis wads wafers
 waffled waffles waffling wafted wafting wafts waged wagered wagering wagers wages wagged wagging
 waggled waggles waggling waging wagoners wagons wags wagtails waifs wailed wailing wails waists
-waited waiters waiting waits waived waives waiving waked wakened wakening wakens wakes waking walked
-walkers walking walks walkways walled wallets walling wallowed wallows walls walnuts walruses
-waltzed waltzes waltzing wandered wanders wands waned wanes waning wanted wanting wants warbled
-warblers warbles warbling warded wardens warding wards wares warheads warier wariest warlocks
-warlords warmed warmers warmest warming warms warned warnings warns warpaths warped warping warps
-warrants warred warrens warring warriors wars warships warthogs warts washed washers washes washings
-washouts washtubs wasps wasted wastes wasting watched watchers watches watching watered watering
-waters watts waved wavered wavering wavers waves wavier waviest waving waxed waxes waxing waxworks
-ways waysides weakened weakens weaker weakest weaned weaning weans weapons wearied wearier wearies
-weariest wears wearying weaseled weasels weathers weaved weavers weaves weaving webbed webbing
-webcams webs websites wedded weddings wedged wedges wedging weds weeded weeders weedier weediest
-weeding weeds weekdays weekends weeklies weeks weepier weepiest weeping weeps weighed weighing
-weighs weights weirder weirdest weirs welcomed welcomes welded welders welding welds wells welts
-wetlands wets wetted wetter wettest wetting whacked whacking whacks whaled whalers whales whaling
-wharfs wheeled wheeling wheels wheezed wheezes wheezing whelks whets whetted whetting whiffed
-whiffing whiffs whimpers whims whined whines whining whipped whippets whipping whips whirled
-whirling whirls whirred whirring whirs whisked whiskers whisking whisks whispers whistled whistles
-whitened whitens whiter whites whitest whittled whittles whizzed whizzes whizzing whoppers wickets
+waited waiters waiting waits waived waivers waives waiving waked wakened wakening wakens wakes
+waking walked walkers walking walkouts walks walkups walkways walled wallets walleyes walling
+walloped wallops wallowed wallows walls walnuts walruses waltzed waltzes waltzing wandered wanders
+wands waned wanes wangled wangles wangling waning wannabes wanted wanting wants warbled warblers
+warbles warbling warded wardens warders warding wards wares warheads warier wariest warlocks
+warlords warmed warmers warmest warming warms warmups warned warnings warns warpaths warped warping
+warps warrants warred warrens warring warriors wars warships warthogs warts washdays washed washers
+washes washings washouts washrags washtubs wasps wasted wasters wastes wasting wastrels watched
+watchers watches watching watered watering waters wattles watts waved wavered wavering wavers waves
+wavier waviest waving waxed waxes waxing waxwings waxworks waylays ways waysides weakened weakens
+weaker weakest weaned weaning weans weapons wearers wearied wearier wearies weariest wears wearying
+weaseled weasels weathers weaved weavers weaves weaving webbed webbing webcams webcasts webinars
+webpages webs websites wedded weddings wedged wedges wedging weds weeded weeders weedier weediest
+weeding weeds weekdays weekends weeklies weeks weepers weepier weepiest weeping weeps weevils
+weighed weighing weighs weights weirder weirdest weirdos weirs welcomed welcomes welded welders
+welding welds wells weltered welters welts wended wending wends wetlands wets wetsuits wetted wetter
+wettest wetting whacked whacking whacks whaled whalers whales whaling whammed whammies whamming
+whams wharfs whatnots wheedled wheedles wheeled wheelers wheelies wheeling wheels wheezed wheezes
+wheezing whelks whelped whelping whelps whets whetted whetting whiffed whiffing whiffs whimpers
+whims whined whiners whines whinier whiniest whining whinnied whinnies whipped whippers whippets
+whipping whips whirled whirling whirls whirred whirring whirs whisked whiskers whiskeys whiskies
+whisking whisks whispers whistled whistles whitened whitens whiter whites whitest whits whittled
+whittles whizzed whizzes whizzing whooped whooping whoops whooshed whooshes whoppers whorls wickets
 wicks widened widening widens wider widest widgets widowed widowers widowing widows widths wielded
-wielding wields wiggled wiggles wiggling wigs wigwams wildcats wilder wildest wilds wilier wiliest
-willed willows wills wilted wilting wilts wimpier wimpiest wimps winced winces winched winches
-winching wincing windbags winded windier windiest windings windows winds wines winged winging wings
-wingtips winked winking winks winners winnings wins wintered winters wiped wipers wipes wiping wired
-wires wiretaps wirier wiriest wirings wised wiser wises wisest wished wishes wishing wising wispier
-wispiest wisps witches withered withers wits wittier wittiest wizards wobbled wobbles wobblier
-wobbling woes woks wolfed wolfing wolfs wombats wondered wonders woodcuts woodier woodiest woods
-wooed woofed woofing woofs wooing woolens woollier wools woos woozier wooziest worded wordier
-wordiest words workdays worked workers workings workouts works worlds wormed worming worms worried
-worries worrying worsened worsens worships worthier wounded wounding wounds wowed wowing wows
-wrangled wrangles wrapped wrappers wrapping wraps wreaked wreaking wreaks wreaths wrecked wreckers
-wrecking wrecks wrenched wrenches wrens wrested wresting wrestled wrestles wrests wriggled wriggles
-wringers wringing wrings wrinkled wrinkles wrists writers writes writhed writhes writhing writings
-writs wronged wronging wrongs
-yachts yakked yakking yaks yams yanked yanking yanks yapped yapping yaps yards yarns yawned yawning
-yawns yearned yearning yearns years yeas yeasts yelled yelling yellowed yellower yellows yells
-yelped yelping yelps yens yeses yetis yews yielded yielding yields yodeled yodeling yodels yogurts
-yoked yokes yoking yolks younger youngest youths yuckier yuckiest yummier yummiest
-zanier zaniest zapped zapping zaps zealots zebras zeniths zeroed zeroing zeros zested zestier
-zestiest zesting zests zigzags zinged zinging zings zipped zippers zipping zips zombies zoned zones
-zoning zoomed zooming zooms zoos
+wielding wields wieners wiggled wigglers wiggles wiggling wigs wigwams wikis wildcats wilder wildest
+wilds wiles wilier wiliest willed willows wills wilted wilting wilts wimpier wimpiest wimples wimps
+winced winces winched winches winching wincing windbags winded winders windier windiest windings
+windows winds windups wineries wines winged wingers winging wings wingtips winked winking winks
+winners winnings winnowed winnows wins wintered winters wiped wipeouts wipers wipes wiping wired
+wires wiretaps wirier wiriest wirings wised wiser wises wisest wished wishers wishes wishing wising
+wispier wispiest wisps witches withered withers wits wittier wittiest wizards wobbled wobbles
+wobblier wobbling woes woks wolfed wolfing wolfs wombats wombs wondered wonders wonkier wonkiest
+wontons woodcuts woodier woodiest woodlots woods wooed woofed woofers woofing woofs wooing woolens
+woollier wools woos woozier wooziest worded wordier wordiest wordings words workdays worked workers
+workings workouts works workups worlds wormed worming worms worried worriers worries worrying
+worsened worsens worships worthier wounded wounding wounds wowed wowing wows wracked wracking wracks
+wraiths wrangled wrangles wrapped wrappers wrapping wraps wreaked wreaking wreaks wreathed wreathes
+wreaths wrecked wreckers wrecking wrecks wrenched wrenches wrens wrested wresting wrestled wrestles
+wrests wretches wriggled wriggles wrights wringers wringing wrings wrinkled wrinkles wrists writers
+writes writhed writhes writhing writings writs wronged wronging wrongs wursts
+yachts yakked yakking yaks yammered yammers yams yanked yanking yanks yapped yapping yaps yardarms
+yards yarns yawed yawing yawned yawning yawns yaws yearned yearning yearns years yeas yeasts yelled
+yelling yellowed yellower yellows yells yelped yelping yelps yens yeses yetis yews yielded yielding
+yields yipped yipping yips yodeled yodelers yodeling yodels yogis yogurts yoked yokels yokes yoking
+yolks younger youngest youths yowled yowling yowls yuccas yuckier yuckiest yummier yummiest yuppies
+yurts
+zagged zagging zags zanier zaniest zapped zappers zapping zaps zealots zebras zeniths zephyrs zeroed
+zeroing zeros zested zesters zestier zestiest zesting zests zigged zigging zigs zigzags zillions
+zinged zingers zinging zings zinnias zipped zippers zipping zips zircons zithers zits zodiacs
+zombies zoned zones zoning zoomed zooming zooms zoos zygotes

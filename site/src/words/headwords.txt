@@ -902,161 +902,329 @@ rudiment rue rueful ruefully ruff ruffian ruffle rug rugby rugged ruggedly ruin 
 rulebook ruler ruling rum rumba rumble ruminant ruminate rummage rummy rumor rump rumple rumpus run
 runabout runaway rundown rune rung runic runner runny runoff runt runtime runway rupee rupture rural
 ruse rush russet rust rustic rustle rustler rusty rut rutabaga ruthless rye
-saber sac sachet sack sacred sad sadden saddle sadly sadness safe safely safety sag saga sage said
-sail sailboat sailing sailor saint saintly sake salad salary sale salmon salon saloon salsa salt
-salty salute salvage salve same sample sampler sand sandal sandbag sandbank sandbar sandbox sandman
-sandpit sandwich sandy sane sang sanity sank sap sapling sapphire sappy sardine sari sash sass sassy
-sat satchel satin satire satisfy sauce saucer sauna sausage savage save saver saving savor savvy saw
-sawdust sawhorse sawmill sawyer sax say saying scab scald scale scallop scalp scaly scam scamp
-scamper scan scanner scant scanty scar scarab scarce scare scarf scarlet scary scat scatter scene
-scenery scenic scent scepter scheme scholar school science scissors scoff scold scone scoop scooper
-scoot scooter scope scorch score scorer scorn scour scout scowl scram scrap scrape scraper scratch
-scrawl scream screech screen screw scribble scribe script scroll scrub scud scuff scuffle scum
-scuttle sea seabed seabird seafood seagull seahorse seal seam seaman seaport sear search seashell
-seashore seasick seaside season seat seaweed second secret sect section sector secure sedan see seed
-seedless seedy seek seeker seem seen seep seer seesaw seize seldom select self selfish sell seller
-semi senate senator send sender senile senior sense sensor sent sentry sequel sequin serene serf
-series serif serious sermon serpent servant serve server service serving session set setback setter
-setting settle settler seven seventh seventy sever several severe sew sewer sewn shabby shack
-shackle shade shading shadow shady shaft shaggy shake shaken shaker shaky shale shall shallot
-shallow sham shame shampoo shank shanty shape shapely shard share shark sharp sharpen sharply
-shatter shave shaving shawl she sheaf shear sheath shed sheen sheep sheer sheet shelf shell shelter
-sherbet sheriff shield shift shifty shimmer shin shine shiner shingle shiny ship shipload shipmate
-shipment shipyard shire shirk shirt shiver shoal shock shod shoe shoebox shoehorn shoelace shone
-shoo shook shoot shooter shop shopper shore shorn short shortcut shorten shortly shot should shout
-shove shovel show showboat showcase showdown shower showing shown showroom showy shrank shred shrew
-shrewd shriek shrill shrimp shrine shrink shrivel shroud shrub shrug shrunk shudder shuffle shun
-shunt shut shutter shuttle shy shyly shyness sibling sick sicken sickle sickly sickness side sidearm
-sidecar sidekick sideline sideshow sidestep sidewalk sideways siding siege sieve sift sigh sight
-sign signal signing signpost silence silent silk silken silky sill silly silo silt silver similar
-simmer simple simply sin since sincere sinful sing singe singer single sink sinker sinner sip siphon
-sir sire siren sister sit site sitter sitting six sixteen sixth sixths sixty size sizzle skate
-skater skein sketch skew skewer ski skid skier skiff skill skillet skim skimmer skin skinless skinny
-skip skipper skirt skit skulk skull skunk sky skylark skylight skyline skyward slab slack slacken
-slacker slain slam slammer slander slang slant slap slash slat slate slaw slay sled sleek sleep
-sleeper sleepy sleet sleeve sleigh slender slept slew slice slicer slick slicker slid slide slider
-slight slim slime slimy sling slinger slink slinky slip slipknot slipper slit slither sliver slog
-slogan sloop slop slope sloppy slosh slot sloth slouch slow slowdown slowly sludge slug slum slumber
-slump slung slunk slur slurp slush sly slyly smack small smart smartly smash smear smell smelly
-smelt smile smirk smite smith smock smog smoke smoker smoky smolder smooth smote smother smudge smug
-smuggle snack snag snail snake snaky snap snapper snappy snapshot snare snarl snatch sneak sneaker
-sneaky sneer sneeze snide sniff sniffle snip snipe snippet snob snoop snooty snooze snore snorer
-snorkel snort snout snow snowball snowbank snowdrop snowfall snowman snowshoe snowy snub snuff snug
-snuggle snugly so soak soap soapbox soapy soar sob sober social society sock socket sod soda sodden
-sofa soft softball soften softly softness software soggy soil sojourn solar sold soldier sole solely
-solemn solid solo soloist solve somber some somebody somehow someone sometime somewhat son song
-songbird songbook sonic sonnet soon soot soothe sooty soprano sorbet sore sorely sorrow sorry sort
-sorter sought soul soulful soulless sound soundly soup sour source south sow sown soy soybean spa
-space spade spam span spangle spaniel spanner spar spare spark sparkle sparrow sparse spat spatula
-spawn speak speaker spear special species specify speck specter sped speech speed speedy spell spelt
-spend spender spent spew sphere spice spicy spider spike spiky spill spilt spin spinach spindle
-spine spinet spinner spiny spiral spire spirit spit spite splash splice splint splinter split
-splutter spoil spoiler spoilt spoke spoken sponge sponsor spoof spook spooky spool spoon spore sport
-sporty spot spotless spotter spotty spouse spout sprain sprang sprat sprawl spray spread spree sprig
-spring sprinkle sprint sprite sprout spruce sprung spry spud spun spur spurn spurt sputter spy squad
-squall square squarely squash squat squawk squeak squeal squeeze squid squint squire squirm squirrel
-squirt stab stable stack staff stag stage stagger staid stain stair stairway stake stale stalk stall
-stallion stamina stammer stamp stand stank stanza staple star stardust stare starfish stark starless
-starling starlit starry start starter startle starve stash state stately static station statue
-status statute stave stay steady steak steal stealth steam steamer steamy steed steel steely steep
-steeple steer stellar stem stench stencil step stereo sterile stern sternly stew steward stick
-sticker sticky stiff stiffen stiffly stifle stile still stilt sting stinger stingray stingy stink
-stinky stint stipple stir stirrup stitch stoat stock stocking stockpot stocky stodgy stoic stoke
-stole stolen stomach stomp stone stony stood stool stoop stop stopgap stopper storage store stork
-storm stormy story stout stove stow strain strand strange strangle strap straw stray stream street
-stress stretch strewn strict stride strife strike striker string strip stripe stripy strive strode
-stroke stroll stroller strong strove struck strum strung strut stub stubble stubby stuck stud
-student studio study stuff stuffy stumble stump stumpy stun stung stunk stunner stunt sturdy sty
-style stylish suave sub subdue subject submit subside subtle suburb subway succeed success such suck
-sudden suds sue suede suet suffer suffix sugar sugary suggest suit suitcase suite suitor sulfur sulk
-sulky sullen sultan sultry sum summer summit summon sun sunbeam sunburn sundae sundial sundown sung
-sunhat sunk sunken sunlamp sunless sunlight sunlit sunny sunrise sunroof sunset sunshade sunshine
-sunspot suntan sup super superb supper supple supply support suppose supreme sure surely surf
-surface surfer surge surgeon surly surname surplus surprise survey survive sushi suspect suspense
-sustain swab swagger swain swallow swam swamp swan swap swarm swat swath sway swear sweat sweater
-sweaty sweep sweeper sweet sweeten sweetly swell swept swerve swift swiftly swig swill swim swimmer
-swindle swine swing swinger swipe swirl swish switch swollen swoon swoop sword swore sworn swum
-swung symbol symptom syrup system
-tab tabby table tablet tacit tack tackle tacky taco tact tactful tactic tad tadpole taffy tag tail
-tailcoat tailgate tailless tailor tailpipe tailspin tailwind taint take taken takeover taking talc
-tale talent talk talker tall tally talon tame tamer tamp tamper tan tandem tang tangent tangle tangy
-tank tankard tanker tanner tap tape taper tapir tapper tar tardy target tariff tarn tarp tarry tart
-task tassel taste taster tasting tasty tat tattoo tatty taught taunt taut tavern tawny tax taxi tea
-teacake teach teacher teacup teal team teammate teamwork teapot tear teardrop tearful tearoom teary
-tease teaser teaspoon teatime teddy tedious tee teem teen teeth teethe tell teller temper tempest
-temple tempo tempt ten tenant tend tender tenderly tendon tennis tenor tense tent tentacle tenth
-tepid term termite tern terrace terribly terrier terrify terror terse test tester testify testy
-tether text textbook texture than thank thankful that thatch thaw the theater thee theft their them
-theme then theorem theory therapy there thereby therein thereof these they thick thicken thicket
-thickly thief thigh thimble thin thing think thinker thinly thinner third thirst thirsty thirty this
-thistle thorn thorny thorough those thou though thought thrash thread threat three threw thrice
-thrift thrifty thrill thriller thrive throat throb throne throng through throw thrown thrush thrust
-thud thumb thump thunder thus thwart thy thyme tiara tic tick ticket tickle tickler tidal tide tidy
-tie tier tiger tight tighten tightly tile tiling till tiller tilt timber time timeless timeline
-timely timer timid timing tin tinder tine tinge tingle tinker tinkle tinsel tint tiny tip tipper
-tipsy tiptoe tire tireless tiresome tissue title to toad toast toaster tobacco today toddle toddler
-toe toenail toffee tofu toga together toggle toil token told toll tollgate tomato tomb tomcat tome
-tomorrow ton tone tongue tonic tonight tonsil too took tool toolbox toolkit toot tooth toothy top
-topcoat topic topknot topmost topper topping topple topsail topside topsoil torch tore torment torn
-tornado torrent torso tortoise toss tot total totally tote totem totter toucan touch tough toughen
-tour tourist tout tow toward towel tower town township towpath toxic toxin toy trace tracer tracing
-track tracker tract tractor trade trader traffic tragedy tragic trail trailer train trainer trait
-traitor tram tramp trample trap trapeze trapper trash trashy travel trawl tray treacle tread treadle
-treasure treat treaty tree treetop trek trellis tremble tremor trench trend trendy trial triangle
-tribal tribe tribute trice trick trickle tricky trident trifle trill trim trimmer trinity trinket
-trio trip triple triplet tripod trite trivial troll trolley troop trooper trophy trot trotter
-trouble trough trounce trouser trousers trout trove trowel truce truck trudge true truffle truly
-trump trumpet trunk trust trusty truth try tub tuba tubby tube tuber tuck tuft tug tugboat tulip
-tumble tumbler tummy tuna tundra tune tuneful tuner tunic tuning tunnel turban turbine turf turkey
-turmoil turn turning turnip turnout turnover turnpike turret turtle tusk tussle tutor tutu tux twang
-tweak tweed tweet tweezer twelfth twelve twenty twice twiddle twig twin twine twinge twinkle twirl
-twist twister twit twitch twitter two tycoon type typeface typhoon typical typist tyrant
-udder ugly ukulele ultra umbrella umpire unable unaware unbent unbolt unborn uncle unclean unclear
-uncoil uncork uncover uncut undead under underarm undercut underdog underfed undergo underlay
-underway undid undo undone undress undue unduly unearth uneasy unequal uneven unfair unfed unfit
-unfold unhappy unhinge unhook unicorn uniform unify union unique unit unite unjust unkempt unkind
-unknown unlace unless unlike unlit unload unlock unlucky unmade unmask unpack unpaid unpin unplug
-unravel unread unreal unrest unripe unroll unruly unsafe unsaid unseat unseen unsold unsound unsung
-unsure untamed untidy untie until unto untold untried untrue unused unusual unveil unwell unwind
-unwise unworn unwrap unzip up upbeat update upend upfront upgrade upheld uphill uphold upkeep upland
-uplift upon upper upright uproar uproot upset upshot upside upstage upstairs upstart upstream uptake
-uptown upturn upward upwind urban urchin urge urgent urn us usable usage use useful usefully useless
-user usher usual usually utensil utility utmost utter utterly
-vacant vaccine vacuum vague vaguely vain vainly vale valet valiant valid valise valley valor value
-valve vampire van vandal vane vanilla vanish vanity vapor variant variety various vary vase vast
-vastly vat vault veal veer vehicle veil vein velvet vendor venom vent venture veranda verb verbal
-verdict verge verify verse version versus verve very vessel vest vet veteran veto vex via viaduct
-vial vibe vibrant vibrate vicar vice vicious victim victor victory video vie view viewer viewing
-vigil vigor vile villa village villain vine vinegar vineyard vintage vinyl viola violent violet
-violin viper viral virtue virus visa visible vision visit visitor visor vista vital vivid vixen
-vocal voice void volcano vole volley volt volume vote voter vouch voucher vow vowel voyage vulture
-wacky wad waddle wade wader wafer waffle waft wag wage wager waggle wagon wagoner wagtail waif wail
-waist wait waiter waitress waive wake wakeful waken walk walker walkway wall wallaby wallet wallow
-walnut walrus waltz wan wand wander wane want war warble warbler ward warden wardrobe ware warfare
-warhead warlike warlock warlord warm warmer warmly warmth warn warning warp warpath warrant warren
-warrior warship wart warthog wartime warty wary was wash washbowl washer washing washout washroom
-washtub wasp waste watch watchdog watcher water waterway watery watt wave waver wavy wax waxwork
-waxy way wayside wayward we weak weaken weakling weakly weakness wealth wealthy wean weapon wear
-wearing weary weasel weather weave weaver web webcam website wed wedding wedge wee weed weeder weedy
-week weekday weekend weekly weep weepy weigh weight weighty weir weird welcome weld welder welfare
-well welt went wept were west western wet wetland wetness whack whale whaler wharf what whatever
-wheat wheel wheeze wheezy whelk when whenever where whereas wherever whet whether whey which whiff
-while whim whimper whimsy whine whip whippet whir whirl whisk whisker whisper whistle white whiten
-whittle whiz who whoa whoever whole wholly whom whopper whose why wick wicked wicker wicket wide
-widely widen widget widow widower width wield wife wig wiggle wigwam wild wildcat wildfire wildlife
-wildly wildness will willful willing willow wilt wily wimp wimpy win wince winch wind windbag
-windfall winding windless windmill window windpipe windsock windward windy wine wing wingless
-wingspan wingtip wink winner winning winter wintry wipe wiper wire wiretap wiring wiry wisdom wise
-wisely wish wishbone wishful wisp wispy wistful wit witch with withdraw wither withhold within
-without witness witty wives wizard wobble wobbly woe woeful wok woke woken wolf wolves woman wombat
-women won wonder woo wood woodcut wooded wooden woodland woodpile woodshed woodwind woodwork
-woodworm woody woof wool woolen woolly wooly woozy word wordless wordplay wordy wore work workbook
-workday worker working workload workman workout workroom workshop world worldly worm worn worry
-worse worsen worship worst worth worthy would wound wove woven wow wrangle wrap wrapper wrath wreak
-wreath wreck wrecker wren wrench wrest wrestle wriggle wring wringer wrinkle wrist writ write writer
-writhe writing written wrong wrongly wrote wrung wry wryly
-yacht yak yam yank yap yard yarn yawn yea year yearbook yearly yearn yeast yell yellow yelp yen yes
-yet yeti yew yield yodel yoga yogurt yoke yolk yon yonder yore you young your yours yourself youth
-youthful yucky yummy
-zany zap zeal zealot zealous zebra zenith zero zest zesty zigzag zinc zing zip zipper zippy zombie
-zone zoo zoom
+sabbath saber sable sabotage sac sachet sack sackful sacred sacristy sad sadden saddle saddler
+sadism sadist sadistic sadly sadness safari safe safely safeness safety saffron sag saga sagacity
+sage sagely saggy said sail sailboat sailfish sailing sailor saint saintly sake salaam salable salad
+salami salaried salary sale salesman salesmen salience salient saline salinity saliva salivary
+salivate sallow sally salmon salon saloon salsa salt salty salutary salute salvage salve salver
+salvo samba same sameness samosa samovar sampan sample sampler samurai sanctify sanction sanctity
+sanctum sand sandal sandbag sandbank sandbar sandbox sander sandlot sandman sandmen sandpit sandwich
+sandy sane sanely sang sangria sanguine sanitary sanitize sanity sank sap sapient sapling sapper
+sapphire sappy sarcasm sardine sardonic sari sarong sash sashay sashimi sass sassy sat satanic
+satchel sate sateen satiate satiety satin satiny satire satiric satirist satirize satisfy satsuma
+saturate satyr sauce saucepan saucer saucily saucy sauna saunter sausage saute savage savagely
+savagery savanna savannah savant save saver saving savior savor savory savvy saw sawdust sawhorse
+sawmill sawn sawyer sax say saying scab scabbard scabby scabies scads scaffold scalable scalar
+scalawag scald scale scallion scallop scalp scalpel scaly scam scamp scamper scampi scan scandal
+scanner scant scantily scanty scapula scar scarab scarce scarcely scarcity scare scarf scarily
+scarlet scarp scarves scary scat scathe scathing scatter scavenge scenario scene scenery scenic
+scent scepter schedule schema scheme scherzo schism schlep schmooze schnapps scholar school schooner
+sciatic sciatica science scimitar scion scissor scissors scoff scoffer scold sconce scone scoop
+scooper scoot scooter scope scorch scorcher score scorer scorn scornful scorpion scotch scour
+scourge scout scow scowl scrabble scraggly scram scramble scrap scrape scraper scrapper scrappy
+scratch scratchy scrawl scrawny scream screamer scree screech screed screen screener screw screwy
+scribble scribe scrimp script scrod scroll scrooge scrounge scrub scrubber scrubby scruff scruffy
+scrum scrunch scruple scrutiny scuba scud scuff scuffle scull scullery sculpt sculptor scum scummy
+scupper scurry scurvy scuttle scythe sea seabed seabird seaboard seacoast seafarer seafloor seafood
+seafront seagoing seagull seahorse seal sealant sealer sealskin seam seaman seamen seamless seamy
+seance seaplane seaport sear search searcher seascape seashell seashore seasick seaside season
+seasonal seat seatbelt seawall seaward seawater seaway seaweed secant secede seclude second secondly
+secrecy secret secrete secretly sect section sector secular secure securely security sedan sedate
+sedately sedation sedative sedge sediment sedition seduce see seed seedbed seedless seedling seedy
+seek seeker seem seemly seen seep seepage seer seesaw seethe segment segue seismic seize seizure
+seldom select selector selenium self selfie selfish selfless selfsame sell sellable seller sellout
+seltzer selves semantic semester semi seminal seminar seminary semolina senate senator send sender
+sendoff senile senility senior senora sense sensible sensibly sensor sensory sensual sensuous sent
+sentence sentient sentinel sentry sepal separate sepia sepsis septet septic sequel sequence sequin
+sequined sequoia serape seraph seraphic serenade serene serenely serenity serf serfdom serge
+sergeant serial serially series serif serious sermon serpent serrated serum servant serve server
+service servile serving servo sesame session set setback settee setter setting settle settler setup
+seven seventh seventy sever several severe severely severity sew sewage sewer sewerage sewn sex
+sexism sexist sextant sextet sexton sexual sexually sexy shabbily shabby shack shackle shad shade
+shading shadow shadowy shady shaft shaggy shah shakable shake shaken shaker shakeup shakily shaky
+shale shall shallot shallow shalt sham shaman shamble shame shameful shampoo shamrock shank shanty
+shape shapely shaper shard share sharer shark sharp sharpen sharply shatter shave shaven shaver
+shaving shawl she sheaf shear shearer sheath sheathe sheaves shed sheen sheep sheepdog sheepish
+sheer sheet sheik sheikh shekel shelf shell shellac shelter shelve shepherd sherbet sheriff sherry
+shield shift shiftily shifty shilling shim shimmer shimmery shimmy shin shinbone shindig shine
+shiner shingle shiny ship shipload shipmate shipment shipper shipyard shire shirk shirt shiver
+shivery shoal shock shocker shod shoddily shoddy shoe shoebox shoehorn shoelace shoeless shogun
+shone shoo shook shoot shooter shootout shop shoplift shopper shopworn shore shorn short shortage
+shortcut shorten shortish shortly shot shotgun should shoulder shout shove shovel show showbiz
+showboat showcase showdown shower showgirl showing showman showmen shown showroom showtime showy
+shrank shrapnel shred shredder shrew shrewd shrewdly shrewish shriek shrike shrill shrilly shrimp
+shrine shrink shrivel shroud shrub shrubby shrug shrunk shrunken shuck shudder shuffle shun shunt
+shush shut shutdown shuteye shutout shutter shuttle shy shyly shyness sibilant sibling sick sickbay
+sickbed sicken sickle sickly sickness sickroom side sidearm sidebar sideburn sidecar sidekick
+sideline sidelong sideshow sidestep sidewalk sideways siding sidle siege sienna sierra siesta sieve
+sift sifter sigh sight sightly sightsee sign signage signal signer signet signify signing signpost
+signup silage silence silent silently silica silicate silicon silicone silk silken silkworm silky
+sill silly silo silt silver silvery simian similar simile simmer simper simple simplify simply
+simulate sin since sincere sine sinecure sinew sinewy sinful sinfully sing singable singe singer
+single singlet singly singsong singular sinister sink sinker sinkhole sinless sinner sinuous sinus
+sip siphon sir sire siren sirloin sisal sister sisterly sit sitar sitcom site sitter sitting situate
+six sixfold sixpence sixteen sixth sixths sixtieth sixty sizable size sizzle skate skater skein
+skeletal skeleton skeptic sketch sketchy skew skewer skewness ski skid skier skiff skill skillet
+skillful skim skimmer skimp skimpy skin skincare skink skinless skinner skinny skip skipper skirmish
+skirt skit skitter skittish skittle skulk skull skullcap skunk sky skycap skydive skydiver skylark
+skylight skyline skyward skywards slab slack slacken slacker slackly slag slain slake slalom slam
+slammer slander slang slangy slant slap slapdash slash slasher slat slate slather slave slavery
+slavish slaw slay slayer sleaze sleazy sled sledge sleek sleekly sleep sleeper sleepily sleepy sleet
+sleeve sleeved sleigh sleight slender slept sleuth slew slice slicer slick slicker slickly slid
+slide slider slight slightly slim slime slimness slimy sling slinger slink slinky slip slipknot
+slippage slipper slippery slipshod slipup slipway slit slither slithery sliver slob slobber slobbery
+sloe slog slogan sloop slop slope sloppily sloppy slosh slot sloth slothful slouch slough slovenly
+slow slowdown slowly slowness slowpoke sludge slug sluggard slugger sluggish sluice slum slumber
+slumlord slump slung slunk slur slurp slurry slush slushy sly slyly slyness smack smacker small
+smallish smallpox smarmy smart smarten smartly smash smear smell smelly smelt smelter smidge smidgen
+smile smiley smirk smite smith smitten smock smog smoggy smoke smoker smoky smolder smooch smooth
+smoothie smoothly smote smother smudge smudgy smug smuggle smuggler smugly smugness smut snack snafu
+snag snail snake snaky snap snapper snappily snappish snappy snapshot snare snarky snarl snatch
+snatcher snazzy sneak sneaker sneakily sneaky sneer sneeze sneezer snicker snide snidely sniff
+sniffer sniffle snip snipe sniper snippet snippy snit snitch snivel snob snobbery snobbish snobby
+snood snooker snoop snootily snooty snooze snore snorer snorkel snort snot snotty snout snow
+snowball snowbank snowcap snowdrop snowfall snowman snowmen snowplow snowshoe snowsuit snowy snub
+snuff snuffbox snuffer snuffle snug snuggle snuggly snugly snugness so soak soaker soap soapbox
+soapsuds soapy soar sob sober soberly sobriety soccer sociable sociably social socially societal
+society sock socket sod soda sodden sodium sofa soft softball soften softener softie softly softness
+software softwood soggy soil sojourn solace solar solarium sold solder soldier sole solecism solely
+solemn solemnly solicit solid solidify solidity solidly solitary solitude solo soloist solstice
+soluble solution solvable solve solvency solvent solver somber somberly sombrero some somebody
+someday somehow someone sometime someway somewhat son sonar sonata song songbird songbook sonic
+sonnet sonogram sonority sonorous soon soot soothe sooty sop sophist soppy soprano sorbet sorcerer
+sorcery sordid sordidly sore sorely soreness sorghum sorority sorrel sorrow sorry sort sorter sortie
+souffle sought soul soulful soulless soulmate sound soundbar soundly soup soupy sour source sourly
+sourness sourpuss souse south southern southpaw souvenir sow sower sown soy soybean spa space
+spacebar spaceman spacemen spacer spacey spacious spackle spade spam spammer span spandex spangle
+spangled spaniel spank spanner spar spare sparely spark sparkle sparkler sparkly sparrow sparse
+sparsely spartan spasm spat spate spatial spatter spatula spawn spay speak speaker spear spearman
+spearmen spec special species specific specify specimen specious speck speckle specter spectra
+spectral spectrum sped speech speed speeder speedily speedup speedway speedy spell speller spelt
+spend spender spent spew sphere spheroid sphinx spice spicy spider spiel spiffy spigot spike spiky
+spill spillage spillway spilt spin spinach spinal spindle spindly spine spinet spinner spinoff
+spinster spiny spiral spire spirit spit spitball spite spiteful spitfire spitter spittle spittoon
+splash splashy splat splatter splay spleen splendid splendor splice splicer splint splinter split
+splitter splotch splurge splutter spoil spoilage spoiler spoilt spoke spoken sponge spongy sponsor
+spoof spook spookily spooky spool spoon spoonful spoor sporadic spore sport sporty spot spotless
+spotlit spotter spotty spouse spout sprain sprang sprat sprawl spray sprayer spread spreader spree
+sprig spring springy sprinkle sprint sprinter sprite spritz sprocket sprout spruce sprung spry
+spryly spud spun spunky spur spurious spurn spurt sputter sputum spy spyglass spyware squab squabble
+squad squadron squalid squall squalor squander square squarely squarish squash squashy squat
+squatter squawk squeak squeaky squeal squeegee squeeze squelch squib squid squiggle squint squire
+squirm squirrel squirt squish squishy stab stable stably staccato stack stacker stadium staff
+staffer stag stage stagger stagnant stagnate staid stain stair stairway stake stale stalk stalker
+stall stallion stalwart stamen stamina stammer stamp stampede stance stanch stand standard standby
+standoff standout standup stank stanza staple stapler star starch starchy stardom stardust stare
+starfish stargaze stark starkly starless starlet starling starlit starry starship start starter
+startle startup starve stash stasis state stately static station statuary statue stature status
+statuses statute staunch stave stay stead steadily steady steak steal stealer stealth stealthy steam
+steamer steamy steed steel steely steep steeple steeply steer stein stellar stem stench stencil step
+stepdad stepmom steppe stepper stepson stereo sterile sterling stern sternly steroid stew steward
+stick sticker stickily stickler stickup sticky stiff stiffen stiffly stifle stigma stile stiletto
+still stilt stimuli stimulus sting stinger stingily stingray stingy stink stinkbug stinker stinky
+stint stipend stipple stir stirrer stirrup stitch stoat stock stockade stocking stockman stockmen
+stockpot stocky stodgy stoic stoicism stoke stoker stole stolen stolid stolidly stomach stomp stone
+stonily stony stood stooge stool stoop stop stopcock stopgap stopover stoppage stopper storable
+storage store stork storm stormily stormy story stout stoutly stove stovetop stow stowaway straddle
+strafe straggle straight strain strainer strait strand strange stranger strangle strap strata
+strategy stratum straw stray streak streaky stream streamer street strength stress stressor stretch
+stretchy strew strewn stricken strict strictly stride strident strife strike striker string stringy
+strip stripe stripy strive strived striven strobe strode stroke stroll stroller strong strongly
+strop strove struck strudel struggle strum strung strut stub stubble stubborn stubby stucco stuck
+stud studded student studio studious study stuff stuffily stuffy stultify stumble stump stumpy stun
+stung stunk stunner stunt stuntman stuntmen stupefy stupid stupidly stupor sturdily sturdy sturgeon
+stutter sty stye style stylish stylist stylize stylus stymie suave suavely sub subdue subgroup
+subhuman subject sublease sublet sublime submerge submerse submit subpar subplot subpoena subset
+subside subsidy subsist subsoil subsume subtext subtitle subtle subtlety subtly subtopic subtotal
+subtract subtype subunit suburb suburban suburbia subvert subway succeed success succinct succor
+succumb such suchlike suck sucker suckle sucrose suction sudden suddenly sudoku suds sudsy sue suede
+suet suffer sufferer suffice suffix suffrage suffuse sugar sugary suggest suicidal suicide suit
+suitable suitably suitcase suite suitor sulfate sulfide sulfur sulfuric sulk sulkily sulky sullen
+sullenly sully sultan sultana sultry sum sumac summary summer summery summit summon sumo sump sun
+sunbaked sunbathe sunbeam sunbed sunblock sunburn sunburnt sunburst sundae sundeck sunder sundial
+sundown sundress sundry sunfish sung sunhat sunk sunken sunlamp sunless sunlight sunlit sunny
+sunrise sunroof sunroom sunset sunshade sunshine sunspot suntan sunup sup super superb superbly
+superego superior supine supper supplant supple supplier supply support suppose suppress supreme
+sure surefire surely sureness surety surf surface surfeit surfer surge surgeon surgery surgical
+surly surmise surmount surname surpass surplus surprise surreal surround surtax survey surveyor
+survival survive survivor sushi suspect suspend suspense sustain suture svelte swab swaddle swag
+swagger swain swallow swam swami swamp swampy swan swank swanky swap swarm swarthy swat swatch swath
+swathe swatter sway swayback swear sweat sweater sweaty sweep sweeper sweet sweeten sweetie sweetish
+sweetly swell swelter swept swerve swift swiftly swig swill swim swimmer swimsuit swimwear swindle
+swindler swine swing swinger swipe swirl swish switch switcher swivel swizzle swollen swoon swoop
+swoosh sword swore sworn swum swung sycamore syllabi syllabic syllable syllabus sylph sylvan symbol
+symbolic symmetry sympathy symphony symptom synapse sync syndrome synergy synod synonym synopses
+synopsis syntax syringe syrup syrupy system systemic
+tab tabby table tableau tablet tabletop tabloid taboo tabular tabulate tacit tacitly taciturn tack
+tackle tackler tacky taco tact tactful tactic tactical tactile tactless tad tadpole taffeta taffy
+tag tagline tahini tail tailback tailbone tailcoat tailgate tailless tailor tailpipe tailspin
+tailwind taint take takeaway taken takeoff takeout takeover taker taking talc talcum tale talent
+talented talisman talk talker talkie tall tallish tallness tallow tally talon tamale tamarack
+tamarind tame tamely tameness tamer tamp tamper tan tanager tandem tandoori tang tangelo tangent
+tangible tangibly tangle tango tangy tank tankard tanker tankful tanner tannery tannin tansy tantrum
+tap tapas tape taper tapestry tapeworm tapioca tapir tapper taproot tar tardily tardy target tariff
+tarmac tarn tarnish taro tarot tarp tarpon tarragon tarry tart tartan tartar tartly tartness task
+tassel tasseled taste tasteful taster tastily tasting tasty tat tatami tatter tattered tattle
+tattler tattoo tatty taught taunt taupe taut tautly tautness tavern tawdry tawny tax taxable
+taxation taxi taxicab taxonomy taxpayer tea teabag teacake teach teacher teacup teahouse teak teal
+team teammate teamster teamwork teapot tear teardrop tearful tearoom teary tease teaser teaspoon
+teat teatime tech techie techno tectonic teddy tedious tedium tee teem teen teenage teenaged
+teenager teensy teeny teepee teeter teeth teethe teetotal telecast telegram teleport telethon
+televise telex tell teller telltale temblor temerity temp temper tempera tempest template temple
+tempo temporal tempt tempura ten tenable tenacity tenancy tenant tend tendency tender tenderly
+tendon tendril tenement tenet tenfold tenner tennis tenon tenor tenpin tense tensely tensile tension
+tent tentacle tenth tenuous tenure tepee tepid tequila terabyte teriyaki term terminal termini
+terminus termite tern terrace terrain terrapin terrible terribly terrier terrific terrify terror
+terry terse tersely tertiary test testable tester testify testily testy tetanus tether tetra text
+textbook textile textual textural texture textured than thank thankful that thatch thaw the theater
+thee theft their theirs theism theist them thematic theme then thence theology theorem theorist
+theorize theory therapy there thereby therein thereof thereto thermal thermos these theses thesis
+thespian they thick thicken thicket thickly thief thieve thievery thigh thimble thin thine thing
+thingy think thinker thinly thinner thinness third thirdly thirst thirsty thirteen thirty this
+thistle thither thong thoracic thorax thorn thorny thorough those thou though thought thousand
+thrall thrash thread threat threaten three thresh thresher threw thrice thrift thrifty thrill
+thriller thrive throat throaty throb throe throes throne throng throttle through throw thrower
+thrown thrum thrush thrust thruster thruway thud thug thuggish thumb thump thumper thunder thundery
+thus thwack thwart thy thyme thymus thyroid thyself tiara tibia tic tick ticker ticket tickle
+tickler ticklish tidal tidbit tide tideland tidily tidiness tidings tidy tie tiebreak tier tiff
+tiger tight tighten tightly tightwad tigress tilapia tilde tile tiling till tiller tilt timber
+timbered timbre time timecard timeless timeline timely timeout timer timespan timeworn timid
+timidity timidly timing timorous timpani tin tincture tinder tine tinfoil tinge tingle tingly tinker
+tinkerer tinkle tinny tinsel tint tiny tip tipoff tipper tipple tipster tipsy tiptoe tiptop tirade
+tiramisu tire tiredly tireless tiresome tissue titan titanic titanium tithe title titter titular
+tizzy to toad toady toast toaster tobacco toboggan today toddle toddler toddy toe toehold toenail
+toffee tofu toga together toggle togs toil toiler toilet toiletry toilsome token told tolerant
+tolerate toll tollgate tollway tomahawk tomato tomb tomboy tomcat tome tomorrow ton tonal tonality
+tonally tone toneless toner tong tongue tonic tonight tonnage tonsil tonsure too took tool toolbar
+toolbox toolkit toolset toolshed toot tooth toothed toothy top topaz topcoat topiary topic topical
+topknot topless topmost topnotch topology topper topping topple topsail topside topsoil toque torch
+tore torment torn tornado torpedo torpid torpor torque torrent torrid torsion torso tort torte
+tortilla tortoise tortuous torture torturer toss tossup tot total totality totally tote totem totter
+toucan touch touche touchily touchpad touchy tough toughen toughly toupee tour tourism tourist
+tourney tousle tout tow toward towards towel tower towhead towline town townie township townsman
+townsmen towpath toxic toxicity toxin toy toymaker toyshop trace tracer tracery trachea tracing
+track tracker tract traction tractor tradable trade tradeoff trader traffic tragedy tragic trail
+trailer train trainee trainer traipse trait traitor tram tramp trample trance tranquil transact
+transect transfer transfix transit transmit transom trap trapdoor trapeze trapper trash trashy
+trauma travail travel traveler traverse travesty trawl trawler tray treacle tread treadle treason
+treasure treasury treat treatise treaty treble tree treeless treeline treetop trefoil trek trekker
+trellis tremble tremolo tremor trench trencher trend trendily trendy trespass tress trestle triad
+triage trial triangle tribal tribe tribunal tribune tribute trice triceps trick trickery trickily
+trickle tricky tricolor tricycle trident trifecta trifle trifler trig trigger trike trill trillion
+trilogy trim trimaran trimly trimmer trinity trinket trio trip tripe triple triplet triplex triply
+tripod triptych trite triumph trivet trivia trivial trod trodden troika troll trolley trombone troop
+trooper trope trophy tropic tropical trot trotter trouble trough trounce troupe trouper trouser
+trousers trout trove trowel truancy truant truce truck trucker trudge true truffle truism truly
+trump trumpet truncate trundle trunk truss trust trustee trustful trusty truth truthful try tryout
+tryst tsar tsunami tub tuba tubby tube tubeless tuber tubing tubular tuck tuckered tuffet tuft
+tufted tug tugboat tuition tulip tulle tumble tumbler tummy tumor tumult tuna tundra tune tuneful
+tuneless tuner tuneup tungsten tunic tuning tunnel turban turbid turbine turbo turbojet turbot
+tureen turf turgid turkey turmeric turmoil turn turncoat turndown turner turning turnip turnkey
+turnoff turnout turnover turnpike turret turtle tusk tusked tusker tussle tussock tut tutelage tutor
+tutorial tutu tux tuxedo twaddle twain twang tweak twee tweed tweedy tween tweet tweeter tweezer
+twelfth twelve twenty twerp twice twiddle twig twilight twilit twill twin twine twinge twinkle
+twinkly twirl twirler twist twister twisty twit twitch twitchy twitter two twofold twosome tycoon
+tyke type typecast typeface typeset typhoid typhoon typhus typical typify typist typo tyranny tyrant
+ubiquity udder ugh ugliness ugly uh ukulele ulcer ulna ulterior ultimate ultra um umber umbra
+umbrage umbrella umlaut umpire umpteen unabated unable unafraid unaided unarm unasked unaware
+unawares unbaked unbar unbeaten unbend unbent unbiased unbidden unbind unblock unbolt unborn unbound
+unbowed unbox unbroken unbuckle unburden unburied unbutton uncanny uncap uncaring uncaught unchain
+uncivil unclasp uncle unclean unclear unclench unclip unclog uncoil uncombed uncommon uncooked
+uncool uncork uncouple uncouth uncover uncross unctuous uncurl uncut undated undead under underage
+underarm underbid undercut underdog underfed undergo underlay underlie underpay underpin undersea
+undertow underway undid undies undimmed undo undone undress undue undulate unduly undyed undying
+unearned unearth unease uneasily uneasy uneaten unedited unending unequal unerring uneven unevenly
+unfair unfairly unfasten unfazed unfed unfetter unfilled unfit unfold unforced unformed unframed
+unfreeze unfroze unfrozen unfunded unfunny unfurl ungainly unglue ungodly unguent unguided unhand
+unhappy unharmed unheard unheated unheeded unhinge unhitch unholy unhook unhurt unicorn unicycle
+uniform unify union unionize unique uniquely unisex unison unit unitary unite unity universe unjust
+unjustly unkempt unkind unkindly unknown unlace unlatch unlawful unleaded unlearn unleash unless
+unlike unlikely unlined unlink unlisted unlit unload unlock unloved unlovely unloving unlucky unmade
+unmake unmanly unmanned unmark unmask unmet unmixed unmoved unmoving unmute unnamed unneeded unnerve
+unopened unpack unpaid unpaired unpause unpaved unpeeled unpick unpin unplayed unplug unproven
+unquote unrated unravel unread unready unreal unrest unripe unroll unruly unsafe unsafely unsaid
+unsalted unsaved unsavory unscrew unseal unseat unseemly unseen unsent unset unsettle unshaken
+unshaven unshod unsigned unsnap unsnarl unsold unsolved unsorted unsound unspent unspoken unstable
+unstated unsteady unstick unstrap unstuck unsubtle unsuited unsung unsure untamed untangle untapped
+untaught untaxed untested untidily untidy untie until untimely untiring untitled unto untold
+untoward untried untrue untruth untuck unturned untwist unusable unused unusual unveil unvoiced
+unwanted unwary unwashed unwed unwell unwieldy unwind unwise unwisely unworn unworthy unwound unwrap
+unzip up upbeat upbraid upcoming update updo updraft upend upfront upgrade upheaval upheld uphill
+uphold upkeep upland uplift uplink upload uploader upmarket upon upper uppercut uppity upraised
+upright uprising upriver uproar uproot upscale upset upshot upside upstage upstairs upstart upstate
+upstream upstroke upsurge upswept upswing uptake uptick uptight uptime uptown upturn upturned upward
+upwardly upwards upwind uranium urban urbane urbanize urchin urea urge urgency urgent urgently
+urinal urinary urinate urine urn urology us usable usage use useful usefully useless user username
+usher usual usually usurer usurp usurper usury utensil uterine uterus utility utilize utmost utopia
+utopian utter utterly uvula
+vacancy vacant vacantly vacate vacation vaccine vacuous vacuum vagabond vagary vagrancy vagrant
+vague vaguely vain vainly valance vale valence valerian valet valiance valiant valid validate
+validity validly valise valley valor valorous valuable valuably value valve vamoose vamp vampire van
+vanadium vandal vane vanguard vanilla vanish vanity vanquish vantage vape vapid vapor vaporize
+vaporous variable variance variant varicose variety various varmint varnish varsity vary vascular
+vase vassal vast vastly vastness vat vault vaulter vaunt veal vector veer vegan vegetal vegetate
+veggie vehement vehicle veil vein veined vellum velocity velour velvet velvety venal vend vendetta
+vendor veneer venerate vengeful venial venison venom venomous venous vent ventral venture venue
+veracity veranda verb verbal verbally verbatim verbena verbiage verbose verdant verdict verge verify
+verily verity vermin vermouth vernal verse version versus vertebra vertex vertical vertices vertigo
+verve very vesper vessel vest vestige vestment vestry vet vetch veteran veto vex vexation via viable
+viaduct vial vibe vibrancy vibrant vibrate vibrato vicar vicarage vice viceroy vicinity vicious
+victim victor victory vicuna video vie view viewable viewer viewing vigil vigilant vignette vigor
+vigorous vile vilely vileness vilify villa village villager villain villainy vim vine vinegar
+vinegary vineyard vintage vintner vinyl viol viola violate violator violence violent violet violin
+violist viper viral virgin virile virility virology virtual virtue virtuoso virtuous virulent virus
+visa visage viscera visceral viscose viscount viscous vise visible visibly vision visit visitor
+visor vista visual visually vital vitality vitalize vitally vitamin vitreous vitriol vivacity vivid
+vividly vixen vizier vlog vocal vocalist vocalize vocally vocation vodka vogue voice void voila
+volatile volcanic volcano vole volition volley volt voltage voluble volume vomit voodoo voracity
+vortex vote voter votive vouch voucher vow vowel voyage voyager vroom vulgar vulgarly vulture
+wacky wad waddle wade wader wadi wafer waffle waft wag wage wager waggle wagon wagoner wagtail waif
+wail waist wait waiter waitlist waitress waive waiver wake wakeful waken walk walkable walker
+walkout walkup walkway wall wallaby wallet walleye wallop wallow walnut walrus waltz wan wand wander
+wanderer wane wangle wanly wannabe want wanton wantonly war warble warbler ward warden warder
+wardrobe ware warfare warhead warhorse warily wariness warlike warlock warlord warm warmer warmish
+warmly warmth warmup warn warning warp warpath warplane warrant warranty warren warrior warship wart
+warthog wartime warty wary was wasabi wash washable washbowl washday washer washing washout washrag
+washroom washtub wasp waspish wassail wastage waste wasteful waster wastrel watch watchdog watcher
+watchful watchman watchmen water waterbed waterlog waterway watery watt wattage wattle wave waver
+waviness wavy wax waxen waxwing waxwork waxy way wayfarer waylaid waylay waypoint wayside wayward we
+weak weaken weakling weakly weakness wealth wealthy wean weapon weaponry wear wearable wearer
+wearily wearing weary weasel weather weave weaver web webcam webcast webinar webpage website wed
+wedding wedge wedlock wee weed weeder weedless weedy week weekday weekend weeklong weekly weep
+weeper weepy weevil weft weigh weight weighted weighty weir weird weirdly weirdo welcome weld welder
+welfare well wellness welt welter wend went wept were werewolf west westerly western westward wet
+wetland wetly wetness wetsuit whack whale whaler wham whammy wharf wharves what whatever whatnot
+wheat wheaten whee wheedle wheel wheeler wheelie wheeze wheezily wheezy whelk whelp when whence
+whenever where whereas whereby wherein whereof wherever whet whether whew whey which whiff while
+whilst whim whimper whimsy whine whiner whinny whiny whip whiplash whipper whippet whipsaw whir
+whirl whisk whisker whiskery whiskey whisky whisper whist whistle whistler whit white whitecap
+whiten whiteout whitish whittle whiz who whoa whodunit whoever whole wholly whom whomever whoop
+whoopee whoosh whopper whopping whorl whose why wick wicked wickedly wicker wicket wide widely widen
+wideness widget widow widower width wield wiener wife wifely wig wiggle wiggler wiggly wigwam wiki
+wild wildcard wildcat wildfire wildlife wildly wildness wile wiliness will willful willing willow
+wilt wily wimp wimple wimpy win wince winch wind windbag windburn winder windfall winding windlass
+windless windmill window windowed windpipe windsock windup windward windy wine winery wineskin wing
+wingback winger wingless wingman wingmen wingspan wingtip wink winnable winner winning winnow
+winsome winter wintry wipe wipeout wiper wire wireless wiretap wiring wiry wisdom wise wisely wish
+wishbone wisher wishful wishlist wisp wispy wisteria wistful wit witch witchery with withal withdraw
+withdrew wither withheld withhold within without witless witness wittily witty wives wizard wizardly
+wizardry wizened wobble wobbly woe woeful woefully wok woke woken wolf wolfish wolves woman womanly
+womb wombat women won wonder wondrous wonky wont wonton woo wood woodbine woodchip woodcut wooded
+wooden woodenly woodland woodlot woodpile woodshed woodsman woodsmen woodsy woodwind woodwork
+woodworm woody woof woofer wool woolen woolly wooly woozy word wording wordless wordplay wordy wore
+work workable workaday workbook workday worker workflow working workload workman workmate workmen
+workout workroom workshop worksite workup workweek world worldly worm wormhole wormwood wormy worn
+worrier worry worse worsen worship worst worsted worth worthily worthy would wound wove woven wow
+wrack wraith wrangle wrangler wrap wrapper wrath wrathful wreak wreath wreathe wreck wreckage
+wrecker wren wrench wrest wrestle wrestler wretch wretched wriggle wriggly wright wring wringer
+wrinkle wrinkly wrist writ writable write writer writhe writing written wrong wrongful wrongly wrote
+wrought wrung wry wryly wurst
+xenon xylem
+yacht yachting yak yam yammer yang yank yap yard yardage yardarm yarmulke yarn yarrow yaw yawn yay
+yea yeah year yearbook yearling yearlong yearly yearn yeast yeasty yell yellow yelp yen yeoman
+yeomen yep yes yet yeti yew yield yikes yin yip yippee yo yodel yodeler yoga yogi yogurt yoke yokel
+yolk yon yonder yore you young youngish your yours yourself youth youthful yowl yucca yuck yucky
+yule yuletide yum yummy yup yuppie yurt
+zag zaniness zany zap zapper zeal zealot zealotry zealous zebra zenith zephyr zeppelin zero zeroes
+zest zester zestful zesty zig ziggurat zigzag zilch zillion zinc zing zinger zinnia zip zipper zippy
+zircon zit zither zodiac zodiacal zombie zonal zone zoo zoology zoom zucchini zygote
