@@ -82,16 +82,18 @@ fn costs_ahead(joints: Joints, wanted: [Piece]) -> List<List<Int>> {
       costs_of_ending(joints)
     }
 
-    here = List.filled_by(
-      onward.size,
-      number => onward[number]
-        + if replaces(joints.pieces()[number], wanted[link]) { replacement_cost } else { 0 },
-    )
+    here = List.filled_by(onward.size, number => {
+      if has_to_repeat(joints, wanted, link, number) { return impossible }
+      onward[number]
+        + if replaces(joints.pieces()[number], wanted[link]) { replacement_cost } else { 0 }
+    })
+
     prove every rival: Trick {
       if fits(wanted, rival) { allows_for(joints, wanted, link, here, rival) }
     } by {
       is_among_choices(joints, rival, link)
       is_among_choices(joints, rival, link + 1)
+      if 0 < link < wanted.size - 1 { has_two_partners(joints, rival, link) }
       if link + 1 < wanted.size {
         prove is_hopeful(joints, wanted, link + 1, costs[0])
         prove allows_for(joints, wanted, link + 1, costs[0], rival)
@@ -103,6 +105,11 @@ fn costs_ahead(joints: Joints, wanted: [Piece]) -> List<List<Int>> {
   }
 
   costs
+}
+
+// Between two others, a piece with just one partner would make the same word in both poses.
+fn has_to_repeat(joints: Joints, wanted: [Piece], link: Int, number: Size) -> Bool {
+  0 < link < wanted.size - 1 and joints.partners(number, side_at(link)).size < 2
 }
 
 fn costs_of_ending(joints: Joints) -> List<Int> {
@@ -152,7 +159,7 @@ type Search {
   rng: Rng,
   // Each word that the chain has made so far is barred from the other pose.
   barred: List<Word> = [],
-  // The costs don't foresee a repeated word, so a search may have to back up. It remembers what
+  // The costs don't foresee every repeated word, so a search may have to back up. It remembers what
   // blocked each fork, since it may come to the same one by millions of ways.
   dead_ends: Map<Fork, List<Word>> = Map(),
 }

@@ -69,6 +69,17 @@ test "a repeat beyond a long run of blanks doesn't keep the search going for eve
   expect replacements_in(each("/ / / / cup/cake cup/board", "cup/cake / / / /cake cup/")) == 1
 }
 
+// The search would find this out too, but only by trying every way to fill the blanks before it.
+test "the costs foresee that a piece with one partner can only be at an end" {
+  (joints, wanted) = (Joints(), chain_of(Draft.blank(3)))
+  costs = costs_ahead(joints, wanted)
+  only_on_e = joints.number_of("juvenil") else panic("JUVENILE is listed")
+  on_many = joints.number_of("car") else panic("CARPET is listed")
+  expect costs[2][only_on_e] >= impossible and costs[2][on_many] < replacement_cost
+  expect replacements_in("/ / / juvenil/ / /") == 1
+  expect replacements_in("mammoth/ / / /tumbled") == 0
+}
+
 test "no more pieces are replaced than were spoiled, and none if some were only rubbed out" {
   set_time_limit(120s)
   (joints, cuts, spoils) = (Joints(), Cuts(), each(false, true))

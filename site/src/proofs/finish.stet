@@ -145,6 +145,25 @@ proof fn never_repeats(rival: Trick, first: Int, second: Int) {
   word_is_a_leg(rival, first)
 }
 
+// A rival has different pieces on either side of each inner one, or she would repeat a word.
+proof fn has_two_partners(joints: Joints, rival: Trick, link: Int) {
+  require 0 < link < 2 * rival.draft.legs.size - 1
+  claim joints.number_of(piece_in(rival, link)) is some(number)
+    and joints.partners(number, side_at(link)).size >= 2
+
+  (before, here, after) =
+    (piece_in(rival, link - 1), piece_in(rival, link), piece_in(rival, link + 1))
+  never_repeats(rival, link, link + 1)
+  prove before != after
+  word_is_a_leg(rival, link)
+  is_among_choices(joints, rival, link + 1)
+  if side_at(link) == :top {
+    are_partners(joints, here, before)
+  } else {
+    are_partners(joints, before, here)
+  }
+}
+
 // A rival that makes `word` can't repeat it, so one of the other words has to be what blocks it.
 proof fn needs_no_repeat(
   joints: Joints,
