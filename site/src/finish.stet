@@ -217,9 +217,24 @@ fn Search.extend(edit self, joints: Joints, fork: Fork) -> Outcome {
       :found(rest) => return :found([piece] + rest)
       :blocked(words) => add_new(edit blockers, words)
     }
+
+    if @dead_ends.get(next) is some(words) and words.is_empty() { @price_out(joints, next, spent) }
   }
 
   :blocked(blockers)
+}
+
+// Nothing leads on from `next`, whatever is barred, so the piece before it costs more than was
+// thought. Raising its cost saves ranking it again under each of its partners.
+fn Search.price_out(edit self, joints: Joints, next: Fork, spent: Int) {
+  proved require @is_sound(joints) and 0 < next.link <= @wanted.size
+  proved require blocks(joints, @wanted, [], next)
+  proved require next.last is some(number)
+    and spent == if replaces(joints.pieces()[number], @wanted[next.link - 1]) { 1 } else { 0 }
+  claim @is_sound(joints) and @wanted == old @wanted and @barred == old @barred
+
+  number = next.last else return
+  @costs[next.link - 1][number] = (spent + next.replacements + 1) * replacement_cost
 }
 
 fn add_new(edit words: List<Word>, more: [Word]) {
