@@ -7,6 +7,7 @@ import ./notation
 import ./picture { Picture }
 import ./scene { Scene }
 import ./trick { Trick }
+import ./word_list { WordList }
 
 pub view Gallery() {
   if not herd.kept.is_empty() {
@@ -59,7 +60,7 @@ view Card(trick: Trick) {
       scene={Scene.sliding(trick, if @is_pointed_at { 1.0 } else { 0.0 })}
       aria-hidden="true"
     />
-    <span class="name">{trick.draft.words_in(:standing).join(" · ")}</span>
+    <span class="name"><WordList words={trick.draft.words_in(:standing)}/></span>
   </button>
 }
 

@@ -7,6 +7,7 @@ import ./layout { frame_for, spot_at, stride }
 import ./picture { Picture }
 import ./sharing { Sharing }
 import ./show
+import ./word_list { WordList }
 
 // A hand that means to click may still wander by this many pixels.
 const click_slack = 4.0
@@ -83,7 +84,7 @@ view Reading() {
     if show.can_slide {
       for pose in Pose.all {
         <p class="words {pose.name}" class.current={pose == show.pose}>
-          {bench.draft.words_in(pose).join(" · ")}
+          <WordList words={bench.draft.words_in(pose)}/>
         </p>
       }
       <small>
