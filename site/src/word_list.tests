@@ -1,4 +1,5 @@
 import test_tabs { BrowserTab, css, open_tab }
+import ./helpers { uneven_tricks }
 
 with test_tabs
 
@@ -33,4 +34,17 @@ test "on a phone, no line under the stage or in a herd begins with a dot" {
 
   expect parted_from_their_dots(tab) == []
   expect not has_a_cropped_word(tab) and not tab.overflows_horizontally(css(".ladder .letters"))
+}
+
+test "at any width, each dot stays beside the word before it, and every word is whole" {
+  set_time_limit(120s)
+  tab = open_tab("/?trick=mammoth-s.her-mit.e-motions")
+  tab.click("Keep her")
+  tab.visit(uneven_tricks[4].link())
+  tab.click("Keep her")
+  for width in 320..=1280 by 24 {
+    tab.resize(width, 800)
+    expect (width, parted_from_their_dots(tab)) == (width, [])
+    expect not has_a_cropped_word(tab)
+  }
 }
