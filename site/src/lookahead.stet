@@ -1,6 +1,6 @@
 // Looks from a spot along the blanks on one side of it, as far as a chosen piece or the end, so
 // that a suggestion doesn't leave the player with a blank that nothing can fill.
-import ./draft { Draft, Spot }
+import ./draft { Draft, Pose, Spot }
 import ./joints { Joint, Joints, chain_of, offers, side_at }
 import ./legs { Piece }
 
@@ -52,6 +52,10 @@ pub fn Lookahead.new(joints: Joints, draft: Draft, spot: Spot, toward: Int) -> L
 
   var least: List<List<Int?>> = [next_to(joints, chain, beyond)]
   spec nearest = least
+  if spots.size > 1 {
+    strike_repeats(joints, draft.with_piece(spot, ""), spots[spots.size - 1], edit least[0])
+  }
+
   for blank in reverse spots[1..] {
     invariant if spots.size == 1 { least == nearest }
 
@@ -87,6 +91,20 @@ fn mark(edit least: List<Int?>, choices: [Joint]) {
   for joint in choices { least[joint.partner] = joint.dullness }
 }
 
+// Rules out the pieces for `blank` that would repeat a word that's already there. If the chosen piece
+// beside it has no other partner, every suggestion would otherwise be tried before that was seen.
+fn strike_repeats(joints: Joints, draft: Draft, blank: Spot, edit least: List<Int?>) {
+  for word in Pose.all.flat_map(pose => draft.words_in(pose)) {
+    for cut in 0..=word.size {
+      part = if blank.side == :top { word[..cut] } else { word[cut..] }
+      number = joints.number_of(part) else continue
+      if not draft.with_piece(blank, joints.pieces()[number]).is_sound_at(blank) {
+        least[number] = none
+      }
+    }
+  }
+}
+
 // The pieces that suit any of those that could fill `blank`.
 fn one_further(joints: Joints, at_blank: [Int?], blank: Spot) -> List<Int?> {
   var least = List<Int?>.filled(joints.pieces().size, none)
@@ -103,7 +121,7 @@ fn one_further(joints: Joints, at_blank: [Int?], blank: Spot) -> List<Int?> {
 
 pub fn Lookahead.dullness(self, number: Size) -> Int? { @least[0][number] }
 
-// The tables don't foresee a repeated word, so this tries really filling the blanks. `draft` has
+// The tables don't foresee every repeated word, so this tries really filling the blanks. `draft` has
 // the piece in question at the spot.
 pub fn leads_on(joints: Joints, behind: Lookahead, ahead: Lookahead, draft: Draft) -> Bool {
   claim if behind.sees_no_blank() and ahead.sees_no_blank() { result }

@@ -110,6 +110,16 @@ test "a piece isn't offered if every one of its many partners would repeat a wor
   expect pieces.has("mar") and not pieces.has("be")
 }
 
+test "no piece is even tried if the blanks end at one that could only repeat a word" {
+  // UNAMI only goes under TS, and TSUNAMI is a slid word already.
+  (joints, spot) = (Joints(), Spot { leg: 0, side: :foot })
+  for (text, is_hopeless) in [("/ / /unami ts/", true), ("/ / /unami /", false)] {
+    draft = draft_of(text)
+    (behind, ahead) = (Lookahead(joints, draft, spot, -1), Lookahead(joints, draft, spot, 1))
+    expect ranked(joints, behind, ahead, "").is_empty() == is_hopeless
+  }
+}
+
 // Whether a piece's blank partners can be filled from the words, so that it satisfies both at once.
 fn can_meet_partners(cuts: Cuts, draft: Draft, spot: Spot) -> Bool {
   if not draft.is_sound_at(spot) { return false }
