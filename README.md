@@ -44,20 +44,25 @@ only been tried in Chromium.
 A draft that breaks a rule is drawn standing, with its faults marked beside the fields. It can't be
 slid, kept, shared or printed.
 
-The list has about 16,700 words of up to eight letters, mostly in American spelling. It was written
-for this page, so it lacks some real words. To add one, put it in site/src/words/headwords.txt,
-and its regular endings in forms.txt.
+## The words
 
-## Open questions
+The list has about 31,300 words of up to eight letters, mostly in American spelling. About 9,100 of
+them have all eight. It has everyday words, with their usual plurals and endings, whether or not they
+make a trick. It leaves out names, abbreviations, slurs and obscenities on purpose, though a
+shortening that has become a word, such as BLOG or FRIDGE, is in. It was written for this page and
+doesn't come from a dictionary, so it still lacks some real words.
 
-- Should there be more than one draft, or should Undo be saved? Every tab shares the one draft, and
-  Undo is forgotten at a reload or when another tab makes a change. After that, a draft is gone if it
-  was replaced by Start afresh, Surprise me or a change to another elephant, and wasn't kept.
-- Should the list come from a dictionary? It lacks many ordinary words, mostly long ones, such as
-  ADVANCE, QUESTION, SHOULDER and BETRAYED.
-- Should the suggestions beside a long run of blanks be exact? On random drafts, about one in 2,500
-  suits both of its partners but leads to no trick. Ruling those out needs a search like that of
-  Finish it, at each key.
+To add a word, put it in site/src/words/headwords.txt, and its regular endings in forms.txt. Don't
+take one out, since links and herds may stand on it.
+
+## Limits
+
+- There's one draft, which every tab shares, and Undo isn't saved. It's forgotten at a reload or when
+  another tab makes a change. The herd is the way to keep an elephant.
+- A suggestion beside a long run of blanks can always meet both of its partners, but may now and then
+  lead to no trick.
+- No slid word is a standing word, no piece is empty, and an unfinished draft can't be slid, kept,
+  shared or printed.
 
 ## What's proved
 
@@ -105,10 +110,15 @@ has kept the rules is checked on every call.
   trick is ruled out, and that each has two partners that it can meet at once. The search beyond
   those is cut short if it runs long, so it may now and then let a dead end through.
 - That the words make tricks of every size, and that the notice shows the count. Finish it never
-  cuts its search short, so a draft that's full of repeated pieces can take it about a second.
+  cuts its search short, so a draft that's full of repeated pieces can take it up to about a second.
+  That was measured by hand.
+- That a sample of everyday words is listed, that a verb has all of its regular endings that fit, and
+  that none of the first 16,724 words has gone, so that every elephant made from them is still
+  finished. Those are kept in words/first_edition.txt.
 - That opening a link or an elephant from a herd leaves your draft alone, and that Undo, Redo and a
   stray Enter do too while you look at her.
-- Dragging, Undo, saving, two tabs at once, and the layout on a phone.
+- Dragging, Undo, saving, two tabs at once, and the layout on a phone. That includes that no line of
+  an elephant's words begins with a dot.
 
 ## The code
 
@@ -121,7 +131,7 @@ site/src/proofs, and a script that tries the style sheet is in site/test.
 | The searches | joints, lookahead, suggest, finish |
 | The state | bench, show, herd |
 | The drawing | layout, figure, picture |
-| The page | app, stage, workshop, ladder, tools, sharing, gallery, printout |
+| The page | app, stage, workshop, ladder, tools, sharing, gallery, printout, word_list |
 
 It uses Stet's look, icons, toasts, combobox list and undo. It leaves out extra/sortable, since the
 legs can't be reordered, and its `dragging`, which has a finger rest before it lifts a thing, where

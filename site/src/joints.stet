@@ -9,7 +9,7 @@ import ./lexicon
 pub const most_dullness = 14
 type Dullness = Int where 0 <= it <= most_dullness
 
-// Pieces go by number here, since a search looks at each of some 70,000 joints many times.
+// Pieces go by number here, since a search looks at each of some 170,000 joints many times.
 pub data Joint { partner: Size, dullness: Dullness }
 
 pub spec fn offers(choices: [Joint], number: Size?) -> Bool {

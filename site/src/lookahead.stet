@@ -91,8 +91,9 @@ fn mark(edit least: List<Int?>, choices: [Joint]) {
   for joint in choices { least[joint.partner] = joint.dullness }
 }
 
-// Rules out the pieces for `blank` that would repeat a word that's already there. If the chosen piece
-// beside it has no other partner, every suggestion would otherwise be tried before that was seen.
+// Rules out the pieces for `blank` that would repeat a word that's already there. If the chosen
+// piece beside it has no other partner, every suggestion would otherwise be tried before that was
+// seen.
 fn strike_repeats(joints: Joints, draft: Draft, blank: Spot, edit least: List<Int?>) {
   for word in Pose.all.flat_map(pose => draft.words_in(pose)) {
     for cut in 0..=word.size {
@@ -121,8 +122,8 @@ fn one_further(joints: Joints, at_blank: [Int?], blank: Spot) -> List<Int?> {
 
 pub fn Lookahead.dullness(self, number: Size) -> Int? { @least[0][number] }
 
-// The tables don't foresee every repeated word, so this tries really filling the blanks. `draft` has
-// the piece in question at the spot.
+// The tables don't foresee every repeated word, so this tries really filling the blanks. `draft`
+// has the piece in question at the spot.
 pub fn leads_on(joints: Joints, behind: Lookahead, ahead: Lookahead, draft: Draft) -> Bool {
   claim if behind.sees_no_blank() and ahead.sees_no_blank() { result }
 
