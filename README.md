@@ -112,9 +112,9 @@ has kept the rules is checked on every call.
 - That the words make tricks of every size, and that the notice shows the count. Finish it never
   cuts its search short, so a draft that's full of repeated pieces can take it up to about a second.
   That was measured by hand.
-- That a sample of everyday words is listed, that a verb has all of its regular endings that fit, and
-  that none of the first 16,724 words has gone, so that every elephant made from them is still
-  finished. Those are kept in words/first_edition.txt.
+- That a sample of everyday words is listed, that a verb with an ED has its S and ING where they
+  fit, and that none of the first 16,724 words has gone, so that every elephant made from them is
+  still finished. Those are kept in site/src/words/first_edition.txt.
 - That opening a link or an elephant from a herd leaves your draft alone, and that Undo, Redo and a
   stray Enter do too while you look at her.
 - Dragging, Undo, saving, two tabs at once, and the layout on a phone. That includes that no line of
