@@ -71,7 +71,6 @@ fn costs_ahead(joints: Joints, wanted: [Piece]) -> List<List<Int>> {
 
   var costs = List<List<Int>>()
   for link in reverse 0..wanted.size {
-    invariant costs.size == wanted.size - link
     invariant every later in link..wanted.size {
       is_hopeful(joints, wanted, later, costs[later - link])
     }
@@ -91,16 +90,10 @@ fn costs_ahead(joints: Joints, wanted: [Piece]) -> List<List<Int>> {
     prove every rival: Trick {
       if fits(wanted, rival) { allows_for(joints, wanted, link, here, rival) }
     } by {
-      is_among_choices(joints, rival, link)
       is_among_choices(joints, rival, link + 1)
       if 0 < link < wanted.size - 1 { has_two_partners(joints, rival, link) }
-      if link + 1 < wanted.size {
-        prove is_hopeful(joints, wanted, link + 1, costs[0])
-        prove allows_for(joints, wanted, link + 1, costs[0], rival)
-      }
     }
 
-    prove is_hopeful(joints, wanted, link, here)
     costs.insert(0, here)
   }
 

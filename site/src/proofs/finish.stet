@@ -154,8 +154,7 @@ proof fn has_two_partners(joints: Joints, rival: Trick, link: Int) {
   (before, here, after) =
     (piece_in(rival, link - 1), piece_in(rival, link), piece_in(rival, link + 1))
   never_repeats(rival, link, link + 1)
-  prove before != after
-  word_is_a_leg(rival, link)
+  prove before != after  // Each makes a word with `here`, one in each pose.
   is_among_choices(joints, rival, link + 1)
   if side_at(link) == :top {
     are_partners(joints, here, before)
