@@ -28,10 +28,12 @@ only been tried in Chromium.
   stand on two to six legs.
 - **Get help.** Finish it fills the blanks round your pieces, and says if it had to replace any.
   Surprise me makes a whole new elephant. Undo takes back either.
+- **Start from your words.** Put one to three in Your words, and press Enter or Find elephants. A
+  press on a listed word beside the pieces adds it there. See "Finding elephants" below.
 - **Show a friend.** Keep her in your herd, copy a link, or print her and cut along the line. The
   draft and the herd are saved in the browser.
-- **Look at another.** An elephant from a link or a herd stands in front of your draft, and Undo
-  sends her away. She only takes its place if you change her.
+- **Look at another.** An elephant from a link, a herd or a search stands in front of your draft,
+  and Undo sends her away. She only takes its place if you change her.
 
 ## The rules
 
@@ -43,6 +45,24 @@ only been tried in Chromium.
 
 A draft that breaks a rule is drawn standing, with its faults marked beside the fields. It can't be
 slid, kept, shared or printed.
+
+## Finding elephants
+
+- The field takes one to three words, in either case, with spaces or commas between them. Their
+  order doesn't matter, and a word given twice counts once. With none, too many or any that isn't
+  listed, the page says so and doesn't search. No letter is dropped to make a listed word.
+- An elephant has a word if it's a whole leg in either pose, including the two ends. Every one
+  that's found is finished and has all of your words. The draft's pieces play no part.
+- They stand on as many legs as the one on the stage. If none does, the page uses the fewest legs
+  that give one, and says how many. If no number does, it names each word that no elephant can have
+  even alone, or else says that the words don't fit together.
+- Six are shown at a time. It favors familiar words, elephants that repeat no word, and a set that
+  differs by more than one piece. More shows others, with the words and legs of its own search,
+  until it says that those are all. A search that fails or is refused clears the earlier ones.
+- The page never says that there's none, that she needs other legs, or that those are all, unless
+  it's true.
+- Searching and looking never change your draft or your herd, and a search isn't a step for Undo.
+  Your words and the results are forgotten at a reload, and aren't in links or printouts.
 
 ## The words
 
