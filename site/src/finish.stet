@@ -1,6 +1,7 @@
 // Turns any draft into a trick, by filling its blanks and replacing as few pieces as it can.
 import random { Rng }
-import ./draft { Draft, Pose }
+import ./chains { Word, add_new, draft_from, is_among_choices, piece_in, word_at }
+import ./draft { Draft }
 import ./joints { Joint, Joints, chain_of, most_dullness, side_at }
 import ./legs { Leg, Piece, Side }
 import ./trick { Trick }
@@ -141,8 +142,6 @@ fn least_cost(choices: [Joint], next: [Int]) -> Int {
 // the player's pieces may be replaced.
 data Fork { link: Size, last: Size?, replacements: Int }
 
-data Word { pose: Pose, text: Text }
-
 // Either the rest of a chain, or some barred words that between them block every way on.
 type Outcome = found(List<Piece>) | blocked(List<Word>)
 
@@ -230,14 +229,6 @@ fn Search.price_out(edit self, joints: Joints, next: Fork, spent: Int) {
   @costs[next.link - 1][number] = (spent + next.replacements + 1) * replacement_cost
 }
 
-fn add_new(edit words: List<Word>, more: [Word]) {
-  claim every word: Word { words.has(word) == ((old words).has(word) or more.has(word)) }
-
-  for word in more {
-    if not words.has(word) { words.push(word) }
-  }
-}
-
 // Makes `word`, and goes on from `next`.
 fn Search.step(edit self, joints: Joints, word: Word, next: Fork) -> Outcome {
   proved require @is_sound(joints) and 0 < next.link <= @wanted.size and next.replacements >= 0
@@ -292,20 +283,6 @@ fn best_first(choices: [Joint], costs: [Int], replacements: Int, edit rng: Rng) 
 
   ranked.sort()
   ranked.map(entry => entry.1)
-}
-
-// The word that the piece at `link` makes with the one before it. Past either end, a piece is "".
-fn word_at(link: Int, before: Piece, piece: Piece) -> Word {
-  match side_at(link) {
-    :top => Word { pose: :slid, text: piece + before }
-    :foot => Word { pose: :standing, text: before + piece }
-  }
-}
-
-fn draft_from(chain: [Piece]) -> Draft {
-  Draft {
-    legs: List.filled_by(chain.size / 2, i => Leg { top: chain[2 * i], foot: chain[2 * i + 1] }),
-  }
 }
 
 // The pieces that the player had chosen, and that are no longer where they put them.

@@ -3,28 +3,10 @@
 // word is barred at the first fork, so if that's blocked, no rival needs so few replacements.
 part of finish
 
-import ../joints { are_partners, offers }
-import ../legs { slide }
-import ../lexicon
+import ../chains { never_repeats, word_in }
+import ../joints { are_partners }
 
 spec fn fits(wanted: [Piece], rival: Trick) -> Bool { wanted.size == 2 * rival.draft.legs.size }
-
-spec fn piece_in(rival: Trick, link: Int) -> Piece {
-  opaque
-  if 0 <= link < 2 * rival.draft.legs.size {
-    rival.draft.legs[link / 2].piece(side_at(link))
-  } else {
-    ""
-  }
-}
-
-spec fn word_in(rival: Trick, link: Int) -> Word {
-  opaque
-
-  require 0 <= link <= 2 * rival.draft.legs.size
-
-  word_at(link, piece_in(rival, link - 1), piece_in(rival, link))
-}
 
 // How many of the player's pieces a rival replaces from `link` on.
 spec fn lost_from(link: Int, wanted: [Piece], rival: Trick) -> Int {
@@ -100,49 +82,6 @@ spec fn Search.is_sound(self, joints: Joints) -> Bool {
     and @wanted.size * most_dullness < replacement_cost
     and (every link in 0..@wanted.size { is_hopeful(joints, @wanted, link, @costs[link]) })
     and every fork, words in @dead_ends { blocks(joints, @wanted, words, fork) }
-}
-
-// The index leads from each of a rival's pieces to the next, and has both of its ends.
-proof fn is_among_choices(joints: Joints, rival: Trick, link: Int) {
-  require 0 <= link <= 2 * rival.draft.legs.size
-
-  spec before = joints.number_of(piece_in(rival, link - 1))
-  spec here = joints.number_of(piece_in(rival, link))
-  claim if link == 0 { offers(joints.ends, here) }
-  claim if link == 2 * rival.draft.legs.size { offers(joints.ends, before) }
-  claim if 0 < link < 2 * rival.draft.legs.size {
-    before is some(number) and offers(joints.partners(number, side_at(link - 1)), here)
-  }
-
-  legs = rival.draft.legs
-  place = link / 2
-  prove lexicon.is_listed(slide(legs)[place].word())
-  if place < legs.size { are_partners(joints, legs[place].top, legs[place].foot) }
-  if place > 0 {
-    are_partners(joints, legs[place - 1].top, legs[place - 1].foot)
-  }
-
-  if 0 < place < legs.size { are_partners(joints, legs[place].top, legs[place - 1].foot) }
-}
-
-proof fn word_is_a_leg(rival: Trick, link: Int) {
-  require 0 <= link <= 2 * rival.draft.legs.size
-
-  spec word = word_in(rival, link)
-  claim if link % 2 == 0 {
-    word.pose == :slid and word.text == slide(rival.draft.legs)[link / 2].word()
-  } else {
-    word.pose == :standing and word.text == rival.draft.legs[link / 2].word()
-  }
-}
-
-proof fn never_repeats(rival: Trick, first: Int, second: Int) {
-  require 0 <= first <= 2 * rival.draft.legs.size and 0 <= second <= 2 * rival.draft.legs.size
-
-  spec word = word_in(rival, first)
-  claim word_in(rival, second) != Word { pose: word.pose.other(), text: word.text }
-
-  word_is_a_leg(rival, first)
 }
 
 // A rival has different pieces on either side of each inner one, or she would repeat a word.

@@ -1,0 +1,67 @@
+// What's true along the chain of any trick. A rival is one that a search might have found.
+part of chains
+
+import ../joints { Joints, are_partners, offers }
+import ../legs { slide }
+import ../lexicon
+import ../trick { Trick }
+
+pub spec fn piece_in(rival: Trick, link: Int) -> Piece {
+  opaque
+  if 0 <= link < 2 * rival.draft.legs.size {
+    rival.draft.legs[link / 2].piece(side_at(link))
+  } else {
+    ""
+  }
+}
+
+pub spec fn word_in(rival: Trick, link: Int) -> Word {
+  opaque
+
+  require 0 <= link <= 2 * rival.draft.legs.size
+
+  word_at(link, piece_in(rival, link - 1), piece_in(rival, link))
+}
+
+// The index leads from each of a rival's pieces to the next, and has both of its ends.
+pub proof fn is_among_choices(joints: Joints, rival: Trick, link: Int) {
+  require 0 <= link <= 2 * rival.draft.legs.size
+
+  spec before = joints.number_of(piece_in(rival, link - 1))
+  spec here = joints.number_of(piece_in(rival, link))
+  claim if link == 0 { offers(joints.ends, here) }
+  claim if link == 2 * rival.draft.legs.size { offers(joints.ends, before) }
+  claim if 0 < link < 2 * rival.draft.legs.size {
+    before is some(number) and offers(joints.partners(number, side_at(link - 1)), here)
+  }
+
+  legs = rival.draft.legs
+  place = link / 2
+  prove lexicon.is_listed(slide(legs)[place].word())
+  if place < legs.size { are_partners(joints, legs[place].top, legs[place].foot) }
+  if place > 0 {
+    are_partners(joints, legs[place - 1].top, legs[place - 1].foot)
+  }
+
+  if 0 < place < legs.size { are_partners(joints, legs[place].top, legs[place - 1].foot) }
+}
+
+pub proof fn word_is_a_leg(rival: Trick, link: Int) {
+  require 0 <= link <= 2 * rival.draft.legs.size
+
+  spec word = word_in(rival, link)
+  claim if link % 2 == 0 {
+    word.pose == :slid and word.text == slide(rival.draft.legs)[link / 2].word()
+  } else {
+    word.pose == :standing and word.text == rival.draft.legs[link / 2].word()
+  }
+}
+
+pub proof fn never_repeats(rival: Trick, first: Int, second: Int) {
+  require 0 <= first <= 2 * rival.draft.legs.size and 0 <= second <= 2 * rival.draft.legs.size
+
+  spec word = word_in(rival, first)
+  claim word_in(rival, second) != Word { pose: word.pose.other(), text: word.text }
+
+  word_is_a_leg(rival, first)
+}
