@@ -104,7 +104,7 @@ fn Cuts.add_word(edit self, word: Str) {
     }
 
     (top, foot) = (word[..cut], word[cut..])
-    @add(top, foot, word_dullness(word) + piece_dullness(top) + piece_dullness(foot))
+    @add(top, foot, cut_dullness(word, cut))
   }
 }
 
@@ -128,6 +128,10 @@ fn Cuts.register(edit self, piece: Str) -> Size {
 
 // Dullness only decides what's offered first. A word is dull if it's tiny or is only a plural or
 // the like, and a piece is dull if it's so common that it would fit almost anywhere.
+pub fn cut_dullness(word: Str, cut: Size) -> Dullness {
+  word_dullness(word) + piece_dullness(word[..cut]) + piece_dullness(word[cut..])
+}
+
 fn word_dullness(word: Str) -> Int {
   if word.size <= 2 or not lexicon.is_headword(word) { 6 } else if word.size == 3 { 1 } else { 0 }
 }

@@ -1,0 +1,59 @@
+import ./census { census }
+import ./notation
+import ./samples { Cuts, one_of }
+
+// The codes of up to `limit` of the tricks, in order.
+fn hunted(joints: Joints, words: [Text], leg_count: Int, limit: Int = 100) -> List<Text> {
+  var hunt = Hunt(joints), found = List<Trick>()
+  while found.size < limit {
+    found.push(hunt.another(joints, words, leg_count, found) else break)
+  }
+
+  found.map(trick => notation.write(trick.draft)).sorted()
+}
+
+fn hunted_for(text: Str, leg_count: Int) -> List<Text> {
+  hunted(Joints(), text.words().list().map(word => "{word}"), leg_count)
+}
+
+test hunted_for {
+  "question answer", 2 => ["answer-s.quest-ion"]
+  "love you", 2        => ["love-d.ba-you", "love-r.ba-you", "love-rs.ba-you"]
+  "happy birthday", 2  => []
+  "cat dog mouse", 3   => []
+  "elephant", 6        => []
+}
+
+test "it finds just the elephants that a plain census does" {
+  set_time_limit(120s)
+  (joints, cuts) = (Joints(), Cuts())
+  var rng = random.new(3), whole_lists = 0
+  for round in 0..60 {
+    leg_count = 2 + round % 2
+    draft = cuts.random_trick(leg_count, edit rng)
+    var words = rng.sample(draft.words_in(:standing) + draft.words_in(:slid), leg_count)
+
+    // A word from another elephant may well leave none.
+    if round % 5 == 0 { words[0] = one_of(cuts.all, edit rng).word() }
+    (expected, found) =
+      (census(cuts, words, leg_count), hunted(joints, words, leg_count, limit: 40))
+    expect (words, found.size) == (words, min(expected.size, 40))
+    expect Set.of(found).size == found.size and found.all(code => expected.has(code))
+    if 0 < found.size < 40 { whole_lists += 1 }
+  }
+
+  expect whole_lists >= 20
+}
+
+test "any three of an elephant's words find one as large as she is" {
+  set_time_limit(120s)
+  (joints, cuts, leg_count) = (Joints(), Cuts(), each(4..=6))
+  var rng = random.new(leg_count)
+  for _ in 0..8 {
+    draft = cuts.random_trick(leg_count, edit rng)
+    words = rng.sample(draft.words_in(:standing) + draft.words_in(:slid), 3)
+    found = Hunt(joints).another(joints, words, leg_count, []) else panic("none has {words}")
+    shown = found.draft.words_in(:standing) + found.draft.words_in(:slid)
+    expect found.draft.legs.size == leg_count and words.all(word => shown.has(word))
+  }
+}
