@@ -1,0 +1,56 @@
+import ./census { census }
+import ./notation
+import ./samples { Cuts }
+
+fn words_of(text: Str) -> List<Text> { text.words().list().map(word => "{word}") }
+
+fn haul_of(joints: Joints, text: Str, leg_count: Int) -> Haul {
+  :found(haul) = find(joints, words_of(text), leg_count) else panic("none has {text}")
+  haul
+}
+
+fn codes(tricks: [Trick]) -> List<Text> { tricks.map(trick => notation.write(trick.draft)) }
+
+fn legs_used(text: Str, leg_count: Int) -> Int { haul_of(Joints(), text, leg_count).leg_count }
+
+test legs_used {
+  "question answer", 2         => 2
+  "question answer", 5         => 5
+  "happy birthday", 2          => 3
+  "cat dog mouse", 3           => 4
+  "cat dog mouse", 2           => 4
+  "nimbus", 6                  => 6
+  "thespian utopias shores", 2 => 6
+  "bamboo boo bugaboo", 4      => 3
+  "bamboo boo bugaboo", 5      => 5
+}
+
+fn hopeless_in(text: Str) -> List<Text> {
+  :nothing(hopeless) = find(Joints(), words_of(text), 4) else panic("one has {text}")
+  hopeless
+}
+
+test hopeless_in {
+  "elephant birthday" => ["elephant"]
+  "onyx cat elephant" => ["onyx", "elephant"]
+  "elephant"          => ["elephant"]
+  "bamboo tornado"    => []
+}
+
+// CAT and DOG have twelve, so their last batch is a full one.
+test "batches of six go through every elephant once, and the last says that it's the last" {
+  (joints, cuts) = (Joints(), Cuts())
+  (text, leg_count) = each(("happy birthday", 3), ("love you", 2), ("cat dog", 2))
+  expected = census(cuts, words_of(text), leg_count)
+  var haul = haul_of(joints, text, leg_count), seen = List<Text>()
+  loop {
+    expect haul.showing.size == min(6, expected.size - seen.size)
+    seen += codes(haul.showing)
+    expect haul.is_all == (seen.size == expected.size)
+    if haul.is_all { break }
+    haul = haul.more(joints)
+  }
+
+  expect seen.sorted() == expected
+  expect codes(haul.more(joints).showing) == codes(haul.showing)
+}
