@@ -3,8 +3,12 @@ import ./draft { fewest_legs, most_legs }
 import ./hunt { Hunt }
 import ./joints { Joints }
 import ./trick { Trick }
+import ./variety { best_of }
 
 pub const batch_size = 6
+
+// Each batch is the pick of this many, which also shows whether any are left.
+const shortlist_size = 30
 
 // The elephants that one search has found so far.
 pub type Haul {
@@ -49,8 +53,10 @@ fn fewest_legs_for(edit hunt: Hunt, joints: Joints, words: [Text]) -> Int? {
 // Goes on to others that haven't been shown. The last batch stays.
 pub fn Haul.more(self, joints: Joints) -> Haul {
   if @is_all { return self }
+  shown = @earlier + @showing
   var hunt = Hunt(joints)
-  next_batch(edit hunt, joints, @words, @leg_count, @earlier + @showing)
+  for trick in shown { hunt.tire_of(joints, trick) }
+  next_batch(edit hunt, joints, @words, @leg_count, shown)
 }
 
 fn next_batch(
@@ -61,11 +67,13 @@ fn next_batch(
   earlier: [Trick],
 ) -> Haul {
   var known: List<Trick> = earlier
-  while known.size <= earlier.size + batch_size {
-    known.push(hunt.another(joints, words, leg_count, known) else break)
+  while known.size < earlier.size + shortlist_size {
+    trick = hunt.another(joints, words, leg_count, known) else break
+    hunt.tire_of(joints, trick)
+    known.push(trick)
   }
 
   fresh = known[earlier.size..]
-  showing = fresh[..min(fresh.size, batch_size)]
+  showing = best_of(fresh, batch_size)
   Haul { words, leg_count, earlier, showing, is_all: fresh.size <= batch_size }
 }

@@ -8,9 +8,13 @@ import ./joints { Joints, chain_of, side_at }
 import ./legs { Piece }
 import ./routes { Goal, Routes, unreachable, without }
 import ./trick { Trick }
+import ./variety { rarity }
 
 // Chance adds up to this much to each piece's cost, or the alphabet would break every tie.
 const whim = 3
+
+// A piece costs this much more each time that it's tried, so that a chain seldom goes in circles.
+const wear_of_use = 3
 
 // A point of the search. It has chosen the pieces from `link` on, and `last` is the number of the
 // one that's there. The `missing` words have yet to be made.
@@ -48,6 +52,16 @@ pub fn Hunt.another(
   Trick.of(draft_from(chain)) else panic("the search keeps the rules")
 }
 
+// Steers later tricks away from this one's pieces. Their partners wear too, since a new piece that
+// only leads to an old one would make much the same elephant.
+pub fn Hunt.tire_of(edit self, joints: Joints, trick: Trick) {
+  for link, piece in chain_of(trick.draft) {
+    number = joints.number_of(piece) else panic("every piece of a trick has a number")
+    @wear[number] += 1
+    for joint in joints.partners(number, side_at(link)) { @wear[joint.partner] += 1 }
+  }
+}
+
 // `twins` are the known chains that have all the pieces that were chosen so far.
 fn Hunt.extend(edit self, joints: Joints, fork: Fork, twins: [List<Piece>]) -> Outcome {
   last = if fork.last is some(number) { joints.pieces()[number] } else { "" }
@@ -63,7 +77,7 @@ fn Hunt.extend(edit self, joints: Joints, fork: Fork, twins: [List<Piece>]) -> O
     piece = joints.pieces()[choice.number]
     word = word_at(fork.link, piece, last)
     next = Fork { link, last: choice.number, missing: without(fork.missing, word.text) }
-    @wear[choice.number] += 3
+    @wear[choice.number] += wear_of_use
     match @step(joints, word, next, twins.filter(twin => twin[link] == piece)) {
       :found(rest) => return :found(rest + [piece])
       :blocked(words) => add_new(edit blockers, words)
@@ -120,7 +134,7 @@ fn Hunt.choices_at(edit self, joints: Joints, fork: Fork, last: Piece) -> Heap<C
     }
 
     if cost == unreachable { continue }
-    dullness = Int(cost) + joint.dullness + @wear[joint.partner]
+    dullness = Int(cost) + joint.dullness + rarity(made) + @wear[joint.partner]
     choices.push(Choice { rank: dullness * 1000 + @rng.below(whim * 1000), number: joint.partner })
   }
 

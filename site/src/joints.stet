@@ -132,7 +132,7 @@ pub fn cut_dullness(word: Str, cut: Size) -> Dullness {
   word_dullness(word) + piece_dullness(word[..cut]) + piece_dullness(word[cut..])
 }
 
-fn word_dullness(word: Str) -> Int {
+pub fn word_dullness(word: Str) -> Int {
   if word.size <= 2 or not lexicon.is_headword(word) { 6 } else if word.size == 3 { 1 } else { 0 }
 }
 

@@ -20,3 +20,16 @@ pub fn is_listed(word: Str) -> Bool { words.has(word) }
 
 // A headword makes a better leg than a word that only adds an ending to one.
 pub fn is_headword(word: Str) -> Bool { headwords.has(word) }
+
+// The first edition of the list had the commonest words. The page only has to download a mark for
+// each word, since these are worked out as it's built.
+const first_edition: Str = embed "words/first_edition.txt"
+const familiar_marks = marks_for(Set.of(words_in(first_edition)))
+
+fn marks_for(marked: Set<Text>) -> List<u8> {
+  words.map(word => if marked.has(word) { 1 } else { 0 })
+}
+
+pub fn is_familiar(word: Str) -> Bool {
+  words.position(word) is some(at) and familiar_marks[at] == 1
+}

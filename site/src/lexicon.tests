@@ -9,9 +9,7 @@ test "no word is in the files twice" {
   expect words.size == words_in(headword_file).size + words_in(form_file).size
 }
 
-// Players have links and herds that were made from these words. Only this test reads the file.
-const first_edition: Str = embed "words/first_edition.txt"
-
+// Players have links and herds that were made from these words.
 test "no word of the first edition has been taken out, so its elephants are still finished" {
   expect words_in(first_edition).size == 16_724
   expect words_in(first_edition).filter(word => not is_listed(word)) == []
@@ -20,6 +18,7 @@ test "no word of the first edition has been taken out, so its elephants are stil
 expect is_listed("elephant") and is_headword("elephant")
 expect is_listed("trunks") and not is_headword("trunks")
 expect not is_listed("") and not is_listed("eleph")
+expect is_familiar("kitten") and not is_familiar("ziggurat") and not is_familiar("eleph")
 
 fn is_vowel(letter: u8) -> Bool { letter is 'a' | 'e' | 'i' | 'o' | 'u' }
 
