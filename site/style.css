@@ -33,6 +33,9 @@ main {
 
 @media (min-width: 60rem) {
   main { grid-template-columns: minmax(0, 1fr) 28rem }
+
+  /* Found elephants push the pieces down, and she has to be seen while those are changed. */
+  main:has(.found) .stage { position: sticky; top: 0.5rem }
 }
 
 .masthead { grid-column: 1 / -1; display: flex; flex-wrap: wrap; align-items: baseline; gap: 0.1rem 1.25rem }

@@ -13,13 +13,13 @@ pub const most_suggestions = 60
 
 pub const sample = "copy-cat.tom-ato.pot-ter.bet-ray"
 
-live index = Joints()
+pub live index = Joints()
 
 live saved = storage.slot<Text>("draft", sample, on.outside_change: forget_history())
 live own_draft = notation.read(@saved.value) else Draft.blank(4)
 
-// An elephant from a link or a herd stands in front of the player's own draft, in this tab alone.
-// She only takes its place once the player changes her.
+// An elephant from a link, a herd or a search stands in front of the player's own draft, in this
+// tab alone. She only takes its place once the player changes her.
 var guest: Trick? = none
 
 pub live draft = @guest?.draft else @own_draft

@@ -34,7 +34,10 @@ fn with_word(draft: Draft, word: Str) -> List<Draft> {
 
 // Past either end, only an empty piece will go.
 fn put(draft: Draft, leg: Int, side: Side, piece: Str) -> Draft? {
-  if not (0 <= leg < draft.legs.size) { return if piece == "" { draft } else { none } }
+  if not (0 <= leg < draft.legs.size) {
+    return if piece == "" { draft } else { none }
+  }
+
   spot = Spot { leg, side }
   if not (0 < piece.size < lexicon.longest_word) { return none }
   if draft.piece_at(spot) != "" and draft.piece_at(spot) != piece { return none }

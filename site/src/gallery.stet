@@ -22,7 +22,9 @@ view Shelf(title: Str, tricks: [Trick], is_own: Bool) {
     <ul tabindex="-1">
       for trick in tricks key notation.write(trick.draft) {
         <li>
-          <Card trick={trick}/>
+          <Card trick={trick} label="Open {name_of(trick)}">
+            <WordList words={trick.draft.words_in(:standing)}/>
+          </Card>
           if is_own {
             <button
               class="icon small release"
@@ -41,7 +43,8 @@ view Shelf(title: Str, tricks: [Trick], is_own: Bool) {
 
 fn name_of(trick: Trick) -> Text { trick.draft.words_in(:standing).join(", ") }
 
-view Card(trick: Trick) {
+// The children go beneath the picture.
+pub view Card(trick: Trick, label: Str, children: view()) {
   var is_pointed_at = false
 
   fn put_on_stage() {
@@ -51,7 +54,7 @@ view Card(trick: Trick) {
 
   <button
     class="plain poster"
-    aria-label="Open {name_of(trick)}"
+    aria-label={label}
     on.pointerenter={@is_pointed_at = true}
     on.pointerleave={@is_pointed_at = false}
     on.click={put_on_stage()}
@@ -60,7 +63,7 @@ view Card(trick: Trick) {
       scene={Scene.sliding(trick, if @is_pointed_at { 1.0 } else { 0.0 })}
       aria-hidden="true"
     />
-    <span class="name"><WordList words={trick.draft.words_in(:standing)}/></span>
+    <span class="name">children()</span>
   </button>
 }
 

@@ -53,8 +53,9 @@ pub fn Routes.map_out(edit self, joints: Joints, goal: Goal) {
   }
 
   link = goal.link - 1
-  @map_out(joints, Goal { link, words: goal.words })
-  var row = by_any_word(joints, @row(Goal { link, words: goal.words }), link)
+  same = Goal { link, words: copy goal.words }
+  @map_out(joints, same)
+  var row = by_any_word(joints, @row(same), link)
   for word in goal.words {
     rest = Goal { link, words: without(goal.words, word) }
     @map_out(joints, rest)

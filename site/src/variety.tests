@@ -1,8 +1,6 @@
-import ./census { census }
 import ./haul { find }
 import ./joints { Joints }
 import ./notation
-import ./samples { Cuts }
 
 fn best(codes: [Text], count: Size) -> List<Text> {
   tricks = codes.map(code => notation.read_trick(code) else panic("{code} isn't a trick"))

@@ -11,7 +11,7 @@ h3 small { font: 400 0.8rem var(--font-sans); color: var(--muted-foreground) }
 .suggestions :global(.offer) { display: grid; grid-template-columns: 1fr 1.15fr 1.15fr; gap: 0.5rem; text-align: start; padding: 0.25rem 0.6rem; min-height: 0; font: 600 0.85rem/1.4 var(--font-heading); text-transform: uppercase; cursor: pointer }
 .suggestions :global(.offer) { background: none }
 .suggestions :global(.offer:hover) { background: #e3e8f3 }
-.workshop:has(:global(input:focus)) :global(.offer[aria-selected=true]) { background: #e3e8f3 }
+.workshop:has(:global(.ladder input:focus)) :global(.offer[aria-selected=true]) { background: #e3e8f3 }
 .offered { font-weight: 800 }
 .offered.taken::after { content: " ✓" }
 .made.standing { color: var(--teal) }

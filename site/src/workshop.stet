@@ -2,6 +2,7 @@
 import widgets/combobox
 import ./bench
 import ./draft { Pose }
+import ./finder { Finder }
 import ./ladder { Ladder, field_id, spot_name }
 import ./legs { Piece }
 import ./suggest { word_made }
@@ -25,6 +26,7 @@ pub view Workshop() {
       <LegCount/>
       <UndoButtons/>
     </header>
+    <Finder/>
     <p class="hint">
       "Each piece has to make both of the words beside it. Type your own, or pick from those that fit."
     </p>

@@ -1,0 +1,113 @@
+// The part of the workshop that finds elephants that have the player's words.
+import icons { Icon }
+import ./bench
+import ./draft { Pose }
+import ./gallery { Card }
+import ./haul { Haul }
+import ./notation
+import ./trick { Trick }
+import ./wish
+import ./word_list { WordList }
+
+// `asked` is how many legs the elephant on the stage had.
+type Result =
+  | not_asked
+  | blank
+  | refused(is_too_many: Bool, unlisted: List<Text>)
+  | nothing(words: List<Text>, hopeless: List<Text>)
+  | found(haul: Haul, asked: Int)
+
+var typed = ""
+var latest = Result.not_asked
+
+fn search() {
+  asked = bench.draft.legs.size
+  @latest = match wish.read(@typed) {
+    :blank => :blank
+    :refused(is_too_many, unlisted) => :refused(is_too_many, unlisted)
+    :words(words) => match haul.find(bench.index, words, asked) {
+      :found(first) => :found(first, asked)
+      :nothing(hopeless) => :nothing(words, hopeless)
+    }
+  }
+}
+
+pub view Finder() {
+  <div class="finder">
+    <form on.submit={search()}>
+      <label for="your-words">"Your words"</label>
+      <input
+        id="your-words"
+        placeholder="such as happy birthday"
+        autocomplete="off"
+        autocapitalize="none"
+        spellcheck="false"
+        enterkeyhint="search"
+        value={edit @typed}
+      />
+      <button><Icon name={icons.search}/>"Find elephants"</button>
+    </form>
+    <p role="status" class="report" class.trouble={@latest is not :found(_, _)}>
+      {report(@latest)}
+    </p>
+    if @latest is :found(found, _) {
+      <ul class="found" aria-label="Elephants that have your words">
+        for trick in found.showing key notation.write(trick.draft) {
+          <li><Find trick={trick} words={found.words}/></li>
+        }
+      </ul>
+    }
+  </div>
+}
+
+view Find(trick: Trick, words: [Text]) {
+  (standing, slid) = (trick.draft.words_in(:standing), trick.draft.words_in(:slid))
+
+  <Card trick={trick} label="Open {standing.join(", ")}, which slides to {slid.join(", ")}">
+    for pose in Pose.all {
+      <span class="pose {pose.name}">
+        <WordList words={trick.draft.words_in(pose)} picked_out={words}/>
+      </span>
+    }
+  </Card>
+}
+
+fn report(result: Result) -> Text {
+  match result {
+    :not_asked => ""
+    :blank => "There are no words to look for. Give one, two or three."
+    :refused(is_too_many, unlisted) => {
+      var faults = List<Text>()
+      if is_too_many { faults.push("That's too many words. Give up to three.") }
+      if not unlisted.is_empty() {
+        verb = if unlisted.size == 1 { "is" } else { "are" }
+        faults.push("{in_a_row(unlisted.map(word => "“{word}”"), "and")} {verb} not listed.")
+      }
+
+      faults.join(" ")
+    }
+    :nothing(words, []) => "{in_capitals(words, "and")} don't fit together in any elephant."
+    :nothing(_, hopeless) => "No elephant can have {in_capitals(hopeless, "or")}, even alone."
+    :found(found, asked) => {
+      legs = "{spelled(found.leg_count)} legs"
+      var text = "Found with {in_capitals(found.words, "and")}, on {legs}."
+      if found.leg_count != asked {
+        text += " None stands on {spelled(asked)}, so {legs} were needed."
+      }
+
+      if found.is_all { text += " Those are all." }
+      text
+    }
+  }
+}
+
+fn spelled(leg_count: Int) -> Str { ["two", "three", "four", "five", "six"][leg_count - 2] }
+
+fn in_capitals(words: [Text], joiner: Str) -> Text {
+  in_a_row(words.map(word => word.upper_ascii()), joiner)
+}
+
+fn in_a_row(items: [Text], joiner: Str) -> Text {
+  last = items.size - 1
+  if last == 0 { items[0] } else { "{items[..last].join(", ")} {joiner} {items[last]}" }
+}

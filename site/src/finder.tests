@@ -1,0 +1,117 @@
+import test_tabs { BrowserTab, css, open_tab, wait }
+import ./helpers { legs_on_screen, marked }
+
+with test_tabs
+
+const two_legs = "/?trick=cup-cake.tea-room"
+
+fn look_for(tab: BrowserTab, words: Str) {
+  tab.type("Your words", words)
+  tab.click("Find elephants")
+}
+
+fn said(tab: BrowserTab) -> Text { tab.texts(css(".report")).join("") }
+
+// The words beneath each picture, as in "loved bayou / love bad you".
+fn finds(tab: BrowserTab) -> List<Text> {
+  (standing, slid) = (tab.texts(css(".pose.standing")), tab.texts(css(".pose.slid")))
+  List.filled_by(standing.size, i => "{standing[i]} / {slid[i]}".replace(" · ", " ").lower_ascii())
+}
+
+fn all_have(tab: BrowserTab, words: Str, leg_count: Int) -> Bool {
+  finds(tab).size > 0 and finds(tab).all(find => {
+    shown = find.words().list()
+    shown.find("/") == leg_count and words.words().list().all(word => shown.has(word))
+  })
+}
+
+test "Enter finds the one elephant that has QUESTION and ANSWER, and picks those out" {
+  tab = open_tab(two_legs)
+  tab.type("Your words", "Question, ANSWER question")
+  tab.press("enter")
+  expect finds(tab) == ["answers question / answer quests ion"]
+  expect said(tab) == "Found with QUESTION and ANSWER, on two legs. Those are all."
+  expect tab.texts(css(".found .mine")).map(word => word.lower_ascii()) == ["question", "answer"]
+  expect legs_on_screen(tab, ".found .picture") == "answer/s quest/ion"
+}
+
+test "searching and looking leave the draft and the herd alone" {
+  tab = open_tab(two_legs)
+  for field in ["Foot 1", "Top 2"] { tab.type(field, "") }
+  tab.reload()
+  look_for(tab, "love you")
+  three: List<Text> = [
+    "loved bayou / love bad you",
+    "lover bayou / love bar you",
+    "lovers bayou / love bars you",
+  ]
+  expect finds(tab).sorted() == three
+  expect marked(tab, ".standing") == ["cup…", "…room"] and tab.is_disabled("Undo")
+
+  her = "Open loved, bayou, which slides to love, bad, you"
+  tab.click(her)
+  tab.click("Slide")
+  expect marked(tab, ".slid.good") == ["love", "bad", "you"] and finds(tab).sorted() == three
+  expect tab.texts(css(".count")) == ["3 legs"]
+  tab.click("Undo")
+  expect marked(tab, ".standing") == ["cup…", "…room"] and finds(tab).sorted() == three
+
+  tab.click(her)
+  tab.click("Keep her")
+  tab.reload()
+  expect marked(tab, ".standing") == ["cup…", "…room"]
+  expect tab.texts(css(".own .name")).map(name => name.lower_ascii()) == ["loved · bayou"]
+  expect tab.value("Your words") == "" and finds(tab) == []
+}
+
+test "it says how many legs were needed, whether that's more or fewer" {
+  tab = open_tab("/?trick=slum-ber.bar-gain.re-mark")
+  look_for(tab, "cat dog mouse")
+  expect said(tab)
+    == "Found with CAT, DOG and MOUSE, on four legs. None stands on three, so four legs were needed."
+  expect finds(tab).size == 6 and all_have(tab, "cat dog mouse", 4)
+  tab.click("One leg more")
+  look_for(tab, "bamboo boo bugaboo")
+  expect said(tab).contains("None stands on four, so three legs were needed.")
+  expect all_have(tab, "bamboo boo bugaboo", 3)
+}
+
+test "a search that fails or is refused says why, and clears the earlier elephants" {
+  set_time_limit(120s)
+  tab = open_tab("/")
+  for (words, why) in [
+    ("elephant birthday", "No elephant can have ELEPHANT, even alone."),
+    ("onyx cat elephant", "No elephant can have ONYX or ELEPHANT, even alone."),
+    ("bamboo tornado", "BAMBOO and TORNADO don't fit together in any elephant."),
+    ("birthdays café paris", "“birthdays”, “café” and “paris” are not listed."),
+    ("cat dog hen fox", "That's too many words. Give up to three."),
+    ("cat dog hen Xq", "That's too many words. Give up to three. “Xq” is not listed."),
+    (" , ", "There are no words to look for. Give one, two or three."),
+  ] {
+    look_for(tab, "bamboo")
+    expect all_have(tab, "bamboo", 4)
+    look_for(tab, words)
+    expect (said(tab), finds(tab)) == (why, [])
+  }
+
+  look_for(tab, "tornado")
+  expect all_have(tab, "tornado", 4)
+}
+
+test "six-legged elephants and a long word that isn't listed fit a phone" {
+  tab = open_tab("/?trick=pen-cil.coun-ter.plan-et.po-rtal.mo-ose.ch-art")
+  tab.resize(360, 800)
+  look_for(tab, "nimbus")
+  expect finds(tab).size == 6 and all_have(tab, "nimbus", 6)
+  expect not tab.overflows_horizontally(css("html, .finder, .poster, .name"))
+  look_for(tab, "w".repeat(200))
+  expect not tab.overflows_horizontally(css("html, .finder"))
+}
+
+test "on a wide screen, the stage stays in view beside pieces that the finds have pushed down" {
+  tab = open_tab("/")
+  tab.resize(1280, 800)
+  look_for(tab, "cat")
+  tab.click("Foot 4")
+  expect tab.bounding_box(css("main h1")).y < -100.0 and tab.bounding_box(css("#stage")).y >= 0.0
+}
