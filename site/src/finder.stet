@@ -32,6 +32,15 @@ fn search() {
   }
 }
 
+fn show_more() {
+  :found(before, asked) = copy @latest else return
+  next = before.more(bench.index)
+
+  // The button is about to be disabled, and would drop the focus.
+  if next.is_all { Window.focus("found") }
+  @latest = :found(next, asked)
+}
+
 pub view Finder() {
   <div class="finder">
     <form on.submit={search()}>
@@ -47,11 +56,16 @@ pub view Finder() {
       />
       <button><Icon name={icons.search}/>"Find elephants"</button>
     </form>
-    <p role="status" class="report" class.trouble={@latest is not :found(_, _)}>
-      {report(@latest)}
-    </p>
+    <div class="outcome">
+      <p role="status" class="report" class.trouble={@latest is not :found(_, _)}>
+        {report(@latest)}
+      </p>
+      if @latest is :found(found, _) {
+        <button class="small" disabled={found.is_all} on.click={show_more()}>"More"</button>
+      }
+    </div>
     if @latest is :found(found, _) {
-      <ul class="found" aria-label="Elephants that have your words">
+      <ul id="found" class="found" tabindex="-1" aria-label="Elephants that have your words">
         for trick in found.showing key notation.write(trick.draft) {
           <li><Find trick={trick} words={found.words}/></li>
         }
@@ -95,7 +109,12 @@ fn report(result: Result) -> Text {
         text += " None stands on {spelled(asked)}, so {legs} were needed."
       }
 
-      if found.is_all { text += " Those are all." }
+      if found.is_all {
+        text += " Those are all."
+      } else if not found.earlier.is_empty() {
+        text += " That's {found.earlier.size + found.showing.size} so far."
+      }
+
       text
     }
   }

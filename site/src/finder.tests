@@ -31,8 +31,53 @@ test "Enter finds the one elephant that has QUESTION and ANSWER, and picks those
   tab.press("enter")
   expect finds(tab) == ["answers question / answer quests ion"]
   expect said(tab) == "Found with QUESTION and ANSWER, on two legs. Those are all."
+  expect tab.is_disabled("More")
   expect tab.texts(css(".found .mine")).map(word => word.lower_ascii()) == ["question", "answer"]
   expect legs_on_screen(tab, ".found .picture") == "answer/s quest/ion"
+}
+
+test "More shows the rest of its own search, whatever has been typed or opened since" {
+  tab = open_tab(two_legs)
+  look_for(tab, "happy birthday")
+  needed =
+    "Found with HAPPY and BIRTHDAY, on three legs. None stands on two, so three legs were needed."
+  first = finds(tab)
+  expect said(tab) == needed and first.size == 6 and all_have(tab, "happy birthday", 3)
+  if each(false, true) {
+    tab.type("Your words", "cat")
+    tab.click("Open thistle, cascade, arrive, stripe")
+    expect finds(tab) == first
+  }
+
+  tab.click("More")
+  expect said(tab) == "{needed} Those are all." and tab.is_disabled("More")
+  expect finds(tab).size == 5 and all_have(tab, "happy birthday", 3)
+  eleven = Set.of(first + finds(tab))
+  expect eleven.size == 11
+  expect eleven.has("birthday towed unhappy / birth today unwed happy")
+  expect eleven.has("soppy has birthday / so happy births day")
+}
+
+test "a new search starts over, and the order of its words doesn't matter" {
+  tab = open_tab("/")
+  look_for(tab, "cat dog")
+  first = finds(tab)
+  tab.click("More")
+  expect said(tab) == "Found with CAT and DOG, on four legs. That's 12 so far."
+  expect finds(tab).size == 6 and not finds(tab).any(find => first.has(find))
+  look_for(tab, "dog cat")
+  expect finds(tab) == first
+}
+
+test "it all works by the keyboard, and the last More leaves the focus on the elephants" {
+  tab = open_tab(two_legs)
+  tab.type("Your words", "cat dog")
+  for key in ["enter", "tab", "tab"] { tab.press(key) }
+  expect tab.is_focused("More")
+  tab.press("enter")
+  expect tab.is_disabled("More") and tab.is_focused(css("#found"))
+  for key in ["tab", "enter"] { tab.press(key) }
+  expect finds(tab)[0].starts_with("{marked(tab, ".standing.good").join(" ")} /")
 }
 
 test "searching and looking leave the draft and the herd alone" {
@@ -92,6 +137,7 @@ test "a search that fails or is refused says why, and clears the earlier elephan
     expect all_have(tab, "bamboo", 4)
     look_for(tab, words)
     expect (said(tab), finds(tab)) == (why, [])
+    expect not tab.is_visible("More")
   }
 
   look_for(tab, "tornado")
@@ -104,6 +150,8 @@ test "six-legged elephants and a long word that isn't listed fit a phone" {
   look_for(tab, "nimbus")
   expect finds(tab).size == 6 and all_have(tab, "nimbus", 6)
   expect not tab.overflows_horizontally(css("html, .finder, .poster, .name"))
+  tab.click("More")
+  expect finds(tab).size == 6 and all_have(tab, "nimbus", 6)
   look_for(tab, "w".repeat(200))
   expect not tab.overflows_horizontally(css("html, .finder"))
 }

@@ -15,7 +15,7 @@ pub type Haul {
   pub readonly words: List<Text>,
   pub readonly leg_count: Int,
   // Those that were shown before the latest batch.
-  earlier: List<Trick>,
+  pub readonly earlier: List<Trick>,
   pub readonly showing: List<Trick>,
   pub readonly is_all: Bool,
 }
