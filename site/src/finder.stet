@@ -1,5 +1,6 @@
 // The part of the workshop that finds elephants that have the player's words.
 import icons { Icon }
+import widgets/toasts
 import ./bench
 import ./draft { Pose }
 import ./gallery { Card }
@@ -19,6 +20,17 @@ type Result =
 
 var typed = ""
 var latest = Result.not_asked
+
+pub fn has_word(word: Str) -> Bool { wish.has(@typed, word) }
+
+// The field may be far from the word that was pressed, so a refusal is a toast.
+pub fn add_word(word: Str) {
+  if wish.with_word(@typed, word) is some(text) {
+    @typed = text
+  } else {
+    toasts.show("There's no room for {word.upper_ascii()}. Your words can have up to three.")
+  }
+}
 
 fn search() {
   asked = bench.draft.legs.size

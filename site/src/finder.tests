@@ -163,3 +163,33 @@ test "on a wide screen, the stage stays in view beside pieces that the finds hav
   tab.click("Foot 4")
   expect tab.bounding_box(css("main h1")).y < -100.0 and tab.bounding_box(css("#stage")).y >= 0.0
 }
+
+test "pressing listed words beside the pieces gathers up to three, and leaves the elephant alone" {
+  tab = open_tab("/")
+  for word in ["tomcat", "betray", "tomcat", "ray"] { tab.click(word) }
+  no_room = "There's no room for POTATO. Your words can have up to three."
+  expect tab.value("Your words") == "TOMCAT BETRAY RAY" and not tab.is_visible(no_room)
+  tab.click("potato")
+  expect tab.value("Your words") == "TOMCAT BETRAY RAY" and tab.is_visible(no_room)
+  expect marked(tab, " .mine") == ["betray", "tomcat", "ray"]
+  expect marked(tab, ".standing.good") == ["copycat", "tomato", "potter", "betray"]
+  expect tab.is_disabled("Undo")
+  tab.click("Find elephants")
+  expect finds(tab).size == 6 and all_have(tab, "tomcat betray ray", 4)
+}
+
+test "just the words that are marked as listed can be pressed, in a draft too" {
+  tab = open_tab("/")
+  for (field, piece) in [("Top 2", "copy"), ("Foot 4", "")] { tab.type(field, piece) }
+  expect marked(tab, " button") == ["potter", "copy", "potato", "better"]
+  tab.press_in("better", "enter")
+  expect tab.value("Your words") == "BETTER"
+}
+
+// On a phone, its keyboard would come up and cover the suggestions.
+test "picking a suggestion after pressing a word doesn't put the focus in a field" {
+  tab = open_tab("/")
+  tab.click("tomcat")
+  tab.click(css(".offered", text: "wild"))
+  expect tab.value("Top 1") == "wild" and not tab.is_focused("Top 1")
+}

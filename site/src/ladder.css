@@ -34,6 +34,10 @@ input:focus-visible { outline: 2px solid var(--ink); outline-offset: 0 }
 .word.selected { box-shadow: inset 0 0 0 1.5px currentColor }
 .word small { flex: none; font-size: 0.72rem; font-weight: 600 }
 .word:is(.unlisted, .repeated) { background: #fbdcd6; color: #a3291b }
+.word button { position: absolute; inset: 0; display: flex; align-items: center; justify-content: space-between; min-height: 0; padding: 0 0.5rem; border-radius: inherit; color: inherit; cursor: pointer }
+.word button:hover { background: rgb(0 0 0 / 6%) }
+.word button:focus-visible { z-index: 1; outline: 2px solid var(--ink); outline-offset: 0 }
+.mine .letters { text-decoration: underline 2px; text-underline-offset: 2px }
 .letters { overflow: hidden; text-overflow: ellipsis; white-space: nowrap; font: 700 0.95rem var(--font-heading); text-transform: uppercase }
 .open .letters { opacity: 0.75 }
 .word:is(.unlisted, .repeated) .letters { font-size: 0.85rem }

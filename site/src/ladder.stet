@@ -4,6 +4,7 @@ import icons { Icon }
 import widgets/combobox
 import ./bench
 import ./draft { Pose, Spot, Verdict }
+import ./finder
 import ./legs { Leg, Piece, piece_from }
 
 pub fn field_id(spot: Spot) -> HtmlName { "piece-{spot.side.name}-{spot.leg}" }
@@ -84,13 +85,34 @@ view Word(leg: Leg, pose: Pose, place: Int, verdict: Verdict) {
     class.selected={bench.spot.place_in(pose) == place}
     style.grid-row="{row_of(pose, place)}"
   >
-    <span class="letters">
-      {leg.top}
-      if verdict == :open and leg.top == "" and place < bench.draft.legs.size { "…" }
-      <span class="lower">{leg.foot}</span>
-      if verdict == :open and leg.foot == "" and (pose == :standing or place > 0) { "…" }
-    </span>
-    if verdict == :good { <Icon name={icons.check}/> }
+    if verdict == :good {
+      // The workshop takes any focus that it hears of here to be in a field.
+      <button
+        class="plain"
+        class.mine={finder.has_word(leg.word())}
+        title="Add to your words"
+        on.focusin={event.stop_propagation()}
+        on.click={finder.add_word(leg.word())}
+      >
+        <Letters leg={leg}/>
+        <Icon name={icons.check}/>
+      </button>
+    } else {
+      <Letters
+        leg={leg}
+        lacks_top={verdict == :open and leg.top == "" and place < bench.draft.legs.size}
+        lacks_foot={verdict == :open and leg.foot == "" and (pose == :standing or place > 0)}
+      />
+    }
     <small class.sr-only={verdict is :good | :open}>{remark(verdict)}</small>
   </div>
+}
+
+view Letters(leg: Leg, lacks_top: Bool = false, lacks_foot: Bool = false) {
+  <span class="letters">
+    {leg.top}
+    if lacks_top { "…" }
+    <span class="lower">{leg.foot}</span>
+    if lacks_foot { "…" }
+  </span>
 }

@@ -16,6 +16,18 @@ pub fn read(text: Str) -> Wish {
   :words(typed.map(word => word.lower_ascii()))
 }
 
+pub fn has(text: Str, word: Str) -> Bool {
+  typed_words(text).any(typed => typed.equals_no_case_ascii(word))
+}
+
+// It's none if there's no room. What's been typed stays as it is, even if it isn't listed.
+pub fn with_word(text: Str, word: Str) -> Text? {
+  if has(text, word) { return text }
+  if typed_words(text).size >= most_words { return none }
+  gap = if text == "" or text.ends_with(" ") { "" } else { " " }
+  "{text}{gap}{word.upper_ascii()}"
+}
+
 // A word that's given twice counts once, as it was first typed.
 fn typed_words(text: Str) -> List<Text> {
   spaced = text.replace(",", " ")

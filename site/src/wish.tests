@@ -10,3 +10,13 @@ test read {
   "cat. c-at cat2"            => :refused(false, ["cat.", "c-at", "cat2"])
   "cat dog hen Xq"            => :refused(true, ["Xq"])
 }
+
+test with_word {
+  "", "cat"                => "CAT"
+  "dog, ", "cat"           => "dog, CAT"
+  "tomcat Xq", "cat"       => "tomcat Xq CAT"
+  "dog DOG hen", "cat"     => "dog DOG hen CAT"
+  "dog,Cat,hen", "cat"     => "dog,Cat,hen"
+  "dog hen xq", "cat"      => none
+  "dog hen fox owl", "cat" => none
+}

@@ -29,6 +29,7 @@ pub view Workshop() {
     <Finder/>
     <p class="hint">
       "Each piece has to make both of the words beside it. Type your own, or pick from those that fit."
+      " Press a listed word to add it to your words."
     </p>
     <Helpers/>
     <div on.focusin={@is_in_field = true} on.focusout={@is_in_field = false}>
