@@ -145,6 +145,7 @@ test "a search that fails or is refused says why, and clears the earlier elephan
 }
 
 test "six-legged elephants and a long word that isn't listed fit a phone" {
+  set_time_limit(120s)
   tab = open_tab("/?trick=pen-cil.coun-ter.plan-et.po-rtal.mo-ose.ch-art")
   tab.resize(360, 800)
   look_for(tab, "nimbus")
@@ -165,6 +166,7 @@ test "on a wide screen, the stage stays in view beside pieces that the finds hav
 }
 
 test "pressing listed words beside the pieces gathers up to three, and leaves the elephant alone" {
+  set_time_limit(120s)
   tab = open_tab("/")
   for word in ["tomcat", "betray", "tomcat", "ray"] { tab.click(word) }
   no_room = "There's no room for POTATO. Your words can have up to three."

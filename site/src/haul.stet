@@ -53,10 +53,9 @@ fn fewest_legs_for(edit hunt: Hunt, joints: Joints, words: [Text]) -> Int? {
 // Goes on to others that haven't been shown. The last batch stays.
 pub fn Haul.more(self, joints: Joints) -> Haul {
   if @is_all { return self }
-  shown = @earlier + @showing
   var hunt = Hunt(joints)
-  for trick in shown { hunt.tire_of(joints, trick) }
-  next_batch(edit hunt, joints, @words, @leg_count, shown)
+  for trick in @showing { hunt.tire_of(joints, trick) }
+  next_batch(edit hunt, joints, @words, @leg_count, @earlier + @showing)
 }
 
 fn next_batch(

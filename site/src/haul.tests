@@ -40,7 +40,7 @@ test hopeless_in {
 // CAT and DOG have twelve, so their last batch is a full one.
 test "batches of six go through every elephant once, and the last says that it's the last" {
   (joints, cuts) = (Joints(), Cuts())
-  (text, leg_count) = each(("happy birthday", 3), ("love you", 2), ("cat dog", 2))
+  (text, leg_count) = each(("happy birthday", 3), ("love you", 2), ("cat dog", 2), ("car pet", 2))
   expected = census(cuts, words_of(text), leg_count)
   var haul = haul_of(joints, text, leg_count), seen = List<Text>()
   loop {

@@ -3,40 +3,47 @@
 // It chooses pieces from the head to the tail, and only those that a route leads to.
 import random { Rng }
 import ./chains { Word, add_new, draft_from, word_at }
-import ./draft { Pose }
+import ./draft { most_legs }
 import ./joints { Joints, chain_of, side_at }
 import ./legs { Piece }
 import ./routes { Goal, Routes, unreachable, without }
 import ./trick { Trick }
-import ./variety { rarity }
+import ./variety { rarity, repeated_word_cost }
 
 // Chance adds up to this much to each piece's cost, or the alphabet would break every tie.
 const whim = 3
 
-// A piece costs this much more each time that it's tried, so that a chain seldom goes in circles.
+// A piece costs this much more at a link for each trick that has had it there.
 const wear_of_use = 3
+
+// And this much more if it led to nothing new, so that the next search doesn't go the same way.
+const wear_of_failure = 20
+
+// How many pieces a search may try before it first starts over.
+const first_patience = 500
 
 // A point of the search. It has chosen the pieces from `link` on, and `last` is the number of the
 // one that's there. The `missing` words have yet to be made.
 data Fork { link: Size, last: Size?, missing: List<Text> }
 
 // Either the pieces that are left to choose, or some barred words that block every new way on.
-type Outcome = found(List<Piece>) | blocked(List<Word>)
+type Outcome = found(List<Piece>) | blocked(List<Word>) | out_of_patience
 
 pub type Hunt {
   routes: Routes,
   // The seed is fixed, so that the same words always find the same elephants.
   rng: Rng = random.new(1),
-  // What each piece costs for having been used already.
-  wear: List<Int>,
+  // For each link, what each piece costs there for having been tried already.
+  wear: List<List<Int>>,
   // Each word that the chain has made so far is barred from the other pose.
   barred: List<Word> = [],
   // What blocked each fork, since the search may come to the same one by millions of ways.
   dead_ends: Map<Fork, List<Word>> = Map(),
+  tries_left: Int = 0,
 }
 
 pub fn Hunt.new(joints: Joints) -> Hunt {
-  Hunt { routes: Routes(), wear: List.filled(joints.pieces().size, 0) }
+  Hunt { routes: Routes(), wear: List.filled(2 * most_legs, List.filled(joints.pieces().size, 0)) }
 }
 
 // A trick on this many legs that has all the words, and isn't one of those that are known.
@@ -48,8 +55,19 @@ pub fn Hunt.another(
   known: [Trick],
 ) -> Trick? {
   start = Fork { link: 2 * leg_count, last: none, missing: words }
-  :found(chain) = @extend(joints, start, known.map(trick => chain_of(trick.draft))) else return none
-  Trick.of(draft_from(chain)) else panic("the search keeps the rules")
+  twins = known.map(trick => chain_of(trick.draft))
+
+  // A word near the head may bar one that the tail needs, and it's slow to find that out by trying
+  // all that could go between. So it starts over from other pieces, with more patience each time.
+  var patience = first_patience
+  loop {
+    @tries_left = patience
+    match @extend(joints, start, twins) {
+      :found(chain) => return Trick.of(draft_from(chain)) else panic("the search keeps the rules")
+      :blocked(_) => return none
+      :out_of_patience => patience *= 2
+    }
+  }
 }
 
 // Steers later tricks away from this one's pieces. Their partners wear too, since a new piece that
@@ -57,8 +75,11 @@ pub fn Hunt.another(
 pub fn Hunt.tire_of(edit self, joints: Joints, trick: Trick) {
   for link, piece in chain_of(trick.draft) {
     number = joints.number_of(piece) else panic("every piece of a trick has a number")
-    @wear[number] += 1
-    for joint in joints.partners(number, side_at(link)) { @wear[joint.partner] += 1 }
+    @wear[link][number] += wear_of_use
+    if link + 1 == @wear.size { break }
+    for joint in joints.partners(number, side_at(link)) {
+      @wear[link + 1][joint.partner] += wear_of_use
+    }
   }
 }
 
@@ -77,11 +98,11 @@ fn Hunt.extend(edit self, joints: Joints, fork: Fork, twins: [List<Piece>]) -> O
     piece = joints.pieces()[choice.number]
     word = word_at(fork.link, piece, last)
     next = Fork { link, last: choice.number, missing: without(fork.missing, word.text) }
-    @wear[choice.number] += wear_of_use
-    match @step(joints, word, next, twins.filter(twin => twin[link] == piece)) {
-      :found(rest) => return :found(rest + [piece])
-      :blocked(words) => add_new(edit blockers, words)
-    }
+    outcome = @step(joints, word, next, twins.filter(twin => twin[link] == piece))
+    if outcome is :found(rest) { return :found(rest + [piece]) }
+    @wear[link][choice.number] += wear_of_failure
+    :blocked(words) = outcome else return :out_of_patience
+    add_new(edit blockers, words)
   }
 
   :blocked(blockers)
@@ -96,6 +117,8 @@ fn Hunt.step(edit self, joints: Joints, word: Word, next: Fork, twins: [List<Pie
   }
 
   if @barred.has(word) { return :blocked([word]) }
+  if @tries_left == 0 { return :out_of_patience }
+  @tries_left -= 1
   @barred.push(repeat)
   outcome = @extend(joints, next, twins)
   @barred.pop()
@@ -134,7 +157,8 @@ fn Hunt.choices_at(edit self, joints: Joints, fork: Fork, last: Piece) -> Heap<C
     }
 
     if cost == unreachable { continue }
-    dullness = Int(cost) + joint.dullness + rarity(made) + @wear[joint.partner]
+    repeats = if @barred.any(word => word.text == made) { repeated_word_cost } else { 0 }
+    dullness = Int(cost) + joint.dullness + rarity(made) + repeats + @wear[link][joint.partner]
     choices.push(Choice { rank: dullness * 1000 + @rng.below(whim * 1000), number: joint.partner })
   }
 

@@ -57,3 +57,31 @@ test "any three of an elephant's words find one as large as she is" {
     expect found.draft.legs.size == leg_count and words.all(word => shown.has(word))
   }
 }
+
+// These words share a rare piece, so routes to them tend to put one word in both poses.
+test "it backs out of a route that repeats a word, and loses no elephant by that" {
+  (text, leg_count) = each(
+    ("stalwart thwarted", 2),
+    ("plexus nexuses", 3),
+    ("mosaics archaic", 3),
+    ("beeswax wax", 2),
+    ("thespian utopias", 4),
+    ("bamboo boo bugaboo", 3),
+    ("bamboo boo bugaboo", 4),
+    ("bamboo nadir umbrella", 5),
+  )
+  words = text.words().list().map(word => "{word}")
+  expect hunted(Joints(), words, leg_count) == census(Cuts(), words, leg_count)
+}
+
+// BEES-WAX can only be at the tail, where it slides to EARWAX, so EAR-WAX can't be at the head.
+test "it doesn't try all that could go between a head and a tail that clash" {
+  (joints, text) = (Joints(), each("beeswax wax", "beeswax earwax wax", "tornado ado"))
+  words = text.words().list().map(word => "{word}")
+  var hunt = Hunt(joints), found = List<Trick>()
+  for _ in 0..30 {
+    found.push(hunt.another(joints, words, 6, found) else panic("there are more"))
+  }
+
+  expect 0 < hunt.dead_ends.size < 5000
+}

@@ -5,7 +5,7 @@ import ./trick { Trick }
 
 // These are on the scale of dullness, where a plural or a tiny word costs 6.
 const rare_word_cost = 6
-const repeated_word_cost = 40
+pub const repeated_word_cost = 40
 const near_twin_cost = 60
 const shared_piece_cost = 2
 
