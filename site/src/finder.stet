@@ -33,6 +33,8 @@ pub fn add_word(word: Str) {
 }
 
 fn search() {
+  claim bench.look_at never called
+
   asked = bench.draft.legs.size
   @latest = match wish.read(@typed) {
     :blank => :blank
@@ -54,6 +56,9 @@ fn show_more() {
 }
 
 pub view Finder() {
+  // Neither searching nor looking can touch the saved draft or the herd.
+  claim never uses Storage.set
+
   <div class="finder">
     <form on.submit={search()}>
       <label for="your-words">"Your words"</label>

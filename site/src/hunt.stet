@@ -2,13 +2,15 @@
 //
 // It chooses pieces from the head to the tail, and only those that a route leads to.
 import random { Rng }
-import ./chains { Word, add_new, draft_from, word_at }
+import ./chains { Word, add_new, draft_from, has_by, piece_in, word_at, word_in }
 import ./draft { most_legs }
 import ./joints { Joints, chain_of, side_at }
-import ./legs { Piece }
-import ./routes { Goal, Routes, unreachable, without }
+import ./legs { Piece, slide }
+import ./routes { Goal, Routes, meets, unreachable, without }
 import ./trick { Trick }
 import ./variety { rarity, repeated_word_cost }
+
+part proofs/hunt
 
 // Chance adds up to this much to each piece's cost, or the alphabet would break every tie.
 const whim = 3
@@ -43,7 +45,21 @@ pub type Hunt {
 }
 
 pub fn Hunt.new(joints: Joints) -> Hunt {
+  claim result.is_ready(joints)
+
   Hunt { routes: Routes(), wear: List.filled(2 * most_legs, List.filled(joints.pieces().size, 0)) }
+}
+
+// She has a word if it's a whole leg in either pose.
+pub spec fn has_all(trick: Trick, words: [Text]) -> Bool {
+  every word in words {
+    (any leg in trick.draft.legs { leg.word() == word })
+      or any leg in slide(trick.draft.legs) { leg.word() == word }
+  }
+}
+
+pub spec fn suits(trick: Trick, words: [Text], leg_count: Int) -> Bool {
+  trick.draft.legs.size == leg_count and has_all(trick, words)
 }
 
 // A trick on this many legs that has all the words, and isn't one of those that are known.
@@ -54,6 +70,15 @@ pub fn Hunt.another(
   leg_count: Int,
   known: [Trick],
 ) -> Trick? {
+  proved require @is_ready(joints) and every trick in known { trick.draft.legs.size == leg_count }
+  claim @is_ready(joints)
+  claim if result is some(trick) { suits(trick, words, leg_count) and not known.has(trick) }
+  claim if result is none {
+    every rival: Trick {
+      if suits(rival, words, leg_count) { known.has(rival) }
+    }
+  }
+
   start = Fork { link: 2 * leg_count, last: none, missing: words }
   twins = known.map(trick => chain_of(trick.draft))
 
@@ -61,18 +86,47 @@ pub fn Hunt.another(
   // all that could go between. So it starts over from other pieces, with more patience each time.
   var patience = first_patience
   loop {
+    invariant @is_ready(joints)
+
     @tries_left = patience
     match @extend(joints, start, twins) {
-      :found(chain) => return Trick.of(draft_from(chain)) else panic("the search keeps the rules")
-      :blocked(_) => return none
+      :found(chain) => return checked(chain, words, leg_count, known)
+      :blocked(_) => break
       :out_of_patience => patience *= 2
     }
   }
+
+  prove every rival: Trick {
+    if suits(rival, words, leg_count) { known.has(rival) }
+  } by {
+    sets_out(joints, rival, words)
+    prove passes(joints, rival, start)
+    is_known(rival, known, twins)
+  }
+
+  none
+}
+
+fn checked(chain: [Piece], words: [Text], leg_count: Int, known: [Trick]) -> Trick {
+  claim suits(result, words, leg_count) and not known.has(result)
+
+  trick = Trick.of(draft_from(chain)) else panic("the search keeps the rules")
+  (standing, slid) = (trick.draft.legs, slide(trick.draft.legs))
+  has_words = words.all(
+    word => standing.any(leg => leg.word() == word) or slid.any(leg => leg.word() == word)
+  )
+  if not has_words or standing.size != leg_count or known.has(trick) {
+    panic("the search finds what it was asked for")
+  }
+
+  trick
 }
 
 // Steers later tricks away from this one's pieces. Their partners wear too, since a new piece that
 // only leads to an old one would make much the same elephant.
 pub fn Hunt.tire_of(edit self, joints: Joints, trick: Trick) {
+  claim identical(self, Hunt { ..old self, wear: @wear })
+
   for link, piece in chain_of(trick.draft) {
     number = joints.number_of(piece) else panic("every piece of a trick has a number")
     @wear[link][number] += wear_of_use
@@ -85,6 +139,12 @@ pub fn Hunt.tire_of(edit self, joints: Joints, trick: Trick) {
 
 // `twins` are the known chains that have all the pieces that were chosen so far.
 fn Hunt.extend(edit self, joints: Joints, fork: Fork, twins: [List<Piece>]) -> Outcome {
+  proved require @is_sound(joints)
+  claim @is_sound(joints) and @barred == old @barred
+  claim if result is :blocked(words) {
+    words.all(word => @barred.has(word)) and blocks(joints, words, fork, twins)
+  }
+
   last = if fork.last is some(number) { joints.pieces()[number] } else { "" }
   if fork.link == 0 {
     word = word_at(0, "", last)
@@ -95,14 +155,34 @@ fn Hunt.extend(edit self, joints: Joints, fork: Fork, twins: [List<Piece>]) -> O
   link = fork.link - 1
   var choices = @choices_at(joints, fork, last), blockers = List<Word>()
   while choices.pop(is_cheaper) is some(choice) {
+    invariant @is_sound(joints) and @barred == old @barred
+    invariant blockers.all(word => @barred.has(word))
+    invariant every rival: Trick {
+      if passes(joints, rival, fork) {
+        has_choice(choices.items(), joints.number_of(piece_in(rival, link)))
+          or makes_one_of(rival, blockers, fork.link)
+          or is_among(rival, twins, fork.link)
+      }
+    }
+
     piece = joints.pieces()[choice.number]
     word = word_at(fork.link, piece, last)
     next = Fork { link, last: choice.number, missing: without(fork.missing, word.text) }
-    outcome = @step(joints, word, next, twins.filter(twin => twin[link] == piece))
+    closer = twins.filter(twin => twin[link] == piece)
+    outcome = @step(joints, word, next, closer)
     if outcome is :found(rest) { return :found(rest + [piece]) }
     @wear[link][choice.number] += wear_of_failure
     :blocked(words) = outcome else return :out_of_patience
     add_new(edit blockers, words)
+    prove every rival: Trick {
+      if passes(joints, rival, fork) and joints.number_of(piece_in(rival, link)) == choice.number {
+        makes_one_of(rival, blockers, fork.link) or is_among(rival, twins, fork.link)
+      }
+    } by {
+      goes_on(joints, rival, fork, last, choice.number, next.missing)
+      prove passes(joints, rival, next)
+      prove if is_among(rival, closer, link) { is_among(rival, twins, fork.link) }
+    }
   }
 
   :blocked(blockers)
@@ -110,10 +190,18 @@ fn Hunt.extend(edit self, joints: Joints, fork: Fork, twins: [List<Piece>]) -> O
 
 // Makes `word`, and goes on from `next`.
 fn Hunt.step(edit self, joints: Joints, word: Word, next: Fork, twins: [List<Piece>]) -> Outcome {
+  proved require @is_sound(joints)
+  claim @is_sound(joints) and @barred == old @barred
+  claim if result is :blocked(words) {
+    words.all(other => @barred.has(other)) and blocks_step(joints, words, word, next, twins)
+  }
+
   repeat = Word { pose: word.pose.other(), text: word.text }
   if @dead_ends.get(next) is some(known)
       and known.all(other => other == repeat or @barred.has(other)) {
-    return :blocked(known.filter(other => other != repeat))
+    others = known.filter(other => other != repeat)
+    proof needs_no_repeat(joints, known, others, word, next, twins)
+    return :blocked(others)
   }
 
   if @barred.has(word) { return :blocked([word]) }
@@ -126,7 +214,9 @@ fn Hunt.step(edit self, joints: Joints, word: Word, next: Fork, twins: [List<Pie
 
   // A twin only blocks her own way here, and the fork may be open to those that come by another.
   if twins.is_empty() { @dead_ends[next] = words }
-  :blocked(words.filter(other => other != repeat))
+  others = words.filter(other => other != repeat)
+  proof needs_no_repeat(joints, words, others, word, next, twins)
+  :blocked(others)
 }
 
 data Choice { rank: Int, number: Size }
@@ -134,9 +224,20 @@ data Choice { rank: Int, number: Size }
 fn is_cheaper(a: Choice, b: Choice) -> Bool { a.rank < b.rank }
 
 fn Hunt.choices_at(edit self, joints: Joints, fork: Fork, last: Piece) -> Heap<Choice> {
+  proved require @is_sound(joints) and fork.link > 0
+  proved require last == if fork.last is some(number) { joints.pieces()[number] } else { "" }
+  claim @is_sound(joints) and @barred == old @barred
+  claim every rival: Trick {
+    if passes(joints, rival, fork) {
+      has_choice(result.items(), joints.number_of(piece_in(rival, fork.link - 1)))
+    }
+  }
+
   link = fork.link - 1
   @routes.map_out(joints, Goal { link, words: fork.missing })
   for word in fork.missing {
+    invariant @is_sound(joints)
+
     @routes.map_out(joints, Goal { link, words: without(fork.missing, word) })
   }
 
@@ -148,7 +249,16 @@ fn Hunt.choices_at(edit self, joints: Joints, fork: Fork, last: Piece) -> Heap<C
 
   usual = @routes.row(Goal { link, words: fork.missing })
   var choices = List<Choice>()
-  for joint in partners {
+  for done, joint in partners {
+    invariant every rival: Trick {
+      every earlier in partners[..done] {
+        if passes(joints, rival, fork)
+            and joints.number_of(piece_in(rival, link)) == earlier.partner {
+          has_choice(choices, earlier.partner)
+        }
+      }
+    }
+
     made = word_at(fork.link, joints.pieces()[joint.partner], last).text
     cost = if fork.missing.has(made) {
       @routes.row(Goal { link, words: without(fork.missing, made) }).costs[joint.partner]
@@ -156,10 +266,26 @@ fn Hunt.choices_at(edit self, joints: Joints, fork: Fork, last: Piece) -> Heap<C
       usual.costs[joint.partner]
     }
 
+    prove every rival: Trick {
+      if passes(joints, rival, fork) and joints.number_of(piece_in(rival, link)) == joint.partner {
+        cost != unreachable
+      }
+    } by {
+      rest = if fork.missing.has(made) { without(fork.missing, made) } else { fork.missing }
+      goes_on(joints, rival, fork, last, joint.partner, rest)
+      prove meets(rival, Goal { link, words: rest })
+    }
+
     if cost == unreachable { continue }
     repeats = if @barred.any(word => word.text == made) { repeated_word_cost } else { 0 }
     dullness = Int(cost) + joint.dullness + rarity(made) + repeats + @wear[link][joint.partner]
     choices.push(Choice { rank: dullness * 1000 + @rng.below(whim * 1000), number: joint.partner })
+  }
+
+  prove every rival: Trick {
+    if passes(joints, rival, fork) { has_choice(choices, joints.number_of(piece_in(rival, link))) }
+  } by {
+    follows(joints, rival, fork.link)
   }
 
   Heap.of(choices, is_cheaper)

@@ -2,7 +2,12 @@
 //
 // A route keeps every rule of a trick but one: it may make a word in both poses, so long as it
 // doesn't turn straight back. So every trick is a route, and nearly every route is a trick.
-import ./joints { Joints, cut_dullness, side_at }
+import ./chains { has_by, has_the_rest_by, is_among_choices, piece_in, word_in }
+import ./joints { Joints, cut_dullness, most_dullness, side_at }
+import ./legs { Piece }
+import ./trick { Trick }
+
+part proofs/routes
 
 pub const unreachable: u8 = 255
 
@@ -28,6 +33,9 @@ fn Row.new(joints: Joints) -> Row {
 
 // Goes on from the piece `from` in the row before, unless that could only be turning back.
 inline fn Row.reach(edit self, before: Row, from: Size, to: Size, dullness: Int) {
+  claim @includes(old self)
+  claim if dullness <= most_dullness { @has_step(before, from, to) }
+
   cost = Int(before.costs[from]) + dullness
   if cost >= unreachable or before.only_by[from] == to { return }
   is_only_way = @costs[to] == unreachable or @only_by[to] == from
@@ -46,6 +54,9 @@ pub fn Routes.row(self, goal: Goal) -> read Row { @rows.get(goal) else panic("it
 
 // Works out the goal's row, and all those that it rests on.
 pub fn Routes.map_out(edit self, joints: Joints, goal: Goal) {
+  proved require @are_sound(joints)
+  claim @are_sound(joints)
+
   if @rows.has(goal) { return }
   if goal.link == 0 {
     @rows[goal] = at_the_tail(joints, goal.words)
@@ -56,45 +67,142 @@ pub fn Routes.map_out(edit self, joints: Joints, goal: Goal) {
   same = Goal { link, words: copy goal.words }
   @map_out(joints, same)
   var row = by_any_word(joints, @row(same), link)
-  for word in goal.words {
+  prove every rival: Trick {
+    if meets(rival, goal) and not goal.words.has(word_in(rival, goal.link).text) {
+      row.admits(joints, goal.link, rival)
+    }
+  } by {
+    has_the_rest_by(rival, goal.words, goal.words, goal.link)
+    prove meets(rival, same)
+  }
+
+  for done, word in goal.words {
+    invariant @are_sound(joints)
+    invariant every rival: Trick {
+      if meets(rival, goal) and not goal.words[done..].has(word_in(rival, goal.link).text) {
+        row.admits(joints, goal.link, rival)
+      }
+    }
+
     rest = Goal { link, words: without(goal.words, word) }
     @map_out(joints, rest)
     row.reach_by(joints, word, @row(rest), link)
+    prove every rival: Trick {
+      if meets(rival, goal) and word_in(rival, goal.link).text == word {
+        row.admits(joints, goal.link, rival)
+      }
+    } by {
+      has_the_rest_by(rival, goal.words, rest.words, goal.link)
+      prove meets(rival, rest)
+    }
   }
 
   @rows[goal] = row
 }
 
 fn at_the_tail(joints: Joints, words: [Text]) -> Row {
+  claim every rival: Trick {
+    if has_by(rival, words, 0) { result.admits(joints, 0, rival) }
+  }
+
   var row = Row(joints)
-  for end in joints.ends {
+  for done, end in joints.ends {
+    invariant every from in row.only_by { from == several }
+    invariant every earlier in joints.ends[..done] {
+      if words.all(word => word == joints.pieces()[earlier.partner]) {
+        earlier.partner < row.costs.size and row.costs[earlier.partner] <= most_dullness
+      }
+    }
+
     if words.all(word => word == joints.pieces()[end.partner]) {
       row.costs[end.partner] = u8(end.dullness)
     }
+  }
+
+  prove every rival: Trick {
+    if has_by(rival, words, 0) { row.admits(joints, 0, rival) }
+  } by {
+    is_among_choices(joints, rival, 0)
+    prove word_in(rival, 0).text == piece_in(rival, 0)
   }
 
   row
 }
 
 // `before` is a row at `link`, and the result is one link further on.
-fn by_any_word(joints: Joints, before: Row, link: Int) -> Row {
+fn by_any_word(joints: Joints, before: Row, link: Size) -> Row {
+  claim every rival: Trick {
+    if link + 1 < 2 * rival.draft.legs.size and before.admits(joints, link, rival) {
+      result.admits(joints, link + 1, rival)
+    }
+  }
+
   side = side_at(link)
   var row = Row(joints)
   for from, cost in before.costs {
+    invariant every earlier in 0..from {
+      if before.costs[earlier] != unreachable {
+        every joint in joints.partners(earlier, side) {
+          row.has_step(before, earlier, joint.partner)
+        }
+      }
+    }
+
     if cost == unreachable { continue }
-    for joint in joints.partners(from, side) {
+    spec so_far = row
+    for done, joint in joints.partners(from, side) {
+      invariant row.includes(so_far)
+      invariant every earlier in joints.partners(from, side)[..done] {
+        row.has_step(before, from, earlier.partner)
+      }
+
       row.reach(before, from, joint.partner, joint.dullness)
     }
+  }
+
+  prove every rival: Trick {
+    if link + 1 < 2 * rival.draft.legs.size and before.admits(joints, link, rival) {
+      row.admits(joints, link + 1, rival)
+    }
+  } by {
+    is_among_choices(joints, rival, link + 1)
+    steps_on(joints, before, row, link, rival)
   }
 
   row
 }
 
-fn Row.reach_by(edit self, joints: Joints, word: Str, before: Row, link: Int) {
+fn Row.reach_by(edit self, joints: Joints, word: Str, before: Row, link: Size) {
+  claim @includes(old self)
+  claim every rival: Trick {
+    if link + 1 < 2 * rival.draft.legs.size
+        and before.admits(joints, link, rival)
+        and word_in(rival, link + 1).text == word {
+      @admits(joints, link + 1, rival)
+    }
+  }
+
   for cut in 1..word.size {
-    top = joints.number_of(word[..cut]) else continue
-    foot = joints.number_of(word[cut..]) else continue
-    (from, to) = if side_at(link) == :top { (top, foot) } else { (foot, top) }
+    invariant @includes(old self)
+    invariant every top: Piece {
+      every foot: Piece {
+        if 0 < top.size < cut and top + foot == word { @has_cut(joints, top, foot, before, link) }
+      }
+    }
+
+    upper = joints.number_of(word[..cut]) else continue
+    lower = joints.number_of(word[cut..]) else continue
+    (from, to) = if side_at(link) == :top { (upper, lower) } else { (lower, upper) }
     @reach(before, from, to, cut_dullness(word, cut))
+  }
+
+  prove every rival: Trick {
+    if link + 1 < 2 * rival.draft.legs.size
+        and before.admits(joints, link, rival)
+        and word_in(rival, link + 1).text == word {
+      @admits(joints, link + 1, rival)
+    }
+  } by {
+    steps_on_by(joints, word, before, self, link, rival)
   }
 }

@@ -9,15 +9,32 @@ pub const repeated_word_cost = 40
 const near_twin_cost = 60
 const shared_piece_cost = 2
 
+pub spec fn are_different(tricks: [Trick]) -> Bool {
+  every trick: Trick { tricks.count_of(trick) <= 1 }
+}
+
 // Takes them one at a time, each the best beside those that have been taken.
 pub fn best_of(tricks: [Trick], count: Size) -> List<Trick> {
+  claim result.size == min(count, tricks.size) and every trick in result { tricks.has(trick) }
+  claim if tricks.size <= count {
+    every trick in tricks { result.has(trick) }
+  }
+
+  claim if are_different(tricks) { are_different(result) }
+  claim if are_different(tricks) and tricks.size > count {
+    any trick in tricks { not result.has(trick) }
+  }
+
   var left: List<Trick> = tricks, best = List<Trick>()
   while best.size < count {
+    invariant best.size <= count and is_permutation(best + left, tricks)
+
     places = List.filled_by(left.size, place => place)
     cheapest = places.min_by(place => cost_among(left[place], best)) else break
     best.push(left.remove(cheapest))
   }
 
+  prove if are_different(tricks) and left.size > 0 { tricks.has(left[0]) and not best.has(left[0]) }
   best
 }
 

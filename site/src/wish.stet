@@ -8,6 +8,12 @@ pub const most_words = 3
 pub type Wish = blank | refused(is_too_many: Bool, unlisted: List<Text>) | words(List<Text>)
 
 pub fn read(text: Str) -> Wish {
+  spec given = typed_words(text)
+  claim (result is :words(_))
+    == (1 <= given.size <= most_words
+      and every word in given { lexicon.is_listed(word.lower_ascii()) })
+  claim if result is :words(words) { words == given.map(word => word.lower_ascii()) }
+
   typed = typed_words(text)
   if typed.is_empty() { return :blank }
   is_too_many = typed.size > most_words

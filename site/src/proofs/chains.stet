@@ -65,3 +65,28 @@ pub proof fn never_repeats(rival: Trick, first: Int, second: Int) {
 
   word_is_a_leg(rival, first)
 }
+
+// Whether she has made all of these words by the time that her chain comes to `link`.
+pub spec fn has_by(rival: Trick, words: [Text], link: Int) -> Bool {
+  require 0 <= link <= 2 * rival.draft.legs.size
+
+  every word in words {
+    any at in 0..=link { word_in(rival, at).text == word }
+  }
+}
+
+// Any word that she doesn't make at `link` itself, she made before it.
+pub proof fn has_the_rest_by(rival: Trick, words: [Text], rest: [Text], link: Int) {
+  require 0 < link <= 2 * rival.draft.legs.size and has_by(rival, words, link)
+  require every word in rest { words.has(word) and word != word_in(rival, link).text }
+  claim has_by(rival, rest, link - 1)
+}
+
+// A rival has different pieces on either side of each inner one, or she would repeat a word.
+pub proof fn never_turns_back(joints: Joints, rival: Trick, link: Int) {
+  require 0 < link < 2 * rival.draft.legs.size - 1
+  claim joints.number_of(piece_in(rival, link - 1)) != joints.number_of(piece_in(rival, link + 1))
+
+  never_repeats(rival, link, link + 1)
+  is_among_choices(joints, rival, link + 1)
+}

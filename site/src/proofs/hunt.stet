@@ -1,0 +1,177 @@
+// Why the hunt misses nothing. The routes never rule a rival out, and a fork is only blocked if
+// every rival through it makes a barred word or is known. No word is barred at the first fork, so
+// if that's blocked, every rival is known.
+part of hunt
+
+import ../chains { has_the_rest_by, is_among_choices, never_repeats, word_is_a_leg }
+import ../joints { are_partners, offers }
+import ../lexicon
+
+spec fn passes(joints: Joints, rival: Trick, fork: Fork) -> Bool {
+  head = 2 * rival.draft.legs.size
+  last = if fork.link == head { none } else { joints.number_of(piece_in(rival, fork.link)) }
+  fork.link <= head and fork.last == last and has_by(rival, fork.missing, fork.link)
+}
+
+spec fn makes_one_of(rival: Trick, words: [Word], up_to: Size) -> Bool {
+  any link in 0..=min(up_to, 2 * rival.draft.legs.size) { words.has(word_in(rival, link)) }
+}
+
+// Whether her pieces before `link` are those of one of these chains.
+spec fn is_among(rival: Trick, twins: [List<Piece>], link: Size) -> Bool {
+  any twin in twins {
+    every earlier in 0..link { twin.get(earlier) == piece_in(rival, earlier) }
+  }
+}
+
+spec fn blocks(joints: Joints, words: [Word], fork: Fork, twins: [List<Piece>]) -> Bool {
+  every rival: Trick {
+    if passes(joints, rival, fork) {
+      makes_one_of(rival, words, fork.link) or is_among(rival, twins, fork.link)
+    }
+  }
+}
+
+// The same, for just the rivals that come to `next` by making `word`.
+spec fn blocks_step(
+  joints: Joints,
+  words: [Word],
+  word: Word,
+  next: Fork,
+  twins: [List<Piece>],
+) -> Bool {
+  every rival: Trick {
+    if next.link < 2 * rival.draft.legs.size
+        and passes(joints, rival, next)
+        and word_in(rival, next.link + 1) == word {
+      makes_one_of(rival, words, next.link + 1) or is_among(rival, twins, next.link)
+    }
+  }
+}
+
+spec fn Hunt.is_sound(self, joints: Joints) -> Bool {
+  @routes.are_sound(joints) and every fork, words in @dead_ends { blocks(joints, words, fork, []) }
+}
+
+pub spec fn Hunt.is_ready(self, joints: Joints) -> Bool { @is_sound(joints) and @barred.is_empty() }
+
+// A rival that makes `word` can't repeat it, so one of the other words has to be what blocks her.
+proof fn needs_no_repeat(
+  joints: Joints,
+  words: [Word],
+  others: [Word],
+  word: Word,
+  next: Fork,
+  twins: [List<Piece>],
+) {
+  require blocks(joints, words, next, twins)
+  require every other in words {
+    other == Word { pose: word.pose.other(), text: word.text } or others.has(other)
+  }
+
+  claim blocks_step(joints, others, word, next, twins)
+
+  prove every rival: Trick {
+    every link in 0..=next.link {
+      if next.link < 2 * rival.draft.legs.size
+          and word_in(rival, next.link + 1) == word
+          and words.has(word_in(rival, link)) {
+        others.has(word_in(rival, link))
+      }
+    }
+  } by {
+    never_repeats(rival, next.link + 1, link)
+  }
+}
+
+// A rival goes on from a fork by her own next piece, and makes the word that the search would.
+proof fn goes_on(
+  joints: Joints,
+  rival: Trick,
+  fork: Fork,
+  last: Piece,
+  number: Size,
+  rest: List<Text>,
+) {
+  require fork.link > 0 and passes(joints, rival, fork)
+  require last == if fork.last is some(chosen) { joints.pieces()[chosen] } else { "" }
+  require joints.number_of(piece_in(rival, fork.link - 1)) == number
+
+  spec word = word_at(fork.link, joints.pieces()[number], last)
+
+  require every other in rest { fork.missing.has(other) and other != word.text }
+
+  claim piece_in(rival, fork.link - 1) == joints.pieces()[number]
+    and word_in(rival, fork.link) == word
+  claim has_by(rival, rest, fork.link - 1)
+
+  is_among_choices(joints, rival, fork.link)
+  if fork.link < 2 * rival.draft.legs.size { is_among_choices(joints, rival, fork.link + 1) }
+  prove piece_in(rival, fork.link) == last
+  has_the_rest_by(rival, fork.missing, rest, fork.link)
+}
+
+// Each of her legs, in either pose, is a word along her chain.
+proof fn sets_out(joints: Joints, rival: Trick, words: [Text]) {
+  require has_all(rival, words)
+  claim has_by(rival, words, 2 * rival.draft.legs.size)
+
+  prove every place in 0..rival.draft.legs.size {
+    word_in(rival, 2 * place + 1).text == rival.draft.legs[place].word()
+  } by {
+    word_is_a_leg(rival, 2 * place + 1)
+  }
+
+  prove every place in 0..=rival.draft.legs.size {
+    word_in(rival, 2 * place).text == slide(rival.draft.legs)[place].word()
+  } by {
+    word_is_a_leg(rival, 2 * place)
+  }
+}
+
+// Two tricks that have the same chain are the same.
+proof fn is_known(rival: Trick, known: [Trick], twins: [List<Piece>]) {
+  require twins.size == known.size
+    and every at in 0..known.size { twins[at] == chain_of(known[at].draft) }
+  require every trick in known { trick.draft.legs.size == rival.draft.legs.size }
+  require is_among(rival, twins, 2 * rival.draft.legs.size)
+  claim known.has(rival)
+
+  prove every at, trick in known {
+    if (every link in 0..2 * rival.draft.legs.size {
+      twins[at].get(link) == piece_in(rival, link)
+    }) {
+      trick == rival
+    }
+  } by {
+    prove every place in 0..rival.draft.legs.size {
+      trick.draft.legs[place] == rival.draft.legs[place]
+    } by {
+      prove twins[at].get(2 * place) == piece_in(rival, 2 * place)
+      prove twins[at].get(2 * place + 1) == piece_in(rival, 2 * place + 1)
+    }
+  }
+}
+
+spec fn has_choice(choices: [Choice], number: Size?) -> Bool {
+  number is some(wanted) and any choice in choices { choice.number == wanted }
+}
+
+// The index leads back from each of a rival's pieces to the one before it.
+proof fn follows(joints: Joints, rival: Trick, link: Int) {
+  require 0 < link <= 2 * rival.draft.legs.size
+
+  spec before = joints.number_of(piece_in(rival, link - 1))
+  claim if link == 2 * rival.draft.legs.size {
+    offers(joints.ends, before)
+  } else {
+    joints.number_of(piece_in(rival, link)) is some(number)
+      and offers(joints.partners(number, side_at(link)), before)
+  }
+
+  is_among_choices(joints, rival, link)
+  (legs, place) = (rival.draft.legs, link / 2)
+  prove lexicon.is_listed(slide(legs)[place].word())
+  if place < legs.size { are_partners(joints, legs[place].top, legs[place].foot) }
+  if 0 < place < legs.size { are_partners(joints, legs[place].top, legs[place - 1].foot) }
+}
