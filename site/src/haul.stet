@@ -60,12 +60,7 @@ pub fn find(joints: Joints, words: [Text], leg_count: Int) -> Answer {
   }
 
   var hopeless = List<Text>()
-  for done, word in words {
-    invariant hunt.is_ready(joints)
-    invariant every other: Text {
-      hopeless.has(other) == (words[..done].has(other) and none_has([other]))
-    }
-
+  for word in words {
     if fewest_legs_for(edit hunt, joints, [word]) is none { hopeless.push(word) }
   }
 
@@ -80,8 +75,6 @@ fn fewest_legs_for(edit hunt: Hunt, joints: Joints, words: [Text]) -> Int? {
   }
 
   for leg_count in fewest_legs..=most_legs {
-    invariant hunt.is_ready(joints) and every fewer in 0..leg_count { none_stands(words, fewer) }
-
     if hunt.another(joints, words, leg_count, []) is not none { return leg_count }
   }
 
@@ -95,11 +88,7 @@ pub fn Haul.more(self, joints: Joints) -> Haul {
 
   if @is_all { return self }
   var hunt = Hunt(joints)
-  for trick in @showing {
-    invariant hunt.is_ready(joints)
-
-    hunt.tire_of(joints, trick)
-  }
+  for trick in @showing { hunt.tire_of(joints, trick) }
 
   next_batch(edit hunt, joints, @words, @leg_count, @earlier + @showing)
 }

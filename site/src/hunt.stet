@@ -86,8 +86,6 @@ pub fn Hunt.another(
   // all that could go between. So it starts over from other pieces, with more patience each time.
   var patience = first_patience
   loop {
-    invariant @is_ready(joints)
-
     @tries_left = patience
     match @extend(joints, start, twins) {
       :found(chain) => return checked(chain, words, leg_count, known)
@@ -100,7 +98,6 @@ pub fn Hunt.another(
     if suits(rival, words, leg_count) { known.has(rival) }
   } by {
     sets_out(joints, rival, words)
-    prove passes(joints, rival, start)
     is_known(rival, known, twins)
   }
 

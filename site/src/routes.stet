@@ -107,7 +107,6 @@ fn at_the_tail(joints: Joints, words: [Text]) -> Row {
 
   var row = Row(joints)
   for done, end in joints.ends {
-    invariant every from in row.only_by { from == several }
     invariant every earlier in joints.ends[..done] {
       if words.all(word => word == joints.pieces()[earlier.partner]) {
         earlier.partner < row.costs.size and row.costs[earlier.partner] <= most_dullness
@@ -183,7 +182,6 @@ fn Row.reach_by(edit self, joints: Joints, word: Str, before: Row, link: Size) {
   }
 
   for cut in 1..word.size {
-    invariant @includes(old self)
     invariant every top: Piece {
       every foot: Piece {
         if 0 < top.size < cut and top + foot == word { @has_cut(joints, top, foot, before, link) }

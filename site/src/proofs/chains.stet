@@ -87,6 +87,6 @@ pub proof fn never_turns_back(joints: Joints, rival: Trick, link: Int) {
   require 0 < link < 2 * rival.draft.legs.size - 1
   claim joints.number_of(piece_in(rival, link - 1)) != joints.number_of(piece_in(rival, link + 1))
 
-  never_repeats(rival, link, link + 1)
+  never_repeats(rival, link, link + 1)  // Those two words are in different poses.
   is_among_choices(joints, rival, link + 1)
 }

@@ -106,9 +106,6 @@ proof fn goes_on(
   claim has_by(rival, rest, fork.link - 1)
 
   is_among_choices(joints, rival, fork.link)
-  if fork.link < 2 * rival.draft.legs.size { is_among_choices(joints, rival, fork.link + 1) }
-  prove piece_in(rival, fork.link) == last
-  has_the_rest_by(rival, fork.missing, rest, fork.link)
 }
 
 // Each of her legs, in either pose, is a word along her chain.
@@ -118,14 +115,10 @@ proof fn sets_out(joints: Joints, rival: Trick, words: [Text]) {
 
   prove every place in 0..rival.draft.legs.size {
     word_in(rival, 2 * place + 1).text == rival.draft.legs[place].word()
-  } by {
-    word_is_a_leg(rival, 2 * place + 1)
   }
 
   prove every place in 0..=rival.draft.legs.size {
     word_in(rival, 2 * place).text == slide(rival.draft.legs)[place].word()
-  } by {
-    word_is_a_leg(rival, 2 * place)
   }
 }
 

@@ -72,6 +72,7 @@ proof fn steps_on(joints: Joints, before: Row, row: Row, link: Int, rival: Trick
     and row.has_step(before, from, to)
   claim row.admits(joints, link + 1, rival)
 
+  // The only step that a row leaves out is one straight back, and she takes none of those.
   if link > 0 { never_turns_back(joints, rival, link) }
 }
 
@@ -89,10 +90,5 @@ proof fn steps_on_by(joints: Joints, word: Str, before: Row, row: Row, link: Siz
 
   claim row.admits(joints, link + 1, rival)
 
-  (here, next) = (piece_in(rival, link), piece_in(rival, link + 1))
-  (top, foot) = if side_at(link) == :top { (here, next) } else { (next, here) }
-  prove top != "" and foot != "" and top + foot == word
-  prove row.has_cut(joints, top, foot, before, link)
   is_among_choices(joints, rival, link + 1)
-  steps_on(joints, before, row, link, rival)
 }
