@@ -41,6 +41,9 @@ pub type Hunt {
   barred: List<Word> = [],
   // What blocked each fork, since the search may come to the same one by millions of ways.
   dead_ends: Map<Fork, List<Word>> = Map(),
+  // The ways on from each fork. Hundreds of known chains may come to one, and it may have thousands
+  // of partners to look through.
+  ways: Map<Fork, List<Way>> = Map(),
   tries_left: Int = 0,
 }
 
@@ -216,6 +219,9 @@ fn Hunt.step(edit self, joints: Joints, word: Word, next: Fork, twins: [List<Pie
   :blocked(others)
 }
 
+// A piece that a route leads to, the word that it makes, and the least dullness from there on.
+data Way { number: Size, made: Text, dullness: Int }
+
 data Choice { rank: Int, number: Size }
 
 fn is_cheaper(a: Choice, b: Choice) -> Bool { a.rank < b.rank }
@@ -230,12 +236,31 @@ fn Hunt.choices_at(edit self, joints: Joints, fork: Fork, last: Piece) -> Heap<C
     }
   }
 
-  link = fork.link - 1
-  @routes.map_out(joints, Goal { link, words: fork.missing })
-  for word in fork.missing {
-    invariant @is_sound(joints)
+  if not @ways.has(fork) { @ways[fork] = ways_on(edit @routes, joints, fork, last) }
+  ways = @ways.get(fork) else panic("they were just found")
+  var choices = List<Choice>()
+  for done, way in ways {
+    invariant every earlier in ways[..done] { has_choice(choices, earlier.number) }
 
-    @routes.map_out(joints, Goal { link, words: without(fork.missing, word) })
+    repeats = if @barred.any(word => word.text == way.made) { repeated_word_cost } else { 0 }
+    cost = way.dullness + repeats + @wear[fork.link - 1][way.number]
+    choices.push(Choice { rank: cost * 1000 + @rng.below(whim * 1000), number: way.number })
+  }
+
+  Heap.of(choices, is_cheaper)
+}
+
+fn ways_on(edit routes: Routes, joints: Joints, fork: Fork, last: Piece) -> List<Way> {
+  proved require routes.are_sound(joints) and fork.link > 0
+  proved require last == if fork.last is some(number) { joints.pieces()[number] } else { "" }
+  claim routes.are_sound(joints) and are_all_ways(joints, result, fork)
+
+  link = fork.link - 1
+  routes.map_out(joints, Goal { link, words: fork.missing })
+  for word in fork.missing {
+    invariant routes.are_sound(joints)
+
+    routes.map_out(joints, Goal { link, words: without(fork.missing, word) })
   }
 
   partners = if fork.last is some(number) {
@@ -244,21 +269,21 @@ fn Hunt.choices_at(edit self, joints: Joints, fork: Fork, last: Piece) -> Heap<C
     joints.ends[..]
   }
 
-  usual = @routes.row(Goal { link, words: fork.missing })
-  var choices = List<Choice>()
+  usual = routes.row(Goal { link, words: fork.missing })
+  var ways = List<Way>()
   for done, joint in partners {
     invariant every rival: Trick {
       every earlier in partners[..done] {
         if passes(joints, rival, fork)
             and joints.number_of(piece_in(rival, link)) == earlier.partner {
-          has_choice(choices, earlier.partner)
+          any way in ways { way.number == earlier.partner }
         }
       }
     }
 
     made = word_at(fork.link, joints.pieces()[joint.partner], last).text
     cost = if fork.missing.has(made) {
-      @routes.row(Goal { link, words: without(fork.missing, made) }).costs[joint.partner]
+      routes.row(Goal { link, words: without(fork.missing, made) }).costs[joint.partner]
     } else {
       usual.costs[joint.partner]
     }
@@ -274,16 +299,17 @@ fn Hunt.choices_at(edit self, joints: Joints, fork: Fork, last: Piece) -> Heap<C
     }
 
     if cost == unreachable { continue }
-    repeats = if @barred.any(word => word.text == made) { repeated_word_cost } else { 0 }
-    dullness = Int(cost) + joint.dullness + rarity(made) + repeats + @wear[link][joint.partner]
-    choices.push(Choice { rank: dullness * 1000 + @rng.below(whim * 1000), number: joint.partner })
+    dullness = Int(cost) + joint.dullness + rarity(made)
+    ways.push(Way { number: joint.partner, made, dullness })
   }
 
   prove every rival: Trick {
-    if passes(joints, rival, fork) { has_choice(choices, joints.number_of(piece_in(rival, link))) }
+    if passes(joints, rival, fork) {
+      any way in ways { joints.number_of(piece_in(rival, link)) == way.number }
+    }
   } by {
     follows(joints, rival, fork.link)
   }
 
-  Heap.of(choices, is_cheaper)
+  ways
 }

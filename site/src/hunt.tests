@@ -85,3 +85,14 @@ test "it doesn't try all that could go between a head and a tail that clash" {
 
   expect 0 < hunt.dead_ends.size < 5000
 }
+
+// Hundreds of these differ only at the head, so the search has to start over to get through them.
+test "with all but one of 1,594 elephants known, it finds that one, and then no other" {
+  (joints, words): (Joints, List<Text>) = (Joints(), ["red", "car"])
+  codes = census(Cuts(), words, 2)
+  known = codes.map(code => notation.read_trick(code) else panic("it came from the census"))
+  var hunt = Hunt(joints)
+  expect hunt.another(joints, words, 2, known[1..]) == known[0]
+  expect hunt.another(joints, words, 2, known) is none
+  expect known.size == 1594
+}

@@ -49,8 +49,20 @@ spec fn blocks_step(
   }
 }
 
+spec fn are_all_ways(joints: Joints, ways: [Way], fork: Fork) -> Bool {
+  every rival: Trick {
+    if passes(joints, rival, fork) {
+      any way in ways {
+        joints.number_of(piece_in(rival, fork.link - 1)) == way.number
+      }
+    }
+  }
+}
+
 spec fn Hunt.is_sound(self, joints: Joints) -> Bool {
-  @routes.are_sound(joints) and every fork, words in @dead_ends { blocks(joints, words, fork, []) }
+  @routes.are_sound(joints)
+    and (every fork, ways in @ways { are_all_ways(joints, ways, fork) })
+    and every fork, words in @dead_ends { blocks(joints, words, fork, []) }
 }
 
 pub spec fn Hunt.is_ready(self, joints: Joints) -> Bool { @is_sound(joints) and @barred.is_empty() }
