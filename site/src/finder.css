@@ -1,3 +1,4 @@
+.finder { padding-bottom: 0.8rem; border-bottom: 1px solid var(--border) }
 form { display: grid; grid-template-columns: minmax(0, 1fr) auto; gap: 0.2rem 0.4rem }
 label { grid-column: 1 / -1; margin: 0; font: 700 0.95rem var(--font-heading) }
 input { width: 100%; font-size: 16px }
