@@ -195,3 +195,18 @@ test "picking a suggestion after pressing a word doesn't put the focus in a fiel
   tab.click(css(".offered", text: "wild"))
   expect tab.value("Top 1") == "wild" and not tab.is_focused("Top 1")
 }
+
+test "a found elephant is shared and printed without the search, which another tab doesn't see" {
+  set_time_limit(120s)
+  (tab, other) = (open_tab(two_legs), open_tab("/"))
+  look_for(tab, "love you")
+  tab.click("Open loved, bayou, which slides to love, bad, you")
+  tab.click("Copy a link")
+  expect (tab.copied() else "").ends_with("/?trick=love-d.ba-you")
+  wait(1s)
+  expect finds(other) == [] and other.value("Top 1") == "copy"
+  expect tab.is_visible(css(".found"))
+  tab.set_printing(true)
+  expect not tab.is_visible(css(".found")) and not tab.is_visible("Your words")
+  expect legs_on_screen(tab, ".printout .picture") == "love/d ba/you"
+}
