@@ -56,7 +56,7 @@ fn show_more() {
 }
 
 pub view Finder() {
-  // Neither searching nor looking can touch the saved draft or the herd.
+  // The draft and the herd are just what's saved, so no search can change them.
   claim never uses Storage.set
 
   <div class="finder">

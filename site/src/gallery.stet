@@ -45,6 +45,9 @@ fn name_of(trick: Trick) -> Text { trick.draft.words_in(:standing).join(", ") }
 
 // The children go beneath the picture.
 pub view Card(trick: Trick, label: Str, children: view()) {
+  // Looking at her can't change the draft or the herd.
+  claim never uses Storage.set
+
   var is_pointed_at = false
 
   fn put_on_stage() {

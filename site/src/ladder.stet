@@ -79,6 +79,8 @@ table remark(verdict: Verdict) -> Str {
 }
 
 view Word(leg: Leg, pose: Pose, place: Int, verdict: Verdict) {
+  claim never uses Storage.set
+
   <div
     id={word_id(pose, place)}
     class="word {pose.name} {verdict.name}"
