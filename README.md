@@ -56,9 +56,14 @@ slid, kept, shared or printed.
 - They stand on as many legs as the one on the stage. If none does, the page uses the fewest legs
   that give one, and says how many. If no number does, it names each word that no elephant can have
   even alone, or else says that the words don't fit together.
-- Six are shown at a time. It favors familiar words, elephants that repeat no word, and a set that
-  differs by more than one piece. More shows others, with the words and legs of its own search,
-  until it says that those are all. A search that fails or is refused clears the earlier ones.
+- Six are shown at a time, with your words underlined. Press one to put her on the stage. More shows
+  others, with the words and legs of its own search, until it says that those are all that stand on
+  that many legs. A search that fails or is refused clears the earlier ones.
+- It favors familiar words, elephants that repeat no word, and a set that differs by more than one
+  piece. Each six are the pick of up to 30, so they needn't be the best of all. The same words
+  and legs always find the same ones.
+- Pressing a listed word beside the pieces adds it to the field, unless it's there already or the
+  field has three others, listed or not. Those that are in the field are underlined there too.
 - The page never says that there's none, that she needs other legs, or that those are all, unless
   it's true.
 - Searching and looking never change your draft or your herd, and a search isn't a step for Undo.
@@ -70,7 +75,8 @@ The list has about 31,300 words of up to eight letters, mostly in American spell
 them have all eight. It has everyday words, with their usual plurals and endings, whether or not they
 make a trick. It leaves out names, abbreviations, slurs and obscenities on purpose, though a
 shortening that has become a word, such as BLOG or FRIDGE, is in. It was written for this page and
-doesn't come from a dictionary, so it still lacks some real words.
+doesn't come from a dictionary, so it still lacks some real words. A search for elephants counts a
+word as familiar if it was among the first 16,724, which were mostly the commoner ones.
 
 To add a word, put it in site/src/words/headwords.txt, and its regular endings in forms.txt. Don't
 take one out, since links and herds may stand on it.
@@ -89,7 +95,8 @@ take one out, since links and herds may stand on it.
 - Sliding moves each foot one place, leaves the tops alone, adds exactly one leg, and keeps the
   count of every letter (legs.stet). This holds for any legs.
 - A draft counts as finished exactly when it keeps rules 2 to 4, and no code can make a finished
-  `Trick` that doesn't (trick.stet). That includes Finish it, Surprise me, links and saved herds.
+  `Trick` that doesn't (trick.stet). That includes Finish it, Surprise me, searches, links and
+  saved herds.
 - Every picture is drawn from a `Scene`, and no code can make one in which an unfinished elephant's
   strip has moved (scene.stet).
 - No handler can save to the herd, copy a link or open the print dialog without a finished `Trick`
@@ -105,6 +112,15 @@ take one out, since links and herds may stand on it.
   as the draft, and no other would keep more of your pieces in their places. So it keeps them all if
   the blanks can be filled round them (finish.stet). The count that it works out is of just the
   pieces that you had chosen and that it changed (bench.stet).
+- A search only comes back empty-handed if no elephant of any size has your words, and then names
+  exactly those that none can have alone. It only uses other legs if none stands on those that were
+  asked for, and then uses the fewest that give one. It gives six different elephants, or all that
+  are left, and marks them as the last exactly when there's no other. More keeps the search's words
+  and legs, and remembers all that it has shown (haul.stet).
+- A search goes ahead exactly when there are one to three words and all are listed, and it gets
+  just those, in lower case (wish.stet). Splitting the field into words is only tested.
+- Searching, More, and pressing a picture or a listed word save nothing, so they can't change the
+  draft or the herd (finder.stet, gallery.stet, ladder.stet).
 - What's typed becomes a piece of only the letters a to z, and a proper piece is taken as it is
   (legs.stet).
 
@@ -115,7 +131,8 @@ handlers rest on Stet's experimental model of a page.
 
 That a draft has two to six legs, a piece has at most seven letters, and the strip stays between its
 two poses is checked at run time wherever the compiler can't see it. That the search behind Finish it
-has kept the rules is checked on every call.
+has kept the rules is checked on every call. So is that each elephant that's found keeps them, has
+all of your words, stands on the right number of legs and hasn't been shown by that search.
 
 ## What's only tested
 
@@ -132,6 +149,12 @@ has kept the rules is checked on every call.
 - That the words make tricks of every size, and that the notice shows the count. Finish it never
   cuts its search short, so a draft that's full of repeated pieces can take it up to about a second.
   That was measured by hand.
+- That the page asks with the stage's number of legs, says what the search worked out, and leaves
+  the stage and Undo alone. That a pressed word is added to the field, and which elephants are
+  favored. The search is also compared with a plain census, mostly on two and three legs.
+- A search never gives up early, and no bound on its time is proved. Some 6,000 ordinary and
+  awkward ones were timed by hand, and the slowest kinds take about 0.6 seconds in Chromium, as
+  does More.
 - That a sample of everyday words is listed, that a verb with an ED has its S and ING where they
   fit, and that none of the first 16,724 words has gone, so that every elephant made from them is
   still finished. Those are kept in site/src/words/first_edition.txt.
@@ -142,17 +165,20 @@ has kept the rules is checked on every call.
 
 ## The code
 
-It's all in site/src, with each file's tests beside it. The lemmas about Finish it are in
+It's all in site/src, with each file's tests beside it. The lemmas about the searches are in
 site/src/proofs, and a script that tries the style sheet is in site/test.
 
 | | |
 |-|-|
 | The rules | lexicon, legs, draft, trick, scene, notation |
-| The searches | joints, lookahead, suggest, finish |
+| The searches | joints, chains, lookahead, suggest, finish |
+| Finding elephants | wish, routes, hunt, variety, haul |
 | The state | bench, show, herd |
 | The drawing | layout, figure, picture |
-| The page | app, stage, workshop, ladder, tools, sharing, gallery, printout, word_list |
+| The page | app, stage, workshop, finder, ladder, tools, sharing, gallery, printout, word_list |
 
 It uses Stet's look, icons, toasts, combobox list and undo. It leaves out extra/sortable, since the
 legs can't be reordered, and its `dragging`, which has a finger rest before it lifts a thing, where
-the strip has to follow at once. It's always light, like a printed poster.
+the strip has to follow at once. Your words is a plain field, and not the combobox's MultiSelect,
+since it has to keep whatever is typed, and Enter has to search. The page is always light, like a
+printed poster.
