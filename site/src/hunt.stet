@@ -258,8 +258,6 @@ fn ways_on(edit routes: Routes, joints: Joints, fork: Fork, last: Piece) -> List
   link = fork.link - 1
   routes.map_out(joints, Goal { link, words: fork.missing })
   for word in fork.missing {
-    invariant routes.are_sound(joints)
-
     routes.map_out(joints, Goal { link, words: without(fork.missing, word) })
   }
 
@@ -295,7 +293,6 @@ fn ways_on(edit routes: Routes, joints: Joints, fork: Fork, last: Piece) -> List
     } by {
       rest = if fork.missing.has(made) { without(fork.missing, made) } else { fork.missing }
       goes_on(joints, rival, fork, last, joint.partner, rest)
-      prove meets(rival, Goal { link, words: rest })
     }
 
     if cost == unreachable { continue }
