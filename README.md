@@ -29,7 +29,8 @@ only been tried in Chromium.
 - **Get help.** Finish it fills the blanks round your pieces, and says if it had to replace any.
   Surprise me makes a whole new elephant. Undo takes back either.
 - **Start from your words.** Put one to three in Your words, and press Enter or Find elephants. A
-  press on a listed word beside the pieces adds it there. See "Finding elephants" below.
+  press on a listed word beside the pieces adds it there. Put up to six that you don't want in But
+  not. See "Finding elephants" below.
 - **Show a friend.** Keep her in your herd, copy a link, or print her and cut along the line. The
   draft and the herd are saved in the browser.
 - **Look at another.** An elephant from a link, a herd or a search stands in front of your draft,
@@ -48,26 +49,34 @@ slid, kept, shared or printed.
 
 ## Finding elephants
 
-- The field takes one to three words, in either case, with spaces or commas between them. Their
+- Your words takes one to three words, in either case, with spaces or commas between them. Their
   order doesn't matter, and a word given twice counts once. With none, too many or any that isn't
   listed, the page says so and doesn't search. No letter is dropped to make a listed word.
+- But not takes up to six more, typed in the same way, and Enter in either field searches. The page
+  refuses if it has too many, or any that isn't listed or is also in Your words, and names those as
+  they were typed. A refusal gives all that's wrong with both fields at once.
 - An elephant has a word if it's a whole leg in either pose, including the two ends. Every one
-  that's found is finished and has all of your words. The draft's pieces play no part.
+  that's found is finished, has all of your words, and has none of those in But not. The draft's
+  pieces play no part.
 - They stand on as many legs as the one on the stage. If none does, the page uses the fewest legs
-  that give one, and says how many. If no number does, it names each word that no elephant can have
-  even alone, or else says that the words don't fit together.
+  that give one, and says how many. An elephant that's left out doesn't count for that.
+- If no number of legs gives one, and But not is the cause, the page says that every elephant with
+  your words has one that you left out. Otherwise it names each word that no elephant can have even
+  alone, or else says that the words don't fit together. But not plays no part in those two.
 - Six are shown at a time, with your words underlined. Press one to put her on the stage. More shows
-  others, with the words and legs of its own search, until it says that those are all that stand on
-  that many legs. A search that fails or is refused clears the earlier ones.
+  others, with both fields and the legs as they were for its own search, until it says that those
+  are all that stand on that many legs. A search that fails or is refused clears the earlier ones.
 - It favors familiar words, elephants that repeat no word, and a set that differs by more than one
   piece. Each six are the pick of up to 30, so they needn't be the best of all. The same words
-  and legs always find the same ones.
-- Pressing a listed word beside the pieces adds it to the field, unless it's there already or the
+  and legs always find the same ones, and an empty But not makes no difference to them.
+- Pressing a listed word beside the pieces adds it to Your words, unless it's there already or the
   field has three others, listed or not. Those that are in the field are underlined there too.
+- But not is only for Find elephants. It doesn't affect suggestions, Finish it, Surprise me or
+  pressing a word.
 - The page never says that there's none, that she needs other legs, or that those are all, unless
   it's true.
 - Searching and looking never change your draft or your herd, and a search isn't a step for Undo.
-  Your words and the results are forgotten at a reload, and aren't in links or printouts.
+  Both fields and the results are forgotten at a reload, and aren't in links or printouts.
 
 ## The words
 
