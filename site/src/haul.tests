@@ -54,3 +54,19 @@ test "batches of six go through every elephant once, and the last says that it's
   expect seen.sorted() == expected
   expect codes(haul.more(joints).showing) == codes(haul.showing)
 }
+
+// The first of the first six, and the last of the six that More shows.
+fn first_and_twelfth(text: Str, leg_count: Int) -> (Text, Text) {
+  joints = Joints()
+  haul = haul_of(joints, text, leg_count)
+  (codes(haul.showing)[0], codes(haul.more(joints).showing)[5])
+}
+
+// These were recorded before words could be left out, which mustn't change an ordinary search.
+test first_and_twelfth {
+  "thank you", 4     => ("you-ng.slu-nk.tha-tch.clu-broom", "you-r.sandba-nk.tha-tch.di-vision")
+  "birthday", 4      => ("birth-day.work-man.fire-bird.sea-food", "birth-day.work-mate.cre-ase.enc-lose")
+  "red car", 2       => ("red-wood.box-car", "car-nal.fi-red")
+  "cat dog mouse", 3 => ("cat-chy.grou-nd.mou-se.lap-dog", "mouse-r.ca-t.do-g.sun-spot")
+  "beeswax wax", 6   => ("bees-wax.ear-wig.t-ax.w-ide.res-ist.tw-itch", "bees-wax.ear-ned.wa-x.fla-bby.stu-mble.a-waken")
+}
