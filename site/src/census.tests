@@ -17,6 +17,16 @@ pub fn census(cuts: Cuts, words: [Text], leg_count: Int) -> List<Text> {
   listed.sorted()
 }
 
+// Those of the codes whose elephants have none of the unwanted words.
+pub fn weeded(codes: [Text], unwanted: [Text]) -> List<Text> {
+  codes.filter(code => not words_in(code).any(word => unwanted.has(word)))
+}
+
+pub fn words_in(code: Str) -> List<Text> {
+  trick = notation.read_trick(code) else panic("{code} isn't a trick")
+  trick.draft.words_in(:standing) + trick.draft.words_in(:slid)
+}
+
 fn with_word(draft: Draft, word: Str) -> List<Draft> {
   count = draft.legs.size
   var drafts = List<Draft>()

@@ -1,4 +1,4 @@
-// Finds tricks that have some wanted words, one after another, until there are no more.
+// Finds tricks that have some wanted words and no unwanted one, until there are no more.
 //
 // It chooses pieces from the head to the tail, and only those that a route leads to.
 import random { Rng }
@@ -47,11 +47,16 @@ pub type Hunt {
   tries_left: Int = 0,
 }
 
-pub fn Hunt.new(joints: Joints) -> Hunt {
+pub fn Hunt.new(joints: Joints, unwanted: [Text] = []) -> Hunt {
   claim result.is_ready(joints)
 
-  Hunt { routes: Routes(), wear: List.filled(2 * most_legs, List.filled(joints.pieces().size, 0)) }
+  Hunt {
+    routes: Routes(joints, unwanted),
+    wear: List.filled(2 * most_legs, List.filled(joints.pieces().size, 0)),
+  }
 }
+
+pub fn Hunt.unwanted(self) -> [Text] { @routes.unwanted.words[..] }
 
 // She has a word if it's a whole leg in either pose.
 pub spec fn has_all(trick: Trick, words: [Text]) -> Bool {
@@ -91,7 +96,7 @@ pub fn Hunt.another(
   loop {
     @tries_left = patience
     match @extend(joints, start, twins) {
-      :found(chain) => return checked(chain, words, leg_count, known)
+      :found(chain) => return checked(chain, words, @unwanted(), leg_count, known)
       :blocked(_) => break
       :out_of_patience => patience *= 2
     }
@@ -107,7 +112,13 @@ pub fn Hunt.another(
   none
 }
 
-fn checked(chain: [Piece], words: [Text], leg_count: Int, known: [Trick]) -> Trick {
+fn checked(
+  chain: [Piece],
+  words: [Text],
+  unwanted: [Text],
+  leg_count: Int,
+  known: [Trick],
+) -> Trick {
   claim suits(result, words, leg_count) and not known.has(result)
 
   trick = Trick.of(draft_from(chain)) else panic("the search keeps the rules")
@@ -115,7 +126,9 @@ fn checked(chain: [Piece], words: [Text], leg_count: Int, known: [Trick]) -> Tri
   has_words = words.all(
     word => standing.any(leg => leg.word() == word) or slid.any(leg => leg.word() == word)
   )
-  if not has_words or standing.size != leg_count or known.has(trick) {
+  has_unwanted =
+    standing.any(leg => unwanted.has(leg.word())) or slid.any(leg => unwanted.has(leg.word()))
+  if not has_words or has_unwanted or standing.size != leg_count or known.has(trick) {
     panic("the search finds what it was asked for")
   }
 
@@ -280,6 +293,7 @@ fn ways_on(edit routes: Routes, joints: Joints, fork: Fork, last: Piece) -> List
     }
 
     made = word_at(fork.link, joints.pieces()[joint.partner], last).text
+    if routes.unwanted.words.has(made) { continue }
     cost = if fork.missing.has(made) {
       routes.row(Goal { link, words: without(fork.missing, made) }).costs[joint.partner]
     } else {

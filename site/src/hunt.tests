@@ -1,10 +1,16 @@
-import ./census { census }
+import ./census { census, weeded, words_in }
 import ./notation
 import ./samples { Cuts, one_of }
 
 // The codes of up to `limit` of the tricks, in order.
-fn hunted(joints: Joints, words: [Text], leg_count: Int, limit: Int = 100) -> List<Text> {
-  var hunt = Hunt(joints), found = List<Trick>()
+fn hunted(
+  joints: Joints,
+  words: [Text],
+  leg_count: Int,
+  limit: Int = 100,
+  unwanted: [Text] = [],
+) -> List<Text> {
+  var hunt = Hunt(joints, unwanted), found = List<Trick>()
   while found.size < limit {
     found.push(hunt.another(joints, words, leg_count, found) else break)
   }
@@ -43,6 +49,52 @@ test "it finds just the elephants that a plain census does" {
   }
 
   expect whole_lists >= 20
+}
+
+fn love_you_but_not(word: Str) -> List<Text> {
+  hunted(Joints(), ["love", "you"], 2, unwanted: [word])
+}
+
+test love_you_but_not {
+  "lover" => ["love-d.ba-you", "love-rs.ba-you"]
+  "bar"   => ["love-d.ba-you", "love-rs.ba-you"]
+  "bay"   => ["love-d.ba-you", "love-r.ba-you", "love-rs.ba-you"]
+  "bayou" => []
+  "love"  => []
+  "you"   => []
+}
+
+test "it leaves out just the elephants that are weeded from a plain census" {
+  set_time_limit(120s)
+  (joints, cuts) = (Joints(), Cuts())
+  var rng = random.new(5), thinned_lists = 0
+  for round in 0..40 {
+    leg_count = 2 + round % 2
+    draft = cuts.random_trick(leg_count, edit rng)
+    words = rng.sample(draft.words_in(:standing) + draft.words_in(:slid), leg_count)
+    all = census(cuts, words, leg_count)
+
+    // Each is taken from one of the elephants, so that it rules some out.
+    unwanted = List.filled_by(1 + round % 6, _ => {
+      one_of(words_in(one_of(all, edit rng)).filter(word => not words.has(word)), edit rng)
+    })
+
+    expected = weeded(all, unwanted)
+    found = hunted(joints, words, leg_count, limit: 40, unwanted: unwanted)
+    expect (words, unwanted, found.size) == (words, unwanted, min(expected.size, 40))
+    expect Set.of(found).size == found.size and found.all(code => expected.has(code))
+    if 0 < found.size < 40 { thinned_lists += 1 }
+  }
+
+  expect thinned_lists >= 10
+}
+
+// BIRTHDAY is easiest to have at the tail, which is the last place that the search comes to.
+test "no route leads it toward an unwanted word" {
+  joints = Joints()
+  var hunt = Hunt(joints, each(["birth", "day"], ["today", "payday"]))
+  expect hunt.another(joints, ["birthday"], 6, []) is not none
+  expect hunt.dead_ends.size < 10
 }
 
 test "any three of an elephant's words find one as large as she is" {

@@ -1,8 +1,8 @@
-// Which pieces can be reached from the tail, by way of some wanted words.
+// Which pieces can be reached from the tail, by way of some wanted words and no unwanted one.
 //
 // A route keeps every rule of a trick but one: it may make a word in both poses, so long as it
 // doesn't turn straight back. So every trick is a route, and nearly every route is a trick.
-import ./chains { has_by, has_the_rest_by, is_among_choices, piece_in, word_in }
+import ./chains { avoids, has_by, has_the_rest_by, is_among_choices, piece_in, word_at, word_in }
 import ./joints { Joints, cut_dullness, most_dullness, side_at }
 import ./legs { Piece }
 import ./trick { Trick }
@@ -45,10 +45,39 @@ inline fn Row.reach(edit self, before: Row, from: Size, to: Size, dullness: Int)
 
 pub fn without(words: [Text], made: Str) -> List<Text> { words.filter(word => word != made) }
 
-// A row doesn't depend on how many legs come after it, so searches of every size share these.
-pub type Routes { rows: Map<Goal, Row> = Map() }
+// The words that no route may make.
+pub type Unwanted {
+  pub readonly words: List<Text>,
+  // Whether each piece is part of one of them. This saves spelling out the word at every joint.
+  is_part: List<Bool>,
+}
 
-pub fn Routes.new() -> Routes { Routes {} }
+fn Unwanted.new(joints: Joints, words: [Text]) -> Unwanted {
+  var is_part = List.filled(joints.pieces().size, false)
+  for word in words {
+    for cut in 1..word.size {
+      for piece in [word[..cut], word[cut..]] {
+        if joints.number_of(piece) is some(number) { is_part[number] = true }
+      }
+    }
+  }
+
+  Unwanted { words, is_part }
+}
+
+// Whether the piece `from` at `link` makes one of the words with the piece `to` after it.
+inline fn Unwanted.is_made_by(self, joints: Joints, link: Size, from: Size, to: Size) -> Bool {
+  @is_part[from]
+    and @is_part[to]
+    and @words.has(word_at(link + 1, joints.pieces()[from], joints.pieces()[to]).text)
+}
+
+// A row doesn't depend on how many legs come after it, so searches of every size share these.
+pub type Routes { pub readonly unwanted: Unwanted, rows: Map<Goal, Row> = Map() }
+
+pub fn Routes.new(joints: Joints, unwanted: [Text]) -> Routes {
+  Routes { unwanted: Unwanted(joints, unwanted) }
+}
 
 pub fn Routes.row(self, goal: Goal) -> read Row { @rows.get(goal) else panic("it wasn't mapped") }
 
@@ -59,14 +88,14 @@ pub fn Routes.map_out(edit self, joints: Joints, goal: Goal) {
 
   if @rows.has(goal) { return }
   if goal.link == 0 {
-    @rows[goal] = at_the_tail(joints, goal.words)
+    @rows[goal] = at_the_tail(joints, goal.words, @unwanted.words)
     return
   }
 
   link = goal.link - 1
   same = Goal { link, words: copy goal.words }
   @map_out(joints, same)
-  var row = by_any_word(joints, @row(same), link)
+  var row = by_any_word(joints, @unwanted, @row(same), link)
   prove every rival: Trick {
     if meets(rival, goal) and not goal.words.has(word_in(rival, goal.link).text) {
       row.admits(joints, goal.link, rival)
@@ -100,7 +129,7 @@ pub fn Routes.map_out(edit self, joints: Joints, goal: Goal) {
   @rows[goal] = row
 }
 
-fn at_the_tail(joints: Joints, words: [Text]) -> Row {
+fn at_the_tail(joints: Joints, words: [Text], unwanted: [Text]) -> Row {
   claim every rival: Trick {
     if has_by(rival, words, 0) { result.admits(joints, 0, rival) }
   }
@@ -113,7 +142,8 @@ fn at_the_tail(joints: Joints, words: [Text]) -> Row {
       }
     }
 
-    if words.all(word => word == joints.pieces()[end.partner]) {
+    piece = joints.pieces()[end.partner]
+    if words.all(word => word == piece) and not unwanted.has(piece) {
       row.costs[end.partner] = u8(end.dullness)
     }
   }
@@ -129,7 +159,7 @@ fn at_the_tail(joints: Joints, words: [Text]) -> Row {
 }
 
 // `before` is a row at `link`, and the result is one link further on.
-fn by_any_word(joints: Joints, before: Row, link: Size) -> Row {
+fn by_any_word(joints: Joints, unwanted: Unwanted, before: Row, link: Size) -> Row {
   claim every rival: Trick {
     if link + 1 < 2 * rival.draft.legs.size and before.admits(joints, link, rival) {
       result.admits(joints, link + 1, rival)
@@ -155,6 +185,7 @@ fn by_any_word(joints: Joints, before: Row, link: Size) -> Row {
         row.has_step(before, from, earlier.partner)
       }
 
+      if unwanted.is_made_by(joints, link, from, joint.partner) { continue }
       row.reach(before, from, joint.partner, joint.dullness)
     }
   }

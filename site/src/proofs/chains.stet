@@ -75,6 +75,11 @@ pub spec fn has_by(rival: Trick, words: [Text], link: Int) -> Bool {
   }
 }
 
+// Whether she makes none of these words anywhere along her chain.
+pub spec fn avoids(rival: Trick, words: [Text]) -> Bool {
+  every link in 0..=2 * rival.draft.legs.size { not words.has(word_in(rival, link).text) }
+}
+
 // Any word that she doesn't make at `link` itself, she made before it.
 pub proof fn has_the_rest_by(rival: Trick, words: [Text], rest: [Text], link: Int) {
   require 0 < link <= 2 * rival.draft.legs.size and has_by(rival, words, link)
