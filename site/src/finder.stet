@@ -41,6 +41,7 @@ fn search() {
     :refused(is_too_many, unlisted) => :refused(is_too_many, unlisted)
     :words(words) => match haul.find(bench.index, words, asked) {
       :found(first) => :found(first, asked)
+      :all_left_out => panic("no word was left out")
       :nothing(hopeless) => :nothing(words, hopeless)
     }
   }

@@ -1,11 +1,12 @@
-import ./census { census }
+import ./census { census, weeded }
 import ./notation
 import ./samples { Cuts }
 
 fn words_of(text: Str) -> List<Text> { text.words().list().map(word => "{word}") }
 
-fn haul_of(joints: Joints, text: Str, leg_count: Int) -> Haul {
-  :found(haul) = find(joints, words_of(text), leg_count) else panic("none has {text}")
+fn haul_of(joints: Joints, text: Str, leg_count: Int, but_not: Str = "") -> Haul {
+  :found(haul) = find(joints, words_of(text), leg_count, unwanted: words_of(but_not))
+    else panic("none has {text}")
   haul
 }
 
@@ -37,12 +38,37 @@ test hopeless_in {
   "bamboo tornado"    => []
 }
 
+fn answer_to(text: Str, but_not: Str, leg_count: Int) -> Text {
+  match find(Joints(), words_of(text), leg_count, unwanted: words_of(but_not)) {
+    :found(haul) => "{haul.showing.size} on {haul.leg_count}"
+    :all_left_out => "all left out"
+    :nothing(hopeless) => "hopeless: [{hopeless.join(" ")}]"
+  }
+}
+
+test answer_to {
+  "happy birthday", "unhappy", 3           => "2 on 3"
+  "happy birthday", "unhappy pus", 2       => "1 on 3"
+  "happy birthday", "unhappy pus soppy", 3 => "6 on 4"
+  "love you", "bayou", 2                   => "6 on 3"
+  "beeswax", "bees", 4                     => "all left out"
+  "beeswax elephant", "bees", 4            => "hopeless: [elephant]"
+  "bamboo tornado", "bam", 4               => "hopeless: []"
+}
+
 // CAT and DOG have twelve, so their last batch is a full one.
 test "batches of six go through every elephant once, and the last says that it's the last" {
   (joints, cuts) = (Joints(), Cuts())
-  (text, leg_count) = each(("happy birthday", 3), ("love you", 2), ("cat dog", 2), ("car pet", 2))
-  expected = census(cuts, words_of(text), leg_count)
-  var haul = haul_of(joints, text, leg_count), seen = List<Text>()
+  (text, but_not, leg_count) = each(
+    ("happy birthday", "", 3),
+    ("love you", "", 2),
+    ("cat dog", "", 2),
+    ("car pet", "", 2),
+    ("happy birthday", "today pus", 3),
+    ("car pet", "pets cars scar", 2),
+  )
+  expected = weeded(census(cuts, words_of(text), leg_count), words_of(but_not))
+  var haul = haul_of(joints, text, leg_count, but_not: but_not), seen = List<Text>()
   loop {
     expect haul.showing.size == min(6, expected.size - seen.size)
     seen += codes(haul.showing)

@@ -48,7 +48,7 @@ pub type Hunt {
 }
 
 pub fn Hunt.new(joints: Joints, unwanted: [Text] = []) -> Hunt {
-  claim result.is_ready(joints)
+  claim result.is_ready(joints) and result.unwanted() == unwanted
 
   Hunt {
     routes: Routes(joints, unwanted),
@@ -66,11 +66,16 @@ pub spec fn has_all(trick: Trick, words: [Text]) -> Bool {
   }
 }
 
-pub spec fn suits(trick: Trick, words: [Text], leg_count: Int) -> Bool {
-  trick.draft.legs.size == leg_count and has_all(trick, words)
+pub spec fn has_none(trick: Trick, words: [Text]) -> Bool {
+  (every leg in trick.draft.legs { not words.has(leg.word()) })
+    and every leg in slide(trick.draft.legs) { not words.has(leg.word()) }
 }
 
-// A trick on this many legs that has all the words, and isn't one of those that are known.
+pub spec fn suits(trick: Trick, words: [Text], unwanted: [Text], leg_count: Int) -> Bool {
+  trick.draft.legs.size == leg_count and has_all(trick, words) and has_none(trick, unwanted)
+}
+
+// A trick on this many legs that has all the words and no unwanted one, and isn't known.
 pub fn Hunt.another(
   edit self,
   joints: Joints,
@@ -79,11 +84,11 @@ pub fn Hunt.another(
   known: [Trick],
 ) -> Trick? {
   proved require @is_ready(joints) and every trick in known { trick.draft.legs.size == leg_count }
-  claim @is_ready(joints)
-  claim if result is some(trick) { suits(trick, words, leg_count) and not known.has(trick) }
+  claim @is_ready(joints) and @unwanted() == old @unwanted()
+  claim if result is some(trick) { suits(trick, words, @unwanted(), leg_count) and not known.has(trick) }
   claim if result is none {
     every rival: Trick {
-      if suits(rival, words, leg_count) { known.has(rival) }
+      if suits(rival, words, @unwanted(), leg_count) { known.has(rival) }
     }
   }
 
@@ -103,7 +108,7 @@ pub fn Hunt.another(
   }
 
   prove every rival: Trick {
-    if suits(rival, words, leg_count) { known.has(rival) }
+    if suits(rival, words, @unwanted(), leg_count) { known.has(rival) }
   } by {
     sets_out(joints, rival, words)
     is_known(rival, known, twins)
@@ -119,7 +124,7 @@ fn checked(
   leg_count: Int,
   known: [Trick],
 ) -> Trick {
-  claim suits(result, words, leg_count) and not known.has(result)
+  claim suits(result, words, unwanted, leg_count) and not known.has(result)
 
   trick = Trick.of(draft_from(chain)) else panic("the search keeps the rules")
   (standing, slid) = (trick.draft.legs, slide(trick.draft.legs))
