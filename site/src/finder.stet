@@ -7,14 +7,13 @@ import ./gallery { Card }
 import ./haul { Haul }
 import ./notation
 import ./trick { Trick }
-import ./wish
+import ./wish { Fault }
 import ./word_list { WordList }
 
 // `asked` is how many legs the elephant on the stage had.
 type Result =
   | not_asked
-  | blank
-  | refused(is_too_many: Bool, unlisted: List<Text>)
+  | refused(List<Fault>)
   | nothing(words: List<Text>, hopeless: List<Text>)
   | found(haul: Haul, asked: Int)
 
@@ -36,10 +35,9 @@ fn search() {
   claim bench.look_at never called
 
   asked = bench.draft.legs.size
-  @latest = match wish.read(@typed) {
-    :blank => :blank
-    :refused(is_too_many, unlisted) => :refused(is_too_many, unlisted)
-    :words(words) => match haul.find(bench.index, words, asked) {
+  @latest = match wish.read(@typed, "") {
+    :refused(faults) => :refused(faults)
+    :words(words, _) => match haul.find(bench.index, words, asked) {
       :found(first) => :found(first, asked)
       :all_left_out => panic("no word was left out")
       :nothing(hopeless) => :nothing(words, hopeless)
@@ -107,17 +105,7 @@ view Find(trick: Trick, words: [Text]) {
 fn report(result: Result) -> Text {
   match result {
     :not_asked => ""
-    :blank => "There are no words to look for. Give one, two or three."
-    :refused(is_too_many, unlisted) => {
-      var faults = List<Text>()
-      if is_too_many { faults.push("That's too many words. Give up to three.") }
-      if not unlisted.is_empty() {
-        verb = if unlisted.size == 1 { "is" } else { "are" }
-        faults.push("{in_a_row(unlisted.map(word => "“{word}”"), "and")} {verb} not listed.")
-      }
-
-      faults.join(" ")
-    }
+    :refused(faults) => faults.map(fault => explained(fault)).join(" ")
     :nothing(words, []) => "{in_capitals(words, "and")} don't fit together in any elephant."
     :nothing(_, hopeless) => "No elephant can have {in_capitals(hopeless, "or")}, even alone."
     :found(found, asked) => {
@@ -136,6 +124,22 @@ fn report(result: Result) -> Text {
       text
     }
   }
+}
+
+fn explained(fault: Fault) -> Text {
+  match fault {
+    :no_words => "There are no words to look for. Give one, two or three."
+    :too_many => "That's too many words. Give up to three."
+    :unlisted(words) => "{quoted_with_verb(words)} not listed."
+    :too_many_unwanted => "“But not” has too many words. Give it up to six."
+    :unlisted_unwanted(words) => "In “But not”, {quoted_with_verb(words)} not listed."
+    :in_both(words) => "{quoted_with_verb(words)} in both fields."
+  }
+}
+
+fn quoted_with_verb(words: [Text]) -> Text {
+  verb = if words.size == 1 { "is" } else { "are" }
+  "{in_a_row(words.map(word => "“{word}”"), "and")} {verb}"
 }
 
 fn spelled(leg_count: Int) -> Str { ["two", "three", "four", "five", "six"][leg_count - 2] }
