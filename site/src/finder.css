@@ -1,8 +1,8 @@
 .finder { padding-bottom: 0.8rem; border-bottom: 1px solid var(--border) }
-form { display: grid; grid-template-columns: minmax(0, 1fr) auto; gap: 0.2rem 0.4rem }
-label { grid-column: 1 / -1; margin: 0; font: 700 0.95rem var(--font-heading) }
+form { display: grid; grid-template-columns: auto minmax(0, 1fr); align-items: center; gap: 0.4rem 0.6rem }
+label { margin: 0; font: 700 0.95rem var(--font-heading) }
 input { width: 100%; font-size: 16px }
-form button { margin: 0; padding-inline: 0.6rem; white-space: nowrap }
+form button { grid-column: 2; justify-self: start; margin: 0; padding-inline: 0.6rem; white-space: nowrap }
 
 .outcome { display: flex; align-items: center; gap: 0.5rem }
 .outcome:has(.report:not(:empty)) { margin-top: 0.5rem }
@@ -14,7 +14,3 @@ li { margin: 0 }
 .pose { display: block; font-size: 0.7rem; font-weight: 400 }
 .pose.standing { color: var(--teal) }
 .pose.slid { margin-top: 0.25rem; padding-top: 0.25rem; border-top: 1px dashed var(--input); color: var(--ochre) }
-
-@media (max-width: 24rem) {
-  form :global(svg) { display: none }
-}

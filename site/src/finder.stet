@@ -1,4 +1,4 @@
-// The part of the workshop that finds elephants that have the player's words.
+// The part of the workshop that finds elephants that have the player's words, but not some others.
 import icons { Icon }
 import widgets/toasts
 import ./bench
@@ -14,10 +14,12 @@ import ./word_list { WordList }
 type Result =
   | not_asked
   | refused(List<Fault>)
+  | all_left_out(words: List<Text>, unwanted: List<Text>)
   | nothing(words: List<Text>, hopeless: List<Text>)
   | found(haul: Haul, asked: Int)
 
 var typed = ""
+var but_not = ""
 var latest = Result.not_asked
 
 pub fn has_word(word: Str) -> Bool { wish.has(@typed, word) }
@@ -35,11 +37,11 @@ fn search() {
   claim bench.look_at never called
 
   asked = bench.draft.legs.size
-  @latest = match wish.read(@typed, "") {
+  @latest = match wish.read(@typed, @but_not) {
     :refused(faults) => :refused(faults)
-    :words(words, _) => match haul.find(bench.index, words, asked) {
+    :words(words, unwanted) => match haul.find(bench.index, words, asked, unwanted: unwanted) {
       :found(first) => :found(first, asked)
-      :all_left_out => panic("no word was left out")
+      :all_left_out => :all_left_out(words, unwanted)
       :nothing(hopeless) => :nothing(words, hopeless)
     }
   }
@@ -69,6 +71,16 @@ pub view Finder() {
         spellcheck="false"
         enterkeyhint="search"
         value={edit @typed}
+      />
+      <label for="but-not">"But not"</label>
+      <input
+        id="but-not"
+        placeholder="any to leave out"
+        autocomplete="off"
+        autocapitalize="none"
+        spellcheck="false"
+        enterkeyhint="search"
+        value={edit @but_not}
       />
       <button><Icon name={icons.search}/>"Find elephants"</button>
     </form>
@@ -106,13 +118,23 @@ fn report(result: Result) -> Text {
   match result {
     :not_asked => ""
     :refused(faults) => faults.map(fault => explained(fault)).join(" ")
+    :all_left_out(words, unwanted) => {
+      wanted = in_capitals(words, "and")
+      "Every elephant that has {wanted} also has {in_capitals(unwanted, "or")}, so none is left."
+    }
     :nothing(words, []) => "{in_capitals(words, "and")} don't fit together in any elephant."
     :nothing(_, hopeless) => "No elephant can have {in_capitals(hopeless, "or")}, even alone."
     :found(found, asked) => {
       legs = "{spelled(found.leg_count)} legs"
-      var text = "Found with {in_capitals(found.words, "and")}, on {legs}."
+      (without, such) = if found.unwanted.is_empty() {
+        ("", "")
+      } else {
+        (", but not {in_capitals(found.unwanted, "or")}", " like that")
+      }
+
+      var text = "Found with {in_capitals(found.words, "and")}{without}, on {legs}."
       if found.leg_count != asked {
-        text += " None stands on {spelled(asked)}, so {legs} were needed."
+        text += " None{such} stands on {spelled(asked)}, so {legs} were needed."
       }
 
       if found.is_all {

@@ -10,6 +10,11 @@ fn look_for(tab: BrowserTab, words: Str) {
   tab.click("Find elephants")
 }
 
+fn look_for_but_not(tab: BrowserTab, words: Str, but_not: Str) {
+  tab.type("But not", but_not)
+  look_for(tab, words)
+}
+
 fn said(tab: BrowserTab) -> Text { tab.texts(css(".report")).join("") }
 
 // The words beneath each picture, as in "loved bayou / love bad you".
@@ -23,6 +28,10 @@ fn all_have(tab: BrowserTab, words: Str, leg_count: Int) -> Bool {
     shown = find.words().list()
     shown.find("/") == leg_count and words.words().list().all(word => shown.has(word))
   })
+}
+
+fn none_has(tab: BrowserTab, words: Str) -> Bool {
+  finds(tab).all(find => not words.words().list().any(word => find.words().list().has(word)))
 }
 
 test "Enter finds the one elephant that has QUESTION and ANSWER, and picks those out" {
@@ -72,7 +81,7 @@ test "a new search starts over, and the order of its words doesn't matter" {
 test "it all works by the keyboard, and the last More leaves the focus on the elephants" {
   tab = open_tab(two_legs)
   tab.type("Your words", "cat dog")
-  for key in ["enter", "tab", "tab"] { tab.press(key) }
+  for key in ["enter", "tab", "tab", "tab"] { tab.press(key) }
   expect tab.is_focused("More")
   tab.press("enter")
   expect tab.is_disabled("More") and tab.is_focused(css("#found"))
@@ -148,12 +157,12 @@ test "six-legged elephants and a long word that isn't listed fit a phone" {
   set_time_limit(120s)
   tab = open_tab("/?trick=pen-cil.coun-ter.plan-et.po-rtal.mo-ose.ch-art")
   tab.resize(360, 800)
-  look_for(tab, "nimbus")
+  look_for_but_not(tab, "nimbus", each("", "birthday elephant mountain question umbrella children"))
   expect finds(tab).size == 6 and all_have(tab, "nimbus", 6)
   expect not tab.overflows_horizontally(css("html, .finder, .poster, .name"))
   tab.click("More")
   expect finds(tab).size == 6 and all_have(tab, "nimbus", 6)
-  look_for(tab, "w".repeat(200))
+  look_for_but_not(tab, "w".repeat(200), "m".repeat(200))
   expect not tab.overflows_horizontally(css("html, .finder"))
 }
 
@@ -199,14 +208,131 @@ test "picking a suggestion after pressing a word doesn't put the focus in a fiel
 test "a found elephant is shared and printed without the search, which another tab doesn't see" {
   set_time_limit(120s)
   (tab, other) = (open_tab(two_legs), open_tab("/"))
-  look_for(tab, "love you")
+  look_for_but_not(tab, "love you", "bar")
   tab.click("Open loved, bayou, which slides to love, bad, you")
   tab.click("Copy a link")
   expect (tab.copied() else "").ends_with("/?trick=love-d.ba-you")
   wait(1s)
   expect finds(other) == [] and other.value("Top 1") == "copy"
   expect tab.is_visible(css(".found"))
+    and tab.is_visible("But not")
+    and other.value("But not") == ""
   tab.set_printing(true)
   expect not tab.is_visible(css(".found")) and not tab.is_visible("Your words")
+  expect not tab.is_visible("But not") and not tab.is_visible(css(".report"))
   expect legs_on_screen(tab, ".printout .picture") == "love/d ba/you"
+}
+
+test "Enter in But not finds elephants without its words, and leaves the stage alone" {
+  tab = open_tab("/")
+  tab.type("Your words", "happy birthday")
+  tab.press("tab")
+  expect tab.is_focused("But not")
+  tab.type("But not", "Unhappy, PUS unhappy")
+  tab.press("enter")
+  expect said(tab) == "Found with HAPPY and BIRTHDAY, but not UNHAPPY or PUS, on four legs."
+  expect finds(tab).size == 6
+    and all_have(tab, "happy birthday", 4)
+    and none_has(tab, "unhappy pus")
+  expect marked(tab, ".standing.good") == ["copycat", "tomato", "potter", "betray"]
+  expect marked(tab, " .mine") == [] and tab.is_disabled("Undo")
+}
+
+test "an end can be left out, part of a leg doesn't count, and More keeps its own But not" {
+  set_time_limit(120s)
+  tab = open_tab("/")
+  look_for(tab, "birthday")
+  alone = finds(tab)
+  expect alone.size == 6 and alone.all(find => find.contains("/ birth "))
+  look_for_but_not(tab, "birthday", "birth day")
+  tab.type("But not", "")
+  var seen = List<Text>()
+  for presses in 0..=3 {
+    if presses > 0 { tab.click("More") }
+    expect finds(tab).size == 6 and all_have(tab, "birthday", 4) and none_has(tab, "birth day")
+    seen += finds(tab)
+  }
+
+  expect Set.of(seen).size == 24
+  expect said(tab) == "Found with BIRTHDAY, but not BIRTH or DAY, on four legs. That's 24 so far."
+  tab.click("Find elephants")
+  expect finds(tab) == alone
+}
+
+test "a word of either pose leaves her out, and an empty But not changes nothing" {
+  tab = open_tab("/")
+  look_for(tab, "thank you")
+  six: List<Text> = [
+    "young slunk thatch clubroom / you slung thank clutch broom",
+    "youth tenant plank theater / you tenth plant thank eater",
+    "younger switch thank blithe / you swinger thatch blink the",
+    "bayou yank those nowhere / bay you thank noose where",
+    "youth forkful thank sunlight / you forth thankful sunk light",
+    "thanking flu yolk taper / thank fling you talk per",
+  ]
+  expect finds(tab) == six
+  look_for_but_not(tab, "thank you", "slunk eater")
+  expect finds(tab).size == 6 and all_have(tab, "thank you", 4) and none_has(tab, "slunk eater")
+}
+
+test "an elephant that's left out doesn't count toward the legs, or toward those being all" {
+  tab = open_tab("/?trick=slum-ber.bar-gain.re-mark")
+  look_for_but_not(tab, "happy birthday", "unhappy pus")
+  expect finds(tab) == ["soppy has birthday / so happy births day"]
+  expect said(tab)
+    == "Found with HAPPY and BIRTHDAY, but not UNHAPPY or PUS, on three legs. Those are all."
+  look_for_but_not(tab, "happy birthday", "unhappy day")
+  expect finds(tab).size == 6
+    and all_have(tab, "happy birthday", 4)
+    and none_has(tab, "unhappy day")
+  expect said(tab).ends_with("None like that stands on three, so four legs were needed.")
+}
+
+test "a But not that's refused or leaves none says why, and clears the earlier elephants" {
+  set_time_limit(120s)
+  tab = open_tab("/")
+  for (words, but_not, why) in [
+    ("happy birthday", "unhapy", "In “But not”, “unhapy” is not listed."),
+    ("happy birthday", "Happy", "“Happy” is in both fields."),
+    (
+      "happy birthday",
+      "cat dog hen fox owl bee ant",
+      "“But not” has too many words. Give it up to six.",
+    ),
+    (
+      "cat Xq",
+      "Zq CAT",
+      "“Xq” is not listed. In “But not”, “Zq” is not listed. “CAT” is in both fields.",
+    ),
+    (
+      "beeswax",
+      "bees cat",
+      "Every elephant that has BEESWAX also has BEES or CAT, so none is left.",
+    ),
+    ("beeswax elephant", "bees", "No elephant can have ELEPHANT, even alone."),
+  ] {
+    look_for_but_not(tab, "happy birthday", "cat dog hen fox owl bee")
+    expect all_have(tab, "happy birthday", 4)
+    look_for_but_not(tab, words, but_not)
+    expect (said(tab), finds(tab)) == (why, [])
+    expect not tab.is_visible("More")
+  }
+}
+
+test "But not doesn't affect the stage, the suggestions, Finish it or pressing a word" {
+  set_time_limit(120s)
+  tab = open_tab("/")
+  look_for_but_not(tab, "", "tomcat wildcat")
+  expect said(tab) == "There are no words to look for. Give one, two or three."
+  tab.click("Slide")
+  expect tab.texts(css(".count")) == ["5 legs"]
+  tab.click("tomcat")
+  expect (tab.value("Your words"), tab.value("But not")) == ("TOMCAT", "tomcat wildcat")
+  tab.click(css(".offered", text: "wild"))
+  expect marked(tab, ".standing.good") == ["wildcat", "tomato", "potter", "betray"]
+  tab.type("Foot 4", "")
+  tab.click("Finish it")
+  expect marked(tab, ".standing.good")[0] == "wildcat" and marked(tab, ".slid.good").size == 5
+  tab.reload()
+  expect tab.value("But not") == ""
 }

@@ -85,7 +85,10 @@ pub fn Hunt.another(
 ) -> Trick? {
   proved require @is_ready(joints) and every trick in known { trick.draft.legs.size == leg_count }
   claim @is_ready(joints) and @unwanted() == old @unwanted()
-  claim if result is some(trick) { suits(trick, words, @unwanted(), leg_count) and not known.has(trick) }
+  claim if result is some(trick) {
+    suits(trick, words, @unwanted(), leg_count) and not known.has(trick)
+  }
+
   claim if result is none {
     every rival: Trick {
       if suits(rival, words, @unwanted(), leg_count) { known.has(rival) }
