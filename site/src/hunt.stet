@@ -113,7 +113,7 @@ pub fn Hunt.another(
   prove every rival: Trick {
     if suits(rival, words, @unwanted(), leg_count) { known.has(rival) }
   } by {
-    sets_out(joints, rival, words)
+    sets_out(joints, rival, words, @unwanted())
     is_known(rival, known, twins)
   }
 
@@ -161,9 +161,9 @@ pub fn Hunt.tire_of(edit self, joints: Joints, trick: Trick) {
 // `twins` are the known chains that have all the pieces that were chosen so far.
 fn Hunt.extend(edit self, joints: Joints, fork: Fork, twins: [List<Piece>]) -> Outcome {
   proved require @is_sound(joints)
-  claim @is_sound(joints) and @barred == old @barred
+  claim @is_sound(joints) and @barred == old @barred and @unwanted() == old @unwanted()
   claim if result is :blocked(words) {
-    words.all(word => @barred.has(word)) and blocks(joints, words, fork, twins)
+    words.all(word => @barred.has(word)) and blocks(joints, @unwanted(), words, fork, twins)
   }
 
   last = if fork.last is some(number) { joints.pieces()[number] } else { "" }
@@ -176,10 +176,10 @@ fn Hunt.extend(edit self, joints: Joints, fork: Fork, twins: [List<Piece>]) -> O
   link = fork.link - 1
   var choices = @choices_at(joints, fork, last), blockers = List<Word>()
   while choices.pop(is_cheaper) is some(choice) {
-    invariant @is_sound(joints) and @barred == old @barred
+    invariant @is_sound(joints) and @barred == old @barred and @unwanted() == old @unwanted()
     invariant blockers.all(word => @barred.has(word))
     invariant every rival: Trick {
-      if passes(joints, rival, fork) {
+      if passes(joints, @unwanted(), rival, fork) {
         has_choice(choices.items(), joints.number_of(piece_in(rival, link)))
           or makes_one_of(rival, blockers, fork.link)
           or is_among(rival, twins, fork.link)
@@ -196,12 +196,13 @@ fn Hunt.extend(edit self, joints: Joints, fork: Fork, twins: [List<Piece>]) -> O
     :blocked(words) = outcome else return :out_of_patience
     add_new(edit blockers, words)
     prove every rival: Trick {
-      if passes(joints, rival, fork) and joints.number_of(piece_in(rival, link)) == choice.number {
+      if passes(joints, @unwanted(), rival, fork)
+          and joints.number_of(piece_in(rival, link)) == choice.number {
         makes_one_of(rival, blockers, fork.link) or is_among(rival, twins, fork.link)
       }
     } by {
-      goes_on(joints, rival, fork, last, choice.number, next.missing)
-      prove passes(joints, rival, next)
+      goes_on(joints, @unwanted(), rival, fork, last, choice.number, next.missing)
+      prove passes(joints, @unwanted(), rival, next)
       prove if is_among(rival, closer, link) { is_among(rival, twins, fork.link) }
     }
   }
@@ -212,16 +213,17 @@ fn Hunt.extend(edit self, joints: Joints, fork: Fork, twins: [List<Piece>]) -> O
 // Makes `word`, and goes on from `next`.
 fn Hunt.step(edit self, joints: Joints, word: Word, next: Fork, twins: [List<Piece>]) -> Outcome {
   proved require @is_sound(joints)
-  claim @is_sound(joints) and @barred == old @barred
+  claim @is_sound(joints) and @barred == old @barred and @unwanted() == old @unwanted()
   claim if result is :blocked(words) {
-    words.all(other => @barred.has(other)) and blocks_step(joints, words, word, next, twins)
+    words.all(other => @barred.has(other))
+      and blocks_step(joints, @unwanted(), words, word, next, twins)
   }
 
   repeat = Word { pose: word.pose.other(), text: word.text }
   if @dead_ends.get(next) is some(known)
       and known.all(other => other == repeat or @barred.has(other)) {
     others = known.filter(other => other != repeat)
-    proof needs_no_repeat(joints, known, others, word, next, twins)
+    proof needs_no_repeat(joints, @unwanted(), known, others, word, next, twins)
     return :blocked(others)
   }
 
@@ -236,7 +238,7 @@ fn Hunt.step(edit self, joints: Joints, word: Word, next: Fork, twins: [List<Pie
   // A twin only blocks her own way here, and the fork may be open to those that come by another.
   if twins.is_empty() { @dead_ends[next] = words }
   others = words.filter(other => other != repeat)
-  proof needs_no_repeat(joints, words, others, word, next, twins)
+  proof needs_no_repeat(joints, @unwanted(), words, others, word, next, twins)
   :blocked(others)
 }
 
@@ -250,9 +252,9 @@ fn is_cheaper(a: Choice, b: Choice) -> Bool { a.rank < b.rank }
 fn Hunt.choices_at(edit self, joints: Joints, fork: Fork, last: Piece) -> Heap<Choice> {
   proved require @is_sound(joints) and fork.link > 0
   proved require last == if fork.last is some(number) { joints.pieces()[number] } else { "" }
-  claim @is_sound(joints) and @barred == old @barred
+  claim @is_sound(joints) and @barred == old @barred and @unwanted() == old @unwanted()
   claim every rival: Trick {
-    if passes(joints, rival, fork) {
+    if passes(joints, @unwanted(), rival, fork) {
       has_choice(result.items(), joints.number_of(piece_in(rival, fork.link - 1)))
     }
   }
@@ -274,7 +276,8 @@ fn Hunt.choices_at(edit self, joints: Joints, fork: Fork, last: Piece) -> Heap<C
 fn ways_on(edit routes: Routes, joints: Joints, fork: Fork, last: Piece) -> List<Way> {
   proved require routes.are_sound(joints) and fork.link > 0
   proved require last == if fork.last is some(number) { joints.pieces()[number] } else { "" }
-  claim routes.are_sound(joints) and are_all_ways(joints, result, fork)
+  claim routes.are_sound(joints) and routes.unwanted == old routes.unwanted
+  claim are_all_ways(joints, routes.unwanted.words, result, fork)
 
   link = fork.link - 1
   routes.map_out(joints, Goal { link, words: fork.missing })
@@ -288,12 +291,13 @@ fn ways_on(edit routes: Routes, joints: Joints, fork: Fork, last: Piece) -> List
     joints.ends[..]
   }
 
+  unwanted = routes.unwanted.words
   usual = routes.row(Goal { link, words: fork.missing })
   var ways = List<Way>()
   for done, joint in partners {
     invariant every rival: Trick {
       every earlier in partners[..done] {
-        if passes(joints, rival, fork)
+        if passes(joints, unwanted, rival, fork)
             and joints.number_of(piece_in(rival, link)) == earlier.partner {
           any way in ways { way.number == earlier.partner }
         }
@@ -301,7 +305,6 @@ fn ways_on(edit routes: Routes, joints: Joints, fork: Fork, last: Piece) -> List
     }
 
     made = word_at(fork.link, joints.pieces()[joint.partner], last).text
-    if routes.unwanted.words.has(made) { continue }
     cost = if fork.missing.has(made) {
       routes.row(Goal { link, words: without(fork.missing, made) }).costs[joint.partner]
     } else {
@@ -309,21 +312,22 @@ fn ways_on(edit routes: Routes, joints: Joints, fork: Fork, last: Piece) -> List
     }
 
     prove every rival: Trick {
-      if passes(joints, rival, fork) and joints.number_of(piece_in(rival, link)) == joint.partner {
-        cost != unreachable
+      if passes(joints, unwanted, rival, fork)
+          and joints.number_of(piece_in(rival, link)) == joint.partner {
+        cost != unreachable and not unwanted.has(made)
       }
     } by {
       rest = if fork.missing.has(made) { without(fork.missing, made) } else { fork.missing }
-      goes_on(joints, rival, fork, last, joint.partner, rest)
+      goes_on(joints, unwanted, rival, fork, last, joint.partner, rest)
     }
 
-    if cost == unreachable { continue }
+    if cost == unreachable or unwanted.has(made) { continue }
     dullness = Int(cost) + joint.dullness + rarity(made)
     ways.push(Way { number: joint.partner, made, dullness })
   }
 
   prove every rival: Trick {
-    if passes(joints, rival, fork) {
+    if passes(joints, unwanted, rival, fork) {
       any way in ways { joints.number_of(piece_in(rival, link)) == way.number }
     }
   } by {

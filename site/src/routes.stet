@@ -67,6 +67,8 @@ fn Unwanted.new(joints: Joints, words: [Text]) -> Unwanted {
 
 // Whether the piece `from` at `link` makes one of the words with the piece `to` after it.
 inline fn Unwanted.is_made_by(self, joints: Joints, link: Size, from: Size, to: Size) -> Bool {
+  claim if result { @rules_out(joints, link, from, to) }
+
   @is_part[from]
     and @is_part[to]
     and @words.has(word_at(link + 1, joints.pieces()[from], joints.pieces()[to]).text)
@@ -84,7 +86,7 @@ pub fn Routes.row(self, goal: Goal) -> read Row { @rows.get(goal) else panic("it
 // Works out the goal's row, and all those that it rests on.
 pub fn Routes.map_out(edit self, joints: Joints, goal: Goal) {
   proved require @are_sound(joints)
-  claim @are_sound(joints)
+  claim @are_sound(joints) and @unwanted == old @unwanted
 
   if @rows.has(goal) { return }
   if goal.link == 0 {
@@ -97,18 +99,19 @@ pub fn Routes.map_out(edit self, joints: Joints, goal: Goal) {
   @map_out(joints, same)
   var row = by_any_word(joints, @unwanted, @row(same), link)
   prove every rival: Trick {
-    if meets(rival, goal) and not goal.words.has(word_in(rival, goal.link).text) {
+    if meets(rival, @unwanted.words, goal) and not goal.words.has(word_in(rival, goal.link).text) {
       row.admits(joints, goal.link, rival)
     }
   } by {
     has_the_rest_by(rival, goal.words, goal.words, goal.link)
-    prove meets(rival, same)
+    prove meets(rival, @unwanted.words, same)
   }
 
   for done, word in goal.words {
-    invariant @are_sound(joints)
+    invariant @are_sound(joints) and @unwanted == old @unwanted
     invariant every rival: Trick {
-      if meets(rival, goal) and not goal.words[done..].has(word_in(rival, goal.link).text) {
+      if meets(rival, @unwanted.words, goal)
+          and not goal.words[done..].has(word_in(rival, goal.link).text) {
         row.admits(joints, goal.link, rival)
       }
     }
@@ -117,12 +120,12 @@ pub fn Routes.map_out(edit self, joints: Joints, goal: Goal) {
     @map_out(joints, rest)
     row.reach_by(joints, word, @row(rest), link)
     prove every rival: Trick {
-      if meets(rival, goal) and word_in(rival, goal.link).text == word {
+      if meets(rival, @unwanted.words, goal) and word_in(rival, goal.link).text == word {
         row.admits(joints, goal.link, rival)
       }
     } by {
       has_the_rest_by(rival, goal.words, rest.words, goal.link)
-      prove meets(rival, rest)
+      prove meets(rival, @unwanted.words, rest)
     }
   }
 
@@ -131,13 +134,14 @@ pub fn Routes.map_out(edit self, joints: Joints, goal: Goal) {
 
 fn at_the_tail(joints: Joints, words: [Text], unwanted: [Text]) -> Row {
   claim every rival: Trick {
-    if has_by(rival, words, 0) { result.admits(joints, 0, rival) }
+    if has_by(rival, words, 0) and avoids(rival, unwanted) { result.admits(joints, 0, rival) }
   }
 
   var row = Row(joints)
   for done, end in joints.ends {
     invariant every earlier in joints.ends[..done] {
-      if words.all(word => word == joints.pieces()[earlier.partner]) {
+      if words.all(word => word == joints.pieces()[earlier.partner])
+          and not unwanted.has(joints.pieces()[earlier.partner]) {
         earlier.partner < row.costs.size and row.costs[earlier.partner] <= most_dullness
       }
     }
@@ -149,7 +153,7 @@ fn at_the_tail(joints: Joints, words: [Text], unwanted: [Text]) -> Row {
   }
 
   prove every rival: Trick {
-    if has_by(rival, words, 0) { row.admits(joints, 0, rival) }
+    if has_by(rival, words, 0) and avoids(rival, unwanted) { row.admits(joints, 0, rival) }
   } by {
     is_among_choices(joints, rival, 0)
     prove word_in(rival, 0).text == piece_in(rival, 0)
@@ -161,7 +165,9 @@ fn at_the_tail(joints: Joints, words: [Text], unwanted: [Text]) -> Row {
 // `before` is a row at `link`, and the result is one link further on.
 fn by_any_word(joints: Joints, unwanted: Unwanted, before: Row, link: Size) -> Row {
   claim every rival: Trick {
-    if link + 1 < 2 * rival.draft.legs.size and before.admits(joints, link, rival) {
+    if link + 1 < 2 * rival.draft.legs.size
+        and before.admits(joints, link, rival)
+        and avoids(rival, unwanted.words) {
       result.admits(joints, link + 1, rival)
     }
   }
@@ -173,6 +179,7 @@ fn by_any_word(joints: Joints, unwanted: Unwanted, before: Row, link: Size) -> R
       if before.costs[earlier] != unreachable {
         every joint in joints.partners(earlier, side) {
           row.has_step(before, earlier, joint.partner)
+            or unwanted.rules_out(joints, link, earlier, joint.partner)
         }
       }
     }
@@ -183,6 +190,7 @@ fn by_any_word(joints: Joints, unwanted: Unwanted, before: Row, link: Size) -> R
       invariant row.includes(so_far)
       invariant every earlier in joints.partners(from, side)[..done] {
         row.has_step(before, from, earlier.partner)
+          or unwanted.rules_out(joints, link, from, earlier.partner)
       }
 
       if unwanted.is_made_by(joints, link, from, joint.partner) { continue }
@@ -191,11 +199,14 @@ fn by_any_word(joints: Joints, unwanted: Unwanted, before: Row, link: Size) -> R
   }
 
   prove every rival: Trick {
-    if link + 1 < 2 * rival.draft.legs.size and before.admits(joints, link, rival) {
+    if link + 1 < 2 * rival.draft.legs.size
+        and before.admits(joints, link, rival)
+        and avoids(rival, unwanted.words) {
       row.admits(joints, link + 1, rival)
     }
   } by {
     is_among_choices(joints, rival, link + 1)
+    prove not unwanted.words.has(word_in(rival, link + 1).text)
     steps_on(joints, before, row, link, rival)
   }
 

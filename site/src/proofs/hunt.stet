@@ -3,14 +3,17 @@
 // if that's blocked, every rival is known.
 part of hunt
 
-import ../chains { has_the_rest_by, is_among_choices, never_repeats, word_is_a_leg }
+import ../chains { avoids, has_the_rest_by, is_among_choices, never_repeats, word_is_a_leg }
 import ../joints { are_partners, offers }
 import ../lexicon
 
-spec fn passes(joints: Joints, rival: Trick, fork: Fork) -> Bool {
+spec fn passes(joints: Joints, unwanted: [Text], rival: Trick, fork: Fork) -> Bool {
   head = 2 * rival.draft.legs.size
   last = if fork.link == head { none } else { joints.number_of(piece_in(rival, fork.link)) }
-  fork.link <= head and fork.last == last and has_by(rival, fork.missing, fork.link)
+  fork.link <= head
+    and fork.last == last
+    and has_by(rival, fork.missing, fork.link)
+    and avoids(rival, unwanted)
 }
 
 spec fn makes_one_of(rival: Trick, words: [Word], up_to: Size) -> Bool {
@@ -24,9 +27,15 @@ spec fn is_among(rival: Trick, twins: [List<Piece>], link: Size) -> Bool {
   }
 }
 
-spec fn blocks(joints: Joints, words: [Word], fork: Fork, twins: [List<Piece>]) -> Bool {
+spec fn blocks(
+  joints: Joints,
+  unwanted: [Text],
+  words: [Word],
+  fork: Fork,
+  twins: [List<Piece>],
+) -> Bool {
   every rival: Trick {
-    if passes(joints, rival, fork) {
+    if passes(joints, unwanted, rival, fork) {
       makes_one_of(rival, words, fork.link) or is_among(rival, twins, fork.link)
     }
   }
@@ -35,6 +44,7 @@ spec fn blocks(joints: Joints, words: [Word], fork: Fork, twins: [List<Piece>]) 
 // The same, for just the rivals that come to `next` by making `word`.
 spec fn blocks_step(
   joints: Joints,
+  unwanted: [Text],
   words: [Word],
   word: Word,
   next: Fork,
@@ -42,16 +52,16 @@ spec fn blocks_step(
 ) -> Bool {
   every rival: Trick {
     if next.link < 2 * rival.draft.legs.size
-        and passes(joints, rival, next)
+        and passes(joints, unwanted, rival, next)
         and word_in(rival, next.link + 1) == word {
       makes_one_of(rival, words, next.link + 1) or is_among(rival, twins, next.link)
     }
   }
 }
 
-spec fn are_all_ways(joints: Joints, ways: [Way], fork: Fork) -> Bool {
+spec fn are_all_ways(joints: Joints, unwanted: [Text], ways: [Way], fork: Fork) -> Bool {
   every rival: Trick {
-    if passes(joints, rival, fork) {
+    if passes(joints, unwanted, rival, fork) {
       any way in ways {
         joints.number_of(piece_in(rival, fork.link - 1)) == way.number
       }
@@ -61,8 +71,8 @@ spec fn are_all_ways(joints: Joints, ways: [Way], fork: Fork) -> Bool {
 
 spec fn Hunt.is_sound(self, joints: Joints) -> Bool {
   @routes.are_sound(joints)
-    and (every fork, ways in @ways { are_all_ways(joints, ways, fork) })
-    and every fork, words in @dead_ends { blocks(joints, words, fork, []) }
+    and (every fork, ways in @ways { are_all_ways(joints, @unwanted(), ways, fork) })
+    and every fork, words in @dead_ends { blocks(joints, @unwanted(), words, fork, []) }
 }
 
 pub spec fn Hunt.is_ready(self, joints: Joints) -> Bool { @is_sound(joints) and @barred.is_empty() }
@@ -70,18 +80,19 @@ pub spec fn Hunt.is_ready(self, joints: Joints) -> Bool { @is_sound(joints) and 
 // A rival that makes `word` can't repeat it, so one of the other words has to be what blocks her.
 proof fn needs_no_repeat(
   joints: Joints,
+  unwanted: [Text],
   words: [Word],
   others: [Word],
   word: Word,
   next: Fork,
   twins: [List<Piece>],
 ) {
-  require blocks(joints, words, next, twins)
+  require blocks(joints, unwanted, words, next, twins)
   require every other in words {
     other == Word { pose: word.pose.other(), text: word.text } or others.has(other)
   }
 
-  claim blocks_step(joints, others, word, next, twins)
+  claim blocks_step(joints, unwanted, others, word, next, twins)
 
   prove every rival: Trick {
     every link in 0..=next.link {
@@ -99,13 +110,14 @@ proof fn needs_no_repeat(
 // A rival goes on from a fork by her own next piece, and makes the word that the search would.
 proof fn goes_on(
   joints: Joints,
+  unwanted: [Text],
   rival: Trick,
   fork: Fork,
   last: Piece,
   number: Size,
   rest: List<Text>,
 ) {
-  require fork.link > 0 and passes(joints, rival, fork)
+  require fork.link > 0 and passes(joints, unwanted, rival, fork)
   require last == if fork.last is some(chosen) { joints.pieces()[chosen] } else { "" }
   require joints.number_of(piece_in(rival, fork.link - 1)) == number
 
@@ -120,10 +132,16 @@ proof fn goes_on(
   is_among_choices(joints, rival, fork.link)
 }
 
-// Each of her legs, in either pose, is a word along her chain.
-proof fn sets_out(joints: Joints, rival: Trick, words: [Text]) {
-  require has_all(rival, words)
-  claim has_by(rival, words, 2 * rival.draft.legs.size)
+// Each of her legs, in either pose, is a word along her chain, and it has no other words.
+proof fn sets_out(joints: Joints, rival: Trick, words: [Text], unwanted: [Text]) {
+  require has_all(rival, words) and has_none(rival, unwanted)
+  claim has_by(rival, words, 2 * rival.draft.legs.size) and avoids(rival, unwanted)
+
+  prove every link in 0..=2 * rival.draft.legs.size {
+    not unwanted.has(word_in(rival, link).text)
+  } by {
+    word_is_a_leg(rival, link)
+  }
 
   prove every place in 0..rival.draft.legs.size {
     word_in(rival, 2 * place + 1).text == rival.draft.legs[place].word()

@@ -1,5 +1,5 @@
 // Why no trick is ruled out. Each row admits the piece that any rival has at its link, so long as
-// she has made its words by then.
+// she has made its words by then, and has no unwanted one.
 part of routes
 
 import ../chains { never_turns_back }
@@ -28,6 +28,12 @@ spec fn Row.has_step(self, before: Row, from: Size, to: Size) -> Bool {
   }
 }
 
+spec fn Unwanted.rules_out(self, joints: Joints, link: Size, from: Size, to: Size) -> Bool {
+  first = joints.pieces().get(from) else return false
+  second = joints.pieces().get(to) else return false
+  @words.has(if side_at(link) == :top { first + second } else { second + first })
+}
+
 spec fn Row.has_cut(
   self,
   joints: Joints,
@@ -50,18 +56,20 @@ spec fn Row.admits(self, joints: Joints, link: Int, rival: Trick) -> Bool {
   @leads(joints.number_of(piece_in(rival, link - 1)), to, (link + 1) * most_dullness)
 }
 
-pub spec fn meets(rival: Trick, goal: Goal) -> Bool {
-  goal.link < 2 * rival.draft.legs.size and has_by(rival, goal.words, goal.link)
+pub spec fn meets(rival: Trick, unwanted: [Text], goal: Goal) -> Bool {
+  goal.link < 2 * rival.draft.legs.size
+    and has_by(rival, goal.words, goal.link)
+    and avoids(rival, unwanted)
 }
 
-pub spec fn is_hopeful(joints: Joints, goal: Goal, row: Row) -> Bool {
+pub spec fn is_hopeful(joints: Joints, unwanted: [Text], goal: Goal, row: Row) -> Bool {
   every rival: Trick {
-    if meets(rival, goal) { row.admits(joints, goal.link, rival) }
+    if meets(rival, unwanted, goal) { row.admits(joints, goal.link, rival) }
   }
 }
 
 pub spec fn Routes.are_sound(self, joints: Joints) -> Bool {
-  every goal, row in @rows { is_hopeful(joints, goal, row) }
+  every goal, row in @rows { is_hopeful(joints, @unwanted.words, goal, row) }
 }
 
 // A row that has a rival's step admits her, if the one before did.
