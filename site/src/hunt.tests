@@ -110,6 +110,29 @@ test "any three of an elephant's words find one as large as she is" {
   }
 }
 
+test "a large elephant is never lost by leaving out words that she doesn't have" {
+  set_time_limit(120s)
+  (joints, cuts, leg_count) = (Joints(), Cuts(), each(4..=6))
+  var rng = random.new(leg_count), unwanted = List<Text>()
+  draft = cuts.random_trick(leg_count, edit rng)
+  hers = draft.words_in(:standing) + draft.words_in(:slid)
+  words = rng.sample(hers, 3)
+  for _ in 0..=6 {
+    [code] = hunted(joints, words, leg_count, limit: 1, unwanted: unwanted) else panic("she's lost")
+    shown = words_in(code)
+    expect words.all(word => shown.has(word)) and not unwanted.any(word => shown.has(word))
+    unwanted.push(one_of(shown.filter(word => not hers.has(word)), edit rng))
+  }
+}
+
+// This was the slowest that was found. The best routes that are left make RETRO in both poses.
+test "it gets past a clash that the unwanted words drive it into" {
+  set_time_limit(120s)
+  unwanted: List<Text> = ["bisects", "bistros", "intro", "maestro", "metro", "profit"]
+  found = hunted(Joints(), ["bistro", "retrofit", "retro"], 6, limit: 6, unwanted: unwanted)
+  expect found.size == 6 and weeded(found, unwanted) == found
+}
+
 // These words share a rare piece, so routes to them tend to put one word in both poses.
 test "it backs out of a route that repeats a word, and loses no elephant by that" {
   (text, leg_count) = each(
