@@ -121,13 +121,16 @@ take one out, since links and herds may stand on it.
   as the draft, and no other would keep more of your pieces in their places. So it keeps them all if
   the blanks can be filled round them (finish.stet). The count that it works out is of just the
   pieces that you had chosen and that it changed (bench.stet).
-- A search only comes back empty-handed if no elephant of any size has your words, and then names
-  exactly those that none can have alone. It only uses other legs if none stands on those that were
-  asked for, and then uses the fewest that give one. It gives six different elephants, or all that
-  are left, and marks them as the last exactly when there's no other. More keeps the search's words
-  and legs, and remembers all that it has shown (haul.stet).
-- A search goes ahead exactly when there are one to three words and all are listed, and it gets
-  just those, in lower case (wish.stet). Splitting the field into words is only tested.
+- A search only says that no elephant has your words if none of any size does, and then names
+  exactly those that none can have alone. It only blames But not if some elephant has your words,
+  and every one that does has a word that you left out (haul.stet).
+- Counting just the elephants that aren't left out, a search only uses other legs if none stands on
+  those that were asked for, and then uses the fewest that give one. It gives six different
+  elephants, or all that are left, and marks them as the last exactly when there's no other. More
+  keeps the search's words, its But not and its legs, and remembers all that it has shown (haul.stet).
+- A search goes ahead exactly when Your words has one to three words, But not has up to six, all are
+  listed and none is in both. It gets just those, in lower case (wish.stet). Splitting a field into
+  words is only tested, and so are the reasons that a refusal gives.
 - Searching, More, and pressing a picture or a listed word save nothing, so they can't change the
   draft or the herd (finder.stet, gallery.stet, ladder.stet).
 - What's typed becomes a piece of only the letters a to z, and a proper piece is taken as it is
@@ -141,7 +144,8 @@ handlers rest on Stet's experimental model of a page.
 That a draft has two to six legs, a piece has at most seven letters, and the strip stays between its
 two poses is checked at run time wherever the compiler can't see it. That the search behind Finish it
 has kept the rules is checked on every call. So is that each elephant that's found keeps them, has
-all of your words, stands on the right number of legs and hasn't been shown by that search.
+all of your words and none that you left out, stands on the right number of legs and hasn't been
+shown by that search.
 
 ## What's only tested
 
@@ -158,12 +162,16 @@ all of your words, stands on the right number of legs and hasn't been shown by t
 - That the words make tricks of every size, and that the notice shows the count. Finish it never
   cuts its search short, so a draft that's full of repeated pieces can take it up to about a second.
   That was measured by hand.
-- That the page asks with the stage's number of legs, says what the search worked out, and leaves
-  the stage and Undo alone. That a pressed word is added to the field, and which elephants are
-  favored. The search is also compared with a plain census, mostly on two and three legs.
-- A search never gives up early, and no bound on its time is proved. Some 6,000 ordinary and
-  awkward ones were timed by hand, and the slowest kinds take about 0.6 seconds in Chromium, as
-  does More.
+- That the page asks with both fields and the stage's number of legs, says what the search worked
+  out, and leaves the stage and Undo alone. That a pressed word is added to Your words, and which
+  elephants are favored. The search is also compared with a plain census, mostly on two and three
+  legs, with and without words left out.
+- That an empty But not finds the same elephants as before there was such a field. Tests have a few
+  recorded searches, and 600 more were compared by hand, each with a More.
+- A search never gives up early, and no bound on its time is proved. Some thousands of ordinary and
+  awkward ones were timed by hand. In Chromium, the slowest kinds take about 0.6 seconds with But
+  not empty. With a But not that was contrived to be slow, the worst took 1.1 to 1.3 seconds. More
+  takes about as long as its search.
 - That a sample of everyday words is listed, that a verb with an ED has its S and ING where they
   fit, and that none of the first 16,724 words has gone, so that every elephant made from them is
   still finished. Those are kept in site/src/words/first_edition.txt.
@@ -188,6 +196,6 @@ site/src/proofs, and a script that tries the style sheet is in site/test.
 
 It uses Stet's look, icons, toasts, combobox list and undo. It leaves out extra/sortable, since the
 legs can't be reordered, and its `dragging`, which has a finger rest before it lifts a thing, where
-the strip has to follow at once. Your words is a plain field, and not the combobox's MultiSelect,
-since it has to keep whatever is typed, and Enter has to search. The page is always light, like a
-printed poster.
+the strip has to follow at once. Your words and But not are plain fields, and not the combobox's
+MultiSelect, since they have to keep whatever is typed, and Enter has to search. The page is always
+light, like a printed poster.
