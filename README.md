@@ -127,7 +127,8 @@ take one out, since links and herds may stand on it.
 - Counting just the elephants that aren't left out, a search only uses other legs if none stands on
   those that were asked for, and then uses the fewest that give one. It gives six different
   elephants, or all that are left, and marks them as the last exactly when there's no other. More
-  keeps the search's words, its But not and its legs, and remembers all that it has shown (haul.stet).
+  keeps the search's words, its But not and its legs, and remembers all that it has shown
+  (haul.stet).
 - A search goes ahead exactly when Your words has one to three words, But not has up to six, all are
   listed and none is in both. It gets just those, in lower case (wish.stet). Splitting a field into
   words is only tested, and so are the reasons that a refusal gives.
