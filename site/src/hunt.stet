@@ -169,6 +169,10 @@ fn Hunt.extend(edit self, joints: Joints, fork: Fork, twins: [List<Piece>]) -> O
   last = if fork.last is some(number) { joints.pieces()[number] } else { "" }
   if fork.link == 0 {
     word = word_at(0, "", last)
+    prove every rival: Trick {
+      if passes(joints, @unwanted(), rival, fork) { word_in(rival, 0) == word }
+    }
+
     if not twins.is_empty() { return :blocked([]) }
     return if @barred.has(word) { :blocked([word]) } else { :found([]) }
   }
@@ -207,6 +211,7 @@ fn Hunt.extend(edit self, joints: Joints, fork: Fork, twins: [List<Piece>]) -> O
     }
   }
 
+  prove blocks(joints, @unwanted(), blockers, fork, twins)
   :blocked(blockers)
 }
 
