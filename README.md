@@ -101,52 +101,69 @@ take one out, since links and herds may stand on it.
 
 ## What's proved
 
+**The trick**
+
 - Sliding moves each foot one place, leaves the tops alone, adds exactly one leg, and keeps the
-  count of every letter (legs.stet). This holds for any legs.
-- A draft counts as finished exactly when it keeps rules 2 to 4, and no code can make a finished
-  `Trick` that doesn't (trick.stet). That includes Finish it, Surprise me, searches, links and
-  saved herds.
-- Every picture is drawn from a `Scene`, and no code can make one in which an unfinished elephant's
-  strip has moved (scene.stet).
-- No handler can save to the herd, copy a link or open the print dialog without a finished `Trick`
-  (app.stet). The link ends with that trick's code (sharing.stet). Keeping her adds just her code,
-  unless it's there already, and releasing her removes just that (herd.stet).
-- Nothing is saved except through the functions for typing, picking, the workshop's buttons, keeping
-  and releasing (app.stet).
+  count of every letter (legs.stet).
+- An elephant counts as finished exactly when she keeps rules 2 to 4, whether she was typed, made by
+  the page, or opened from a link or a herd (trick.stet).
+- Only a finished elephant can be slid, kept, shared by a link, or sent to the printer by Print and
+  cut (scene.stet, app.stet).
+- A piece that you type keeps only the letters a to z, and up to seven of them in lower case are
+  taken as they are (legs.stet). That capitals count as the same letters is only tested.
+
+**Help with the pieces**
+
 - A suggestion is never empty, makes a listed word with each partner that has been chosen, and makes
   no word that the other pose has. At an end of the elephant, it's a listed word by itself. If
-  neither partner is blank, every such piece is offered, unless the list is full (suggest.stet).
-  The page lists up to 60.
-- Finish it only gives up if the words make no trick on that many legs. Its trick has as many legs
-  as the draft, and no other would keep more of your pieces in their places. So it keeps them all if
-  the blanks can be filled round them (finish.stet). The count that it works out is of just the
-  pieces that you had chosen and that it changed (bench.stet).
-- A search only says that no elephant has your words if none of any size does, and then names
+  neither partner is blank, every such piece is offered, up to the 60 that the page lists
+  (suggest.stet). What's offered beside a blank is otherwise only tested.
+- Finish it keeps the number of legs, and no other trick would keep more of your pieces in their
+  places. It only gives up if the words make no trick of that size (finish.stet). Its count of
+  replaced pieces is of just those that you had chosen and that it changed (bench.stet).
+
+**Finding elephants**
+
+- A search goes ahead exactly when Your words has one to three words, But not has up to six, all are
+  listed and none is in both. It's given just those words (wish.stet). Splitting a field into words,
+  counting a repeated one once, and the reasons for a refusal are only tested.
+- A search only says that no elephant has your words if none on two to six legs does, and then names
   exactly those that none can have alone. It only blames But not if some elephant has your words,
   and every one that does has a word that you left out (haul.stet).
-- Counting just the elephants that aren't left out, a search only uses other legs if none stands on
-  those that were asked for, and then uses the fewest that give one. It gives six different
-  elephants, or all that are left, and marks them as the last exactly when there's no other. More
-  keeps the search's words, its But not and its legs, and remembers all that it has shown
-  (haul.stet).
-- A search goes ahead exactly when Your words has one to three words, But not has up to six, all are
-  listed and none is in both. It gets just those, in lower case (wish.stet). Splitting a field into
-  words is only tested, and so are the reasons that a refusal gives.
-- Searching, More, and pressing a picture or a listed word save nothing, so they can't change the
-  draft or the herd (finder.stet, gallery.stet, ladder.stet).
-- What's typed becomes a piece of only the letters a to z, and a proper piece is taken as it is
-  (legs.stet).
+- Among the elephants that aren't left out, it only uses other legs if none stands on the number
+  that was asked for, and then uses the fewest that give one (haul.stet).
+- It gives six different elephants, or all that are left, and says that those are all exactly when
+  no other stands on that many legs. More keeps the search's words, its But not and its legs, and
+  remembers all that it has shown (haul.stet).
 
-In those claims, "listed" means that `lexicon.is_listed` says so. Reading the word files is only
-tested. So is the spelling of each ending, and nothing checks the words against a dictionary. The
-claims are about calls that return, and it isn't proved that none panics or runs long. Those about
-handlers rest on Stet's experimental model of a page.
+**Your saved work**
 
-That a draft has two to six legs, a piece has at most seven letters, and the strip stays between its
-two poses is checked at run time wherever the compiler can't see it. That the search behind Finish it
-has kept the rules is checked on every call. So is that each elephant that's found keeps them, has
-all of your words and none that you left out, stands on the right number of legs and hasn't been
-shown by that search.
+- Only the code for editing the draft, Undo, Redo, keeping and releasing can save anything
+  (app.stet). That opening a link sets none of those off is only tested.
+- Searching, More, and pressing a picture or a listed word save nothing, so they can't change your
+  saved draft or your herd (finder.stet, gallery.stet, ladder.stet).
+- An elephant is saved and shared as a code, such as `cup-cake.tea-room`. Her link ends with it
+  (sharing.stet). Keeping her adds just that code to the herd, unless it's there already, and
+  releasing her removes just that (herd.stet). That the code is hers, and opens as the same
+  elephant, is only tested.
+
+**Checked as the page runs.** These aren't proved beforehand. If one failed, the page would report
+an error and not give a wrong answer.
+
+- What Finish it, Surprise me or a search comes up with keeps the rules.
+- Each elephant that's found has all of your words and none that you left out, stands on the right
+  number of legs, and hasn't been shown by that search.
+- A draft has two to six legs, a piece has at most seven letters, and the strip stays between its
+  two poses. These are checked wherever the compiler can't see them.
+
+**Where the proofs stop**
+
+- They cover what the page works out. That each control asks for the right thing, and that the page
+  shows the answer truly, is only tested.
+- "Listed" means in the list as the page has read it. Reading the word files and the spelling of
+  each ending are only tested, and nothing checks the words against a dictionary.
+- It isn't proved that the page never runs long or stops with an error.
+- The proofs about what can be saved, shared or printed rest on Stet's experimental model of a page.
 
 ## What's only tested
 
