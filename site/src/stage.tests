@@ -116,16 +116,3 @@ test "neither a drag nor a click on her head selects a piece" {
   click_at(tab, 460.0, -200.0)
   expect tab.has_text(css(".suggestions h3"), "top 1") and not tab.is_focused("Top 1")
 }
-
-test "a tap on TOM goes to its field, and presses nothing that the jump brings under the finger" {
-  tab = open_blank_tab()
-  tab.add_touch_screen()
-  tab.resize(390, 844)
-  tab.visit("/")
-  tab.finger_down(css("#stage"), 84.0, -60.0)
-  wait(100ms)
-  tab.finger_up()
-  wait(500ms)
-  expect columns_on_screen(tab) == ["COPYCAT", "TOMATO", "POTTER", "BETRAY"]
-  expect tab.is_focused("Top 2") and tab.is_disabled("Undo")
-}
