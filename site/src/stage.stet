@@ -1,7 +1,7 @@
 // The picture, with its count of legs and the controls that slide it.
 import icons { Icon }
 import ./bench
-import ./draft { Pose }
+import ./draft { Pose, Spot }
 import ./ladder { field_id }
 import ./layout { frame_for, spot_at, stride }
 import ./picture { Picture }
@@ -28,55 +28,61 @@ pub view Stage() {
   </section>
 }
 
+// `x` is in the window's pixels, and `piece` is the one that was under the pointer.
+data Press { x: F64, piece: Spot? }
+
 view Performer() {
   // A press that ends where it began is a click on a piece, and not a drag.
-  var pressed_x: F64? = none
+  var pressed: Press? = none
 
   fn press(event: PointerEvent) {
     if event.button != 0 or show.is_dragging { return }
-    @pressed_x = event.client_x
+    @pressed = Press { x: event.client_x, piece: piece_under(event) }
     show.grab(event.id, event.client_x)
   }
 
   fn move(event: PointerEvent) {
-    if @pressed_x is some(x) and (event.client_x - x).abs() > click_slack { @pressed_x = none }
-    if @pressed_x is none {
+    if @pressed?.x is some(x) and (event.client_x - x).abs() > click_slack { @pressed = none }
+    if @pressed is none {
       show.pull(event.id, event.client_x, F64(stride) * scale_of(event))
     }
   }
 
-  fn release(event: PointerEvent) {
-    show.let_go(event.id)
-    if @pressed_x.take() is not none { edit_piece_under(event) }
+  // This may scroll the page, so it waits for the click, which is the last that a tap sends. Any
+  // sooner, and the rest of the tap would land on whatever had come under the finger.
+  fn edit_pressed_piece() {
+    if @pressed.take()?.piece is some(spot) { Window.focus(field_id(spot)) }
   }
 
-  <Picture
-    id="stage"
-    scene={show.scene}
-    selected={bench.spot}
-    role="img"
-    aria-label="An elephant whose legs read {bench.draft.words_in(show.pose).join(", ")}"
-    class.dragging={show.is_dragging}
-    class.unfinished={not show.can_slide}
-    on.pointerdown={press(event)}
-    on.pointermove={move(event)}
-    on.pointerup={release(event)}
-    on.pointercancel={
-      @pressed_x = none
-      show.let_go(event.id)
-    }
-  />
+  // A keyboard reaches the fields by itself, so this needn't be a control.
+  <div role="presentation" on.click={edit_pressed_piece()}>
+    <Picture
+      id="stage"
+      scene={show.scene}
+      selected={bench.spot}
+      role="img"
+      aria-label="An elephant whose legs read {bench.draft.words_in(show.pose).join(", ")}"
+      class.dragging={show.is_dragging}
+      class.unfinished={not show.can_slide}
+      on.pointerdown={press(event)}
+      on.pointermove={move(event)}
+      on.pointerup={show.let_go(event.id)}
+      on.pointercancel={
+        @pressed = none
+        show.let_go(event.id)
+      }
+    />
+  </div>
 }
 
 fn scale_of(event: PointerEvent) -> F64 {
   frame_for(bench.draft).scale_in(event.width, event.height)
 }
 
-fn edit_piece_under(event: PointerEvent) {
+fn piece_under(event: PointerEvent) -> Spot? {
   across = (event.x - event.width / 2.0) / scale_of(event)
   down = (event.y - event.height / 2.0) / scale_of(event)
-  spot = spot_at(bench.draft, show.pose, across, down) else return
-  Window.focus(field_id(spot))
+  spot_at(bench.draft, show.pose, across, down)
 }
 
 view Reading() {
