@@ -1,5 +1,5 @@
 // The picture's measurements. The cut runs along y = 0, and the first leg stands on x = 0.
-import ./draft { Draft, Pose, Spot }
+import ./draft { Draft, Spot }
 import ./legs { Side }
 
 // Legs are this far apart, so it's also how far the strip slides.
@@ -40,14 +40,15 @@ pub fn Frame.scale_in(self, box_width: F64, box_height: F64) -> F64 {
   min(box_width / F64(@width), box_height / F64(@height))
 }
 
-// The piece that's drawn at a point, which is measured from the middle of the frame.
-pub fn spot_at(draft: Draft, pose: Pose, across: F64, down: F64) -> Spot? {
+// The piece that's drawn at a point, which is measured from the middle of the frame, when the strip
+// has gone `slid_by` to the right.
+pub fn spot_at(draft: Draft, slid_by: F64, across: F64, down: F64) -> Spot? {
   frame = frame_for(draft)
-  x = across + F64(frame.left) + F64(frame.width) / 2.0
   y = down + F64(frame.top) + F64(frame.height) / 2.0
   side: Side = if y < 0.0 { :top } else { :foot }
+  x = across + F64(frame.left) + F64(frame.width) / 2.0 - if side == :foot { slid_by } else { 0.0 }
   draft.spots().first_where(spot => {
-    is_in_column = (x - F64(place_x(spot.place_in(pose)))).abs() <= F64(stride) / 2.0
+    is_in_column = (x - F64(place_x(spot.leg))).abs() <= F64(stride) / 2.0
     spot.side == side and is_in_column and y.abs() <= F64(piece_length(draft.piece_at(spot).size))
   })
 }

@@ -1,5 +1,6 @@
 // The picture, with its count of legs and the controls that slide it.
 import icons { Icon }
+import page
 import ./bench
 import ./draft { Pose, Spot }
 import ./ladder { field_id }
@@ -82,7 +83,13 @@ fn scale_of(event: PointerEvent) -> F64 {
 fn piece_under(event: PointerEvent) -> Spot? {
   across = (event.x - event.width / 2.0) / scale_of(event)
   down = (event.y - event.height / 2.0) / scale_of(event)
-  spot_at(bench.draft, show.pose, across, down)
+  spot_at(bench.draft, (try pixels_slid()) / scale_of(event), across, down)
+}
+
+// This is measured, since the strip is still gliding for a while after her pose has changed.
+fn pixels_slid() -> F64? {
+  (top, foot) = (try page.rect("#stage .top .spotlight"), try page.rect("#stage .foot .spotlight"))
+  foot.x - top.x
 }
 
 view Reading() {
