@@ -15,6 +15,13 @@ test "no word of the first edition has been taken out, so its elephants are stil
   expect words_in(first_edition).filter(word => not is_listed(word)) == []
 }
 
+const second_edition: Str = embed "words/second_edition.txt"
+
+test "nor has any word that the second edition added" {
+  expect words_in(second_edition).size == 14_604
+  expect words_in(second_edition).filter(word => not is_listed(word)) == []
+}
+
 expect is_listed("elephant") and is_headword("elephant")
 expect is_listed("trunks") and not is_headword("trunks")
 expect not is_listed("") and not is_listed("eleph")
