@@ -67,8 +67,29 @@ test "Finish it keeps the pieces of QUESTION" {
 }
 
 test "a misspelling or a name is still marked as not listed" {
-  (top, foot) = each(("quest", "ian"), ("un", "ziped"), ("par", "is"))
+  (top, foot) =
+    each(("quest", "ian"), ("un", "ziped"), ("par", "is"), ("potato", "s"), ("energy", "s"))
   tab = typed(top, foot, "", "")
   expect marked(tab, ".standing.unlisted") == [top + foot]
   expect tab.has_text(css("#word-standing-0"), "not listed")
+}
+
+test "a plural or a verb's ending makes a trick" {
+  set_time_limit(120s)
+  (pieces, slid) = each(
+    (["potato", "es", "y", "am"], "potato · yes · am"),
+    (["comma", "s", "a", "go"], "comma · as · go"),
+    (["three", "s", "a", "go"], "three · as · go"),
+    (["dismay", "ed", "b", "at"], "dismay · bed · at"),
+  )
+  tab = typed(pieces[0], pieces[1], pieces[2], pieces[3])
+  expect marked(tab, ".unlisted") == []
+  expect slid_words(tab) == slid
+}
+
+test "Your words takes ENERGIES" {
+  tab = open_tab("/")
+  tab.type("Your words", "energies")
+  tab.press("enter")
+  expect tab.has_text(css(".report"), "ENERGIES") and not tab.has_text(css(".report"), "not listed")
 }

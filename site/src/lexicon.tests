@@ -135,6 +135,11 @@ test "everyday words of every subject are listed" {
   expect words_in(everyday_words).filter(word => not is_listed(word)) == []
 }
 
+test "everyday plurals and endings are listed" {
+  endings = "potatoes commas threes twelves energies furies famines usages dismays dismayed"
+  expect words_in(endings).filter(word => not is_listed(word)) == []
+}
+
 test "a verb that has its ED has its S and ING too, if they fit a leg" {
   var sources = Map<Text, List<Text>>()
   for headword in headwords {
