@@ -52,7 +52,7 @@ fn doubles_its_last_letter(word: Str) -> Bool {
 
 // Most words that end in O just take an S.
 const taking_oes = """
-  cargo domino echo forego forgo outdo overdo redo tomato undo veto
+  cargo domino echo forego forgo outdo overdo potato redo tomato undo veto
   """
 
 fn with_s(word: Str) -> Text {
@@ -138,6 +138,25 @@ test "everyday words of every subject are listed" {
 test "everyday plurals and endings are listed" {
   endings = "potatoes commas threes twelves energies furies famines usages dismays dismayed"
   expect words_in(endings).filter(word => not is_listed(word)) == []
+}
+
+// The headwords that take no regular S in everyday use, such as ALOUD and GOSH.
+const without_s: Str = embed "words/without_s.txt"
+
+// Those that take an S but aren't regular verbs, such as COMMA and SWIM.
+const without_ed: Str = embed "words/without_ed.txt"
+
+test "every headword has its S, ED and ING where they fit, unless it's known not to take them" {
+  (no_s, no_ed) = (Set.of(words_in(without_s)), Set.of(words_in(without_ed)))
+  var missing = List<Text>()
+  for headword in headwords {
+    if no_s.has(headword) { continue }
+    endings: List<Text> = if no_ed.has(headword) { ["s"] } else { ["s", "ed", "ing"] }
+    wanted = forms_of(headword).filter(form => endings.any(ending => form.ends_with(ending)))
+    missing.extend(wanted.filter(form => form.size <= longest_word and not is_listed(form)))
+  }
+
+  expect (missing.size, missing) == (0, [])
 }
 
 test "a verb that has its ED has its S and ING too, if they fit a leg" {
