@@ -80,15 +80,16 @@ slid, kept, shared or printed.
 
 ## The words
 
-The list has about 31,300 words of up to eight letters, mostly in American spelling. About 9,100 of
+The list has about 32,100 words of up to eight letters, mostly in American spelling. About 9,400 of
 them have all eight. It has everyday words, with their usual plurals and endings, whether or not they
 make a trick. It leaves out names, abbreviations, slurs and obscenities on purpose, though a
 shortening that has become a word, such as BLOG or FRIDGE, is in. It was written for this page and
 doesn't come from a dictionary, so it still lacks some real words. A search for elephants counts a
 word as familiar if it was among the first 16,724, which were mostly the commoner ones.
 
-To add a word, put it in site/src/words/headwords.txt, and its regular endings in forms.txt. Don't
-take one out, since links and herds may stand on it.
+To add a word, put it in site/src/words/headwords.txt, and its regular endings in forms.txt. If it
+takes no S, name it in without_s.txt, and if it takes one but isn't a regular verb, in without_ed.txt.
+Don't take a word out, since links and herds may stand on it.
 
 ## Limits
 
@@ -190,9 +191,10 @@ an error and not give a wrong answer.
   awkward ones were timed by hand. In Chromium, the slowest kinds take about 0.6 seconds with But
   not empty. With a But not that was contrived to be slow, the worst took 1.1 to 1.3 seconds. More
   takes about as long as its search.
-- That a sample of everyday words is listed, that a verb with an ED has its S and ING where they
-  fit, and that none of the first 16,724 words has gone, so that every elephant made from them is
-  still finished. Those are kept in site/src/words/first_edition.txt.
+- That a sample of everyday words is listed, and that every headword has its S, ED and ING where they
+  fit, unless it's named as not taking them. Which words take them was judged by hand.
+- That none of the first 31,328 words has gone, so that every elephant made from them is still
+  finished. Those are kept in first_edition.txt and second_edition.txt, in site/src/words.
 - That opening a link or an elephant from a herd leaves your draft alone, and that Undo, Redo and a
   stray Enter do too while you look at her.
 - Dragging, Undo, saving, two tabs at once, and the layout on a phone. That includes that no line of

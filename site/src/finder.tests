@@ -34,15 +34,17 @@ fn none_has(tab: BrowserTab, words: Str) -> Bool {
   finds(tab).all(find => not words.words().list().any(word => find.words().list().has(word)))
 }
 
-test "Enter finds the one elephant that has QUESTION and ANSWER, and picks those out" {
+test "Enter finds the two elephants that have QUESTION and ANSWER, and picks those out" {
   tab = open_tab(two_legs)
   tab.type("Your words", "Question, ANSWER question")
   tab.press("enter")
-  expect finds(tab) == ["answers question / answer quests ion"]
+  expect finds(tab)
+    == ["answers question / answer quests ion", "answered question / answer quested ion"]
   expect said(tab) == "Found with QUESTION and ANSWER, on two legs. Those are all."
   expect tab.is_disabled("More")
-  expect tab.texts(css(".found .mine")).map(word => word.lower_ascii()) == ["question", "answer"]
-  expect legs_on_screen(tab, ".found .picture") == "answer/s quest/ion"
+  expect tab.texts(css(".found .mine")).map(word => word.lower_ascii())
+    == ["question", "answer", "question", "answer"]
+  expect legs_on_screen(tab, ".found li:first-child .picture") == "answer/s quest/ion"
 }
 
 test "More shows the rest of its own search, whatever has been typed or opened since" {
@@ -60,11 +62,11 @@ test "More shows the rest of its own search, whatever has been typed or opened s
 
   tab.click("More")
   expect said(tab) == "{needed} Those are all." and tab.is_disabled("More")
-  expect finds(tab).size == 5 and all_have(tab, "happy birthday", 3)
-  eleven = Set.of(first + finds(tab))
-  expect eleven.size == 11
-  expect eleven.has("birthday towed unhappy / birth today unwed happy")
-  expect eleven.has("soppy has birthday / so happy births day")
+  expect finds(tab).size == 6 and all_have(tab, "happy birthday", 3)
+  twelve = Set.of(first + finds(tab))
+  expect twelve.size == 12
+  expect twelve.has("birthday towed unhappy / birth today unwed happy")
+  expect twelve.has("soppy has birthday / so happy births day")
 }
 
 test "a new search starts over, and the order of its words doesn't matter" {
@@ -124,10 +126,12 @@ test "it says how many legs were needed, whether that's more or fewer" {
   expect said(tab)
     == "Found with CAT, DOG and MOUSE, on four legs. None stands on three, so four legs were needed."
   expect finds(tab).size == 6 and all_have(tab, "cat dog mouse", 4)
+  look_for(tab, "godchild godlike suchlike")
+  expect said(tab).contains("None stands on three, so two legs were needed.")
+  expect all_have(tab, "godchild godlike suchlike", 2)
   tab.click("One leg more")
-  look_for(tab, "bamboo boo bugaboo")
-  expect said(tab).contains("None stands on four, so three legs were needed.")
-  expect all_have(tab, "bamboo boo bugaboo", 3)
+  tab.click("Find elephants")
+  expect all_have(tab, "godchild godlike suchlike", 4)
 }
 
 test "a search that fails or is refused says why, and clears the earlier elephants" {
@@ -136,7 +140,7 @@ test "a search that fails or is refused says why, and clears the earlier elephan
   for (words, why) in [
     ("elephant birthday", "No elephant can have ELEPHANT, even alone."),
     ("onyx cat elephant", "No elephant can have ONYX or ELEPHANT, even alone."),
-    ("bamboo tornado", "BAMBOO and TORNADO don't fit together in any elephant."),
+    ("beeswax tornado", "BEESWAX and TORNADO don't fit together in any elephant."),
     ("birthdays café paris", "“birthdays”, “café” and “paris” are not listed."),
     ("cat dog hen fox", "That's too many words. Give up to three."),
     ("cat dog hen Xq", "That's too many words. Give up to three. “Xq” is not listed."),
@@ -263,24 +267,24 @@ test "a word of either pose leaves her out, and an empty But not changes nothing
   tab = open_tab("/")
   look_for(tab, "thank you")
   six: List<Text> = [
-    "young slunk thatch clubroom / you slung thank clutch broom",
-    "youth tenant plank theater / you tenth plant thank eater",
-    "younger switch thank blithe / you swinger thatch blink the",
-    "bayou yank those nowhere / bay you thank noose where",
+    "young lounge plank thinner / you long plunge thank inner",
+    "younger stink thatch clubroom / you stinger thank clutch broom",
+    "bayou yank thinly mainland / bay you thank mainly inland",
+    "young stunk thanking silent / you stung thank sinking lent",
+    "thanked flu youth sorely / thank fled you south rely",
     "youth forkful thank sunlight / you forth thankful sunk light",
-    "thanking flu yolk taper / thank fling you talk per",
   ]
   expect finds(tab) == six
-  look_for_but_not(tab, "thank you", "slunk eater")
-  expect finds(tab).size == 6 and all_have(tab, "thank you", 4) and none_has(tab, "slunk eater")
+  look_for_but_not(tab, "thank you", "lounge broom")
+  expect finds(tab).size == 6 and all_have(tab, "thank you", 4) and none_has(tab, "lounge broom")
 }
 
 test "an elephant that's left out doesn't count toward the legs, or toward those being all" {
   tab = open_tab("/?trick=slum-ber.bar-gain.re-mark")
-  look_for_but_not(tab, "happy birthday", "unhappy pus")
+  look_for_but_not(tab, "happy birthday", "unhappy pus dried")
   expect finds(tab) == ["soppy has birthday / so happy births day"]
   expect said(tab)
-    == "Found with HAPPY and BIRTHDAY, but not UNHAPPY or PUS, on three legs. Those are all."
+    == "Found with HAPPY and BIRTHDAY, but not UNHAPPY, PUS or DRIED, on three legs. Those are all."
   look_for_but_not(tab, "happy birthday", "unhappy day")
   expect finds(tab).size == 6
     and all_have(tab, "happy birthday", 4)

@@ -15,15 +15,15 @@ fn codes(tricks: [Trick]) -> List<Text> { tricks.map(trick => notation.write(tri
 fn legs_used(text: Str, leg_count: Int) -> Int { haul_of(Joints(), text, leg_count).leg_count }
 
 test legs_used {
-  "question answer", 2         => 2
-  "question answer", 5         => 5
-  "happy birthday", 2          => 3
-  "cat dog mouse", 3           => 4
-  "cat dog mouse", 2           => 4
-  "nimbus", 6                  => 6
-  "thespian utopias shores", 2 => 6
-  "bamboo boo bugaboo", 4      => 3
-  "bamboo boo bugaboo", 5      => 5
+  "question answer", 2           => 2
+  "question answer", 5           => 5
+  "happy birthday", 2            => 3
+  "cat dog mouse", 3             => 4
+  "cat dog mouse", 2             => 4
+  "nimbus", 6                    => 6
+  "thespian utopias shores", 2   => 6
+  "godchild godlike suchlike", 3 => 2
+  "godchild godlike suchlike", 4 => 4
 }
 
 fn hopeless_in(text: Str) -> List<Text> {
@@ -35,7 +35,7 @@ test hopeless_in {
   "elephant birthday" => ["elephant"]
   "onyx cat elephant" => ["onyx", "elephant"]
   "elephant"          => ["elephant"]
-  "bamboo tornado"    => []
+  "beeswax tornado"   => []
 }
 
 fn answer_to(text: Str, but_not: Str, leg_count: Int) -> Text {
@@ -47,13 +47,13 @@ fn answer_to(text: Str, but_not: Str, leg_count: Int) -> Text {
 }
 
 test answer_to {
-  "happy birthday", "unhappy", 3           => "2 on 3"
-  "happy birthday", "unhappy pus", 2       => "1 on 3"
-  "happy birthday", "unhappy pus soppy", 3 => "6 on 4"
-  "love you", "bayou", 2                   => "6 on 3"
-  "beeswax", "bees", 4                     => "all left out"
-  "beeswax elephant", "bees", 4            => "hopeless: [elephant]"
-  "bamboo tornado", "bam", 4               => "hopeless: []"
+  "happy birthday", "unhappy", 3                 => "3 on 3"
+  "happy birthday", "unhappy pus dried", 2       => "1 on 3"
+  "happy birthday", "unhappy pus dried soppy", 3 => "6 on 4"
+  "love you", "bayou", 2                         => "6 on 3"
+  "beeswax", "bees", 4                           => "all left out"
+  "beeswax elephant", "bees", 4                  => "hopeless: [elephant]"
+  "beeswax tornado", "bees", 4                   => "hopeless: []"
 }
 
 // CAT and DOG have twelve, so their last batch is a full one.
@@ -88,11 +88,11 @@ fn first_and_twelfth(text: Str, leg_count: Int) -> (Text, Text) {
   (codes(haul.showing)[0], codes(haul.more(joints).showing)[5])
 }
 
-// These were recorded before words could be left out, which mustn't change an ordinary search.
+// These were recorded, so that an ordinary search only changes when the word list does.
 test first_and_twelfth {
-  "thank you", 4     => ("you-ng.slu-nk.tha-tch.clu-broom", "you-r.sandba-nk.tha-tch.di-vision")
-  "birthday", 4      => ("birth-day.work-man.fire-bird.sea-food", "birth-day.work-mate.cre-ase.enc-lose")
-  "red car", 2       => ("red-wood.box-car", "car-nal.fi-red")
-  "cat dog mouse", 3 => ("cat-chy.grou-nd.mou-se.lap-dog", "mouse-r.ca-t.do-g.sun-spot")
-  "beeswax wax", 6   => ("bees-wax.ear-wig.t-ax.w-ide.res-ist.tw-itch", "bees-wax.ear-ned.wa-x.fla-bby.stu-mble.a-waken")
+  "thank you", 4     => ("you-ng.lo-unge.pl-ank.th-inner", "thank-ing.fl-u.yo-lk.wa-shout")
+  "birthday", 4      => ("birth-day.pay-ment.com-pass.over-hang", "birth-day.week-end.bl-ind.rew-rote")
+  "red car", 2       => ("car-eer.sh-red", "car-port.pur-red")
+  "cat dog mouse", 3 => ("cat-chy.grou-nd.mou-se.lap-dog", "mouse-r.ca-t.do-g.pin-head")
+  "beeswax wax", 6   => ("bees-wax.ear-ning.wa-x.si-mmer.gli-tter.clu-broom", "bees-wax.ear-rings.w-ax.overt-one.any-way.run-away")
 }

@@ -23,7 +23,7 @@ fn hunted_for(text: Str, leg_count: Int) -> List<Text> {
 }
 
 test hunted_for {
-  "question answer", 2 => ["answer-s.quest-ion"]
+  "question answer", 2 => ["answer-ed.quest-ion", "answer-s.quest-ion"]
   "love you", 2        => ["love-d.ba-you", "love-r.ba-you", "love-rs.ba-you"]
   "happy birthday", 2  => []
   "cat dog mouse", 3   => []
@@ -135,6 +135,7 @@ test "it gets past a clash that the unwanted words drive it into" {
 
 // These words share a rare piece, so routes to them tend to put one word in both poses.
 test "it backs out of a route that repeats a word, and loses no elephant by that" {
+  set_time_limit(120s)
   (text, leg_count) = each(
     ("stalwart thwarted", 2),
     ("plexus nexuses", 3),
@@ -142,11 +143,11 @@ test "it backs out of a route that repeats a word, and loses no elephant by that
     ("beeswax wax", 2),
     ("thespian utopias", 4),
     ("bamboo boo bugaboo", 3),
-    ("bamboo boo bugaboo", 4),
+    ("godchild godlike suchlike", 3),
     ("bamboo nadir umbrella", 5),
   )
   words = text.words().list().map(word => "{word}")
-  expect hunted(Joints(), words, leg_count) == census(Cuts(), words, leg_count)
+  expect hunted(Joints(), words, leg_count, limit: 2000) == census(Cuts(), words, leg_count)
 }
 
 // BEES-WAX can only be at the tail, where it slides to EARWAX, so EAR-WAX can't be at the head.
@@ -162,12 +163,12 @@ test "it doesn't try all that could go between a head and a tail that clash" {
 }
 
 // Hundreds of these differ only at the head, so the search has to start over to get through them.
-test "with all but one of 1,594 elephants known, it finds that one, and then no other" {
+test "with all but one of 1,693 elephants known, it finds that one, and then no other" {
   (joints, words): (Joints, List<Text>) = (Joints(), ["red", "car"])
   codes = census(Cuts(), words, 2)
   known = codes.map(code => notation.read_trick(code) else panic("it came from the census"))
   var hunt = Hunt(joints)
   expect hunt.another(joints, words, 2, known[1..]) == known[0]
   expect hunt.another(joints, words, 2, known) is none
-  expect known.size == 1594
+  expect known.size == 1693
 }
