@@ -74,3 +74,22 @@ test "changing a link's elephant makes her the draft, and Undo saves the old one
   wait(1s)
   expect (tab.value("Top 1"), visit.value("Foot 2")) == ("mine", "room")
 }
+
+const wildcat_link = "/?trick=wild-cat.tom-ato.pot-ter.bet-ray"
+
+test "a link to the player's own draft keeps its elephant when another tab goes on" {
+  first = open_tab("/")
+  first.type("Top 1", "wild")
+  (second, third) = (open_tab(wildcat_link), open_tab("/"))
+  first.type("Top 1", "mine")
+  wait(1s)
+  expect (second.value("Top 1"), second.address()) == ("wild", wildcat_link)
+  expect third.value("Top 1") == "mine"
+  first.click("Start afresh")
+  wait(1s)
+  expect (second.value("Top 1"), second.address()) == ("wild", wildcat_link)
+  second.reload()
+  expect second.value("Top 1") == "wild"
+  second.click("Undo")
+  expect marked(second, ".open").size == 9 and second.address() == "/"
+}
