@@ -62,6 +62,9 @@ fn select(new_spot: Spot) {
 fn end_editing() { (@is_typing, @held_lead) = (false, none) }
 
 pub fn look_at(other: Trick) {
+  // Only a guest stays on the stage when another tab changes the draft.
+  claim @guest is some(shown) and shown.draft == other.draft
+
   end_editing()
   if other.draft == @draft { return }
   @history.record(@step)

@@ -1,5 +1,5 @@
 import random
-import test_tabs { BrowserTab, css, open_tab, wait }
+import test_tabs { BrowserTab, css, open_blank_tab, open_tab, wait }
 import ./helpers { marked }
 import ./samples { one_of }
 
@@ -73,4 +73,45 @@ test "however other elephants are looked at, the player's draft is still there" 
     wait(100ms)
     expect marked(tab, ".standing") == ["minecat", "tomato", "potter", "betray"]
   }
+}
+
+type Source = link | circus | own_herd | search
+
+// LOVED, BAYOU can be had from anywhere but the circus's herd.
+fn open_from(tab: BrowserTab, source: Source) {
+  match source {
+    :link => tab.visit("/?trick=love-d.ba-you")
+    :circus => tab.click("Open cupcake, tearoom")
+    :own_herd => tab.click("Open loved, bayou")
+    :search => {
+      tab.type("Your words", "loved bayou")
+      tab.press("enter")
+      tab.click("Open loved, bayou, which slides to love, bad, you")
+    }
+  }
+}
+
+fn tab_with_draft(code: Str) -> BrowserTab {
+  tab = open_blank_tab()
+  tab.store(:local, "draft", "\"{code}\"")
+  tab.store(:local, "herd", `{"codes": ["love-d.ba-you"]}`)
+  tab.visit("/")
+  tab
+}
+
+test "an elephant that's been opened stays in her tab, whatever the draft was and becomes" {
+  set_time_limit(120s)
+  source = each(Source.link, Source.circus, Source.own_herd, Source.search)
+  her = if source == :circus { "cup-cake.tea-room" } else { "love-d.ba-you" }
+  tab = tab_with_draft(each(her, "mine-cat.tom-"))
+  open_from(tab, source)
+  (words, address) = (marked(tab, ".standing"), tab.address())
+  for code in ["-.-", her, "new-er.-"] {
+    tab.store(:local, "draft", "\"{code}\"")
+    wait(1s)
+    expect (marked(tab, ".standing"), tab.address()) == (words, address)
+  }
+
+  tab.click("Undo")
+  expect marked(tab, ".standing") == ["newer", "……"]
 }
