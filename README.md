@@ -34,7 +34,9 @@ only been tried in Chromium.
 - **Show a friend.** Keep her in your herd, copy a link, or print her and cut along the line. The
   draft and the herd are saved in the browser.
 - **Look at another.** An elephant from a link, a herd or a search stands in front of your draft,
-  and Undo sends her away. She only takes its place if you change her.
+  and Undo sends her away. She only takes its place if you change her. She stays in her tab whatever
+  another tab does to the draft, even if the two were the same. Opening the elephant that's on the
+  stage already isn't a step for Undo.
 
 ## The rules
 

@@ -66,8 +66,7 @@ pub fn look_at(other: Trick) {
   claim @guest is some(shown) and shown.draft == other.draft
 
   end_editing()
-  if other.draft == @draft { return }
-  @history.record(@step)
+  if other.draft != @draft { @history.record(@step) }
   @guest = other
 }
 
