@@ -1,6 +1,6 @@
 import random
-import test_tabs { BrowserTab, css, open_blank_tab, open_tab, wait }
-import ./helpers { marked }
+import test_tabs { BrowserTab, css, open_tab, wait }
+import ./helpers { Source, marked, open_from, tab_with_draft }
 import ./samples { one_of }
 
 with test_tabs
@@ -73,30 +73,6 @@ test "however other elephants are looked at, the player's draft is still there" 
     wait(100ms)
     expect marked(tab, ".standing") == ["minecat", "tomato", "potter", "betray"]
   }
-}
-
-type Source = link | circus | own_herd | search
-
-// LOVED, BAYOU can be had from anywhere but the circus's herd.
-fn open_from(tab: BrowserTab, source: Source) {
-  match source {
-    :link => tab.visit("/?trick=love-d.ba-you")
-    :circus => tab.click("Open cupcake, tearoom")
-    :own_herd => tab.click("Open loved, bayou")
-    :search => {
-      tab.type("Your words", "loved bayou")
-      tab.press("enter")
-      tab.click("Open loved, bayou, which slides to love, bad, you")
-    }
-  }
-}
-
-fn tab_with_draft(code: Str) -> BrowserTab {
-  tab = open_blank_tab()
-  tab.store(:local, "draft", "\"{code}\"")
-  tab.store(:local, "herd", `{"codes": ["love-d.ba-you"]}`)
-  tab.visit("/")
-  tab
 }
 
 test "an elephant that's been opened stays in her tab, whatever the draft was and becomes" {

@@ -1,4 +1,4 @@
-import test_tabs { BoundingBox, BrowserTab, css }
+import test_tabs { BoundingBox, BrowserTab, css, open_blank_tab }
 import ./draft { Draft }
 import ./legs { Leg }
 
@@ -98,4 +98,28 @@ pub fn Reading.link(self) -> Text { "/?trick={@standing.replace("/", "-").replac
 // The words in the ladder that have these classes, such as ".slid.good".
 pub fn marked(tab: BrowserTab, classes: Str) -> List<Text> {
   tab.texts(css(".word{classes} .letters")).map(word => word.lower_ascii())
+}
+
+pub type Source = link | circus | own_herd | search
+
+// LOVED, BAYOU can be had from anywhere but the circus's herd.
+pub fn open_from(tab: BrowserTab, source: Source) {
+  match source {
+    :link => tab.visit("/?trick=love-d.ba-you")
+    :circus => tab.click("Open cupcake, tearoom")
+    :own_herd => tab.click("Open loved, bayou")
+    :search => {
+      tab.type("Your words", "loved bayou")
+      tab.press("enter")
+      tab.click("Open loved, bayou, which slides to love, bad, you")
+    }
+  }
+}
+
+pub fn tab_with_draft(code: Str) -> BrowserTab {
+  tab = open_blank_tab()
+  tab.store(:local, "draft", "\"{code}\"")
+  tab.store(:local, "herd", `{"codes": ["love-d.ba-you"]}`)
+  tab.visit("/")
+  tab
 }

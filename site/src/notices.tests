@@ -1,4 +1,5 @@
-import test_tabs { BrowserTab, css, open_tab }
+import test_tabs { BrowserTab, css, open_tab, wait }
+import ./helpers { Source, open_from, tab_with_draft }
 
 with test_tabs
 
@@ -22,4 +23,91 @@ test "the page warns of the draft that's behind an elephant, until she's changed
   expect tab.value("Top 1") == "mine" and not is_warned(tab)
   tab.click("Open slumber, bargain, remark")
   expect is_warned(tab)
+}
+
+test "wherever she's from, the warning shows just when there's a draft to lose" {
+  set_time_limit(120s)
+  source = each(Source.link, Source.circus, Source.own_herd, Source.search)
+  her = if source == :circus { "cup-cake.tea-room" } else { "love-d.ba-you" }
+  (draft, can_be_lost) = each(
+    (her, false),
+    ("-.-", false),
+    ("-.-.-.-.-.-", false),
+    ("copy-cat.tom-ato.pot-ter.bet-ray", false),
+    ("-.-a", true),
+    ("{her}.-", true),
+    ("copy-cat.tom-ato.pot-ter", true),
+    ("slum-ber.bar-gain.re-mark", true),
+  )
+  tab = tab_with_draft(draft)
+  open_from(tab, source)
+  expect is_warned(tab) == can_be_lost
+}
+
+test "there's no warning in a fresh browser, or after Start afresh" {
+  tab = open_tab("/")
+  if each(false, true) { tab.click("Start afresh") }
+  tab.visit(cupcake_link)
+  expect tab.value("Top 1") == "cup" and not is_warned(tab)
+}
+
+test "the warning comes and goes as another tab changes the draft" {
+  first = open_tab("/")
+  first.type("Top 1", "wild")
+  second = open_tab("/?trick=wild-cat.tom-ato.pot-ter.bet-ray")
+  expect not is_warned(second)
+  first.type("Top 1", "mine")
+  wait(1s)
+  expect is_warned(second) and not is_warned(first)
+  first.click("Start afresh")
+  wait(1s)
+  expect not is_warned(second)
+}
+
+test "the warning isn't printed" {
+  tab = tab_with_draft("mine-.-")
+  tab.visit(cupcake_link)
+  expect is_warned(tab)
+  tab.set_printing(true)
+  expect not is_warned(tab)
+}
+
+test "the warning is in view, and clear of the field, when a click on a piece goes to it" {
+  set_time_limit(120s)
+  (width, height) = each((360, 640), (844, 390), (1280, 800))
+  tab = tab_with_draft("mine-.-")
+  tab.resize(width, height)
+  tab.visit("/?trick=pen-cil.coun-ter.plan-et.po-rtal.mo-ose.ch-art")
+  for piece in ["PEN", "ART", "COUN"] {
+    tab.click(css("#stage .piece", text: piece))
+    notice = tab.bounding_box(css(".notices"))
+    expect is_warned(tab) and not notice.overlaps(tab.bounding_box(css("input:focus")))
+    expect 0.0 <= notice.x and notice.x + notice.width <= F64(width)
+    expect 0.0 <= notice.y and notice.y + notice.height <= F64(height)
+  }
+}
+
+// This is from the top of the page, since not every browser scrolls to make up for a change above.
+fn depth_of_fields(tab: BrowserTab) -> Int {
+  (tab.bounding_box("Top 1").y - tab.bounding_box(css("main h1")).y).round().to_int_clamped(0, 9999)
+}
+
+test "at any width, the fields stay put as a letter spoils her and the warning goes" {
+  set_time_limit(240s)
+  link = each(
+    cupcake_link,
+    "/?trick=toll-gate.tail-coat.rain-drop.back-ward",
+    "/?trick=pen-cil.coun-ter.plan-et.po-rtal.mo-ose.ch-art",
+  )
+  tab = tab_with_draft("mine-.-")
+  tab.visit(link)
+  tab.click("Keep her")
+  for width in [360, 375, 390, 412, 600, 768, 940, 1280] {
+    tab.resize(width, 800)
+    before = depth_of_fields(tab)
+    expect is_warned(tab)
+    tab.press_in("Top 1", "x")
+    expect not is_warned(tab) and (width, depth_of_fields(tab)) == (width, before)
+    tab.click("Undo")
+  }
 }
