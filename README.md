@@ -37,6 +37,9 @@ only been tried in Chromium.
   and Undo sends her away. She only takes its place if you change her. She stays in her tab whatever
   another tab does to the draft, even if the two were the same. Opening the elephant that's on the
   stage already isn't a step for Undo.
+- **Mind your draft.** While she's in front of it, a warning by the fields says that changing her will
+  replace it. There's none if your draft is the same as her, is all blank, or is the opening elephant.
+  It takes the hint's place, stays in view while the fields are, and isn't printed.
 
 ## The rules
 

@@ -25,6 +25,10 @@ var guest: Trick? = none
 pub live draft = @guest?.draft else @own_draft
 pub live trick = Trick.of(@draft)
 
+// Whether changing the elephant on the stage would cost the player some work of their own.
+pub live hides_own_draft =
+  @own_draft != @draft and @own_draft.letter_count() > 0 and notation.write(@own_draft) != sample
+
 const first_spot = Spot { leg: 0, side: :top }
 var chosen_spot = first_spot
 

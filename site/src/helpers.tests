@@ -102,16 +102,16 @@ pub fn marked(tab: BrowserTab, classes: Str) -> List<Text> {
 
 pub type Source = link | circus | own_herd | search
 
-// LOVED, BAYOU can be had from anywhere but the circus's herd.
+// She's LOVED, BAYOU, unless she's from the circus's herd, or a search that isn't on two legs.
 pub fn open_from(tab: BrowserTab, source: Source) {
   match source {
     :link => tab.visit("/?trick=love-d.ba-you")
     :circus => tab.click("Open cupcake, tearoom")
     :own_herd => tab.click("Open loved, bayou")
     :search => {
-      tab.type("Your words", "loved bayou")
+      tab.type("Your words", "loved bayou bad")
       tab.press("enter")
-      tab.click("Open loved, bayou, which slides to love, bad, you")
+      tab.click(css(".found li:first-child .poster"))
     }
   }
 }

@@ -15,6 +15,7 @@ input {
   width: 100%;
   height: 100%;
   min-height: 0;
+  scroll-margin-top: 5rem;
   padding: 0;
   border: 2px solid #7f8db3;
   background: #e3e8f3;

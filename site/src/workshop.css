@@ -1,7 +1,6 @@
-.workshop { display: grid; grid-template-columns: minmax(0, 1fr); align-content: start; gap: 0.7rem; min-width: 0 }
+.workshop { display: flex; flex-direction: column; gap: 0.7rem; min-width: 0 }
 header { display: flex; align-items: center; gap: 0.5rem }
 h2 { flex: 1; font-size: 1.2rem; white-space: nowrap }
-.hint { font-size: 0.9rem; color: var(--muted-foreground) }
 
 h3 { display: flex; flex-wrap: wrap; justify-content: space-between; align-items: baseline; gap: 0 0.5rem; margin-bottom: 0.3rem; font-size: 0.95rem }
 h3 small { font: 400 0.8rem var(--font-sans); color: var(--muted-foreground) }

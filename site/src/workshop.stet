@@ -5,6 +5,7 @@ import ./draft { Pose }
 import ./finder { Finder }
 import ./ladder { Ladder, field_id, spot_name }
 import ./legs { Piece }
+import ./notices { Notices }
 import ./suggest { word_made }
 import ./tools { Helpers, LegCount, UndoButtons }
 
@@ -27,10 +28,7 @@ pub view Workshop() {
       <UndoButtons/>
     </header>
     <Finder/>
-    <p class="hint">
-      "Each piece has to make both of the words beside it. Type your own, or pick from those that fit."
-      " Press a listed word to add it to your words."
-    </p>
+    <Notices/>
     <Helpers/>
     <div on.focusin={@is_in_field = true} on.focusout={@is_in_field = false}>
       <Ladder list={@list}/>
