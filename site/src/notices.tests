@@ -80,7 +80,7 @@ test "the warning is in view, and clear of the field, when a click on a piece go
   tab.visit("/?trick=pen-cil.coun-ter.plan-et.po-rtal.mo-ose.ch-art")
   for piece in ["PEN", "ART", "COUN"] {
     tab.click(css("#stage .piece", text: piece))
-    notice = tab.bounding_box(css(".notices"))
+    notice = tab.bounding_box(css(".cautions"))
     expect is_warned(tab) and not notice.overlaps(tab.bounding_box(css("input:focus")))
     expect 0.0 <= notice.x and notice.x + notice.width <= F64(width)
     expect 0.0 <= notice.y and notice.y + notice.height <= F64(height)

@@ -15,16 +15,22 @@
 .caption { display: flex; align-items: center; gap: 0.5rem 1.25rem; min-height: 5.75rem; padding: 0.6rem 1rem; border-top: 3px solid var(--ink) }
 .count { font: 700 1.25rem/1 var(--font-heading); white-space: nowrap }
 .count b { font-size: 3.25rem; color: var(--red) }
-.reading { flex: 1; min-width: 0 }
+.reading { display: grid; grid-template-columns: minmax(0, 1fr); align-items: center; flex: 1; min-width: 0 }
+.reading > div { grid-area: 1 / 1 }
+.room { visibility: hidden }
 .reading small { color: var(--muted-foreground) }
-.words { font: 700 0.95rem/1.45 var(--font-heading); text-transform: uppercase; color: #7d766f; transition: color 0.4s }
+.words, .room p { font: 700 0.95rem/1.45 var(--font-heading); text-transform: uppercase; color: #7d766f; transition: color 0.4s }
 .words.current.standing { color: var(--teal) }
 .words.current.slid { color: var(--ochre) }
 .controls { display: flex; gap: 0.4rem }
 
+@media (min-width: 60rem) {
+  .room { display: none }
+}
+
 @container (max-width: 44rem) {
   .caption { flex-wrap: wrap; justify-content: space-between }
   .count b { font-size: 2.5rem }
-  .reading { order: 1; flex-basis: 100%; min-height: 3.75rem }
-  .words { font-size: 0.8rem }
+  .reading { order: 1; flex-basis: 100% }
+  .words, .room p { font-size: 0.8rem }
 }

@@ -5,6 +5,7 @@ import ./bench
 import ./draft { Pose, Spot }
 import ./ladder { field_id }
 import ./layout { frame_for, spot_at, stride }
+import ./lexicon { longest_word }
 import ./picture { Picture }
 import ./sharing { Sharing }
 import ./show
@@ -94,18 +95,34 @@ fn pixels_slid() -> F64? {
 
 view Reading() {
   <div class="reading">
-    if show.can_slide {
-      for pose in Pose.all {
-        <p class="words {pose.name}" class.current={pose == show.pose}>
-          <WordList words={bench.draft.words_in(pose)}/>
-        </p>
+    <div>
+      if show.can_slide {
+        for pose in Pose.all {
+          <p class="words {pose.name}" class.current={pose == show.pose}>
+            <WordList words={bench.draft.words_in(pose)}/>
+          </p>
+        }
+        <LetterCount count={bench.draft.letter_count()}/>
+      } else {
+        <p>"She won't budge until every leg is a word, both ways."</p>
       }
-      <small>
-        "The same {bench.draft.letter_count()} letters both ways. Drag her feet and see."
-      </small>
-    } else {
-      <p>"She won't budge until every leg is a word, both ways."</p>
+    </div>
+    <RoomForReading leg_count={bench.draft.legs.size}/>
+  </div>
+}
+
+view LetterCount(count: Int) {
+  <small>"The same {count} letters both ways. Drag her feet and see."</small>
+}
+
+// This is never seen. It holds the room that long words would take, so that typing doesn't move the
+// fields where they're below the stage.
+view RoomForReading(leg_count: Int) {
+  <div class="room">
+    for count in leg_count..=leg_count + 1 {
+      <p>{"HOMEWORK\u{a0}· ".repeat(count - 1)}"HOMEWORK"</p>
     }
+    <LetterCount count={leg_count * longest_word}/>
   </div>
 }
 
