@@ -111,3 +111,34 @@ test "at any width, the fields stay put as a letter spoils her and the warning g
     tab.click("Undo")
   }
 }
+
+const only_letters = "A piece takes only the letters A to Z."
+const only_seven = "A piece has seven letters at most."
+
+fn enter(tab: BrowserTab, field: Str, text: Str, is_pasted: Bool) {
+  if is_pasted {
+    tab.press_in(field, "ctrl+a")
+    tab.paste(field, text)
+  } else {
+    tab.type(field, text)
+  }
+}
+
+// How many times the page gives each of the two limits.
+fn limits_told(tab: BrowserTab) -> (Int, Int) {
+  page = tab.texts(css("main"))[0]
+  (page.split_text(only_letters).list().size - 1, page.split_text(only_seven).list().size - 1)
+}
+
+test "a piece that loses letters says once which limit it met, and keeps the focus" {
+  (tab, is_pasted) = (open_tab("/"), each(false, true))
+  for (text, piece, told) in [
+    ("naïve", "nave", (1, 0)),
+    ("questions", "questio", (0, 1)),
+    ("Wild ", "wild", (0, 0)),
+    ("Café", "caf", (1, 0)),
+  ] {
+    enter(tab, "Top 1", text, is_pasted)
+    expect (tab.value("Top 1"), limits_told(tab)) == (piece, told) and tab.is_focused("Top 1")
+  }
+}
