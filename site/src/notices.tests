@@ -1,5 +1,7 @@
+import random
 import test_tabs { BrowserTab, css, open_tab, wait }
 import ./helpers { Source, open_from, tab_with_draft }
+import ./samples { one_of }
 
 with test_tabs
 
@@ -141,4 +143,52 @@ test "a piece that loses letters says once which limit it met, and keeps the foc
     enter(tab, "Top 1", text, is_pasted)
     expect (tab.value("Top 1"), limits_told(tab)) == (piece, told) and tab.is_focused("Top 1")
   }
+}
+
+test "whatever is typed or pasted, the page tells of just the limits that cost it something" {
+  set_time_limit(120s)
+  (letters, spaces) = (["a", "z", "A", "Z", "m"], [" ", "\u{a0}"])
+  others = ["é", "ß", "\u{212a}", "2", "-", "'", "@", "[", "\{", "\u{308}", "🐘"]
+  (tab, is_pasted) = (open_tab("/"), each(false, true))
+  var rng = random.new(1), seen = Set<(Int, Int)>()
+  for round in 0..24 {
+    (letter_count, other_count) = (1 + rng.below(11), rng.below(4) / 2)
+    var keys = List.filled_by(letter_count, _ => one_of(letters, edit rng))
+    for _ in 0..other_count { keys.push(one_of(others, edit rng)) }
+    for _ in 0..rng.below(3) { keys.push(one_of(spaces, edit rng)) }
+    rng.shuffle(edit keys)
+
+    (text, field) = (keys.join(""), if round % 2 == 0 { "Top 1" } else { "Foot 4" })
+    enter(tab, field, text, is_pasted)
+    told = (other_count, if letter_count > 7 { 1 } else { 0 })
+    expect (text, tab.value(field).size, limits_told(tab)) == (text, min(letter_count, 7), told)
+    expect tab.is_focused(field)
+    _ = seen.add(told)
+  }
+
+  expect seen.size == 4
+}
+
+test "a message about a piece goes once that's cut back, undone or left" {
+  tab = open_tab("/")
+  tab.type("Top 1", "naïve")
+  expect limits_told(tab) == (1, 0)
+  match each(0..3) {
+    0 => tab.press("backspace")
+    1 => tab.click("Undo")
+    else => tab.focus("Foot 1")
+  }
+
+  expect limits_told(tab) == (0, 0)
+}
+
+test "a letter that's dropped from a guest changes nothing, and every notice fits a phone" {
+  tab = tab_with_draft("mine-.-")
+  tab.resize(360, 640)
+  tab.visit("/?trick=mammoth-s.her-mit.e-motions")
+  before = depth_of_fields(tab)
+  for key in ["end", "2", "x"] { tab.press_in("Top 1", key) }
+  expect is_warned(tab) and limits_told(tab) == (1, 1) and depth_of_fields(tab) == before
+  expect not tab.bounding_box(css(".cautions")).overlaps(tab.bounding_box("Start afresh"))
+  expect tab.value("Top 1") == "mammoth" and tab.stored(:local, "draft") == `"mine-.-"`
 }
