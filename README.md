@@ -23,9 +23,13 @@ only been tried in Chromium.
 ## Using it
 
 - **Watch.** A finished elephant slides back and forth by herself. Drag her feet, or press Slide.
+  A click or a tap on a piece goes to its field.
 - **Choose the letters.** Each field is a piece, and lies beside the two words that it has to make.
   Type in it, or pick from the pieces that fit, by a click or by the arrows and Enter. She can
   stand on two to six legs.
+- **Mind the letters.** A piece keeps only the letters A to Z, and seven at most. If typing or pasting
+  loses anything but white space, a notice says which limit was met, or both. It stays while you add
+  to that piece, and goes when you cut it back, go to another field or change the elephant otherwise.
 - **Get help.** Finish it fills the blanks round your pieces, and says if it had to replace any.
   Surprise me makes a whole new elephant. Undo takes back either.
 - **Start from your words.** Put one to three in Your words, and press Enter or Find elephants. A

@@ -4,7 +4,7 @@ import extra/undo
 import ./draft { Draft, Spot }
 import ./finish { finish, pieces_lost, replaced_count }
 import ./joints { Joints }
-import ./legs { Piece }
+import ./legs { LimitsMet, Piece, adds_to, limits_met_by, piece_from }
 import ./notation
 import ./suggest
 import ./trick { Trick }
@@ -38,6 +38,9 @@ pub live spot = Spot { ..@chosen_spot, leg: min(@chosen_spot.leg, @draft.legs.si
 // Undo takes back a whole burst of typing in one field as one step.
 var is_typing = false
 
+// The limits that have cost the selected piece something, since it was last cut back.
+pub var limits_met = LimitsMet {}
+
 // The spot's own piece leads the suggestions, so that Enter keeps it if it fits. A pick holds the
 // lead as it was, or the list would be reordered under the pointer.
 var held_lead: Piece? = none
@@ -63,7 +66,7 @@ fn select(new_spot: Spot) {
   @chosen_spot = new_spot
 }
 
-fn end_editing() { (@is_typing, @held_lead) = (false, none) }
+fn end_editing() { (@is_typing, @held_lead, @limits_met) = (false, none, LimitsMet {}) }
 
 pub fn look_at(other: Trick) {
   // Only a guest stays on the stage when another tab changes the draft.
@@ -82,12 +85,21 @@ fn change_to(next: Draft) {
   store(next)
 }
 
-pub fn type_piece(at: Spot, piece: Piece) {
+// `typed` is all that the field holds.
+pub fn type_piece(at: Spot, typed: Str) {
   select(at)
-  if piece == @draft.piece_at(at) { return }
-  if not @is_typing { @history.record(@step) }
-  store(@draft.with_piece(at, piece))
-  @is_typing = true
+
+  // The rest of a word is typed too soon after its lost letter for a message to have been read.
+  earlier = if adds_to(@draft.piece_at(at), typed) { copy @limits_met } else { LimitsMet {} }
+  (piece, met) = (piece_from(typed), limits_met_by(typed))
+  if piece != @draft.piece_at(at) {
+    if not @is_typing { @history.record(@step) }
+    store(@draft.with_piece(at, piece))
+    @is_typing = true
+  }
+
+  @limits_met =
+    LimitsMet { alphabet: earlier.alphabet or met.alphabet, length: earlier.length or met.length }
 }
 
 // Takes a suggestion, and goes on to the next blank if there is one.

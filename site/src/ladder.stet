@@ -5,7 +5,7 @@ import widgets/combobox
 import ./bench
 import ./draft { Pose, Spot, Verdict }
 import ./finder
-import ./legs { Leg, Piece, piece_from }
+import ./legs { Leg, Piece }
 
 pub fn field_id(spot: Spot) -> HtmlName { "piece-{spot.side.name}-{spot.leg}" }
 
@@ -64,7 +64,7 @@ view PieceField(spot: Spot, list: combobox.choices<Piece>) {
       list.start_over()
     }
     on.input={
-      bench.type_piece(spot, piece_from(value))
+      bench.type_piece(spot, value)
       list.start_over()
     }
     on.keydown={_ = list.press(event)}

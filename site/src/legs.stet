@@ -19,6 +19,7 @@ spec fn is_letters(text: Str) -> Bool {
 pub fn piece_from(typed: Str) -> Piece {
   claim is_letters(result)
   claim if is_letters(typed) and typed.size <= longest_piece { result == typed }
+  claim result.size == min(letter_count(typed), longest_piece)
 
   var piece = ""
   for letter in typed.lower_ascii().bytes {
@@ -26,6 +27,29 @@ pub fn piece_from(typed: Str) -> Piece {
   }
 
   piece
+}
+
+fn letter_count(typed: Str) -> Int { typed.lower_ascii().bytes.count(byte => byte is 'a'..='z') }
+
+// Which of a piece's two limits some typing has met. A space is dropped too, but is no loss.
+pub data LimitsMet { alphabet: Bool = false, length: Bool = false }
+
+pub fn limits_met_by(typed: Str) -> LimitsMet {
+  claim result.length == (piece_from(typed).size < letter_count(typed))
+
+  LimitsMet {
+    alphabet: typed.chars.any(char => char is not 'a'..='z' | 'A'..='Z' and not char.is_space()),
+    length: letter_count(typed) > longest_piece,
+  }
+}
+
+// Whether all of a piece is still there, with whatever else was typed in one place.
+pub fn adds_to(piece: Piece, typed: Str) -> Bool {
+  for at in 0..=piece.size {
+    if typed.strip_prefix(piece[..at]) is some(rest) and rest.ends_with(piece[at..]) { return true }
+  }
+
+  false
 }
 
 pub type Side = top | foot

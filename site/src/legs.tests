@@ -8,3 +8,12 @@ expect piece_from("Cup") == "cup"
 expect piece_from(" c-u2p é🐘") == "cup"
 expect piece_from("elephantine") == "elephan"
 expect piece_from("?!") == ""
+
+test adds_to {
+  "na", "naï"         => true
+  "nave", "naïve"     => true
+  "", "é"             => true
+  "nave", "nav"       => false
+  "aa", "a"           => false
+  "nave", "questions" => false
+}

@@ -12,6 +12,8 @@ pub view Notices() {
       if bench.hides_own_draft {
         <p>"Your own draft is behind her. Changing her will replace it."</p>
       }
+      if bench.limits_met.alphabet { <p>"A piece takes only the letters A to Z."</p> }
+      if bench.limits_met.length { <p>"A piece has seven letters at most."</p> }
     </div>
   </div>
 }
