@@ -48,7 +48,7 @@ view PieceField(spot: Spot, list: combobox.choices<Piece>) {
     class.selected={spot == bench.spot}
     style.grid-row="{min(row_of(:standing, standing), row_of(:slid, slid))} / span 2"
     aria-label={spot_name(spot)}
-    aria-describedby="word-standing-{standing} word-slid-{slid} notices"
+    aria-describedby="word-standing-{standing} word-slid-{slid} cautions"
     role="combobox"
     aria-autocomplete="list"
     aria-expanded={spot == bench.spot and list.is_showing}

@@ -8,7 +8,7 @@ pub view Notices() {
       "Each piece has to make both of the words beside it. Type your own, or pick from those that fit."
       " Press a listed word to add it to your words."
     </p>
-    <div id="notices" class="cautions" role="status">
+    <div id="cautions" class="cautions" role="status">
       if bench.hides_own_draft {
         <p>"Your own draft is behind her. Changing her will replace it."</p>
       }
