@@ -1,7 +1,8 @@
 # How Many Legs
 
 A maker of vanishing tricks. An elephant stands on words that are read downward, with one cut
-through all her legs. Slide her feet one place, and the same letters make new words and one more leg.
+through all her legs. Slide her feet one place, and the same letters make new words and one more
+leg.
 
     C              C
     O T P B        O T P B
@@ -27,9 +28,10 @@ only been tried in Chromium.
 - **Choose the letters.** Each field is a piece, and lies beside the two words that it has to make.
   Type in it, or pick from the pieces that fit, by a click or by the arrows and Enter. She can
   stand on two to six legs.
-- **Mind the letters.** A piece keeps only the letters A to Z, and seven at most. If typing or pasting
-  loses anything but white space, a notice says which limit was met, or both. It stays while you add
-  to that piece, and goes when you cut it back, go to another field or change the elephant otherwise.
+- **Mind the letters.** A piece keeps only the letters A to Z, and seven at most. If typing or
+  pasting loses anything but white space, a notice says which limit was met, or both. It stays while
+  you add to that piece, and goes when you cut it back, go to another field or change the elephant
+  otherwise.
 - **Get help.** Finish it fills the blanks round your pieces, and says if it had to replace any.
   Surprise me makes a whole new elephant. Undo takes back either.
 - **Start from your words.** Put one to three in Your words, and press Enter or Find elephants. A
@@ -41,9 +43,9 @@ only been tried in Chromium.
   and Undo sends her away. She only takes its place if you change her. She stays in her tab whatever
   another tab does to the draft, even if the two were the same. Opening the elephant that's on the
   stage already isn't a step for Undo.
-- **Mind your draft.** While she's in front of it, a warning by the fields says that changing her will
-  replace it. There's none if your draft is the same as her, is all blank, or is the opening elephant.
-  It takes the hint's place, stays in view while the fields are, and isn't printed.
+- **Mind your draft.** While she's in front of it, a warning by the fields says that changing her
+  will replace it. There's none if your draft is the same as her, is all blank, or is the opening
+  elephant. It takes the hint's place, stays in view while the fields are, and isn't printed.
 
 ## The rules
 
@@ -90,22 +92,24 @@ slid, kept, shared or printed.
 ## The words
 
 The list has about 32,100 words of up to eight letters, mostly in American spelling. About 9,400 of
-them have all eight. It has everyday words, with their usual plurals and endings, whether or not they
-make a trick. It leaves out names, abbreviations, slurs and obscenities on purpose, though a
+them have all eight. It has everyday words, with their usual plurals and endings, whether or not
+they make a trick. It leaves out names, abbreviations, slurs and obscenities on purpose, though a
 shortening that has become a word, such as BLOG or FRIDGE, is in. It was written for this page and
 doesn't come from a dictionary, so it still lacks some real words. A search for elephants counts a
 word as familiar if it was among the first 16,724, which were mostly the commoner ones.
 
 To add a word, put it in site/src/words/headwords.txt, and its regular endings in forms.txt. If it
-takes no S, name it in without_s.txt, and if it takes one but isn't a regular verb, in without_ed.txt.
-Don't take a word out, since links and herds may stand on it.
+takes no S, name it in without_s.txt, and if it takes one but isn't a regular verb, in
+without_ed.txt. Don't take a word out, since links and herds may stand on it.
 
 ## Limits
 
-- There's one draft, which every tab shares, and Undo isn't saved. It's forgotten at a reload or when
-  another tab makes a change. The herd is the way to keep an elephant.
-- A suggestion beside a long run of blanks can always meet both of its partners, but may now and then
-  lead to no trick.
+- There's one draft, which every tab shares, and Undo isn't saved. It's forgotten at a reload or
+  when another tab makes a change. The herd is the way to keep an elephant.
+- A suggestion beside a long run of blanks can always meet both of its partners, but may now and
+  then lead to no trick. So may one with no blank beside it: on blank-POT, blank-BLOT, Top 1 is
+  offered INK, which meets both partners but leaves nothing for Top 2.
+- The page is made for screens at least 360 pixels wide.
 - No slid word is a standing word, no piece is empty, and an unfinished draft can't be slid, kept,
   shared or printed.
 
@@ -120,7 +124,9 @@ Don't take a word out, since links and herds may stand on it.
 - Only a finished elephant can be slid, kept, shared by a link, or sent to the printer by Print and
   cut (scene.stet, app.stet).
 - A piece that you type keeps only the letters a to z, and up to seven of them in lower case are
-  taken as they are (legs.stet). That capitals count as the same letters is only tested.
+  taken as they are. It keeps as many of your letters as fit, and the limit of seven counts as met
+  exactly when some don't (legs.stet). That capitals count as the same letters, and telling that
+  something other than a letter was lost, are only tested.
 
 **Help with the pieces**
 
@@ -149,7 +155,9 @@ Don't take a word out, since links and herds may stand on it.
 **Your saved work**
 
 - Only the code for editing the draft, Undo, Redo, keeping and releasing can save anything
-  (app.stet). That opening a link sets none of those off is only tested.
+  (app.stet). That opening a link or tapping a piece sets none of those off is only tested.
+- Opening an elephant puts her in front of your draft, even if the two are the same (bench.stet).
+  That she then stays there, with her address, is only tested.
 - Searching, More, and pressing a picture or a listed word save nothing, so they can't change your
   saved draft or your herd (finder.stet, gallery.stet, ladder.stet).
 - An elephant is saved and shared as a code, such as `cup-cake.tea-room`. Her link ends with it
@@ -180,7 +188,8 @@ an error and not give a wrong answer.
 - That the page draws what the rules worked out, since no claim covers a view or a style. Tests read
   the words back from where the letters are on the stage, in the herd and on the printout. They do
   so in both poses, on each number of legs, with pieces of one letter and of seven.
-- That the printed sheet has no unfinished elephant on it, even from the browser's own Print command.
+- That the printed sheet has no unfinished elephant on it, even from the browser's own Print
+  command.
 - That a slid elephant stands at once when she's spoiled, and that the buttons act on the elephant
   that's on the stage.
 - That a link or a saved code is read back as the elephant that it was written from.
@@ -194,25 +203,30 @@ an error and not give a wrong answer.
   out, and leaves the stage and Undo alone. That a pressed word is added to Your words, and which
   elephants are favored. The search is also compared with a plain census, mostly on two and three
   legs, with and without words left out.
-- That an empty But not finds the same elephants as before there was such a field. Tests have a few
-  recorded searches, and 600 more were compared by hand, each with a More.
+- That a search finds the same elephants for as long as the words stay the same. Tests have a few
+  recorded searches.
 - A search never gives up early, and no bound on its time is proved. Some thousands of ordinary and
-  awkward ones were timed by hand. In Chromium, the slowest kinds take about 0.6 seconds with But
-  not empty. With a But not that was contrived to be slow, the worst took 1.1 to 1.3 seconds. More
-  takes about as long as its search.
-- That a sample of everyday words is listed, and that every headword has its S, ED and ING where they
-  fit, unless it's named as not taking them. Which words take them was judged by hand.
+  awkward ones were timed by hand. In Chromium, one on six legs takes about half a second with But
+  not empty, and the slowest of 800 took 1.2. With a But not that was contrived to be slow, the
+  worst took 1.4 to 1.6 seconds. More takes about as long as its search.
+- That a sample of everyday words is listed, and that every headword has its S, ED and ING where
+  they fit, unless it's named as not taking them. Which words take them was judged by hand.
 - That none of the first 31,328 words has gone, so that every elephant made from them is still
   finished. Those are kept in first_edition.txt and second_edition.txt, in site/src/words.
 - That opening a link or an elephant from a herd leaves your draft alone, and that Undo, Redo and a
   stray Enter do too while you look at her.
+- That a tap acts only on what was under the finger, and does what a mouse's click does. Tests tap
+  every piece in both poses on six screens, each foot while the strip glides, and each kind of
+  control. That's on Chromium's emulated touch screen, and no real phone has been tried.
+- When the warning about your draft and the notices about lost letters show, and that the fields
+  stay put as you type.
 - Dragging, Undo, saving, two tabs at once, and the layout on a phone. That includes that no line of
   an elephant's words begins with a dot.
 
 ## The code
 
 It's all in site/src, with each file's tests beside it. The lemmas about the searches are in
-site/src/proofs, and a script that tries the style sheet is in site/test.
+site/src/proofs, and the scripts that try the strip's glide in Chromium are in site/test.
 
 | | |
 |-|-|
@@ -221,10 +235,11 @@ site/src/proofs, and a script that tries the style sheet is in site/test.
 | Finding elephants | wish, routes, hunt, variety, haul |
 | The state | bench, show, herd |
 | The drawing | layout, figure, picture |
-| The page | app, stage, workshop, finder, ladder, tools, sharing, gallery, printout, word_list |
+| The page | app, stage, workshop, finder, notices, ladder, tools, sharing, gallery, printout, word_list |
 
 It uses Stet's look, icons, toasts, combobox list and undo. It leaves out extra/sortable, since the
 legs can't be reordered, and its `dragging`, which has a finger rest before it lifts a thing, where
 the strip has to follow at once. Your words and But not are plain fields, and not the combobox's
-MultiSelect, since they have to keep whatever is typed, and Enter has to search. The page is always
-light, like a printed poster.
+MultiSelect, since they have to keep whatever is typed, and Enter has to search. The notices by the
+fields aren't toasts, since they have to be beside the fields, and go as soon as they stop being
+true. The page is always light, like a printed poster.

@@ -117,3 +117,14 @@ test "however a field was changed and left, coming back to it starts afresh" {
   tab.click("Undo")
   expect tab.value("Top 1") == "bob"
 }
+
+// README.md gives this as one of the page's limits.
+test "a suggestion that meets both partners may still leave nothing for another piece" {
+  tab = open_tab("/?trick=cup-cake.tea-room")
+  for (field, piece) in [("Foot 1", "pot"), ("Top 2", ""), ("Foot 2", "blot"), ("Top 1", "")] {
+    tab.type(field, piece)
+  }
+
+  tab.click(css(".offered", text: "ink"))
+  expect tab.has_text(css(".suggestions h3"), "top 2") and offers(tab).is_empty()
+}
