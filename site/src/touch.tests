@@ -112,3 +112,18 @@ test "a finger drags her feet, and that selects no piece" {
   wait(400ms)
   expect tab.texts(css(".count")) == ["5 legs"] and tab.count(css("input:focus")) == 0
 }
+
+// This is the one other place where a tap sends the focus to a field that may be out of sight.
+test "a tap on a suggestion takes just that piece, though the page jumps to the next blank" {
+  tab = open_touch_screen(844, 390)
+  tab.visit("/?trick=pen-cil.coun-ter.plan-et.po-rtal.mo-ose.ch-art")
+  for field in ["Top 1", "Foot 6"] { tab.type(field, "") }
+  offer = css(".offered", text: "art")
+  tab.finger_down(offer, 10.0, 10.0)
+  expect tab.bounding_box("Top 1").y < 0.0
+  wait(100ms)
+  tab.finger_up()
+  wait(400ms)
+  expect marked(tab, ".standing") == ["…cil", "counter", "planet", "portal", "moose", "chart"]
+  expect tab.is_focused("Top 1") and tab.value("Your words") == ""
+}
