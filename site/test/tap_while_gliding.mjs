@@ -3,7 +3,8 @@
 // tests never see a transition under way, so this drives the built page in Chromium itself.
 import { spawn, spawnSync } from "node:child_process"
 import { once } from "node:events"
-import { mkdtempSync, readFileSync, rmSync, writeFileSync } from "node:fs"
+import { mkdtempSync, readFileSync, writeFileSync } from "node:fs"
+import { rm } from "node:fs/promises"
 import { createServer } from "node:http"
 import { tmpdir } from "node:os"
 import { extname, join } from "node:path"
@@ -92,8 +93,9 @@ for (const milliseconds of [100, 400, 800]) {
   }
 }
 
+// Chromium's helpers may write to the profile for a moment after it has gone.
+send("Browser.close")
+await once(browser, "close")
 clearTimeout(deadline)
 server.close()
-browser.kill()
-await once(browser, "exit")
-rmSync(profile, { recursive: true, force: true, maxRetries: 5 })
+await rm(profile, { recursive: true, force: true, maxRetries: 10 })
