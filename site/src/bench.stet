@@ -66,7 +66,9 @@ fn select(new_spot: Spot) {
   @chosen_spot = new_spot
 }
 
-fn end_editing() { (@is_typing, @held_lead, @limits_met) = (false, none, LimitsMet {}) }
+fn end_editing() {
+  (@is_typing, @held_lead, @limits_met) = (false, none, LimitsMet {})
+}
 
 pub fn look_at(other: Trick) {
   // Only a guest stays on the stage when another tab changes the draft.
@@ -98,8 +100,10 @@ pub fn type_piece(at: Spot, typed: Str) {
     @is_typing = true
   }
 
-  @limits_met =
-    LimitsMet { alphabet: earlier.alphabet or met.alphabet, length: earlier.length or met.length }
+  @limits_met = LimitsMet {
+    alphabet: earlier.alphabet or met.alphabet,
+    length: earlier.length or met.length,
+  }
 }
 
 // Takes a suggestion, and goes on to the next blank if there is one.
