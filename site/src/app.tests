@@ -1,6 +1,7 @@
 import test_tabs { BrowserTab, css, open_blank_tab, open_tab, wait }
-import ./helpers { marked, middle_x }
 import ./lexicon
+import ./testing/pictures { middle_x }
+import ./testing/tabs { marked }
 
 with test_tabs
 

@@ -1,4 +1,4 @@
-import ./helpers { draft_of }
+import ./testing/drafts { draft_of }
 
 fn verdicts(text: Str, pose: Pose) -> List<Verdict> {
   draft = draft_of(text)

@@ -1,6 +1,6 @@
 // A player's own words have to count in every part of the page.
 import test_tabs { BrowserTab, css, open_tab }
-import ./helpers { marked }
+import ./testing/tabs { marked }
 
 with test_tabs
 

@@ -1,5 +1,6 @@
 import test_tabs { BrowserTab, css, open_tab, wait }
-import ./helpers { legs_on_screen, marked }
+import ./testing/pictures { legs_on_screen }
+import ./testing/tabs { marked }
 
 with test_tabs
 

@@ -1,5 +1,5 @@
-import ./helpers { draft_of }
-import ./samples { Cuts, one_of }
+import ./testing/drafts { draft_of }
+import ./testing/samples { Cuts, one_of }
 
 fn finished(draft: Draft, seed: Int = 1) -> Trick {
   finish(Joints(), draft, seed) else panic("no trick was found")

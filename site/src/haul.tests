@@ -1,6 +1,6 @@
-import ./census { census, weeded }
 import ./notation
-import ./samples { Cuts }
+import ./testing/census { census, weeded }
+import ./testing/samples { Cuts }
 
 fn words_of(text: Str) -> List<Text> { text.words().list().map(word => "{word}") }
 

@@ -1,6 +1,6 @@
-import ./census { census, weeded, words_in }
 import ./notation
-import ./samples { Cuts, one_of }
+import ./testing/census { census, weeded, words_in }
+import ./testing/samples { Cuts, one_of }
 
 // The codes of up to `limit` of the tricks, in order.
 fn hunted(

@@ -1,5 +1,6 @@
 import test_tabs { BrowserTab, css, open_tab, wait }
-import ./helpers { columns_on_screen, marked }
+import ./testing/pictures { columns_on_screen }
+import ./testing/tabs { marked }
 
 with test_tabs
 

@@ -1,4 +1,4 @@
-import ./helpers { draft_of }
+import ./testing/drafts { draft_of }
 
 expect read("cup-cake.tea-room") == draft_of("cup/cake tea/room")
 expect read("-.tea-") == draft_of("/ tea/")

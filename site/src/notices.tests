@@ -1,7 +1,7 @@
 import random
 import test_tabs { BrowserTab, css, open_tab, wait }
-import ./helpers { Source, open_from, tab_with_draft }
-import ./samples { one_of }
+import ./testing/samples { one_of }
+import ./testing/tabs { Source, open_from, tab_with_draft }
 
 with test_tabs
 

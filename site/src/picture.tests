@@ -1,5 +1,5 @@
 import test_tabs { css, open_tab, wait }
-import ./helpers { columns_on_screen, legs_on_screen, uneven_tricks }
+import ./testing/pictures { columns_on_screen, legs_on_screen, uneven_tricks }
 
 test "the letters line up into each pose's words" with test_tabs {
   tab = open_tab("/")

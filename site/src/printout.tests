@@ -1,5 +1,5 @@
 import test_tabs { css, open_tab, wait }
-import ./helpers { legs_on_screen, middle_x, uneven_tricks }
+import ./testing/pictures { legs_on_screen, middle_x, uneven_tricks }
 
 with test_tabs
 

@@ -1,5 +1,5 @@
 import test_tabs { css, open_tab, wait }
-import ./helpers { marked }
+import ./testing/tabs { marked }
 
 with test_tabs
 

@@ -1,5 +1,5 @@
 import test_tabs { BrowserTab, css, open_blank_tab, open_tab, wait }
-import ./helpers { columns_on_screen }
+import ./testing/pictures { columns_on_screen }
 
 with test_tabs
 

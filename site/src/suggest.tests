@@ -1,7 +1,7 @@
 import random
-import ./helpers { draft_of }
 import ./legs { Side }
-import ./samples { Cuts, one_of }
+import ./testing/drafts { draft_of }
+import ./testing/samples { Cuts, one_of }
 import ./trick { Trick }
 
 fn offered(joints: Joints, text: Str, spot: Spot, lead: Str = "") -> List<Piece> {

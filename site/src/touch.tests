@@ -1,7 +1,7 @@
 // A tap goes on after the finger has lifted: the browser then presses and clicks that place again,
 // and finds there whatever the page has moved under it.
 import test_tabs { BrowserTab, css, open_blank_tab, open_tab, wait }
-import ./helpers { marked }
+import ./testing/tabs { marked }
 
 with test_tabs
 

@@ -1,4 +1,4 @@
-import ./helpers { draft_of }
+import ./testing/drafts { draft_of }
 
 fn is_trick(text: Str) -> Bool { Trick.of(draft_of(text)) is not none }
 

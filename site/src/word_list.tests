@@ -1,5 +1,5 @@
 import test_tabs { BrowserTab, css, open_tab }
-import ./helpers { uneven_tricks }
+import ./testing/pictures { uneven_tricks }
 
 with test_tabs
 

@@ -1,5 +1,5 @@
 import test_tabs { BrowserTab, css, open_tab }
-import ./helpers { marked }
+import ./testing/tabs { marked }
 
 with test_tabs
 

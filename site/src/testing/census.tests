@@ -1,11 +1,11 @@
 // A slow, plain way to list every elephant that has some words. It owes nothing to the searches:
 // it puts each word in each place with each cut, and then tries all that could fill the blanks.
-import ./draft { Draft, Spot }
-import ./legs { Piece, Side }
-import ./lexicon
-import ./notation
+import ../draft { Draft, Spot }
+import ../legs { Piece, Side }
+import ../lexicon
+import ../notation
+import ../trick { Trick }
 import ./samples { Cuts }
-import ./trick { Trick }
 
 // Returns their codes in order.
 pub fn census(cuts: Cuts, words: [Text], leg_count: Int) -> List<Text> {

@@ -1,17 +1,5 @@
-import test_tabs { BoundingBox, BrowserTab, css, open_blank_tab }
-import ./draft { Draft }
-import ./legs { Leg }
-
-// Builds a draft from text such as "cup/cake tea/", where the last foot is blank.
-pub fn draft_of(text: Str) -> Draft {
-  var legs = List<Leg>()
-  for leg in text.words() {
-    (top, foot) = leg.cut('/')
-    legs.push(Leg { top, foot: foot else panic("a leg needs a slash") })
-  }
-
-  Draft { legs }
-}
+// Ways to read an elephant back from where her letters are drawn.
+import test_tabs { BoundingBox, BrowserTab, css }
 
 // A letter on the screen, and where its middle is.
 data Letter { text: Text, x: F64, y: F64, height: F64 }
@@ -94,32 +82,3 @@ pub const uneven_tricks: List<Reading> = [
 ]
 
 pub fn Reading.link(self) -> Text { "/?trick={@standing.replace("/", "-").replace(" ", ".")}" }
-
-// The words in the ladder that have these classes, such as ".slid.good".
-pub fn marked(tab: BrowserTab, classes: Str) -> List<Text> {
-  tab.texts(css(".word{classes} .letters")).map(word => word.lower_ascii())
-}
-
-pub type Source = link | circus | own_herd | search
-
-// She's LOVED, BAYOU, unless she's from the circus's herd, or a search that isn't on two legs.
-pub fn open_from(tab: BrowserTab, source: Source) {
-  match source {
-    :link => tab.visit("/?trick=love-d.ba-you")
-    :circus => tab.click("Open cupcake, tearoom")
-    :own_herd => tab.click("Open loved, bayou")
-    :search => {
-      tab.type("Your words", "loved bayou bad")
-      tab.press("enter")
-      tab.click(css(".found li:first-child .poster"))
-    }
-  }
-}
-
-pub fn tab_with_draft(code: Str) -> BrowserTab {
-  tab = open_blank_tab()
-  tab.store(:local, "draft", "\"{code}\"")
-  tab.store(:local, "herd", `{"codes": ["love-d.ba-you"]}`)
-  tab.visit("/")
-  tab
-}

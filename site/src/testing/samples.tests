@@ -1,10 +1,10 @@
 // Tricks made by a random walk through the word list, which owes nothing to the searches. Most are
 // far duller than any that those would choose, and are full of pieces such as S and ED.
 import random { Rng }
-import ./draft { Draft }
-import ./legs { Leg, Piece }
-import ./lexicon
-import ./trick { Trick }
+import ../draft { Draft }
+import ../legs { Leg, Piece }
+import ../lexicon
+import ../trick { Trick }
 
 pub data Cuts {
   all: List<Leg> = [],
