@@ -1,7 +1,8 @@
 import test_tabs { BrowserTab, css, open_blank_tab, open_tab, wait }
 import ./lexicon
+import ./testing/drafts { words_of }
 import ./testing/pictures { middle_x }
-import ./testing/tabs { marked }
+import ./testing/tabs { cupcake_link, lower_texts, marked, pencil_link }
 
 with test_tabs
 
@@ -20,7 +21,7 @@ fn looks_finished(tab: BrowserTab) -> Bool {
 }
 
 fn pieces_drawn(tab: BrowserTab, side: Str) -> List<Text> {
-  tab.texts(css("#stage .piece.{side}")).map(text => text.lower_ascii().words().list().join(""))
+  lower_texts(tab, "#stage .piece.{side}").map(text => words_of(text).join(""))
 }
 
 // This goes by where the strip really is, even partway through a slide.
@@ -49,7 +50,7 @@ test "whatever is pressed, she's never seen slid on anything but new words" {
 // Random typing would hardly ever repeat a word, so this breaks each rule on purpose.
 test "a slid elephant stands at once when a piece is unlisted, blank or makes a repeat" {
   set_time_limit(120s)
-  tab = open_tab("/?trick=cup-cake.tea-room")
+  tab = open_tab(cupcake_link)
   tab.click("Slide")
   wait(1s)
   expect has_slid(tab)
@@ -78,7 +79,7 @@ test "she stands, even in the middle of a drag, if another tab spoils her" {
 test "the largest elephant fits a small phone, and the page opens at its top" {
   tab = open_blank_tab()
   tab.resize(340, 640)
-  tab.visit("/?trick=pen-cil.coun-ter.plan-et.po-rtal.mo-ose.ch-art")
+  tab.visit(pencil_link)
   expect tab.bounding_box(css("main h1")).y >= 0.0
   expect marked(tab, ".good").size == 13
   expect not tab.overflows_horizontally(css("html"))

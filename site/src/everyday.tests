@@ -1,12 +1,12 @@
 // A player's own words have to count in every part of the page.
 import test_tabs { BrowserTab, css, open_tab }
-import ./testing/tabs { marked }
+import ./testing/tabs { cupcake_link, kept_names, lower_texts, marked }
 
 with test_tabs
 
 // Opens the page on two legs, and types these pieces from tail to head.
 fn typed(first_top: Str, first_foot: Str, second_top: Str, second_foot: Str) -> BrowserTab {
-  tab = open_tab("/?trick=cup-cake.tea-room")
+  tab = open_tab(cupcake_link)
   tab.type("Top 1", first_top)
   tab.type("Foot 1", first_foot)
   tab.type("Top 2", second_top)
@@ -17,12 +17,10 @@ fn typed(first_top: Str, first_foot: Str, second_top: Str, second_foot: Str) -> 
 // Slides her, and reads the caption that's then lit.
 fn slid_words(tab: BrowserTab) -> Text {
   tab.click("Slide")
-  tab.texts(css(".words.slid.current"))[0].lower_ascii()
+  lower_texts(tab, ".words.slid.current")[0]
 }
 
-fn offered(tab: BrowserTab) -> List<Text> {
-  tab.texts(css(".offered")).map(piece => piece.lower_ascii())
-}
+fn offered(tab: BrowserTab) -> List<Text> { lower_texts(tab, ".offered") }
 
 test "QUESTION and LATE make a trick, and its L is suggested" {
   tab = typed("quest", "ion", "l", "ate")
@@ -44,7 +42,7 @@ test "an elephant on BETRAYED and PAIR is still in the herd after a reload" {
   expect slid_words(tab) == "bet · prayed · air"
   tab.click("Keep her")
   tab.reload()
-  expect tab.texts(css(".own .name")).map(name => name.lower_ascii()) == ["betrayed · pair"]
+  expect kept_names(tab) == ["betrayed · pair"]
 }
 
 test "NOTICE and POLLED slide to POLICE" {

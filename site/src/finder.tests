@@ -1,10 +1,11 @@
 import test_tabs { BrowserTab, css, open_tab, wait }
+import ./testing/drafts { words_of }
 import ./testing/pictures { legs_on_screen }
-import ./testing/tabs { marked }
+import ./testing/tabs {
+  cupcake_link, kept_names, leg_count, lower_texts, marked, pencil_link, slumber_link,
+}
 
 with test_tabs
-
-const two_legs = "/?trick=cup-cake.tea-room"
 
 fn look_for(tab: BrowserTab, words: Str) {
   tab.type("Your words", words)
@@ -24,32 +25,31 @@ fn finds(tab: BrowserTab) -> List<Text> {
   List.filled_by(standing.size, i => "{standing[i]} / {slid[i]}".replace(" · ", " ").lower_ascii())
 }
 
-fn all_have(tab: BrowserTab, words: Str, leg_count: Int) -> Bool {
+fn all_have(tab: BrowserTab, words: Str, legs: Int) -> Bool {
   finds(tab).size > 0 and finds(tab).all(find => {
-    shown = find.words().list()
-    shown.find("/") == leg_count and words.words().list().all(word => shown.has(word))
+    shown = words_of(find)
+    shown.find("/") == legs and words_of(words).all(word => shown.has(word))
   })
 }
 
 fn none_has(tab: BrowserTab, words: Str) -> Bool {
-  finds(tab).all(find => not words.words().list().any(word => find.words().list().has(word)))
+  finds(tab).all(find => not words_of(words).any(word => words_of(find).has(word)))
 }
 
 test "Enter finds the two elephants that have QUESTION and ANSWER, and picks those out" {
-  tab = open_tab(two_legs)
+  tab = open_tab(cupcake_link)
   tab.type("Your words", "Question, ANSWER question")
   tab.press("enter")
   expect finds(tab)
     == ["answers question / answer quests ion", "answered question / answer quested ion"]
   expect said(tab) == "Found with QUESTION and ANSWER, on two legs. Those are all."
   expect tab.is_disabled("More")
-  expect tab.texts(css(".found .mine")).map(word => word.lower_ascii())
-    == ["question", "answer", "question", "answer"]
+  expect lower_texts(tab, ".found .mine") == ["question", "answer", "question", "answer"]
   expect legs_on_screen(tab, ".found li:first-child .picture") == "answer/s quest/ion"
 }
 
 test "More shows the rest of its own search, whatever has been typed or opened since" {
-  tab = open_tab(two_legs)
+  tab = open_tab(cupcake_link)
   look_for(tab, "happy birthday")
   needed =
     "Found with HAPPY and BIRTHDAY, on three legs. None stands on two, so three legs were needed."
@@ -82,7 +82,7 @@ test "a new search starts over, and the order of its words doesn't matter" {
 }
 
 test "it all works by the keyboard, and the last More leaves the focus on the elephants" {
-  tab = open_tab(two_legs)
+  tab = open_tab(cupcake_link)
   tab.type("Your words", "cat dog")
   for key in ["enter", "tab", "tab", "tab"] { tab.press(key) }
   expect tab.is_focused("More")
@@ -93,7 +93,7 @@ test "it all works by the keyboard, and the last More leaves the focus on the el
 }
 
 test "searching and looking leave the draft and the herd alone" {
-  tab = open_tab(two_legs)
+  tab = open_tab(cupcake_link)
   for field in ["Foot 1", "Top 2"] { tab.type(field, "") }
   tab.reload()
   look_for(tab, "love you")
@@ -109,7 +109,7 @@ test "searching and looking leave the draft and the herd alone" {
   tab.click(her)
   tab.click("Slide")
   expect marked(tab, ".slid.good") == ["love", "bad", "you"] and finds(tab).sorted() == three
-  expect tab.texts(css(".count")) == ["3 legs"]
+  expect leg_count(tab) == "3 legs"
   tab.click("Undo")
   expect marked(tab, ".standing") == ["cup…", "…room"] and finds(tab).sorted() == three
 
@@ -117,12 +117,12 @@ test "searching and looking leave the draft and the herd alone" {
   tab.click("Keep her")
   tab.reload()
   expect marked(tab, ".standing") == ["cup…", "…room"]
-  expect tab.texts(css(".own .name")).map(name => name.lower_ascii()) == ["loved · bayou"]
+  expect kept_names(tab) == ["loved · bayou"]
   expect tab.value("Your words") == "" and finds(tab) == []
 }
 
 test "it says how many legs were needed, whether that's more or fewer" {
-  tab = open_tab("/?trick=slum-ber.bar-gain.re-mark")
+  tab = open_tab(slumber_link)
   look_for(tab, "cat dog mouse")
   expect said(tab)
     == "Found with CAT, DOG and MOUSE, on four legs. None stands on three, so four legs were needed."
@@ -160,7 +160,7 @@ test "a search that fails or is refused says why, and clears the earlier elephan
 
 test "six-legged elephants and a long word that isn't listed fit a phone" {
   set_time_limit(120s)
-  tab = open_tab("/?trick=pen-cil.coun-ter.plan-et.po-rtal.mo-ose.ch-art")
+  tab = open_tab(pencil_link)
   tab.resize(360, 800)
   look_for_but_not(tab, "nimbus", each("", "birthday elephant mountain question umbrella children"))
   expect finds(tab).size == 6 and all_have(tab, "nimbus", 6)
@@ -212,7 +212,7 @@ test "picking a suggestion after pressing a word doesn't put the focus in a fiel
 
 test "a found elephant is shared and printed without the search, which another tab doesn't see" {
   set_time_limit(120s)
-  (tab, other) = (open_tab(two_legs), open_tab("/"))
+  (tab, other) = (open_tab(cupcake_link), open_tab("/"))
   look_for_but_not(tab, "love you", "bar")
   tab.click("Open loved, bayou, which slides to love, bad, you")
   tab.click("Copy a link")
@@ -281,7 +281,7 @@ test "a word of either pose leaves her out, and an empty But not changes nothing
 }
 
 test "an elephant that's left out doesn't count toward the legs, or toward those being all" {
-  tab = open_tab("/?trick=slum-ber.bar-gain.re-mark")
+  tab = open_tab(slumber_link)
   look_for_but_not(tab, "happy birthday", "unhappy pus dried")
   expect finds(tab) == ["soppy has birthday / so happy births day"]
   expect said(tab)
@@ -330,7 +330,7 @@ test "But not doesn't affect the stage, the suggestions, Finish it or pressing a
   look_for_but_not(tab, "", "tomcat wildcat")
   expect said(tab) == "There are no words to look for. Give one, two or three."
   tab.click("Slide")
-  expect tab.texts(css(".count")) == ["5 legs"]
+  expect leg_count(tab) == "5 legs"
   tab.click("tomcat")
   expect (tab.value("Your words"), tab.value("But not")) == ("TOMCAT", "tomcat wildcat")
   tab.click(css(".offered", text: "wild"))

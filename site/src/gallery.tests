@@ -1,12 +1,8 @@
 import test_tabs { BrowserTab, css, open_tab, wait }
 import ./testing/pictures { legs_on_screen, uneven_tricks }
-import ./testing/tabs { marked }
+import ./testing/tabs { kept_names, marked }
 
 with test_tabs
-
-fn kept_names(tab: BrowserTab) -> List<Text> {
-  tab.texts(css(".own .name")).map(name => name.lower_ascii())
-}
 
 const sample_name = "copycat · tomato · potter · betray"
 

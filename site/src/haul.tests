@@ -1,16 +1,12 @@
-import ./notation
 import ./testing/census { census, weeded }
+import ./testing/drafts { codes_of, words_of }
 import ./testing/samples { Cuts }
-
-fn words_of(text: Str) -> List<Text> { text.words().list().map(word => "{word}") }
 
 fn haul_of(joints: Joints, text: Str, leg_count: Int, but_not: Str = "") -> Haul {
   :found(haul) = find(joints, words_of(text), leg_count, unwanted: words_of(but_not))
     else panic("none has {text}")
   haul
 }
-
-fn codes(tricks: [Trick]) -> List<Text> { tricks.map(trick => notation.write(trick.draft)) }
 
 fn legs_used(text: Str, leg_count: Int) -> Int { haul_of(Joints(), text, leg_count).leg_count }
 
@@ -71,21 +67,21 @@ test "batches of six go through every elephant once, and the last says that it's
   var haul = haul_of(joints, text, leg_count, but_not: but_not), seen = List<Text>()
   loop {
     expect haul.showing.size == min(6, expected.size - seen.size)
-    seen += codes(haul.showing)
+    seen += codes_of(haul.showing)
     expect haul.is_all == (seen.size == expected.size)
     if haul.is_all { break }
     haul = haul.more(joints)
   }
 
   expect seen.sorted() == expected
-  expect codes(haul.more(joints).showing) == codes(haul.showing)
+  expect codes_of(haul.more(joints).showing) == codes_of(haul.showing)
 }
 
 // The first of the first six, and the last of the six that More shows.
 fn first_and_twelfth(text: Str, leg_count: Int) -> (Text, Text) {
   joints = Joints()
   haul = haul_of(joints, text, leg_count)
-  (codes(haul.showing)[0], codes(haul.more(joints).showing)[5])
+  (codes_of(haul.showing)[0], codes_of(haul.more(joints).showing)[5])
 }
 
 // These were recorded, so that an ordinary search only changes when the word list does.

@@ -1,5 +1,5 @@
-import ./notation
-import ./testing/census { census, weeded, words_in }
+import ./testing/census { census, weeded }
+import ./testing/drafts { all_words, codes_of, trick_of, words_of }
 import ./testing/samples { Cuts, one_of }
 
 // The codes of up to `limit` of the tricks, in order.
@@ -15,11 +15,11 @@ fn hunted(
     found.push(hunt.another(joints, words, leg_count, found) else break)
   }
 
-  found.map(trick => notation.write(trick.draft)).sorted()
+  codes_of(found).sorted()
 }
 
 fn hunted_for(text: Str, leg_count: Int) -> List<Text> {
-  hunted(Joints(), text.words().list().map(word => "{word}"), leg_count)
+  hunted(Joints(), words_of(text), leg_count)
 }
 
 test hunted_for {
@@ -37,7 +37,7 @@ test "it finds just the elephants that a plain census does" {
   for round in 0..60 {
     leg_count = 2 + round % 2
     draft = cuts.random_trick(leg_count, edit rng)
-    var words = rng.sample(draft.words_in(:standing) + draft.words_in(:slid), leg_count)
+    var words = rng.sample(all_words(draft), leg_count)
 
     // A word from another elephant may well leave none.
     if round % 5 == 0 { words[0] = one_of(cuts.all, edit rng).word() }
@@ -71,12 +71,15 @@ test "it leaves out just the elephants that are weeded from a plain census" {
   for round in 0..40 {
     leg_count = 2 + round % 2
     draft = cuts.random_trick(leg_count, edit rng)
-    words = rng.sample(draft.words_in(:standing) + draft.words_in(:slid), leg_count)
+    words = rng.sample(all_words(draft), leg_count)
     all = census(cuts, words, leg_count)
 
     // Each is taken from one of the elephants, so that it rules some out.
     unwanted = List.filled_by(1 + round % 6, _ => {
-      one_of(words_in(one_of(all, edit rng)).filter(word => not words.has(word)), edit rng)
+      one_of(
+        all_words(trick_of(one_of(all, edit rng)).draft).filter(word => not words.has(word)),
+        edit rng,
+      )
     })
 
     expected = weeded(all, unwanted)
@@ -103,9 +106,9 @@ test "any three of an elephant's words find one as large as she is" {
   var rng = random.new(leg_count)
   for _ in 0..8 {
     draft = cuts.random_trick(leg_count, edit rng)
-    words = rng.sample(draft.words_in(:standing) + draft.words_in(:slid), 3)
+    words = rng.sample(all_words(draft), 3)
     found = Hunt(joints).another(joints, words, leg_count, []) else panic("none has {words}")
-    shown = found.draft.words_in(:standing) + found.draft.words_in(:slid)
+    shown = all_words(found.draft)
     expect found.draft.legs.size == leg_count and words.all(word => shown.has(word))
   }
 }
@@ -115,11 +118,11 @@ test "a large elephant is never lost by leaving out words that she doesn't have"
   (joints, cuts, leg_count) = (Joints(), Cuts(), each(4..=6))
   var rng = random.new(leg_count), unwanted = List<Text>()
   draft = cuts.random_trick(leg_count, edit rng)
-  hers = draft.words_in(:standing) + draft.words_in(:slid)
+  hers = all_words(draft)
   words = rng.sample(hers, 3)
   for _ in 0..=6 {
     [code] = hunted(joints, words, leg_count, limit: 1, unwanted: unwanted) else panic("she's lost")
-    shown = words_in(code)
+    shown = all_words(trick_of(code).draft)
     expect words.all(word => shown.has(word)) and not unwanted.any(word => shown.has(word))
     unwanted.push(one_of(shown.filter(word => not hers.has(word)), edit rng))
   }
@@ -146,14 +149,14 @@ test "it backs out of a route that repeats a word, and loses no elephant by that
     ("godchild godlike suchlike", 3),
     ("bamboo nadir umbrella", 5),
   )
-  words = text.words().list().map(word => "{word}")
+  words = words_of(text)
   expect hunted(Joints(), words, leg_count, limit: 2000) == census(Cuts(), words, leg_count)
 }
 
 // BEES-WAX can only be at the tail, where it slides to EARWAX, so EAR-WAX can't be at the head.
 test "it doesn't try all that could go between a head and a tail that clash" {
   (joints, text) = (Joints(), each("beeswax wax", "beeswax earwax wax", "tornado ado"))
-  words = text.words().list().map(word => "{word}")
+  words = words_of(text)
   var hunt = Hunt(joints), found = List<Trick>()
   for _ in 0..30 {
     found.push(hunt.another(joints, words, 6, found) else panic("there are more"))
@@ -165,8 +168,7 @@ test "it doesn't try all that could go between a head and a tail that clash" {
 // Hundreds of these differ only at the head, so the search has to start over to get through them.
 test "with all but one of 1,693 elephants known, it finds that one, and then no other" {
   (joints, words): (Joints, List<Text>) = (Joints(), ["red", "car"])
-  codes = census(Cuts(), words, 2)
-  known = codes.map(code => notation.read_trick(code) else panic("it came from the census"))
+  known = census(Cuts(), words, 2).map(code => trick_of(code))
   var hunt = Hunt(joints)
   expect hunt.another(joints, words, 2, known[1..]) == known[0]
   expect hunt.another(joints, words, 2, known) is none

@@ -1,6 +1,6 @@
 import test_tabs { BrowserTab, css, open_tab, wait }
 import ./testing/pictures { columns_on_screen }
-import ./testing/tabs { marked }
+import ./testing/tabs { cupcake_link, leg_count, marked }
 
 with test_tabs
 
@@ -17,7 +17,7 @@ test "a piece that suits only one partner is marked, and she won't slide" {
   tab.type("Foot 1", "ing")
   expect marked(tab, ".unlisted") == ["toming"]
   expect tab.has_text(css("#word-slid-1"), "not listed")
-  expect tab.is_disabled("Slide") and tab.texts(css(".count")) == ["4 legs"]
+  expect tab.is_disabled("Slide") and leg_count(tab) == "4 legs"
 
   tab.point_at(css("#stage"), 420.0, 40.0)
   tab.pointer_down()
@@ -27,7 +27,7 @@ test "a piece that suits only one partner is marked, and she won't slide" {
   expect columns_on_screen(tab) == ["COPYING", "TOMATO", "POTTER", "BETRAY"]
 
   tab.type("Foot 1", "cat")
-  expect tab.is_enabled("Slide") and tab.texts(css(".count")) == ["4 legs"]
+  expect tab.is_enabled("Slide") and leg_count(tab) == "4 legs"
 }
 
 test "an unfinished elephant doesn't perform" {
@@ -35,7 +35,7 @@ test "an unfinished elephant doesn't perform" {
   tab.type("Top 3", "")
   wait(3100ms)
   expect marked(tab, ".open") == ["…ter", "…ato"]
-  expect tab.texts(css(".count")) == ["4 legs"]
+  expect leg_count(tab) == "4 legs"
 }
 
 test "a word that's in both poses is marked as not new" {
@@ -66,7 +66,7 @@ fn is_beside(tab: BrowserTab, field: Str, upper: Str, lower: Str) -> Bool {
 }
 
 test "a misspelled word isn't ticked, and its right spelling is" {
-  tab = open_tab("/?trick=cup-cake.tea-room")
+  tab = open_tab(cupcake_link)
   for (field, piece) in [("Top 1", "unzip"), ("Foot 1", "ed"), ("Top 2", "look")] {
     tab.type(field, piece)
   }

@@ -1,11 +1,9 @@
 import random
 import test_tabs { BrowserTab, css, open_tab, wait }
 import ./testing/samples { one_of }
-import ./testing/tabs { Source, open_from, tab_with_draft }
+import ./testing/tabs { Source, cupcake_link, open_from, pencil_link, tab_with_draft, wildcat_link }
 
 with test_tabs
-
-const cupcake_link = "/?trick=cup-cake.tea-room"
 
 fn is_warned(tab: BrowserTab) -> Bool {
   tab.is_visible("Your own draft is behind her. Changing her will replace it.")
@@ -56,7 +54,7 @@ test "there's no warning in a fresh browser, or after Start afresh" {
 test "the warning comes and goes as another tab changes the draft" {
   first = open_tab("/")
   first.type("Top 1", "wild")
-  second = open_tab("/?trick=wild-cat.tom-ato.pot-ter.bet-ray")
+  second = open_tab(wildcat_link)
   expect not is_warned(second)
   first.type("Top 1", "mine")
   wait(1s)
@@ -79,7 +77,7 @@ test "the warning is in view, and clear of the field, when a click on a piece go
   (width, height) = each((360, 640), (844, 390), (1280, 800))
   tab = tab_with_draft("mine-.-")
   tab.resize(width, height)
-  tab.visit("/?trick=pen-cil.coun-ter.plan-et.po-rtal.mo-ose.ch-art")
+  tab.visit(pencil_link)
   for piece in ["PEN", "ART", "COUN"] {
     tab.click(css("#stage .piece", text: piece))
     notice = tab.bounding_box(css(".cautions"))
@@ -96,11 +94,7 @@ fn depth_of_fields(tab: BrowserTab) -> Int {
 
 test "at any width, the fields stay put as a letter spoils her and the warning goes" {
   set_time_limit(240s)
-  link = each(
-    cupcake_link,
-    "/?trick=toll-gate.tail-coat.rain-drop.back-ward",
-    "/?trick=pen-cil.coun-ter.plan-et.po-rtal.mo-ose.ch-art",
-  )
+  link = each(cupcake_link, "/?trick=toll-gate.tail-coat.rain-drop.back-ward", pencil_link)
   tab = tab_with_draft("mine-.-")
   tab.visit(link)
   tab.click("Keep her")

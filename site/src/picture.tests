@@ -1,5 +1,6 @@
 import test_tabs { css, open_tab, wait }
 import ./testing/pictures { columns_on_screen, legs_on_screen, uneven_tricks }
+import ./testing/tabs { leg_count }
 
 test "the letters line up into each pose's words" with test_tabs {
   tab = open_tab("/")
@@ -11,13 +12,13 @@ test "the letters line up into each pose's words" with test_tabs {
 
 test "so do uneven pieces, on any number of legs" with test_tabs {
   set_time_limit(120s)
-  leg_count = each(2..=6)
-  trick = uneven_tricks[leg_count - 2]
+  legs = each(2..=6)
+  trick = uneven_tricks[legs - 2]
   tab = open_tab(trick.link())
   expect legs_on_screen(tab, "#stage") == trick.standing
-  expect tab.texts(css(".count")) == ["{leg_count} legs"]
+  expect leg_count(tab) == "{legs} legs"
   tab.click("Slide")
   wait(1s)
   expect legs_on_screen(tab, "#stage") == trick.slid
-  expect tab.texts(css(".count")) == ["{leg_count + 1} legs"]
+  expect leg_count(tab) == "{legs + 1} legs"
 }

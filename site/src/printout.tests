@@ -1,10 +1,11 @@
 import test_tabs { css, open_tab, wait }
 import ./testing/pictures { legs_on_screen, middle_x, uneven_tricks }
+import ./testing/tabs { cupcake_link }
 
 with test_tabs
 
 test "paper gets the standing elephant and how to cut her, and not the controls" {
-  tab = open_tab("/?trick=cup-cake.tea-room")
+  tab = open_tab(cupcake_link)
   tab.click("Slide")
   expect not tab.is_visible("Cut along the dashed line.")
   expect tab.is_visible("Keep her")

@@ -1,5 +1,5 @@
 import test_tabs { css, open_tab, wait }
-import ./testing/tabs { marked }
+import ./testing/tabs { cupcake_link, marked, wildcat_link }
 
 with test_tabs
 
@@ -10,14 +10,14 @@ test "a copied link opens the same elephant for someone else" {
   tab.type("Top 1", "wild")
   tab.click("Copy a link")
   link = tab.copied() else ""
-  expect link.starts_with("http") and link.ends_with("/?trick=wild-cat.tom-ato.pot-ter.bet-ray")
+  expect link.starts_with("http") and link.ends_with(wildcat_link)
 
   friend = open_tab("/?{link.cut('?').1 else ""}", browser: "friend")
   expect marked(friend, ".standing") == ["wildcat", "tomato", "potter", "betray"]
 }
 
 test "a link's elephant can be changed, and doesn't come back at a reload" {
-  tab = open_tab("/?trick=cup-cake.tea-room")
+  tab = open_tab(cupcake_link)
   tab.type("Foot 2", "pot")
   tab.reload()
   expect marked(tab, ".standing") == ["cupcake", "teapot"]
@@ -26,7 +26,7 @@ test "a link's elephant can be changed, and doesn't come back at a reload" {
 test "Undo brings back the draft that a link replaced" {
   tab = open_tab("/")
   tab.type("Top 1", "mine")
-  tab.visit("/?trick=cup-cake.tea-room")
+  tab.visit(cupcake_link)
   expect tab.value("Top 1") == "cup"
   tab.click("Undo")
   expect tab.value("Top 1") == "mine"
@@ -41,7 +41,7 @@ test "a link that's damaged or breaks a rule changes nothing" {
 test "a friend's link, opened in a new tab and closed again, leaves the player's draft alone" {
   tab = open_tab("/")
   tab.type("Top 1", "mine")
-  visit = open_tab("/?trick=cup-cake.tea-room")
+  visit = open_tab(cupcake_link)
   expect visit.value("Top 1") == "cup"
   visit.close()
   wait(1s)
@@ -53,7 +53,7 @@ test "a friend's link, opened in a new tab and closed again, leaves the player's
 test "a link's elephant outlasts a reload and another tab's typing, and Undo gives the newest draft" {
   tab = open_tab("/")
   tab.type("Top 1", "mine")
-  visit = open_tab("/?trick=cup-cake.tea-room")
+  visit = open_tab(cupcake_link)
   visit.reload()
   tab.type("Top 1", "newer")
   wait(1s)
@@ -66,7 +66,7 @@ test "a link's elephant outlasts a reload and another tab's typing, and Undo giv
 test "changing a link's elephant makes her the draft, and Undo saves the old one again" {
   tab = open_tab("/")
   tab.type("Top 1", "mine")
-  visit = open_tab("/?trick=cup-cake.tea-room")
+  visit = open_tab(cupcake_link)
   visit.type("Foot 2", "pot")
   wait(1s)
   expect marked(tab, ".standing") == ["cupcake", "teapot"]
@@ -74,8 +74,6 @@ test "changing a link's elephant makes her the draft, and Undo saves the old one
   wait(1s)
   expect (tab.value("Top 1"), visit.value("Foot 2")) == ("mine", "room")
 }
-
-const wildcat_link = "/?trick=wild-cat.tom-ato.pot-ter.bet-ray"
 
 test "a link to the player's own draft keeps its elephant when another tab goes on" {
   first = open_tab("/")

@@ -1,41 +1,40 @@
 import test_tabs { BrowserTab, css, open_blank_tab, open_tab, wait }
 import ./testing/pictures { columns_on_screen }
+import ./testing/tabs { leg_count, lower_texts }
 
 with test_tabs
 
-fn count(tab: BrowserTab) -> Text { tab.texts(css(".count"))[0] }
-
 test "she performs by herself, gaining a leg and losing it" {
   tab = open_tab("/")
-  expect count(tab) == "4 legs"
+  expect leg_count(tab) == "4 legs"
   expect tab.count(css("#stage .number:not(.absent)")) == 4
   wait(3100ms)
-  expect count(tab) == "5 legs"
+  expect leg_count(tab) == "5 legs"
   expect tab.count(css("#stage .number:not(.absent)")) == 5
   wait(3s)
-  expect count(tab) == "4 legs"
+  expect leg_count(tab) == "4 legs"
 }
 
 test "the caption gives both readings and counts the letters" {
   tab = open_tab("/")
-  expect tab.texts(css(".words")).map(words => words.lower_ascii())
+  expect lower_texts(tab, ".words")
     == ["copycat · tomato · potter · betray", "copy · tomcat · potato · better · ray"]
   expect tab.has_text(css(".reading"), "The same 25 letters")
   tab.click("Slide")
-  expect tab.texts(css(".words.current"))[0].lower_ascii().starts_with("copy · ")
+  expect lower_texts(tab, ".words.current")[0].starts_with("copy · ")
 }
 
 test "sliding by hand stops the performance, and Play starts it again" {
   tab = open_tab("/")
   tab.click("Slide")
   wait(10s)
-  expect count(tab) == "5 legs"
+  expect leg_count(tab) == "5 legs"
   tab.click("Slide")
   tab.click("Play")
   wait(3100ms)
   tab.click("Pause")
   wait(10s)
-  expect count(tab) == "5 legs"
+  expect leg_count(tab) == "5 legs"
 }
 
 test "she waits to be asked if the device wants less motion" {
@@ -43,7 +42,7 @@ test "she waits to be asked if the device wants less motion" {
   tab.set_reduced_motion(true)
   tab.visit("/")
   wait(4s)
-  expect count(tab) == "4 legs" and tab.is_visible("Play")
+  expect leg_count(tab) == "4 legs" and tab.is_visible("Play")
 }
 
 // The distance is in the picture's own units, of which there are 84 from one leg to the next.
@@ -68,7 +67,7 @@ test "the strip follows the pointer, and settles in the nearer pose" {
   expect columns_on_screen(tab) == ["COPY", "TOMCAT", "POTATO", "BETTER", "RAY"]
   tab.pointer_up()
   wait(4s)
-  expect count(tab) == "5 legs"
+  expect leg_count(tab) == "5 legs"
 }
 
 test "the strip can't be pulled back past her standing pose" {

@@ -1,5 +1,5 @@
 import test_tabs { BrowserTab, css, open_tab }
-import ./testing/tabs { marked }
+import ./testing/tabs { leg_count, marked }
 
 with test_tabs
 
@@ -60,7 +60,7 @@ test "Surprise me makes a new elephant of the same size each time" {
   tab.click("Surprise me")
   expect first.size == 3 and standing(tab) != first
   tab.click("Slide")
-  expect tab.texts(css(".count")) == ["4 legs"]
+  expect leg_count(tab) == "4 legs"
 }
 
 test "there can be from two legs to six, and the selected one can be taken away" {

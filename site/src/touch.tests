@@ -1,7 +1,7 @@
 // A tap goes on after the finger has lifted: the browser then presses and clicks that place again,
 // and finds there whatever the page has moved under it.
 import test_tabs { BrowserTab, css, open_blank_tab, open_tab, wait }
-import ./testing/tabs { marked }
+import ./testing/tabs { leg_count, marked, pencil_link, wildcat_link }
 
 with test_tabs
 
@@ -31,11 +31,10 @@ test "a tap on TOM goes to its field, and presses nothing that the jump brings u
 test "a tap on a friend's elephant leaves her there, and the draft behind her" {
   tab = open_touch_screen(390, 844)
   tab.type("Top 1", "mine")
-  link = "/?trick=wild-cat.tom-ato.pot-ter.bet-ray"
-  tab.visit(link)
+  tab.visit(wildcat_link)
   tap_picture(tab, 84.0, -60.0)
   tab.reload()
-  expect (tab.value("Top 1"), tab.address()) == ("wild", link)
+  expect (tab.value("Top 1"), tab.address()) == ("wild", wildcat_link)
   tab.click("Undo")
   expect marked(tab, ".standing") == ["minecat", "tomato", "potter", "betray"]
 }
@@ -52,7 +51,7 @@ test "on any screen and in either pose, a tap on a piece focuses its field and d
         tap_picture(tab, 84.0 * F64(place), y)
         expect (field, tab.is_focused(field)) == (field, true)
         expect tab.stored_keys(:local) == [] and tab.value("Your words") == ""
-        expect tab.is_disabled("Undo") and tab.texts(css(".count")) == ["{4 + places_slid} legs"]
+        expect tab.is_disabled("Undo") and leg_count(tab) == "{4 + places_slid} legs"
       }
     }
 
@@ -110,13 +109,13 @@ test "a finger drags her feet, and that selects no piece" {
   tab.finger_move(css("#stage"), 168.0, 60.0)
   tab.finger_up()
   wait(400ms)
-  expect tab.texts(css(".count")) == ["5 legs"] and tab.count(css("input:focus")) == 0
+  expect leg_count(tab) == "5 legs" and tab.count(css("input:focus")) == 0
 }
 
 // This is the one other place where a tap sends the focus to a field that may be out of sight.
 test "a tap on a suggestion takes just that piece, though the page jumps to the next blank" {
   tab = open_touch_screen(844, 390)
-  tab.visit("/?trick=pen-cil.coun-ter.plan-et.po-rtal.mo-ose.ch-art")
+  tab.visit(pencil_link)
   for field in ["Top 1", "Foot 6"] { tab.type(field, "") }
   offer = css(".offered", text: "art")
   tab.finger_down(offer, 10.0, 10.0)

@@ -1,10 +1,9 @@
 import ./haul { find }
 import ./joints { Joints }
-import ./notation
+import ./testing/drafts { all_words, codes_of, trick_of }
 
 fn best(codes: [Text], count: Size) -> List<Text> {
-  tricks = codes.map(code => notation.read_trick(code) else panic("{code} isn't a trick"))
-  best_of(tricks, count).map(trick => notation.write(trick.draft))
+  codes_of(best_of(codes.map(code => trick_of(code)), count))
 }
 
 test "familiar words come first" {
@@ -38,7 +37,7 @@ test "the first six that are found are well apart, and repeat no word" {
   var chosen = List<Text>()
   for place, trick in haul.showing {
     draft = trick.draft
-    made = draft.words_in(:standing) + draft.words_in(:slid)
+    made = all_words(draft)
     expect Set.of(made).size == made.size
     chosen += made.filter(word => not words.has(word))
     for other in haul.showing[..place] {

@@ -1,5 +1,6 @@
 import test_tabs { BrowserTab, css, open_tab }
 import ./testing/pictures { uneven_tricks }
+import ./testing/tabs { lower_texts }
 
 with test_tabs
 
@@ -27,7 +28,7 @@ test "on a phone, no line under the stage or in a herd begins with a dot" {
   tab.click("Keep her")
   tab.resize(360, 800)
   for list in [".words.standing", ".own .name"] {
-    expect tab.texts(css(list))[0].lower_ascii() == "viewer · seller · kith · normal · mammoth"
+    expect lower_texts(tab, list)[0] == "viewer · seller · kith · normal · mammoth"
     boxes = tab.bounding_boxes(css("{list} .spelled"))
     expect boxes[4].y > boxes[0].y
   }

@@ -1,9 +1,9 @@
 import test_tabs { BrowserTab, css, open_tab }
-import ./testing/tabs { marked }
+import ./testing/tabs { cupcake_link, lower_texts, marked }
 
 with test_tabs
 
-fn offers(tab: BrowserTab) -> List<Text> { tab.texts(css(".offer")).map(row => row.lower_ascii()) }
+fn offers(tab: BrowserTab) -> List<Text> { lower_texts(tab, ".offer") }
 
 test "each suggestion shows the word that it makes in each pose" {
   tab = open_tab("/")
@@ -120,7 +120,7 @@ test "however a field was changed and left, coming back to it starts afresh" {
 
 // README.md gives this as one of the page's limits.
 test "a suggestion that meets both partners may still leave nothing for another piece" {
-  tab = open_tab("/?trick=cup-cake.tea-room")
+  tab = open_tab(cupcake_link)
   for (field, piece) in [("Foot 1", "pot"), ("Top 2", ""), ("Foot 2", "blot"), ("Top 1", "")] {
     tab.type(field, piece)
   }

@@ -5,6 +5,7 @@ import ../legs { Piece, Side }
 import ../lexicon
 import ../notation
 import ../trick { Trick }
+import ./drafts { all_words, trick_of }
 import ./samples { Cuts }
 
 // Returns their codes in order.
@@ -19,12 +20,7 @@ pub fn census(cuts: Cuts, words: [Text], leg_count: Int) -> List<Text> {
 
 // Those of the codes whose elephants have none of the unwanted words.
 pub fn weeded(codes: [Text], unwanted: [Text]) -> List<Text> {
-  codes.filter(code => not words_in(code).any(word => unwanted.has(word)))
-}
-
-pub fn words_in(code: Str) -> List<Text> {
-  trick = notation.read_trick(code) else panic("{code} isn't a trick")
-  trick.draft.words_in(:standing) + trick.draft.words_in(:slid)
+  codes.filter(code => not all_words(trick_of(code).draft).any(word => unwanted.has(word)))
 }
 
 fn with_word(draft: Draft, word: Str) -> List<Draft> {

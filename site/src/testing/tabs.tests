@@ -1,9 +1,26 @@
 // Ways to set the page up in a tab, and to read what it says.
 import test_tabs { BrowserTab, css, open_blank_tab }
 
+// These open elephants on two, three, four and six legs.
+pub const cupcake_link = "/?trick=cup-cake.tea-room"
+pub const slumber_link = "/?trick=slum-ber.bar-gain.re-mark"
+pub const wildcat_link = "/?trick=wild-cat.tom-ato.pot-ter.bet-ray"
+pub const pencil_link = "/?trick=pen-cil.coun-ter.plan-et.po-rtal.mo-ose.ch-art"
+
+// The page draws most words in capitals, and the tests write them in lower case.
+pub fn lower_texts(tab: BrowserTab, selector: Str) -> List<Text> {
+  tab.texts(css(selector)).map(text => text.lower_ascii())
+}
+
+// What the stage's caption says, such as "4 legs".
+pub fn leg_count(tab: BrowserTab) -> Text { tab.texts(css(".count")).join(", ") }
+
+// The names in the player's own herd, such as "cupcake · tearoom".
+pub fn kept_names(tab: BrowserTab) -> List<Text> { lower_texts(tab, ".own .name") }
+
 // The words in the ladder that have these classes, such as ".slid.good".
 pub fn marked(tab: BrowserTab, classes: Str) -> List<Text> {
-  tab.texts(css(".word{classes} .letters")).map(word => word.lower_ascii())
+  lower_texts(tab, ".word{classes} .letters")
 }
 
 pub type Source = link | circus | own_herd | search
