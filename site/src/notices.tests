@@ -1,68 +1,9 @@
 import random
-import test_tabs { BrowserTab, css, open_tab, wait }
+import test_tabs { BrowserTab, css, open_tab }
 import ./testing/samples { one_of }
-import ./testing/tabs { Source, cupcake_link, open_from, pencil_link, tab_with_draft, wildcat_link }
+import ./testing/tabs { cupcake_link, is_warned, pencil_link, tab_with_draft }
 
 with test_tabs
-
-fn is_warned(tab: BrowserTab) -> Bool {
-  tab.is_visible("Your own draft is behind her. Changing her will replace it.")
-}
-
-test "the page warns of the draft that's behind an elephant, until she's changed or sent away" {
-  tab = open_tab("/")
-  tab.type("Top 1", "mine")
-  expect not is_warned(tab)
-  tab.visit(cupcake_link)
-  expect is_warned(tab)
-  tab.type("Top 1", "cupx")
-  expect not is_warned(tab)
-  tab.click("Undo")
-  expect tab.value("Top 1") == "cup" and is_warned(tab)
-  tab.click("Undo")
-  expect tab.value("Top 1") == "mine" and not is_warned(tab)
-  tab.click("Open slumber, bargain, remark")
-  expect is_warned(tab)
-}
-
-test "wherever she's from, the warning shows just when there's a draft to lose" {
-  set_time_limit(120s)
-  source = each(Source.link, Source.circus, Source.own_herd, Source.search)
-  her = if source == :circus { "cup-cake.tea-room" } else { "love-d.ba-you" }
-  (draft, can_be_lost) = each(
-    (her, false),
-    ("-.-", false),
-    ("-.-.-.-.-.-", false),
-    ("copy-cat.tom-ato.pot-ter.bet-ray", false),
-    ("-.-a", true),
-    ("{her}.-", true),
-    ("copy-cat.tom-ato.pot-ter", true),
-    ("slum-ber.bar-gain.re-mark", true),
-  )
-  tab = tab_with_draft(draft)
-  open_from(tab, source)
-  expect is_warned(tab) == can_be_lost
-}
-
-test "there's no warning in a fresh browser, or after Start afresh" {
-  tab = open_tab("/")
-  if each(false, true) { tab.click("Start afresh") }
-  tab.visit(cupcake_link)
-  expect tab.value("Top 1") == "cup" and not is_warned(tab)
-}
-
-test "the warning comes and goes as another tab changes the draft" {
-  first = open_tab("/")
-  first.type("Top 1", "wild")
-  second = open_tab(wildcat_link)
-  expect not is_warned(second)
-  first.type("Top 1", "mine")
-  wait(1s)
-  expect is_warned(second) and not is_warned(first)
-  first.click("Start afresh")
-  wait(1s)
-  expect not is_warned(second)
-}
 
 test "the warning isn't printed" {
   tab = tab_with_draft("mine-.-")

@@ -46,3 +46,7 @@ pub fn tab_with_draft(code: Str) -> BrowserTab {
   tab.visit("/")
   tab
 }
+
+pub fn is_warned(tab: BrowserTab) -> Bool {
+  tab.is_visible("Your own draft is behind her. Changing her will replace it.")
+}
