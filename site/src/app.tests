@@ -2,7 +2,7 @@ import test_tabs { BrowserTab, css, open_blank_tab, open_tab, wait }
 import ./lexicon
 import ./testing/drafts { words_of }
 import ./testing/pictures { middle_x }
-import ./testing/tabs { cupcake_link, lower_texts, marked, pencil_link }
+import ./testing/tabs { cupcake_link, lower_texts, marked, open_touch_screen, pencil_link }
 
 with test_tabs
 
@@ -91,5 +91,48 @@ test "the longest pieces stay inside the picture" {
   stage = tab.bounding_box(css("#stage"))
   for letter in tab.bounding_boxes(css("#stage .letter")) {
     expect stage.y < letter.y and letter.y + letter.height < stage.y + stage.height
+  }
+}
+
+// All that the page shows and has saved, and the field that has the focus.
+fn outcome(tab: BrowserTab) -> List<Text> {
+  saved = ["draft", "herd"].map(key => tab.stored(:local, key) else "")
+  focused = if tab.count(css("input:focus")) == 1 { tab.name_of(css("input:focus")) } else { "" }
+  [tab.screen(), focused] + saved
+}
+
+// These come in an order in which most of them move the page, or change what's on it.
+test "a tap on any kind of control does just what a mouse's click does" {
+  set_time_limit(240s)
+  (width, height) = each((390, 844), (844, 390))
+  (finger, mouse) = (open_touch_screen(width, height), open_tab("/", browser: "mouse"))
+  mouse.resize(width, height)
+  for target in [
+    "Pause",
+    css("#stage .top:has(.letter)", text: "TOM"),
+    "Foot 4",
+    "tomcat",
+    "Find elephants",
+    "More",
+    css(".found li:first-child .poster"),
+    "Slide",
+    "Keep her",
+    "Open cupcake, tearoom",
+    "Top 2",
+    "One leg more",
+    "Top 3",
+    css(".offer:first-child"),
+    "Undo",
+    "Redo",
+    "One leg fewer",
+    css(".release"),
+    "Bring her back",
+    css(".own .poster"),
+    "Start afresh",
+  ] {
+    finger.tap(target)
+    mouse.click(target)
+    wait(1s)
+    expect (target, outcome(finger)) == (target, outcome(mouse))
   }
 }

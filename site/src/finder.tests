@@ -341,3 +341,10 @@ test "But not doesn't affect the stage, the suggestions, Finish it or pressing a
   tab.reload()
   expect tab.value("But not") == ""
 }
+
+test "Your words takes ENERGIES" {
+  tab = open_tab("/")
+  tab.type("Your words", "energies")
+  tab.press("enter")
+  expect tab.has_text(css(".report"), "ENERGIES") and not tab.has_text(css(".report"), "not listed")
+}

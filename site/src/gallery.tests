@@ -1,6 +1,6 @@
-import test_tabs { BrowserTab, css, open_tab, wait }
+import test_tabs { css, open_tab, wait }
 import ./testing/pictures { legs_on_screen, uneven_tricks }
-import ./testing/tabs { kept_names, marked }
+import ./testing/tabs { kept_names, marked, slid_words, tab_with_pieces }
 
 with test_tabs
 
@@ -65,4 +65,13 @@ test "a kept elephant reads as she did on the stage, and slides under the pointe
   tab.hover(css(".own .poster"))
   wait(1s)
   expect legs_on_screen(tab, ".own .picture") == trick.slid
+}
+
+test "an elephant on BETRAYED and PAIR is still in the herd after a reload" {
+  tab = tab_with_pieces("bet", "rayed", "p", "air")
+  expect marked(tab, ".standing.good") == ["betrayed", "pair"]
+  expect slid_words(tab) == "bet · prayed · air"
+  tab.click("Keep her")
+  tab.reload()
+  expect kept_names(tab) == ["betrayed · pair"]
 }

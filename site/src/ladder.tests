@@ -1,6 +1,6 @@
 import test_tabs { BrowserTab, css, open_tab, wait }
 import ./testing/pictures { columns_on_screen }
-import ./testing/tabs { cupcake_link, leg_count, marked }
+import ./testing/tabs { cupcake_link, leg_count, marked, slid_words, tab_with_pieces }
 
 with test_tabs
 
@@ -75,4 +75,31 @@ test "a misspelled word isn't ticked, and its right spelling is" {
   expect marked(tab, ".unlisted") == ["unziped"] and tab.is_disabled("Slide")
   tab.type("Foot 1", "ped")
   expect marked(tab, ".standing.good") == ["unzipped", "lookout"]
+}
+
+test "NOTICE and POLLED slide to POLICE" {
+  tab = tab_with_pieces("not", "ice", "pol", "led")
+  expect marked(tab, ".slid.good") == ["not", "police", "led"]
+  expect slid_words(tab) == "not · police · led"
+}
+
+test "a misspelling or a name is still marked as not listed" {
+  (top, foot) =
+    each(("quest", "ian"), ("un", "ziped"), ("par", "is"), ("potato", "s"), ("energy", "s"))
+  tab = tab_with_pieces(top, foot, "", "")
+  expect marked(tab, ".standing.unlisted") == [top + foot]
+  expect tab.has_text(css("#word-standing-0"), "not listed")
+}
+
+test "a plural or a verb's ending makes a trick" {
+  set_time_limit(120s)
+  (pieces, slid) = each(
+    (["potato", "es", "y", "am"], "potato · yes · am"),
+    (["comma", "s", "a", "go"], "comma · as · go"),
+    (["three", "s", "a", "go"], "three · as · go"),
+    (["dismay", "ed", "b", "at"], "dismay · bed · at"),
+  )
+  tab = tab_with_pieces(pieces[0], pieces[1], pieces[2], pieces[3])
+  expect marked(tab, ".unlisted") == []
+  expect slid_words(tab) == slid
 }

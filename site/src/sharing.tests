@@ -1,5 +1,5 @@
 import test_tabs { css, open_tab }
-import ./testing/tabs { marked, wildcat_link }
+import ./testing/tabs { marked, slid_words, wildcat_link }
 
 with test_tabs
 
@@ -20,4 +20,10 @@ test "a link that's damaged or breaks a rule changes nothing" {
   tab = open_tab("/?trick={each("cup-cake.tea-leg", "cup-ca", "")}")
   expect tab.has_text(css(".toast"), "doesn't have a working elephant")
   expect tab.value("Top 1") == "copy"
+}
+
+test "a link opens an elephant on SHOULDER and HAND" {
+  tab = open_tab("/?trick=should-er.h-and")
+  expect marked(tab, ".standing.good") == ["shoulder", "hand"]
+  expect slid_words(tab) == "should · her · and"
 }

@@ -1,6 +1,6 @@
 import test_tabs { BrowserTab, css, open_blank_tab, open_tab, wait }
 import ./testing/pictures { columns_on_screen }
-import ./testing/tabs { leg_count, lower_texts }
+import ./testing/tabs { leg_count, lower_texts, marked, open_touch_screen, wildcat_link }
 
 with test_tabs
 
@@ -114,4 +114,63 @@ test "neither a drag nor a click on her head selects a piece" {
   tab.pointer_up()
   click_at(tab, 460.0, -200.0)
   expect tab.has_text(css(".suggestions h3"), "top 1") and not tab.is_focused("Top 1")
+}
+
+// A tap goes on after the finger has lifted: the browser then presses and clicks that place again,
+// and finds there whatever the page has moved under it.
+
+// The point is in the picture's own units, of which there are 84 from one leg to the next.
+fn tap_picture(tab: BrowserTab, x: F64, y: F64) {
+  tab.finger_down(css("#stage"), x, y)
+  wait(100ms)
+  tab.finger_up()
+  wait(400ms)
+}
+
+test "a tap on TOM goes to its field, and presses nothing that the jump brings under the finger" {
+  tab = open_touch_screen(390, 844)
+  tap_picture(tab, 84.0, -60.0)
+  expect marked(tab, ".standing") == ["copycat", "tomato", "potter", "betray"]
+  expect tab.is_focused("Top 2") and tab.is_disabled("Undo")
+}
+
+test "a tap on a friend's elephant leaves her there, and the draft behind her" {
+  tab = open_touch_screen(390, 844)
+  tab.type("Top 1", "mine")
+  tab.visit(wildcat_link)
+  tap_picture(tab, 84.0, -60.0)
+  tab.reload()
+  expect (tab.value("Top 1"), tab.address()) == ("wild", wildcat_link)
+  tab.click("Undo")
+  expect marked(tab, ".standing") == ["minecat", "tomato", "potter", "betray"]
+}
+
+test "on any screen and in either pose, a tap on a piece focuses its field and does nothing else" {
+  set_time_limit(240s)
+  (width, height) = each((390, 844), (360, 640), (412, 915), (768, 1024), (1180, 820), (844, 390))
+  tab = open_touch_screen(width, height)
+  tab.click("Pause")
+  for places_slid in 0..=1 {
+    for leg in 0..4 {
+      for (side, place, y) in [("Top", leg, -60.0), ("Foot", leg + places_slid, 60.0)] {
+        field = "{side} {leg + 1}"
+        tap_picture(tab, 84.0 * F64(place), y)
+        expect (field, tab.is_focused(field)) == (field, true)
+        expect tab.stored_keys(:local) == [] and tab.value("Your words") == ""
+        expect tab.is_disabled("Undo") and leg_count(tab) == "{4 + places_slid} legs"
+      }
+    }
+
+    tab.click("Slide")
+    wait(1s)
+  }
+}
+
+test "a finger drags her feet, and that selects no piece" {
+  tab = open_touch_screen(390, 844)
+  tab.finger_down(css("#stage"), 84.0, 60.0)
+  tab.finger_move(css("#stage"), 168.0, 60.0)
+  tab.finger_up()
+  wait(400ms)
+  expect leg_count(tab) == "5 legs" and tab.count(css("input:focus")) == 0
 }

@@ -1,5 +1,5 @@
 import test_tabs { BrowserTab, css, open_tab }
-import ./testing/tabs { leg_count, marked }
+import ./testing/tabs { leg_count, marked, tab_with_pieces }
 
 with test_tabs
 
@@ -97,4 +97,10 @@ test "Undo takes back one field's typing at a time, and Redo restores it" {
   expect tab.is_disabled("Redo")
   tab.click("Undo")
   expect tab.value("Top 1") == "wild"
+}
+
+test "Finish it keeps the pieces of QUESTION" {
+  tab = tab_with_pieces("quest", "ion", "", "")
+  tab.click("Finish it")
+  expect marked(tab, ".standing.good")[0] == "question" and tab.is_enabled("Slide")
 }

@@ -1,5 +1,8 @@
-import test_tabs { BrowserTab, css, open_tab }
-import ./testing/tabs { cupcake_link, lower_texts, marked }
+import test_tabs { BrowserTab, css, open_tab, wait }
+import ./testing/tabs {
+  cupcake_link, lower_texts, marked, offered, open_touch_screen, pencil_link, slid_words,
+  tab_with_pieces,
+}
 
 with test_tabs
 
@@ -127,4 +130,34 @@ test "a suggestion that meets both partners may still leave nothing for another 
 
   tab.click(css(".offered", text: "ink"))
   expect tab.has_text(css(".suggestions h3"), "top 2") and offers(tab).is_empty()
+}
+
+test "QUESTION and LATE make a trick, and its L is suggested" {
+  tab = tab_with_pieces("quest", "ion", "l", "ate")
+  expect marked(tab, ".standing.good") == ["question", "late"]
+  expect slid_words(tab) == "quest · lion · ate"
+  tab.type("Top 2", "")
+  expect offered(tab).has("l")
+}
+
+test "PORT is suggested beside ONLINE and AIR, and finishes her" {
+  tab = tab_with_pieces("on", "line", "air", "")
+  expect marked(tab, ".standing.good") == ["online"]
+  tab.click(css(".offered", text: "port"))
+  expect slid_words(tab) == "on · airline · port"
+}
+
+// Like a tap on the stage, this sends the focus to a field that may be out of sight.
+test "a tap on a suggestion takes just that piece, though the page jumps to the next blank" {
+  tab = open_touch_screen(844, 390)
+  tab.visit(pencil_link)
+  for field in ["Top 1", "Foot 6"] { tab.type(field, "") }
+  offer = css(".offered", text: "art")
+  tab.finger_down(offer, 10.0, 10.0)
+  expect tab.bounding_box("Top 1").y < 0.0
+  wait(100ms)
+  tab.finger_up()
+  wait(400ms)
+  expect marked(tab, ".standing") == ["…cil", "counter", "planet", "portal", "moose", "chart"]
+  expect tab.is_focused("Top 1") and tab.value("Your words") == ""
 }

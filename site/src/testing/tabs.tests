@@ -1,5 +1,5 @@
 // Ways to set the page up in a tab, and to read what it says.
-import test_tabs { BrowserTab, css, open_blank_tab }
+import test_tabs { BrowserTab, css, open_blank_tab, open_tab }
 
 // These open elephants on two, three, four and six legs.
 pub const cupcake_link = "/?trick=cup-cake.tea-room"
@@ -49,4 +49,35 @@ pub fn tab_with_draft(code: Str) -> BrowserTab {
 
 pub fn is_warned(tab: BrowserTab) -> Bool {
   tab.is_visible("Your own draft is behind her. Changing her will replace it.")
+}
+
+// Slides her, and reads the caption that's then lit.
+pub fn slid_words(tab: BrowserTab) -> Text {
+  tab.click("Slide")
+  lower_texts(tab, ".words.slid.current")[0]
+}
+
+pub fn offered(tab: BrowserTab) -> List<Text> { lower_texts(tab, ".offered") }
+
+// Opens the page on two legs, and types these pieces from tail to head.
+pub fn tab_with_pieces(
+  first_top: Str,
+  first_foot: Str,
+  second_top: Str,
+  second_foot: Str,
+) -> BrowserTab {
+  tab = open_tab(cupcake_link)
+  tab.type("Top 1", first_top)
+  tab.type("Foot 1", first_foot)
+  tab.type("Top 2", second_top)
+  tab.type("Foot 2", second_foot)
+  tab
+}
+
+pub fn open_touch_screen(width: Int, height: Int) -> BrowserTab {
+  tab = open_blank_tab()
+  tab.add_touch_screen()
+  tab.resize(width, height)
+  tab.visit("/")
+  tab
 }
