@@ -2,7 +2,8 @@ import random
 import test_tabs { BrowserTab, css, open_tab, wait }
 import ./testing/samples { one_of }
 import ./testing/tabs {
-  Source, cupcake_link, is_warned, marked, open_from, tab_with_draft, wildcat_link,
+  Source, cupcake_link, is_warned, marked, open_from, slid_words, slumber_link, tab_with_draft,
+  wildcat_link,
 }
 
 with test_tabs
@@ -46,6 +47,36 @@ test "a link's elephant can be changed, and doesn't come back at a reload" {
   tab.type("Foot 2", "pot")
   tab.reload()
   expect marked(tab, ".standing") == ["cupcake", "teapot"]
+}
+
+test "a guest that loses a leg becomes the draft, and Undo and Redo go back and forth over that" {
+  tab = open_tab("/")
+  tab.type("Top 1", "mine")
+  tab.visit(slumber_link)
+  tab.click("One leg fewer")
+  expect tab.stored(:local, "draft") == `"slum-ber.bar-gain"`
+  expect slid_words(tab) == "slum · barber · gain"
+  expect not is_warned(tab) and tab.address() == "/"
+
+  tab.click("Undo")
+  expect marked(tab, ".standing") == ["slumber", "bargain", "remark"] and is_warned(tab)
+  expect tab.stored(:local, "draft") == `"mine-cat.tom-ato.pot-ter.bet-ray"`
+  tab.click("Undo")
+  expect marked(tab, ".standing") == ["minecat", "tomato", "potter", "betray"]
+  expect tab.is_disabled("Undo")
+  tab.click("Redo")
+  expect marked(tab, ".standing") == ["slumber", "bargain", "remark"] and is_warned(tab)
+}
+
+test "opening the elephant that's on the stage already isn't a step for Undo, and saves nothing" {
+  tab = open_tab("/")
+  tab.click("Open copycat, tomato, potter, betray")
+  expect tab.is_disabled("Undo") and tab.stored_keys(:local) == []
+  for _ in 0..2 { tab.click("Open cupcake, tearoom") }
+  expect marked(tab, ".standing") == ["cupcake", "tearoom"]
+  tab.click("Undo")
+  expect marked(tab, ".standing") == ["copycat", "tomato", "potter", "betray"]
+  expect tab.is_disabled("Undo")
 }
 
 test "the page warns of the draft that's behind an elephant, until she's changed or sent away" {

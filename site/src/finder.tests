@@ -25,6 +25,13 @@ fn finds(tab: BrowserTab) -> List<Text> {
   List.filled_by(standing.size, i => "{standing[i]} / {slid[i]}".replace(" · ", " ").lower_ascii())
 }
 
+// The pieces in each picture, as in "love/d ba/you".
+fn legs_of_finds(tab: BrowserTab) -> List<Text> {
+  List.filled_by(tab.count(css(".found li")), i => {
+    legs_on_screen(tab, ".found li:nth-child({i + 1}) .picture")
+  })
+}
+
 fn all_have(tab: BrowserTab, words: Str, legs: Int) -> Bool {
   finds(tab).size > 0 and finds(tab).all(find => {
     shown = words_of(find)
@@ -46,6 +53,20 @@ test "Enter finds the two elephants that have QUESTION and ANSWER, and picks tho
   expect tab.is_disabled("More")
   expect lower_texts(tab, ".found .mine") == ["question", "answer", "question", "answer"]
   expect legs_on_screen(tab, ".found li:first-child .picture") == "answer/s quest/ion"
+}
+
+test "BED and ROOM find the same six as ever, in the same order" {
+  tab = open_tab(cupcake_link)
+  look_for(tab, "bed room")
+  six: List<Text> = [
+    "bed/time play/room",
+    "room/y water/bed",
+    "pomp/om ro/bed",
+    "room/ed b/lush",
+    "bed/s ball/room",
+    "room/ing com/bed",
+  ]
+  expect legs_of_finds(tab) == six
 }
 
 test "More shows the rest of its own search, whatever has been typed or opened since" {
@@ -278,6 +299,15 @@ test "a word of either pose leaves her out, and an empty But not changes nothing
   expect finds(tab) == six
   look_for_but_not(tab, "thank you", "lounge broom")
   expect finds(tab).size == 6 and all_have(tab, "thank you", 4) and none_has(tab, "lounge broom")
+}
+
+test "HAPPY and BIRTHDAY without UNHAPPY leave three, in the same order as ever" {
+  tab = open_tab(slumber_link)
+  look_for_but_not(tab, "happy birthday", "unhappy")
+  expect said(tab)
+    == "Found with HAPPY and BIRTHDAY, but not UNHAPPY, on three legs. Those are all."
+  expect legs_of_finds(tab)
+    == ["ha/ppy dri/ed birth/day", "so/ppy ha/s birth/day", "ha/ppy pu/s birth/day"]
 }
 
 test "an elephant that's left out doesn't count toward the legs, or toward those being all" {

@@ -117,6 +117,16 @@ test "a message about a piece goes once that's cut back, undone or left" {
   expect limits_told(tab) == (0, 0)
 }
 
+test "a letter typed before a full piece pushes its last one out, which is told until she changes" {
+  tab = open_tab("/")
+  tab.type("Top 1", "MAMMOTH")
+  expect limits_told(tab) == (0, 0)
+  for key in ["home", "X"] { tab.press(key) }
+  expect (tab.value("Top 1"), limits_told(tab)) == ("xmammot", (0, 1))
+  tab.click("One leg more")
+  expect limits_told(tab) == (0, 0)
+}
+
 test "a letter that's dropped from a guest changes nothing, and every notice fits a phone" {
   tab = tab_with_draft("mine-.-")
   tab.resize(360, 640)

@@ -1,5 +1,5 @@
 import test_tabs { css, open_tab }
-import ./testing/tabs { marked, slid_words, wildcat_link }
+import ./testing/tabs { cupcake_link, marked, slid_words, wildcat_link }
 
 with test_tabs
 
@@ -14,6 +14,12 @@ test "a copied link opens the same elephant for someone else" {
 
   friend = open_tab("/?{link.cut('?').1 else ""}", browser: "friend")
   expect marked(friend, ".standing") == ["wildcat", "tomato", "potter", "betray"]
+}
+
+test "a copied link has nothing else from the address that the page was opened at" {
+  tab = open_tab("/?from=mail&trick=cup-cake.tea-room#top")
+  tab.click("Copy a link")
+  expect tab.copied() == "https://page.test{cupcake_link}" and tab.is_visible("Link copied.")
 }
 
 test "a link that's damaged or breaks a rule changes nothing" {

@@ -18,6 +18,18 @@ test "each suggestion shows the word that it makes in each pose" {
     and not offers(tab).any(row => row.starts_with("tom "))
 }
 
+test "the heading counts the suggestions, or says that there are more than it lists" {
+  tab = open_tab(cupcake_link)
+  tab.focus("Foot 2")
+  expect lower_texts(tab, ".suggestions h3") == ["pieces that fit foot 2 16 found"]
+  expect offered(tab).join(" ")
+    == "room rooms house spoon time bag cup pot ring sing red bags cakes cups pots times"
+  tab.click("Start afresh")
+  expect lower_texts(tab, ".suggestions h3")
+    == ["pieces that fit top 1 the first 60, type for others"]
+  expect offered(tab).size == 60
+}
+
 test "a click on a suggestion puts it in the elephant" {
   tab = open_tab("/")
   tab.click("Top 1")
