@@ -1,6 +1,6 @@
 import ./haul { find }
 import ./joints { Joints }
-import ./testing/drafts { all_words, codes_of, trick_of }
+import ./testing/drafts { all_words, codes_of, trick_of, words_of }
 
 fn best(codes: [Text], count: Size) -> List<Text> {
   codes_of(best_of(codes.map(code => trick_of(code)), count))
@@ -23,29 +23,43 @@ test "one that differs from another by just a piece waits for the rest, but isn'
   expect best([], 6) == []
 }
 
+fn first_six(text: Str, leg_count: Int) -> List<Trick> {
+  :found(haul) = find(Joints(), words_of(text), leg_count) else panic("none was found")
+  haul.showing
+}
+
 // Most of the elephants that have these words are one piece away from hundreds of others.
 test "the first six that are found are well apart, and repeat no word" {
-  (words, leg_count): (List<Text>, Int) = each(
-    (["red", "car"], 2),
-    (["bed", "room"], 2),
-    (["love", "you"], 3),
-    (["cat"], 4),
-    (["nimbus"], 6),
-    (["cat", "dog", "mouse"], 6),
+  (text, leg_count) = each(
+    ("red car", 2),
+    ("bed room", 2),
+    ("love you", 3),
+    ("cat", 4),
+    ("nimbus", 6),
+    ("cat dog mouse", 6),
   )
-  :found(haul) = find(Joints(), words, leg_count) else panic("none was found")
-  var chosen = List<Text>()
-  for place, trick in haul.showing {
+  six = first_six(text, leg_count)
+  for place, trick in six {
     draft = trick.draft
     made = all_words(draft)
     expect Set.of(made).size == made.size
-    chosen += made.filter(word => not words.has(word))
-    for other in haul.showing[..place] {
+    for other in six[..place] {
       expect draft.spots().count(spot => draft.piece_at(spot) != other.draft.piece_at(spot)) > 1
     }
   }
+}
 
-  // Only about half of the list is familiar. ROOMED and ROOMING, which go with ROOM, aren't.
-  percent = if words.has("room") { 70 } else { 75 }
-  expect chosen.count(word => lexicon.is_familiar(word)) * 100 >= chosen.size * percent
+// Only about half of the list is familiar.
+test "three in four of the words that a search chooses for its first six are familiar" {
+  (text, leg_count) = each(
+    ("red car", 2),
+    ("sun light", 2),
+    ("love you", 3),
+    ("cat", 4),
+    ("nimbus", 6),
+    ("cat dog mouse", 6),
+  )
+  made = first_six(text, leg_count).flat_map(trick => all_words(trick.draft))
+  chosen = made.filter(word => not words_of(text).has(word))
+  expect chosen.count(word => lexicon.is_familiar(word)) * 100 >= chosen.size * 75
 }
