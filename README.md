@@ -98,8 +98,8 @@ shortening that has become a word, such as BLOG or FRIDGE, is in. It was written
 doesn't come from a dictionary, so it still lacks some real words. A search for elephants counts a
 word as familiar if it was among the first 16,724, which were mostly the commoner ones.
 
-To add a word, put it in site/src/words/headwords.txt, and its regular endings in forms.txt. If it
-takes no S, name it in without_s.txt, and if it takes one but isn't a regular verb, in
+To add a word, put it in site/src/words/headwords.txt, and its regular endings in forms.txt. Put
+them all in site/src/testing/words/published.txt too. If it takes no S, name it in without_s.txt, and if it takes one but isn't a regular verb, in
 without_ed.txt. Don't take a word out, since links and herds may stand on it.
 
 ## Limits
@@ -211,8 +211,8 @@ an error and not give a wrong answer.
   worst took 1.4 to 1.6 seconds. More takes about as long as its search.
 - That a sample of everyday words is listed, and that every headword has its S, ED and ING where
   they fit, unless it's named as not taking them. Which words take them was judged by hand.
-- That none of the first 31,328 words has gone, so that every elephant made from them is still
-  finished. Those are kept in first_edition.txt and second_edition.txt, in site/src/words.
+- That none of the published words has gone, so that every elephant made from them is still
+  finished. Those are kept in site/src/testing/words/published.txt.
 - That opening a link or an elephant from a herd leaves your draft alone, and that Undo, Redo and a
   stray Enter do too while you look at her.
 - That a tap acts only on what was under the finger, and does what a mouse's click does. Tests tap

@@ -21,10 +21,10 @@ pub fn is_listed(word: Str) -> Bool { words.has(word) }
 // A headword makes a better leg than a word that only adds an ending to one.
 pub fn is_headword(word: Str) -> Bool { headwords.has(word) }
 
-// The first edition of the list had the commonest words. The page only has to download a mark for
-// each word, since these are worked out as it's built.
-const first_edition: Str = embed "words/first_edition.txt"
-const familiar_marks = marks_for(Set.of(words_in(first_edition)))
+// These are the commoner words, which a search for elephants favors. The page only has to download
+// a mark for each listed word, since the marks are worked out as it's built.
+const familiar_file: Str = embed "words/familiar.txt"
+const familiar_marks = marks_for(Set.of(words_in(familiar_file)))
 
 fn marks_for(marked: Set<Text>) -> List<u8> {
   words.map(word => if marked.has(word) { 1 } else { 0 })
