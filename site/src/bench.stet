@@ -4,10 +4,11 @@ import extra/undo
 import ./draft { Draft, Spot }
 import ./finish { finish, pieces_lost, replaced_count }
 import ./joints { Joints }
-import ./legs { LimitsMet, Piece, adds_to, limits_met_by, piece_from }
+import ./legs { Piece }
 import ./notation
 import ./suggest
 import ./trick { Trick }
+import ./typing { LimitsMet, piece_from }
 
 pub const most_suggestions = 60
 
@@ -90,20 +91,14 @@ fn change_to(next: Draft) {
 // `typed` is all that the field holds.
 pub fn type_piece(at: Spot, typed: Str) {
   select(at)
-
-  // The rest of a word is typed too soon after its lost letter for a message to have been read.
-  earlier = if adds_to(@draft.piece_at(at), typed) { copy @limits_met } else { LimitsMet {} }
-  (piece, met) = (piece_from(typed), limits_met_by(typed))
+  (piece, met) = (piece_from(typed), @limits_met.after_typing(@draft.piece_at(at), typed))
   if piece != @draft.piece_at(at) {
     if not @is_typing { @history.record(@step) }
     store(@draft.with_piece(at, piece))
     @is_typing = true
   }
 
-  @limits_met = LimitsMet {
-    alphabet: earlier.alphabet or met.alphabet,
-    length: earlier.length or met.length,
-  }
+  @limits_met = met
 }
 
 // Takes a suggestion, and goes on to the next blank if there is one.

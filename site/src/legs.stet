@@ -11,47 +11,6 @@ pub data Leg { top: Piece, foot: Piece }
 
 pub fn Leg.word(self) -> Text { @top + @foot }
 
-spec fn is_letters(text: Str) -> Bool {
-  every letter in text.bytes { letter is 'a'..='z' }
-}
-
-// Turns whatever was typed into a piece, by dropping all but its first few letters from a to z.
-pub fn piece_from(typed: Str) -> Piece {
-  claim is_letters(result)
-  claim if is_letters(typed) and typed.size <= longest_piece { result == typed }
-  claim result.size == min(letter_count(typed), longest_piece)
-
-  var piece = ""
-  for letter in typed.lower_ascii().bytes {
-    if letter is 'a'..='z' and piece.size < longest_piece { piece.push(letter) }
-  }
-
-  piece
-}
-
-fn letter_count(typed: Str) -> Int { typed.lower_ascii().bytes.count(byte => byte is 'a'..='z') }
-
-// Which of a piece's two limits some typing has met. A space is dropped too, but is no loss.
-pub data LimitsMet { alphabet: Bool = false, length: Bool = false }
-
-pub fn limits_met_by(typed: Str) -> LimitsMet {
-  claim result.length == (piece_from(typed).size < letter_count(typed))
-
-  LimitsMet {
-    alphabet: typed.chars.any(char => char is not 'a'..='z' | 'A'..='Z' and not char.is_space()),
-    length: letter_count(typed) > longest_piece,
-  }
-}
-
-// Whether all of a piece is still there, with whatever else was typed in one place.
-pub fn adds_to(piece: Piece, typed: Str) -> Bool {
-  for at in 0..=piece.size {
-    if typed.strip_prefix(piece[..at]) is some(rest) and rest.ends_with(piece[at..]) { return true }
-  }
-
-  false
-}
-
 pub type Side = top | foot
 
 pub fn Leg.piece(self, side: Side) -> Piece {

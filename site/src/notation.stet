@@ -1,7 +1,8 @@
 // A draft as one short text, such as "cup-cake.tea-room", for links and for the browser's storage.
 import ./draft { Draft, fewest_legs, most_legs }
-import ./legs { Leg, Piece, piece_from }
+import ./legs { Leg, Piece }
 import ./trick { Trick }
+import ./typing { piece_from }
 
 pub fn write(draft: Draft) -> Text { draft.legs.map(leg => "{leg.top}-{leg.foot}").join(".") }
 
