@@ -5,8 +5,10 @@ import ./bench
 import ./gallery { Gallery }
 import ./herd
 import ./printout { Printout }
+import ./selection
 import ./sharing
 import ./stage { Stage }
+import ./tools
 import ./trick { keeps_the_rules }
 import ./workshop { Workshop }
 
@@ -24,8 +26,8 @@ claim never uses Window.print except [sharing.print_out]
 
 // The saved draft is only written by the player's own edits, so just looking can't erase it.
 claim never uses Storage.set except [
-  bench.type_piece, bench.pick, bench.add_leg, bench.remove_leg, bench.clear, bench.finish_draft,
-  bench.surprise, bench.step_back, bench.step_forward, herd.keep, herd.release,
+  selection.type_piece, selection.pick, tools.add_leg, tools.remove_leg, tools.start_afresh,
+  tools.finish_draft, tools.surprise, bench.step_back, bench.step_forward, herd.keep, herd.release,
 ]
 
 view Page() {

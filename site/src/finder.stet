@@ -5,6 +5,7 @@ import ./bench
 import ./draft { Pose }
 import ./gallery { Card }
 import ./haul { Haul }
+import ./index
 import ./notation
 import ./trick { Trick }
 import ./wish { Fault }
@@ -39,7 +40,7 @@ fn search() {
   asked = bench.draft.legs.size
   @latest = match wish.read(@typed, @but_not) {
     :refused(faults) => :refused(faults)
-    :words(words, unwanted) => match haul.find(bench.index, words, asked, unwanted: unwanted) {
+    :words(words, unwanted) => match haul.find(index.joints, words, asked, unwanted: unwanted) {
       :found(first) => :found(first, asked)
       :all_left_out => :all_left_out(words, unwanted)
       :nothing(hopeless) => :nothing(words, hopeless)
@@ -49,7 +50,7 @@ fn search() {
 
 fn show_more() {
   :found(before, asked) = copy @latest else return
-  next = before.more(bench.index)
+  next = before.more(index.joints)
 
   // The button is about to be disabled, and would drop the focus.
   if next.is_all { Window.focus("found") }

@@ -6,6 +6,7 @@ import ./bench
 import ./draft { Pose, Spot, Verdict }
 import ./finder
 import ./legs { Leg, Piece }
+import ./selection
 
 pub fn field_id(spot: Spot) -> HtmlName { "piece-{spot.side.name}-{spot.leg}" }
 
@@ -45,26 +46,26 @@ view PieceField(spot: Spot, list: combobox.choices<Piece>) {
     id={field_id(spot)}
     class={if spot.side == :top { "top" } else { "foot" }}
     class.long={letters.size > 5}
-    class.selected={spot == bench.spot}
+    class.selected={spot == selection.spot}
     style.grid-row="{min(row_of(:standing, standing), row_of(:slid, slid))} / span 2"
     aria-label={spot_name(spot)}
     aria-describedby="word-standing-{standing} word-slid-{slid} cautions"
     role="combobox"
     aria-autocomplete="list"
-    aria-expanded={spot == bench.spot and list.is_showing}
+    aria-expanded={spot == selection.spot and list.is_showing}
     aria-controls={list.id}
-    aria-activedescendant={if spot == bench.spot { list.active_id }}
+    aria-activedescendant={if spot == selection.spot { list.active_id }}
     placeholder="?"
     autocomplete="off"
     autocapitalize="none"
     spellcheck="false"
     value={letters}
     on.focus={
-      bench.visit(spot)
+      selection.visit(spot)
       list.start_over()
     }
     on.input={
-      bench.type_piece(spot, value)
+      selection.type_piece(spot, value)
       list.start_over()
     }
     on.keydown={_ = list.press(event)}
@@ -84,7 +85,7 @@ view Word(leg: Leg, pose: Pose, place: Int, verdict: Verdict) {
   <div
     id={word_id(pose, place)}
     class="word {pose.name} {verdict.name}"
-    class.selected={bench.spot.place_in(pose) == place}
+    class.selected={selection.spot.place_in(pose) == place}
     style.grid-row="{row_of(pose, place)}"
   >
     if verdict == :good {

@@ -1,6 +1,7 @@
 // What the player should know while changing the pieces. It takes the hint's place, so that no
 // field moves as it comes and goes.
 import ./bench
+import ./selection
 
 pub view Notices() {
   <div class="room">
@@ -12,8 +13,8 @@ pub view Notices() {
       if bench.hides_own_draft {
         <p>"Your own draft is behind her. Changing her will replace it."</p>
       }
-      if bench.limits_met.alphabet { <p>"A piece takes only the letters A to Z."</p> }
-      if bench.limits_met.length { <p>"A piece has seven letters at most."</p> }
+      if selection.limits_met.alphabet { <p>"A piece takes only the letters A to Z."</p> }
+      if selection.limits_met.length { <p>"A piece has seven letters at most."</p> }
     </div>
   </div>
 }

@@ -7,6 +7,7 @@ import ./ladder { field_id }
 import ./layout { frame_for, spot_at, stride }
 import ./lexicon { longest_word }
 import ./picture { Picture }
+import ./selection
 import ./sharing { Sharing }
 import ./show
 import ./word_list { WordList }
@@ -61,7 +62,7 @@ view Performer() {
     <Picture
       id="stage"
       scene={show.scene}
-      selected={bench.spot}
+      selected={selection.spot}
       role="img"
       aria-label="An elephant whose legs read {bench.draft.words_in(show.pose).join(", ")}"
       class.dragging={show.is_dragging}

@@ -2,7 +2,55 @@
 import icons { Icon }
 import widgets/toasts
 import ./bench
-import ./draft { fewest_legs, most_legs }
+import ./draft { Draft, Spot, fewest_legs, most_legs }
+import ./finish { finish, pieces_lost, replaced_count }
+import ./index
+import ./selection
+import ./trick { Trick }
+
+fn add_leg() {
+  count = bench.draft.legs.size
+  bench.change_to(bench.draft.with_leg_count(count + 1))
+  selection.visit(Spot { leg: count, side: :top })
+}
+
+fn remove_leg() {
+  bench.change_to(bench.draft.with_leg_count(bench.draft.legs.size - 1))
+}
+
+fn start_afresh() {
+  bench.change_to(Draft.blank(bench.draft.legs.size))
+  selection.visit(selection.first_spot)
+}
+
+fn surprise() {
+  bench.change_to(finished(Draft.blank(bench.draft.legs.size)).draft)
+}
+
+// Returns how many of the player's pieces had to be replaced.
+fn finish_draft() -> Int {
+  spec unfinished = old bench.draft
+  claim before bench.change_to(next) { next.legs.size == unfinished.legs.size }
+  claim last bench.change_to(next) returned _ and result == pieces_lost(unfinished.legs, next.legs)
+
+  found = finished(bench.draft)
+  replaced = replaced_count(bench.draft, found)
+  bench.change_to(found.draft)
+  replaced
+}
+
+// Blanks are expected to change, but the player is told if one of their own pieces had to.
+fn tell_of_replacements(count: Int) {
+  if count > 0 {
+    toasts.show("Finished, by replacing {count} of your pieces.")
+  }
+}
+
+// Finish it and Surprise me are the same search, and chance makes its answer differ each time.
+fn finished(unfinished: Draft) -> Trick {
+  seed = Random.below(1_000_000_000)
+  finish(index.joints, unfinished, seed) else panic("the words make no trick of this size")
+}
 
 pub view LegCount() {
   count = bench.draft.legs.size
@@ -12,7 +60,7 @@ pub view LegCount() {
       class="icon ghost small"
       aria-label="One leg fewer"
       disabled={count == fewest_legs}
-      on.click={bench.remove_leg()}
+      on.click={remove_leg()}
     >
       <Icon name={icons.minus}/>
     </button>
@@ -21,7 +69,7 @@ pub view LegCount() {
       class="icon ghost small"
       aria-label="One leg more"
       disabled={count == most_legs}
-      on.click={bench.add_leg()}
+      on.click={add_leg()}
     >
       <Icon name={icons.plus}/>
     </button>
@@ -53,19 +101,11 @@ pub view UndoButtons() {
 
 pub view Helpers() {
   <div class="tools even">
-    <button on.click={bench.clear()}><Icon name={icons.eraser}/>"Start afresh"</button>
-    <button disabled={bench.trick is not none} on.click={finish_draft()}>
+    <button on.click={start_afresh()}><Icon name={icons.eraser}/>"Start afresh"</button>
+    <button disabled={bench.trick is not none} on.click={tell_of_replacements(finish_draft())}>
       <Icon name={icons.wand_sparkles}/>
       "Finish it"
     </button>
-    <button on.click={bench.surprise()}><Icon name={icons.dices}/>"Surprise me"</button>
+    <button on.click={surprise()}><Icon name={icons.dices}/>"Surprise me"</button>
   </div>
-}
-
-// Blanks are expected to change, but the player is told if one of their own pieces had to.
-fn finish_draft() {
-  replaced = bench.finish_draft()
-  if replaced > 0 {
-    toasts.show("Finished, by replacing {replaced} of your pieces.")
-  }
 }

@@ -6,19 +6,20 @@ import ./finder { Finder }
 import ./ladder { Ladder, field_id, spot_name }
 import ./legs { Piece }
 import ./notices { Notices }
+import ./selection
 import ./suggest { word_made }
 import ./tools { Helpers, LegCount, UndoButtons }
 
 pub view Workshop() {
-  live list = combobox.choices(bench.suggestions, mode: :always_open, on.pick: pick(value))
+  live list = combobox.choices(selection.suggestions, mode: :always_open, on.pick: pick(value))
 
   // The focus follows the selection if it was in a field. It isn't put there otherwise, since a
   // phone's keyboard would then cover the list.
   var is_in_field = false
 
   fn pick(piece: Piece) {
-    bench.pick(piece)
-    if @is_in_field { Window.focus(field_id(bench.spot)) }
+    selection.pick(piece)
+    if @is_in_field { Window.focus(field_id(selection.spot)) }
   }
 
   <section class="workshop" aria-labelledby="workshop-title">
@@ -38,13 +39,13 @@ pub view Workshop() {
 }
 
 view Suggestions(list: combobox.choices<Piece>) {
-  count = bench.suggestions.size
+  count = selection.suggestions.size
 
   <div class="suggestions">
     <h3>
-      "Pieces that fit {spot_name(bench.spot).lower_ascii()} "
+      "Pieces that fit {spot_name(selection.spot).lower_ascii()} "
       <small>
-        if count == bench.most_suggestions {
+        if count == selection.most_suggestions {
           "the first {count}, type for others"
         } else {
           "{count} found"
@@ -63,12 +64,12 @@ view Suggestions(list: combobox.choices<Piece>) {
 }
 
 view Offer(piece: Piece) {
-  unfinished = if bench.spot.side == :top { "{piece}…" } else { "…{piece}" }
+  unfinished = if selection.spot.side == :top { "{piece}…" } else { "…{piece}" }
 
-  <b class="offered" class.taken={piece == bench.draft.piece_at(bench.spot)}>{piece}</b>
+  <b class="offered" class.taken={piece == bench.draft.piece_at(selection.spot)}>{piece}</b>
   for pose in Pose.all {
     <span class="made {pose.name}">
-      " {word_made(bench.draft, bench.spot, piece, pose) else unfinished}"
+      " {word_made(bench.draft, selection.spot, piece, pose) else unfinished}"
     </span>
   }
 }

@@ -57,6 +57,7 @@ pub fn slid_words(tab: BrowserTab) -> Text {
   lower_texts(tab, ".words.slid.current")[0]
 }
 
+// Just the pieces that are suggested.
 pub fn offered(tab: BrowserTab) -> List<Text> { lower_texts(tab, ".offered") }
 
 // Opens the page on two legs, and types these pieces from tail to head.
@@ -81,3 +82,6 @@ pub fn open_touch_screen(width: Int, height: Int) -> BrowserTab {
   tab.visit("/")
   tab
 }
+
+// The rows of the suggestions, such as "tom tomato tomcat".
+pub fn offers(tab: BrowserTab) -> List<Text> { lower_texts(tab, ".offer") }
