@@ -152,10 +152,10 @@ fn report(result: Result) -> Text {
 fn explained(fault: Fault) -> Text {
   match fault {
     :no_words => "There are no words to look for. Give one, two or three."
-    :too_many => "That's too many words. Give up to three."
-    :unlisted(words) => "{quoted_with_verb(words)} not listed."
-    :too_many_unwanted => "“But not” has too many words. Give it up to six."
-    :unlisted_unwanted(words) => "In “But not”, {quoted_with_verb(words)} not listed."
+    :too_many(:wanted) => "That's too many words. Give up to three."
+    :unlisted(:wanted, words) => "{quoted_with_verb(words)} not listed."
+    :too_many(:unwanted) => "“But not” has too many words. Give it up to six."
+    :unlisted(:unwanted, words) => "In “But not”, {quoted_with_verb(words)} not listed."
     :in_both(words) => "{quoted_with_verb(words)} in both fields."
   }
 }

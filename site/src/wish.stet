@@ -1,50 +1,50 @@
-// What's typed in "Your words" and "But not".
+// What's typed in "Your words", which are the wanted ones, and in "But not", which are unwanted.
 import unicode
 import ./lexicon
 
-pub const most_words = 3
-const most_unwanted = 6
+pub table Field | most_words: Int {
+  wanted        | 3
+  unwanted      | 6
+}
 
 // These have the words as they were typed.
-pub type Fault =
-  | no_words
-  | too_many
-  | unlisted(List<Text>)
-  | too_many_unwanted
-  | unlisted_unwanted(List<Text>)
-  | in_both(List<Text>)
+pub type Fault = no_words | too_many(Field) | unlisted(Field, List<Text>) | in_both(List<Text>)
 
 // A refusal gives all that's wrong at once.
 pub type Wish = refused(List<Fault>) | words(wanted: List<Text>, unwanted: List<Text>)
 
-pub fn read(text: Str, but_not: Str) -> Wish {
-  spec given = typed_words(text).map(word => word.lower_ascii())
-  spec left_out = typed_words(but_not).map(word => word.lower_ascii())
+pub fn read(wanted_text: Str, unwanted_text: Str) -> Wish {
+  spec wanted_words = typed_words(wanted_text).map(word => word.lower_ascii())
+  spec unwanted_words = typed_words(unwanted_text).map(word => word.lower_ascii())
   claim (result is :words(_, _))
-    == (1 <= given.size <= most_words
-      and left_out.size <= most_unwanted
-      and (every word in given { lexicon.is_listed(word) })
-      and every word in left_out { lexicon.is_listed(word) and not given.has(word) })
-  claim if result is :words(wanted, unwanted) { wanted == given and unwanted == left_out }
+    == (1 <= wanted_words.size <= 3
+      and unwanted_words.size <= 6
+      and (every word in wanted_words { lexicon.is_listed(word) })
+      and every word in unwanted_words { lexicon.is_listed(word) and not wanted_words.has(word) })
+  claim if result is :words(_, _) { result == :words(wanted_words, unwanted_words) }
 
-  (typed, typed_unwanted) = (typed_words(text), typed_words(but_not))
-  wanted = typed.map(word => word.lower_ascii())
-  (unlisted, unlisted_unwanted) = (unlisted_among(typed), unlisted_among(typed_unwanted))
-  in_both = typed_unwanted.filter(word => wanted.has(word.lower_ascii()))
-  var faults = List<Fault>()
-  if typed.is_empty() { faults.push(:no_words) }
-  if typed.size > most_words { faults.push(:too_many) }
-  if not unlisted.is_empty() { faults.push(:unlisted(unlisted)) }
-  if typed_unwanted.size > most_unwanted { faults.push(:too_many_unwanted) }
-  if not unlisted_unwanted.is_empty() { faults.push(:unlisted_unwanted(unlisted_unwanted)) }
+  (wanted, unwanted) = (typed_words(wanted_text), typed_words(unwanted_text))
+  var faults = faults_in(:wanted, wanted) + faults_in(:unwanted, unwanted)
+  in_both = among(unwanted, lowered(wanted))
   if not in_both.is_empty() { faults.push(:in_both(in_both)) }
-  if not faults.is_empty() { return :refused(faults) }
-  :words(wanted, typed_unwanted.map(word => word.lower_ascii()))
+  if faults.is_empty() { :words(lowered(wanted), lowered(unwanted)) } else { :refused(faults) }
 }
 
-fn unlisted_among(typed: [Text]) -> List<Text> {
-  typed.filter(word => not lexicon.is_listed(word.lower_ascii()))
+// What's wrong with one field, whatever the other has.
+fn faults_in(field: Field, typed: [Text]) -> List<Fault> {
+  unlisted = typed.filter(word => not lexicon.is_listed(word.lower_ascii()))
+  var faults = List<Fault>()
+  if field == :wanted and typed.is_empty() { faults.push(:no_words) }
+  if typed.size > field.most_words { faults.push(:too_many(field)) }
+  if not unlisted.is_empty() { faults.push(:unlisted(field, unlisted)) }
+  faults
 }
+
+fn among(typed: [Text], words: [Text]) -> List<Text> {
+  typed.filter(word => words.has(word.lower_ascii()))
+}
+
+fn lowered(typed: [Text]) -> List<Text> { typed.map(word => word.lower_ascii()) }
 
 pub fn has(text: Str, word: Str) -> Bool {
   typed_words(text).any(typed => typed.equals_no_case_ascii(word))
@@ -53,7 +53,7 @@ pub fn has(text: Str, word: Str) -> Bool {
 // It's none if there's no room. What's been typed stays as it is, even if it isn't listed.
 pub fn with_word(text: Str, word: Str) -> Text? {
   if has(text, word) { return text }
-  if typed_words(text).size >= most_words { return none }
+  if typed_words(text).size >= Field.wanted.most_words { return none }
   gap = if text == "" or text.ends_with(" ") { "" } else { " " }
   "{text}{gap}{word.upper_ascii()}"
 }

@@ -4,11 +4,11 @@ test read {
   "cat\u{a0}dog", ""              => :words(["cat", "dog"], [])
   "", ""                          => :refused([:no_words])
   " , ", ""                       => :refused([:no_words])
-  "cat dog hen fox", ""           => :refused([:too_many])
-  "birthdays café paris", ""      => :refused([:unlisted(["birthdays", "café", "paris"])])
-  "Paris cat PARIS", ""           => :refused([:unlisted(["Paris"])])
-  "cat. c-at cat2", ""            => :refused([:unlisted(["cat.", "c-at", "cat2"])])
-  "cat dog hen Xq", ""            => :refused([:too_many, :unlisted(["Xq"])])
+  "cat dog hen fox", ""           => :refused([:too_many(:wanted)])
+  "birthdays café paris", ""      => :refused([:unlisted(:wanted, ["birthdays", "café", "paris"])])
+  "Paris cat PARIS", ""           => :refused([:unlisted(:wanted, ["Paris"])])
+  "cat. c-at cat2", ""            => :refused([:unlisted(:wanted, ["cat.", "c-at", "cat2"])])
+  "cat dog hen Xq", ""            => :refused([:too_many(:wanted), :unlisted(:wanted, ["Xq"])])
 }
 
 fn read_but_not(but_not: Str) -> Wish { read("HAPPY birthday", but_not) }
@@ -19,19 +19,19 @@ test read_but_not {
   " , "                         => :words(happy_birthday, [])
   "Unhappy, PUS unhappy"        => :words(happy_birthday, ["unhappy", "pus"])
   "cat dog hen fox owl bee CAT" => :words(happy_birthday, ["cat", "dog", "hen", "fox", "owl", "bee"])
-  "cat dog hen fox owl bee ant" => :refused([:too_many_unwanted])
-  "Unhapy cat café UNHAPY"      => :refused([:unlisted_unwanted(["Unhapy", "café"])])
+  "cat dog hen fox owl bee ant" => :refused([:too_many(:unwanted)])
+  "Unhapy cat café UNHAPY"      => :refused([:unlisted(:unwanted, ["Unhapy", "café"])])
   "birth Happy BIRTHDAY"        => :refused([:in_both(["Happy", "BIRTHDAY"])])
 }
 
 test "a refusal has the faults of both fields" {
   expect read("", "tomcat wildcat") == :refused([:no_words])
-  expect read("", "Xq") == :refused([:no_words, :unlisted_unwanted(["Xq"])])
+  expect read("", "Xq") == :refused([:no_words, :unlisted(:unwanted, ["Xq"])])
   expect read("cat dog hen Xq", "cat a be fox owl bee Zq") == :refused([
-    :too_many,
-    :unlisted(["Xq"]),
-    :too_many_unwanted,
-    :unlisted_unwanted(["Zq"]),
+    :too_many(:wanted),
+    :unlisted(:wanted, ["Xq"]),
+    :too_many(:unwanted),
+    :unlisted(:unwanted, ["Zq"]),
     :in_both(["cat"]),
   ])
 }
