@@ -4,57 +4,58 @@ import widgets/toasts
 import ./bench
 import ./draft { Pose }
 import ./gallery { Card }
-import ./haul { Haul }
+import ./haul { Answer, Haul }
 import ./index
 import ./notation
 import ./trick { Trick }
-import ./wish { Fault }
+import ./wish { Fault, Field }
 import ./word_list { WordList }
+import ./wording { Question }
 
-// `asked` is how many legs the elephant on the stage had.
-type Result =
-  | not_asked
-  | refused(List<Fault>)
-  | all_left_out(words: List<Text>, unwanted: List<Text>)
-  | nothing(words: List<Text>, hopeless: List<Text>)
-  | found(haul: Haul, asked: Int)
+type Search = not_asked | refused(List<Fault>) | answered(Question, Answer)
 
-var typed = ""
-var but_not = ""
-var latest = Result.not_asked
+var typed: Map<Field, Text> = Map.of(Field.all, field => (field, ""))
+var latest = Search.not_asked
 
-pub fn has_word(word: Str) -> Bool { wish.has(@typed, word) }
+live found: Haul? = if @latest is :answered(_, :found(batch)) { batch } else { none }
+
+live report = match @latest {
+  :not_asked => ""
+  :refused(faults) => wording.for_refusal(faults)
+  :answered(question, answer) => wording.for_answer(question, answer)
+}
+
+pub fn has_word(word: Str) -> Bool { wish.has(@typed[:wanted], word) }
 
 // The field may be far from the word that was pressed, so a refusal is a toast.
 pub fn add_word(word: Str) {
-  if wish.with_word(@typed, word) is some(text) {
-    @typed = text
+  if wish.with_word(@typed[:wanted], word) is some(text) {
+    @typed[:wanted] = text
   } else {
-    toasts.show("There's no room for {word.upper_ascii()}. Your words can have up to three.")
+    toasts.show(wording.no_room_for(word))
   }
 }
 
 fn search() {
   claim bench.look_at never called
 
-  asked = bench.draft.legs.size
-  @latest = match wish.read(@typed, @but_not) {
+  leg_count = bench.draft.legs.size
+  @latest = match wish.read(@typed[:wanted], @typed[:unwanted]) {
     :refused(faults) => :refused(faults)
-    :words(words, unwanted) => match haul.find(index.joints, words, asked, unwanted: unwanted) {
-      :found(first) => :found(first, asked)
-      :all_left_out => :all_left_out(words, unwanted)
-      :nothing(hopeless) => :nothing(words, hopeless)
-    }
+    :words(wanted, unwanted) => :answered(
+      Question { wanted, unwanted, leg_count },
+      haul.find(index.joints, wanted, leg_count, unwanted: unwanted),
+    )
   }
 }
 
 fn show_more() {
-  :found(before, asked) = copy @latest else return
+  :answered(question, :found(before)) = copy @latest else return
   next = before.more(index.joints)
 
   // The button is about to be disabled, and would drop the focus.
   if next.is_all { Window.focus("found") }
-  @latest = :found(next, asked)
+  @latest = :answered(question, :found(next))
 }
 
 pub view Finder() {
@@ -63,37 +64,17 @@ pub view Finder() {
 
   <div class="finder">
     <form on.submit={search()}>
-      <label for="your-words">"Your words"</label>
-      <input
-        id="your-words"
-        placeholder="such as happy birthday"
-        autocomplete="off"
-        autocapitalize="none"
-        spellcheck="false"
-        enterkeyhint="search"
-        value={edit @typed}
-      />
-      <label for="but-not">"But not"</label>
-      <input
-        id="but-not"
-        placeholder="any to leave out"
-        autocomplete="off"
-        autocapitalize="none"
-        spellcheck="false"
-        enterkeyhint="search"
-        value={edit @but_not}
-      />
+      <WordsField field={:wanted} id="your-words" label="Your words" hint="such as happy birthday"/>
+      <WordsField field={:unwanted} id="but-not" label="But not" hint="any to leave out"/>
       <button><Icon name={icons.search}/>"Find elephants"</button>
     </form>
     <div class="outcome">
-      <p role="status" class="report" class.trouble={@latest is not :found(_, _)}>
-        {report(@latest)}
-      </p>
-      if @latest is :found(found, _) {
+      <p role="status" class="report" class.trouble={@found is none}>{@report}</p>
+      if @found is some(found) {
         <button class="small" disabled={found.is_all} on.click={show_more()}>"More"</button>
       }
     </div>
-    if @latest is :found(found, _) {
+    if @found is some(found) {
       <ul id="found" class="found" tabindex="-1" aria-label="Elephants that have your words">
         for trick in found.showing key notation.write(trick.draft) {
           <li><Find trick={trick} words={found.words}/></li>
@@ -101,6 +82,19 @@ pub view Finder() {
       </ul>
     }
   </div>
+}
+
+view WordsField(field: Field, id: HtmlName, label: Str, hint: Str) {
+  <label for={id}>{label}</label>
+  <input
+    id={id}
+    placeholder={hint}
+    autocomplete="off"
+    autocapitalize="none"
+    spellcheck="false"
+    enterkeyhint="search"
+    value={edit @typed[field]}
+  />
 }
 
 view Find(trick: Trick, words: [Text]) {
@@ -113,65 +107,4 @@ view Find(trick: Trick, words: [Text]) {
       </span>
     }
   </Card>
-}
-
-fn report(result: Result) -> Text {
-  match result {
-    :not_asked => ""
-    :refused(faults) => faults.map(fault => explained(fault)).join(" ")
-    :all_left_out(words, unwanted) => {
-      wanted = in_capitals(words, "and")
-      "Every elephant that has {wanted} also has {in_capitals(unwanted, "or")}, so none is left."
-    }
-    :nothing(words, []) => "{in_capitals(words, "and")} don't fit together in any elephant."
-    :nothing(_, hopeless) => "No elephant can have {in_capitals(hopeless, "or")}, even alone."
-    :found(found, asked) => {
-      legs = "{spelled(found.leg_count)} legs"
-      (without, such) = if found.unwanted.is_empty() {
-        ("", "")
-      } else {
-        (", but not {in_capitals(found.unwanted, "or")}", " like that")
-      }
-
-      var text = "Found with {in_capitals(found.words, "and")}{without}, on {legs}."
-      if found.leg_count != asked {
-        text += " None{such} stands on {spelled(asked)}, so {legs} were needed."
-      }
-
-      if found.is_all {
-        text += " Those are all."
-      } else if not found.earlier.is_empty() {
-        text += " That's {found.earlier.size + found.showing.size} so far."
-      }
-
-      text
-    }
-  }
-}
-
-fn explained(fault: Fault) -> Text {
-  match fault {
-    :no_words => "There are no words to look for. Give one, two or three."
-    :too_many(:wanted) => "That's too many words. Give up to three."
-    :unlisted(:wanted, words) => "{quoted_with_verb(words)} not listed."
-    :too_many(:unwanted) => "“But not” has too many words. Give it up to six."
-    :unlisted(:unwanted, words) => "In “But not”, {quoted_with_verb(words)} not listed."
-    :in_both(words) => "{quoted_with_verb(words)} in both fields."
-  }
-}
-
-fn quoted_with_verb(words: [Text]) -> Text {
-  verb = if words.size == 1 { "is" } else { "are" }
-  "{in_a_row(words.map(word => "“{word}”"), "and")} {verb}"
-}
-
-fn spelled(leg_count: Int) -> Str { ["two", "three", "four", "five", "six"][leg_count - 2] }
-
-fn in_capitals(words: [Text], joiner: Str) -> Text {
-  in_a_row(words.map(word => word.upper_ascii()), joiner)
-}
-
-fn in_a_row(items: [Text], joiner: Str) -> Text {
-  last = items.size - 1
-  if last == 0 { items[0] } else { "{items[..last].join(", ")} {joiner} {items[last]}" }
 }
