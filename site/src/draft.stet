@@ -116,6 +116,13 @@ fn Draft.has_word(self, pose: Pose, word: Str) -> Bool {
 }
 
 fn Draft.is_open(self, pose: Pose, place: Int) -> Bool {
+  @lacks(:top, pose, place) or @lacks(:foot, pose, place)
+}
+
+// Whether a leg's piece on this side is blank. An end of the slid pose has just one piece, and
+// doesn't lack the other.
+pub fn Draft.lacks(self, side: Side, pose: Pose, place: Int) -> Bool {
+  if side == :top { return place < @legs.size and @legs[place].top == "" }
   foot_leg = if pose == :standing { place } else { place - 1 }
-  (place < @legs.size and @legs[place].top == "") or (foot_leg >= 0 and @legs[foot_leg].foot == "")
+  foot_leg >= 0 and @legs[foot_leg].foot == ""
 }

@@ -11,6 +11,14 @@ test "a blank piece leaves both of its legs open, even if its partner is a word"
   expect verdicts("/cake tea/", :slid) == [:open, :good, :open]
 }
 
+test "a leg lacks just its blank pieces, and an end doesn't lack the piece that it never has" {
+  draft = draft_of("/cake tea/")
+  expect [0, 1].map(place => draft.lacks(:top, :standing, place)) == [true, false]
+  expect [0, 1].map(place => draft.lacks(:foot, :standing, place)) == [false, true]
+  expect [0, 1, 2].map(place => draft.lacks(:top, :slid, place)) == [true, false, false]
+  expect [0, 1, 2].map(place => draft.lacks(:foot, :slid, place)) == [false, false, true]
+}
+
 test "a leg that isn't in the list is marked in its own pose" {
   expect verdicts("cup/cake pan/ther", :standing) == [:good, :good]
   expect verdicts("cup/cake pan/ther", :slid) == [:good, :good, :unlisted]

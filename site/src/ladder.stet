@@ -6,9 +6,18 @@ import ./bench
 import ./draft { Pose, Spot, Verdict }
 import ./finder
 import ./legs { Leg, Piece }
+import ./notices { notices_id }
 import ./selection
 
 pub fn field_id(spot: Spot) -> HtmlName { "piece-{spot.side.name}-{spot.leg}" }
+
+var is_in_field = false
+
+// The focus follows the selection if it was in a field. It isn't put there otherwise, since a
+// phone's keyboard would then cover the suggestions.
+pub fn follow_selection() {
+  if @is_in_field { Window.focus(field_id(selection.spot)) }
+}
 
 pub fn spot_name(spot: Spot) -> Text {
   "{if spot.side == :top { "Top" } else { "Foot" }} {spot.leg + 1}"
@@ -49,7 +58,7 @@ view PieceField(spot: Spot, list: combobox.choices<Piece>) {
     class.selected={spot == selection.spot}
     style.grid-row="{min(row_of(:standing, standing), row_of(:slid, slid))} / span 2"
     aria-label={spot_name(spot)}
-    aria-describedby="word-standing-{standing} word-slid-{slid} cautions"
+    aria-describedby="{word_id(:standing, standing)} {word_id(:slid, slid)} {notices_id}"
     role="combobox"
     aria-autocomplete="list"
     aria-expanded={spot == selection.spot and list.is_showing}
@@ -61,9 +70,11 @@ view PieceField(spot: Spot, list: combobox.choices<Piece>) {
     spellcheck="false"
     value={letters}
     on.focus={
+      @is_in_field = true
       selection.visit(spot)
       list.start_over()
     }
+    on.blur={@is_in_field = false}
     on.input={
       selection.type_piece(spot, value)
       list.start_over()
@@ -89,12 +100,10 @@ view Word(leg: Leg, pose: Pose, place: Int, verdict: Verdict) {
     style.grid-row="{row_of(pose, place)}"
   >
     if verdict == :good {
-      // The workshop takes any focus that it hears of here to be in a field.
       <button
         class="plain"
         class.mine={finder.has_word(leg.word())}
         title="Add to your words"
-        on.focusin={event.stop_propagation()}
         on.click={finder.add_word(leg.word())}
       >
         <Letters leg={leg}/>
@@ -103,8 +112,8 @@ view Word(leg: Leg, pose: Pose, place: Int, verdict: Verdict) {
     } else {
       <Letters
         leg={leg}
-        lacks_top={verdict == :open and leg.top == "" and place < bench.draft.legs.size}
-        lacks_foot={verdict == :open and leg.foot == "" and (pose == :standing or place > 0)}
+        lacks_top={bench.draft.lacks(:top, pose, place)}
+        lacks_foot={bench.draft.lacks(:foot, pose, place)}
       />
     }
     <small class.sr-only={verdict is :good | :open}>{remark(verdict)}</small>

@@ -1,6 +1,7 @@
 import test_tabs { BrowserTab, css, open_tab, wait }
+import ./testing/drafts { words_of }
 import ./testing/pictures { columns_on_screen }
-import ./testing/tabs { cupcake_link, leg_count, marked, slid_words, tab_with_pieces }
+import ./testing/tabs { cupcake_link, leg_count, lower_texts, marked, slid_words, tab_with_pieces }
 
 with test_tabs
 
@@ -57,6 +58,14 @@ test "each field lies beside the two words that it makes" {
   tab = open_tab("/")
   expect is_beside(tab, "Top 2", "#word-slid-1", "#word-standing-1")
   expect is_beside(tab, "Foot 2", "#word-standing-1", "#word-slid-2")
+}
+
+test "a field is described by its two words, and by the notices" {
+  tab = open_tab("/")
+  tab.type("Foot 2", "ato!")
+  ids = words_of(tab.attribute("Foot 2", "aria-describedby") else "")
+  expect ids.flat_map(id => lower_texts(tab, "#{id}")).map(text => words_of(text).join(" "))
+    == ["tomato listed", "potato listed", "a piece takes only the letters a to z."]
 }
 
 fn is_beside(tab: BrowserTab, field: Str, upper: Str, lower: Str) -> Bool {

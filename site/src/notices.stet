@@ -3,13 +3,17 @@
 import ./bench
 import ./selection
 
+// Stet's look has its own styles for #notices, so this id, and the class with it, go by another
+// name.
+pub const notices_id: HtmlName = "cautions"
+
 pub view Notices() {
   <div class="room">
     <p class="hint">
       "Each piece has to make both of the words beside it. Type your own, or pick from those that fit."
       " Press a listed word to add it to your words."
     </p>
-    <div id="cautions" class="cautions" role="status">
+    <div id={notices_id} class="cautions" role="status">
       if bench.hides_own_draft {
         <p>"Your own draft is behind her. Changing her will replace it."</p>
       }

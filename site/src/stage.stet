@@ -116,12 +116,15 @@ view LetterCount(count: Int) {
   <small>"The same {count} letters both ways. Drag her feet and see."</small>
 }
 
+// This has as many letters as a word can, and wide ones, so hardly any leg takes more room.
+const wide_word = "HOMEWORK"
+
 // This is never seen. It holds the room that long words would take, so that typing doesn't move the
 // fields where they're below the stage.
 view RoomForReading(leg_count: Int) {
   <div class="room">
     for count in leg_count..=leg_count + 1 {
-      <p>{"HOMEWORK\u{a0}· ".repeat(count - 1)}"HOMEWORK"</p>
+      <p>{"{wide_word}\u{a0}· ".repeat(count - 1)}{wide_word}</p>
     }
     <LetterCount count={leg_count * longest_word}/>
   </div>

@@ -3,7 +3,7 @@ import widgets/combobox
 import ./bench
 import ./draft { Pose }
 import ./finder { Finder }
-import ./ladder { Ladder, field_id, spot_name }
+import ./ladder { Ladder, follow_selection, spot_name }
 import ./legs { Piece }
 import ./notices { Notices }
 import ./selection
@@ -13,13 +13,9 @@ import ./tools { Helpers, LegCount, UndoButtons }
 pub view Workshop() {
   live list = combobox.choices(selection.suggestions, mode: :always_open, on.pick: pick(value))
 
-  // The focus follows the selection if it was in a field. It isn't put there otherwise, since a
-  // phone's keyboard would then cover the list.
-  var is_in_field = false
-
   fn pick(piece: Piece) {
     selection.pick(piece)
-    if @is_in_field { Window.focus(field_id(selection.spot)) }
+    follow_selection()
   }
 
   <section class="workshop" aria-labelledby="workshop-title">
@@ -31,9 +27,7 @@ pub view Workshop() {
     <Finder/>
     <Notices/>
     <Helpers/>
-    <div on.focusin={@is_in_field = true} on.focusout={@is_in_field = false}>
-      <Ladder list={@list}/>
-    </div>
+    <Ladder list={@list}/>
     <Suggestions list={@list}/>
   </section>
 }
