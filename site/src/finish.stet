@@ -1,8 +1,10 @@
 // Turns any draft into a trick, by filling its blanks and replacing as few pieces as it can.
 import random { Rng }
-import ./chains { Word, add_new, draft_from, is_among_choices, piece_in, word_at }
+import ./chains {
+  Word, add_new, chain_of, draft_from, is_among_choices, piece_in, side_at, word_at,
+}
 import ./draft { Draft }
-import ./joints { Joint, Joints, chain_of, most_dullness, side_at }
+import ./joints { Joint, Joints, most_dullness }
 import ./legs { Leg, Piece, Side }
 import ./trick { Trick }
 
@@ -41,14 +43,14 @@ pub fn finish(joints: Joints, draft: Draft, seed: Int) -> Trick? {
 
   for replacements in 0..=search.wanted.size {
     invariant every rival: Trick {
-      if fits(wanted, rival) { lost_from(0, wanted, rival) >= replacements }
+      if is_same_size(wanted, rival) { lost_from(0, wanted, rival) >= replacements }
     }
 
     if search.extend(joints, Fork { link: 0, last: none, replacements }) is :found(chain) {
       trick = Trick.of(draft_from(chain)) else panic("the search keeps the rules")
       proof spent_is_lost(wanted, chain, trick, 0)
       prove every rival: Trick {
-        if fits(wanted, rival) {
+        if is_same_size(wanted, rival) {
           lost_from(0, wanted, rival) == pieces_lost(draft.legs, rival.draft.legs)
         }
       } by {
@@ -68,12 +70,12 @@ fn replaces(piece: Piece, wanted: Piece) -> Bool { wanted != "" and piece != wan
 // go on to the end.
 fn costs_ahead(joints: Joints, wanted: [Piece]) -> List<List<Int>> {
   claim result.size == wanted.size
-  claim every link in 0..wanted.size { is_hopeful(joints, wanted, link, result[link]) }
+  claim every link in 0..wanted.size { allows_for_all(joints, wanted, link, result[link]) }
 
   var costs = List<List<Int>>()
   for link in reverse 0..wanted.size {
     invariant every later in link..wanted.size {
-      is_hopeful(joints, wanted, later, costs[later - link])
+      allows_for_all(joints, wanted, later, costs[later - link])
     }
 
     onward = if costs.first() is some(next) {
@@ -89,7 +91,7 @@ fn costs_ahead(joints: Joints, wanted: [Piece]) -> List<List<Int>> {
     })
 
     prove every rival: Trick {
-      if fits(wanted, rival) { allows_for(joints, wanted, link, here, rival) }
+      if is_same_size(wanted, rival) { allows_for(joints, wanted, link, here, rival) }
     } by {
       is_among_choices(joints, rival, link + 1)
       if 0 < link < wanted.size - 1 { has_two_partners(joints, rival, link) }
@@ -185,7 +187,7 @@ fn Search.extend(edit self, joints: Joints, fork: Fork) -> Outcome {
     }
   } by {
     is_among_choices(joints, rival, link)
-    prove is_hopeful(joints, @wanted, link, @costs[link])
+    prove allows_for_all(joints, @wanted, link, @costs[link])
     prove allows_for(joints, @wanted, link, @costs[link], rival)
   }
 

@@ -2,9 +2,9 @@
 //
 // It chooses pieces from the head to the tail, and only those that a route leads to.
 import random { Rng }
-import ./chains { Word, add_new, draft_from, has_by, piece_in, word_at, word_in }
+import ./chains { Word, add_new, chain_of, draft_from, has_by, piece_in, side_at, word_at, word_in }
 import ./draft { most_legs }
-import ./joints { Joints, chain_of, side_at }
+import ./joints { Joints }
 import ./legs { Piece, slide }
 import ./routes { Goal, Routes, meets, unreachable, without }
 import ./trick { Trick }
@@ -336,7 +336,7 @@ fn ways_on(edit routes: Routes, joints: Joints, fork: Fork, last: Piece) -> List
       any way in ways { joints.number_of(piece_in(rival, link)) == way.number }
     }
   } by {
-    follows(joints, rival, fork.link)
+    leads_back(joints, rival, fork.link)
   }
 
   ways

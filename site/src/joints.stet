@@ -1,8 +1,4 @@
 // Every way to cut every listed word, arranged for searching.
-//
-// An elephant's pieces form a chain: the first top, its foot, the second top, its foot, and so on.
-// Each piece makes a word with the one before it in one pose, and the one after it in the other.
-import ./draft { Draft }
 import ./legs { Piece, Side }
 import ./lexicon
 
@@ -141,12 +137,4 @@ fn piece_dullness(piece: Str) -> Int {
     "ed" | "er" | "ing" | "ly" | "ful" | "less" | "ness" | "re" | "un" => 2
     else => if piece.size == 1 { 4 } else if piece.size == 2 { 1 } else { 0 }
   }
-}
-
-pub fn chain_of(draft: Draft) -> List<Piece> {
-  List.filled_by(2 * draft.legs.size, link => draft.legs[link / 2].piece(side_at(link)))
-}
-
-pub fn side_at(link: Int) -> Side {
-  if link % 2 == 0 { :top } else { :foot }
 }

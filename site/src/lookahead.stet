@@ -1,7 +1,8 @@
 // Looks from a spot along the blanks on one side of it, as far as a chosen piece or the end, so
 // that a suggestion doesn't leave the player with a blank that nothing can fill.
+import ./chains { chain_of, side_at }
 import ./draft { Draft, Pose, Spot }
-import ./joints { Joint, Joints, chain_of, offers, side_at }
+import ./joints { Joint, Joints, offers }
 import ./legs { Piece }
 
 // A search that's still going after this many steps gives the piece the benefit of the doubt. Only

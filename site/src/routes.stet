@@ -2,8 +2,10 @@
 //
 // A route keeps every rule of a trick but one: it may make a word in both poses, so long as it
 // doesn't turn straight back. So every trick is a route, and nearly every route is a trick.
-import ./chains { avoids, has_by, has_the_rest_by, is_among_choices, piece_in, word_at, word_in }
-import ./joints { Joints, cut_dullness, most_dullness, side_at }
+import ./chains {
+  avoids, has_by, has_the_rest_by, is_among_choices, piece_in, side_at, word_at, word_in,
+}
+import ./joints { Joints, cut_dullness, most_dullness }
 import ./legs { Piece }
 import ./trick { Trick }
 

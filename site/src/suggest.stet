@@ -1,6 +1,7 @@
-// The pieces to offer for one spot. A fast search proposes them, and `suits` has the last word.
+// The pieces to offer for one spot. A fast search proposes them, and `check_fit` has the last word.
+import ./chains { chain_of }
 import ./draft { Draft, Pose, Spot }
-import ./joints { Joints, are_partners, chain_of }
+import ./joints { Joints, are_partners }
 import ./legs { Leg, Piece }
 import ./lexicon
 import ./lookahead { Lookahead, goes_with, leads_on }
@@ -96,14 +97,15 @@ pub fn suggestions(
     }
 
     if offered.size == limit { break }
-    if not suits(draft, spot, piece) { continue }
+    if not check_fit(draft, spot, piece) { continue }
     if leads_on(joints, behind, ahead, draft.with_piece(spot, piece)) { offered.push(piece) }
   }
 
   offered
 }
 
-fn suits(draft: Draft, spot: Spot, piece: Piece) -> Bool {
+// This works out `fits` from the marks that the player would see.
+fn check_fit(draft: Draft, spot: Spot, piece: Piece) -> Bool {
   require spot.leg < draft.legs.size
   claim result == fits(draft, spot, piece)
 

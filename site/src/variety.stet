@@ -1,5 +1,6 @@
 // Which of the elephants that were found to show together. This only decides what comes first.
-import ./joints { chain_of, cut_dullness, word_dullness }
+import ./chains { chain_of }
+import ./joints { cut_dullness, word_dullness }
 import ./lexicon
 import ./trick { Trick }
 

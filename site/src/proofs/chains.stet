@@ -46,6 +46,25 @@ pub proof fn is_among_choices(joints: Joints, rival: Trick, link: Int) {
   if 0 < place < legs.size { are_partners(joints, legs[place].top, legs[place - 1].foot) }
 }
 
+// The index leads back from each of a rival's pieces to the one before it.
+pub proof fn leads_back(joints: Joints, rival: Trick, link: Int) {
+  require 0 < link <= 2 * rival.draft.legs.size
+
+  spec before = joints.number_of(piece_in(rival, link - 1))
+  claim if link == 2 * rival.draft.legs.size {
+    offers(joints.ends, before)
+  } else {
+    joints.number_of(piece_in(rival, link)) is some(number)
+      and offers(joints.partners(number, side_at(link)), before)
+  }
+
+  is_among_choices(joints, rival, link)
+  (legs, place) = (rival.draft.legs, link / 2)
+  prove lexicon.is_listed(slide(legs)[place].word())
+  if place < legs.size { are_partners(joints, legs[place].top, legs[place].foot) }
+  if 0 < place < legs.size { are_partners(joints, legs[place].top, legs[place - 1].foot) }
+}
+
 pub proof fn word_is_a_leg(rival: Trick, link: Int) {
   require 0 <= link <= 2 * rival.draft.legs.size
 

@@ -3,10 +3,12 @@
 // word is barred at the first fork, so if that's blocked, no rival needs so few replacements.
 part of finish
 
-import ../chains { never_repeats, word_in }
-import ../joints { are_partners }
+import ../chains { leads_back, never_repeats, never_turns_back, word_in }
 
-spec fn fits(wanted: [Piece], rival: Trick) -> Bool { wanted.size == 2 * rival.draft.legs.size }
+// Whether a rival has a piece for each link of the player's chain, and no more.
+spec fn is_same_size(wanted: [Piece], rival: Trick) -> Bool {
+  wanted.size == 2 * rival.draft.legs.size
+}
 
 // How many of the player's pieces a rival replaces from `link` on.
 spec fn lost_from(link: Int, wanted: [Piece], rival: Trick) -> Int {
@@ -37,15 +39,15 @@ spec fn allows_for(joints: Joints, wanted: [Piece], link: Int, costs: [Int], riv
 }
 
 // Whether the costs at this link are no more than any rival really pays.
-spec fn is_hopeful(joints: Joints, wanted: [Piece], link: Int, costs: [Int]) -> Bool {
+spec fn allows_for_all(joints: Joints, wanted: [Piece], link: Int, costs: [Int]) -> Bool {
   every rival: Trick {
-    if fits(wanted, rival) { allows_for(joints, wanted, link, costs, rival) }
+    if is_same_size(wanted, rival) { allows_for(joints, wanted, link, costs, rival) }
   }
 }
 
 spec fn passes(joints: Joints, wanted: [Piece], rival: Trick, fork: Fork) -> Bool {
   last = if fork.link == 0 { none } else { joints.number_of(piece_in(rival, fork.link - 1)) }
-  fits(wanted, rival)
+  is_same_size(wanted, rival)
     and fork.last == last
     and lost_from(fork.link, wanted, rival) <= fork.replacements
 }
@@ -80,26 +82,19 @@ spec fn blocks_step(
 spec fn Search.is_sound(self, joints: Joints) -> Bool {
   @costs.size == @wanted.size
     and @wanted.size * most_dullness < replacement_cost
-    and (every link in 0..@wanted.size { is_hopeful(joints, @wanted, link, @costs[link]) })
+    and (every link in 0..@wanted.size { allows_for_all(joints, @wanted, link, @costs[link]) })
     and every fork, words in @dead_ends { blocks(joints, @wanted, words, fork) }
 }
 
-// A rival has different pieces on either side of each inner one, or she would repeat a word.
+// The pieces on either side of an inner one are both its partners, and they aren't the same.
 proof fn has_two_partners(joints: Joints, rival: Trick, link: Int) {
   require 0 < link < 2 * rival.draft.legs.size - 1
   claim joints.number_of(piece_in(rival, link)) is some(number)
     and joints.partners(number, side_at(link)).size >= 2
 
-  (before, here, after) =
-    (piece_in(rival, link - 1), piece_in(rival, link), piece_in(rival, link + 1))
-  never_repeats(rival, link, link + 1)
-  prove before != after  // Each makes a word with `here`, one in each pose.
+  leads_back(joints, rival, link)
   is_among_choices(joints, rival, link + 1)
-  if side_at(link) == :top {
-    are_partners(joints, here, before)
-  } else {
-    are_partners(joints, before, here)
-  }
+  never_turns_back(joints, rival, link)
 }
 
 // A rival that makes `word` can't repeat it, so one of the other words has to be what blocks it.
@@ -120,7 +115,7 @@ proof fn needs_no_repeat(
 
   prove every rival: Trick {
     every link in next.link..=wanted.size {
-      if fits(wanted, rival)
+      if is_same_size(wanted, rival)
           and word_in(rival, next.link - 1) == word
           and words.has(word_in(rival, link)) {
         others.has(word_in(rival, link))
@@ -142,7 +137,9 @@ proof fn spent_is_lost(wanted: [Piece], chain: [Piece], trick: Trick, from: Int)
 
 // Counting along the chain comes to the same as counting leg by leg.
 proof fn lost_by_legs(draft: Draft, wanted: [Piece], rival: Trick, count: Int) {
-  require wanted == chain_of(draft) and fits(wanted, rival) and 0 <= count <= draft.legs.size
+  require wanted == chain_of(draft)
+    and is_same_size(wanted, rival)
+    and 0 <= count <= draft.legs.size
   claim lost_from(0, wanted, rival)
     == pieces_lost(draft.legs[..count], rival.draft.legs) + lost_from(2 * count, wanted, rival)
 

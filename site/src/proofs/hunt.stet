@@ -3,9 +3,9 @@
 // if that's blocked, every rival is known.
 part of hunt
 
-import ../chains { avoids, has_the_rest_by, is_among_choices, never_repeats, word_is_a_leg }
-import ../joints { are_partners, offers }
-import ../lexicon
+import ../chains {
+  avoids, has_the_rest_by, is_among_choices, leads_back, never_repeats, word_is_a_leg,
+}
 
 spec fn passes(joints: Joints, unwanted: [Text], rival: Trick, fork: Fork) -> Bool {
   head = 2 * rival.draft.legs.size
@@ -178,23 +178,4 @@ proof fn is_known(rival: Trick, known: [Trick], twins: [List<Piece>]) {
 
 spec fn has_choice(choices: [Choice], number: Size?) -> Bool {
   number is some(wanted) and any choice in choices { choice.number == wanted }
-}
-
-// The index leads back from each of a rival's pieces to the one before it.
-proof fn follows(joints: Joints, rival: Trick, link: Int) {
-  require 0 < link <= 2 * rival.draft.legs.size
-
-  spec before = joints.number_of(piece_in(rival, link - 1))
-  claim if link == 2 * rival.draft.legs.size {
-    offers(joints.ends, before)
-  } else {
-    joints.number_of(piece_in(rival, link)) is some(number)
-      and offers(joints.partners(number, side_at(link)), before)
-  }
-
-  is_among_choices(joints, rival, link)
-  (legs, place) = (rival.draft.legs, link / 2)
-  prove lexicon.is_listed(slide(legs)[place].word())
-  if place < legs.size { are_partners(joints, legs[place].top, legs[place].foot) }
-  if 0 < place < legs.size { are_partners(joints, legs[place].top, legs[place - 1].foot) }
 }

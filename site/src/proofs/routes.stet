@@ -62,14 +62,14 @@ pub spec fn meets(rival: Trick, unwanted: [Text], goal: Goal) -> Bool {
     and avoids(rival, unwanted)
 }
 
-pub spec fn is_hopeful(joints: Joints, unwanted: [Text], goal: Goal, row: Row) -> Bool {
+pub spec fn admits_all(joints: Joints, unwanted: [Text], goal: Goal, row: Row) -> Bool {
   every rival: Trick {
     if meets(rival, unwanted, goal) { row.admits(joints, goal.link, rival) }
   }
 }
 
 pub spec fn Routes.are_sound(self, joints: Joints) -> Bool {
-  every goal, row in @rows { is_hopeful(joints, @unwanted.words, goal, row) }
+  every goal, row in @rows { admits_all(joints, @unwanted.words, goal, row) }
 }
 
 // A row that has a rival's step admits her, if the one before did.
