@@ -1,5 +1,8 @@
 // Turns any draft into a trick, by filling its blanks and replacing as few pieces as it can.
+//
+// It chooses pieces from the tail to the head, and stops at its first trick.
 import random { Rng }
+import ./bars { Bars, makes_one_of, without_repeat }
 import ./chains {
   Word, add_new, chain_of, draft_from, is_among_choices, piece_in, side_at, word_at,
 }
@@ -151,26 +154,23 @@ type Search {
   wanted: List<Piece>,
   costs: List<List<Int>>,
   rng: Rng,
-  // Each word that the chain has made so far is barred from the other pose.
-  barred: List<Word> = [],
-  // The costs don't foresee every repeated word, so a search may have to back up. It remembers what
-  // blocked each fork, since it may come to the same one by millions of ways.
-  dead_ends: Map<Fork, List<Word>> = Map(),
+  // The costs don't foresee every repeated word, so a search may have to back up.
+  bars: Bars<Fork> = Bars {},
 }
 
 fn Search.extend(edit self, joints: Joints, fork: Fork) -> Outcome {
   proved require @is_sound(joints) and fork.link <= @wanted.size and fork.replacements >= 0
-  claim @is_sound(joints) and @wanted == old @wanted and @barred == old @barred
+  claim @is_sound(joints) and @wanted == old @wanted and @bars.words == old @bars.words
   claim if result is :found(rest) { completes(@wanted, fork, rest) }
   claim if result is :blocked(words) {
-    words.all(word => @barred.has(word)) and blocks(joints, @wanted, words, fork)
+    words.all(word => @bars.words.has(word)) and blocks(joints, @wanted, words, fork)
   }
 
   link = fork.link
   last = if fork.last is some(number) { joints.pieces()[number] } else { "" }
   if link == @wanted.size {
     word = word_at(link, last, "")
-    return if @barred.has(word) { :blocked([word]) } else { :found([]) }
+    return if @bars.words.has(word) { :blocked([word]) } else { :found([]) }
   }
 
   choices = if fork.last is some(number) {
@@ -192,13 +192,13 @@ fn Search.extend(edit self, joints: Joints, fork: Fork) -> Outcome {
   }
 
   for tried, number in ranked {
-    invariant @is_sound(joints) and @wanted == old @wanted and @barred == old @barred
-    invariant blockers.all(word => @barred.has(word))
+    invariant @is_sound(joints) and @wanted == old @wanted and @bars.words == old @bars.words
+    invariant blockers.all(word => @bars.words.has(word))
     invariant every rival: Trick {
       every earlier in 0..tried {
         if passes(joints, @wanted, rival, fork)
             and joints.number_of(piece_in(rival, link)) == ranked[earlier] {
-          makes_one_of(rival, blockers, link)
+          makes_one_of(rival, blockers, link, @wanted.size)
         }
       }
     }
@@ -212,7 +212,9 @@ fn Search.extend(edit self, joints: Joints, fork: Fork) -> Outcome {
       :blocked(words) => add_new(edit blockers, words)
     }
 
-    if @dead_ends.get(next) is some(words) and words.is_empty() { @price_out(joints, next, spent) }
+    if @bars.dead_ends.get(next) is some(words) and words.is_empty() {
+      @price_out(joints, next, spent)
+    }
   }
 
   :blocked(blockers)
@@ -225,7 +227,7 @@ fn Search.price_out(edit self, joints: Joints, next: Fork, spent: Int) {
   proved require blocks(joints, @wanted, [], next)
   proved require next.last is some(number)
     and spent == if replaces(joints.pieces()[number], @wanted[next.link - 1]) { 1 } else { 0 }
-  claim @is_sound(joints) and @wanted == old @wanted and @barred == old @barred
+  claim @is_sound(joints) and @wanted == old @wanted and @bars.words == old @bars.words
 
   number = next.last else return
   @costs[next.link - 1][number] = (spent + next.replacements + 1) * replacement_cost
@@ -234,31 +236,19 @@ fn Search.price_out(edit self, joints: Joints, next: Fork, spent: Int) {
 // Makes `word`, and goes on from `next`.
 fn Search.step(edit self, joints: Joints, word: Word, next: Fork) -> Outcome {
   proved require @is_sound(joints) and 0 < next.link <= @wanted.size and next.replacements >= 0
-  claim @is_sound(joints) and @wanted == old @wanted and @barred == old @barred
+  claim @is_sound(joints) and @wanted == old @wanted and @bars.words == old @bars.words
   claim if result is :found(rest) { completes(@wanted, next, rest) }
   claim if result is :blocked(words) {
-    words.all(other => @barred.has(other)) and blocks_step(joints, @wanted, words, word, next)
+    words.all(other => @bars.words.has(other)) and blocks_step(joints, @wanted, words, word, next)
   }
 
-  repeat = Word { pose: word.pose.other(), text: word.text }
-
-  // This comes before the test of `word`, so that a word isn't blamed for a way that led nowhere.
-  if @dead_ends.get(next) is some(known)
-      and known.all(other => other == repeat or @barred.has(other)) {
-    others = known.filter(other => other != repeat)
-    proof needs_no_repeat(joints, @wanted, known, others, word, next)
-    return :blocked(others)
-  }
-
-  if @barred.has(word) { return :blocked([word]) }
-  @barred.push(repeat)
+  if @bars.against(word, next) is some(words) { return :blocked(words) }
+  @bars.bar_repeat_of(word)
   outcome = @extend(joints, next)
-  @barred.pop()
+  @bars.lift()
   :blocked(words) = outcome else return outcome
-  @dead_ends[next] = words
-  others = words.filter(other => other != repeat)
-  proof needs_no_repeat(joints, @wanted, words, others, word, next)
-  :blocked(others)
+  @bars.dead_ends[next] = words
+  :blocked(without_repeat(words, word))
 }
 
 fn best_first(choices: [Joint], costs: [Int], replacements: Int, edit rng: Rng) -> List<Size> {

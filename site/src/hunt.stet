@@ -2,6 +2,7 @@
 //
 // It chooses pieces from the head to the tail, and only those that a route leads to.
 import random { Rng }
+import ./bars { Bars, makes_one_of, without_repeat }
 import ./chains { Word, add_new, chain_of, draft_from, has_by, piece_in, side_at, word_at, word_in }
 import ./draft { most_legs }
 import ./joints { Joints }
@@ -37,10 +38,8 @@ pub type Hunt {
   rng: Rng = random.new(1),
   // For each link, what each piece costs there for having been tried already.
   wear: List<List<Int>>,
-  // Each word that the chain has made so far is barred from the other pose.
-  barred: List<Word> = [],
-  // What blocked each fork, since the search may come to the same one by millions of ways.
-  dead_ends: Map<Fork, List<Word>> = Map(),
+  // The routes don't foresee every repeated word, so a search may have to back up.
+  bars: Bars<Fork> = Bars {},
   // The ways on from each fork. Hundreds of known chains may come to one, and it may have thousands
   // of partners to look through.
   ways: Map<Fork, List<Way>> = Map(),
@@ -161,9 +160,9 @@ pub fn Hunt.tire_of(edit self, joints: Joints, trick: Trick) {
 // `twins` are the known chains that have all the pieces that were chosen so far.
 fn Hunt.extend(edit self, joints: Joints, fork: Fork, twins: [List<Piece>]) -> Outcome {
   proved require @is_sound(joints)
-  claim @is_sound(joints) and @barred == old @barred and @unwanted() == old @unwanted()
+  claim @is_sound(joints) and @bars.words == old @bars.words and @unwanted() == old @unwanted()
   claim if result is :blocked(words) {
-    words.all(word => @barred.has(word)) and blocks(joints, @unwanted(), words, fork, twins)
+    words.all(word => @bars.words.has(word)) and blocks(joints, @unwanted(), words, fork, twins)
   }
 
   last = if fork.last is some(number) { joints.pieces()[number] } else { "" }
@@ -174,18 +173,20 @@ fn Hunt.extend(edit self, joints: Joints, fork: Fork, twins: [List<Piece>]) -> O
     }
 
     if not twins.is_empty() { return :blocked([]) }
-    return if @barred.has(word) { :blocked([word]) } else { :found([]) }
+    return if @bars.words.has(word) { :blocked([word]) } else { :found([]) }
   }
 
   link = fork.link - 1
   var choices = @choices_at(joints, fork, last), blockers = List<Word>()
   while choices.pop(is_cheaper) is some(choice) {
-    invariant @is_sound(joints) and @barred == old @barred and @unwanted() == old @unwanted()
-    invariant blockers.all(word => @barred.has(word))
+    invariant @is_sound(joints)
+      and @bars.words == old @bars.words
+      and @unwanted() == old @unwanted()
+    invariant blockers.all(word => @bars.words.has(word))
     invariant every rival: Trick {
       if passes(joints, @unwanted(), rival, fork) {
         has_choice(choices.items(), joints.number_of(piece_in(rival, link)))
-          or makes_one_of(rival, blockers, fork.link)
+          or makes_one_of(rival, blockers, 0, fork.link)
           or is_among(rival, twins, fork.link)
       }
     }
@@ -202,7 +203,7 @@ fn Hunt.extend(edit self, joints: Joints, fork: Fork, twins: [List<Piece>]) -> O
     prove every rival: Trick {
       if passes(joints, @unwanted(), rival, fork)
           and joints.number_of(piece_in(rival, link)) == choice.number {
-        makes_one_of(rival, blockers, fork.link) or is_among(rival, twins, fork.link)
+        makes_one_of(rival, blockers, 0, fork.link) or is_among(rival, twins, fork.link)
       }
     } by {
       goes_on(joints, @unwanted(), rival, fork, last, choice.number, next.missing)
@@ -215,36 +216,27 @@ fn Hunt.extend(edit self, joints: Joints, fork: Fork, twins: [List<Piece>]) -> O
   :blocked(blockers)
 }
 
-// Makes `word`, and goes on from `next`.
+// Makes `word`, and goes on from `next`. Unlike the step in finish.stet, this one can run out of
+// patience, and has known tricks to pass over.
 fn Hunt.step(edit self, joints: Joints, word: Word, next: Fork, twins: [List<Piece>]) -> Outcome {
   proved require @is_sound(joints)
-  claim @is_sound(joints) and @barred == old @barred and @unwanted() == old @unwanted()
+  claim @is_sound(joints) and @bars.words == old @bars.words and @unwanted() == old @unwanted()
   claim if result is :blocked(words) {
-    words.all(other => @barred.has(other))
+    words.all(other => @bars.words.has(other))
       and blocks_step(joints, @unwanted(), words, word, next, twins)
   }
 
-  repeat = Word { pose: word.pose.other(), text: word.text }
-  if @dead_ends.get(next) is some(known)
-      and known.all(other => other == repeat or @barred.has(other)) {
-    others = known.filter(other => other != repeat)
-    proof needs_no_repeat(joints, @unwanted(), known, others, word, next, twins)
-    return :blocked(others)
-  }
-
-  if @barred.has(word) { return :blocked([word]) }
+  if @bars.against(word, next) is some(words) { return :blocked(words) }
   if @tries_left == 0 { return :out_of_patience }
   @tries_left -= 1
-  @barred.push(repeat)
+  @bars.bar_repeat_of(word)
   outcome = @extend(joints, next, twins)
-  @barred.pop()
+  @bars.lift()
   :blocked(words) = outcome else return outcome
 
   // A twin only blocks her own way here, and the fork may be open to those that come by another.
-  if twins.is_empty() { @dead_ends[next] = words }
-  others = words.filter(other => other != repeat)
-  proof needs_no_repeat(joints, @unwanted(), words, others, word, next, twins)
-  :blocked(others)
+  if twins.is_empty() { @bars.dead_ends[next] = words }
+  :blocked(without_repeat(words, word))
 }
 
 // A piece that a route leads to, the word that it makes, and the least dullness from there on.
@@ -257,7 +249,7 @@ fn is_cheaper(a: Choice, b: Choice) -> Bool { a.rank < b.rank }
 fn Hunt.choices_at(edit self, joints: Joints, fork: Fork, last: Piece) -> Heap<Choice> {
   proved require @is_sound(joints) and fork.link > 0
   proved require last == if fork.last is some(number) { joints.pieces()[number] } else { "" }
-  claim @is_sound(joints) and @barred == old @barred and @unwanted() == old @unwanted()
+  claim @is_sound(joints) and @bars.words == old @bars.words and @unwanted() == old @unwanted()
   claim every rival: Trick {
     if passes(joints, @unwanted(), rival, fork) {
       has_choice(result.items(), joints.number_of(piece_in(rival, fork.link - 1)))
@@ -270,7 +262,7 @@ fn Hunt.choices_at(edit self, joints: Joints, fork: Fork, last: Piece) -> Heap<C
   for done, way in ways {
     invariant every earlier in ways[..done] { has_choice(choices, earlier.number) }
 
-    repeats = if @barred.any(word => word.text == way.made) { repeated_word_cost } else { 0 }
+    repeats = if @bars.words.any(word => word.text == way.made) { repeated_word_cost } else { 0 }
     cost = way.dullness + repeats + @wear[fork.link - 1][way.number]
     choices.push(Choice { rank: cost * 1000 + @rng.below(whim * 1000), number: way.number })
   }

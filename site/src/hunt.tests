@@ -97,7 +97,7 @@ test "no route leads it toward an unwanted word" {
   joints = Joints()
   var hunt = Hunt(joints, each(["birth", "day"], ["today", "payday"]))
   expect hunt.another(joints, ["birthday"], 6, []) is not none
-  expect hunt.dead_ends.size < 10
+  expect hunt.bars.dead_ends.size < 10
 }
 
 test "any three of an elephant's words find one as large as she is" {
@@ -162,7 +162,7 @@ test "it doesn't try all that could go between a head and a tail that clash" {
     found.push(hunt.another(joints, words, 6, found) else panic("there are more"))
   }
 
-  expect 0 < hunt.dead_ends.size < 5000
+  expect 0 < hunt.bars.dead_ends.size < 5000
 }
 
 // Hundreds of these differ only at the head, so the search has to start over to get through them.

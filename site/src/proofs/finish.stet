@@ -3,7 +3,7 @@
 // word is barred at the first fork, so if that's blocked, no rival needs so few replacements.
 part of finish
 
-import ../chains { leads_back, never_repeats, never_turns_back, word_in }
+import ../chains { leads_back, never_turns_back, word_in }
 
 // Whether a rival has a piece for each link of the player's chain, and no more.
 spec fn is_same_size(wanted: [Piece], rival: Trick) -> Bool {
@@ -45,6 +45,9 @@ spec fn allows_for_all(joints: Joints, wanted: [Piece], link: Int, costs: [Int])
   }
 }
 
+// proofs/hunt.stet has its own `passes`, `blocks` and `blocks_step`, since its forks differ. Here
+// the pieces before a fork have been chosen, so the words that block it come at its link or later.
+// A rival passes it if she has the same last piece, and needs no more replacements than it allows.
 spec fn passes(joints: Joints, wanted: [Piece], rival: Trick, fork: Fork) -> Bool {
   last = if fork.link == 0 { none } else { joints.number_of(piece_in(rival, fork.link - 1)) }
   is_same_size(wanted, rival)
@@ -52,13 +55,10 @@ spec fn passes(joints: Joints, wanted: [Piece], rival: Trick, fork: Fork) -> Boo
     and lost_from(fork.link, wanted, rival) <= fork.replacements
 }
 
-spec fn makes_one_of(rival: Trick, words: [Word], from: Size) -> Bool {
-  any link in from..=2 * rival.draft.legs.size { words.has(word_in(rival, link)) }
-}
-
+// Whether every rival that passes the fork goes on to make one of the words.
 spec fn blocks(joints: Joints, wanted: [Piece], words: [Word], fork: Fork) -> Bool {
   every rival: Trick {
-    if passes(joints, wanted, rival, fork) { makes_one_of(rival, words, fork.link) }
+    if passes(joints, wanted, rival, fork) { makes_one_of(rival, words, fork.link, wanted.size) }
   }
 }
 
@@ -74,7 +74,7 @@ spec fn blocks_step(
 
   every rival: Trick {
     if passes(joints, wanted, rival, next) and word_in(rival, next.link - 1) == word {
-      makes_one_of(rival, words, next.link - 1)
+      makes_one_of(rival, words, next.link - 1, wanted.size)
     }
   }
 }
@@ -83,7 +83,7 @@ spec fn Search.is_sound(self, joints: Joints) -> Bool {
   @costs.size == @wanted.size
     and @wanted.size * most_dullness < replacement_cost
     and (every link in 0..@wanted.size { allows_for_all(joints, @wanted, link, @costs[link]) })
-    and every fork, words in @dead_ends { blocks(joints, @wanted, words, fork) }
+    and every fork, words in @bars.dead_ends { blocks(joints, @wanted, words, fork) }
 }
 
 // The pieces on either side of an inner one are both its partners, and they aren't the same.
@@ -95,35 +95,6 @@ proof fn has_two_partners(joints: Joints, rival: Trick, link: Int) {
   leads_back(joints, rival, link)
   is_among_choices(joints, rival, link + 1)
   never_turns_back(joints, rival, link)
-}
-
-// A rival that makes `word` can't repeat it, so one of the other words has to be what blocks it.
-proof fn needs_no_repeat(
-  joints: Joints,
-  wanted: [Piece],
-  words: [Word],
-  others: [Word],
-  word: Word,
-  next: Fork,
-) {
-  require 0 < next.link <= wanted.size and blocks(joints, wanted, words, next)
-  require every other in words {
-    other == Word { pose: word.pose.other(), text: word.text } or others.has(other)
-  }
-
-  claim blocks_step(joints, wanted, others, word, next)
-
-  prove every rival: Trick {
-    every link in next.link..=wanted.size {
-      if is_same_size(wanted, rival)
-          and word_in(rival, next.link - 1) == word
-          and words.has(word_in(rival, link)) {
-        others.has(word_in(rival, link))
-      }
-    }
-  } by {
-    never_repeats(rival, next.link - 1, link)
-  }
 }
 
 proof fn spent_is_lost(wanted: [Piece], chain: [Piece], trick: Trick, from: Int) {

@@ -3,10 +3,11 @@
 // if that's blocked, every rival is known.
 part of hunt
 
-import ../chains {
-  avoids, has_the_rest_by, is_among_choices, leads_back, never_repeats, word_is_a_leg,
-}
+import ../chains { avoids, has_the_rest_by, is_among_choices, leads_back, word_is_a_leg }
 
+// proofs/finish.stet has its own `passes`, `blocks` and `blocks_step`, since its forks differ. Here
+// the pieces from a fork on have been chosen, so the words that block it come at its link or
+// earlier. A rival passes it if she has the same last piece, the missing words and no unwanted one.
 spec fn passes(joints: Joints, unwanted: [Text], rival: Trick, fork: Fork) -> Bool {
   head = 2 * rival.draft.legs.size
   last = if fork.link == head { none } else { joints.number_of(piece_in(rival, fork.link)) }
@@ -16,10 +17,6 @@ spec fn passes(joints: Joints, unwanted: [Text], rival: Trick, fork: Fork) -> Bo
     and avoids(rival, unwanted)
 }
 
-spec fn makes_one_of(rival: Trick, words: [Word], up_to: Size) -> Bool {
-  any link in 0..=min(up_to, 2 * rival.draft.legs.size) { words.has(word_in(rival, link)) }
-}
-
 // Whether her pieces before `link` are those of one of these chains.
 spec fn is_among(rival: Trick, twins: [List<Piece>], link: Size) -> Bool {
   any twin in twins {
@@ -27,6 +24,8 @@ spec fn is_among(rival: Trick, twins: [List<Piece>], link: Size) -> Bool {
   }
 }
 
+// Whether every rival that passes the fork makes one of the words, or else is known already, which
+// can only happen in a hunt.
 spec fn blocks(
   joints: Joints,
   unwanted: [Text],
@@ -36,7 +35,7 @@ spec fn blocks(
 ) -> Bool {
   every rival: Trick {
     if passes(joints, unwanted, rival, fork) {
-      makes_one_of(rival, words, fork.link) or is_among(rival, twins, fork.link)
+      makes_one_of(rival, words, 0, fork.link) or is_among(rival, twins, fork.link)
     }
   }
 }
@@ -54,7 +53,7 @@ spec fn blocks_step(
     if next.link < 2 * rival.draft.legs.size
         and passes(joints, unwanted, rival, next)
         and word_in(rival, next.link + 1) == word {
-      makes_one_of(rival, words, next.link + 1) or is_among(rival, twins, next.link)
+      makes_one_of(rival, words, 0, next.link + 1) or is_among(rival, twins, next.link)
     }
   }
 }
@@ -72,39 +71,11 @@ spec fn are_all_ways(joints: Joints, unwanted: [Text], ways: [Way], fork: Fork) 
 spec fn Hunt.is_sound(self, joints: Joints) -> Bool {
   @routes.are_sound(joints)
     and (every fork, ways in @ways { are_all_ways(joints, @unwanted(), ways, fork) })
-    and every fork, words in @dead_ends { blocks(joints, @unwanted(), words, fork, []) }
+    and every fork, words in @bars.dead_ends { blocks(joints, @unwanted(), words, fork, []) }
 }
 
-pub spec fn Hunt.is_ready(self, joints: Joints) -> Bool { @is_sound(joints) and @barred.is_empty() }
-
-// A rival that makes `word` can't repeat it, so one of the other words has to be what blocks her.
-proof fn needs_no_repeat(
-  joints: Joints,
-  unwanted: [Text],
-  words: [Word],
-  others: [Word],
-  word: Word,
-  next: Fork,
-  twins: [List<Piece>],
-) {
-  require blocks(joints, unwanted, words, next, twins)
-  require every other in words {
-    other == Word { pose: word.pose.other(), text: word.text } or others.has(other)
-  }
-
-  claim blocks_step(joints, unwanted, others, word, next, twins)
-
-  prove every rival: Trick {
-    every link in 0..=next.link {
-      if next.link < 2 * rival.draft.legs.size
-          and word_in(rival, next.link + 1) == word
-          and words.has(word_in(rival, link)) {
-        others.has(word_in(rival, link))
-      }
-    }
-  } by {
-    never_repeats(rival, next.link + 1, link)
-  }
+pub spec fn Hunt.is_ready(self, joints: Joints) -> Bool {
+  @is_sound(joints) and @bars.words.is_empty()
 }
 
 // A rival goes on from a fork by her own next piece, and makes the word that the search would.
