@@ -2,9 +2,33 @@ import test_tabs { BrowserTab, css, open_blank_tab, open_tab, wait }
 import ./lexicon
 import ./testing/drafts { words_of }
 import ./testing/pictures { middle_x }
-import ./testing/tabs { cupcake_link, lower_texts, marked, open_touch_screen, pencil_link }
+import ./testing/tabs { cupcake_link, lower_texts, marked, offered, open_touch_screen, pencil_link }
 
 with test_tabs
+
+test "the example in README.md runs as it's shown" {
+  tab = open_tab("/")
+  for button in ["Start afresh", "One leg fewer", "One leg fewer"] { tab.click(button) }
+  for (field, piece, next) in [
+    ("Top 1", "CUP", "Foot 1"), ("Foot 1", "CAKE", "Top 2"), ("Top 2", "TEA", "Foot 2"),
+  ] {
+    tab.type(field, piece)
+    tab.press("tab")
+    expect tab.is_focused(next)
+  }
+
+  expect offered(tab).size == 16
+  tab.click(css(".offered", text: "room"))
+  expect lower_texts(tab, ".words.current") == ["cupcake · tearoom"]
+  wait(3100ms)
+  expect lower_texts(tab, ".words.current") == ["cup · teacake · room"]
+
+  tab.type("Your words", "LOVE YOU")
+  tab.press("enter")
+  expect tab.count(css(".found li")) == 3
+  tab.click("Open loved, bayou, which slides to love, bad, you")
+  expect marked(tab, ".standing.good") == ["loved", "bayou"]
+}
 
 // This goes by the letters in the picture, and not by the page's own ticks.
 fn looks_finished(tab: BrowserTab) -> Bool {
