@@ -94,7 +94,7 @@ proof fn has_two_partners(joints: Joints, rival: Trick, link: Int) {
 
   leads_back(joints, rival, link)
   is_among_choices(joints, rival, link + 1)
-  never_turns_back(joints, rival, link)
+  never_turns_back(joints, rival, link)  // This is why those are two partners, and not one.
 }
 
 proof fn spent_is_lost(wanted: [Piece], chain: [Piece], trick: Trick, from: Int) {
